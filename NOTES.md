@@ -1,0 +1,18 @@
+# Notes
+
+## Open questions about the spec
+- **Is drift measured by laps or by the clock?** By laps driven, since fuel and tires go by the lap
+  and the time of a submission says little about when a lap was run. Track grip is taken to follow
+  the same straight line between two baseline runs.
+- **Does an obstructed lap still use fuel and tires?** Yes. "Never count" is read as being about lap
+  times, since otherwise a proposed run could need more fuel than the car has.
+- **May the engineer confirm changes and submit laps?** Yes, so that a small team can run a day.
+
+## Rules that must always hold
+1. A change is accepted only after it has been compared with baseline runs on both sides of it.
+2. Laps marked as obstructed never count, even if they're marked afterward.
+3. Every proposed run fits the whole laps of fuel and tire life that remain.
+4. A steadily changing track never makes a bad adjustment look like a good one.
+5. The crew is never asked to put a setting outside the range that the engineer gave.
+6. A run or a change that was acknowledged is never lost, and never recorded twice.
+7. Only a day's crew can see it, and each of them can do only their own job.
