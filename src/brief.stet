@@ -1,0 +1,18 @@
+// What the engineer says about a test day before it begins.
+import json { Json }
+import ./setup { Name, Settings }
+import ./supplies { FuelPerLap }
+
+pub type LapMs = Int where 1_000 <= it <= 3_600_000
+pub type TimedLaps = Int where 3 <= it <= 30
+pub type MinGainMs = Int where 1 <= it <= 60_000
+
+pub data Brief is Json {
+  name: Name,
+  closes_at: Moment,  // when the track closes
+  lap_ms: LapMs,      // a typical lap, which is only used to fit runs into the time left
+  fuel_per_lap_ml: FuelPerLap,
+  timed_laps: TimedLaps = 5,    // in each run, if there's room for that many
+  min_gain_ms: MinGainMs = 50,  // the smallest gain per lap that's worth keeping
+  settings: Settings,
+}

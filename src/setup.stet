@@ -1,0 +1,32 @@
+// The settings that can be adjusted on the car.
+import json { Json }
+
+pub type Name = Text where not it.is_blank() and it.char_count() <= 80, "needs 1 to 80 characters"
+
+pub type Thousandths = Decimal(3)
+
+// A setting's value, in whatever unit the team uses for it, such as clicks, degrees or bar.
+pub type Value = Thousandths where -1_000_000 <= it <= 1_000_000
+pub type StepSize = Thousandths where 0 < it <= 1_000_000
+pub type Minutes = Int where 0 <= it <= 1_440
+
+pub type Direction = up | down
+
+// `value` is where the setting starts the day. Each trial moves it by one `step`.
+pub data Setting is Json {
+  name: Name,
+  value: Value,
+  min: Value,
+  max: Value,
+  step: StepSize,
+  change_minutes: Minutes,
+  try_first: Direction = :up,
+} where min <= value <= max, "needs a value from its min to its max"
+
+pub type Settings = List<Setting>
+  where 1 <= it.size <= 100 and has_distinct_names(it),
+    "needs 1 to 100 settings with distinct names"
+
+fn has_distinct_names(settings: [Setting]) -> Bool {
+  settings.all(setting => settings.count(other => other.name == setting.name) == 1)
+}
