@@ -16,3 +16,7 @@
 5. The crew is never asked to put a setting outside the range that the engineer gave.
 6. A run or a change that was acknowledged is never lost, and never recorded twice.
 7. Only a day's crew can see it, and each of them can do only their own job.
+
+## Other rules
+- An engineer can put any account on a crew by its name, without asking. That person can leave.
+- A day keeps the engineer who created it, and is deleted with their account.

@@ -8,14 +8,21 @@ import server/auth
 import server/config
 import server/http
 import server/members
+import server/private_rows
 import server/saved_state
+import ./access
 import ./accounts
+import ./crew
 import ./days
 import ./state { database }
+
+// A saved day can only be read through the function that checks the caller's place on its crew.
+claim never uses private_rows.read_as except [access.open_day]
 
 fn add_routes(edit router: http.Router<Text>) {
   accounts.add_routes(edit router)
   days.add_routes(edit router)
+  crew.add_routes(edit router)
   router.health("/healthz", () => true)
 }
 

@@ -1,7 +1,9 @@
 // These tests run the real server on a simulated network, disk and clock.
+import json
 import server/access_test { Customer }
 import server/request_search
 import server/scenarios { TestClient, anonymous, as_user, day, kill, start, stored_rows, wait }
+import server/two_worlds
 
 fn with_server(scenario: fn()) { scenarios.run(main, scenario) }
 
@@ -19,6 +21,22 @@ const new_day = `{"name":"Spa","closes_at":"2027-03-01T17:00:00Z","lap_ms":90000
   + `"fuel_per_lap_ml":2000,"supplies":{"fuel_ml":100000,"tire_laps":60},"settings":[`
   + `{"name":"camber","value":-3,"min":-4,"max":-2,"step":0.25,"change_minutes":15},`
   + `{"name":"wing","value":5,"min":0,"max":9,"step":1,"change_minutes":4}]}`
+
+// The path of a day, and its crew.
+data Team { path: Text, engineer: TestClient, mechanic: TestClient, timekeeper: TestClient }
+
+fn assignment(name: Str, role: Str) -> Text {
+  json.object().put("name", name).put("role", role).finish()
+}
+
+fn start_day(name: Str) -> Team {
+  engineer = sign_up(name)
+  path = "/days/" + engineer.post("/days", new_day.replace("Spa", "{name} at Spa")).text_at("id")
+  (mechanic, timekeeper) = (sign_up("{name}-mo"), sign_up("{name}-tim"))
+  expect engineer.post("{path}/crew", assignment("{name}-mo", "mechanic")).status() == 200
+  expect engineer.post("{path}/crew", assignment("{name}-tim", "timekeeper")).status() == 200
+  Team { path, engineer, mechanic, timekeeper }
+}
 
 test "a day is saved once for each idempotency key, and survives a crash" with scenarios {
   with_server(() => {
@@ -51,22 +69,63 @@ test "a day that makes no sense is refused" with scenarios {
   })
 }
 
+test "the engineer chooses the crew, and only they can see the day" with scenarios {
+  with_server(() => {
+    Team { path, engineer, mechanic, timekeeper } = start_day("ann")
+    bo = sign_up("bo")
+    expect mechanic.get(path).text_at("settings.1.name") == "wing"
+    expect timekeeper.get("/days").text_at("days.0.role") == "timekeeper"
+    expect bo.get(path).status() == 404 and bo.get("/days").int_at("days.size") == 0
+
+    expect mechanic.post("{path}/crew", assignment("bo", "mechanic")).status() == 403
+    expect engineer.post("{path}/crew", assignment("bo", "engineer")).status() == 400
+    expect engineer.post("{path}/crew", assignment("ann", "mechanic")).status() == 409
+    expect engineer.post("{path}/crew", assignment("nobody", "mechanic")).status() == 422
+
+    bo_id = engineer.post("{path}/crew", assignment("bo", "mechanic")).text_at("id")
+    expect bo.get("{path}/crew").int_at("crew.size") == 4
+    expect mechanic.delete("{path}/crew/{bo_id}").status() == 403
+    expect bo.delete("{path}/crew/{bo_id}").status() == 204
+    expect bo.get(path).status() == 404
+
+    expect mechanic.delete(path).status() == 403
+    expect engineer.delete(path).status() == 204
+    expect mechanic.get("/days").int_at("days.size") == 0
+  })
+}
+
 // The next two tests find each route by themselves, and start from these requests.
 fn set_up_customer(name: Str) -> Customer {
-  (engineer, spare) = (sign_up(name), log_in(name))
-  expect engineer.post("/days", new_day.replace("Spa", "{name} at Spa")).status() == 201
-  Customer { people: [engineer], leavers: [(spare, spare.new_request("POST", "/logout", ""))] }
+  Team { path, engineer, mechanic, timekeeper } = start_day(name)
+  (session, spare) = (log_in(name), sign_up("{name}-spare"))
+  spare_id = engineer.post("{path}/crew", assignment("{name}-spare", "mechanic")).text_at("id")
+  Customer {
+    people: [engineer, mechanic, timekeeper],
+    leavers: [
+      (session, session.new_request("POST", "/logout", "")),
+      (spare, engineer.new_request("DELETE", "{path}/crew/{spare_id}", "")),
+    ],
+  }
 }
 
 test "each route keeps teams apart" with scenarios {
   set_time_limit(5m)
-  access_test.run(with_server, set_up_customer)
+
+  // Anyone can be put on a crew by name, since a timekeeper may work for several teams.
+  access_test.run(with_server, set_up_customer, [:shared_input("POST /days/:id/crew", "name")])
 }
 
 // This sends thousands of generated requests, and fails if one breaks a rule in state.stet, causes
 // a panic or gets a 500.
 test "no sequence of requests breaks a rule" (seed: request_search.Seed) with scenarios {
   request_search.run(with_server, seed, set_up_customer)
+}
+
+test "nobody else can tell that Ann has a day" with scenarios {
+  two_worlds.run(with_server, worlds => {
+    (ann, bo) = (sign_up("ann"), set_up_customer("bo").people[0])
+    _ = worlds.secretly(owner: ann, outsiders: [bo, anonymous()], () => ann.post("/days", new_day))
+  })
 }
 
 test "an old session needs the password to delete the account" with scenarios {

@@ -5,15 +5,24 @@ import server/saved_state { Tx }
 import server/store
 import ./day { Day }
 
+pub type Role = engineer | mechanic | timekeeper
+
 pub data DayIndexes { engineer: store.Index<Text> }
 
 pub DayIndexes is store.Indexes<Text, Private<Day>> {
   fn add_keys(edit self, _id: Text, day: Private<Day>) { @engineer.add(day.owner) }
 }
 
-// A day's owner is the engineer who created it.
+pub data CrewIndexes { member: store.Index<Text> }
+
+pub CrewIndexes is store.Indexes<(Text, Text), Role> {
+  fn add_keys(edit self, key: (Text, Text), _role: Role) { @member.add(key.1) }
+}
+
+// A day's owner is the engineer who created it. The crew's keys are a day's id and a member's.
 pub type State {
   pub days: store.Table<Text, Private<Day>, store.InMemory, DayIndexes> = store.Table(),
+  pub crew: store.Table<(Text, Text), Role, store.InMemory, CrewIndexes> = store.Table(),
 }
 
 pub State is store.Tables
@@ -21,11 +30,24 @@ pub State is store.Tables
 pub const database = saved_state.Database<State>.new()
 
 const max_days = 200
+const max_crew = 50
 
-// Deletes a removed member's days. The library calls it as that member.
+pub fn State.add_day(edit self, id: Str, engineer_id: Str, take day: Day) {
+  @days.insert(id, Private(engineer_id, day))
+  @crew.insert((id, engineer_id), :engineer)
+}
+
+pub fn State.remove_day(edit self, id: Str) {
+  @days.remove(id)
+  _ = @crew.remove_range(:under(id))
+}
+
+// Deletes a removed member's days, and takes them off other crews. The library calls it as that
+// member.
 pub fn State.remove_member(edit self, edit tx: Tx, _member_id: Str) {
-  State { days: _ } = self  // A new table won't compile until it's listed here.
-  for id in @days.all_with_key(it => it.engineer, tx.user_id).keys() { @days.remove(id) }
+  State { days: _, crew: _ } = self  // A new table won't compile until it's listed here.
+  for id in @days.all_with_key(it => it.engineer, tx.user_id).keys() { @remove_day(id) }
+  for key in @crew.all_with_key(it => it.member, tx.user_id).keys() { @crew.remove(key) }
 }
 
 pub State is saved_state.Stored {
@@ -33,7 +55,7 @@ pub State is saved_state.Stored {
 
   // This runs after every change, whichever route made it. If a rule is broken, nothing is saved.
   fn rules(before: State, after: State, edit tx: Tx) {
-    State { days } = after  // A new table won't compile until it's listed here.
+    State { days, crew } = after  // A new table won't compile until it's listed here.
 
     only_engineer = days.all_changes(before.days, (_, old_day, new_day) => {
       old_day?.owner == new_day?.owner
@@ -43,11 +65,29 @@ pub State is saved_state.Stored {
 
     tx.guard_rule("only its engineer creates or deletes a day", only_engineer)
 
-    within_quota = days.count_by(it => it.engineer, tx.user_id) <= max_days
+    only_crew = days.all_changes(before.days, (id, old_day, _) => {
+      old_day is none or before.crew.has((id, tx.user_id))
+    })
+
+    tx.guard_rule("only its crew changes a day", only_crew)
+
+    chosen_by_engineer = crew.all_changes(before.crew, ((id, member_id), _, new_role) => {
+      engineer_id = (before.days.get(id) else days.get(id))?.owner
+      engineer_id == tx.user_id or (member_id == tx.user_id and new_role is none)
+    })
+
+    tx.guard_rule("the engineer chooses the crew, though anyone may leave", chosen_by_engineer)
+
     tx.guard_rule(
       "an engineer's days are limited",
-      within_quota,
+      days.count_by(it => it.engineer, tx.user_id) <= max_days,
       message: "You have too many days.",
+    )
+
+    tx.guard_rule(
+      "a crew's size is limited",
+      crew.all_changes(before.crew, ((id, _), _, _) => crew.count_under(id) <= max_crew),
+      message: "The crew is full.",
     )
   }
 }

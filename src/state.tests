@@ -1,15 +1,18 @@
 // These tests break each rule in `State.rules` on purpose. The routes never do, so nothing else
 // would notice if a rule were weakened or removed.
+import ./brief { Brief }
 import ./samples { full_supplies, sample_brief }
+import ./setup { Name }
 
-fn put_day(edit state: State, id: Str, engineer: Str) {
-  state.days.put(id, Private(engineer, Day(sample_brief(), full_supplies())))
+fn put_day(edit state: State, id: Str, engineer: Str, name: Name = "Spa") {
+  state.days.put(id, Private(engineer, Day(Brief { ..sample_brief(), name }, full_supplies())))
 }
 
-// Ann is the engineer of the day "spa".
+// Ann is the engineer of the day "spa", and Mo is its mechanic.
 fn sample_state() -> State {
   var state = State {}
-  put_day(edit state, "spa", "ann")
+  state.add_day("spa", "ann", Day(sample_brief(), full_supplies()))
+  state.crew.put(("spa", "mo"), :mechanic)
   state
 }
 
@@ -24,9 +27,31 @@ fn is_allowed(user_id: Str, make_edit: fn(edit State)) -> Bool {
 test "only its engineer creates or deletes a day" {
   expect is_allowed("ann", state => state.days.remove("spa"))
   expect is_allowed("bo", state => put_day(edit state, "monza", "bo"))
-  expect not is_allowed("bo", state => state.days.remove("spa"))
+  expect not is_allowed(each("bo", "mo"), state => state.days.remove("spa"))
   expect not is_allowed("bo", state => put_day(edit state, "monza", "ann"))
   expect not is_allowed("bo", state => put_day(edit state, "spa", "bo"))
+  expect not is_allowed("mo", state => put_day(edit state, "spa", "mo"))
+}
+
+test "only its crew changes a day" {
+  expect is_allowed("mo", state => put_day(edit state, "spa", "ann", "Spa, day 2"))
+  expect not is_allowed("bo", state => put_day(edit state, "spa", "ann", "Spa, day 2"))
+}
+
+test "the engineer chooses the crew, though anyone may leave" {
+  expect is_allowed("ann", state => state.crew.put(("spa", "bo"), :timekeeper))
+  expect is_allowed("mo", state => state.crew.remove(("spa", "mo")))
+  expect not is_allowed("bo", state => state.crew.put(("spa", "bo"), :timekeeper))
+  expect not is_allowed("mo", state => state.crew.put(("spa", "mo"), :engineer))
+  expect not is_allowed("mo", state => state.crew.remove(("spa", "ann")))
+}
+
+test "a crew has at most 50 people" {
+  expect is_allowed("ann", state => for i in 2..50 { state.crew.put(("spa", "{i}"), :mechanic) })
+  expect not is_allowed(
+    "ann",
+    state => for i in 2..51 { state.crew.put(("spa", "{i}"), :mechanic) },
+  )
 }
 
 test "an engineer has at most 200 days" {
@@ -36,7 +61,9 @@ test "an engineer has at most 200 days" {
 
 test "a removed member's days are deleted, and nobody else's are" {
   var state = sample_state(), tx = saved_state.fake_tx("ann", Moment.epoch())
-  put_day(edit state, "monza", "bo")
+  state.add_day("monza", "bo", Day(sample_brief(), full_supplies()))
+  state.crew.put(("monza", "ann"), :timekeeper)
   state.remove_member(edit tx, "ann")
+  expect state.crew.all().keys() == [("monza", "bo")]
   expect state.days.all().keys() == ["monza"]
 }
