@@ -30,3 +30,21 @@ pub type Settings = List<Setting>
 fn has_distinct_names(settings: [Setting]) -> Bool {
   settings.all(setting => settings.count(other => other.name == setting.name) == 1)
 }
+
+// A value for each setting, in the order of the engineer's list.
+pub type Setup = List<Value>
+
+// A move of one setting, which is given by its position in that list.
+pub data Adjustment { setting: Size, from: Value, to: Value }
+
+pub fn adjusted(setup: Setup, adjustment: Adjustment) -> Setup {
+  require adjustment.setting < setup.size
+  claim result.size == setup.size
+  claim every i, value in result {
+    value == if i == adjustment.setting { adjustment.to } else { setup[i] }
+  }
+
+  var changed = copy setup
+  changed[adjustment.setting] = adjustment.to
+  changed
+}

@@ -1,0 +1,62 @@
+// The runs that the car has done, and which of their laps count.
+import json { Json }
+import ./brief { LapMs }
+import ./drift { CleanLap }
+import ./setup { Adjustment, Setup }
+
+// Every run has an out lap and an in lap, which use fuel and tires but aren't timed.
+pub const untimed_laps = 2
+
+// A run with fewer clean laps than this is spoiled, and isn't compared with anything.
+pub const min_clean_laps = 3
+
+pub data Lap is Json { time_ms: LapMs, obstructed: Bool = false }
+pub type Laps = List<Lap> where it.size <= 60, "can have at most 60 laps"
+
+// Why an adjustment was chosen for a trial.
+pub type Decision = new_setting | go_further | go_back | repeat
+
+pub Decision is Json {
+  go_further as "continue"
+  go_back as "reverse"
+}
+
+pub data Trial { decision: Decision, adjustment: Adjustment }
+
+pub data Run {
+  setup: Setup,
+  trial: Trial?,  // none for a baseline run
+  stint: Size,    // Runs are compared only within a stint, which a stop ends.
+  out_lap: Size,  // how many laps the car had driven that day before this run
+  laps: Laps,     // the timed ones
+  ended_at: Moment,
+}
+
+// This is the only way that a lap's time gets into an estimate.
+pub fn Run.clean_laps(self) -> List<CleanLap> {
+  claim result.size == @laps.count(lap => not lap.obstructed)
+  claim every clean in result {
+    @laps.get(clean.number - @out_lap - 1) is some(lap)
+      and not lap.obstructed
+      and lap.time_ms == clean.ms
+  }
+
+  claim every i in 1..result.size { result[i - 1].number < result[i].number }
+
+  var clean = List<CleanLap>()
+  for i, lap in @laps {
+    if not lap.obstructed {
+      clean.push(CleanLap { number: @out_lap + 1 + i, ms: lap.time_ms })
+    }
+  }
+
+  clean
+}
+
+pub fn Run.is_usable(self) -> Bool {
+  claim result == (@laps.count(lap => not lap.obstructed) >= 3)
+
+  @laps.count(lap => not lap.obstructed) >= min_clean_laps
+}
+
+pub fn Run.is_baseline_of(self, setup: Setup) -> Bool { @trial is none and @setup == setup }
