@@ -1,0 +1,55 @@
+// Decides whether a change is a real gain, from the comparisons that it has had so far.
+import ./brief { MinGainMs }
+import ./drift { Estimate }
+
+pub const max_comparisons = 3
+
+// An `undecided` change is compared again. One that's still too close to call after
+// `max_comparisons` is `inconclusive`, and isn't kept.
+pub type Verdict = accepted | rejected | undecided | inconclusive
+
+pub data Worth { gain_ms: Int, margin_ms: Int, verdict: Verdict }
+
+pub fn judge(estimates: [Estimate], min_gain_ms: MinGainMs) -> Worth {
+  require not estimates.is_empty()
+  claim if result.verdict is :accepted {
+    result.gain_ms >= min_gain_ms and result.gain_ms > result.margin_ms
+  }
+
+  // A change that any comparison found to be no faster is never accepted.
+  claim if result.verdict is :accepted {
+    every estimate in estimates { estimate.gain_ms > 0 }
+  }
+
+  // Repeats come to an end.
+  claim if result.verdict is :undecided { estimates.size < 3 }
+
+  gains = estimates.map(estimate => estimate.gain_ms)
+  gain_ms = gains.sum() / gains.size
+  least = gains.min() else panic("there's an estimate")
+  most = gains.max() else panic("there's an estimate")
+  prove gains.sum() <= most * gains.size
+  prove every i, estimate in estimates { least <= gains[i] and gains[i] == estimate.gain_ms }
+
+  // Comparisons that disagree show that the track didn't change steadily, so they widen the margin.
+  lap_margin_ms = estimates.sum(estimate => estimate.margin_ms.pow(2)).isqrt() / estimates.size
+  margin_ms = max(lap_margin_ms, most - least)
+
+  // One sudden change in the track can fake a corrected gain, but can't make a trial beat both of
+  // its baseline runs. So a gain that rests on the correction has to be seen twice.
+  is_confirmed = estimates.size > 1 or estimates[0].outright_ms > margin_ms
+
+  verdict: Verdict = if gain_ms >= min_gain_ms and gain_ms > margin_ms and is_confirmed {
+    :accepted
+  } else if gain_ms + margin_ms / 2 < min_gain_ms {
+    // Half the margin is enough here. Dropping a small gain costs less than keeping a loss, and
+    // each repeat takes two runs.
+    :rejected
+  } else if estimates.size < max_comparisons {
+    :undecided
+  } else {
+    :inconclusive
+  }
+
+  Worth { gain_ms, margin_ms, verdict }
+}

@@ -1,0 +1,34 @@
+// A comparison on a track that didn't change.
+fn seen(gain_ms: Int, margin_ms: Int) -> Estimate {
+  Estimate { gain_ms, margin_ms, outright_ms: gain_ms }
+}
+
+fn verdict_of(estimates: [Estimate]) -> Verdict { judge(estimates, 50).verdict }
+
+test "a gain has to reach the engineer's minimum, and pass the margin" {
+  expect verdict_of([seen(50, 0)]) == :accepted
+  expect verdict_of([seen(49, 0)]) == :rejected
+  expect verdict_of([seen(101, 100)]) == :accepted
+  expect verdict_of([seen(100, 100)]) == :undecided
+}
+
+test "a change is dropped once a worthwhile gain is unlikely" {
+  expect verdict_of([seen(-300, 100)]) == :rejected
+  expect verdict_of([seen(-1, 100)]) == :rejected
+  expect verdict_of([seen(0, 100)]) == :undecided
+}
+
+test "repeats narrow the margin, and stop after three comparisons" {
+  expect judge([seen(90, 100), seen(70, 100)], 50)
+    == Worth { gain_ms: 80, margin_ms: 70, verdict: :accepted }
+  expect verdict_of([seen(50, 100), seen(50, 100)]) == :undecided
+  expect verdict_of([seen(50, 100), seen(50, 100), seen(50, 100)]) == :inconclusive
+}
+
+test "a gain that rests on the drift correction has to be seen twice" {
+  corrected = Estimate { gain_ms: 400, margin_ms: 50, outright_ms: 0 }
+  expect verdict_of([corrected]) == :undecided
+  expect verdict_of([corrected, corrected]) == :accepted
+  expect verdict_of([corrected, seen(10, 50)]) == :undecided
+  expect verdict_of([corrected, seen(10, 50), seen(10, 50)]) == :inconclusive
+}
