@@ -1,6 +1,6 @@
 // What the engineer says about a test day before it begins.
 import json { Json }
-import ./setup { Name, Settings }
+import ./setup { Name, Settings, Setup }
 import ./supplies { FuelPerLap }
 
 pub type LapMs = Int where 1_000 <= it <= 3_600_000
@@ -16,3 +16,5 @@ pub data Brief is Json {
   min_gain_ms: MinGainMs = 50,  // the smallest gain per lap that's worth keeping
   settings: Settings,
 }
+
+pub fn Brief.starting_setup(self) -> Setup { @settings.map(setting => setting.value) }

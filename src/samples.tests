@@ -1,6 +1,7 @@
 // Values that several modules' tests start from.
-import ./brief { Brief }
-import ./setup { Setting }
+import ./brief { Brief, LapMs }
+import ./runs { Lap, Run, Trial }
+import ./setup { Adjustment, Setting, Setup }
 import ./supplies { Supplies }
 
 pub fn wing() -> Setting {
@@ -23,3 +24,31 @@ pub fn sample_brief() -> Brief {
 }
 
 pub fn full_supplies() -> Supplies { Supplies { fuel_ml: 100_000, tire_laps: 60 } }
+
+// Runs of five equal laps, for tests of what the service makes of them.
+pub data RunLog { runs: List<Run> = [], stint: Size = 0 }
+
+pub fn RunLog.baseline(edit self, take setup: Setup, time_ms: LapMs) { @add(setup, none, time_ms) }
+
+pub fn RunLog.trial(edit self, baseline: Setup, adjustment: Adjustment, time_ms: LapMs) {
+  trial = Trial { decision: :new_setting, adjustment }
+  @add(setup.adjusted(baseline, adjustment), trial, time_ms)
+}
+
+// A trial between two baseline runs.
+pub fn RunLog.compare(edit self, baseline: Setup, adjustment: Adjustment, gain_ms: Int) {
+  @baseline(baseline, 90_000)
+  @trial(baseline, adjustment, 90_000 - gain_ms)
+  @baseline(baseline, 90_000)
+}
+
+// Marks every lap of a run as obstructed.
+pub fn RunLog.spoil(edit self, run: Size) {
+  for i in 0..@runs[run].laps.size { @runs[run].laps[i].obstructed = true }
+}
+
+fn RunLog.add(edit self, take setup: Setup, trial: Trial?, time_ms: LapMs) {
+  laps = List.filled(5, Lap { time_ms })
+  out_lap = 7 * @runs.size
+  @runs.push(Run { setup, trial, stint: @stint, out_lap, laps, ended_at: Moment.epoch() })
+}

@@ -37,6 +37,8 @@ pub type Setup = List<Value>
 // A move of one setting, which is given by its position in that list.
 pub data Adjustment { setting: Size, from: Value, to: Value }
 
+pub fn Adjustment.undone(self) -> Adjustment { Adjustment { ..self, from: @to, to: @from } }
+
 pub fn adjusted(setup: Setup, adjustment: Adjustment) -> Setup {
   require adjustment.setting < setup.size
   claim result.size == setup.size

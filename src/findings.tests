@@ -1,0 +1,62 @@
+import ./samples { RunLog, sample_brief }
+
+const start: Setup = [5, -3]
+const more_wing = Adjustment { setting: 0, from: 5, to: 6 }
+const less_camber = Adjustment { setting: 1, from: -3, to: -2.75 }
+
+fn findings_of(log: RunLog) -> Findings { review(sample_brief(), log.runs) }
+
+test "a faster trial isn't accepted until a baseline run follows it" {
+  var log = RunLog {}
+  log.baseline(start, 90_000)
+  log.trial(start, more_wing, 89_000)
+  expect findings_of(log) == Findings { changes: [], baseline: start }
+
+  log.baseline(start, 90_000)
+  found = findings_of(log)
+  expect found.baseline == [6, -3]
+  expect found.changes.map(change => change.worth.gain_ms) == [1_000]
+}
+
+test "a trial isn't compared if any of its three runs is spoiled" {
+  var log = RunLog {}
+  log.compare(start, more_wing, 1_000)
+  log.spoil(each(0..3))
+  expect findings_of(log).changes.is_empty()
+}
+
+test "a spoiled run between two others is passed over" {
+  var log = RunLog {}
+  log.baseline(start, 90_000)
+  log.trial(start, more_wing, 95_000)
+  log.spoil(1)
+  log.trial(start, more_wing, 89_000)
+  log.baseline(start, 90_000)
+  [change] = findings_of(log).changes else panic("there's one change")
+  expect change.comparisons.map(each => (each.before, each.trial, each.after)) == [(0, 2, 3)]
+}
+
+test "a comparison doesn't span a stop" {
+  var log = RunLog {}
+  log.compare(start, more_wing, 1_000)
+  for run in each(1, 2)..3 { log.runs[run].stint = 1 }
+  expect findings_of(log).changes.is_empty()
+}
+
+test "a repeat adds to the same change" {
+  var log = RunLog {}
+  log.compare(start, more_wing, 300)
+  log.compare(start, more_wing, 200)
+  [change] = findings_of(log).changes else panic("there's one change")
+  expect change.comparisons.size == 2 and change.worth.gain_ms == 250
+}
+
+test "what was built on an overturned change is dropped with it" {
+  var log = RunLog {}
+  log.compare(start, more_wing, 300)
+  log.compare([6, -3], less_camber, 300)
+  expect findings_of(log).baseline == [6, -2.75]
+
+  log.spoil(1)
+  expect findings_of(log) == Findings { changes: [], baseline: start }
+}
