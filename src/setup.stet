@@ -12,6 +12,10 @@ pub type Minutes = Int where 0 <= it <= 1_440
 
 pub type Direction = up | down
 
+pub fn Direction.opposite(self) -> Direction {
+  if self is :up { :down } else { :up }
+}
+
 // `value` is where the setting starts the day. Each trial moves it by one `step`.
 pub data Setting is Json {
   name: Name,
@@ -22,6 +26,12 @@ pub data Setting is Json {
   change_minutes: Minutes,
   try_first: Direction = :up,
 } where min <= value <= max, "needs a value from its min to its max"
+
+// Returns the value that's one step away, or none if that's outside the setting's range.
+pub fn Setting.stepped(self, from: Value, direction: Direction) -> Value? {
+  to: Thousandths = if direction is :up { from + @step } else { from - @step }
+  if @min <= to <= @max { to } else { none }
+}
 
 pub type Settings = List<Setting>
   where 1 <= it.size <= 100 and has_distinct_names(it),
@@ -36,6 +46,10 @@ pub type Setup = List<Value>
 
 // A move of one setting, which is given by its position in that list.
 pub data Adjustment { setting: Size, from: Value, to: Value }
+
+pub fn Adjustment.direction(self) -> Direction {
+  if @to > @from { :up } else { :down }
+}
 
 pub fn Adjustment.undone(self) -> Adjustment { Adjustment { ..self, from: @to, to: @from } }
 

@@ -1,0 +1,58 @@
+import ./samples { RunLog, camber, sample_brief, wing }
+
+fn wing_move(decision: Decision, from: Value, to: Value) -> Trial {
+  Trial { decision, adjustment: Adjustment { setting: 0, from, to } }
+}
+
+const new_camber = Trial {
+  decision: :new_setting,
+  adjustment: Adjustment { setting: 1, from: -3, to: -2.75 },
+}
+
+// Each result is a move of the wing, and its gain.
+fn trials_after(results: [(Value, Value, Int)], brief: Brief = sample_brief()) -> List<Trial> {
+  var log = RunLog {}
+  for (from, to, gain_ms) in results {
+    log.compare([from, -3], Adjustment { setting: 0, from, to }, gain_ms)
+  }
+
+  trials(brief, findings.review(brief, log.runs))
+}
+
+test "the quickest setting to change goes first" {
+  expect trials_after([]) == [wing_move(:new_setting, 5, 6), new_camber]
+  slow_wing = Brief {
+    ..sample_brief(),
+    settings: [Setting { ..wing(), change_minutes: 20 }, camber()],
+  }
+
+  expect trials_after([], slow_wing)[0] == new_camber
+
+  // But a setting that has been started is finished first.
+  expect trials_after([(5, 6, 200)], slow_wing)[0] == wing_move(:go_further, 6, 7)
+}
+
+test "a gain is continued, a first loss is reversed, and no effect moves on" {
+  expect trials_after([(5, 6, 200)]) == [wing_move(:go_further, 6, 7), new_camber]
+  expect trials_after([(5, 6, -200)]) == [wing_move(:go_back, 5, 4), new_camber]
+  expect trials_after([(5, 6, -200), (5, 4, 200)]) == [wing_move(:go_further, 4, 3), new_camber]
+  expect trials_after([(5, 6, each(-49, 0, 49))]) == [new_camber]
+}
+
+test "a setting is done once both of its neighbors are slower" {
+  expect trials_after([(5, 6, 200), (6, 7, -200)]) == [new_camber]
+  expect trials_after([(5, 6, -200), (5, 4, -200)]) == [new_camber]
+}
+
+test "an unclear result is repeated" {
+  expect trials_after([(5, 6, 400), (5, 6, 0)])[0] == wing_move(:repeat, 5, 6)
+}
+
+fn at_most(max: Value) -> Brief {
+  Brief { ..sample_brief(), settings: [Setting { ..wing(), max }, camber()] }
+}
+
+test "a setting stays in its range" {
+  expect trials_after([], at_most(5))[0] == wing_move(:new_setting, 5, 4)
+  expect trials_after([(5, 6, 200)], at_most(6.999)) == [new_camber]
+}
