@@ -18,3 +18,7 @@ pub data Brief is Json {
 }
 
 pub fn Brief.starting_setup(self) -> Setup { @settings.map(setting => setting.value) }
+
+pub fn Brief.change_minutes(self, from: Setup, to: Setup) -> Int {
+  setup.adjustments(from, to).sum(adjustment => @settings[adjustment.setting].change_minutes)
+}

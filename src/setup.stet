@@ -64,3 +64,17 @@ pub fn adjusted(setup: Setup, adjustment: Adjustment) -> Setup {
   changed[adjustment.setting] = adjustment.to
   changed
 }
+
+// What the mechanics have to do to get from one setup to another.
+pub fn adjustments(from: Setup, to: Setup) -> List<Adjustment> {
+  require from.size == to.size
+
+  var needed = List<Adjustment>()
+  for setting, value in from {
+    if value != to[setting] {
+      needed.push(Adjustment { setting, from: value, to: to[setting] })
+    }
+  }
+
+  needed
+}

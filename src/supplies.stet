@@ -6,3 +6,14 @@ pub type FuelPerLap = Int where 1 <= it <= 1_000_000
 pub type TireLaps = Int where 0 <= it <= 100_000
 
 pub data Supplies is Json { fuel_ml: Milliliters, tire_laps: TireLaps }
+
+// The whole laps that the car can still do.
+pub fn Supplies.laps_left(self, fuel_per_lap_ml: FuelPerLap) -> Size {
+  claim @cover(result, fuel_per_lap_ml) and not @cover(result + 1, fuel_per_lap_ml)
+
+  min(@fuel_ml / fuel_per_lap_ml, @tire_laps)
+}
+
+pub spec fn Supplies.cover(self, laps: Int, fuel_per_lap_ml: Int) -> Bool {
+  laps * fuel_per_lap_ml <= @fuel_ml and laps <= @tire_laps
+}

@@ -1,0 +1,114 @@
+// Decides what the crew does next.
+//
+// A comparison is three runs: baseline, trial, baseline. The planner starts one only if all of it
+// fits the fuel, the tires and the time that are left, and makes the runs shorter if that helps.
+import ./brief { Brief }
+import ./runs { Run, Trial, min_clean_laps, untimed_laps }
+import ./setup { Setup }
+import ./supplies { Supplies }
+import ./findings
+import ./search
+
+pub type Purpose = opening_baseline | trial | closing_baseline
+
+// What a run is for: its place in a comparison, and the trial that's being compared.
+pub data Aim { purpose: Purpose, trial: Trial }
+
+pub type Ending = all_tested | out_of_time
+
+// A change with no aim puts the car back on the baseline, before a stop or at the end of the day.
+// A run's `laps` include its out lap and its in lap.
+pub type Step = change(setup: Setup, aim: Aim?) | run(laps: Size, aim: Aim) | stop | finish(Ending)
+
+pub data Situation {
+  brief: read Brief,
+  runs: [Run],
+  stint: Size,
+  car: read Setup,
+  supplies: Supplies,
+  ms_left: Int,
+}
+
+const shortest_run = min_clean_laps + untimed_laps
+
+// What a stop has to leave in the car for testing to go on.
+pub const laps_for_comparison = 3 * shortest_run
+
+pub fn next_step(now: Situation) -> Step {
+  claim if result is :run(laps, _) {
+    laps >= 5
+      and now.supplies.cover(laps, now.brief.fuel_per_lap_ml)
+      and laps * now.brief.lap_ms <= now.ms_left
+  }
+
+  // A trial isn't wasted for want of fuel or tires for the baseline run after it.
+  claim if result is :run(laps, aim) and aim.purpose is :trial {
+    now.supplies.cover(2 * laps, now.brief.fuel_per_lap_ml)
+  }
+
+  found = findings.review(now.brief, now.runs)
+  baseline = found.baseline
+  recent = now.runs.filter(run => run.stint == now.stint and run.is_usable())
+
+  if open_trial(recent, baseline) is some(trial) and now.run_length([baseline]) is some(laps) {
+    return now.go_out(baseline, laps, Aim { purpose: :closing_baseline, trial })
+  }
+
+  // One comparison's closing run opens the next, unless the baseline has moved.
+  is_opened = recent.last() is some(last) and last.is_baseline_of(baseline)
+  trials = search.trials(now.brief, found)
+  for trial in trials {
+    tried = setup.adjusted(baseline, trial.adjustment)
+    if is_opened and now.run_length([tried, copy baseline]) is some(laps) {
+      return now.go_out(tried, laps, Aim { purpose: :trial, trial })
+    }
+
+    whole = [copy baseline, tried, copy baseline]
+    if now.run_length(whole) is some(laps) {
+      return now.go_out(baseline, laps, Aim { purpose: :opening_baseline, trial })
+    }
+
+    if now.laps_in_time(whole) >= laps_for_comparison {
+      return now.after_restoring(baseline, :stop)
+    }
+  }
+
+  now.after_restoring(baseline, :finish(if trials.is_empty() { :all_tested } else { :out_of_time }))
+}
+
+// Returns the trial that only lacks its closing baseline run.
+fn open_trial(recent: [Run], baseline: Setup) -> Trial? {
+  [opening, last] = recent.last_items(2) else return none
+  trial = try last.trial
+  is_current = last.setup == setup.adjusted(baseline, trial.adjustment)
+  if is_current and opening.is_baseline_of(baseline) { trial } else { none }
+}
+
+// The laps that each run can have, if there's to be one on each of these setups.
+fn Situation.run_length(self, setups: [Setup]) -> Size? {
+  require not setups.is_empty()
+
+  room = min(@supplies.laps_left(@brief.fuel_per_lap_ml), @laps_in_time(setups))
+  laps = min(@brief.timed_laps + untimed_laps, room / setups.size)
+  if laps >= shortest_run { laps } else { none }
+}
+
+// The whole laps that there's time for, once the car has been changed to each setup in turn.
+fn Situation.laps_in_time(self, setups: [Setup]) -> Int {
+  claim result * @brief.lap_ms <= @ms_left
+
+  var minutes = 0
+  for i, next in setups {
+    minutes += @brief.change_minutes(if i == 0 { @car } else { setups[i - 1] }, next)
+  }
+
+  (@ms_left - minutes * 60_000).floor_div(@brief.lap_ms)
+}
+
+fn Situation.go_out(self, setup: Setup, laps: Size, aim: Aim) -> Step {
+  if @car == setup { :run(laps, aim) } else { :change(setup, aim) }
+}
+
+fn Situation.after_restoring(self, baseline: Setup, take step: Step) -> Step {
+  if @car == baseline { step } else { :change(baseline, none) }
+}
