@@ -20,13 +20,13 @@ data NewDay is Json { brief: format.Flat<Brief>, supplies: Supplies }
 data DayView is Json { id: Text, brief: format.Flat<Brief>, supplies: Supplies }
 
 fn view(id: Str, day: Day) -> DayView {
-  DayView { id, brief: format.Flat(day.brief), supplies: day.supplies }
+  DayView { id, brief: format.Flat(day.progress.brief), supplies: day.progress.supplies }
 }
 
 fn create(caller: SignedIn<Text>, request: Request, new: NewDay) -> Response {
   database.write(request, caller, (state, tx) => {
     id = tx.new_id()
-    day = Day(new.brief.value, new.supplies)
+    day = Day(new.brief.value, new.supplies, tx.now)
     state.add_day(id, tx.user_id, day)
     Created(view(id, day)).respond()
   })
@@ -42,7 +42,7 @@ fn list(caller: SignedIn<Text>, request: Request, wanted: Wanted) -> DayList {
   database.read(request, state => {
     places = state.crew.all_with_key(it => it.member, caller.id).reversed()
     page = places.page(wanted.from, wanted.limit, ((id, _), role) => {
-      brief = access.day(state, caller, id).brief
+      brief = access.day(state, caller, id).progress.brief
       DaySummary { id, name: brief.name, closes_at: brief.closes_at, role }
     })
 

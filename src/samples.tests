@@ -1,5 +1,6 @@
 // Values that several modules' tests start from.
 import ./brief { Brief, LapMs }
+import ./day { Day }
 import ./runs { Lap, Run, Trial }
 import ./setup { Adjustment, Setting, Setup }
 import ./supplies { Supplies }
@@ -24,6 +25,10 @@ pub fn sample_brief() -> Brief {
 }
 
 pub fn full_supplies() -> Supplies { Supplies { fuel_ml: 100_000, tire_laps: 60 } }
+
+pub fn sample_day(brief: Brief = sample_brief()) -> Day {
+  Day(brief, full_supplies(), Moment.epoch())
+}
 
 // Runs of five equal laps, for tests of what the service makes of them.
 pub data RunLog { runs: List<Run> = [], stint: Size = 0 }

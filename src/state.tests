@@ -1,17 +1,17 @@
 // These tests break each rule in `State.rules` on purpose. The routes never do, so nothing else
 // would notice if a rule were weakened or removed.
 import ./brief { Brief }
-import ./samples { full_supplies, sample_brief }
+import ./samples { sample_brief, sample_day }
 import ./setup { Name }
 
 fn put_day(edit state: State, id: Str, engineer: Str, name: Name = "Spa") {
-  state.days.put(id, Private(engineer, Day(Brief { ..sample_brief(), name }, full_supplies())))
+  state.days.put(id, Private(engineer, sample_day(Brief { ..sample_brief(), name })))
 }
 
 // Ann is the engineer of the day "spa", and Mo is its mechanic.
 fn sample_state() -> State {
   var state = State {}
-  state.add_day("spa", "ann", Day(sample_brief(), full_supplies()))
+  state.add_day("spa", "ann", sample_day())
   state.crew.put(("spa", "mo"), :mechanic)
   state
 }
@@ -61,7 +61,7 @@ test "an engineer has at most 200 days" {
 
 test "a removed member's days are deleted, and nobody else's are" {
   var state = sample_state(), tx = saved_state.fake_tx("ann", Moment.epoch())
-  state.add_day("monza", "bo", Day(sample_brief(), full_supplies()))
+  state.add_day("monza", "bo", sample_day())
   state.crew.put(("monza", "ann"), :timekeeper)
   state.remove_member(edit tx, "ann")
   expect state.crew.all().keys() == [("monza", "bo")]

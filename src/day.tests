@@ -1,0 +1,48 @@
+import ./runs { Lap }
+import ./samples { sample_day }
+import ./findings
+
+const now = Moment.epoch()
+
+fn even_laps(time_ms: brief.LapMs, count: Size = 5) -> Laps { List.filled(count, Lap { time_ms }) }
+
+// Confirms any change, and then does the proposed run.
+fn Day.drive(edit self, time_ms: brief.LapMs, at: Moment = now) {
+  if @step is :change(_, _) { @confirm_change(@step_number, at) }
+  @record_run(@step_number, even_laps(time_ms), at)
+}
+
+fn Day.baseline(self) -> Setup { findings.review(@progress.brief, @progress.runs).baseline }
+
+test "a faster setup becomes the baseline after its third run" {
+  var day = sample_day()
+  day.drive(90_000)
+  day.drive(89_700)
+  expect day.progress.car == [6, -3] and day.baseline() == [5, -3]
+  day.drive(90_000)
+  expect day.baseline() == [6, -3] and day.step is :change([6, -3], _)
+  expect day.progress.runs.map(run => run.out_lap) == [0, 7, 14]
+}
+
+test "only the current step can be reported, and only as what it is" {
+  var day = sample_day()
+  expect day.confirm_change(1, now) fails e and e.code == "wrong_step"
+  expect day.record_run(each(0, 2), even_laps(90_000), now) fails e2 and e2.code == "stale_step"
+  day.drive(90_000)
+  expect day.record_run(2, even_laps(90_000), now) fails e3 and e3.code == "wrong_step"
+}
+
+test "the laps that were really driven come off the fuel and tires" {
+  var day = sample_day()
+  day.record_run(1, [Lap { time_ms: 99_000, obstructed: true }], now)
+  expect day.progress.supplies == Supplies { fuel_ml: 94_000, tire_laps: 57 }
+  day.record_run(2, even_laps(90_000, 50), now)
+  expect day.progress.supplies == Supplies { fuel_ml: 0, tire_laps: 5 } and day.step == :stop
+}
+
+test "a day has at most 500 runs" {
+  light = Brief { ..samples.sample_brief(), fuel_per_lap_ml: 1 }
+  var day = Day(light, Supplies { fuel_ml: 9_000, tire_laps: 9_000 }, now)
+  for step_number in 1..=500 { day.record_run(step_number, [], now) }
+  expect day.record_run(501, [], now) fails e and e.code == "too_many_runs"
+}
