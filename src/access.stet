@@ -2,7 +2,7 @@
 // caller themselves.
 import error
 import server/http { SignedIn }
-import server/private_rows
+import server/private_rows { Private }
 import server/saved_state { Tx }
 import ./day { Day }
 import ./state { Role, State }
@@ -43,6 +43,21 @@ pub fn day(state: State, caller: SignedIn<Text>, id: Str) -> Day {
 
 // Fails unless whoever is making this change may do `job` on that day.
 pub fn permit(state: State, tx: Tx, id: Str, job: Job) { _ = open_day(state, tx.user_id, id, job) }
+
+// Edits a day, if whoever is making this change may do `job` on it, and returns it as it's saved.
+pub fn change_day<E>(
+  edit state: State,
+  tx: Tx,
+  id: Str,
+  job: Job,
+  change: fn(edit Day) fails E,
+) -> Day {
+  var day = open_day(state, tx.user_id, id, job)
+  change(edit day)
+  engineer_id = state.days.get(id)?.owner else panic("the day was just opened")
+  state.days.put(id, Private(engineer_id, day))
+  day
+}
 
 // The engineer may remove anyone else from the crew, and anyone else may leave it.
 pub fn permit_removal(state: State, tx: Tx, id: Str, member_id: Str) {

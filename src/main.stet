@@ -15,6 +15,7 @@ import ./accounts
 import ./crew
 import ./days
 import ./state { database }
+import ./steps
 
 // A saved day can only be read through the function that checks the caller's place on its crew.
 claim never uses private_rows.read_as except [access.open_day]
@@ -23,6 +24,7 @@ fn add_routes(edit router: http.Router<Text>) {
   accounts.add_routes(edit router)
   days.add_routes(edit router)
   crew.add_routes(edit router)
+  steps.add_routes(edit router)
   router.health("/healthz", () => true)
 }
 

@@ -1,9 +1,14 @@
 // These tests run the real server on a simulated network, disk and clock.
 import json
+import tasks
 import server/access_test { Customer }
 import server/request_search
-import server/scenarios { TestClient, anonymous, as_user, day, kill, start, stored_rows, wait }
+import server/scenarios {
+  Reply, TestClient, anonymous, as_user, day, kill, start, stored_rows, wait,
+}
 import server/two_worlds
+import ./runs { Lap }
+import ./brief
 
 fn with_server(scenario: fn()) { scenarios.run(main, scenario) }
 
@@ -36,6 +41,27 @@ fn start_day(name: Str) -> Team {
   expect engineer.post("{path}/crew", assignment("{name}-mo", "mechanic")).status() == 200
   expect engineer.post("{path}/crew", assignment("{name}-tim", "timekeeper")).status() == 200
   Team { path, engineer, mechanic, timekeeper }
+}
+
+fn time_sheet(step: Int, time_ms: brief.LapMs) -> Text {
+  json.object().put("step", step).put("laps", List.filled(5, Lap { time_ms })).finish()
+}
+
+fn Team.next(self) -> Reply { @engineer.get("{@path}/next") }
+
+fn Team.confirm(self, step: Int) -> Reply {
+  @mechanic.post("{@path}/changes", json.object().put("step", step).finish())
+}
+
+fn Team.submit(self, step: Int, time_ms: brief.LapMs) -> Reply {
+  @timekeeper.post("{@path}/runs", time_sheet(step, time_ms))
+}
+
+// Does steps 1 to 5, in which more wing gains 300 ms on a track that's getting faster.
+fn Team.compare_wing(self) -> Reply {
+  expect @submit(1, 90_100).status() == 200 and @confirm(2).status() == 200
+  expect @submit(3, 89_700).status() == 200 and @confirm(4).status() == 200
+  @submit(5, 89_900)
 }
 
 test "a day is saved once for each idempotency key, and survives a crash" with scenarios {
@@ -94,9 +120,67 @@ test "the engineer chooses the crew, and only they can see the day" with scenari
   })
 }
 
+test "the crew is led through a comparison, and on from a gain" with scenarios {
+  with_server(() => {
+    team = start_day("ann")
+    expect team.next().body
+      == `{"action":"run","step":1,"purpose":"opening_baseline",`
+        + `"testing":{"decision":"new_setting","setting":"wing","from":5.000,"to":6.000},`
+        + `"car":{"camber":-3.000,"wing":5.000},"supplies":{"fuel_ml":100000,"tire_laps":60},`
+        + `"laps_left":50,"laps":7,"timed_laps":5}`
+
+    next = team.compare_wing()
+    expect next.text_at("action") == "change" and next.int_at("minutes") == 4
+    expect next.json_at("adjustments") == `[{"setting":"wing","from":5.000,"to":6.000}]`
+    expect next.json_at("testing")
+      == `{"decision":"continue","setting":"wing","from":6.000,"to":7.000}`
+    expect next.int_at("laps_left") == 29
+  })
+}
+
+test "mechanics confirm changes and timekeepers submit laps, or the engineer does" with scenarios {
+  with_server(() => {
+    Team { path, engineer, mechanic, timekeeper } = start_day("ann")
+    expect mechanic.post("{path}/runs", time_sheet(1, 90_000)).status() == 403
+    expect engineer.post("{path}/runs", time_sheet(1, 90_000)).status() == 200
+    expect timekeeper.post("{path}/changes", `{"step":2}`).status() == 403
+    expect engineer.post("{path}/changes", `{"step":2}`).status() == 200
+  })
+}
+
+test "when several people report a step at once, it's recorded once" with scenarios {
+  with_server(() => {
+    team = start_day("ann")
+    replies = simulate(only: [], () => tasks.map_index(3, _ => team.submit(1, 90_000)))
+    expect replies.map(reply => reply.status()).sorted() == [200, 409, 409]
+    expect team.next().int_at("laps_left") == 43
+  })
+}
+
+test "whatever fails, acknowledged steps are kept and retries aren't recorded twice"
+    with scenarios {
+  with_server(() => {
+    team = start_day("ann")
+    replies = simulate(() => [team.submit(1, 90_000), team.confirm(2), team.submit(3, 89_000)])
+    reached = team.next().int_at("step")
+    for i, reply in replies {
+      if reply.end is :status(200) { expect reached > i + 1 }
+    }
+
+    retries = [team.submit(1, 90_000), team.confirm(2), team.submit(3, 89_000)]
+    for i, reply in retries {
+      expect reply.status() == if reached > i + 1 { 409 } else { 200 }
+    }
+
+    expect team.next().int_at("step") == 4 and team.next().int_at("laps_left") == 36
+  })
+}
+
 // The next two tests find each route by themselves, and start from these requests.
 fn set_up_customer(name: Str) -> Customer {
-  Team { path, engineer, mechanic, timekeeper } = start_day(name)
+  team = start_day(name)
+  _ = team.compare_wing()
+  Team { path, engineer, mechanic, timekeeper } = team
   (session, spare) = (log_in(name), sign_up("{name}-spare"))
   spare_id = engineer.post("{path}/crew", assignment("{name}-spare", "mechanic")).text_at("id")
   Customer {

@@ -20,6 +20,14 @@ pub type Ending = all_tested | out_of_time
 // A run's `laps` include its out lap and its in lap.
 pub type Step = change(setup: Setup, aim: Aim?) | run(laps: Size, aim: Aim) | stop | finish(Ending)
 
+pub fn Step.aim(self) -> Aim? {
+  match self {
+    :change(_, aim) => aim
+    :run(_, aim) => aim
+    :stop | :finish(_) => none
+  }
+}
+
 pub data Situation {
   brief: read Brief,
   runs: [Run],

@@ -1,0 +1,109 @@
+// The routes that the crew uses at the track. Each of them replies with the step to do next.
+import error
+import format
+import json { Json }
+import server/http { Request, Response, SignedIn }
+import server/verbs { Verbs }
+import ./access { Job }
+import ./day { Day, Progress }
+import ./planner { Ending, Purpose, laps_for_comparison }
+import ./runs { Laps, untimed_laps }
+import ./state { database }
+import ./supplies { Supplies }
+import ./views { NamedAdjustment, NamedSetup, NamedTrial }
+import ./setup
+
+pub fn add_routes(edit router: http.Router<Text>) {
+  router.read("GET /days/:id/next", show_next)
+  router.write("POST /days/:id/changes", confirm_change)
+  router.write("POST /days/:id/runs", submit_run)
+}
+
+fn show_next(caller: SignedIn<Text>, request: Request, id: Str) -> StepView {
+  database.read(request, state => view(access.day(state, caller, id)))
+}
+
+data Confirmation is Json { step: Int }
+
+fn confirm_change(
+  caller: SignedIn<Text>,
+  request: Request,
+  id: Str,
+  done: Confirmation,
+) -> Response {
+  update(caller, request, id, :work_on_car, (day, now) => day.confirm_change(done.step, now))
+}
+
+data TimeSheet is Json { step: Int, laps: Laps }
+
+fn submit_run(caller: SignedIn<Text>, request: Request, id: Str, sheet: TimeSheet) -> Response {
+  update(caller, request, id, :time_laps, (day, now) => day.record_run(sheet.step, sheet.laps, now))
+}
+
+fn update(
+  caller: SignedIn<Text>,
+  request: Request,
+  id: Str,
+  job: Job,
+  change: fn(edit Day, Moment) fails error.Error,
+) -> Response {
+  database.write(request, caller, (state, tx) => {
+    day = access.change_day(edit state, tx, id, job, day => change(edit day, tx.now))
+    http.json_of(200, view(day))
+  })
+}
+
+// ## The reply
+
+data StepView is Json {
+  step: Int,
+  action: format.Flat<Action>,
+  purpose: Purpose?,  // of the run, or of the run that a change is for
+  testing: NamedTrial?,
+  car: NamedSetup,
+  supplies: Supplies,
+  laps_left: Int,
+}
+
+type Action = change(Work) | run(Outing) | stop(Needs) | finish(Finish)
+Action is Json { tag = :member("action") }
+
+data Work { adjustments: List<NamedAdjustment>, minutes: Int }
+data Outing { laps: Int, timed_laps: Int }
+data Needs { min_fuel_ml: Int, min_tire_laps: Int }
+data Finish { reason: Ending }
+
+fn view(day: Day) -> StepView {
+  Progress { brief, car, supplies, .. } = day.progress
+  aim = day.step.aim()
+  StepView {
+    step: day.step_number,
+    action: format.Flat(action(day)),
+    purpose: aim?.purpose,
+    testing: aim.map(it => views.named_trial(brief, it.trial)),
+    car: views.named_setup(brief, car),
+    supplies,
+    laps_left: supplies.laps_left(brief.fuel_per_lap_ml),
+  }
+}
+
+fn action(day: Day) -> Action {
+  claim if result is :run(outing) {
+    day.progress.supplies.cover(outing.laps, day.progress.brief.fuel_per_lap_ml)
+      and outing.timed_laps + 2 == outing.laps
+  }
+
+  Progress { brief, car, .. } = day.progress
+  match day.step {
+    :change(wanted, _) => :change(Work {
+      adjustments: setup.adjustments(car, wanted).map(it => views.named_adjustment(brief, it)),
+      minutes: brief.change_minutes(car, wanted),
+    })
+    :run(laps, _) => :run(Outing { laps, timed_laps: laps - untimed_laps })
+    :stop => :stop(Needs {
+      min_fuel_ml: laps_for_comparison * brief.fuel_per_lap_ml,
+      min_tire_laps: laps_for_comparison,
+    })
+    :finish(reason) => :finish(Finish { reason })
+  }
+}
