@@ -12,6 +12,9 @@ import ./supplies { Supplies }
 
 const max_runs = 500
 
+// If the car stands idle for longer than this, the track isn't assumed to have changed steadily.
+const max_pause = 30m
+
 pub data Progress {
   brief: Brief,
   supplies: Supplies,
@@ -45,6 +48,7 @@ pub fn Day.confirm_change(edit self, step_number: Int, now: Moment) {
   @check_is_current(step_number)
   :change(setup, _) = @step else fail wrong_step()
   @progress.car = setup
+  @progress.end_stint_if_paused(now)
   @step = @progress.next_step(now)
   @step_number += 1
 }
@@ -74,6 +78,27 @@ pub fn Day.record_run(edit self, step_number: Int, take laps: Laps, now: Moment)
   @step_number += 1
 }
 
+// Takes a fresh reading of the fuel and tires, whether or not a stop was asked for. Lap times jump
+// at a stop, so no comparison spans one.
+pub fn Day.record_stop(edit self, step_number: Int, supplies: Supplies, now: Moment) {
+  claim succeeds == (step_number == old @step_number)
+  claim if succeeds {
+    @progress.supplies == supplies and @progress.stint > old @progress.stint
+  } else {
+    identical(self, old self)
+  }
+
+  @check_is_current(step_number)
+  @progress.supplies = supplies
+  @progress.stint += 1
+
+  // The mechanics may be halfway through a change, so that still has to be confirmed.
+  if @step is not :change(_, _) {
+    @step = @progress.next_step(now)
+    @step_number += 1
+  }
+}
+
 fn Day.check_is_current(self, step_number: Int) {
   if step_number != @step_number {
     fail error.conflict("the day is at step {@step_number}", code: "stale_step")
@@ -85,9 +110,27 @@ fn wrong_step() -> error.Error {
 }
 
 fn Progress.add_run(edit self, trial: runs.Trial?, take laps: Laps, now: Moment) {
-  @supplies = @supplies.after(laps.size + untimed_laps, @brief.fuel_per_lap_ml)
-  out_lap = @runs.sum(run => run.laps.size + untimed_laps)
-  @runs.push(Run { setup: @car, trial, stint: @stint, out_lap, laps, ended_at: now })
+  driven = laps.size + untimed_laps
+  @end_stint_if_paused(now, driven)
+  @supplies = @supplies.after(driven, @brief.fuel_per_lap_ml)
+  @runs.push(Run {
+    setup: @car,
+    trial,
+    stint: @stint,
+    out_lap: @laps_driven(),
+    laps,
+    ended_at: now,
+  })
+}
+
+fn Progress.laps_driven(self) -> Size { @runs.last()?.laps_driven_by_end() else 0 }
+
+// A pause is the time since the last usable run that changes and laps don't account for.
+fn Progress.end_stint_if_paused(edit self, now: Moment, new_laps: Size = 0) {
+  last = @runs.last_where(run => run.stint == @stint and run.is_usable()) else return
+  laps = @laps_driven() - last.laps_driven_by_end() + new_laps
+  busy = 1m * @brief.change_minutes(last.setup, @car) + Duration.from_ms(@brief.lap_ms) * laps
+  if now - last.ended_at > busy + max_pause { @stint += 1 }
 }
 
 fn Progress.next_step(self, now: Moment) -> Step {

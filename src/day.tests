@@ -1,5 +1,5 @@
 import ./runs { Lap }
-import ./samples { sample_day }
+import ./samples { full_supplies, sample_day }
 import ./findings
 
 const now = Moment.epoch()
@@ -38,6 +38,42 @@ test "the laps that were really driven come off the fuel and tires" {
   expect day.progress.supplies == Supplies { fuel_ml: 94_000, tire_laps: 57 }
   day.record_run(2, even_laps(90_000, 50), now)
   expect day.progress.supplies == Supplies { fuel_ml: 0, tire_laps: 5 } and day.step == :stop
+}
+
+test "a low reading withdraws a run that no longer fits" {
+  var day = sample_day()
+  day.record_stop(1, Supplies { fuel_ml: 9_000, tire_laps: 60 }, now)
+  expect day.step == :stop
+  day.record_stop(2, full_supplies(), now)
+  expect day.step is :run(7, _)
+}
+
+test "a change that's under way outlasts a stop, but the comparison starts again" {
+  var day = sample_day()
+  day.drive(90_000)
+  day.drive(89_000)
+  day.record_stop(4, full_supplies(), now)
+  expect day.step_number == 4 and day.step is :change([5, -3], _)
+  day.drive(90_000)
+  expect day.baseline() == [5, -3] and day.step.aim()?.purpose == :trial
+}
+
+// The change back takes 4 minutes, and the run 10.5.
+test "a comparison doesn't span a pause of over 30 minutes" {
+  is_late = each(false, true)
+  var day = sample_day()
+  day.drive(90_000)
+  day.drive(89_000)
+  day.confirm_change(4, now)
+  day.drive(90_000, now + 44m + if is_late { 31s } else { 30s })
+  expect day.baseline() == if is_late { [5, -3] } else { [6, -3] }
+}
+
+test "no trial is run against a baseline from before lunch" {
+  var day = sample_day()
+  day.drive(90_000)
+  day.confirm_change(2, now + 1h)
+  expect day.step is :change([5, -3], _) and day.step.aim()?.purpose == :opening_baseline
 }
 
 test "a day has at most 500 runs" {

@@ -148,6 +148,20 @@ test "mechanics confirm changes and timekeepers submit laps, or the engineer doe
   })
 }
 
+test "a stop is asked for when fuel is short, and a mechanic reports it" with scenarios {
+  with_server(() => {
+    Team { path, mechanic, timekeeper, .. } = start_day("ann")
+    low = `{"step":1,"supplies":{"fuel_ml":29999,"tire_laps":60}}`
+    expect timekeeper.post("{path}/stops", low).status() == 403
+    next = mechanic.post("{path}/stops", low)
+    expect next.text_at("action") == "stop" and next.int_at("min_fuel_ml") == 30_000
+    expect mechanic.post("{path}/stops", low).text_at("error") == "stale_step"
+
+    enough = `{"step":2,"supplies":{"fuel_ml":30000,"tire_laps":60}}`
+    expect mechanic.post("{path}/stops", enough).int_at("laps") == 5
+  })
+}
+
 test "when several people report a step at once, it's recorded once" with scenarios {
   with_server(() => {
     team = start_day("ann")
@@ -180,6 +194,8 @@ test "whatever fails, acknowledged steps are kept and retries aren't recorded tw
 fn set_up_customer(name: Str) -> Customer {
   team = start_day(name)
   _ = team.compare_wing()
+  stop = `{"step":6,"supplies":{"fuel_ml":90000,"tire_laps":39}}`
+  expect team.mechanic.post("{team.path}/stops", stop).status() == 200
   Team { path, engineer, mechanic, timekeeper } = team
   (session, spare) = (log_in(name), sign_up("{name}-spare"))
   spare_id = engineer.post("{path}/crew", assignment("{name}-spare", "mechanic")).text_at("id")

@@ -26,7 +26,7 @@ pub data Trial { decision: Decision, adjustment: Adjustment }
 pub data Run {
   setup: Setup,
   trial: Trial?,  // none for a baseline run
-  stint: Size,    // Runs are compared only within a stint, which a stop ends.
+  stint: Size,    // Runs are compared only within a stint, which a stop or a long pause ends.
   out_lap: Size,  // how many laps the car had driven that day before this run
   laps: Laps,     // the timed ones
   ended_at: Moment,
@@ -58,5 +58,7 @@ pub fn Run.is_usable(self) -> Bool {
 
   @laps.count(lap => not lap.obstructed) >= min_clean_laps
 }
+
+pub fn Run.laps_driven_by_end(self) -> Size { @out_lap + @laps.size + untimed_laps }
 
 pub fn Run.is_baseline_of(self, setup: Setup) -> Bool { @trial is none and @setup == setup }

@@ -17,6 +17,7 @@ pub fn add_routes(edit router: http.Router<Text>) {
   router.read("GET /days/:id/next", show_next)
   router.write("POST /days/:id/changes", confirm_change)
   router.write("POST /days/:id/runs", submit_run)
+  router.write("POST /days/:id/stops", report_stop)
 }
 
 fn show_next(caller: SignedIn<Text>, request: Request, id: Str) -> StepView {
@@ -38,6 +39,18 @@ data TimeSheet is Json { step: Int, laps: Laps }
 
 fn submit_run(caller: SignedIn<Text>, request: Request, id: Str, sheet: TimeSheet) -> Response {
   update(caller, request, id, :time_laps, (day, now) => day.record_run(sheet.step, sheet.laps, now))
+}
+
+data StopReport is Json { step: Int, supplies: Supplies }
+
+fn report_stop(caller: SignedIn<Text>, request: Request, id: Str, stop: StopReport) -> Response {
+  update(
+    caller,
+    request,
+    id,
+    :work_on_car,
+    (day, now) => day.record_stop(stop.step, stop.supplies, now),
+  )
 }
 
 fn update(
