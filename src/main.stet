@@ -14,6 +14,7 @@ import ./access
 import ./accounts
 import ./crew
 import ./days
+import ./reports
 import ./state { database }
 import ./steps
 
@@ -25,6 +26,7 @@ fn add_routes(edit router: http.Router<Text>) {
   days.add_routes(edit router)
   crew.add_routes(edit router)
   steps.add_routes(edit router)
+  reports.add_routes(edit router)
   router.health("/healthz", () => true)
 }
 

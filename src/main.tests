@@ -138,6 +138,30 @@ test "the crew is led through a comparison, and on from a gain" with scenarios {
   })
 }
 
+test "the report gives each change's worth, and the runs that it rests on" with scenarios {
+  with_server(() => {
+    team = start_day("ann")
+    _ = team.compare_wing()
+    expect team.confirm(6).status() == 200 and team.submit(7, 89_500).status() == 200
+    expect team.confirm(8).status() == 200 and team.submit(9, 89_600).status() == 200
+    expect team.confirm(10).status() == 200 and team.submit(11, 89_500).status() == 200
+
+    // The first margin isn't 0, since each run's laps are level while the baselines drift.
+    expect team.mechanic.get("{team.path}/report").body
+      == `{"best_setup":{"camber":-3.000,"wing":6.000},"total_gain_ms":300,"changes":[`
+        + `{"setting":"wing","from":5.000,"to":6.000,"verdict":"accepted","gain_ms":300,`
+        + `"margin_ms":31,"comparisons":[{"runs":[1,2,3],"gain_ms":300,"margin_ms":31}]},`
+        + `{"setting":"wing","from":6.000,"to":7.000,"verdict":"rejected","gain_ms":-100,`
+        + `"margin_ms":0,"comparisons":[{"runs":[4,5,6],"gain_ms":-100,"margin_ms":0}]}]}`
+
+    page = team.mechanic.get("{team.path}/runs?from=2&limit=2")
+    expect page.int_at("runs.size") == 2 and page.int_at("next") == 4
+    expect page.int_at("runs.0.run") == 2 and page.text_at("runs.0.testing.setting") == "wing"
+    expect page.int_at("runs.1.laps.4.time_ms") == 89_900
+    expect team.mechanic.get("{team.path}/runs?from=9").body == `{"runs":[]}`
+  })
+}
+
 test "mechanics confirm changes and timekeepers submit laps, or the engineer does" with scenarios {
   with_server(() => {
     Team { path, engineer, mechanic, timekeeper } = start_day("ann")

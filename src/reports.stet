@@ -1,0 +1,104 @@
+// The routes that show a day's runs, and what each change was worth.
+import format
+import json { Json }
+import server/http { Request, SignedIn }
+import server/verbs { Verbs }
+import ./access
+import ./brief { Brief }
+import ./findings { Change, Comparison }
+import ./runs { Lap, Run }
+import ./state { database }
+import ./verdict { Verdict }
+import ./views { NamedAdjustment, NamedSetup, NamedTrial }
+
+pub fn add_routes(edit router: http.Router<Text>) {
+  router.read("GET /days/:id/report", show_report)
+  router.read("GET /days/:id/runs", list_runs)
+}
+
+data Report is Json { best_setup: NamedSetup, total_gain_ms: Int, changes: List<ChangeView> }
+
+data ChangeView {
+  adjustment: format.Flat<NamedAdjustment>,
+  verdict: Verdict,
+  gain_ms: Int,
+  margin_ms: Int,
+  comparisons: List<ComparisonView>,
+}
+
+// `runs` has the numbers of the baseline run before, the trial and the baseline run after.
+data ComparisonView { runs: [Int; 3], gain_ms: Int, margin_ms: Int }
+
+fn show_report(caller: SignedIn<Text>, request: Request, id: Str) -> Report {
+  database.read(request, state => {
+    progress = access.day(state, caller, id).progress
+    found = findings.review(progress.brief, progress.runs)
+    accepted = found.changes.filter(change => change.worth.verdict is :accepted)
+    Report {
+      best_setup: views.named_setup(progress.brief, found.baseline),
+      total_gain_ms: accepted.sum(change => change.worth.gain_ms),
+      changes: found.changes.map(change => change_view(progress.brief, change)),
+    }
+  })
+}
+
+fn change_view(brief: Brief, change: Change) -> ChangeView {
+  ChangeView {
+    adjustment: format.Flat(views.named_adjustment(brief, change.adjustment)),
+    verdict: change.worth.verdict,
+    gain_ms: change.worth.gain_ms,
+    margin_ms: change.worth.margin_ms,
+    comparisons: change.comparisons.map(comparison_view),
+  }
+}
+
+fn comparison_view(comparison: Comparison) -> ComparisonView {
+  Comparison { before, trial, after, estimate } = comparison
+  ComparisonView {
+    runs: [before + 1, trial + 1, after + 1],
+    gain_ms: estimate.gain_ms,
+    margin_ms: estimate.margin_ms,
+  }
+}
+
+type RunNumber = Int where it >= 1
+type PageSize = Int where 1 <= it <= 100
+data Wanted is http.Query { from: RunNumber = 1, limit: PageSize = 100 }
+data RunList is Json { runs: List<RunView>, next: Int? }
+
+data RunView {
+  run: Int,
+  stint: Int,
+  ended_at: Moment,
+  setup: NamedSetup,
+  testing: NamedTrial?,  // none for a baseline run
+  usable: Bool,
+  laps: List<Lap>,
+}
+
+fn list_runs(caller: SignedIn<Text>, request: Request, id: Str, wanted: Wanted) -> RunList {
+  database.read(request, state => {
+    progress = access.day(state, caller, id).progress
+    first = min(wanted.from - 1, progress.runs.size)
+    end = min(first + wanted.limit, progress.runs.size)
+    RunList {
+      runs: List.filled_by(
+        end - first,
+        i => run_view(progress.brief, first + i, progress.runs[first + i]),
+      ),
+      next: if end < progress.runs.size { end + 1 } else { none },
+    }
+  })
+}
+
+fn run_view(brief: Brief, position: Int, run: Run) -> RunView {
+  RunView {
+    run: position + 1,
+    stint: run.stint + 1,
+    ended_at: run.ended_at,
+    setup: views.named_setup(brief, run.setup),
+    testing: run.trial.map(trial => views.named_trial(brief, trial)),
+    usable: run.is_usable(),
+    laps: run.laps,
+  }
+}
