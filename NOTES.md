@@ -26,3 +26,5 @@
   and a typical lap's time for each lap since.
 - If the car does more laps than its fuel or tires were thought to allow, the run is recorded and
   it's taken to have none left.
+- If a late mark overturns an acceptance, the changes that were tested on top of it leave the report,
+  and the search goes on from before it. Their runs stay listed.

@@ -99,6 +99,31 @@ pub fn Day.record_stop(edit self, step_number: Int, supplies: Supplies, now: Mom
   }
 }
 
+// Runs and laps are numbered from 1. Every estimate follows at once, and so may a verdict.
+pub fn Day.mark_lap(edit self, run_number: Int, lap_number: Int, obstructed: Bool, now: Moment) {
+  claim if succeeds {
+    @progress.runs[run_number - 1].laps[lap_number - 1].obstructed == obstructed
+  }
+
+  if not (1 <= run_number <= @progress.runs.size) { fail error.not_found("there's no such run") }
+  edit run = @progress.runs[run_number - 1]
+  if not (1 <= lap_number <= run.laps.size) { fail error.not_found("there's no such lap") }
+  run.laps[lap_number - 1].obstructed = obstructed
+  @reconsider(now)
+}
+
+// Plans again on new facts. A change or a run may be under way already, so those stand, and the
+// facts are taken into the step after them.
+fn Day.reconsider(edit self, now: Moment) {
+  if @step is :change(_, _) | :run(_, _) { return }
+  @progress.end_stint_if_paused(now)
+  step = @progress.next_step(now)
+  if step != @step {
+    @step = step
+    @step_number += 1
+  }
+}
+
 fn Day.check_is_current(self, step_number: Int) {
   if step_number != @step_number {
     fail error.conflict("the day is at step {@step_number}", code: "stale_step")

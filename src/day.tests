@@ -76,6 +76,31 @@ test "no trial is run against a baseline from before lunch" {
   expect day.step is :change([5, -3], _) and day.step.aim()?.purpose == :opening_baseline
 }
 
+test "late marks take an acceptance back, and reopen a finished day" {
+  one_step = setup.Setting { ..samples.wing(), max: 6 }
+  var day = sample_day(Brief { ..samples.sample_brief(), settings: [one_step] })
+  for time_ms in [90_000, 89_000, 90_000] { day.drive(time_ms) }
+  day.confirm_change(6, now)
+  expect day.step == :finish(:all_tested) and day.baseline() == [6]
+
+  for lap in 1..=2 { day.mark_lap(2, lap, true, now) }
+  expect day.step == :finish(:all_tested) and day.step_number == 7
+  day.mark_lap(2, 3, true, now)
+  expect day.baseline() == [5] and day.step.aim()?.purpose == :trial
+
+  day.mark_lap(2, 3, false, now)
+  expect day.baseline() == [6]
+}
+
+test "a run that's under way outlasts a late mark" {
+  var day = sample_day()
+  day.drive(90_000)
+  day.confirm_change(2, now)
+  for lap in 1..=5 { day.mark_lap(1, lap, true, now) }
+  day.record_run(3, even_laps(89_000), now)
+  expect day.step.aim()?.purpose == :opening_baseline
+}
+
 test "a day has at most 500 runs" {
   light = Brief { ..samples.sample_brief(), fuel_per_lap_ml: 1 }
   var day = Day(light, Supplies { fuel_ml: 9_000, tire_laps: 9_000 }, now)

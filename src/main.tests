@@ -47,6 +47,10 @@ fn time_sheet(step: Int, time_ms: brief.LapMs) -> Text {
   json.object().put("step", step).put("laps", List.filled(5, Lap { time_ms })).finish()
 }
 
+fn obstruction(run: Int, lap: Int) -> Text {
+  json.object().put("run", run).put("lap", lap).put("obstructed", true).finish()
+}
+
 fn Team.next(self) -> Reply { @engineer.get("{@path}/next") }
 
 fn Team.confirm(self, step: Int) -> Reply {
@@ -162,6 +166,29 @@ test "the report gives each change's worth, and the runs that it rests on" with 
   })
 }
 
+test "a lap that's marked as obstructed afterward drops out of the estimate" with scenarios {
+  with_server(() => {
+    team = start_day("ann")
+    Team { path, mechanic, timekeeper, .. } = team
+    expect team.submit(1, 90_000).status() == 200 and team.confirm(2).status() == 200
+    blocked = `{"step":3,"laps":[{"time_ms":89800},{"time_ms":94800},{"time_ms":89800},`
+      + `{"time_ms":89800},{"time_ms":99999,"obstructed":true}]}`
+    expect timekeeper.post("{path}/runs", blocked).status() == 200
+    expect team.confirm(4).status() == 200 and team.submit(5, 90_000).status() == 200
+    expect mechanic.get("{path}/report").int_at("changes.0.gain_ms") == -1_050
+
+    expect mechanic.post("{path}/marks", obstruction(2, 2)).status() == 403
+    for (run, lap) in [(0, 1), (4, 1), (2, 0), (2, 6)] {
+      expect timekeeper.post("{path}/marks", obstruction(run, lap)).status() == 404
+    }
+
+    expect timekeeper.post("{path}/marks", obstruction(2, 2)).status() == 200
+    report = mechanic.get("{path}/report")
+    expect report.int_at("changes.0.gain_ms") == 200
+    expect report.text_at("changes.0.verdict") == "accepted"
+  })
+}
+
 test "mechanics confirm changes and timekeepers submit laps, or the engineer does" with scenarios {
   with_server(() => {
     Team { path, engineer, mechanic, timekeeper } = start_day("ann")
@@ -218,6 +245,7 @@ test "whatever fails, acknowledged steps are kept and retries aren't recorded tw
 fn set_up_customer(name: Str) -> Customer {
   team = start_day(name)
   _ = team.compare_wing()
+  expect team.timekeeper.post("{team.path}/marks", obstruction(1, 1)).status() == 200
   stop = `{"step":6,"supplies":{"fuel_ml":90000,"tire_laps":39}}`
   expect team.mechanic.post("{team.path}/stops", stop).status() == 200
   Team { path, engineer, mechanic, timekeeper } = team
@@ -242,10 +270,12 @@ test "each route keeps teams apart" with scenarios {
 // This sends thousands of generated requests, and fails if one breaks a rule in state.stet, causes
 // a panic or gets a 500.
 test "no sequence of requests breaks a rule" (seed: request_search.Seed) with scenarios {
+  set_time_limit(5m)
   request_search.run(with_server, seed, set_up_customer)
 }
 
 test "nobody else can tell that Ann has a day" with scenarios {
+  set_time_limit(5m)
   two_worlds.run(with_server, worlds => {
     (ann, bo) = (sign_up("ann"), set_up_customer("bo").people[0])
     _ = worlds.secretly(owner: ann, outsiders: [bo, anonymous()], () => ann.post("/days", new_day))

@@ -18,6 +18,7 @@ pub fn add_routes(edit router: http.Router<Text>) {
   router.write("POST /days/:id/changes", confirm_change)
   router.write("POST /days/:id/runs", submit_run)
   router.write("POST /days/:id/stops", report_stop)
+  router.write("POST /days/:id/marks", mark_lap)
 }
 
 fn show_next(caller: SignedIn<Text>, request: Request, id: Str) -> StepView {
@@ -50,6 +51,18 @@ fn report_stop(caller: SignedIn<Text>, request: Request, id: Str, stop: StopRepo
     id,
     :work_on_car,
     (day, now) => day.record_stop(stop.step, stop.supplies, now),
+  )
+}
+
+data Mark is Json { run: Int, lap: Int, obstructed: Bool }
+
+fn mark_lap(caller: SignedIn<Text>, request: Request, id: Str, mark: Mark) -> Response {
+  update(
+    caller,
+    request,
+    id,
+    :time_laps,
+    (day, now) => day.mark_lap(mark.run, mark.lap, mark.obstructed, now),
   )
 }
 
