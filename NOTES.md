@@ -28,3 +28,6 @@
   it's taken to have none left.
 - If a late mark overturns an acceptance, the changes that were tested on top of it leave the report,
   and the search goes on from before it. Their runs stay listed.
+- A step is planned when the one before it is reported. A change or a run then stands until it's
+  answered, even past closing time, since it may be under way. A run that isn't driven is withdrawn
+  by reporting a stop.

@@ -112,6 +112,11 @@ pub fn Day.mark_lap(edit self, run_number: Int, lap_number: Int, obstructed: Boo
   @reconsider(now)
 }
 
+pub fn Day.set_closing_time(edit self, closes_at: Moment, now: Moment) {
+  @progress.brief.closes_at = closes_at
+  @reconsider(now)
+}
+
 // Plans again on new facts. A change or a run may be under way already, so those stand, and the
 // facts are taken into the step after them.
 fn Day.reconsider(edit self, now: Moment) {

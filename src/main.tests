@@ -4,7 +4,7 @@ import tasks
 import server/access_test { Customer }
 import server/request_search
 import server/scenarios {
-  Reply, TestClient, anonymous, as_user, day, kill, start, stored_rows, wait,
+  Reply, TestClient, anonymous, as_user, day, kill, move_clock, start, stored_rows, wait,
 }
 import server/two_worlds
 import ./runs { Lap }
@@ -210,6 +210,25 @@ test "a stop is asked for when fuel is short, and a mechanic reports it" with sc
 
     enough = `{"step":2,"supplies":{"fuel_ml":30000,"tire_laps":60}}`
     expect mechanic.post("{path}/stops", enough).int_at("laps") == 5
+  })
+}
+
+test "the day finishes when the track closes, unless the engineer extends it" with scenarios {
+  with_server(() => {
+    team = start_day("ann")
+    move_clock(7h + 40m)
+    expect team.submit(1, 90_000).text_at("reason") == "out_of_time"
+
+    (closing, later) = ("{team.path}/closing", `{"closes_at":"2027-03-01T18:00:00Z"}`)
+    expect team.mechanic.put(closing, later).status() == 403
+    expect team.engineer.put(closing, later).text_at("purpose") == "trial"
+
+    // The change that's under way is finished, and then undone.
+    expect team.engineer.put(closing, `{"closes_at":"0001-01-01T00:00:00Z"}`).int_at("step") == 3
+    expect team.confirm(3).json_at("adjustments") == `[{"setting":"wing","from":6.000,"to":5.000}]`
+    expect team.confirm(4).text_at("reason") == "out_of_time"
+    farthest = `{"closes_at":"9999-12-31T23:59:59Z"}`
+    expect team.engineer.put(closing, farthest).text_at("purpose") == "trial"
   })
 }
 

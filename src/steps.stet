@@ -19,6 +19,7 @@ pub fn add_routes(edit router: http.Router<Text>) {
   router.write("POST /days/:id/runs", submit_run)
   router.write("POST /days/:id/stops", report_stop)
   router.write("POST /days/:id/marks", mark_lap)
+  router.write("PUT /days/:id/closing", set_closing_time)
 }
 
 fn show_next(caller: SignedIn<Text>, request: Request, id: Str) -> StepView {
@@ -64,6 +65,17 @@ fn mark_lap(caller: SignedIn<Text>, request: Request, id: Str, mark: Mark) -> Re
     :time_laps,
     (day, now) => day.mark_lap(mark.run, mark.lap, mark.obstructed, now),
   )
+}
+
+data Closing is Json { closes_at: Moment }
+
+fn set_closing_time(
+  caller: SignedIn<Text>,
+  request: Request,
+  id: Str,
+  closing: Closing,
+) -> Response {
+  update(caller, request, id, :manage, (day, now) => day.set_closing_time(closing.closes_at, now))
 }
 
 fn update(
