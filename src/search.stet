@@ -5,7 +5,8 @@ import ./runs { Decision, Trial }
 import ./setup { Adjustment, Direction, Setting, Value }
 
 // Returns the next trial of each setting that has one, best first. The setting that was tested last
-// goes first, and then those that are quickest to change, since they teach the most per minute.
+// goes first, and then those that are quickest to change, since they teach the most per minute. But
+// repeats that are unlikely to show a gain wait until there's nothing else to try.
 pub fn trials(brief: Brief, found: Findings) -> List<Trial> {
   claim every trial in result { is_in_range(brief, trial.adjustment) }
 
@@ -21,7 +22,7 @@ pub fn trials(brief: Brief, found: Findings) -> List<Trial> {
   latest = found.changes.last()?.adjustment.setting
   open.sorted_by(trial => {
     position = trial.adjustment.setting
-    (latest != position, brief.settings[position].change_minutes)
+    (is_long_shot(found, position), latest != position, brief.settings[position].change_minutes)
   })
 }
 
@@ -48,6 +49,11 @@ fn next_move(
       if is_first_move and is_loss { (:go_back, direction.opposite()) } else { none }
     }
   }
+}
+
+fn is_long_shot(found: Findings, setting: Size) -> Bool {
+  last = found.changes.last_where(change => change.adjustment.setting == setting) else return false
+  last.worth.verdict is :undecided and last.worth.gain_ms < last.worth.margin_ms / 2
 }
 
 pub spec fn is_in_range(brief: Brief, adjustment: Adjustment) -> Bool {

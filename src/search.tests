@@ -48,6 +48,10 @@ test "an unclear result is repeated" {
   expect trials_after([(5, 6, 400), (5, 6, 0)])[0] == wing_move(:repeat, 5, 6)
 }
 
+test "a repeat that's unlikely to show a gain waits for the other settings" {
+  expect trials_after([(5, 6, 200), (5, 6, -100)]) == [new_camber, wing_move(:repeat, 5, 6)]
+}
+
 fn at_most(max: Value) -> Brief {
   Brief { ..sample_brief(), settings: [Setting { ..wing(), max }, camber()] }
 }
