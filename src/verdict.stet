@@ -32,8 +32,7 @@ pub fn judge(estimates: [Estimate], min_gain_ms: MinGainMs) -> Worth {
   prove every i, estimate in estimates { least <= gains[i] and gains[i] == estimate.gain_ms }
 
   // Comparisons that disagree show that the track didn't change steadily, so they widen the margin.
-  lap_margin_ms = estimates.sum(estimate => estimate.margin_ms.pow(2)).isqrt() / estimates.size
-  margin_ms = max(lap_margin_ms, most - least)
+  margin_ms = max(scatter_margin_ms(estimates), most - least)
 
   // One sudden change in the track can fake a corrected gain, but can't make a trial beat both of
   // its baseline runs. So a gain that rests on the correction has to be seen twice.
@@ -52,4 +51,15 @@ pub fn judge(estimates: [Estimate], min_gain_ms: MinGainMs) -> Worth {
   }
 
   Worth { gain_ms, margin_ms, verdict }
+}
+
+// The margin of the comparisons' mean. A repeat usually opens with the run that closed the one
+// before, which makes a sixth of their variance common to both, so that's counted in.
+fn scatter_margin_ms(estimates: [Estimate]) -> Int {
+  var variance = estimates.sum(estimate => estimate.margin_ms.pow(2))
+  for i in 1..estimates.size {
+    variance += 2 * estimates[i - 1].margin_ms * estimates[i].margin_ms / 6
+  }
+
+  variance.isqrt() / estimates.size
 }

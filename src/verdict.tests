@@ -20,7 +20,7 @@ test "a change is dropped once a worthwhile gain is unlikely" {
 
 test "repeats narrow the margin, and stop after three comparisons" {
   expect judge([seen(90, 100), seen(70, 100)], 50)
-    == Worth { gain_ms: 80, margin_ms: 70, verdict: :accepted }
+    == Worth { gain_ms: 80, margin_ms: 76, verdict: :accepted }
   expect verdict_of([seen(50, 100), seen(50, 100)]) == :undecided
   expect verdict_of([seen(50, 100), seen(50, 100), seen(50, 100)]) == :inconclusive
 }
