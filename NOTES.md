@@ -31,3 +31,7 @@
 - A step is planned when the one before it is reported. A change or a run then stands until it's
   answered, even past closing time, since it may be under way. A run that isn't driven is withdrawn
   by reporting a stop.
+- An undecided change whose gain is under half its margin is repeated only when no other setting
+  can be tried. If other changes were compared meanwhile, it starts afresh, as a new line in the
+  report.
+- Each setting is searched once. It isn't tried again after another setting has changed.

@@ -1,0 +1,174 @@
+// Whole days on a simulated track, where the true worth of every setup is known.
+import error
+import random
+import ./brief { Brief, LapMs }
+import ./day { Day }
+import ./findings { Findings }
+import ./runs { Lap }
+import ./samples { full_supplies, sample_brief, sample_day, wing }
+import ./setup { Setting, Setup }
+import ./supplies { Supplies }
+
+// The best wing is 7 and the best roll bar is 3. The third setting does nothing.
+fn three_settings(length: Duration) -> Brief {
+  settings = [
+    wing(),
+    Setting { ..wing(), name: "roll bar", change_minutes: 6 },
+    Setting { ..wing(), name: "mirror", change_minutes: 1 },
+  ]
+
+  Brief { ..sample_brief(), settings, closes_at: Moment.epoch() + length }
+}
+
+fn true_loss_ms(setup: Setup) -> Int {
+  250 * (setup[0] - 7).abs().to_int(:down) + 200 * (setup[1] - 3).abs().to_int(:down)
+}
+
+data Track { rng: random.Rng, now: Moment = Moment.epoch(), laps_since_stop: Int = 0 }
+
+// Grip builds quickly and then levels off, 3 s faster than it began. Each lap of a stint gains 60
+// ms from fuel, and loses more and more to the tires. One lap in ten meets traffic.
+fn Track.lap(edit self, setup: Setup) -> Lap {
+  hours = (@now - Moment.epoch()).float_seconds() / 3_600.0
+  grip_ms = (3_000.0 * (-hours / 2.0).exp()).round().to_int() else panic("it's at most 3,000")
+  stint_ms = -60 * @laps_since_stop + @laps_since_stop.pow(2) / 3
+  var time_ms = 90_000 + true_loss_ms(setup) + grip_ms + stint_ms
+  for _ in 0..3 { time_ms += @rng.below(201) }  // a standard deviation of 100 ms
+
+  obstructed = @rng.below(10) == 0
+  if obstructed { time_ms += @rng.below(5_000) }
+  @now += Duration.from_ms(time_ms)
+  @laps_since_stop += 1
+  Lap { time_ms, obstructed }
+}
+
+// Does just as it's told until the day is finished.
+fn Track.play(edit self, length: Duration) -> Day {
+  var day = sample_day(three_settings(length))
+  loop {
+    match copy day.step {
+      :change(setup, _) => {
+        @now += 1m * day.progress.brief.change_minutes(day.progress.car, setup)
+        day.confirm_change(day.step_number, @now)
+      }
+      :run(count, _) => {
+        laps = List.filled_by(count, _ => @lap(day.progress.car))
+        expect @laps_since_stop <= 50  // The tank holds that many.
+        day.record_run(day.step_number, copy laps[1..count - 1], @now)
+      }
+      :stop => {
+        @now += 5m
+        @laps_since_stop = 0
+        day.record_stop(day.step_number, full_supplies(), @now)
+      }
+      :finish(_) => return day
+    }
+  }
+}
+
+fn findings_of(day: Day) -> Findings { findings.review(day.progress.brief, day.progress.runs) }
+
+// Eight hours aren't always enough for the last gain. A longer day also gives luck more repeats in
+// which to pass off the setting that does nothing.
+test "on a changing track, the real gains are found and no loss is accepted" {
+  (length, least_best, most_useless) = each((8h, 155, 10), (14h, 180, 15))
+  var found_best = 0, kept_useless = 0, error_ms = 0, changes = 0
+  for seed in 0..200 {
+    var track = Track { rng: random.new(u64(seed)) }
+    day = track.play(length)
+    found = findings_of(day)
+    expect day.progress.car == found.baseline
+    for change in found.changes {
+      true_gain_ms = true_loss_ms(change.baseline) - true_loss_ms(change.tried)
+      if change.worth.verdict is :accepted { expect true_gain_ms >= 0 }
+      error_ms += (change.worth.gain_ms - true_gain_ms).abs()
+      changes += 1
+    }
+
+    if true_loss_ms(found.baseline) == 0 { found_best += 1 }
+    if found.baseline[2] != 5 { kept_useless += 1 }
+  }
+
+  expect found_best >= least_best and kept_useless <= most_useless and error_ms / changes <= 50
+}
+
+// ## Crews that don't do as they're told
+
+type Jitter = Int where -400 <= it <= 400
+type FewLaps = Int where 0 <= it <= 40
+type Small = Int where 1 <= it <= 8
+
+type Event =
+  | follow(pace: Jitter, laps: Small, obstructed: u8)
+  | stop(fuel_laps: FewLaps, spare_ml: u8, tire_laps: FewLaps)
+  | mark(run: Small, lap: Small, obstructed: Bool)
+  | pause(minutes: FewLaps)
+  | close_in(minutes: u8)
+
+// Each bit of an event's `obstructed` is one lap, and those laps all take `blocked_ms`.
+fn apply(edit day: Day, edit now: Moment, event: Event, blocked_ms: LapMs) {
+  match event {
+    :follow(pace, count, obstructed) => {
+      if day.step is :change(_, _) { day.confirm_change(day.step_number, now) }
+      if day.step is not :run(_, _) { return }
+      laps = List.filled_by(count + 2, i => {
+        if ((Int(obstructed) >> i) & 1) == 1 {
+          Lap { time_ms: blocked_ms, obstructed: true }
+        } else {
+          Lap { time_ms: 90_000 + pace + 7 * i }
+        }
+      })
+
+      day.record_run(day.step_number, laps, now)
+    }
+    :stop(fuel_laps, spare_ml, tire_laps) => {
+      supplies = Supplies { fuel_ml: 2_000 * fuel_laps + spare_ml, tire_laps }
+      day.record_stop(day.step_number, supplies, now)
+    }
+    :mark(run, lap, obstructed) => {
+      day.mark_lap(run, lap, obstructed, now) catch error.Error { status: 404, .. } {}
+    }
+    :pause(minutes) => now += 1m * minutes
+    :close_in(minutes) => day.set_closing_time(now + 1m * Int(minutes), now)
+  }
+}
+
+// Each event is followed by some ordinary runs, so that the day gets somewhere.
+fn events_with_runs(rounds: [(Event, [Jitter; 3])]) -> List<Event> {
+  var events = List<Event>()
+  for (event, paces) in rounds {
+    events.push(event)
+    for pace in paces { events.push(:follow(pace, 1, 0)) }
+  }
+
+  events
+}
+
+test "whatever happens, the car stays in range and a finished day is on its best setup" (
+  rounds: List<(Event, [Jitter; 3])>,
+) {
+  narrow = Setting { ..wing(), min: 4, max: 6.5 }
+  var day = sample_day(Brief { ..sample_brief(), settings: [narrow, samples.camber()] })
+  var now = Moment.epoch()
+  for event in events_with_runs(rounds.first_items(60)) {
+    apply(edit day, edit now, event, 99_000)
+    if day.step is :change(wanted, _) {
+      expect 4 <= wanted[0] <= 6.5 and -4 <= wanted[1] <= -2 and wanted != day.progress.car
+    }
+
+    if day.step is :finish(_) { expect day.progress.car == findings_of(day).baseline }
+  }
+}
+
+test "the times of obstructed laps change no step and no finding" (
+  rounds: List<(Event, [Jitter; 3])>,
+  blocked_ms: LapMs,
+) {
+  var one = sample_day(), other = sample_day(), now = Moment.epoch(), other_now = Moment.epoch()
+  for event in events_with_runs(rounds.first_items(60)) {
+    if event is :mark(_, _, false) { continue }  // That lap is meant to count again.
+    apply(edit one, edit now, event, 99_000)
+    apply(edit other, edit other_now, event, blocked_ms)
+    expect one.step == other.step and findings_of(one) == findings_of(other)
+  }
+}
