@@ -1,4 +1,5 @@
-// Checks the built server for what a simulation can't show: real sockets, files and speed.
+// Plays the largest day that the limits allow through the built server, on real sockets and files:
+// 100 settings, and 500 runs of 60 laps. Halfway through, the server is killed.
 import exec
 import json { Json }
 import settings
@@ -8,10 +9,14 @@ import web
 data Login is Json { name: Text, password: Text }
 data Joined is Json { token: Text }
 data Made is Json { id: Text }
-
-const new_day = `{"name": "Spa", "closes_at": "2100-01-01T00:00:00Z", "lap_ms": 90000,`
-  + `"fuel_per_lap_ml": 2000, "supplies": {"fuel_ml": 100000, "tire_laps": 60}, "settings": [`
-  + `{"name": "wing", "value": 5, "min": 0, "max": 9, "step": 1, "change_minutes": 4}]}`
+data Setting is Json { name: Text, value: Int, min: Int, max: Int, step: Int, change_minutes: Int }
+data Supplies is Json { fuel_ml: Int, tire_laps: Int }
+data Lap is Json { time_ms: Int }
+data Step is Json { step: Int, action: Text, purpose: Text = "", laps_left: Int }
+data Change is Json { verdict: Text, gain_ms: Int }
+data Report is Json { total_gain_ms: Int, changes: List<Change> }
+data Run is Json { run: Int, laps: List<Lap> }
+data Runs is Json { runs: List<Run> }
 
 // Starts the server, and waits until it says that it's ready.
 fn start() -> exec.Child {
@@ -22,14 +27,62 @@ fn start() -> exec.Child {
   server
 }
 
+fn create_day(api: web.Client) -> Text {
+  adjustable = List.filled_by(100, i => {
+    Setting { name: "{i}".pad_end(80, 'x'), value: 0, min: 0, max: 2, step: 1, change_minutes: 1 }
+  })
+
+  day = json.object()
+    .put("name", "Largest")
+    .put("closes_at", "9999-01-01T00:00:00Z")
+    .put("lap_ms", 3_600_000)
+    .put("timed_laps", 30)
+    .put("fuel_per_lap_ml", 1)
+    .put("supplies", Supplies { fuel_ml: 1_000_000, tire_laps: 100_000 })
+    .put("settings", adjustable)
+
+  api.post_json<Made>("/days", day.finish()).id
+}
+
+// Every trial is 200 ms faster than its baseline runs.
+fn drive(api: web.Client, id: Str) -> Step {
+  var next = api.get_json<Step>("/days/{id}/next")
+  if next.action == "change" {
+    next = api.post_json<Step>("/days/{id}/changes", json.object().put("step", next.step).finish())
+  }
+
+  laps =
+    List.filled(60, Lap { time_ms: if next.purpose == "trial" { 3_599_800 } else { 3_600_000 } })
+  sheet = json.object().put("step", next.step).put("laps", laps)
+  api.post_json<Step>("/days/{id}/runs", sheet.finish())
+}
+
 fn main() {
   url = settings.url("URL") else panic("URL isn't set")
-  var api = web.Client { site: web.site(url) }
-  server = start()
+  var api = web.Client { site: web.site(url) }, server = start()
   login = Login { name: "ann", password: "a long password" }
   token = api.post_json<Joined>("/join", json.encode(login)).token
   api.auth = web.bearer_from_secret(copy token, url)
-  _ = api.post_json<Made>("/days", json.encode(json.decode<json.Tree>(new_day)))
+  id = create_day(api)
+
+  for run in 1..=500 {
+    next = drive(api, id)
+    if next.laps_left != 100_000 - 62 * run { panic("a run was lost or counted twice") }
+    if run == 250 {
+      _ = exec.stop(server, :kill, 0s)
+      server = start()
+    }
+  }
+
+  // An accepted change takes three runs.
+  report = api.get_json<Report>("/days/{id}/report")
+  if report.changes != List.filled(166, Change { verdict: "accepted", gain_ms: 200 })
+      or report.total_gain_ms != 166 * 200 {
+    panic("the report is wrong")
+  }
+
+  last = api.get_json<Runs>("/days/{id}/runs?from=401").runs.last() else panic("no runs are listed")
+  if last.run != 500 or last.laps.size != 60 { panic("the last run is wrong") }
 
   // On Windows, :term is a kill.
   stopped = exec.stop(server, :term, 10s)
