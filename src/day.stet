@@ -33,6 +33,10 @@ pub type Day {
     laps * @progress.brief.fuel_per_lap_ml <= @progress.supplies.fuel_ml
       and laps <= @progress.supplies.tire_laps
   }
+  // Neither a step nor a stint ever comes back.
+  claim every method {
+    @step_number >= old @step_number and @progress.stint >= old @progress.stint
+  }
 
 pub Day is store.Row
 
@@ -60,6 +64,15 @@ pub fn Day.record_run(edit self, step_number: Int, take laps: Laps, now: Moment)
       and (old @step) is :run(_, _)
       and (old @progress.runs).size < max_runs)
   claim if succeeds { @step_number == step_number + 1 } else { identical(self, old self) }
+
+  // The run is saved as it was sent, with the setup that the car had, after all the earlier runs.
+  claim if succeeds {
+    @progress.runs.last() is some(run)
+      and @progress.runs == old @progress.runs + [run]
+      and run.laps == old laps
+      and run.setup == old @progress.car
+      and run.stint == @progress.stint
+  }
 
   // Every lap uses up fuel and tires, whether or not it's obstructed or timed.
   claim if succeeds {
