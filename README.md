@@ -1,4 +1,112 @@
 # Race Test Day Guide
 
 An HTTP service that chooses a racing car's next setup change, and inserts repeat runs to separate
-real gains from a changing track.
+real gains from a changing track. The engineer lists the settings. The service then gives the crew
+one numbered step at a time, and reports what each change was worth.
+
+## Running it
+    stet build
+    tmp/main
+
+It listens on 127.0.0.1:8080 and keeps its data in data/. `HOST`, `PORT` and `DATA` change those,
+and `HOSTS` lists the names that it answers to. In another shell:
+
+```sh
+url=127.0.0.1:8080
+token=$(curl -s $url/join --json '{"name": "ann", "password": "a long password"}' |
+  sed 's/.*"token":"\([^"]*\)".*/\1/')
+call() { curl -s -w '\n' -H "Authorization: Bearer $token" "$@"; }
+
+day=$url/days/$(call $url/days --json '{
+  "name": "Spa", "closes_at": "2100-01-01T17:00:00Z", "lap_ms": 90000, "fuel_per_lap_ml": 2000,
+  "supplies": {"fuel_ml": 100000, "tire_laps": 60},
+  "settings": [
+    {"name": "wing", "value": 5, "min": 0, "max": 9, "step": 1, "change_minutes": 4},
+    {"name": "camber", "value": -3, "min": -4, "max": -2, "step": 0.25, "change_minutes": 15}
+  ]}' | cut -d '"' -f 4)
+
+call $day/next   # run the baseline
+call $day/runs --json '{"step": 1, "laps": [{"time_ms": 90400}, {"time_ms": 90350}, {"time_ms": 90300}]}'
+call $day/changes --json '{"step": 2}'   # the wing is now at 6
+call $day/runs --json '{"step": 3, "laps": [{"time_ms": 90300}, {"time_ms": 90250}, {"time_ms": 90200},
+  {"time_ms": 94000, "obstructed": true}]}'
+call $day/changes --json '{"step": 4}'   # and back at 5
+call $day/runs --json '{"step": 5, "laps": [{"time_ms": 89850}, {"time_ms": 89800}, {"time_ms": 89750}]}'
+call $day/report
+```
+More wing looked 100 ms faster, but the track had gained 250. So the report rejects it with a
+`gain_ms` of -150, and the next step is to reverse, and try the wing at 4.
+
+## Routes
+`POST /join` and `POST /login` take a `name` and a `password`, and give a token. `POST /logout` and
+`DELETE /me` end a session and an account, and `GET /healthz` says that the server is up. The rest
+need a token. Whoever creates a day is its engineer, and may do every job on it.
+
+| Route | Who | Body, or what it shows |
+|-|-|-|
+| `POST /days` | anyone | As above. Optional: `timed_laps` per run (5), `min_gain_ms` (50), and a setting's `try_first` (`up` or `down`) |
+| `GET /days` | anyone | Your days. Pass a page's `next` as `?from=` |
+| `GET /days/:id` | crew | The day's settings and supplies |
+| `DELETE /days/:id` | engineer | |
+| `GET /days/:id/crew` | crew | Their ids, names and roles |
+| `POST /days/:id/crew` | engineer | `name`, and a `role` of `mechanic` or `timekeeper` |
+| `DELETE /days/:id/crew/:member_id` | engineer, or that member | |
+| `GET /days/:id/next` | crew | The current step. The next five routes reply with it too |
+| `POST /days/:id/changes` | mechanic | `step` |
+| `POST /days/:id/stops` | mechanic | `step`, and the `supplies` that the car has now |
+| `POST /days/:id/runs` | timekeeper | `step`, and the timed `laps` in order, without the out lap and in lap |
+| `POST /days/:id/marks` | timekeeper | `run`, `lap` and `obstructed`, to correct a lap afterward. Both count from 1 |
+| `PUT /days/:id/closing` | engineer | `closes_at` |
+| `GET /days/:id/runs` | crew | The runs and their laps, in pages |
+| `GET /days/:id/report` | crew | The best setup, and each change's gain per lap, margin and verdict |
+
+A step's `action` is one of these. Reporting a step that has passed gets 409.
+- `change`: make the `adjustments`, which take `minutes`.
+- `run`: drive `laps`, of which `timed_laps` are timed. Its `purpose` is `opening_baseline`, `trial`
+  or `closing_baseline`. `testing` has the change, and a `decision` of `new_setting`, `continue`,
+  `reverse` or `repeat`.
+- `stop`: refuel or change tires, to at least `min_fuel_ml` and `min_tire_laps`.
+- `finish`: the car is on its best setup, and the `reason` is `all_tested` or `out_of_time`.
+
+An engineer can have 200 days, and a day 50 people, 100 settings and 500 runs of 60 laps.
+
+## How it decides
+- **A comparison is three runs:** baseline, trial, baseline. The gain is how far the trial lies below
+  the straight line between the two baselines. A run with under three clean laps is done again.
+- **It starts one only if all of it fits** the fuel, the tires and the time, with runs as short as
+  three timed laps if need be. So the car has to be able to do 15 laps between stops. No comparison
+  spans a stop, or a pause of over 30 minutes.
+- **A change is `accepted`** if its gain reaches `min_gain_ms` and passes a margin of 2.5 standard
+  errors. Unless it also beat both baseline runs outright, that takes two comparisons. It's `rejected`
+  if a worthwhile gain is unlikely. Otherwise it's `undecided` and repeated, or after three
+  comparisons `inconclusive`.
+- **It continues after a gain, and reverses after a first loss.** Otherwise it tries another setting,
+  the quickest to change first.
+
+## What's proved
+These hold for every call that returns. A panic fails its request, and saves nothing.
+- The baseline moves only by accepted changes. Each was judged on trial runs that had a baseline run
+  before and after them in the same stint, with three clean laps in each. That a stop starts a new
+  stint is proved, and that a long pause does is only tested.
+- Estimates are made from all of those runs' unobstructed laps, and no others.
+- Every proposed run fits the whole laps of fuel and tire life on record, and a trial leaves enough
+  for a baseline run after it. Each submitted lap comes off that record, with the out lap and in lap.
+- If lap times drift steadily, a comparison gives the change's exact worth. A change is never
+  accepted if one of its comparisons found it no faster.
+- No trial is chosen that moves its setting out of range. That the mechanics' whole instruction stays
+  in range is only tested.
+- A change or a run is taken only for the current step, and moves the day on, so it can't be taken
+  twice.
+- A day can be opened only by someone on its crew, for a job that their role allows. That each route
+  names the right caller and job is only tested.
+
+## What's tested, or checked as it runs
+- **Tested:** the choice of the next setting, the margins, the time that a comparison needs, and the
+  replies' contents. So is that acknowledged steps survive crashes, full disks and simultaneous
+  reports, and the largest day is run through the built server.
+- **Tested on 200 simulated eight-hour days,** with curved drift, traffic and 100 ms of scatter: no
+  slower change was accepted, estimates were off by under 50 ms on average, and about 4 days in 5
+  ended on the best setup. About 1 day in 20 kept a change that did nothing, since the margin covers
+  the scatter of laps, and not the curve of the drift.
+- **Checked on every write:** only its crew changes a day, only its engineer deletes it or chooses
+  the crew, and the limits on days and people.
