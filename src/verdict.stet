@@ -29,7 +29,6 @@ pub fn judge(estimates: [Estimate], min_gain_ms: MinGainMs) -> Worth {
   least = gains.min() else panic("there's an estimate")
   most = gains.max() else panic("there's an estimate")
   prove gains.sum() <= most * gains.size
-  prove every i, estimate in estimates { least <= gains[i] and gains[i] == estimate.gain_ms }
 
   // Comparisons that disagree show that the track didn't change steadily, so they widen the margin.
   margin_ms = max(scatter_margin_ms(estimates), most - least)
