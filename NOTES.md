@@ -6,6 +6,8 @@
   the same straight line between two baseline runs.
 - **Does an obstructed lap still use fuel and tires?** Yes. "Never count" is read as being about lap
   times, since otherwise a proposed run could need more fuel than the car has.
+- **May a comparison span a stop for fuel or tires?** No, since lap times jump there. So a car that
+  can't do 15 laps between stops is only ever asked to stop.
 - **May the engineer confirm changes and submit laps?** Yes, so that a small team can run a day.
 
 ## Rules that must always hold
