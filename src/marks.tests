@@ -1,7 +1,8 @@
 // What marking a lap afterward, or taking a mark back, does to the report and the rest of the day.
+import random
 import ./brief { Brief, LapMs }
 import ./day { Day }
-import ./findings { Findings }
+import ./findings { Change, Findings }
 import ./runs { Lap, Laps }
 import ./samples { sample_brief, wing }
 import ./setup { Setting }
@@ -59,4 +60,105 @@ test "a change that a late mark gets accepted doesn't displace a larger gain aft
   day = day_with_late_mark()
   expect day.lines() == [("wing", :accepted, 100), ("bar", :accepted, 600)]
   expect day.found().baseline == [5, 3]
+}
+
+// ## Any marks, on any day
+
+// A run has three to five laps, so one mark can spoil it. Some laps meet traffic, which isn't
+// always marked at once.
+fn random_laps(edit rng: random.Rng, is_trial: Bool) -> Laps {
+  pace_ms = if is_trial { 89_500 + 100 * rng.below(7) } else { 90_000 }
+  List.filled_by(rng.between(3, 5), _ => {
+    traffic_ms = if rng.below(7) == 0 { 100 * rng.below(20) } else { 0 }
+    Lap { time_ms: pace_ms + traffic_ms, obstructed: traffic_ms > 0 and rng.below(2) == 0 }
+  })
+}
+
+// Marks the slowest clean lap of a run, or takes back one of its marks.
+fn Day.mark_at_random(edit self, edit rng: random.Rng, run: Size) {
+  laps = @progress.runs[run].laps
+  obstructed = rng.below(2) == 0
+  lap = laps.find_max_by(it => (it.obstructed != obstructed, it.time_ms))
+    else panic("a run has laps")
+  @mark_lap(run + 1, lap + 1, obstructed, now)
+}
+
+// Calls `check` with the day before and after each mark, and the position of the marked run.
+fn play_with_marks(seed: u64, check: fn(Day, Day, Size)) {
+  var rng = random.new(seed)
+  settings = [wing(), bar(), Setting { ..wing(), name: "toe", max: 6, change_minutes: 30 }]
+  for _ in 0..10 {
+    var day = Day(Brief { ..sample_brief(), settings }, plenty, now)
+    for _ in 0..80 {
+      match rng.below(20) {
+        0 => day.record_stop(day.step_number, plenty, now)
+        1 => day.set_closing_time(now + if rng.below(2) == 0 { 50m } else { 8h }, now)
+        2..=10 if not day.progress.runs.is_empty() => {
+          before = copy day
+          run = rng.below(day.progress.runs.size)
+          day.mark_at_random(edit rng, run)
+          check(before, day, run)
+        }
+        else => {
+          while day.step is :change(_, _) and rng.below(5) > 0 {
+            day.confirm_change(day.step_number, now)
+          }
+
+          if day.step is :run(_, aim) { day.drive(random_laps(edit rng, aim.purpose is :trial)) }
+        }
+      }
+    }
+  }
+}
+
+fn Change.rests_on(self, run: Size) -> Bool {
+  @comparisons.any(it => [it.before, it.trial, it.after].has(run))
+}
+
+fn Change.is_same_as(self, other: Change) -> Bool {
+  @baseline == other.baseline and @tried == other.tried
+}
+
+// Finds the lines that a line of an earlier report has become.
+fn Findings.successors(self, line: Change) -> List<Change> {
+  first = line.comparisons[0].before
+  last = line.comparisons[line.comparisons.size - 1].after
+  @changes.filter(
+    it => it.is_same_as(line) and it.comparisons.any(each => first < each.trial < last)
+  )
+}
+
+// The lines of `before` whose acceptances, if they were tested on top of any, still stand `after`.
+fn lines_on_firm_ground(before: Findings, after: Findings) -> List<Change> {
+  var firm = List<Change>()
+  for i, line in before.changes {
+    grounds = before.changes[..i].filter(it => {
+      it.worth.verdict is :accepted and it.tried == line.baseline
+    })
+
+    is_firm = grounds.is_empty() or grounds.any(ground => {
+      after.successors(ground).any(it => {
+        it.worth.verdict is :accepted
+          and it.comparisons.all(each => each.trial < line.comparisons[0].trial)
+      })
+    })
+
+    if is_firm { firm.push(line) }
+  }
+
+  firm
+}
+
+test "a mark that spoils or restores no run leaves the other changes as they were" (seed: u64) {
+  play_with_marks(seed, (before, after, run) => {
+    if before.progress.runs[run].is_usable() != after.progress.runs[run].is_usable() { return }
+    (was, is_now) = (before.found(), after.found())
+    for line in lines_on_firm_ground(was, is_now) {
+      if was.changes.any(it => it.is_same_as(line) and it.rests_on(run)) {
+        expect not is_now.successors(line).is_empty()
+      } else {
+        expect is_now.successors(line) == [line]
+      }
+    }
+  })
 }
