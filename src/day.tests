@@ -12,7 +12,7 @@ fn Day.drive(edit self, time_ms: brief.LapMs, at: Moment = now) {
   @record_run(@step_number, even_laps(time_ms), at)
 }
 
-fn Day.baseline(self) -> Setup { findings.review(@progress.brief, @progress.runs).baseline }
+fn Day.baseline(self) -> Setup { findings.review(@progress.brief, @progress.runs).best.setup }
 
 test "a faster setup becomes the baseline after its third run" {
   var day = sample_day()

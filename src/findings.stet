@@ -3,6 +3,7 @@
 // Nothing here is stored. It's worked out from the laps each time, so that a lap that's marked as
 // obstructed later on drops out of every estimate and verdict.
 import ./brief { Brief }
+import ./chains { Chain }
 import ./drift { Estimate }
 import ./runs { Run }
 import ./setup { Adjustment, Setup }
@@ -19,31 +20,59 @@ pub data Change {
   worth: Worth,
 }
 
-pub data Findings { changes: List<Change>, baseline: Setup }
+// `changes` are in the order that they were last compared. The `best` setup is the baseline.
+pub data Findings { changes: List<Change>, best: Chain }
 
 pub fn review(brief: Brief, runs: [Run]) -> Findings {
   // Every change was compared with baseline runs on both sides of it, and judged on just that.
   claim every change in result.changes { is_supported(change, runs, brief) }
 
-  // The baseline moves only by accepted changes, each of which was tested on the baseline that the
-  // ones before it left.
-  claim result.baseline == baseline_after(brief, result.changes)
-  claim is_chain(brief, result.changes)
+  // The baseline moves only by accepted changes, each of which was tested on top of the one before.
+  claim chains.is_chain(result.best, brief.starting_setup(), result.changes)
+  claim every at, change in result.changes {
+    stands_on(change, brief.starting_setup(), result.changes[..at])
+  }
+
+  // Unless it's the one that the car came with, it's a setup that the car has really run.
+  claim result.best.setup == brief.starting_setup()
+    or any run in runs { run.setup == result.best.setup }
+
+  start = brief.starting_setup()
+  changes = standing(start, judged(brief, runs))
+  Findings { best: chains.best(start, changes), changes }
+}
+
+// Leaves out what was tested on top of an acceptance that a late mark has since overturned.
+fn standing(start: Setup, take changes: List<Change>) -> List<Change> {
+  var listed = List<Change>()
+  for change in take changes {
+    if change.baseline == start or listed.any(earlier => earlier.leads_to(change.baseline)) {
+      listed.push(change)
+    }
+  }
+
+  listed
+}
+
+fn Change.leads_to(self, setup: Setup) -> Bool { @worth.verdict is :accepted and @tried == setup }
+
+// Gathers each change's comparisons, and judges it on them. No other change's verdict has a say.
+fn judged(brief: Brief, runs: [Run]) -> List<Change> {
+  claim every change in result { is_supported(change, runs, brief) }
 
   var changes = List<Change>()
   for comparison in comparisons(runs) {
     invariant every change in changes { is_supported(change, runs, brief) }
-    invariant is_chain(brief, changes)
 
     baseline = runs[comparison.before].setup
     tried = runs[comparison.trial].setup
     var all: List<Comparison> = [comparison]
-    if changes.last() is some(last) and last.baseline == baseline and last.tried == tried {
-      all = last.comparisons + all
-      _ = changes.pop()
-    } else if baseline != current_baseline(brief, changes) {
-      // This was tested on top of a change that a late mark has since overturned.
-      continue
+    if changes.find_last_where(other => other.baseline == baseline or other.tried == baseline)
+          is some(at)
+        and changes[at].baseline == baseline
+        and changes[at].tried == tried
+        and not changes[at].is_built_on(runs[..comparison.trial]) {
+      all = changes.remove(at).comparisons + all
     }
 
     trial = runs[comparison.trial].trial else panic("a comparison has a trial in its middle")
@@ -51,12 +80,13 @@ pub fn review(brief: Brief, runs: [Run]) -> Findings {
     changes.push(Change { baseline, tried, adjustment: trial.adjustment, comparisons: all, worth })
   }
 
-  Findings { baseline: current_baseline(brief, changes), changes }
+  changes
 }
 
-fn current_baseline(brief: Brief, changes: [Change]) -> Setup {
-  last = changes.last() else return brief.starting_setup()
-  if last.worth.verdict is :accepted { last.tried } else { last.baseline }
+// Once a trial has been run on top of an accepted change, a repeat mustn't reopen its verdict.
+fn Change.is_built_on(self, runs: [Run]) -> Bool {
+  last = @comparisons.last() else panic("a change has been compared")
+  runs[last.trial..].any(run => run.trial is not none and @leads_to(run.baseline()))
 }
 
 // Finds each trial whose nearest usable runs on both sides are of its baseline.
@@ -65,11 +95,11 @@ fn comparisons(runs: [Run]) -> List<Comparison> {
 
   var found = List<Comparison>()
   for trial, run in runs {
-    adjustment = run.trial?.adjustment else continue
+    if run.trial is none { continue }
     before = runs[..trial].find_last_where(other => other.is_usable()) else continue
     after = trial + 1 + (runs[trial + 1..].find_where(other => other.is_usable()) else continue)
     (opening, closing) = (runs[before], runs[after])
-    baseline = setup.adjusted(run.setup, adjustment.undone())
+    baseline = run.baseline()
     if run.is_usable()
         and opening.is_baseline_of(baseline)
         and closing.is_baseline_of(baseline)
@@ -116,16 +146,8 @@ spec fn is_supported(change: Change, runs: [Run], brief: Brief) -> Bool {
     }
 }
 
-spec fn kept_setup(change: Change) -> Setup {
-  if change.worth.verdict is :accepted { change.tried } else { change.baseline }
-}
-
-spec fn baseline_after(brief: Brief, changes: [Change]) -> Setup {
-  if changes.size == 0 { brief.starting_setup() } else { kept_setup(changes[changes.size - 1]) }
-}
-
-spec fn is_chain(brief: Brief, changes: [Change]) -> Bool {
-  every i, change in changes {
-    change.baseline == if i == 0 { brief.starting_setup() } else { kept_setup(changes[i - 1]) }
+spec fn stands_on(change: Change, start: Setup, earlier: [Change]) -> Bool {
+  change.baseline == start or any other in earlier {
+    other.worth.verdict is :accepted and other.tried == change.baseline
   }
 }

@@ -10,11 +10,11 @@ test "a faster trial isn't accepted until a baseline run follows it" {
   var log = RunLog {}
   log.baseline(start, 90_000)
   log.trial(start, more_wing, 89_000)
-  expect findings_of(log) == Findings { changes: [], baseline: start }
+  expect findings_of(log) == Findings { changes: [], best: Chain { setup: start } }
 
   log.baseline(start, 90_000)
   found = findings_of(log)
-  expect found.baseline == [6, -3]
+  expect found.best.setup == [6, -3]
   expect found.changes.map(change => change.worth.gain_ms) == [1_000]
 }
 
@@ -55,8 +55,8 @@ test "what was built on an overturned change is dropped with it" {
   var log = RunLog {}
   log.compare(start, more_wing, 300)
   log.compare([6, -3], less_camber, 300)
-  expect findings_of(log).baseline == [6, -2.75]
+  expect findings_of(log).best.setup == [6, -2.75]
 
   log.spoil(1)
-  expect findings_of(log) == Findings { changes: [], baseline: start }
+  expect findings_of(log) == Findings { changes: [], best: Chain { setup: start } }
 }

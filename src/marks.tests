@@ -1,6 +1,7 @@
 // What marking a lap afterward, or taking a mark back, does to the report and the rest of the day.
 import random
 import ./brief { Brief, LapMs }
+import ./chains { Chain }
 import ./day { Day }
 import ./findings { Change, Findings }
 import ./runs { Lap, Laps }
@@ -59,7 +60,59 @@ fn day_with_late_mark(wing_ms: LapMs = 89_900, bar_ms: LapMs = 89_400) -> Day {
 test "a change that a late mark gets accepted doesn't displace a larger gain after it" {
   day = day_with_late_mark()
   expect day.lines() == [("wing", :accepted, 100), ("bar", :accepted, 600)]
-  expect day.found().baseline == [5, 3]
+  expect day.found().best == Chain { links: [1], setup: [5, 3], gain_ms: 600 }
+}
+
+test "taking that mark back leaves the later change kept" {
+  var day = day_with_late_mark()
+  day.mark_lap(2, 5, false, now)
+  expect day.lines() == [("wing", :undecided, -300), ("bar", :accepted, 600)]
+  expect day.found().changes[0].worth.margin_ms == 707
+  expect day.found().best == Chain { links: [1], setup: [5, 3], gain_ms: 600 }
+}
+
+test "the larger of two gains on one baseline is kept, or on a tie the later" {
+  larger = day_with_late_mark(wing_ms: 89_200)
+  expect larger.lines() == [("wing", :accepted, 800), ("bar", :accepted, 600)]
+  expect larger.found().best == Chain { links: [0], setup: [6, 2], gain_ms: 800 }
+
+  tie = day_with_late_mark(wing_ms: 89_400)
+  expect tie.lines() == [("wing", :accepted, 600), ("bar", :accepted, 600)]
+  expect tie.found().best == Chain { links: [1], setup: [5, 3], gain_ms: 600 }
+}
+
+test "a rejected change stays listed when the one before it is accepted late" {
+  day = day_with_late_mark(bar_ms: 90_200)
+  expect day.lines() == [("wing", :accepted, 100), ("bar", :rejected, -200)]
+  expect day.found().best == Chain { links: [0], setup: [6, 2], gain_ms: 100 }
+}
+
+test "a change leaves the report with the acceptance that it was tested on top of" {
+  var day = new_day()
+  day.drive_evenly([90_000, 89_900, 90_000, 89_900, 89_300, 89_900])
+  expect day.found().best == Chain { links: [0, 1], setup: [6, 3], gain_ms: 700 }
+
+  for lap in 1..=3 { day.mark_lap(2, lap, true, now) }
+  expect day.found() == Findings { changes: [], best: Chain { setup: [5, 2] } }
+
+  // It stays out when the wing is accepted afresh, and is back if the first acceptance is.
+  day.drive_evenly([90_000, 89_800, 90_000])
+  expect day.lines() == [("wing", :accepted, 200)]
+  day.mark_lap(2, 3, false, now)
+  expect day.lines()
+    == [("wing", :accepted, 100), ("bar", :accepted, 600), ("wing", :accepted, 200)]
+  expect day.found().best == Chain { links: [0, 1], setup: [6, 3], gain_ms: 700 }
+}
+
+test "the repeat of a change that a mark left undecided adds to its line" {
+  var day = new_day()
+  day.drive_evenly([90_000])
+  day.drive(List.filled(4, Lap { time_ms: 89_400 }) + [Lap { time_ms: 90_700, obstructed: true }])
+  day.drive_evenly([90_000, 89_400, 89_000, 89_400])
+  day.mark_lap(2, 5, false, now)
+  expect day.lines() == [("wing", :undecided, 340)]
+  day.drive_evenly([90_000, 89_400, 90_000])
+  expect day.found().changes.map(change => change.comparisons.size) == [2]
 }
 
 // ## Any marks, on any day

@@ -55,7 +55,7 @@ pub fn next_step(now: Situation) -> Step {
   }
 
   found = findings.review(now.brief, now.runs)
-  baseline = found.baseline
+  baseline = found.best.setup
   recent = now.runs.filter(run => run.stint == now.stint and run.is_usable())
 
   if open_trial(recent, baseline) is some(trial) and now.run_length([baseline]) is some(laps) {

@@ -33,10 +33,9 @@ fn show_report(caller: SignedIn<Text>, request: Request, id: Str) -> Report {
   database.read(request, state => {
     progress = access.day(state, caller, id).progress
     found = findings.review(progress.brief, progress.runs)
-    accepted = found.changes.filter(change => change.worth.verdict is :accepted)
     Report {
-      best_setup: views.named_setup(progress.brief, found.baseline),
-      total_gain_ms: accepted.sum(change => change.worth.gain_ms),
+      best_setup: views.named_setup(progress.brief, found.best.setup),
+      total_gain_ms: found.best.gain_ms,
       changes: found.changes.map(change => change_view(progress.brief, change)),
     }
   })

@@ -62,3 +62,8 @@ pub fn Run.is_usable(self) -> Bool {
 pub fn Run.laps_driven_by_end(self) -> Size { @out_lap + @laps.size + untimed_laps }
 
 pub fn Run.is_baseline_of(self, setup: Setup) -> Bool { @trial is none and @setup == setup }
+
+// The setup that this run is a trial on top of, or a baseline run of.
+pub fn Run.baseline(self) -> Setup {
+  if @trial is some(trial) { setup.adjusted(@setup, trial.adjustment.undone()) } else { @setup }
+}

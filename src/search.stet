@@ -13,7 +13,7 @@ pub fn trials(brief: Brief, found: Findings) -> List<Trial> {
   var open = List<Trial>()
   for position, setting in brief.settings {
     history = found.changes.filter(change => change.adjustment.setting == position)
-    from = found.baseline[position]
+    from = found.best.setup[position]
     (decision, direction) = next_move(setting, from, history, brief.min_gain_ms) else continue
     to = setting.stepped(from, direction) else continue
     open.push(Trial { decision, adjustment: Adjustment { setting: position, from, to } })

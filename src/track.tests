@@ -77,7 +77,7 @@ test "on a changing track, the real gains are found and no loss is accepted" {
     var track = Track { rng: random.new(u64(seed)) }
     day = track.play(length)
     found = findings_of(day)
-    expect day.progress.car == found.baseline
+    expect day.progress.car == found.best.setup
     for change in found.changes {
       true_gain_ms = true_loss_ms(change.baseline) - true_loss_ms(change.tried)
       if change.worth.verdict is :accepted { expect true_gain_ms >= 0 }
@@ -85,8 +85,8 @@ test "on a changing track, the real gains are found and no loss is accepted" {
       changes += 1
     }
 
-    if true_loss_ms(found.baseline) == 0 { found_best += 1 }
-    if found.baseline[2] != 5 { kept_useless += 1 }
+    if true_loss_ms(found.best.setup) == 0 { found_best += 1 }
+    if found.best.setup[2] != 5 { kept_useless += 1 }
   }
 
   expect found_best >= least_best and kept_useless <= most_useless and error_ms / changes <= 50
@@ -156,7 +156,7 @@ test "whatever happens, the car stays in range and a finished day is on its best
       expect 4 <= wanted[0] <= 6.5 and -4 <= wanted[1] <= -2 and wanted != day.progress.car
     }
 
-    if day.step is :finish(_) { expect day.progress.car == findings_of(day).baseline }
+    if day.step is :finish(_) { expect day.progress.car == findings_of(day).best.setup }
   }
 }
 

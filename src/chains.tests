@@ -1,0 +1,38 @@
+import ./setup { Adjustment, Value }
+import ./verdict { Worth }
+
+type Position = Int where 0 <= it <= 3
+type Gain = Int where 1 <= it <= 3
+data Move { from: Position, to: Position, gain_ms: Gain, is_accepted: Bool }
+
+fn change_of(move: Move) -> Change {
+  (from, to) = (Value(move.from), Value(move.to))
+  verdict: verdict.Verdict = if move.is_accepted { :accepted } else { :undecided }
+  Change {
+    baseline: [from],
+    tried: [to],
+    adjustment: Adjustment { setting: 0, from, to },
+    comparisons: [],
+    worth: Worth { gain_ms: move.gain_ms, margin_ms: 0, verdict },
+  }
+}
+
+// Lists every chain, with no regard to its gain.
+fn all_chains(changes: [Change]) -> List<Chain> {
+  var all: List<Chain> = [Chain { setup: [0] }]
+  for at, change in changes {
+    for chain in copy all {
+      if change.worth.verdict is :accepted and change.baseline == chain.setup {
+        gain_ms = chain.gain_ms + change.worth.gain_ms
+        all.push(Chain { links: chain.links + [at], setup: change.tried, gain_ms })
+      }
+    }
+  }
+
+  all
+}
+
+test "the best chain gains the most, and on a tie has the latest changes" (moves: List<Move>) {
+  changes = moves.first_items(10).map(change_of)
+  expect best([0], changes) == all_chains(changes).max_by(it => (it.gain_ms, it.links.reversed()))
+}
