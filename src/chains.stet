@@ -12,6 +12,7 @@ pub data Chain { links: List<Size> = [], setup: Setup, gain_ms: Int = 0 }
 // Returns the chain that gains the most. On a tie, it's the one whose last change comes latest.
 pub fn best(start: Setup, changes: [Change]) -> Chain {
   claim is_chain(result, start, changes)
+  claim gains_most(result, start, changes)
 
   var best = Chain { setup: start }
   var best_to = Map.of_pairs([(copy start, copy best)])
@@ -21,6 +22,14 @@ pub fn best(start: Setup, changes: [Change]) -> Chain {
       chain.setup == setup
         and is_chain(chain, start, changes)
         and every link in chain.links { link < at }
+    }
+
+    invariant every links: [Size] {
+      if are_linked(links, start, changes) and every link in links { link < at } {
+        gain(links, changes) <= best.gain_ms
+          and best_to.get(end(links, start, changes)) is some(chain)
+          and gain(links, changes) <= chain.gain_ms
+      }
     }
 
     if change.worth.verdict is not :accepted { continue }
@@ -46,6 +55,12 @@ pub spec fn is_chain(chain: Chain, start: Setup, changes: [Change]) -> Bool {
   are_linked(links, start, changes)
     and setup == end(links, start, changes)
     and gain_ms == gain(links, changes)
+}
+
+pub spec fn gains_most(chain: Chain, start: Setup, changes: [Change]) -> Bool {
+  every links: [Size] {
+    if are_linked(links, start, changes) { gain(links, changes) <= chain.gain_ms }
+  }
 }
 
 // Each is an accepted change, which was tested after the one before it and on top of it.
