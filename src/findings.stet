@@ -23,6 +23,9 @@ pub data Change {
 // `changes` are in the order that they were last compared. The `best` setup is the baseline.
 pub data Findings { changes: List<Change>, best: Chain }
 
+// The kept changes are those that lead to the best setup.
+pub fn Findings.is_kept(self, at: Size) -> Bool { @best.links.has(at) }
+
 pub fn review(brief: Brief, runs: [Run]) -> Findings {
   // Every change was compared with baseline runs on both sides of it, and judged on just that.
   claim every change in result.changes { is_supported(change, runs, brief) }

@@ -153,10 +153,12 @@ test "the report gives each change's worth, and the runs that it rests on" with 
     // The first margin isn't 0, since each run's laps are level while the baselines drift.
     expect team.mechanic.get("{team.path}/report").body
       == `{"best_setup":{"camber":-3.000,"wing":6.000},"total_gain_ms":300,"changes":[`
-        + `{"setting":"wing","from":5.000,"to":6.000,"verdict":"accepted","gain_ms":300,`
-        + `"margin_ms":31,"comparisons":[{"runs":[1,2,3],"gain_ms":300,"margin_ms":31}]},`
-        + `{"setting":"wing","from":6.000,"to":7.000,"verdict":"rejected","gain_ms":-100,`
-        + `"margin_ms":0,"comparisons":[{"runs":[4,5,6],"gain_ms":-100,"margin_ms":0}]}]}`
+        + `{"setting":"wing","from":5.000,"to":6.000,"verdict":"accepted","kept":true,`
+        + `"gain_ms":300,"margin_ms":31,`
+        + `"comparisons":[{"runs":[1,2,3],"gain_ms":300,"margin_ms":31}]},`
+        + `{"setting":"wing","from":6.000,"to":7.000,"verdict":"rejected","kept":false,`
+        + `"gain_ms":-100,"margin_ms":0,`
+        + `"comparisons":[{"runs":[4,5,6],"gain_ms":-100,"margin_ms":0}]}]}`
 
     page = team.mechanic.get("{team.path}/runs?from=2&limit=2")
     expect page.int_at("runs.size") == 2 and page.int_at("next") == 4
@@ -186,6 +188,31 @@ test "a lap that's marked as obstructed afterward drops out of the estimate" wit
     report = mechanic.get("{path}/report")
     expect report.int_at("changes.0.gain_ms") == 200
     expect report.text_at("changes.0.verdict") == "accepted"
+  })
+}
+
+test "only the changes that lead to the best setup are kept, and count in the total"
+    with scenarios {
+  with_server(() => {
+    team = start_day("ann")
+    Team { path, mechanic, timekeeper, .. } = team
+    expect team.submit(1, 90_000).status() == 200 and team.confirm(2).status() == 200
+    laps = List.filled(4, Lap { time_ms: 89_900 }) + [Lap { time_ms: 91_900 }]
+    blocked = json.object().put("step", 3).put("laps", laps).finish()
+    expect timekeeper.post("{path}/runs", blocked).status() == 200
+    for (step, time_ms) in [(4, 90_000), (6, 89_400), (8, 90_000)] {
+      expect team.confirm(step).status() == 200 and team.submit(step + 1, time_ms).status() == 200
+    }
+
+    expect timekeeper.post("{path}/marks", obstruction(2, 5)).status() == 200
+    expect mechanic.get("{path}/report").body
+      == `{"best_setup":{"camber":-2.750,"wing":5.000},"total_gain_ms":600,"changes":[`
+        + `{"setting":"wing","from":5.000,"to":6.000,"verdict":"accepted","kept":false,`
+        + `"gain_ms":100,"margin_ms":0,`
+        + `"comparisons":[{"runs":[1,2,3],"gain_ms":100,"margin_ms":0}]},`
+        + `{"setting":"camber","from":-3.000,"to":-2.750,"verdict":"accepted","kept":true,`
+        + `"gain_ms":600,"margin_ms":0,`
+        + `"comparisons":[{"runs":[3,4,5],"gain_ms":600,"margin_ms":0}]}]}`
   })
 }
 

@@ -21,6 +21,7 @@ data Report is Json { best_setup: NamedSetup, total_gain_ms: Int, changes: List<
 data ChangeView {
   adjustment: format.Flat<NamedAdjustment>,
   verdict: Verdict,
+  kept: Bool,
   gain_ms: Int,
   margin_ms: Int,
   comparisons: List<ComparisonView>,
@@ -36,15 +37,19 @@ fn show_report(caller: SignedIn<Text>, request: Request, id: Str) -> Report {
     Report {
       best_setup: views.named_setup(progress.brief, found.best.setup),
       total_gain_ms: found.best.gain_ms,
-      changes: found.changes.map(change => change_view(progress.brief, change)),
+      changes: List.filled_by(
+        found.changes.size,
+        at => change_view(progress.brief, found.changes[at], found.is_kept(at)),
+      ),
     }
   })
 }
 
-fn change_view(brief: Brief, change: Change) -> ChangeView {
+fn change_view(brief: Brief, change: Change, kept: Bool) -> ChangeView {
   ChangeView {
     adjustment: format.Flat(views.named_adjustment(brief, change.adjustment)),
     verdict: change.worth.verdict,
+    kept,
     gain_ms: change.worth.gain_ms,
     margin_ms: change.worth.margin_ms,
     comparisons: change.comparisons.map(comparison_view),
