@@ -4,9 +4,9 @@ import ./brief { Brief, LapMs }
 import ./chains { Chain }
 import ./day { Day }
 import ./findings { Change, Findings }
-import ./runs { Lap, Laps }
+import ./runs { Lap, Laps, Trial }
 import ./samples { sample_brief, wing }
-import ./setup { Setting }
+import ./setup { Adjustment, Setting }
 import ./supplies { Supplies }
 import ./verdict { Verdict }
 
@@ -79,6 +79,31 @@ test "the larger of two gains on one baseline is kept, or on a tie the later" {
   tie = day_with_late_mark(wing_ms: 89_400)
   expect tie.lines() == [("wing", :accepted, 600), ("bar", :accepted, 600)]
   expect tie.found().best == Chain { links: [1], setup: [5, 3], gain_ms: 600 }
+}
+
+const wing_repeat = Trial {
+  decision: :repeat,
+  adjustment: Adjustment { setting: 0, from: 5, to: 6 },
+}
+
+const bar_repeat = Trial {
+  decision: :repeat,
+  adjustment: Adjustment { setting: 1, from: 2, to: 3 },
+}
+
+test "an accepted change that isn't kept is tried again on the best setup" {
+  var day = day_with_late_mark()
+  earlier = day.found().changes
+  day.drive_evenly([89_400, 89_300, 89_400])
+  expect day.progress.runs[5..].map(run => (copy run.setup, run.trial))
+    == [([5, 3], none), ([6, 3], wing_repeat), ([5, 3], none)]
+  expect day.found().changes[..2] == earlier and day.lines()[2..] == [("wing", :accepted, 100)]
+  expect day.found().best == Chain { links: [1, 2], setup: [6, 3], gain_ms: 700 }
+
+  var other = day_with_late_mark(wing_ms: 89_200)
+  other.drive_evenly([89_200, 88_600])
+  expect other.progress.runs[5..].map(run => (copy run.setup, run.trial))
+    == [([6, 2], none), ([6, 3], bar_repeat)]
 }
 
 test "a rejected change stays listed when the one before it is accepted late" {

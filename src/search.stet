@@ -12,9 +12,14 @@ pub fn trials(brief: Brief, found: Findings) -> List<Trial> {
 
   var open = List<Trial>()
   for position, setting in brief.settings {
-    history = found.changes.filter(change => change.adjustment.setting == position)
     from = found.best.setup[position]
-    (decision, direction) = next_move(setting, from, history, brief.min_gain_ms) else continue
+    move: (Decision, Direction)? = if unkept_gain(found, position) is some(adjustment) {
+      (:repeat, adjustment.direction())
+    } else {
+      next_move(setting, from, history_of(found, position), brief.min_gain_ms)
+    }
+
+    (decision, direction) = move else continue
     to = setting.stepped(from, direction) else continue
     open.push(Trial { decision, adjustment: Adjustment { setting: position, from, to } })
   }
@@ -24,6 +29,43 @@ pub fn trials(brief: Brief, found: Findings) -> List<Trial> {
     position = trial.adjustment.setting
     (is_long_shot(found, position), latest != position, brief.settings[position].change_minutes)
   })
+}
+
+// An accepted change that isn't kept gets another try on the best setup, if it still applies there.
+fn unkept_gain(found: Findings, setting: Size) -> Adjustment? {
+  for at, change in found.changes {
+    if change.adjustment.setting == setting
+        and change.adjustment.from == found.best.setup[setting]
+        and change.worth.verdict is :accepted
+        and not found.is_kept(at)
+        and not found.changes[at + 1..].any(later => is_retry(later, change, found)) {
+      return change.adjustment
+    }
+  }
+
+  none
+}
+
+// One try is enough, so it still counts once the best setup has moved on from where it was made.
+fn is_retry(later: Change, change: Change, found: Findings) -> Bool {
+  later.adjustment == change.adjustment
+    and (later.baseline == found.best.setup
+      or (later.baseline != change.baseline
+        and found.best.links.any(at => found.changes[at].tried == later.baseline)))
+}
+
+// The changes that brought a setting to its value in the best setup, or that start from that value.
+// Any others would send the search off from a value that the car no longer has.
+fn history_of(found: Findings, setting: Size) -> List<Change> {
+  var history = List<Change>()
+  for at, change in found.changes {
+    if change.adjustment.setting == setting
+        and (change.adjustment.from == found.best.setup[setting] or found.is_kept(at)) {
+      history.push(change)
+    }
+  }
+
+  history
 }
 
 // `history` is this setting's changes so far. Returns none if there's nothing more to learn.
@@ -52,7 +94,7 @@ fn next_move(
 }
 
 fn is_long_shot(found: Findings, setting: Size) -> Bool {
-  last = found.changes.last_where(change => change.adjustment.setting == setting) else return false
+  last = history_of(found, setting).last() else return false
   last.worth.verdict is :undecided and last.worth.gain_ms < last.worth.margin_ms / 2
 }
 

@@ -60,3 +60,52 @@ test "a setting stays in its range" {
   expect trials_after([], at_most(5))[0] == wing_move(:new_setting, 5, 4)
   expect trials_after([(5, 6, 200)], at_most(6.999)) == [new_camber]
 }
+
+// ## After a late mark, when two accepted changes share a baseline
+
+fn trials_of(log: RunLog) -> List<Trial> {
+  trials(sample_brief(), findings.review(sample_brief(), log.runs))
+}
+
+fn RunLog.move_wing(edit self, baseline: setup.Setup, to: Value, gain_ms: Int) {
+  @compare(baseline, Adjustment { setting: 0, from: baseline[0], to }, gain_ms)
+}
+
+fn RunLog.move_camber(edit self, baseline: setup.Setup, to: Value, gain_ms: Int) {
+  @compare(baseline, Adjustment { setting: 1, from: baseline[1], to }, gain_ms)
+}
+
+fn wing_trials(log: RunLog) -> List<Trial> {
+  trials_of(log).filter(trial => trial.adjustment.setting == 0)
+}
+
+test "gains that aren't kept are tried again in turn, from the value that the best setup has" {
+  var log = RunLog {}
+  log.move_wing([5, -3], 6, 100)
+  log.move_wing([6, -3], 7, 100)
+  log.move_camber([5, -3], -2.75, 600)
+  expect wing_trials(log) == [wing_move(:repeat, 5, 6)]
+  log.move_wing([5, -2.75], 6, 100)
+  expect wing_trials(log) == [wing_move(:repeat, 6, 7)]
+  log.move_wing([6, -2.75], 7, 100)
+  expect wing_trials(log) == [wing_move(:go_further, 7, 8)]
+}
+
+test "a gain that isn't kept is tried again once, even if the best setup then moves on" {
+  var log = RunLog {}
+  log.move_wing([5, -3], 6, 100)
+  log.move_camber([5, -3], -2.75, 600)
+  log.move_wing([5, -3], 6, 0)  // This one isn't on the best setup.
+  expect wing_trials(log) == [wing_move(:repeat, 5, 6)]
+  log.move_wing([5, -2.75], 6, 0)
+  expect wing_trials(log).is_empty()
+  log.move_camber([5, -2.75], -2.5, 600)
+  expect wing_trials(log).is_empty()
+}
+
+test "a gain that isn't kept has no say once its setting has moved the other way" {
+  var log = RunLog {}
+  log.move_wing([5, -3], 4, 300)
+  log.move_wing([5, -3], 6, 100)
+  expect wing_trials(log) == [wing_move(:go_further, 4, 3)]
+}
