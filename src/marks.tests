@@ -140,6 +140,28 @@ test "the repeat of a change that a mark left undecided adds to its line" {
   expect day.found().changes.map(change => change.comparisons.size) == [2]
 }
 
+// Its last three laps are obstructed, so taking back one mark restores it.
+fn spoiled_laps(time_ms: LapMs) -> Laps {
+  List.filled_by(5, i => Lap { time_ms, obstructed: i >= 2 })
+}
+
+// The numbers of the runs in each change's comparisons.
+fn Day.compared_runs(self) -> List<List<(Int, Int, Int)>> {
+  @found().changes.map(change => {
+    change.comparisons.map(it => (it.before + 1, it.trial + 1, it.after + 1))
+  })
+}
+
+test "a trial that was run again stands when the spoiled run is restored" {
+  var day = new_day()
+  day.drive_evenly([90_000])
+  day.drive(spoiled_laps(89_900))
+  day.drive_evenly([89_800, 90_000])
+  day.mark_lap(2, 3, false, now)
+  expect day.lines() == [("wing", :accepted, 200)] and day.compared_runs() == [[(1, 3, 4)]]
+  expect day.found().best == Chain { links: [0], setup: [6, 2], gain_ms: 200 }
+}
+
 // ## Any marks, on any day
 
 // A run has three to five laps, so one mark can spoil it. Some laps meet traffic, which isn't
