@@ -215,6 +215,8 @@ fn Change.rests_on(self, run: Size) -> Bool {
   @comparisons.any(it => [it.before, it.trial, it.after].has(run))
 }
 
+fn Change.spans(self, run: Size) -> Bool { @comparisons.any(it => it.before <= run <= it.after) }
+
 fn Change.is_same_as(self, other: Change) -> Bool {
   @baseline == other.baseline and @tried == other.tried
 }
@@ -228,32 +230,46 @@ fn Findings.successors(self, line: Change) -> List<Change> {
   )
 }
 
-// The lines of `before` whose acceptances, if they were tested on top of any, still stand `after`.
-fn lines_on_firm_ground(before: Findings, after: Findings) -> List<Change> {
-  var firm = List<Change>()
+// The lines of `before` that the mark neither spoiled nor took the ground from under.
+fn lines_that_must_stay(before: Findings, after: Day, run: Size) -> List<Change> {
+  is_now = after.found()
+  var staying = List<Change>()
   for i, line in before.changes {
+    if line.rests_on(run) and not after.progress.runs[run].is_usable() { continue }
     grounds = before.changes[..i].filter(it => {
       it.worth.verdict is :accepted and it.tried == line.baseline
     })
 
+    // If the mark is in a ground's own runs, later ones can't make up for the acceptance it had.
     is_firm = grounds.is_empty() or grounds.any(ground => {
-      after.successors(ground).any(it => {
-        it.worth.verdict is :accepted
-          and it.comparisons.all(each => each.trial < line.comparisons[0].trial)
+      is_now.successors(ground).any(it => {
+        is_earlier = it.comparisons.all(each => each.trial < line.comparisons[0].trial)
+        it.worth.verdict is :accepted and (is_earlier or not ground.spans(run))
       })
     })
 
-    if is_firm { firm.push(line) }
+    if is_firm { staying.push(line) }
   }
 
-  firm
+  staying
+}
+
+test "a mark removes a change only by spoiling its run or overturning what it's on top of" (
+  seed: u64,
+) {
+  play_with_marks(seed, (before, after, run) => {
+    is_now = after.found()
+    for line in lines_that_must_stay(before.found(), after, run) {
+      expect not is_now.successors(line).is_empty()
+    }
+  })
 }
 
 test "a mark that spoils or restores no run leaves the other changes as they were" (seed: u64) {
   play_with_marks(seed, (before, after, run) => {
     if before.progress.runs[run].is_usable() != after.progress.runs[run].is_usable() { return }
     (was, is_now) = (before.found(), after.found())
-    for line in lines_on_firm_ground(was, is_now) {
+    for line in lines_that_must_stay(was, after, run) {
       if was.changes.any(it => it.is_same_as(line) and it.rests_on(run)) {
         expect not is_now.successors(line).is_empty()
       } else {
