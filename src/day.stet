@@ -121,6 +121,7 @@ pub fn Day.mark_lap(edit self, run_number: Int, lap_number: Int, obstructed: Boo
   if not (1 <= run_number <= @progress.runs.size) { fail error.not_found("there's no such run") }
   edit run = @progress.runs[run_number - 1]
   if not (1 <= lap_number <= run.laps.size) { fail error.not_found("there's no such lap") }
+  if not run.is_usable() { run.was_spoiled = true }
   run.laps[lap_number - 1].obstructed = obstructed
   @reconsider(now)
 }

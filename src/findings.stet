@@ -95,28 +95,46 @@ fn Change.is_built_on(self, runs: [Run]) -> Bool {
   runs[last.trial..].any(run => run.trial is not none and @leads_to(run.baseline()))
 }
 
-// Finds each trial whose nearest usable runs on both sides are of its baseline.
+// Finds each usable trial that has a run of its baseline on both sides.
 fn comparisons(runs: [Run]) -> List<Comparison> {
   claim every comparison in result { is_bracketed(comparison, runs) }
 
   var found = List<Comparison>()
   for trial, run in runs {
-    if run.trial is none { continue }
-    before = runs[..trial].find_last_where(other => other.is_usable()) else continue
-    after = trial + 1 + (runs[trial + 1..].find_where(other => other.is_usable()) else continue)
-    (opening, closing) = (runs[before], runs[after])
-    baseline = run.baseline()
-    if run.is_usable()
-        and opening.is_baseline_of(baseline)
-        and closing.is_baseline_of(baseline)
-        and opening.stint == run.stint
-        and closing.stint == run.stint {
-      estimate = drift.estimate(opening.clean_laps(), run.clean_laps(), closing.clean_laps())
-      found.push(Comparison { before, trial, after, estimate })
-    }
+    if run.trial is none or not run.is_usable() { continue }
+    before = nearest_baseline(runs, trial, :before) else continue
+    after = nearest_baseline(runs, trial, :after) else continue
+
+    // If a trial was run again between the same baseline runs, only the later run counts.
+    found.retain(other => other.after != after or runs[other.trial].setup != run.setup)
+    estimate = drift.estimate(runs[before].clean_laps(), run.clean_laps(), runs[after].clean_laps())
+    found.push(Comparison { before, trial, after, estimate })
   }
 
   found
+}
+
+pub type Side = before | after
+
+// Finds the usable baseline run that a trial is compared with, unless another run is in the way.
+pub fn nearest_baseline(runs: [Run], trial: Size, side: Side) -> Size? {
+  baseline = runs[trial].baseline()
+  step = if side is :before { -1 } else { 1 }
+  var at = trial + step
+  while runs.get(at) is some(run) and run.stint == runs[trial].stint {
+    if run.is_usable() and run.is_baseline_of(baseline) { return at }
+    if is_in_the_way(run, runs.get(at + 1)) { break }
+    at += step
+  }
+
+  none
+}
+
+// A comparison passes over a run that's spoiled or was done again. It goes on doing so if the run
+// is restored, or taking a mark back would break it up.
+fn is_in_the_way(run: Run, next: Run?) -> Bool {
+  was_done_again = next is some(other) and other.is_same_trial_as(run)
+  run.is_usable() and not run.was_spoiled and not was_done_again
 }
 
 // ## What the claims mean

@@ -36,6 +36,17 @@ test "a spoiled run between two others is passed over" {
   expect change.comparisons.map(each => (each.before, each.trial, each.after)) == [(0, 2, 3)]
 }
 
+// A day that was saved before runs had `was_spoiled` can look like this.
+test "a trial that was run again at once is compared on its later run" {
+  var log = RunLog {}
+  log.baseline(start, 90_000)
+  log.trial(start, more_wing, 95_000)
+  log.trial(start, more_wing, 89_000)
+  log.baseline(start, 90_000)
+  [change] = findings_of(log).changes else panic("there's one change")
+  expect change.comparisons.map(each => (each.before, each.trial, each.after)) == [(0, 2, 3)]
+}
+
 test "a comparison doesn't span a stop" {
   var log = RunLog {}
   log.compare(start, more_wing, 1_000)

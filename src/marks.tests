@@ -162,6 +162,40 @@ test "a trial that was run again stands when the spoiled run is restored" {
   expect day.found().best == Chain { links: [0], setup: [6, 2], gain_ms: 200 }
 }
 
+test "a trial that was run again is still closed if the spoiled run is restored first" {
+  var day = new_day()
+  day.drive_evenly([90_000])
+  day.drive(spoiled_laps(89_900))
+  day.drive_evenly([89_800])
+  day.mark_lap(2, 3, false, now)
+  day.confirm_change(day.step_number, now)
+  expect day.step.aim()?.purpose == :closing_baseline
+  day.drive_evenly([90_000])
+  expect day.compared_runs() == [[(1, 3, 4)]]
+}
+
+test "of two restored runs of one trial, only the later is compared" {
+  var day = new_day()
+  day.drive_evenly([90_000])
+  day.drive(spoiled_laps(89_900))
+  day.drive_evenly([89_800, 90_000])
+  for lap in 3..=5 { day.mark_lap(3, lap, true, now) }
+  day.mark_lap(2, 3, false, now)
+  expect day.compared_runs() == [[(1, 2, 4)]]
+  day.mark_lap(3, 3, false, now)
+  expect day.compared_runs() == [[(1, 3, 4)]]
+}
+
+test "a comparison stands when a run of another change inside it is restored" {
+  var day = day_with_late_mark()
+  for lap in 1..=3 { day.mark_lap(3, lap, true, now) }
+  expect day.compared_runs().is_empty()
+  for lap in 1..=2 { day.mark_lap(2, lap, true, now) }
+  expect day.compared_runs() == [[(1, 4, 5)]]
+  day.mark_lap(2, 2, false, now)
+  expect day.compared_runs() == [[(1, 4, 5)]]
+}
+
 // ## Any marks, on any day
 
 // A run has three to five laps, so one mark can spoil it. Some laps meet traffic, which isn't

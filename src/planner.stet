@@ -56,14 +56,16 @@ pub fn next_step(now: Situation) -> Step {
 
   found = findings.review(now.brief, now.runs)
   baseline = found.best.setup
-  recent = now.runs.filter(run => run.stint == now.stint and run.is_usable())
+  latest = now.runs.find_last_where(run => run.stint == now.stint and run.is_usable())
 
-  if open_trial(recent, baseline) is some(trial) and now.run_length([baseline]) is some(laps) {
+  if latest is some(at)
+      and open_trial(now.runs, at, baseline) is some(trial)
+      and now.run_length([baseline]) is some(laps) {
     return now.go_out(baseline, laps, Aim { purpose: :closing_baseline, trial })
   }
 
   // One comparison's closing run opens the next, unless the baseline has moved.
-  is_opened = recent.last() is some(last) and last.is_baseline_of(baseline)
+  is_opened = latest is some(last) and now.runs[last].is_baseline_of(baseline)
   trials = search.trials(now.brief, found)
   for trial in trials {
     tried = setup.adjusted(baseline, trial.adjustment)
@@ -84,12 +86,11 @@ pub fn next_step(now: Situation) -> Step {
   now.after_restoring(baseline, :finish(if trials.is_empty() { :all_tested } else { :out_of_time }))
 }
 
-// Returns the trial that only lacks its closing baseline run.
-fn open_trial(recent: [Run], baseline: Setup) -> Trial? {
-  [opening, last] = recent.last_items(2) else return none
-  trial = try last.trial
-  is_current = last.setup == setup.adjusted(baseline, trial.adjustment)
-  if is_current and opening.is_baseline_of(baseline) { trial } else { none }
+// Returns this run's trial, if it only lacks its closing baseline run.
+fn open_trial(runs: [Run], at: Size, baseline: Setup) -> Trial? {
+  trial = try runs[at].trial
+  is_current = runs[at].baseline() == baseline
+  if is_current and findings.nearest_baseline(runs, at, :before) is not none { trial } else { none }
 }
 
 // The laps that each run can have, if there's to be one on each of these setups.

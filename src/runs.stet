@@ -30,6 +30,7 @@ pub data Run {
   out_lap: Size,  // how many laps the car had driven that day before this run
   laps: Laps,     // the timed ones
   ended_at: Moment,
+  was_spoiled: Bool = false,  // stays true once a spoiled run's marks have been changed
 }
 
 // This is the only way that a lap's time gets into an estimate.
@@ -66,4 +67,8 @@ pub fn Run.is_baseline_of(self, setup: Setup) -> Bool { @trial is none and @setu
 // The setup that this run is a trial on top of, or a baseline run of.
 pub fn Run.baseline(self) -> Setup {
   if @trial is some(trial) { setup.adjusted(@setup, trial.adjustment.undone()) } else { @setup }
+}
+
+pub fn Run.is_same_trial_as(self, other: Run) -> Bool {
+  @trial is not none and @trial?.adjustment == other.trial?.adjustment and @setup == other.setup
 }
