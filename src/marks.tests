@@ -47,12 +47,17 @@ fn Day.lines(self) -> List<(Text, Verdict, Int)> {
   })
 }
 
-// The wing's last lap meets traffic, and that's only marked once the bar has been compared too.
-fn day_with_late_mark(wing_ms: LapMs = 89_900, bar_ms: LapMs = 89_400) -> Day {
+// The wing's last lap meets traffic, which leaves it undecided, and then the bar is compared.
+fn day_with_traffic(wing_ms: LapMs, bar_ms: LapMs) -> Day {
   var day = new_day()
   day.drive_evenly([90_000])
   day.drive(List.filled(4, Lap { time_ms: wing_ms }) + [Lap { time_ms: 91_900 }])
   day.drive_evenly([90_000, bar_ms, 90_000])
+  day
+}
+
+fn day_with_late_mark(wing_ms: LapMs = 89_900, bar_ms: LapMs = 89_400) -> Day {
+  var day = day_with_traffic(wing_ms, bar_ms)
   day.mark_lap(2, 5, true, now)
   day
 }
@@ -194,6 +199,17 @@ test "a comparison stands when a run of another change inside it is restored" {
   expect day.compared_runs() == [[(1, 4, 5)]]
   day.mark_lap(2, 2, false, now)
   expect day.compared_runs() == [[(1, 4, 5)]]
+}
+
+test "two lines of one change stay apart when the change between them is spoiled" {
+  var day = day_with_traffic(89_900, 90_200)
+  day.drive_evenly([89_900, 90_000])
+  expect day.lines()
+    == [("wing", :undecided, -300), ("bar", :rejected, -200), ("wing", :accepted, 100)]
+
+  for lap in 1..=3 { day.mark_lap(4, lap, true, now) }
+  expect day.lines() == [("wing", :undecided, -300), ("wing", :accepted, 100)]
+  expect day.found().best.setup == [6, 2]
 }
 
 // ## Any marks, on any day
