@@ -265,8 +265,6 @@ fn Change.rests_on(self, run: Size) -> Bool {
   @comparisons.any(it => [it.before, it.trial, it.after].has(run))
 }
 
-fn Change.spans(self, run: Size) -> Bool { @comparisons.any(it => it.before <= run <= it.after) }
-
 fn Change.is_same_as(self, other: Change) -> Bool {
   @baseline == other.baseline and @tried == other.tried
 }
@@ -290,12 +288,8 @@ fn lines_that_must_stay(before: Findings, after: Day, run: Size) -> List<Change>
       it.worth.verdict is :accepted and it.tried == line.baseline
     })
 
-    // If the mark is in a ground's own runs, later ones can't make up for the acceptance it had.
     is_firm = grounds.is_empty() or grounds.any(ground => {
-      is_now.successors(ground).any(it => {
-        is_earlier = it.comparisons.all(each => each.trial < line.comparisons[0].trial)
-        it.worth.verdict is :accepted and (is_earlier or not ground.spans(run))
-      })
+      is_now.successors(ground).any(it => it.worth.verdict is :accepted)
     })
 
     if is_firm { staying.push(line) }
@@ -324,6 +318,31 @@ test "a mark that spoils or restores no run leaves the other changes as they wer
         expect not is_now.successors(line).is_empty()
       } else {
         expect is_now.successors(line) == [line]
+      }
+    }
+  })
+}
+
+fn Change.shares_a_trial_with(self, other: Change) -> Bool {
+  @comparisons.any(one => other.comparisons.any(it => it.trial == one.trial))
+}
+
+test "a mark never merges two lines, and only splits one by getting its first part accepted" (
+  seed: u64,
+) {
+  play_with_marks(seed, (before, after, _) => {
+    (was, is_now) = (before.found(), after.found())
+    for line in is_now.changes {
+      expect was.changes.count(it => it.shares_a_trial_with(line)) <= 1
+    }
+
+    for line in was.changes {
+      parts = is_now.changes.filter(it => it.shares_a_trial_with(line))
+      if parts.size > 1 {
+        expect parts[0].worth.verdict is :accepted
+        expect after.progress.runs.any(
+          run => run.trial is not none and run.baseline() == line.tried
+        )
       }
     }
   })
