@@ -9,6 +9,7 @@ import ./planner { Situation, Step }
 import ./runs { Laps, Run, untimed_laps }
 import ./setup { Setup }
 import ./supplies { Supplies }
+import ./findings
 
 const max_runs = 500
 
@@ -119,8 +120,11 @@ pub fn Day.mark_lap(edit self, run_number: Int, lap_number: Int, obstructed: Boo
   }
 
   if not (1 <= run_number <= @progress.runs.size) { fail error.not_found("there's no such run") }
+  lap_count = @progress.runs[run_number - 1].laps.size
+  if not (1 <= lap_number <= lap_count) { fail error.not_found("there's no such lap") }
+
+  findings.settle_lines(@progress.brief, edit @progress.runs)
   edit run = @progress.runs[run_number - 1]
-  if not (1 <= lap_number <= run.laps.size) { fail error.not_found("there's no such lap") }
   if not run.is_usable() { run.was_spoiled = true }
   run.laps[lap_number - 1].obstructed = obstructed
   @reconsider(now)

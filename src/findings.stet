@@ -1,6 +1,6 @@
 // What the runs so far say about each change, and which setup is the baseline now.
 //
-// Nothing here is stored. It's worked out from the laps each time, so that a lap that's marked as
+// No finding is stored. Each is worked out from the laps each time, so that a lap that's marked as
 // obstructed later on drops out of every estimate and verdict.
 import ./brief { Brief }
 import ./chains { Chain }
@@ -18,6 +18,16 @@ pub data Change {
   adjustment: Adjustment,
   comparisons: List<Comparison>,
   worth: Worth,
+}
+
+fn Change.leads_to(self, setup: Setup) -> Bool { @worth.verdict is :accepted and @tried == setup }
+
+fn Change.is_of(self, baseline: Setup, tried: Setup) -> Bool {
+  @baseline == baseline and @tried == tried
+}
+
+fn Change.last_comparison(self) -> Comparison {
+  @comparisons.last() else panic("a change has been compared")
 }
 
 // `changes` are in the order that they were last compared. The `best` setup is the baseline.
@@ -60,8 +70,6 @@ fn standing(start: Setup, take changes: List<Change>) -> List<Change> {
   listed
 }
 
-fn Change.leads_to(self, setup: Setup) -> Bool { @worth.verdict is :accepted and @tried == setup }
-
 // Gathers each change's comparisons, and judges it on them. No other change's verdict has a say.
 fn judged(brief: Brief, runs: [Run]) -> List<Change> {
   claim every change in result { is_supported(change, runs, brief) }
@@ -73,11 +81,8 @@ fn judged(brief: Brief, runs: [Run]) -> List<Change> {
     baseline = runs[comparison.before].setup
     tried = runs[comparison.trial].setup
     var all: List<Comparison> = [comparison]
-    if changes.find_last_where(other => other.baseline == baseline or other.tried == baseline)
-          is some(at)
-        and changes[at].baseline == baseline
-        and changes[at].tried == tried
-        and not changes[at].is_built_on(runs[..comparison.trial]) {
+    if changes.find_last_where(other => other.is_of(baseline, tried)) is some(at)
+        and adds_to(changes[at], changes[at + 1..], runs, comparison.trial) {
       all = changes.remove(at).comparisons + all
     }
 
@@ -89,10 +94,38 @@ fn judged(brief: Brief, runs: [Run]) -> List<Change> {
   changes
 }
 
-// Once a trial has been run on top of an accepted change, a repeat mustn't reopen its verdict.
-fn Change.is_built_on(self, runs: [Run]) -> Bool {
-  last = @comparisons.last() else panic("a change has been compared")
-  runs[last.trial..].any(run => run.trial is not none and @leads_to(run.baseline()))
+// Whether another trial of a change adds to its `line` of the report, or starts a new one. `others`
+// are the changes that have been compared since.
+fn adds_to(line: Change, others: [Change], runs: [Run], trial: Size) -> Bool {
+  run = runs[trial]
+  for since in runs[line.last_comparison().trial + 1..trial + 1] {
+    if since.starts_line == true and since.is_same_trial_as(run) { return false }
+
+    // Once a trial has been run on top of an acceptance, a repeat mustn't reopen it.
+    if since.trial is not none and line.leads_to(since.baseline()) { return false }
+  }
+
+  run.starts_line == false
+    or not others.any(other => other.baseline == line.baseline or other.tried == line.baseline)
+}
+
+// Notes in the runs how they're grouped into lines now. A mark can add or remove a comparison
+// between two trials of another change, which would otherwise split or merge that change's lines.
+pub fn settle_lines(brief: Brief, edit runs: List<Run>) {
+  claim runs.size == (old runs).size
+  claim every at, run in old runs { runs[at] == Run { ..run, starts_line: runs[at].starts_line } }
+
+  lines = judged(brief, runs)
+  for at, line in lines {
+    first = line.comparisons[0].trial
+    if lines[..at].any(other => other.is_of(line.baseline, line.tried)) {
+      runs[first].starts_line = true
+    }
+
+    for later in first + 1..line.last_comparison().after {
+      if runs[later].is_same_trial_as(runs[first]) { runs[later].starts_line = false }
+    }
+  }
 }
 
 // Finds each usable trial that has a run of its baseline on both sides.

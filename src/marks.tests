@@ -134,7 +134,7 @@ test "a change leaves the report with the acceptance that it was tested on top o
   expect day.found().best == Chain { links: [0, 1], setup: [6, 3], gain_ms: 700 }
 }
 
-test "the repeat of a change that a mark left undecided adds to its line" {
+test "the repeat of a change that a mark left undecided adds to its line, unless that's undone" {
   var day = new_day()
   day.drive_evenly([90_000])
   day.drive(List.filled(4, Lap { time_ms: 89_400 }) + [Lap { time_ms: 90_700, obstructed: true }])
@@ -143,6 +143,12 @@ test "the repeat of a change that a mark left undecided adds to its line" {
   expect day.lines() == [("wing", :undecided, 340)]
   day.drive_evenly([90_000, 89_400, 90_000])
   expect day.found().changes.map(change => change.comparisons.size) == [2]
+
+  day.mark_lap(2, 5, true, now)
+  expect day.lines()
+    == [("wing", :accepted, 600), ("bar", :accepted, 400), ("wing", :accepted, 600)]
+  day.mark_lap(2, 5, false, now)
+  expect day.lines() == [("wing", :undecided, 340), ("wing", :accepted, 600)]
 }
 
 // Its last three laps are obstructed, so taking back one mark restores it.

@@ -30,7 +30,11 @@ pub data Run {
   out_lap: Size,  // how many laps the car had driven that day before this run
   laps: Laps,     // the timed ones
   ended_at: Moment,
-  was_spoiled: Bool = false,  // stays true once a spoiled run's marks have been changed
+
+  // A late mark sets these first, so that it can't undo comparisons that it has nothing to do with.
+  was_spoiled: Bool = false,
+  // whether this trial starts a new line of the report, if that's settled
+  starts_line: Bool? = none,
 }
 
 // This is the only way that a lap's time gets into an estimate.
