@@ -240,10 +240,11 @@ fn Day.mark_at_random(edit self, edit rng: random.Rng, run: Size) {
 }
 
 // Calls `check` with the day before and after each mark, and the position of the marked run.
-fn play_with_marks(seed: u64, check: fn(Day, Day, Size)) {
+// Returns the days as they ended.
+fn play_with_marks(seed: u64, check: fn(Day, Day, Size)) -> List<Day> {
   var rng = random.new(seed)
   settings = [wing(), bar(), Setting { ..wing(), name: "toe", max: 6, change_minutes: 30 }]
-  for _ in 0..10 {
+  List.filled_by(10, _ => {
     var day = Day(Brief { ..sample_brief(), settings }, plenty, now)
     for _ in 0..80 {
       match rng.below(20) {
@@ -264,7 +265,9 @@ fn play_with_marks(seed: u64, check: fn(Day, Day, Size)) {
         }
       }
     }
-  }
+
+    day
+  })
 }
 
 fn Change.rests_on(self, run: Size) -> Bool {
@@ -307,7 +310,7 @@ fn lines_that_must_stay(before: Findings, after: Day, run: Size) -> List<Change>
 test "a mark removes a change only by spoiling its run or overturning what it's on top of" (
   seed: u64,
 ) {
-  play_with_marks(seed, (before, after, run) => {
+  _ = play_with_marks(seed, (before, after, run) => {
     is_now = after.found()
     for line in lines_that_must_stay(before.found(), after, run) {
       expect not is_now.successors(line).is_empty()
@@ -316,7 +319,7 @@ test "a mark removes a change only by spoiling its run or overturning what it's 
 }
 
 test "a mark that spoils or restores no run leaves the other changes as they were" (seed: u64) {
-  play_with_marks(seed, (before, after, run) => {
+  _ = play_with_marks(seed, (before, after, run) => {
     if before.progress.runs[run].is_usable() != after.progress.runs[run].is_usable() { return }
     (was, is_now) = (before.found(), after.found())
     for line in lines_that_must_stay(was, after, run) {
@@ -336,7 +339,7 @@ fn Change.shares_a_trial_with(self, other: Change) -> Bool {
 test "a mark never merges two lines, and only splits one by getting its first part accepted" (
   seed: u64,
 ) {
-  play_with_marks(seed, (before, after, _) => {
+  _ = play_with_marks(seed, (before, after, _) => {
     (was, is_now) = (before.found(), after.found())
     for line in is_now.changes {
       expect was.changes.count(it => it.shares_a_trial_with(line)) <= 1
@@ -352,4 +355,29 @@ test "a mark never merges two lines, and only splits one by getting its first pa
       }
     }
   })
+}
+
+test "after any marks, a day ends on its best setup with each lost gain tried again" (seed: u64) {
+  days = play_with_marks(seed, (_, _, _) => {})
+  for marked in days {
+    var day = copy marked
+    day.set_closing_time(now + 8h, now)
+    for _ in 0..300 {
+      match copy day.step {
+        :change(_, _) => day.confirm_change(day.step_number, now)
+        :run(_, _) => day.drive_evenly([90_000])
+        :stop => day.record_stop(day.step_number, plenty, now)
+        :finish(_) => break
+      }
+    }
+
+    found = day.found()
+    expect day.step == :finish(:all_tested) and day.progress.car == found.best.setup
+    for at, line in found.changes {
+      applies = line.adjustment.from == found.best.setup[line.adjustment.setting]
+      if line.worth.verdict is :accepted and not found.is_kept(at) and applies {
+        expect found.changes[at + 1..].any(later => later.adjustment == line.adjustment)
+      }
+    }
+  }
 }

@@ -13,7 +13,7 @@ data Setting is Json { name: Text, value: Int, min: Int, max: Int, step: Int, ch
 data Supplies is Json { fuel_ml: Int, tire_laps: Int }
 data Lap is Json { time_ms: Int }
 data Step is Json { step: Int, action: Text, purpose: Text = "", laps_left: Int }
-data Change is Json { verdict: Text, gain_ms: Int }
+data Change is Json { verdict: Text, kept: Bool, gain_ms: Int }
 data Report is Json { total_gain_ms: Int, changes: List<Change> }
 data Run is Json { run: Int, laps: List<Lap> }
 data Runs is Json { runs: List<Run> }
@@ -57,6 +57,11 @@ fn drive(api: web.Client, id: Str) -> Step {
   api.post_json<Step>("/days/{id}/runs", sheet.finish())
 }
 
+fn mark(api: web.Client, id: Str, lap: Int, obstructed: Bool) {
+  body = json.object().put("run", 2).put("lap", lap).put("obstructed", obstructed)
+  _ = api.post_json<Step>("/days/{id}/marks", body.finish())
+}
+
 fn main() {
   url = settings.url("URL") else panic("URL isn't set")
   var api = web.Client { site: web.site(url) }, server = start()
@@ -74,9 +79,14 @@ fn main() {
     }
   }
 
+  // Spoiling the first trial overturns every change, and restoring it brings them all back.
+  for lap in 1..=58 { mark(api, id, lap, true) }
+  if not api.get_json<Report>("/days/{id}/report").changes.is_empty() { panic("a change is left") }
+  mark(api, id, 1, false)
+
   // An accepted change takes three runs.
   report = api.get_json<Report>("/days/{id}/report")
-  if report.changes != List.filled(166, Change { verdict: "accepted", gain_ms: 200 })
+  if report.changes != List.filled(166, Change { verdict: "accepted", kept: true, gain_ms: 200 })
       or report.total_gain_ms != 166 * 200 {
     panic("the report is wrong")
   }
