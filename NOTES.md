@@ -1,14 +1,8 @@
 # Notes
 
 ## Open questions about the spec
-- **Is drift measured by laps or by the clock?** By laps driven, since fuel and tires go by the lap
-  and the time of a submission says little about when a lap was run. Track grip is taken to follow
-  the same straight line between two baseline runs.
-- **Does an obstructed lap still use fuel and tires?** Yes. "Never count" is read as being about lap
-  times, since otherwise a proposed run could need more fuel than the car has.
-- **May a comparison span a stop for fuel or tires?** No, since lap times jump there. So a car that
-  can't do 15 laps between stops is only ever asked to stop.
-- **May the engineer confirm changes and submit laps?** Yes, so that a small team can run a day.
+- **How often is an accepted change that isn't kept tried again?** Once, like any other trial. If
+  it's rejected there, it isn't tried yet again each time that the best setup moves on.
 
 ## Rules that must always hold
 1. A change is accepted only after it has been compared with baseline runs on both sides of it.
@@ -18,8 +12,13 @@
 5. The crew is never asked to put a setting outside the range that the engineer gave.
 6. A run or a change that was acknowledged is never lost, and never recorded twice.
 7. Only a day's crew can see it, and each of them can do only their own job.
+8. Making a mark or taking one back never removes a change from the report, unless it spoils one of
+   that change's runs or overturns an acceptance that the change was tested on top of.
+9. The best setup is always one that the car has really run, reached only by accepted changes.
 
 ## Other rules
+- Drift is measured by laps driven, and not by the clock.
+- An obstructed lap still uses fuel and tires.
 - An engineer can put any account on a crew by its name, without asking. That person can leave.
 - A day keeps the engineer who created it, and is deleted with their account.
 - A stop can be reported at any step. It withdraws a proposed run, so laps have to be submitted
@@ -29,11 +28,17 @@
 - If the car does more laps than its fuel or tires were thought to allow, the run is recorded and
   it's taken to have none left.
 - If a late mark overturns an acceptance, the changes that were tested on top of it leave the report,
-  and the search goes on from before it. Their runs stay listed.
+  and the search goes on from the best setup that's left. Their runs stay listed. They come back if
+  a mark restores that acceptance, but not if later runs get the change accepted again.
+- A comparison passes over a run that was ever spoiled, even once its marks are taken back. If a
+  trial has two usable runs between the same baseline runs, only the later one is compared.
+- A mark never merges two lines of the report. It splits one only by restoring an acceptance that
+  something was tried on top of. The repeats that were run after that then get a line of their own.
 - A step is planned when the one before it is reported. A change or a run then stands until it's
   answered, even past closing time, since it may be under way. A run that isn't driven is withdrawn
   by reporting a stop.
 - An undecided change whose gain is under half its margin is repeated only when no other setting
-  can be tried. If other changes were compared meanwhile, it starts afresh, as a new line in the
-  report.
-- Each setting is searched once. It isn't tried again after another setting has changed.
+  can be tried. If other changes were compared on its baseline meanwhile, it starts afresh, as a
+  new line in the report.
+- Each setting is searched once. It isn't tried again after another setting has changed, except for
+  an undecided change, or an accepted one that isn't kept.

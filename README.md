@@ -58,7 +58,7 @@ need a token. Whoever creates a day is its engineer, and may do every job on it.
 | `POST /days/:id/marks` | timekeeper | `run`, `lap` and `obstructed`, to correct a lap afterward. Both count from 1 |
 | `PUT /days/:id/closing` | engineer | `closes_at` |
 | `GET /days/:id/runs` | crew | The runs and their laps, in pages |
-| `GET /days/:id/report` | crew | The best setup, and each change's gain per lap, margin and verdict |
+| `GET /days/:id/report` | crew | The best setup and its `total_gain_ms`, and each change's gain per lap, margin, verdict and `kept` |
 
 A step's `action` is one of these. Reporting a step that has passed gets 409.
 - `change`: make the `adjustments`, which take `minutes`.
@@ -82,12 +82,22 @@ An engineer can have 200 days, and a day 50 people, 100 settings and 500 runs of
   comparisons `inconclusive`.
 - **It continues after a gain, and reverses after a first loss.** Otherwise it tries another setting,
   the quickest to change first.
+- **The best setup is the baseline.** It's the one with the largest total gain that accepted changes
+  lead to from the starting setup, each tested on top of the one before. On a tie, it's the one whose
+  last change was compared latest. Only those changes are `kept`, and `total_gain_ms` is their sum.
+- **A late mark can get a change accepted** after others were compared on the same baseline. Those
+  stay in the report. An accepted change that isn't kept is tried again on the best setup, as a
+  `repeat` with a new line, if its setting still has its `from` value there.
 
 ## What's proved
 These hold for every call that returns. A panic fails its request, and saves nothing.
-- The baseline moves only by accepted changes. Each was judged on trial runs that had a baseline run
-  before and after them in the same stint, with three clean laps in each. That a stop starts a new
-  stint is proved, and that a long pause does is only tested.
+- The best setup is the starting one, or one that the car has run. It's reached only by accepted
+  changes, each tested on top of the one before, and no other such chain of the report's changes gains
+  more. How a tie is broken, and that the report leaves out no change that belongs in it, are only
+  tested.
+- Each change was judged on trial runs that had a baseline run before and after them in the same
+  stint, with three clean laps in each. That a stop starts a new stint is proved, and that a long
+  pause does is only tested.
 - Estimates are made from all of those runs' unobstructed laps, and no others.
 - Every proposed run fits the whole laps of fuel and tire life on record, and a trial leaves enough
   for a baseline run after it. Each submitted lap comes off that record, with the out lap and in lap.
@@ -104,6 +114,9 @@ These hold for every call that returns. A panic fails its request, and saves not
 - **Tested:** the choice of the next setting, the margins, the time that a comparison needs, and the
   replies' contents. So is that acknowledged steps survive crashes, full disks and simultaneous
   reports, and the largest day is run through the built server.
+- **Tested on random days with late marks:** a mark removes a change only by spoiling one of its runs
+  or overturning an acceptance under it, and never merges two lines. Such a day still ends on its best
+  setup, with each accepted change that isn't kept tried again where it applies.
 - **Tested on 200 simulated eight-hour days,** with curved drift, traffic and 100 ms of scatter: no
   slower change was accepted, estimates were off by under 50 ms on average, and about 4 days in 5
   ended on the best setup. About 1 day in 20 kept a change that did nothing, since the margin covers
