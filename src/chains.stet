@@ -1,8 +1,8 @@
 // Picks the best setup, of those that accepted changes lead to.
 //
 // A chain is some accepted changes, from the starting setup on, each tested on top of the one
-// before. There's usually one longest. But if a late mark gets a change accepted, the ones that
-// were compared after it share its baseline, and the chains branch there.
+// before. If a late mark gets a change accepted, the ones that were compared after it share its
+// baseline, and the chains branch there.
 import ./findings { Change }
 import ./setup { Setup }
 
@@ -17,7 +17,6 @@ pub fn best(start: Setup, changes: [Change]) -> Chain {
   var best = Chain { setup: start }
   var best_to = Map.of_pairs([(copy start, copy best)])
   for at, change in changes {
-    invariant is_chain(best, start, changes) and every link in best.links { link < at }
     invariant every setup, chain in best_to {
       chain.setup == setup
         and is_chain(chain, start, changes)
