@@ -23,8 +23,8 @@
 - A day keeps the engineer who created it, and is deleted with their account.
 - A stop can be reported at any step. It withdraws a proposed run, so laps have to be submitted
   before the stop that follows them. A change that's under way still has to be confirmed.
-- A pause is the time since the last usable run was submitted, less the listed minutes of the change
-  and a typical lap's time for each lap since.
+- A pause is the time since a run was submitted, less the listed minutes of the change and a typical
+  lap's time for each lap since. It's measured from the last run, and from the last usable one.
 - If the car does more laps than its fuel or tires were thought to allow, the run is recorded and
   it's taken to have none left.
 - If a late mark overturns an acceptance, the changes that were tested on top of it leave the report,

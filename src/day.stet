@@ -173,12 +173,22 @@ fn Progress.add_run(edit self, trial: runs.Trial?, take laps: Laps, now: Moment)
 
 fn Progress.laps_driven(self) -> Size { @runs.last()?.laps_driven_by_end() else 0 }
 
-// A pause is the time since the last usable run that changes and laps don't account for.
+// Idle time adds up from the stint's last usable run. It's also measured from the last run of all,
+// since a spoiled run can be restored later on.
 fn Progress.end_stint_if_paused(edit self, now: Moment, new_laps: Size = 0) {
-  last = @runs.last_where(run => run.stint == @stint and run.is_usable()) else return
-  laps = @laps_driven() - last.laps_driven_by_end() + new_laps
-  busy = 1m * @brief.change_minutes(last.setup, @car) + Duration.from_ms(@brief.lap_ms) * laps
-  if now - last.ended_at > busy + max_pause { @stint += 1 }
+  last = @runs.last() else return
+  usable = @runs.last_where(run => run.stint == @stint and run.is_usable())
+  if (last.stint == @stint and @has_paused_since(last, now, new_laps))
+      or (usable is some(run) and @has_paused_since(run, now, new_laps)) {
+    @stint += 1
+  }
+}
+
+// A pause is time that changes and laps don't account for.
+fn Progress.has_paused_since(self, run: Run, now: Moment, new_laps: Size) -> Bool {
+  laps = @laps_driven() - run.laps_driven_by_end() + new_laps
+  busy = 1m * @brief.change_minutes(run.setup, @car) + Duration.from_ms(@brief.lap_ms) * laps
+  now - run.ended_at > busy + max_pause
 }
 
 fn Progress.next_step(self, now: Moment) -> Step {

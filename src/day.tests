@@ -76,6 +76,30 @@ test "no trial is run against a baseline from before lunch" {
   expect day.step is :change([5, -3], _) and day.step.aim()?.purpose == :opening_baseline
 }
 
+test "a pause counts even if the run before it is spoiled at the time" {
+  var day = sample_day()
+  day.drive(90_000)
+  day.confirm_change(2, now)
+  for lap in 1..=3 { day.mark_lap(1, lap, true, now) }
+  day.drive(89_000, now + 1h)
+  day.mark_lap(1, 1, false, now + 1h)
+  day.drive(90_000, now + 1h)
+  expect day.baseline() == [5, -3]
+  expect day.progress.runs.map(run => run.stint) == [0, 1, 1]
+}
+
+// Each run takes 10.5 minutes, so the car stands idle for 20 before each of the last two.
+test "short pauses add up until there's a usable run" {
+  is_spoiled = each(false, true)
+  var day = sample_day()
+  day.drive(90_000)
+  day.confirm_change(2, now)
+  laps = List.filled(5, Lap { time_ms: 89_000, obstructed: is_spoiled })
+  day.record_run(3, laps, now + 34m + 30s)
+  day.drive(90_000, now + 65m)
+  expect day.progress.runs.map(run => run.stint) == [0, 0, if is_spoiled { 1 } else { 0 }]
+}
+
 test "late marks take an acceptance back, and reopen a finished day" {
   one_step = setup.Setting { ..samples.wing(), max: 6 }
   var day = sample_day(Brief { ..samples.sample_brief(), settings: [one_step] })
