@@ -20,5 +20,8 @@ pub data Brief is Json {
 pub fn Brief.starting_setup(self) -> Setup { @settings.map(setting => setting.value) }
 
 pub fn Brief.change_minutes(self, from: Setup, to: Setup) -> Int {
+  claim result == range_list(0, from.size)
+    .sum(i => if from.get(i) == to.get(i) { 0 } else { @settings.get(i)?.change_minutes else 0 })
+
   setup.adjustments(from, to).sum(adjustment => @settings[adjustment.setting].change_minutes)
 }

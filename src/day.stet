@@ -73,6 +73,15 @@ pub fn Day.record_run(edit self, step_number: Int, take laps: Laps, now: Moment)
       and run.laps == old laps
       and run.setup == old @progress.car
       and run.stint == @progress.stint
+      and run.ended_at == now
+  }
+
+  // A long pause since the run before it ends that run's stint.
+  claim if succeeds
+      and (old @progress.runs).last() is some(last)
+      and last.stint == old @progress.stint
+      and is_long_pause(@progress.brief, last, @progress.car, (old laps).size + 2, now) {
+    @progress.stint > last.stint
   }
 
   // Every lap uses up fuel and tires, whether or not it's obstructed or timed.
@@ -186,6 +195,10 @@ fn Progress.end_stint_if_paused(edit self, now: Moment, new_laps: Size = 0) {
 
 // A pause is time that changes and laps don't account for.
 fn Progress.has_paused_since(self, run: Run, now: Moment, new_laps: Size) -> Bool {
+  claim if run.laps_driven_by_end() == @laps_driven() {
+    result == is_long_pause(@brief, run, @car, new_laps, now)
+  }
+
   laps = @laps_driven() - run.laps_driven_by_end() + new_laps
   busy = 1m * @brief.change_minutes(run.setup, @car) + Duration.from_ms(@brief.lap_ms) * laps
   now - run.ended_at > busy + max_pause
@@ -200,4 +213,12 @@ fn Progress.next_step(self, now: Moment) -> Step {
     supplies: @supplies,
     ms_left: (@brief.closes_at - now).ms(),
   })
+}
+
+// ## What the claims mean
+
+// Whether over 30 minutes have passed since a run, apart from a change to `car` and some laps.
+spec fn is_long_pause(brief: Brief, since: Run, car: Setup, laps: Int, now: Moment) -> Bool {
+  busy_ms = 60_000 * brief.change_minutes(since.setup, car) + brief.lap_ms * laps
+  (now - since.ended_at).micros() > 1_000 * (busy_ms + 30 * 60_000)
 }
