@@ -38,6 +38,8 @@ pub type Day {
   claim every method {
     @step_number >= old @step_number and @progress.stint >= old @progress.stint
   }
+  // No run is ever lost or rewritten.
+  claim every method { runs.are_kept(old @progress.runs, @progress.runs) }
 
 pub Day is store.Row
 
@@ -49,6 +51,12 @@ pub fn Day.new(take brief: Brief, supplies: Supplies, now: Moment) -> Day {
 pub fn Day.confirm_change(edit self, step_number: Int, now: Moment) {
   claim succeeds == (step_number == old @step_number and (old @step) is :change(_, _))
   claim if succeeds { @step_number == step_number + 1 } else { identical(self, old self) }
+
+  // The car now has the setup that was asked for.
+  claim if succeeds {
+    (old @step) is :change(wanted, _)
+      and @progress == Progress { ..old @progress, car: wanted, stint: @progress.stint }
+  }
 
   @check_is_current(step_number)
   :change(setup, _) = @step else fail wrong_step()
@@ -65,6 +73,8 @@ pub fn Day.record_run(edit self, step_number: Int, take laps: Laps, now: Moment)
       and (old @step) is :run(_, _)
       and (old @progress.runs).size < max_runs)
   claim if succeeds { @step_number == step_number + 1 } else { identical(self, old self) }
+
+  claim @progress.car == old @progress.car and @progress.brief == old @progress.brief
 
   // The run is saved as it was sent, with the setup that the car had, after all the earlier runs.
   claim if succeeds {
@@ -106,7 +116,8 @@ pub fn Day.record_run(edit self, step_number: Int, take laps: Laps, now: Moment)
 pub fn Day.record_stop(edit self, step_number: Int, supplies: Supplies, now: Moment) {
   claim succeeds == (step_number == old @step_number)
   claim if succeeds {
-    @progress.supplies == supplies and @progress.stint > old @progress.stint
+    @progress == Progress { ..old @progress, supplies, stint: @progress.stint }
+      and @progress.stint > old @progress.stint
   } else {
     identical(self, old self)
   }
@@ -124,9 +135,24 @@ pub fn Day.record_stop(edit self, step_number: Int, supplies: Supplies, now: Mom
 
 // Runs and laps are numbered from 1. Every estimate follows at once, and so may a verdict.
 pub fn Day.mark_lap(edit self, run_number: Int, lap_number: Int, obstructed: Bool, now: Moment) {
+  claim succeeds
+    == ((old @progress.runs).get(run_number - 1) is some(run) and 1 <= lap_number <= run.laps.size)
+  claim if fails { identical(self, old self) }
+
+  // That lap gets the mark, and every other lap of the day keeps the one that it had.
+  claim @progress.runs.size == (old @progress.runs).size
   claim if succeeds {
-    @progress.runs[run_number - 1].laps[lap_number - 1].obstructed == obstructed
+    every at, run in old @progress.runs {
+      every i, lap in run.laps {
+        @progress.runs[at].laps.get(i)?.obstructed
+          == if at + 1 == run_number and i + 1 == lap_number { obstructed } else { lap.obstructed }
+      }
+    }
   }
+
+  // The car, its supplies and any work that's under way are left alone.
+  claim @progress == Progress { ..old @progress, runs: @progress.runs, stint: @progress.stint }
+  claim if (old @step) is :change(_, _) | :run(_, _) { is_on_same_step(self, old self) }
 
   if not (1 <= run_number <= @progress.runs.size) { fail error.not_found("there's no such run") }
   lap_count = @progress.runs[run_number - 1].laps.size
@@ -140,6 +166,14 @@ pub fn Day.mark_lap(edit self, run_number: Int, lap_number: Int, obstructed: Boo
 }
 
 pub fn Day.set_closing_time(edit self, closes_at: Moment, now: Moment) {
+  claim @progress == Progress {
+    ..old @progress,
+    brief: Brief { ..old @progress.brief, closes_at },
+    stint: @progress.stint,
+  }
+
+  claim if (old @step) is :change(_, _) | :run(_, _) { is_on_same_step(self, old self) }
+
   @progress.brief.closes_at = closes_at
   @reconsider(now)
 }
@@ -221,4 +255,8 @@ fn Progress.next_step(self, now: Moment) -> Step {
 spec fn is_long_pause(brief: Brief, since: Run, car: Setup, laps: Int, now: Moment) -> Bool {
   busy_ms = 60_000 * brief.change_minutes(since.setup, car) + brief.lap_ms * laps
   (now - since.ended_at).micros() > 1_000 * (busy_ms + 30 * 60_000)
+}
+
+spec fn is_on_same_step(day: Day, other: Day) -> Bool {
+  day.step == other.step and day.step_number == other.step_number
 }

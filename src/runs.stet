@@ -76,3 +76,17 @@ pub fn Run.baseline(self) -> Setup {
 pub fn Run.is_same_trial_as(self, other: Run) -> Bool {
   @trial is not none and @trial?.adjustment == other.trial?.adjustment and @setup == other.setup
 }
+
+// Whether the earlier runs are all still there as they were recorded, apart from their marks.
+pub fn are_kept(earlier: [Run], later: [Run]) -> Bool {
+  earlier.size <= later.size and every at, run in earlier { run.is_kept_as(later[at]) }
+}
+
+fn Run.is_kept_as(self, later: Run) -> Bool {
+  // A new field won't compile until it's listed here.
+  Run { setup, trial, stint, out_lap, laps, ended_at, was_spoiled: _, starts_line: _ } = later
+  @setup == setup
+    and (@trial, @stint, @out_lap, @ended_at) == (trial, stint, out_lap, ended_at)
+    and @laps.size == laps.size
+    and every i, lap in @laps { lap.time_ms == laps[i].time_ms }
+}
