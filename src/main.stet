@@ -19,7 +19,8 @@ import ./state { database }
 import ./steps
 
 // A saved day can only be read through the function that checks the caller's place on its crew.
-claim never uses private_rows.read_as except [access.open_day]
+// The rules read days too, but give nothing out.
+claim never uses private_rows.read_as except [access.open_day, state.State.rules]
 
 fn add_routes(edit router: http.Router<Text>) {
   accounts.add_routes(edit router)

@@ -4,6 +4,7 @@ import server/private_rows { Private }
 import server/saved_state { Tx }
 import server/store
 import ./day { Day }
+import ./runs
 
 pub type Role = engineer | mechanic | timekeeper
 
@@ -70,6 +71,20 @@ pub State is saved_state.Stored {
     })
 
     tx.guard_rule("only its crew changes a day", only_crew)
+
+    // Day's own methods keep its runs. This covers a route that puts another Day in its place.
+    history_stands = days.all_changes(before.days, (_, old_row, new_row) => {
+      old_stored = old_row else return true
+      new_stored = new_row else return true
+      reader = private_rows.read_as(old_stored.owner)
+      old_stored.read(reader) is some(old_day)
+        and new_stored.read(reader) is some(new_day)
+        and old_day.step_number <= new_day.step_number
+        and runs.are_kept(old_day.progress.runs, new_day.progress.runs)
+    })
+
+    kept_history = tx.keeps_rule("a day never loses a run or goes back a step", history_stands)
+    proved require kept_history
 
     chosen_by_engineer = crew.all_changes(before.crew, ((id, member_id), _, new_role) => {
       engineer_id = (before.days.get(id) else days.get(id))?.owner

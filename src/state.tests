@@ -38,6 +38,37 @@ test "only its crew changes a day" {
   expect not is_allowed("bo", state => put_day(edit state, "spa", "ann", "Spa, day 2"))
 }
 
+type Tampering = mark_a_lap | add_a_run | drop_a_run | retime_a_lap | repeat_a_step
+
+test "a day never loses a run or goes back a step" {
+  tampering = each(Tampering.all)
+  now = Moment.epoch()
+  laps = List.filled(2, runs.Lap { time_ms: 90_000 })
+  var saved = sample_day()
+  saved.record_run(1, laps, now)
+  saved.record_stop(2, samples.full_supplies(), now)
+
+  // Only a day that was built afresh can have lost anything.
+  var day = if tampering is :mark_a_lap | :add_a_run { copy saved } else { sample_day() }
+  match tampering {
+    :mark_a_lap => day.mark_lap(1, 1, true, now)
+    :add_a_run => day.record_run(3, laps, now)
+    :drop_a_run => for step in 1..=2 { day.record_stop(step, samples.full_supplies(), now) }
+    :retime_a_lap => {
+      day.record_run(1, [laps[0], runs.Lap { time_ms: 89_999 }], now)
+      day.record_stop(2, samples.full_supplies(), now)
+    }
+    :repeat_a_step => day.record_run(1, laps, now)
+  }
+
+  var before = State {}, tx = saved_state.fake_tx("ann", now)
+  before.add_day("spa", "ann", saved)
+  var after = copy before
+  after.days.put("spa", Private("ann", day))
+  saved_state.run_rules(before, after, edit tx)
+  expect (tx.broken_rule is none) == (tampering is :mark_a_lap | :add_a_run)
+}
+
 test "the engineer chooses the crew, though anyone may leave" {
   expect is_allowed("ann", state => state.crew.put(("spa", "bo"), :timekeeper))
   expect is_allowed("mo", state => state.crew.remove(("spa", "mo")))
