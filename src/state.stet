@@ -46,9 +46,28 @@ pub fn State.remove_day(edit self, id: Str) {
 // Deletes a removed member's days, and takes them off other crews. The library calls it as that
 // member.
 pub fn State.remove_member(edit self, edit tx: Tx, _member_id: Str) {
+  claim if (old self).is_valid() { @is_valid() }
+  claim every id: Text { @days.row(id)?.owner != tx.user_id }
+
   State { days: _, crew: _ } = self  // A new table won't compile until it's listed here.
-  for id in @days.all_with_key(it => it.engineer, tx.user_id).keys() { @remove_day(id) }
-  for key in @crew.all_with_key(it => it.member, tx.user_id).keys() { @crew.remove(key) }
+  spec was_valid = @is_valid()
+  own_days = @days.all_with_key(it => it.engineer, tx.user_id).keys()
+  for done, id in own_days {
+    invariant if was_valid { @is_valid() }
+    invariant every other: Text {
+      if @days.row(other)?.owner == tx.user_id { own_days[done..].has(other) }
+    }
+
+    @remove_day(id)
+  }
+
+  places = @crew.all_with_key(it => it.member, tx.user_id).keys()
+  prove every key in places { key.1 == tx.user_id }
+  for key in places {
+    invariant if was_valid { @is_valid() }
+
+    @crew.remove(key)
+  }
 }
 
 pub State is saved_state.Stored {
@@ -104,5 +123,25 @@ pub State is saved_state.Stored {
       crew.all_changes(before.crew, ((id, _), _, _) => crew.count_under(id) <= max_crew),
       message: "The crew is full.",
     )
+
+    // No route can break the rules about who changes what.
+    if not tx.skips_proof {
+      proved require if before.is_valid() { after.is_valid() }
+      proved require if before.is_valid() { only_engineer and only_crew and chosen_by_engineer }
+    }
   }
 }
+
+// Each day has one engineer, who is its owner, and no crew outlasts its day.
+spec fn State.is_valid(self) -> Bool {
+  (every id: Text {
+    if @days.row(id) is some(day) { @crew.row((id, day.owner)) == :engineer }
+  })
+    and every id: Text, member_id: Text {
+      if @crew.row((id, member_id)) is some(role) {
+        @days.row(id) is some(day) and (role is :engineer) == (day.owner == member_id)
+      }
+    }
+}
+
+pub proof fn new_state_is_valid() { claim State {}.is_valid() }
