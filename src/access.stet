@@ -5,7 +5,9 @@ import server/http { SignedIn }
 import server/private_rows { Private }
 import server/saved_state { Tx }
 import ./day { Day }
+import ./runs { Laps }
 import ./state { Role, State }
+import ./supplies { Supplies }
 
 pub type Job = watch | manage | work_on_car | time_laps
 
@@ -19,13 +21,12 @@ table may(role: Role, job: Job) -> Bool {
 
 // Someone who isn't on the crew gets 404, as if the day didn't exist.
 fn open_day(state: State, member_id: Str, id: Str, job: Job) -> Day {
-  claim if succeeds {
-    match state.crew.row((id, member_id)) {
-      some(:engineer) => true
-      some(:mechanic) => job is :watch | :work_on_car
-      some(:timekeeper) => job is :watch | :time_laps
-      none => false
-    }
+  claim succeeds == (is_allowed(state, member_id, id, job) and state.days.row(id) is not none)
+  claim if succeeds { is_saved(state, id, result) }
+
+  // An outsider's refusal is always the same, so it tells them nothing about any day.
+  claim if state.crew.row((id, member_id)) is none {
+    fails refusal and identical(refusal, error.not_found())
   }
 
   role = error.found(state.crew.get((id, member_id)))
@@ -38,22 +39,55 @@ fn open_day(state: State, member_id: Str, id: Str, job: Job) -> Day {
 }
 
 pub fn day(state: State, caller: SignedIn<Text>, id: Str) -> Day {
+  claim if succeeds {
+    is_allowed(state, caller.id, id, :watch) and is_saved(state, id, result)
+  }
+
   open_day(state, caller.id, id, :watch)
 }
 
 // Fails unless whoever is making this change may do `job` on that day.
-pub fn permit(state: State, tx: Tx, id: Str, job: Job) { _ = open_day(state, tx.user_id, id, job) }
+pub fn permit(state: State, tx: Tx, id: Str, job: Job) {
+  claim if succeeds { is_allowed(state, tx.user_id, id, job) }
 
-// Edits a day, if whoever is making this change may do `job` on it, and returns it as it's saved.
-pub fn change_day<E>(
-  edit state: State,
-  tx: Tx,
-  id: Str,
-  job: Job,
-  change: fn(edit Day) fails E,
-) -> Day {
-  var day = open_day(state, tx.user_id, id, job)
-  change(edit day)
+  _ = open_day(state, tx.user_id, id, job)
+}
+
+// What someone on the crew can do to a day. Its job follows from the case, so no route names one.
+pub type Update =
+  | confirm_change(step: Int)
+  | record_stop(step: Int, supplies: Supplies)
+  | record_run(step: Int, laps: Laps)
+  | mark_lap(run: Int, lap: Int, obstructed: Bool)
+  | set_closing_time(Moment)
+
+fn Update.job(self) -> Job {
+  match self {
+    :confirm_change(_) | :record_stop(_, _) => :work_on_car
+    :record_run(_, _) | :mark_lap(_, _, _) => :time_laps
+    :set_closing_time(_) => :manage
+  }
+}
+
+// Edits a day, if it's the job of whoever is making this change, and returns it as it's saved.
+pub fn change_day(edit state: State, tx: Tx, id: Str, update: Update) -> Day {
+  claim before Day.confirm_change(_, _, _) { is_allowed(old state, tx.user_id, id, :work_on_car) }
+  claim before Day.record_stop(_, _, _, _) { is_allowed(old state, tx.user_id, id, :work_on_car) }
+  claim before Day.record_run(_, _, _, _) { is_allowed(old state, tx.user_id, id, :time_laps) }
+  claim before Day.mark_lap(_, _, _, _, _) { is_allowed(old state, tx.user_id, id, :time_laps) }
+  claim before Day.set_closing_time(_, _, _) { is_allowed(old state, tx.user_id, id, :manage) }
+  claim if succeeds { is_saved(state, id, result) }
+  claim state.days.differs_only_at(old state.days, id)
+
+  var day = open_day(state, tx.user_id, id, update.job())
+  match update {
+    :confirm_change(step) => day.confirm_change(step, tx.now)
+    :record_stop(step, supplies) => day.record_stop(step, supplies, tx.now)
+    :record_run(step, laps) => day.record_run(step, laps, tx.now)
+    :mark_lap(run, lap, obstructed) => day.mark_lap(run, lap, obstructed, tx.now)
+    :set_closing_time(closes_at) => day.set_closing_time(closes_at, tx.now)
+  }
+
   engineer_id = state.days.get(id)?.owner else panic("the day was just opened")
   state.days.put(id, Private(engineer_id, day))
   day
@@ -62,4 +96,19 @@ pub fn change_day<E>(
 // The engineer may remove anyone else from the crew, and anyone else may leave it.
 pub fn permit_removal(state: State, tx: Tx, id: Str, member_id: Str) {
   permit(state, tx, id, if member_id == tx.user_id { :watch } else { :manage })
+}
+
+// ## What the claims mean
+
+spec fn is_allowed(state: State, member_id: Str, id: Str, job: Job) -> Bool {
+  match state.crew.row((id, member_id)) {
+    some(:engineer) => true
+    some(:mechanic) => job is :watch | :work_on_car
+    some(:timekeeper) => job is :watch | :time_laps
+    none => false
+  }
+}
+
+spec fn is_saved(state: State, id: Str, day: Day) -> Bool {
+  state.days.row(id) is some(stored) and stored == Private(stored.owner, day)
 }

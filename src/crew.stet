@@ -16,6 +16,11 @@ data CrewMember is Json { id: Text, name: Text, role: Role }
 data CrewView is Json { crew: List<CrewMember> }
 
 fn list(caller: SignedIn<Text>, request: Request, id: Str) -> CrewView {
+  // The crew's rows aren't private, so nothing else would notice if this check were left out.
+  claim if succeeds {
+    any access.day(_, viewer, day_id) returned _ { viewer.id == caller.id and day_id == id }
+  }
+
   roles = database.read(request, state => {
     _ = access.day(state, caller, id)
     state.crew.all().under(id).to_list()

@@ -22,6 +22,9 @@ import ./steps
 // The rules read days too, but give nothing out.
 claim never uses private_rows.read_as except [access.open_day, state.State.rules]
 
+// A day can only be saved when it's new, or by the function that checks the caller's job.
+claim never uses private_rows.Private.new except [access.change_day, state.State.add_day]
+
 fn add_routes(edit router: http.Router<Text>) {
   accounts.add_routes(edit router)
   days.add_routes(edit router)

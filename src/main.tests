@@ -226,6 +226,65 @@ test "mechanics confirm changes and timekeepers submit laps, or the engineer doe
   })
 }
 
+// Whether a mechanic and a timekeeper may send each request. The engineer may send them all.
+const requests: List<(Text, Text, Text, Bool, Bool)> = [
+  ("GET", "", "", true, true),
+  ("GET", "/crew", "", true, true),
+  ("GET", "/next", "", true, true),
+  ("GET", "/runs", "", true, true),
+  ("GET", "/report", "", true, true),
+  ("POST", "/changes", `{"step":2}`, true, false),
+  ("POST", "/runs", `{"step":3,"laps":[]}`, false, true),
+  ("POST", "/stops", `{"step":4,"supplies":{"fuel_ml":90000,"tire_laps":50}}`, true, false),
+  ("POST", "/marks", `{"run":1,"lap":1,"obstructed":true}`, false, true),
+  ("PUT", "/closing", `{"closes_at":"2027-03-01T18:00:00Z"}`, false, false),
+  ("POST", "/crew", `{"name":"bo","role":"mechanic"}`, false, false),
+  ("DELETE", "", "", false, false),
+]
+
+test "each route serves just the roles whose job it is, and hides the day from anyone else"
+    with scenarios {
+  role = each(state.Role.all)
+  with_server(() => {
+    team = start_day("ann")
+    (outsider, _) = (sign_up("cy"), sign_up("bo"))
+    expect team.submit(1, 90_000).status() == 200
+    for (method, route, body, for_mechanic, for_timekeeper) in requests {
+      path = team.path + route
+      refusal = outsider.call(method, path, body)
+      expect refusal.status() == 404
+      expect refusal.body == outsider.call(method, "/days/nothing{route}", body).body
+
+      (client, is_allowed) = match role {
+        :engineer => (copy team.engineer, true)
+        :mechanic => (copy team.mechanic, for_mechanic)
+        :timekeeper => (copy team.timekeeper, for_timekeeper)
+      }
+
+      if not is_allowed {
+        expect client.call(method, path, body).text_at("error") == "not_your_job"
+      }
+
+      sender = if is_allowed { client } else { copy team.engineer }
+      expect sender.call(method, path, body).status() == if method == "DELETE" { 204 } else { 200 }
+    }
+  })
+}
+
+test "someone who was taken off the crew can't replay a reply" with scenarios {
+  with_server(() => {
+    Team { path, engineer, timekeeper, .. } = start_day("ann")
+    tim = timekeeper.with_header("idempotency-key", "k")
+    for _ in 0..2 {
+      expect tim.post("{path}/runs", time_sheet(1, 90_000)).contains("wing")
+    }
+
+    tim_id = engineer.post("{path}/crew", assignment("ann-tim", "timekeeper")).text_at("id")
+    expect engineer.delete("{path}/crew/{tim_id}").status() == 204
+    expect not tim.post("{path}/runs", time_sheet(1, 90_000)).contains("wing")
+  })
+}
+
 test "a stop is asked for when fuel is short, and a mechanic reports it" with scenarios {
   with_server(() => {
     Team { path, mechanic, timekeeper, .. } = start_day("ann")

@@ -1,10 +1,9 @@
 // The routes that the crew uses at the track. Each of them replies with the step to do next.
-import error
 import format
 import json { Json }
 import server/http { Request, Response, SignedIn }
 import server/verbs { Verbs }
-import ./access { Job }
+import ./access { Update }
 import ./day { Day, Progress }
 import ./planner { Ending, Purpose, laps_for_comparison }
 import ./runs { Laps, untimed_laps }
@@ -34,37 +33,25 @@ fn confirm_change(
   id: Str,
   done: Confirmation,
 ) -> Response {
-  update(caller, request, id, :work_on_car, (day, now) => day.confirm_change(done.step, now))
+  save(caller, request, id, :confirm_change(done.step))
 }
 
 data TimeSheet is Json { step: Int, laps: Laps }
 
 fn submit_run(caller: SignedIn<Text>, request: Request, id: Str, sheet: TimeSheet) -> Response {
-  update(caller, request, id, :time_laps, (day, now) => day.record_run(sheet.step, sheet.laps, now))
+  save(caller, request, id, :record_run(sheet.step, sheet.laps))
 }
 
 data StopReport is Json { step: Int, supplies: Supplies }
 
 fn report_stop(caller: SignedIn<Text>, request: Request, id: Str, stop: StopReport) -> Response {
-  update(
-    caller,
-    request,
-    id,
-    :work_on_car,
-    (day, now) => day.record_stop(stop.step, stop.supplies, now),
-  )
+  save(caller, request, id, :record_stop(stop.step, stop.supplies))
 }
 
 data Mark is Json { run: Int, lap: Int, obstructed: Bool }
 
 fn mark_lap(caller: SignedIn<Text>, request: Request, id: Str, mark: Mark) -> Response {
-  update(
-    caller,
-    request,
-    id,
-    :time_laps,
-    (day, now) => day.mark_lap(mark.run, mark.lap, mark.obstructed, now),
-  )
+  save(caller, request, id, :mark_lap(mark.run, mark.lap, mark.obstructed))
 }
 
 data Closing is Json { closes_at: Moment }
@@ -75,19 +62,12 @@ fn set_closing_time(
   id: Str,
   closing: Closing,
 ) -> Response {
-  update(caller, request, id, :manage, (day, now) => day.set_closing_time(closing.closes_at, now))
+  save(caller, request, id, :set_closing_time(closing.closes_at))
 }
 
-fn update(
-  caller: SignedIn<Text>,
-  request: Request,
-  id: Str,
-  job: Job,
-  change: fn(edit Day, Moment) fails error.Error,
-) -> Response {
+fn save(caller: SignedIn<Text>, request: Request, id: Str, update: Update) -> Response {
   database.write(request, caller, (state, tx) => {
-    day = access.change_day(edit state, tx, id, job, day => change(edit day, tx.now))
-    http.json_of(200, view(day))
+    http.json_of(200, view(access.change_day(edit state, tx, id, update)))
   })
 }
 
