@@ -17,7 +17,17 @@ pub data Brief is Json {
   settings: Settings,
 }
 
-pub fn Brief.starting_setup(self) -> Setup { @settings.map(setting => setting.value) }
+pub fn Brief.starting_setup(self) -> Setup {
+  claim @allows(result) and every i, setting in @settings { result[i] == setting.value }
+
+  @settings.map(setting => setting.value)
+}
+
+// Whether it has a value for each setting, in the range that the engineer gave.
+pub fn Brief.allows(self, values: Setup) -> Bool {
+  values.size == @settings.size
+    and every i, value in values { @settings[i].min <= value <= @settings[i].max }
+}
 
 pub fn Brief.change_minutes(self, from: Setup, to: Setup) -> Int {
   claim result == range_list(0, from.size)

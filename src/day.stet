@@ -34,6 +34,18 @@ pub type Day {
     laps * @progress.brief.fuel_per_lap_ml <= @progress.supplies.fuel_ml
       and laps <= @progress.supplies.tire_laps
   }
+  // No setting is ever out of its range, or asked to be.
+  claim if @step is :change(wanted, _) { @progress.brief.allows(wanted) }
+  claim @progress.brief.allows(@progress.car)
+  claim every run in @progress.runs { @progress.brief.allows(run.setup) }
+  // A trial is run with the adjustment that it names.
+  claim if @step is :run(_, aim) and aim.purpose is :trial {
+    aim.trial.adjustment.ends_at(@progress.car)
+  }
+  claim runs.are_as_named(@progress.runs)
+  // Laps are numbered as they were driven, and a new stint is one that no run has been in.
+  claim runs.are_in_order(@progress.runs)
+  claim every run in @progress.runs { run.stint <= @progress.stint }
   // Neither a step nor a stint ever comes back.
   claim every method {
     @step_number >= old @step_number and @progress.stint >= old @progress.stint
@@ -84,6 +96,8 @@ pub fn Day.record_run(edit self, step_number: Int, take laps: Laps, now: Moment)
       and run.setup == old @progress.car
       and run.stint == @progress.stint
       and run.ended_at == now
+      and (old @step) is :run(_, aim)
+      and run.trial == if aim.purpose is :trial { some(aim.trial) } else { none }
   }
 
   // A long pause since the run before it ends that run's stint.

@@ -54,6 +54,19 @@ pub fn next_step(now: Situation) -> Step {
     now.supplies.cover(2 * laps, now.brief.fuel_per_lap_ml)
   }
 
+  claim if result is :change(wanted, _) and every run in now.runs { now.brief.allows(run.setup) } {
+    now.brief.allows(wanted)
+  }
+
+  claim if result is :run(_, aim) and aim.purpose is :trial {
+    aim.trial.adjustment.ends_at(now.car)
+  }
+
+  // Baseline runs are on the best setup, and so is the car when the day is finished.
+  claim if result is :finish(_) or (result is :run(_, aim) and aim.purpose is not :trial) {
+    now.car == findings.review(now.brief, now.runs).best.setup
+  }
+
   found = findings.review(now.brief, now.runs)
   baseline = found.best.setup
   latest = now.runs.find_last_where(run => run.stint == now.stint and run.is_usable())

@@ -77,6 +77,19 @@ pub fn Run.is_same_trial_as(self, other: Run) -> Bool {
   @trial is not none and @trial?.adjustment == other.trial?.adjustment and @setup == other.setup
 }
 
+// Whether each run's laps are numbered on from those of the run before, in no earlier a stint.
+pub fn are_in_order(runs: [Run]) -> Bool {
+  every i in 1..runs.size {
+    runs[i].out_lap == runs[i - 1].out_lap + runs[i - 1].laps.size + 2
+      and runs[i].stint >= runs[i - 1].stint
+  }
+}
+
+// Whether each trial was run with the adjustment that it names.
+pub fn are_as_named(runs: [Run]) -> Bool {
+  runs.all(run => if run.trial is some(trial) { trial.adjustment.ends_at(run.setup) } else { true })
+}
+
 // Whether the earlier runs are all still there as they were recorded, apart from their marks.
 pub fn are_kept(earlier: [Run], later: [Run]) -> Bool {
   earlier.size <= later.size and every at, run in earlier { run.is_kept_as(later[at]) }

@@ -9,6 +9,7 @@ import ./setup { Adjustment, Direction, Setting, Value }
 // repeats that are unlikely to show a gain wait until there's nothing else to try.
 pub fn trials(brief: Brief, found: Findings) -> List<Trial> {
   claim every trial in result { is_in_range(brief, trial.adjustment) }
+  claim every trial in result { trial.adjustment.undone().ends_at(found.best.setup) }
 
   var open = List<Trial>()
   for position, setting in brief.settings {

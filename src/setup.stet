@@ -53,6 +53,11 @@ pub fn Adjustment.direction(self) -> Direction {
 
 pub fn Adjustment.undone(self) -> Adjustment { Adjustment { ..self, from: @to, to: @from } }
 
+// Whether it really moves a setting, and to the value that `setup` has.
+pub fn Adjustment.ends_at(self, setup: Setup) -> Bool {
+  @from != @to and setup.get(@setting) == @to
+}
+
 pub fn adjusted(setup: Setup, adjustment: Adjustment) -> Setup {
   require adjustment.setting < setup.size
   claim result.size == setup.size
@@ -68,6 +73,10 @@ pub fn adjusted(setup: Setup, adjustment: Adjustment) -> Setup {
 // What the mechanics have to do to get from one setup to another.
 pub fn adjustments(from: Setup, to: Setup) -> List<Adjustment> {
   require from.size == to.size
+  claim every it in result { it.ends_at(to) and from[it.setting] == it.from }
+  claim every i, value in from {
+    value == to[i] or any it in result { it.setting == i }
+  }
 
   var needed = List<Adjustment>()
   for setting, value in from {

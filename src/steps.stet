@@ -111,6 +111,15 @@ fn action(day: Day) -> Action {
       and outing.timed_laps + 2 == outing.laps
   }
 
+  // Each value that the mechanics are asked for is in the range of the setting that it names.
+  claim if result is :change(work) {
+    every asked in work.adjustments {
+      any setting in day.progress.brief.settings {
+        setting.name == asked.setting and setting.min <= asked.to <= setting.max
+      }
+    }
+  }
+
   Progress { brief, car, .. } = day.progress
   match day.step {
     :change(wanted, _) => :change(Work {
