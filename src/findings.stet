@@ -5,7 +5,7 @@
 import ./brief { Brief }
 import ./chains { Chain }
 import ./drift { Estimate }
-import ./runs { Run }
+import ./runs { Run, are_as_named }
 import ./setup { Adjustment, Setup }
 import ./verdict { Worth }
 
@@ -39,6 +39,13 @@ pub fn Findings.is_kept(self, at: Size) -> Bool { @best.links.has(at) }
 pub fn review(brief: Brief, runs: [Run]) -> Findings {
   // Every change was compared with baseline runs on both sides of it, and judged on just that.
   claim every change in result.changes { is_supported(change, runs, brief) }
+
+  // A change's setting, `from` and `to` are the one difference between the setups compared.
+  claim if are_as_named(runs) {
+    every change in result.changes {
+      change.adjustment.is_all_between(change.baseline, change.tried)
+    }
+  }
 
   // The baseline moves only by accepted changes, each of which was tested on top of the one before.
   claim chains.is_chain(result.best, brief.starting_setup(), result.changes)
@@ -151,10 +158,18 @@ pub type Side = before | after
 
 // Finds the usable baseline run that a trial is compared with, unless another run is in the way.
 pub fn nearest_baseline(runs: [Run], trial: Size, side: Side) -> Size? {
+  claim if runs[trial].trial is not none and result is some(at) { is_beside(runs, trial, side, at) }
+
   baseline = runs[trial].baseline()
   step = if side is :before { -1 } else { 1 }
   var at = trial + step
   while runs.get(at) is some(run) and run.stint == runs[trial].stint {
+    invariant if side is :before {
+      at < trial and is_clear(runs, at + 1, trial, runs[trial].stint)
+    } else {
+      at > trial and (at == runs.size or is_clear(runs, trial + 1, at, runs[trial].stint))
+    }
+
     if run.is_usable() and run.is_baseline_of(baseline) { return at }
     if is_in_the_way(run, runs.get(at + 1)) { break }
     at += step
@@ -172,17 +187,55 @@ fn is_in_the_way(run: Run, next: Run?) -> Bool {
 
 // ## What the claims mean
 
+// A trial with a run of its baseline on both sides, in the same stint and with nothing in the way.
+pub spec fn is_comparable(runs: [Run], before: Size, trial: Size, after: Size) -> Bool {
+  before < trial < after < runs.size
+    and has_enough_laps(runs[trial])
+    and is_beside(runs, trial, :before, before)
+    and is_beside(runs, trial, :after, after)
+}
+
+spec fn is_beside(runs: [Run], trial: Size, side: Side, at: Size) -> Bool {
+  (first, last) = if side is :before { (at, trial) } else { (trial, at) }
+  first < last < runs.size
+    and is_baseline_for(runs[at], runs[trial])
+    and is_clear(runs, first + 1, last, runs[trial].stint)
+}
+
+// A usable run of the same stint, whose setup is the trial's without its adjustment.
+spec fn is_baseline_for(run: Run, trial_run: Run) -> Bool {
+  run.trial is none
+    and has_enough_laps(run)
+    and run.stint == trial_run.stint
+    and trial_run.trial is some(trial)
+    and run.setup.size == trial_run.setup.size
+    and every i, value in run.setup {
+      value
+        == if i == trial.adjustment.setting { trial.adjustment.from } else { trial_run.setup[i] }
+    }
+}
+
+// Each of these runs is in that stint, and is or was spoiled, or was done again at once.
+spec fn is_clear(runs: [Run], from: Int, to: Int, stint: Size) -> Bool {
+  0 <= from and to < runs.size and every at in from..to {
+    runs[at].stint == stint
+      and (not has_enough_laps(runs[at])
+        or runs[at].was_spoiled
+        or is_same_trial(runs[at], runs[at + 1]))
+  }
+}
+
+spec fn is_same_trial(run: Run, other: Run) -> Bool {
+  run.trial is some(one)
+    and other.trial is some(two)
+    and one.adjustment == two.adjustment
+    and run.setup == other.setup
+}
+
 spec fn is_bracketed(comparison: Comparison, runs: [Run]) -> Bool {
   Comparison { before, trial, after, estimate } = comparison
-  before < trial < after < runs.size
-    and runs[before].trial is none
-    and runs[trial].trial is not none
-    and runs[after].trial is none
+  is_comparable(runs, before, trial, after)
     and runs[before].setup == runs[after].setup
-    and runs[before].stint == runs[trial].stint == runs[after].stint
-    and has_enough_laps(runs[before])
-    and has_enough_laps(runs[trial])
-    and has_enough_laps(runs[after])
     and estimate == drift.estimate(
       runs[before].clean_laps(),
       runs[trial].clean_laps(),
@@ -200,6 +253,9 @@ spec fn is_supported(change: Change, runs: [Run], brief: Brief) -> Bool {
       is_bracketed(comparison, runs)
         and runs[comparison.before].setup == change.baseline
         and runs[comparison.trial].setup == change.tried
+    }
+    and any comparison in change.comparisons {
+      runs.get(comparison.trial)?.trial?.adjustment == change.adjustment
     }
 }
 

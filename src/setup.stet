@@ -58,6 +58,14 @@ pub fn Adjustment.ends_at(self, setup: Setup) -> Bool {
   @from != @to and setup.get(@setting) == @to
 }
 
+// Whether two setups differ by this adjustment, and in nothing else.
+pub spec fn Adjustment.is_all_between(self, from: Setup, to: Setup) -> Bool {
+  from.size == to.size
+    and from.get(@setting) == @from
+    and to.get(@setting) == @to
+    and every i, value in from { (value != to[i]) == (i == @setting) }
+}
+
 pub fn adjusted(setup: Setup, adjustment: Adjustment) -> Setup {
   require adjustment.setting < setup.size
   claim result.size == setup.size
