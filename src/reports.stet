@@ -5,7 +5,8 @@ import server/http { Request, SignedIn }
 import server/verbs { Verbs }
 import ./access
 import ./brief { Brief }
-import ./findings { Change, Comparison }
+import ./day { Day, Progress }
+import ./findings { Change, Comparison, Findings }
 import ./runs { Lap, Run }
 import ./state { database }
 import ./verdict { Verdict }
@@ -31,18 +32,22 @@ data ChangeView {
 data ComparisonView { runs: [Int; 3], gain_ms: Int, margin_ms: Int }
 
 fn show_report(caller: SignedIn<Text>, request: Request, id: Str) -> Report {
-  database.read(request, state => {
-    progress = access.day(state, caller, id).progress
-    found = findings.review(progress.brief, progress.runs)
-    Report {
-      best_setup: views.named_setup(progress.brief, found.best.setup),
-      total_gain_ms: found.best.gain_ms,
-      changes: List.filled_by(
-        found.changes.size,
-        at => change_view(progress.brief, found.changes[at], found.is_kept(at)),
-      ),
-    }
-  })
+  database.read(request, state => report(access.day(state, caller, id)))
+}
+
+fn report(day: Day) -> Report {
+  claim shows(result, findings.review(day.progress.brief, day.progress.runs), day.progress.brief)
+
+  Progress { brief, runs, .. } = day.progress
+  found = findings.review(brief, runs)
+  Report {
+    best_setup: views.named_setup(brief, found.best.setup),
+    total_gain_ms: found.best.gain_ms,
+    changes: List.filled_by(
+      found.changes.size,
+      at => change_view(brief, found.changes[at], found.is_kept(at)),
+    ),
+  }
 }
 
 fn change_view(brief: Brief, change: Change, kept: Bool) -> ChangeView {
@@ -105,4 +110,30 @@ fn run_view(brief: Brief, position: Int, run: Run) -> RunView {
     usable: run.is_usable(),
     laps: run.laps,
   }
+}
+
+// ## What the claims mean
+
+// The report has the best setup, and a line for each change that was found.
+spec fn shows(report: Report, found: Findings, brief: Brief) -> Bool {
+  views.names(report.best_setup, found.best.setup, brief)
+    and report.total_gain_ms == found.best.gain_ms
+    and report.changes.size == found.changes.size
+    and every at, line in report.changes {
+      shows_change(line, found.changes[at], brief) and line.kept == found.best.links.has(at)
+    }
+}
+
+spec fn shows_change(line: ChangeView, change: Change, brief: Brief) -> Bool {
+  NamedAdjustment { setting, from, to } = line.adjustment.value
+  brief.settings.get(change.adjustment.setting)?.name == setting
+    and (from, to) == (change.adjustment.from, change.adjustment.to)
+    and line.verdict == change.worth.verdict
+    and (line.gain_ms, line.margin_ms) == (change.worth.gain_ms, change.worth.margin_ms)
+    and line.comparisons.size == change.comparisons.size
+    and every i, shown in line.comparisons {
+      Comparison { before, trial, after, estimate } = change.comparisons[i]
+      (shown.runs[0], shown.runs[1], shown.runs[2]) == (before + 1, trial + 1, after + 1)
+        and (shown.gain_ms, shown.margin_ms) == (estimate.gain_ms, estimate.margin_ms)
+    }
 }

@@ -10,6 +10,8 @@ pub data NamedAdjustment is Json { setting: Text, from: Value, to: Value }
 pub data NamedTrial is Json { decision: Decision, adjustment: format.Flat<NamedAdjustment> }
 
 pub fn named_setup(brief: Brief, values: Setup) -> NamedSetup {
+  claim names(result, values, brief)
+
   var named = NamedSetup()
   for position, value in values { named[brief.settings[position].name] = value }
   named
@@ -23,4 +25,11 @@ pub fn named_adjustment(brief: Brief, adjustment: Adjustment) -> NamedAdjustment
 pub fn named_trial(brief: Brief, trial: Trial) -> NamedTrial {
   adjustment = format.Flat(named_adjustment(brief, trial.adjustment))
   NamedTrial { decision: trial.decision, adjustment }
+}
+
+// Each value is under its setting's name.
+pub spec fn names(named: NamedSetup, values: Setup, brief: Brief) -> Bool {
+  every position, value in values {
+    brief.settings.get(position) is some(setting) and named.get(setting.name) == value
+  }
 }
