@@ -40,6 +40,17 @@ pub fn review(brief: Brief, runs: [Run]) -> Findings {
   // Every change was compared with baseline runs on both sides of it, and judged on just that.
   claim every change in result.changes { is_supported(change, runs, brief) }
 
+  // Every trial with baseline runs on both sides is listed, if an acceptance led to its baseline.
+  claim every before: Size, trial: Size, after: Size {
+    if is_comparable(runs, before, trial, after)
+        and was_reached(runs[after].setup, trial, brief.starting_setup(), result.changes) {
+      any change in result.changes { has_trial(change.comparisons, runs, trial, after) }
+    }
+  }
+
+  // No trial counts twice in a change, and the changes are in the order they were last compared.
+  claim are_in_order(result.changes)
+
   // A change's setting, `from` and `to` are the one difference between the setups compared.
   claim if are_as_named(runs) {
     every change in result.changes {
@@ -67,8 +78,22 @@ pub fn review(brief: Brief, runs: [Run]) -> Findings {
 
 // Leaves out what was tested on top of an acceptance that a late mark has since overturned.
 fn standing(start: Setup, take changes: List<Change>) -> List<Change> {
+  proved require are_in_order(changes)
+  claim are_in_order(result)
+  claim every change in result { (old changes).has(change) }
+  claim every at, change in result { stands_on(change, start, result[..at]) }
+  claim every change in old changes {
+    if was_reached(change.baseline, last_trial(change), start, result) { result.has(change) }
+  }
+
   var listed = List<Change>()
-  for change in take changes {
+  for done, change in take changes {
+    invariant are_in_order(listed)
+    invariant every other in listed { (old changes)[..done].has(other) }
+    invariant every other in (old changes)[..done] {
+      if was_reached(other.baseline, last_trial(other), start, listed) { listed.has(other) }
+    }
+
     if change.baseline == start or listed.any(earlier => earlier.leads_to(change.baseline)) {
       listed.push(change)
     }
@@ -80,10 +105,22 @@ fn standing(start: Setup, take changes: List<Change>) -> List<Change> {
 // Gathers each change's comparisons, and judges it on them. No other change's verdict has a say.
 fn judged(brief: Brief, runs: [Run]) -> List<Change> {
   claim every change in result { is_supported(change, runs, brief) }
+  claim are_in_order(result)
+  claim every before: Size, trial: Size, after: Size {
+    if is_comparable(runs, before, trial, after) {
+      any change in result { has_trial(change.comparisons, runs, trial, after) }
+    }
+  }
 
   var changes = List<Change>()
-  for comparison in comparisons(runs) {
+  found = comparisons(runs)
+  for done, comparison in found {
     invariant every change in changes { is_supported(change, runs, brief) }
+    invariant are_in_order(changes)
+    invariant every change in changes { done > 0 and last_trial(change) <= found[done - 1].trial }
+    invariant every earlier in found[..done] {
+      any change in changes { change.comparisons.has(earlier) }
+    }
 
     baseline = runs[comparison.before].setup
     tried = runs[comparison.trial].setup
@@ -139,8 +176,21 @@ pub fn settle_lines(brief: Brief, edit runs: List<Run>) {
 fn comparisons(runs: [Run]) -> List<Comparison> {
   claim every comparison in result { is_bracketed(comparison, runs) }
 
+  claim are_ascending(result)
+  claim every before: Size, trial: Size, after: Size {
+    if is_comparable(runs, before, trial, after) { has_trial(result, runs, trial, after) }
+  }
+
   var found = List<Comparison>()
   for trial, run in runs {
+    invariant are_ascending(found) and every other in found { other.trial < trial }
+    invariant every other in found { is_bracketed(other, runs) }
+    invariant every opening: Size, earlier: Size, closing: Size {
+      if earlier < trial and is_comparable(runs, opening, earlier, closing) {
+        has_trial(found, runs, earlier, closing)
+      }
+    }
+
     if run.trial is none or not run.is_usable() { continue }
     before = nearest_baseline(runs, trial, :before) else continue
     after = nearest_baseline(runs, trial, :after) else continue
@@ -159,6 +209,11 @@ pub type Side = before | after
 // Finds the usable baseline run that a trial is compared with, unless another run is in the way.
 pub fn nearest_baseline(runs: [Run], trial: Size, side: Side) -> Size? {
   claim if runs[trial].trial is not none and result is some(at) { is_beside(runs, trial, side, at) }
+  claim every other: Size {
+    if is_beside(runs, trial, side, other) {
+      result is some(at) and if side is :before { at >= other } else { at <= other }
+    }
+  }
 
   baseline = runs[trial].baseline()
   step = if side is :before { -1 } else { 1 }
@@ -168,6 +223,12 @@ pub fn nearest_baseline(runs: [Run], trial: Size, side: Side) -> Size? {
       at < trial and is_clear(runs, at + 1, trial, runs[trial].stint)
     } else {
       at > trial and (at == runs.size or is_clear(runs, trial + 1, at, runs[trial].stint))
+    }
+
+    invariant every other: Size {
+      if is_beside(runs, trial, side, other) {
+        if side is :before { at >= other } else { at <= other }
+      }
     }
 
     if run.is_usable() and run.is_baseline_of(baseline) { return at }
@@ -263,4 +324,31 @@ spec fn stands_on(change: Change, start: Setup, earlier: [Change]) -> Bool {
   change.baseline == start or any other in earlier {
     other.worth.verdict is :accepted and other.tried == change.baseline
   }
+}
+
+// The trial is compared, or else a later run of it is, with a baseline run no later than `after`.
+spec fn has_trial(compared: [Comparison], runs: [Run], trial: Size, after: Size) -> Bool {
+  any comparison in compared {
+    trial <= comparison.trial < comparison.after <= after < runs.size
+      and runs[comparison.trial].setup == runs[trial].setup
+      and runs[comparison.after].setup == runs[after].setup
+  }
+}
+
+// It's the starting setup, or one that a change was accepted for, on trials before that one.
+spec fn was_reached(setup: Setup, trial: Int, start: Setup, changes: [Change]) -> Bool {
+  setup == start or any change in changes {
+    change.worth.verdict is :accepted and change.tried == setup and last_trial(change) < trial
+  }
+}
+
+spec fn last_trial(change: Change) -> Int { change.comparisons.last()?.trial else -1 }
+
+spec fn are_ascending(compared: [Comparison]) -> Bool {
+  every j in 0..compared.size, i in 0..j { compared[i].trial < compared[j].trial }
+}
+
+spec fn are_in_order(changes: [Change]) -> Bool {
+  (every change in changes { are_ascending(change.comparisons) })
+    and every j in 0..changes.size, i in 0..j { last_trial(changes[i]) < last_trial(changes[j]) }
 }
