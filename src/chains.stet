@@ -13,6 +13,7 @@ pub data Chain { links: List<Size> = [], setup: Setup, gain_ms: Int = 0 }
 pub fn best(start: Setup, changes: [Change]) -> Chain {
   claim is_chain(result, start, changes)
   claim gains_most(result, start, changes)
+  claim wins_ties(result, start, changes)
 
   var best = Chain { setup: start }
   var best_to = Map.of_pairs([(copy start, copy best)])
@@ -26,6 +27,7 @@ pub fn best(start: Setup, changes: [Change]) -> Chain {
     invariant every links: [Size] {
       if are_linked(links, start, changes) and every link in links { link < at } {
         gain(links, changes) <= best.gain_ms
+          and (gain(links, changes) < best.gain_ms or ends_no_later(links, best.links))
           and best_to.get(end(links, start, changes)) is some(chain)
           and gain(links, changes) <= chain.gain_ms
       }
@@ -60,6 +62,20 @@ pub spec fn gains_most(chain: Chain, start: Setup, changes: [Change]) -> Bool {
   every links: [Size] {
     if are_linked(links, start, changes) { gain(links, changes) <= chain.gain_ms }
   }
+}
+
+// No chain that gains as much has a later last change.
+pub spec fn wins_ties(chain: Chain, start: Setup, changes: [Change]) -> Bool {
+  every links: [Size] {
+    if are_linked(links, start, changes) and gain(links, changes) == chain.gain_ms {
+      ends_no_later(links, chain.links)
+    }
+  }
+}
+
+spec fn ends_no_later(links: [Size], others: [Size]) -> Bool {
+  last = links.last() else return true
+  others.last() is some(other) and last <= other
 }
 
 // Each is an accepted change, which was tested after the one before it and on top of it.

@@ -64,8 +64,9 @@ pub fn review(brief: Brief, runs: [Run]) -> Findings {
     stands_on(change, brief.starting_setup(), result.changes[..at])
   }
 
-  // No other chain of the accepted changes gains more.
+  // No other chain of the accepted changes gains more, or as much and was compared later.
   claim chains.gains_most(result.best, brief.starting_setup(), result.changes)
+  claim chains.wins_ties(result.best, brief.starting_setup(), result.changes)
 
   // Unless it's the one that the car came with, it's a setup that the car has really run.
   claim result.best.setup == brief.starting_setup()
