@@ -164,6 +164,16 @@ pub fn Day.mark_lap(edit self, run_number: Int, lap_number: Int, obstructed: Boo
     }
   }
 
+  // It breaks up no comparison whose three runs are still usable. So it removes a change from the
+  // report only by spoiling one of its runs, or by leaving no acceptance under it.
+  claim findings.stay_comparable(old @progress.runs, @progress.runs)
+  claim if findings.review(@progress.brief, old @progress.runs) returns was
+      and findings.review(@progress.brief, @progress.runs) returns found {
+    findings.stay_listed(was, found, @progress.brief.starting_setup(), @progress.runs)
+  } by {
+    findings.comparable_stay_listed(@progress.brief, old @progress.runs, @progress.runs)
+  }
+
   // The car, its supplies and any work that's under way are left alone.
   claim @progress == Progress { ..old @progress, runs: @progress.runs, stint: @progress.stint }
   claim if (old @step) is :change(_, _) | :run(_, _) { is_on_same_step(self, old self) }

@@ -353,3 +353,60 @@ spec fn are_in_order(changes: [Change]) -> Bool {
   (every change in changes { are_ascending(change.comparisons) })
     and every j in 0..changes.size, i in 0..j { last_trial(changes[i]) < last_trial(changes[j]) }
 }
+
+// ## What a mark can't undo
+
+pub spec fn stay_comparable(earlier: [Run], runs: [Run]) -> Bool {
+  every before: Size, trial: Size, after: Size {
+    if is_comparable(earlier, before, trial, after) and are_usable(runs, before, trial, after) {
+      is_comparable(runs, before, trial, after)
+    }
+  }
+}
+
+// A change is still listed if a comparison of it is unspoiled, and its baseline is still accepted.
+pub spec fn stay_listed(earlier: Findings, found: Findings, start: Setup, runs: [Run]) -> Bool {
+  every change in earlier.changes, comparison in change.comparisons {
+    Comparison { before, trial, after, .. } = comparison
+    if are_usable(runs, before, trial, after)
+        and was_reached(change.baseline, trial, start, found.changes) {
+      any other in found.changes {
+        other.baseline == change.baseline
+          and other.tried == change.tried
+          and has_trial(other.comparisons, runs, trial, after)
+      }
+    }
+  }
+}
+
+spec fn are_usable(runs: [Run], before: Size, trial: Size, after: Size) -> Bool {
+  before < trial < after < runs.size
+    and has_enough_laps(runs[before])
+    and has_enough_laps(runs[trial])
+    and has_enough_laps(runs[after])
+}
+
+pub proof fn comparable_stay_listed(brief: Brief, earlier: [Run], runs: [Run]) {
+  require stay_comparable(earlier, runs)
+  require earlier.size == runs.size and every at, run in earlier { runs[at].setup == run.setup }
+  claim if review(brief, earlier) returns was and review(brief, runs) returns found {
+    stay_listed(was, found, brief.starting_setup(), runs)
+  }
+
+  if review(brief, earlier) returns was and review(brief, runs) returns found {
+    prove every change in was.changes, comparison in change.comparisons {
+      Comparison { before, trial, after, .. } = comparison
+      if are_usable(runs, before, trial, after) {
+        is_comparable(runs, before, trial, after)
+          and runs[after].setup == change.baseline
+          and runs[trial].setup == change.tried
+      }
+    }
+
+    prove every other in found.changes, trial: Size, after: Size {
+      if has_trial(other.comparisons, runs, trial, after) {
+        other.baseline == runs[after].setup and other.tried == runs[trial].setup
+      }
+    }
+  }
+}
