@@ -1,6 +1,9 @@
 # Notes
 
 ## Open questions about the spec
+- **Should a change's earlier line count against a later one?** It doesn't. A change can be undecided
+  at -300 ms, start afresh after another was compared, and be accepted on its new comparisons alone.
+  If the old ones counted, one unmarked lap in traffic would bar a real gain for the day.
 - **How often is an accepted change that isn't kept tried again?** Once, like any other trial. If
   it's rejected there, it isn't tried yet again each time that the best setup moves on.
 

@@ -101,8 +101,9 @@ These hold for every call that returns. A panic fails its request, and saves not
 - Estimates are made from all of those runs' unobstructed laps, and no others.
 - Every proposed run fits the whole laps of fuel and tire life on record, and a trial leaves enough
   for a baseline run after it. Each submitted lap comes off that record, with the out lap and in lap.
-- If lap times drift steadily, a comparison gives the change's exact worth. A change is never
-  accepted if one of its comparisons found it no faster.
+- If lap times drift steadily, a comparison gives the change's exact worth. A line of the report is
+  never accepted if one of its own comparisons found the change no faster. An earlier line of the
+  same change has no say.
 - No trial is chosen that moves its setting out of range. That the mechanics' whole instruction stays
   in range is only tested.
 - A change or a run is taken only for the current step, and moves the day on, so it can't be taken

@@ -40,6 +40,17 @@ pub fn review(brief: Brief, runs: [Run]) -> Findings {
   // Every change was compared with baseline runs on both sides of it, and judged on just that.
   claim every change in result.changes { is_supported(change, runs, brief) }
 
+  // An accepted line has no comparison that found its change no faster. Another line of it may.
+  claim every change in result.changes, comparison in change.comparisons {
+    if change.worth.verdict is :accepted { comparison.estimate.gain_ms > 0 }
+  }
+
+  // Where the track changed steadily, a comparison gives the change's exact worth. So on such a
+  // track, no line accepts a change that isn't really faster.
+  claim every change in result.changes, comparison in change.comparisons {
+    is_exact(comparison, runs)
+  }
+
   // Every trial with baseline runs on both sides is listed, if an acceptance led to its baseline.
   claim every before: Size, trial: Size, after: Size {
     if is_comparable(runs, before, trial, after)
@@ -198,11 +209,18 @@ fn comparisons(runs: [Run]) -> List<Comparison> {
 
     // If a trial was run again between the same baseline runs, only the later run counts.
     found.retain(other => other.after != after or runs[other.trial].setup != run.setup)
-    estimate = drift.estimate(runs[before].clean_laps(), run.clean_laps(), runs[after].clean_laps())
-    found.push(Comparison { before, trial, after, estimate })
+    found.push(compare(runs, before, trial, after))
   }
 
   found
+}
+
+fn compare(runs: [Run], before: Size, trial: Size, after: Size) -> Comparison {
+  claim if before < trial < after { is_exact(result, runs) }
+
+  estimate =
+    drift.estimate(runs[before].clean_laps(), runs[trial].clean_laps(), runs[after].clean_laps())
+  Comparison { before, trial, after, estimate }
 }
 
 pub type Side = before | after
@@ -297,6 +315,7 @@ spec fn is_same_trial(run: Run, other: Run) -> Bool {
 spec fn is_bracketed(comparison: Comparison, runs: [Run]) -> Bool {
   Comparison { before, trial, after, estimate } = comparison
   is_comparable(runs, before, trial, after)
+    and is_exact(comparison, runs)
     and runs[before].setup == runs[after].setup
     and estimate == drift.estimate(
       runs[before].clean_laps(),
@@ -315,10 +334,30 @@ spec fn is_supported(change: Change, runs: [Run], brief: Brief) -> Bool {
       is_bracketed(comparison, runs)
         and runs[comparison.before].setup == change.baseline
         and runs[comparison.trial].setup == change.tried
+        and (change.worth.verdict is not :accepted or comparison.estimate.gain_ms > 0)
     }
     and any comparison in change.comparisons {
       runs.get(comparison.trial)?.trial?.adjustment == change.adjustment
     }
+}
+
+spec fn is_exact(comparison: Comparison, runs: [Run]) -> Bool {
+  opaque
+  Comparison { before, trial, after, estimate } = comparison
+  before < trial < after < runs.size and every start_ms: Int, ms_per_lap: Int, worth_ms: Int {
+    if drifts_steadily(runs[before], start_ms, ms_per_lap)
+        and drifts_steadily(runs[trial], start_ms - worth_ms, ms_per_lap)
+        and drifts_steadily(runs[after], start_ms, ms_per_lap) {
+      estimate.gain_ms == worth_ms
+    }
+  }
+}
+
+// Its unobstructed laps lie on a line, by how many laps the car had driven that day before each.
+spec fn drifts_steadily(run: Run, start_ms: Int, ms_per_lap: Int) -> Bool {
+  every i, lap in run.laps {
+    lap.obstructed or lap.time_ms == start_ms + ms_per_lap * (run.out_lap + 1 + i)
+  }
 }
 
 spec fn stands_on(change: Change, start: Setup, earlier: [Change]) -> Bool {
