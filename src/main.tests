@@ -4,7 +4,8 @@ import tasks
 import server/access_test { Customer }
 import server/request_search
 import server/scenarios {
-  Reply, TestClient, anonymous, as_user, day, kill, move_clock, start, stored_rows, wait,
+  Reply, TestClient, anonymous, as_user, day, kill, move_clock, power_loss, start, stored_rows,
+  wait,
 }
 import server/two_worlds
 import ./runs { Lap }
@@ -324,6 +325,28 @@ test "when several people report a step at once, it's recorded once" with scenar
     replies = simulate(only: [], () => tasks.map_index(3, _ => team.submit(1, 90_000)))
     expect replies.map(reply => reply.status()).sorted() == [200, 409, 409]
     expect team.next().int_at("laps_left") == 43
+  })
+}
+
+test "a run and marks that are sent at once are all kept, and outlast a power failure"
+    with scenarios {
+  with_server(() => {
+    team = start_day("ann")
+    Team { path, engineer, timekeeper, .. } = team
+    expect team.compare_wing().status() == 200 and team.confirm(6).status() == 200
+    replies = simulate(only: [], () => tasks.map_index(3, i => match i {
+      0 => team.submit(7, 89_500)
+      1 => timekeeper.post("{path}/marks", obstruction(2, 1))
+      else => engineer.post("{path}/marks", obstruction(2, 4))
+    }))
+
+    expect replies.all(reply => reply.status() == 200)
+    power_loss()
+    start([])
+    listed = engineer.get("{path}/runs")
+    expect listed.int_at("runs.size") == 4 and listed.int_at("runs.3.laps.0.time_ms") == 89_500
+    expect listed.json_at("runs.1.laps")
+      == json.encode(List.filled_by(5, i => Lap { time_ms: 89_700, obstructed: i == 0 or i == 3 }))
   })
 }
 

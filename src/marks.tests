@@ -357,6 +357,42 @@ test "a mark never merges two lines, and only splits one by getting its first pa
   })
 }
 
+// The runs that came before and after each stop or lunch are counted here, with no use of stints.
+test "however laps are marked, no comparison spans a stop or a long pause" (seed: u64) {
+  var rng = random.new(seed)
+  for _ in 0..20 {
+    var day = Day(Brief { ..sample_brief(), closes_at: now + 100h }, plenty, now)
+    var at = now, breaks = List<Size>()
+    for _ in 0..60 {
+      run_count = day.progress.runs.size
+      match rng.below(20) {
+        0 => {
+          day.record_stop(day.step_number, plenty, at)
+          breaks.push(run_count)
+        }
+        1..=2 => {
+          at += 90m
+          breaks.push(run_count)
+        }
+        3..=11 if run_count > 0 => {
+          run_number = max(run_count - rng.below(4), 1)
+          day.mark_lap(run_number, rng.between(1, 3), rng.below(3) == 0, at)
+        }
+        else => {
+          while day.step is :change(_, _) { day.confirm_change(day.step_number, at) }
+          if day.step is :run(_, aim) {
+            day.record_run(day.step_number, random_laps(edit rng, aim.purpose is :trial), at)
+          }
+        }
+      }
+
+      for it in day.found().changes.flat_map(change => change.comparisons) {
+        expect not breaks.any(first_after => it.before < first_after <= it.after)
+      }
+    }
+  }
+}
+
 test "after any marks, a day ends on its best setup with each lost gain tried again" (seed: u64) {
   days = play_with_marks(seed, (_, _, _) => {})
   for marked in days {
