@@ -263,6 +263,13 @@ fn Progress.has_paused_since(self, run: Run, now: Moment, new_laps: Size) -> Boo
 }
 
 fn Progress.next_step(self, now: Moment) -> Step {
+  // The planner's promises are about this day's own supplies, runs and car.
+  claim if result is :run(laps, aim) and aim.purpose is :trial {
+    @supplies.cover(2 * laps, @brief.fuel_per_lap_ml)
+  }
+
+  claim if result is :finish(_) { @car == findings.review(@brief, @runs).best.setup }
+
   planner.next_step(Situation {
     brief: @brief,
     runs: @runs,
