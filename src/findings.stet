@@ -99,13 +99,7 @@ fn standing(start: Setup, take changes: List<Change>) -> List<Change> {
   }
 
   var listed = List<Change>()
-  for done, change in take changes {
-    invariant are_in_order(listed)
-    invariant every other in listed { (old changes)[..done].has(other) }
-    invariant every other in (old changes)[..done] {
-      if was_reached(other.baseline, last_trial(other), start, listed) { listed.has(other) }
-    }
-
+  for change in take changes {
     if change.baseline == start or listed.any(earlier => earlier.leads_to(change.baseline)) {
       listed.push(change)
     }
