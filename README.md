@@ -90,37 +90,69 @@ An engineer can have 200 days, and a day 50 people, 100 settings and 500 runs of
   `repeat` with a new line, if its setting still has its `from` value there.
 
 ## What's proved
-These hold for every call that returns. A panic fails its request, and saves nothing.
-- The best setup is the starting one, or one that the car has run. It's reached only by accepted
-  changes, each tested on top of the one before, and no other such chain of the report's changes gains
-  more. How a tie is broken, and that the report leaves out no change that belongs in it, are only
-  tested.
+The numbers are those of the rules in NOTES.md. These hold for every call that returns. A panic fails
+its request, and saves nothing. The proofs take the library's store, sign-in and JSON on trust, and
+that a route passes on the values that it was sent is only tested.
+
+**Comparisons**
 - Each change was judged on trial runs that had a baseline run before and after them in the same
-  stint, with three clean laps in each. That a stop starts a new stint is proved, and that a long
-  pause does is only tested.
-- Estimates are made from all of those runs' unobstructed laps, and no others.
-- Every proposed run fits the whole laps of fuel and tire life on record, and a trial leaves enough
-  for a baseline run after it. Each submitted lap comes off that record, with the out lap and in lap.
-- If lap times drift steadily, a comparison gives the change's exact worth. A line of the report is
-  never accepted if one of its own comparisons found the change no faster. An earlier line of the
-  same change has no say.
-- No trial is chosen that moves its setting out of range. That the mechanics' whole instruction stays
-  in range is only tested.
-- A change or a run is taken only for the current step, and moves the day on, so it can't be taken
-  twice.
-- A day can be opened only by someone on its crew, for a job that their role allows. That each route
-  names the right caller and job is only tested.
+  stint, with three clean laps in each (1). Its setting, `from` and `to` are the one difference
+  between the trial's setup and the baseline's. No trial counts twice in one line of the report.
+- A stop ends a stint, and so does a pause of over 30 minutes between one run and the next. That
+  shorter pauses add up across spoiled runs, and that nothing else ends a stint, are only tested.
+- Estimates are made from all of those runs' unobstructed laps, and no others. A mark changes that
+  one lap, and leaves the other laps, the car, the supplies and any step that's under way (2).
+- If lap times drift steadily through a comparison, it gives the change's exact worth. So on such a
+  track, no change is accepted unless it's really faster (4).
+- A line of the report is never accepted if one of its own comparisons found the change no faster.
+  An earlier line of the same change has no say. That a clear gain is accepted is only tested.
+
+**The report**
+- Every usable trial with such baseline runs on both sides is in the report, or a later run of that
+  trial is. That holds if its baseline is the starting setup, or one that the report shows as accepted
+  on earlier trials, and if any other runs in between were spoiled at some time or done again at once.
+  Which line a repeat goes on is only tested.
+- Making a mark or taking one back leaves a change in the report, if one of its comparisons still has
+  three usable runs and its baseline is still the starting setup or was accepted before it (8). That
+  a mark leaves the verdicts of other changes alone, and so those acceptances, is only tested.
+- The best setup is the starting one, or one that the car has run. It's reached only by accepted
+  changes, each tested on top of the one before (9). No other such chain of the report's changes gains
+  more, or gains as much and was last compared later.
+- The report's setup, total, lines and `kept` are those findings, under the settings' names.
+
+**Steps**
+- Every proposed run fits the whole laps of fuel and tire life on record (3), and a trial is planned
+  only with enough for a baseline run after it. Each submitted lap comes off that record, with the out
+  lap and in lap.
+- Every value in the mechanics' `adjustments` is in its setting's range, and so are the car's setup
+  and every run's (5).
+- A `finish` is planned only with the car on its best setup. That a day gets there is only tested.
+- A change or a run is taken only for the current step, and moves the saved day on, so it can't be
+  taken twice. No route takes a day back a step, or removes or rewrites one of its runs, other than by
+  marking laps or deleting the day (6). That what's saved survives a crash is only tested.
+
+**The crew** (7)
+- A day is opened only for a caller who is on its crew. Anyone else gets one and the same refusal from
+  it, whether or not the day exists. That no other reply gives a day away is only tested.
+- Besides the engineer, only a mechanic can confirm a change or report a stop, and only a timekeeper
+  can submit or mark laps. Only the engineer can move the closing time, delete the day or choose the
+  crew, though anyone else may leave. The proof about deleting and the crew rests on each day's having
+  one engineer, which every route keeps true.
 
 ## What's tested, or checked as it runs
 - **Tested:** the choice of the next setting, the margins, the time that a comparison needs, and the
   replies' contents. So is that acknowledged steps survive crashes, full disks and simultaneous
-  reports, and the largest day is run through the built server.
+  reports, and that each route serves each role whose job it is. The largest day is run through the
+  built server.
 - **Tested on random days with late marks:** a mark removes a change only by spoiling one of its runs
   or overturning an acceptance under it, and never merges two lines. Such a day still ends on its best
-  setup, with each accepted change that isn't kept tried again where it applies.
+  setup, with each accepted change that isn't kept tried again where it applies. However laps are
+  marked, no comparison spans a stop or a long pause.
 - **Tested on 200 simulated eight-hour days,** with curved drift, traffic and 100 ms of scatter: no
   slower change was accepted, estimates were off by under 50 ms on average, and about 4 days in 5
   ended on the best setup. About 1 day in 20 kept a change that did nothing, since the margin covers
   the scatter of laps, and not the curve of the drift.
-- **Checked on every write:** only its crew changes a day, only its engineer deletes it or chooses
-  the crew, and the limits on days and people.
+- **Checked on every write, and not proved:** the limits on days and people. The rules on who changes
+  a day or its crew, and that a day keeps its runs, are checked there too.
+- **Checked when a saved day is read:** its setups are in range, its runs are in order, and its trials
+  were run with the adjustments that they name. A day that fails those can't be read.
