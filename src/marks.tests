@@ -218,6 +218,37 @@ test "two lines of one change stay apart when the change between them is spoiled
   expect day.found().best.setup == [6, 2]
 }
 
+// Traffic makes more wing look like a loss, so less wing is tried too, and the day is finished.
+fn day_reversed_by_traffic(take wing_laps: Laps, less_wing_ms: LapMs) -> Day {
+  var day = Day(Brief { ..sample_brief(), settings: [wing()] }, plenty, now)
+  day.drive_evenly([90_000])
+  day.drive(wing_laps + [Lap { time_ms: 99_000 }])
+  day.drive_evenly([90_000, less_wing_ms, 90_000])
+  expect day.step == :finish(:all_tested)
+  day
+}
+
+test "a change that a mark leaves undecided is repeated, even after its reverse was rejected" {
+  times_ms: List<LapMs> = [89_900, 89_700, 90_100, 89_900]
+  var day = day_reversed_by_traffic(times_ms.map(time_ms => Lap { time_ms }), 90_200)
+  day.mark_lap(2, 5, true, now)
+  expect day.lines() == [("wing", :undecided, 100), ("wing", :rejected, -200)]
+  expect day.step.aim()?.trial == wing_repeat
+
+  day.drive_evenly([89_900, 90_000])
+  expect day.found().best == Chain { links: [2], setup: [6], gain_ms: 100 }
+}
+
+test "a trial that a mark spoils is done again, even after its reverse made no difference" {
+  var day = day_reversed_by_traffic(List.filled(2, Lap { time_ms: 89_700 }), 90_000)
+  day.mark_lap(2, 3, true, now)
+  expect day.lines() == [("wing", :rejected, 0)]
+  expect day.step.aim()?.trial.adjustment == wing_repeat.adjustment
+
+  day.drive_evenly([89_700, 90_000])
+  expect day.found().best == Chain { links: [1], setup: [6], gain_ms: 300 }
+}
+
 // ## Any marks, on any day
 
 // A run has three to five laps, so one mark can spoil it. Some laps meet traffic, which isn't
