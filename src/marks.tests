@@ -6,9 +6,9 @@ import ./day { Day }
 import ./findings { Change, Findings }
 import ./runs { Lap, Laps, Trial }
 import ./samples { sample_brief, wing }
-import ./setup { Adjustment, Setting }
+import ./setup { Adjustment, Direction, Setting }
 import ./supplies { Supplies }
-import ./verdict { Verdict }
+import ./verdict { Verdict, Worth }
 
 const now = Moment.epoch()
 const plenty = Supplies { fuel_ml: 200_000, tire_laps: 100 }
@@ -424,20 +424,25 @@ test "however laps are marked, no comparison spans a stop or a long pause" (seed
   }
 }
 
+// Follows every step, with all the time that it takes and no trial any faster.
+fn played_to_end(take day: Day) -> Day {
+  day.set_closing_time(now + 8h, now)
+  for _ in 0..300 {
+    match copy day.step {
+      :change(_, _) => day.confirm_change(day.step_number, now)
+      :run(_, _) => day.drive_evenly([90_000])
+      :stop => day.record_stop(day.step_number, plenty, now)
+      :finish(_) => break
+    }
+  }
+
+  day
+}
+
 test "after any marks, a day ends on its best setup with each lost gain tried again" (seed: u64) {
   days = play_with_marks(seed, (_, _, _) => {})
   for marked in days {
-    var day = copy marked
-    day.set_closing_time(now + 8h, now)
-    for _ in 0..300 {
-      match copy day.step {
-        :change(_, _) => day.confirm_change(day.step_number, now)
-        :run(_, _) => day.drive_evenly([90_000])
-        :stop => day.record_stop(day.step_number, plenty, now)
-        :finish(_) => break
-      }
-    }
-
+    day = played_to_end(marked)
     found = day.found()
     expect day.step == :finish(:all_tested) and day.progress.car == found.best.setup
     for at, line in found.changes {
@@ -445,6 +450,38 @@ test "after any marks, a day ends on its best setup with each lost gain tried ag
       if line.worth.verdict is :accepted and not found.is_kept(at) and applies {
         expect found.changes[at + 1..].any(later => later.adjustment == line.adjustment)
       }
+    }
+  }
+}
+
+// What the report last said of a step from the best setup's value, if that step has a line.
+fn Findings.last_word(self, setting: Size, direction: Direction) -> Worth? {
+  @changes.last_where(line => {
+    line.adjustment.setting == setting
+      and line.adjustment.from == @best.setup[setting]
+      and line.adjustment.direction() == direction
+  })?.worth
+}
+
+// Each of these settings is tried upward first, and downward if that's a loss. One that has moved
+// goes on the same way.
+test "after any marks, all_tested leaves no step undecided, and none that's due untried" (
+  seed: u64,
+) {
+  days = play_with_marks(seed, (_, _, _) => {})
+  for marked in days {
+    day = played_to_end(marked)
+    found = day.found()
+    expect day.step == :finish(:all_tested)
+    for at, setting in day.progress.brief.settings {
+      value = found.best.setup[at]
+      onward: Direction = if value < setting.value { :down } else { :up }
+      (ahead, behind) = (found.last_word(at, onward), found.last_word(at, onward.opposite()))
+      expect ahead?.verdict != :undecided and behind?.verdict != :undecided
+      if setting.stepped(value, onward) is not none { expect ahead is not none }
+
+      is_first_loss = value == setting.value and (ahead?.gain_ms else 0) <= -50
+      if is_first_loss and setting.stepped(value, :down) is not none { expect behind is not none }
     }
   }
 }
