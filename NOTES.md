@@ -45,3 +45,5 @@
   new line in the report.
 - Each setting is searched once. It isn't tried again after another setting has changed, except for
   an undecided change, or an accepted one that isn't kept.
+- A first step is reversed only if it lost at least `min_gain_ms`. If a late mark then leaves it
+  undecided or spoils it, it's tried again, unless the reverse is kept.

@@ -28,7 +28,7 @@ pub fn trials(brief: Brief, found: Findings) -> List<Trial> {
   latest = found.changes.last()?.adjustment.setting
   open.sorted_by(trial => {
     position = trial.adjustment.setting
-    (is_long_shot(found, position), latest != position, brief.settings[position].change_minutes)
+    (is_long_shot(found, trial), latest != position, brief.settings[position].change_minutes)
   })
 }
 
@@ -76,26 +76,31 @@ fn next_move(
   history: [Change],
   min_gain_ms: Int,
 ) -> (Decision, Direction)? {
-  last = history.last() else {
-    has_room = setting.stepped(value, setting.try_first) is not none
-    return (:new_setting, if has_room { setting.try_first } else { setting.try_first.opposite() })
-  }
+  has_room = setting.stepped(value, setting.try_first) is not none
+  first_direction = if has_room { setting.try_first } else { setting.try_first.opposite() }
+  last = history.last() else return (:new_setting, first_direction)
 
   direction = last.adjustment.direction()
   match last.worth.verdict {
     :undecided => (:repeat, direction)
     :accepted => (:go_further, direction)
     :rejected | :inconclusive => {
-      // A loss one way suggests a gain the other way, unless the car has already been there.
-      is_first_move = history.all(change => change.adjustment == last.adjustment)
+      // The car has already been the other way, but a late mark may have left that undecided.
+      if history.last_where(change => change.adjustment != last.adjustment) is some(other) {
+        is_open = other.worth.verdict is :undecided
+        return if is_open { (:repeat, other.adjustment.direction()) } else { none }
+      }
+
+      // A loss one way suggests a gain the other way. And if the first direction has no line, a
+      // late mark took it out of the report.
       is_loss = last.worth.gain_ms <= -min_gain_ms
-      if is_first_move and is_loss { (:go_back, direction.opposite()) } else { none }
+      if is_loss or direction != first_direction { (:go_back, direction.opposite()) } else { none }
     }
   }
 }
 
-fn is_long_shot(found: Findings, setting: Size) -> Bool {
-  last = history_of(found, setting).last() else return false
+fn is_long_shot(found: Findings, trial: Trial) -> Bool {
+  last = found.changes.last_where(change => change.adjustment == trial.adjustment) else return false
   last.worth.verdict is :undecided and last.worth.gain_ms < last.worth.margin_ms / 2
 }
 

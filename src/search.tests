@@ -52,6 +52,13 @@ test "a repeat that's unlikely to show a gain waits for the other settings" {
   expect trials_after([(5, 6, 200), (5, 6, -100)]) == [new_camber, wing_move(:repeat, 5, 6)]
 }
 
+test "an unclear result is repeated after its reverse too, and waits if it's a long shot" {
+  expect trials_after([(5, 6, 400), (5, 6, 0), (5, 4, -200)])
+    == [wing_move(:repeat, 5, 6), new_camber]
+  expect trials_after([(5, 6, 200), (5, 6, -100), (5, 4, -200)])
+    == [new_camber, wing_move(:repeat, 5, 6)]
+}
+
 fn at_most(max: Value) -> Brief {
   Brief { ..sample_brief(), settings: [Setting { ..wing(), max }, camber()] }
 }
