@@ -131,3 +131,21 @@ test "a day has at most 500 runs" {
   for step_number in 1..=500 { day.record_run(step_number, [], now) }
   expect day.record_run(501, [], now) fails e and e.code == "too_many_runs"
 }
+
+// Spoiled runs bring the day to within a few of its limit. After those, every trial is a gain.
+test "a day that's nearly full takes each run that it proposes, and ends on its best setup" {
+  runs_left = each(3..=7)
+  light = Brief { ..samples.sample_brief(), fuel_per_lap_ml: 1 }
+  var day = Day(light, Supplies { fuel_ml: 9_000, tire_laps: 9_000 }, now)
+  for step_number in 1..=500 - runs_left { day.record_run(step_number, [], now) }
+  for _ in 0..20 {
+    match copy day.step {
+      :change(_, _) => day.confirm_change(day.step_number, now)
+      :run(_, aim) => day.drive(if aim.purpose is :trial { 89_000 } else { 90_000 })
+      :stop | :finish(_) => break
+    }
+  }
+
+  expect day.step is :finish(_) and day.progress.car == day.baseline()
+  expect day.baseline() == if runs_left < 6 { [6, -3] } else { [7, -3] }
+}
