@@ -268,6 +268,11 @@ fn Progress.next_step(self, now: Moment) -> Step {
     @supplies.cover(2 * laps, @brief.fuel_per_lap_ml)
   }
 
+  // A run is planned only if the day will take it, and a trial only if it will take one more.
+  claim if result is :run(_, aim) {
+    @runs.size + (if aim.purpose is :trial { 2 } else { 1 }) <= max_runs
+  }
+
   claim if result is :finish(_) { @car == findings.review(@brief, @runs).best.setup }
 
   planner.next_step(Situation {
