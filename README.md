@@ -66,7 +66,8 @@ A step's `action` is one of these. Reporting a step that has passed gets 409.
   or `closing_baseline`. `testing` has the change, and a `decision` of `new_setting`, `continue`,
   `reverse` or `repeat`.
 - `stop`: refuel or change tires, to at least `min_fuel_ml` and `min_tire_laps`.
-- `finish`: the car is on its best setup, and the `reason` is `all_tested` or `out_of_time`.
+- `finish`: the car is on its best setup, and the `reason` is `all_tested`, `out_of_time`, or
+  `out_of_runs` if another comparison would take the day past 500 runs.
 
 An engineer can have 200 days, and a day 50 people, 100 settings and 500 runs of 60 laps.
 
@@ -124,6 +125,7 @@ that a route passes on the values that it was sent is only tested.
 - Every proposed run fits the whole laps of fuel and tire life on record (3), and a trial is planned
   only with enough for a baseline run after it. Each submitted lap comes off that record, with the out
   lap and in lap.
+- A run is planned only if the day has room to record it, and a trial only with room for one more.
 - Every value in the mechanics' `adjustments` is in its setting's range, and so are the car's setup
   and every run's (5).
 - A `finish` is planned only with the car on its best setup. That a day gets there is only tested.

@@ -6,12 +6,10 @@ import error
 import server/store
 import ./brief { Brief }
 import ./planner { Situation, Step }
-import ./runs { Laps, Run, untimed_laps }
+import ./runs { Laps, Run, max_runs, untimed_laps }
 import ./setup { Setup }
 import ./supplies { Supplies }
 import ./findings
-
-const max_runs = 500
 
 // If the car stands idle for longer than this, the track isn't assumed to have changed steadily.
 const max_pause = 30m

@@ -125,19 +125,26 @@ test "a run that's under way outlasts a late mark" {
   expect day.step.aim()?.purpose == :opening_baseline
 }
 
-test "a day has at most 500 runs" {
+fn day_of_spoiled_runs(count: Size) -> Day {
   light = Brief { ..samples.sample_brief(), fuel_per_lap_ml: 1 }
   var day = Day(light, Supplies { fuel_ml: 9_000, tire_laps: 9_000 }, now)
-  for step_number in 1..=500 { day.record_run(step_number, [], now) }
-  expect day.record_run(501, [], now) fails e and e.code == "too_many_runs"
+  for step_number in 1..=count { day.record_run(step_number, [], now) }
+  day
 }
 
-// Spoiled runs bring the day to within a few of its limit. After those, every trial is a gain.
+// No such run is planned, but a day that an earlier build saved may have one as its step.
+test "a day has at most 500 runs" {
+  var full = day_of_spoiled_runs(497)
+  for time_ms in [90_000, 91_000, 90_000] { full.drive(time_ms) }
+  var day = Day { progress: full.progress, step_number: 1, step: sample_day().step }
+  expect day.record_run(1, [], now) fails e and e.code == "too_many_runs"
+  day.record_stop(1, full_supplies(), now)
+  expect day.step == :finish(:out_of_runs)
+}
+
 test "a day that's nearly full takes each run that it proposes, and ends on its best setup" {
   runs_left = each(3..=7)
-  light = Brief { ..samples.sample_brief(), fuel_per_lap_ml: 1 }
-  var day = Day(light, Supplies { fuel_ml: 9_000, tire_laps: 9_000 }, now)
-  for step_number in 1..=500 - runs_left { day.record_run(step_number, [], now) }
+  var day = day_of_spoiled_runs(500 - runs_left)
   for _ in 0..20 {
     match copy day.step {
       :change(_, _) => day.confirm_change(day.step_number, now)
@@ -146,6 +153,17 @@ test "a day that's nearly full takes each run that it proposes, and ends on its 
     }
   }
 
-  expect day.step is :finish(_) and day.progress.car == day.baseline()
+  expect day.step == :finish(:out_of_runs) and day.progress.car == day.baseline()
   expect day.baseline() == if runs_left < 6 { [6, -3] } else { [7, -3] }
+}
+
+test "the last two runs can test a change on the baseline run before them, but not after a stop" {
+  var day = day_of_spoiled_runs(495)
+  day.record_stop(day.step_number, Supplies { fuel_ml: 9_000, tire_laps: each(30, 31) }, now)
+  for time_ms in [90_000, 91_000, 90_000] { day.drive(time_ms) }
+  if day.progress.supplies.tire_laps == 10 {
+    expect day.step is :change([4, -3], _)
+  } else {
+    expect day.step == :finish(:out_of_runs)
+  }
 }

@@ -1,9 +1,10 @@
 // Decides what the crew does next.
 //
 // A comparison is three runs: baseline, trial, baseline. The planner starts one only if all of it
-// fits the fuel, the tires and the time that are left, and makes the runs shorter if that helps.
+// fits the fuel, the tires, the time and the runs that are left, and makes the runs shorter if that
+// helps.
 import ./brief { Brief }
-import ./runs { Run, Trial, min_clean_laps, untimed_laps }
+import ./runs { Run, Trial, max_runs, min_clean_laps, untimed_laps }
 import ./setup { Setup }
 import ./supplies { Supplies }
 import ./findings
@@ -14,7 +15,7 @@ pub type Purpose = opening_baseline | trial | closing_baseline
 // What a run is for: its place in a comparison, and the trial that's being compared.
 pub data Aim { purpose: Purpose, trial: Trial }
 
-pub type Ending = all_tested | out_of_time
+pub type Ending = all_tested | out_of_time | out_of_runs
 
 // A change with no aim puts the car back on the baseline, before a stop or at the end of the day.
 // A run's `laps` include its out lap and its in lap.
@@ -38,9 +39,10 @@ pub data Situation {
 }
 
 const shortest_run = min_clean_laps + untimed_laps
+const runs_in_comparison = 3
 
 // What a stop has to leave in the car for testing to go on.
-pub const laps_for_comparison = 3 * shortest_run
+pub const laps_for_comparison = runs_in_comparison * shortest_run
 
 pub fn next_step(now: Situation) -> Step {
   claim if result is :run(laps, _) {
@@ -49,9 +51,11 @@ pub fn next_step(now: Situation) -> Step {
       and laps * now.brief.lap_ms <= now.ms_left
   }
 
-  // A trial isn't wasted for want of fuel or tires for the baseline run after it.
+  claim if result is :run(_, _) { now.runs.size < max_runs }
+
+  // A trial isn't wasted for want of fuel, tires or room for the baseline run after it.
   claim if result is :run(laps, aim) and aim.purpose is :trial {
-    now.supplies.cover(2 * laps, now.brief.fuel_per_lap_ml)
+    now.supplies.cover(2 * laps, now.brief.fuel_per_lap_ml) and now.runs.size + 2 <= max_runs
   }
 
   claim if result is :change(wanted, _) and every run in now.runs { now.brief.allows(run.setup) } {
@@ -91,12 +95,13 @@ pub fn next_step(now: Situation) -> Step {
       return now.go_out(baseline, laps, Aim { purpose: :opening_baseline, trial })
     }
 
-    if now.laps_in_time(whole) >= laps_for_comparison {
+    if now.has_room_for(whole.size) and now.laps_in_time(whole) >= laps_for_comparison {
       return now.after_restoring(baseline, :stop)
     }
   }
 
-  now.after_restoring(baseline, :finish(if trials.is_empty() { :all_tested } else { :out_of_time }))
+  shortage: Ending = if now.has_room_for(runs_in_comparison) { :out_of_time } else { :out_of_runs }
+  now.after_restoring(baseline, :finish(if trials.is_empty() { :all_tested } else { shortage }))
 }
 
 // Returns this run's trial, if it only lacks its closing baseline run.
@@ -106,13 +111,15 @@ fn open_trial(runs: [Run], at: Size, baseline: Setup) -> Trial? {
   if is_current and findings.nearest_baseline(runs, at, :before) is not none { trial } else { none }
 }
 
+fn Situation.has_room_for(self, more_runs: Size) -> Bool { @runs.size + more_runs <= max_runs }
+
 // The laps that each run can have, if there's to be one on each of these setups.
 fn Situation.run_length(self, setups: [Setup]) -> Size? {
   require not setups.is_empty()
 
   room = min(@supplies.laps_left(@brief.fuel_per_lap_ml), @laps_in_time(setups))
   laps = min(@brief.timed_laps + untimed_laps, room / setups.size)
-  if laps >= shortest_run { laps } else { none }
+  if laps >= shortest_run and @has_room_for(setups.size) { laps } else { none }
 }
 
 // The whole laps that there's time for, once the car has been changed to each setup in turn.

@@ -10,6 +10,9 @@ pub const untimed_laps = 2
 // A run with fewer clean laps than this is spoiled, and isn't compared with anything.
 pub const min_clean_laps = 3
 
+// A day can hold this many.
+pub const max_runs = 500
+
 pub data Lap is Json { time_ms: LapMs, obstructed: Bool = false }
 pub type Laps = List<Lap> where it.size <= 60, "can have at most 60 laps"
 

@@ -11,8 +11,8 @@ data Joined is Json { token: Text }
 data Made is Json { id: Text }
 data Setting is Json { name: Text, value: Int, min: Int, max: Int, step: Int, change_minutes: Int }
 data Supplies is Json { fuel_ml: Int, tire_laps: Int }
-data Lap is Json { time_ms: Int }
-data Step is Json { step: Int, action: Text, purpose: Text = "", laps_left: Int }
+data Lap is Json { time_ms: Int, obstructed: Bool }
+data Step is Json { step: Int, action: Text, purpose: Text = "", reason: Text = "", laps_left: Int }
 data Change is Json { verdict: Text, kept: Bool, gain_ms: Int }
 data Report is Json { total_gain_ms: Int, changes: List<Change> }
 data Run is Json { run: Int, laps: List<Lap> }
@@ -44,15 +44,18 @@ fn create_day(api: web.Client) -> Text {
   api.post_json<Made>("/days", day.finish()).id
 }
 
-// Every trial is 200 ms faster than its baseline runs.
-fn drive(api: web.Client, id: Str) -> Step {
-  var next = api.get_json<Step>("/days/{id}/next")
-  if next.action == "change" {
-    next = api.post_json<Step>("/days/{id}/changes", json.object().put("step", next.step).finish())
-  }
+// Confirms any change, and returns the step after it.
+fn prepare_car(api: web.Client, id: Str) -> Step {
+  next = api.get_json<Step>("/days/{id}/next")
+  if next.action != "change" { return next }
+  api.post_json<Step>("/days/{id}/changes", json.object().put("step", next.step).finish())
+}
 
-  laps =
-    List.filled(60, Lap { time_ms: if next.purpose == "trial" { 3_599_800 } else { 3_600_000 } })
+// Every trial is 200 ms faster than its baseline runs.
+fn drive(api: web.Client, id: Str, obstructed: Bool) -> Step {
+  next = prepare_car(api, id)
+  time_ms = if next.purpose == "trial" { 3_599_800 } else { 3_600_000 }
+  laps = List.filled(60, Lap { time_ms, obstructed })
   sheet = json.object().put("step", next.step).put("laps", laps)
   api.post_json<Step>("/days/{id}/runs", sheet.finish())
 }
@@ -70,14 +73,17 @@ fn main() {
   api.auth = web.bearer_from_secret(copy token, url)
   id = create_day(api)
 
+  // Two runs are spoiled, so that the last comparison ends on the last run that the day can take.
   for run in 1..=500 {
-    next = drive(api, id)
+    next = drive(api, id, obstructed: run is 400 | 401)
     if next.laps_left != 100_000 - 62 * run { panic("a run was lost or counted twice") }
     if run == 250 {
       _ = exec.stop(server, :kill, 0s)
       server = start()
     }
   }
+
+  if prepare_car(api, id).reason != "out_of_runs" { panic("the full day isn't finished") }
 
   // Spoiling the first trial overturns every change, and restoring it brings them all back.
   for lap in 1..=58 { mark(api, id, lap, true) }
