@@ -105,6 +105,7 @@ that a route passes on the values that it was sent is only tested.
   one lap, and leaves the other laps, the car, the supplies and any step that's under way (2).
 - If lap times drift steadily through a comparison, it gives the change's exact worth. So on such a
   track, no change is accepted unless it's really faster (4).
+- A line's gain lies between the least and the most that its comparisons found.
 - A line of the report is never accepted if one of its own comparisons found the change no faster.
   An earlier line of the same change has no say. That a clear gain is accepted is only tested.
 

@@ -21,6 +21,10 @@ pub fn judge(estimates: [Estimate], min_gain_ms: MinGainMs) -> Worth {
     every estimate in estimates { estimate.gain_ms > 0 }
   }
 
+  // The reported gain lies among those that the comparisons found.
+  claim any estimate in estimates { estimate.gain_ms <= result.gain_ms }
+  claim any estimate in estimates { estimate.gain_ms >= result.gain_ms }
+
   // Repeats come to an end.
   claim if result.verdict is :undecided { estimates.size < 3 }
 
@@ -28,7 +32,7 @@ pub fn judge(estimates: [Estimate], min_gain_ms: MinGainMs) -> Worth {
   gain_ms = gains.sum() / gains.size
   least = gains.min() else panic("there's an estimate")
   most = gains.max() else panic("there's an estimate")
-  prove gains.sum() <= most * gains.size
+  prove least * gains.size <= gains.sum() <= most * gains.size
 
   // Comparisons that disagree show that the track didn't change steadily, so they widen the margin.
   margin_ms = max(scatter_margin_ms(estimates), most - least)
