@@ -1,6 +1,25 @@
 # Notes
 
 ## Open questions about the spec
+- **Should drift be corrected by the clock too?** It's corrected only by laps, which leaves a gap in
+  rule 4. On a track that gains 20 ms a minute, with a 25-minute wait before each trial, a change
+  that's 50 ms slower is accepted at +200. A shorter limit on pauses would narrow that, and cost runs.
+- **Should the margin cover drift that curves?** It doesn't. If the tires lose 2 ms times the square
+  of the lap's number, a change that's 30 ms slower is accepted at +68. Fitting a curve would take
+  more baseline runs.
+- **Should a change's later line count against an earlier one?** It doesn't. A late mark can get the
+  first line accepted and kept at +100 ms, though a second on the same baseline was rejected at -500.
+  It could be compared once more instead.
+- **When was a run driven, if its laps come in late?** It's taken to have just ended, so a baseline
+  that's driven before lunch and submitted after it is compared across lunch. Such a run could be left
+  out, but so would one that was really driven after lunch, unless timekeepers sent the time.
+- **Should laps be taken after the stop that followed them?** They get 409, and the run is lost if the
+  mechanic reports first. Taking them would need the stop to say whether the run was driven.
+- **Should a stop during a change move the day on a step?** It doesn't, so the change can be confirmed
+  by its old number. But a delayed copy of one reading can then replace a later one, and a run be
+  proposed on fuel that isn't there. An `idempotency-key` prevents that for a retry.
+- **Should taking a mark back withdraw the step that the mark caused?** It doesn't, since that step may
+  be under way. So a mistaken mark on a finished day asks for a change or a run that isn't needed.
 - **Should a change's earlier line count against a later one?** It doesn't. A change can be undecided
   at -300 ms, start afresh after another was compared, and be accepted on its new comparisons alone.
   If the old ones counted, one unmarked lap in traffic would bar a real gain for the day.
@@ -27,7 +46,8 @@
 - A stop can be reported at any step. It withdraws a proposed run, so laps have to be submitted
   before the stop that follows them. A change that's under way still has to be confirmed.
 - A pause is the time since a run was submitted, less the listed minutes of the change and a typical
-  lap's time for each lap since. It's measured from the last run, and from the last usable one.
+  lap's time for each lap since. It's measured from the last run, and from the last usable one. A
+  change that was made and undone since that run counts as part of the pause.
 - If the car does more laps than its fuel or tires were thought to allow, the run is recorded and
   it's taken to have none left.
 - If a late mark overturns an acceptance, the changes that were tested on top of it leave the report,

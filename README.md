@@ -78,8 +78,8 @@ An engineer can have 200 days, and a day 50 people, 100 settings and 500 runs of
   three timed laps if need be. So the car has to be able to do 15 laps between stops. No comparison
   spans a stop, or a pause of over 30 minutes.
 - **A change is `accepted`** if its gain reaches `min_gain_ms` and passes a margin of 2.5 standard
-  errors. Unless it also beat both baseline runs outright, that takes two comparisons. It's `rejected`
-  if a worthwhile gain is unlikely. Otherwise it's `undecided` and repeated, or after three
+  errors. That takes two comparisons, unless it beat both baseline runs outright by that margin. It's
+  `rejected` if a worthwhile gain is unlikely. Otherwise it's `undecided` and repeated, or after three
   comparisons `inconclusive`.
 - **It continues after a gain, and reverses after a first loss.** Otherwise it tries another setting,
   the quickest to change first.
@@ -100,14 +100,16 @@ that a route passes on the values that it was sent is only tested.
   stint, with three clean laps in each (1). Its setting, `from` and `to` are the one difference
   between the trial's setup and the baseline's. No trial counts twice in one line of the report.
 - A stop ends a stint, and so does a pause of over 30 minutes between one run and the next. That
-  shorter pauses add up across spoiled runs, and that nothing else ends a stint, are only tested.
+  shorter pauses add up across spoiled runs, and that nothing else ends a stint, are only tested. A run
+  is taken to end when its laps are submitted, so submit them before a break.
 - Estimates are made from all of those runs' unobstructed laps, and no others. A mark changes that
   one lap, and leaves the other laps, the car, the supplies and any step that's under way (2).
-- If lap times drift steadily through a comparison, it gives the change's exact worth. So on such a
-  track, no change is accepted unless it's really faster (4).
+- If lap times drift by the same amount each lap, a comparison gives the change's exact worth. So on
+  such a track, no change is accepted unless it's really faster (4). A slower change can be accepted
+  if the drift curves, or goes on while the car stands still.
 - A line's gain lies between the least and the most that its comparisons found.
 - A line of the report is never accepted if one of its own comparisons found the change no faster.
-  An earlier line of the same change has no say. That a clear gain is accepted is only tested.
+  Its other lines, earlier or later, have no say. That a clear gain is accepted is only tested.
 
 **The report**
 - Every usable trial with such baseline runs on both sides is in the report, or a later run of that
@@ -149,8 +151,8 @@ that a route passes on the values that it was sent is only tested.
   built server.
 - **Tested on random days with late marks:** a mark removes a change only by spoiling one of its runs
   or overturning an acceptance under it, and never merges two lines. Such a day still ends on its best
-  setup, with each accepted change that isn't kept tried again where it applies. However laps are
-  marked, no comparison spans a stop or a long pause.
+  setup, with each change that's undecided, or accepted and not kept, tried again where it applies.
+  However laps are marked, no comparison spans a stop or a long pause.
 - **Tested on 200 simulated eight-hour days,** with curved drift, traffic and 100 ms of scatter: no
   slower change was accepted, estimates were off by under 50 ms on average, and about 4 days in 5
   ended on the best setup. About 1 day in 20 kept a change that did nothing, since the margin covers

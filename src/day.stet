@@ -1,7 +1,7 @@
 // One car's test day: what has happened so far, and the one step that the crew is on.
 //
-// Steps are numbered, and whoever reports one says which. So a report that comes late or twice is
-// refused, and can't be taken for the step after it.
+// Steps are numbered, and whoever reports one says which. So a report that comes after its step is
+// refused, and can't be taken for the next one.
 import error
 import server/store
 import ./brief { Brief }
