@@ -1,36 +1,24 @@
 # Notes
 
 ## Open questions about the spec
-- **Should drift be corrected by the clock too?** It's corrected only by laps, which leaves a gap in
-  rule 4. On a track that gains 20 ms a minute, with a 25-minute wait before each trial, a change
-  that's 50 ms slower is accepted at +200. A shorter limit on pauses would narrow that, and cost runs.
 - **Should the margin cover drift that curves?** It doesn't. If the tires lose 2 ms times the square
   of the lap's number, a change that's 30 ms slower is accepted at +68. Fitting a curve would take
   more baseline runs.
 - **Should a change's later line count against an earlier one?** It doesn't. A late mark can get the
   first line accepted and kept at +100 ms, though a second on the same baseline was rejected at -500.
   It could be compared once more instead.
-- **When was a run driven, if its laps come in late?** It's taken to have just ended, so a baseline
-  that's driven before lunch and submitted after it is compared across lunch. Such a run could be left
-  out, but so would one that was really driven after lunch, unless timekeepers sent the time.
 - **Should laps be taken after the stop that followed them?** They get 409, and the run is lost if the
   mechanic reports first. Taking them would need the stop to say whether the run was driven.
 - **Should a stop during a change move the day on a step?** It doesn't, so the change can be confirmed
   by its old number. But a delayed copy of one reading can then replace a later one, and a run be
   proposed on fuel that isn't there. An `idempotency-key` prevents that for a retry.
-- **Should taking a mark back withdraw the step that the mark caused?** It doesn't, since that step may
-  be under way. So a mistaken mark on a finished day asks for a change or a run that isn't needed.
-- **Should a change's earlier line count against a later one?** It doesn't. A change can be undecided
-  at -300 ms, start afresh after another was compared, and be accepted on its new comparisons alone.
-  If the old ones counted, one unmarked lap in traffic would bar a real gain for the day.
-- **How often is an accepted change that isn't kept tried again?** Once, like any other trial. If
-  it's rejected there, it isn't tried yet again each time that the best setup moves on.
 
 ## Rules that must always hold
 1. A change is accepted only after it has been compared with baseline runs on both sides of it.
 2. Laps marked as obstructed never count, even if they're marked afterward.
 3. Every proposed run fits the whole laps of fuel and tire life that remain.
-4. A steadily changing track never makes a bad adjustment look like a good one.
+4. A track that changes by the same amount each lap never makes a bad adjustment look like a good
+   one. Drift is corrected by laps driven, and not by the clock.
 5. The crew is never asked to put a setting outside the range that the engineer gave.
 6. A run or a change that was acknowledged is never lost, and never recorded twice.
 7. Only a day's crew can see it, and each of them can do only their own job.
@@ -39,7 +27,7 @@
 9. The best setup is always one that the car has really run, reached only by accepted changes.
 
 ## Other rules
-- Drift is measured by laps driven, and not by the clock.
+- A run ends when its laps are submitted, however long ago it was driven.
 - An obstructed lap still uses fuel and tires.
 - An engineer can put any account on a crew by its name, without asking. That person can leave.
 - A day keeps the engineer who created it, and is deleted with their account.
@@ -60,10 +48,13 @@
 - A step is planned when the one before it is reported. A change or a run then stands until it's
   answered, even past closing time, since it may be under way. A run that isn't driven is withdrawn
   by reporting a stop.
+- Taking a mark back doesn't withdraw a change or a run, even one that the mark caused.
 - An undecided change whose gain is under half its margin is repeated only when no other setting
   can be tried. If other changes were compared on its baseline meanwhile, it starts afresh, as a
-  new line in the report.
+  new line in the report. Its earlier line has no say against the new one.
 - Each setting is searched once. It isn't tried again after another setting has changed, except for
   an undecided change, or an accepted one that isn't kept.
+- An accepted change that isn't kept is tried again once. If it's rejected there, it isn't tried yet
+  again each time that the best setup moves on.
 - A first step is reversed only if it lost at least `min_gain_ms`. If a late mark then leaves it
   undecided or spoils it, it's tried again, unless the reverse is kept.
