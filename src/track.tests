@@ -8,6 +8,7 @@ import ./runs { Lap }
 import ./samples { full_supplies, sample_brief, sample_day, wing }
 import ./setup { Setting, Setup }
 import ./supplies { Supplies }
+import ./verdict { Worth }
 
 // The best wing is 7 and the best roll bar is 3. The third setting does nothing.
 fn three_settings(length: Duration) -> Brief {
@@ -90,6 +91,47 @@ test "on a changing track, the real gains are found and no loss is accepted" {
   }
 
   expect found_best >= least_best and kept_useless <= most_useless and error_ms / changes <= 50
+}
+
+// ## Drift that curves
+
+fn day_of_one_wing_step() -> Day {
+  brief = Brief { ..sample_brief(), settings: [Setting { ..wing(), min: 5, max: 6 }] }
+  Day(brief, Supplies { fuel_ml: 200_000, tire_laps: 100 }, Moment.epoch())
+}
+
+// Confirms any change, and then does the proposed run. The day's lap n loses 2n² ms to the tires.
+fn Day.drive_on_wearing_tires(edit self, wing_loss_ms: Int) {
+  if @step is :change(_, _) { @confirm_change(@step_number, Moment.epoch()) }
+  pace_ms = 90_000 + if @progress.car == [6] { wing_loss_ms } else { 0 }
+  laps = List.filled_by(5, i => {
+    Lap { time_ms: pace_ms + 2 * (7 * @progress.runs.size + i + 1).pow(2) }
+  })
+
+  @record_run(@step_number, laps, Moment.epoch())
+}
+
+test "tires that fall off faster and faster don't get a slower wing accepted" {
+  var day = day_of_one_wing_step()
+  for _ in 0..5 { day.drive_on_wearing_tires(30) }
+  expect findings_of(day).changes.map(change => change.worth)
+    == [Worth { gain_ms: 68, margin_ms: 38, verdict: :undecided }]
+  expect day.step.aim()?.purpose == :trial and day.step.aim()?.trial.decision == :repeat
+
+  for _ in 0..2 { day.drive_on_wearing_tires(30) }
+  expect findings_of(day).changes.map(change => change.worth)
+    == [Worth { gain_ms: 68, margin_ms: 31, verdict: :inconclusive }]
+  expect day.step == :finish(:all_tested) and day.progress.car == [5]
+}
+
+test "the baseline run between two trials has to be 1 ms slower than the line between them" {
+  (wing_loss_ms, gain_ms, is_kept) = each((-98, 196, false), (-99, 197, true))
+  var day = day_of_one_wing_step()
+  for _ in 0..5 { day.drive_on_wearing_tires(wing_loss_ms) }
+  found = findings_of(day)
+  [change] = found.changes else panic("there's one change")
+  expect change.worth.gain_ms == gain_ms and found.is_kept(0) == is_kept
+  expect change.worth.verdict == if is_kept { :accepted } else { :undecided }
 }
 
 // ## Crews that don't do as they're told
