@@ -134,6 +134,53 @@ test "the baseline run between two trials has to be 1 ms slower than the line be
   expect change.worth.verdict == if is_kept { :accepted } else { :undecided }
 }
 
+// The track's lap times for a day. They bend only one way, smoothly or in kinks, at random.
+fn bending_times_ms(edit rng: random.Rng) -> List<Int> {
+  way = if rng.below(4) == 0 { -1 } else { 1 }
+  laps_per_kink = rng.between(1, 10)
+  var time_ms = 90_000, ms_per_lap = rng.between(-100, 100)
+  List.filled_by(100, _ => {
+    if rng.below(laps_per_kink) == 0 { ms_per_lap += way * rng.below(6 * laps_per_kink) }
+    time_ms += ms_per_lap
+    time_ms
+  })
+}
+
+// Runs have four to seven laps, and one of them may be obstructed.
+fn play_on_track(edit rng: random.Rng, times_ms: [Int], wing_gain_ms: Int) -> Day {
+  var day = day_of_one_wing_step(), driven = 0
+  loop {
+    if day.step is :change(_, _) { day.confirm_change(day.step_number, Moment.epoch()) }
+    if day.step is not :run(_, _) { return day }
+    gain_ms = if day.progress.car == [6] { wing_gain_ms } else { 0 }
+    blocked = rng.below(14)
+    laps = List.filled_by(rng.between(4, 7), i => {
+      Lap { time_ms: times_ms[driven + 1 + i] - gain_ms, obstructed: i == blocked }
+    })
+
+    driven += laps.size + 2
+    day.record_run(day.step_number, laps, Moment.epoch())
+  }
+}
+
+test "on a track that bends one way, a repeat gets a change accepted only if it's really faster" (
+  seed: u64,
+) {
+  var rng = random.new(seed), confirmed = 0
+  for _ in 0..300 {
+    wing_gain_ms = rng.between(-100, 200)
+    times_ms = bending_times_ms(edit rng)
+    day = play_on_track(edit rng, times_ms, wing_gain_ms)
+    [change] = findings_of(day).changes else panic("there's one change")
+    if change.worth.verdict is :accepted and change.comparisons.size > 1 {
+      expect wing_gain_ms > 0
+      confirmed += 1
+    }
+  }
+
+  expect confirmed > 0
+}
+
 // ## Crews that don't do as they're told
 
 type Jitter = Int where -400 <= it <= 400
