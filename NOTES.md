@@ -1,9 +1,6 @@
 # Notes
 
 ## Open questions about the spec
-- **Should the margin cover drift that curves?** It doesn't. If the tires lose 2 ms times the square
-  of the lap's number, a change that's 30 ms slower is accepted at +68. Fitting a curve would take
-  more baseline runs.
 - **Should a change's later line count against an earlier one?** It doesn't. A late mark can get the
   first line accepted and kept at +100 ms, though a second on the same baseline was rejected at -500.
   It could be compared once more instead.

@@ -81,6 +81,12 @@ An engineer can have 200 days, and a day 50 people, 100 settings and 500 runs of
   errors. That takes two comparisons, unless it beat both baseline runs outright by that margin. It's
   `rejected` if a worthwhile gain is unlikely. Otherwise it's `undecided` and repeated, or after three
   comparisons `inconclusive`.
+- **A baseline run that two of a line's comparisons share has to agree.** The change is accepted only
+  if each such run is at least 1 ms slower than the straight line between its two trials, worked out
+  and rounded as a gain is. One that fails only this is `undecided`, or in the end `inconclusive`.
+- **That doesn't catch every curve.** A slower change can still be accepted on a single comparison, on
+  comparisons that share no run, as when a stop comes between them, or if the drift bends first one
+  way and then the other. A real gain that's smaller than the curve can be missed.
 - **It continues after a gain, and reverses after a first loss.** Otherwise it tries another setting,
   the quickest to change first.
 - **The best setup is the baseline.** It's the one with the largest total gain that accepted changes
@@ -108,8 +114,9 @@ that a route passes on the values that it was sent is only tested.
   such a track, no change is accepted unless it's really faster (4). A slower change can be accepted
   if the drift curves, or goes on while the car stands still.
 - A line's gain lies between the least and the most that its comparisons found.
-- A line of the report is never accepted if one of its own comparisons found the change no faster.
-  Its other lines, earlier or later, have no say. That a clear gain is accepted is only tested.
+- A line of the report is never accepted if one of its own comparisons found the change no faster, or
+  if a baseline run that closes one and opens the next isn't 1 ms slower than the line between their
+  trials. Its other lines have no say in its verdict. That a clear gain is accepted is only tested.
 
 **The report**
 - Every usable trial with such baseline runs on both sides is in the report, or a later run of that
@@ -153,9 +160,11 @@ that a route passes on the values that it was sent is only tested.
   or overturning an acceptance under it, and never merges two lines. Such a day still ends on its best
   setup, with each change that's undecided, or accepted and not kept, tried again where it applies.
   However laps are marked, no comparison spans a stop or a long pause.
+- **Tested on random tracks whose drift bends one way:** comparisons that share their baseline runs
+  get a change accepted only if it's really faster.
 - **Tested on 200 simulated eight-hour days,** with curved drift, traffic and 100 ms of scatter: no
   slower change was accepted, estimates were off by under 50 ms on average, and about 4 days in 5
-  ended on the best setup. About 1 day in 20 kept a change that did nothing, since the margin covers
+  ended on the best setup. About 1 day in 25 kept a change that did nothing, since the margin covers
   the scatter of laps, and not the curve of the drift.
 - **Checked on every write, and not proved:** the limits on days and people. The rules on who changes
   a day or its crew, and that a day keeps its runs, are checked there too.

@@ -137,11 +137,28 @@ fn judged(brief: Brief, runs: [Run]) -> List<Change> {
     }
 
     trial = runs[comparison.trial].trial else panic("a comparison has a trial in its middle")
-    worth = verdict.judge(all.map(each => each.estimate), brief.min_gain_ms)
+    estimates = all.map(each => each.estimate)
+    worth = verdict.judge(estimates, baseline_gains_ms(all, runs), brief.min_gain_ms)
     changes.push(Change { baseline, tried, adjustment: trial.adjustment, comparisons: all, worth })
   }
 
   changes
+}
+
+// Where one comparison's closing run opens the next, that run lies between two trials. Returns what
+// each such run gained on them, as if it were the trial and they were its baseline runs.
+fn baseline_gains_ms(line: [Comparison], runs: [Run]) -> List<Int> {
+  claim if every gain_ms in result { gain_ms <= -1 } { are_shared_runs_slower(line, runs) }
+
+  var gains_ms = List<Int>()
+  for i in 1..line.size {
+    (earlier, later) = (line[i - 1], line[i])
+    if earlier.after == later.before {
+      gains_ms.push(compare(runs, earlier.trial, earlier.after, later.trial).estimate.gain_ms)
+    }
+  }
+
+  gains_ms
 }
 
 // Whether another trial of a change adds to its `line` of the report, or starts a new one. `others`
@@ -322,8 +339,12 @@ spec fn has_enough_laps(run: Run) -> Bool { run.laps.count(lap => not lap.obstru
 
 spec fn is_supported(change: Change, runs: [Run], brief: Brief) -> Bool {
   change.comparisons.size >= 1
-    and change.worth
-      == verdict.judge(change.comparisons.map(each => each.estimate), brief.min_gain_ms)
+    and change.worth == verdict.judge(
+      change.comparisons.map(each => each.estimate),
+      baseline_gains_ms(change.comparisons, runs),
+      brief.min_gain_ms,
+    )
+    and (change.worth.verdict is not :accepted or are_shared_runs_slower(change.comparisons, runs))
     and every comparison in change.comparisons {
       is_bracketed(comparison, runs)
         and runs[comparison.before].setup == change.baseline
@@ -333,6 +354,23 @@ spec fn is_supported(change: Change, runs: [Run], brief: Brief) -> Bool {
     and any comparison in change.comparisons {
       runs.get(comparison.trial)?.trial?.adjustment == change.adjustment
     }
+}
+
+// A baseline run that closes one comparison and opens the next is at least 1 ms slower than the
+// straight line between their trials.
+spec fn are_shared_runs_slower(line: [Comparison], runs: [Run]) -> Bool {
+  opaque
+  every i in 1..line.size {
+    (first, shared_run, second) = (line[i - 1].trial, line[i - 1].after, line[i].trial)
+    if shared_run == line[i].before {
+      max(first, max(shared_run, second)) < runs.size
+        and drift.estimate(
+          runs[first].clean_laps(),
+          runs[shared_run].clean_laps(),
+          runs[second].clean_laps(),
+        ).gain_ms <= -1
+    }
+  }
 }
 
 spec fn is_exact(comparison: Comparison, runs: [Run]) -> Bool {

@@ -62,6 +62,20 @@ test "a repeat adds to the same change" {
   expect change.comparisons.size == 2 and change.worth.gain_ms == 250
 }
 
+// Both trials gain 200 ms, but the baseline between them is 100 ms faster than they are.
+test "a baseline run is held against its two trials only if their comparisons share it" {
+  is_shared = each(false, true)
+  var log = RunLog {}
+  log.baseline(start, 90_600)
+  log.trial(start, more_wing, 90_100)
+  for _ in 0..if is_shared { 1 } else { 2 } { log.baseline(start, 90_000) }
+  log.trial(start, more_wing, 90_100)
+  log.baseline(start, 90_600)
+  [change] = findings_of(log).changes else panic("there's one change")
+  expect change.worth.gain_ms == 200
+  expect change.worth.verdict == if is_shared { :undecided } else { :accepted }
+}
+
 test "what was built on an overturned change is dropped with it" {
   var log = RunLog {}
   log.compare(start, more_wing, 300)

@@ -10,7 +10,9 @@ pub type Verdict = accepted | rejected | undecided | inconclusive
 
 pub data Worth { gain_ms: Int, margin_ms: Int, verdict: Verdict }
 
-pub fn judge(estimates: [Estimate], min_gain_ms: MinGainMs) -> Worth {
+// `baseline_gains_ms` has an item for each baseline run that two of the comparisons share. It's how
+// far that run lies below the straight line between its two trials.
+pub fn judge(estimates: [Estimate], baseline_gains_ms: [Int], min_gain_ms: MinGainMs) -> Worth {
   require not estimates.is_empty()
   claim if result.verdict is :accepted {
     result.gain_ms >= min_gain_ms and result.gain_ms > result.margin_ms
@@ -19,6 +21,11 @@ pub fn judge(estimates: [Estimate], min_gain_ms: MinGainMs) -> Worth {
   // A change that any comparison found to be no faster is never accepted.
   claim if result.verdict is :accepted {
     every estimate in estimates { estimate.gain_ms > 0 }
+  }
+
+  // Nor is one with a shared baseline run that's no slower than its trials.
+  claim if result.verdict is :accepted {
+    every baseline_gain_ms in baseline_gains_ms { baseline_gain_ms <= -1 }
   }
 
   // The reported gain lies among those that the comparisons found.
@@ -41,7 +48,12 @@ pub fn judge(estimates: [Estimate], min_gain_ms: MinGainMs) -> Worth {
   // its baseline runs. So a gain that rests on the correction has to be seen twice.
   is_confirmed = estimates.size > 1 or estimates[0].outright_ms > margin_ms
 
-  verdict: Verdict = if gain_ms >= min_gain_ms and gain_ms > margin_ms and is_confirmed {
+  // Drift that curves fakes the same gain in every repeat. But it flatters a baseline run between
+  // two trials too, which a real gain leaves slower than they are.
+  holds_both_ways = baseline_gains_ms.all(baseline_gain_ms => baseline_gain_ms < 0)
+
+  is_clear_gain = gain_ms >= min_gain_ms and gain_ms > margin_ms
+  verdict: Verdict = if is_clear_gain and is_confirmed and holds_both_ways {
     :accepted
   } else if gain_ms + margin_ms / 2 < min_gain_ms {
     // Half the margin is enough here. Dropping a small gain costs less than keeping a loss, and
