@@ -28,6 +28,12 @@ const new_day = `{"name":"Spa","closes_at":"2027-03-01T17:00:00Z","lap_ms":90000
   + `{"name":"camber","value":-3,"min":-4,"max":-2,"step":0.25,"change_minutes":15},`
   + `{"name":"wing","value":5,"min":0,"max":9,"step":1,"change_minutes":4}]}`
 
+// The wing and the bar can each go up one step, and there's time and fuel for 100 laps.
+const two_step_day = `{"name":"Spa","closes_at":"2100-01-01T17:00:00Z","lap_ms":90000,`
+  + `"fuel_per_lap_ml":2000,"supplies":{"fuel_ml":200000,"tire_laps":100},"settings":[`
+  + `{"name":"wing","value":5,"min":5,"max":6,"step":1,"change_minutes":4},`
+  + `{"name":"bar","value":2,"min":2,"max":3,"step":1,"change_minutes":10}]}`
+
 // The path of a day, and its crew.
 data Team { path: Text, engineer: TestClient, mechanic: TestClient, timekeeper: TestClient }
 
@@ -35,9 +41,9 @@ fn assignment(name: Str, role: Str) -> Text {
   json.object().put("name", name).put("role", role).finish()
 }
 
-fn start_day(name: Str) -> Team {
+fn start_day(name: Str, body: Str = new_day) -> Team {
   engineer = sign_up(name)
-  path = "/days/" + engineer.post("/days", new_day.replace("Spa", "{name} at Spa")).text_at("id")
+  path = "/days/" + engineer.post("/days", body.replace("Spa", "{name} at Spa")).text_at("id")
   (mechanic, timekeeper) = (sign_up("{name}-mo"), sign_up("{name}-tim"))
   expect engineer.post("{path}/crew", assignment("{name}-mo", "mechanic")).status() == 200
   expect engineer.post("{path}/crew", assignment("{name}-tim", "timekeeper")).status() == 200
@@ -60,6 +66,14 @@ fn Team.confirm(self, step: Int) -> Reply {
 
 fn Team.submit(self, step: Int, time_ms: brief.LapMs) -> Reply {
   @timekeeper.post("{@path}/runs", time_sheet(step, time_ms))
+}
+
+fn Team.report_stop(self, step: Int, fuel_ml: Int, withdraw_run: Bool? = none) -> Reply {
+  var report = json.object()
+    .put("step", step)
+    .object("supplies", json.object().put("fuel_ml", fuel_ml).put("tire_laps", 100))
+  if withdraw_run is some(flag) { report = report.put("withdraw_run", flag) }
+  @mechanic.post("{@path}/stops", report.finish())
 }
 
 // Does steps 1 to 5, in which more wing gains 300 ms on a track that's getting faster.
@@ -300,6 +314,51 @@ test "a stop is asked for when fuel is short, and a mechanic reports it" with sc
   })
 }
 
+// The wing has had its trial, and step 5 is the closing baseline run.
+fn team_on_closing_run() -> Team {
+  team = start_day("ann", two_step_day)
+  expect team.submit(1, 90_000).status() == 200 and team.confirm(2).status() == 200
+  expect team.submit(3, 89_700).status() == 200 and team.confirm(4).status() == 200
+  team
+}
+
+test "a stop that's reported before the laps is refused, and the comparison is kept"
+    with scenarios {
+  with_server(() => {
+    team = team_on_closing_run()
+    before = team.next()
+    expect before.int_at("step") == 5 and before.int_at("laps_left") == 86
+    for refusal in [team.report_stop(5, 100_000), team.report_stop(5, 100_000, false)] {
+      expect refusal.status() == 409 and refusal.text_at("error") == "run_pending"
+      expect refusal.contains("submit its laps first") and refusal.contains("withdraw_run")
+    }
+
+    expect team.report_stop(4, 100_000).text_at("error") == "stale_step"
+    expect team.next().body == before.body
+
+    expect team.submit(5, 90_000).text_at("action") == "change"
+    report = team.engineer.get("{team.path}/report")
+    expect report.text_at("changes.0.verdict") == "accepted"
+    expect report.int_at("changes.0.gain_ms") == 300
+
+    late = team.report_stop(5, 100_000)
+    expect late.status() == 409 and late.text_at("error") == "stale_step"
+    expect team.report_stop(6, 100_000).int_at("laps_left") == 50
+  })
+}
+
+test "a stop that says the run wasn't driven withdraws it" with scenarios {
+  with_server(() => {
+    team = team_on_closing_run()
+    next = team.report_stop(5, 100_000, withdraw_run: true)
+    expect next.status() == 200 and next.int_at("step") == 6 and next.int_at("laps_left") == 50
+    expect next.text_at("action") == "run" and next.text_at("purpose") == "opening_baseline"
+
+    late = team.submit(5, 90_000)
+    expect late.status() == 409 and late.text_at("error") == "stale_step"
+  })
+}
+
 test "the day finishes when the track closes, unless the engineer extends it" with scenarios {
   with_server(() => {
     team = start_day("ann")
@@ -325,6 +384,18 @@ test "when several people report a step at once, it's recorded once" with scenar
     replies = simulate(only: [], () => tasks.map_index(3, _ => team.submit(1, 90_000)))
     expect replies.map(reply => reply.status()).sorted() == [200, 409, 409]
     expect team.next().int_at("laps_left") == 43
+  })
+}
+
+test "laps are taken whether a stop is reported just before them or just after" with scenarios {
+  with_server(() => {
+    team = team_on_closing_run()
+    replies = simulate(only: [], () => tasks.map_index(2, i => {
+      if i == 0 { team.report_stop(5, 100_000) } else { team.submit(5, 90_000) }
+    }))
+
+    expect replies.map(reply => reply.status()) == [409, 200]
+    expect team.next().int_at("step") == 6 and team.next().int_at("laps_left") == 79
   })
 }
 
