@@ -56,14 +56,14 @@ pub fn permit(state: State, tx: Tx, id: Str, job: Job) {
 // What someone on the crew can do to a day. Its job follows from the case, so no route names one.
 pub type Update =
   | confirm_change(step: Int)
-  | record_stop(step: Int, supplies: Supplies)
+  | record_stop(step: Int, supplies: Supplies, withdraw_run: Bool)
   | record_run(step: Int, laps: Laps)
   | mark_lap(run: Int, lap: Int, obstructed: Bool)
   | set_closing_time(Moment)
 
 fn Update.job(self) -> Job {
   match self {
-    :confirm_change(_) | :record_stop(_, _) => :work_on_car
+    :confirm_change(_) | :record_stop(_, _, _) => :work_on_car
     :record_run(_, _) | :mark_lap(_, _, _) => :time_laps
     :set_closing_time(_) => :manage
   }
@@ -85,10 +85,20 @@ pub fn change_day(edit state: State, tx: Tx, id: Str, update: Update) -> Day {
     result.step_number == step + 1 and result.progress.runs.last()?.laps == laps
   }
 
+  // A proposed run is withdrawn only by a stop report that says so.
+  claim if succeeds and update is not :record_stop(_, _, true) {
+    every was: Day {
+      if is_saved(old state, id, was) and was.step is :run(_, _) {
+        (result.step, result.step_number) == (was.step, was.step_number)
+          or result.progress.runs.size == was.progress.runs.size + 1
+      }
+    }
+  }
+
   var day = open_day(state, tx.user_id, id, update.job())
   match update {
     :confirm_change(step) => day.confirm_change(step, tx.now)
-    :record_stop(step, supplies) => day.record_stop(step, supplies, tx.now)
+    :record_stop(step, supplies, _) => day.record_stop(step, supplies, tx.now)
     :record_run(step, laps) => day.record_run(step, laps, tx.now)
     :mark_lap(run, lap, obstructed) => day.mark_lap(run, lap, obstructed, tx.now)
     :set_closing_time(closes_at) => day.set_closing_time(closes_at, tx.now)

@@ -42,10 +42,10 @@ fn submit_run(caller: SignedIn<Text>, request: Request, id: Str, sheet: TimeShee
   save(caller, request, id, :record_run(sheet.step, sheet.laps))
 }
 
-data StopReport is Json { step: Int, supplies: Supplies }
+data StopReport is Json { step: Int, supplies: Supplies, withdraw_run: Bool = false }
 
 fn report_stop(caller: SignedIn<Text>, request: Request, id: Str, stop: StopReport) -> Response {
-  save(caller, request, id, :record_stop(stop.step, stop.supplies))
+  save(caller, request, id, :record_stop(stop.step, stop.supplies, stop.withdraw_run))
 }
 
 data Mark is Json { run: Int, lap: Int, obstructed: Bool }
