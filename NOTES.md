@@ -4,8 +4,6 @@
 - **Should a change's later line count against an earlier one?** It doesn't. A late mark can get the
   first line accepted and kept at +100 ms, though a second on the same baseline was rejected at -500.
   It could be compared once more instead.
-- **Should laps be taken after the stop that followed them?** They get 409, and the run is lost if the
-  mechanic reports first. Taking them would need the stop to say whether the run was driven.
 - **Should a stop during a change move the day on a step?** It doesn't, so the change can be confirmed
   by its old number. But a delayed copy of one reading can then replace a later one, and a run be
   proposed on fuel that isn't there. An `idempotency-key` prevents that for a retry.
@@ -22,14 +20,14 @@
 8. Making a mark or taking one back never removes a change from the report, unless it spoils one of
    that change's runs or overturns an acceptance that the change was tested on top of.
 9. The best setup is always one that the car has really run, reached only by accepted changes.
+10. A proposed run is withdrawn only by a stop report that says so.
 
 ## Other rules
 - A run ends when its laps are submitted, however long ago it was driven.
 - An obstructed lap still uses fuel and tires.
 - An engineer can put any account on a crew by its name, without asking. That person can leave.
 - A day keeps the engineer who created it, and is deleted with their account.
-- A stop can be reported at any step. It withdraws a proposed run, so laps have to be submitted
-  before the stop that follows them. A change that's under way still has to be confirmed.
+- A stop can be reported at any step. A change that's under way still has to be confirmed.
 - A pause is the time since a run was submitted, less the listed minutes of the change and a typical
   lap's time for each lap since. It's measured from the last run, and from the last usable one. A
   change that was made and undone since that run counts as part of the pause.
@@ -44,7 +42,7 @@
   something was tried on top of. The repeats that were run after that then get a line of their own.
 - A step is planned when the one before it is reported. A change or a run then stands until it's
   answered, even past closing time, since it may be under way. A run that isn't driven is withdrawn
-  by reporting a stop.
+  by reporting a stop with `withdraw_run`.
 - Taking a mark back doesn't withdraw a change or a run, even one that the mark caused.
 - An undecided change whose gain is under half its margin is repeated only when no other setting
   can be tried. If other changes were compared on its baseline meanwhile, it starts afresh, as a

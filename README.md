@@ -53,7 +53,7 @@ need a token. Whoever creates a day is its engineer, and may do every job on it.
 | `DELETE /days/:id/crew/:member_id` | engineer, or that member | |
 | `GET /days/:id/next` | crew | The current step. The next five routes reply with it too |
 | `POST /days/:id/changes` | mechanic | `step` |
-| `POST /days/:id/stops` | mechanic | `step`, and the `supplies` that the car has now |
+| `POST /days/:id/stops` | mechanic | `step`, and the `supplies` that the car has now. Optional: `withdraw_run` (false) |
 | `POST /days/:id/runs` | timekeeper | `step`, and the timed `laps` in order, without the out lap and in lap |
 | `POST /days/:id/marks` | timekeeper | `run`, `lap` and `obstructed`, to correct a lap afterward. Both count from 1 |
 | `PUT /days/:id/closing` | engineer | `closes_at` |
@@ -68,6 +68,9 @@ A step's `action` is one of these. Reporting a step that has passed gets 409.
 - `stop`: refuel or change tires, to at least `min_fuel_ml` and `min_tire_laps`.
 - `finish`: the car is on its best setup, and the `reason` is `all_tested`, `out_of_time`, or
   `out_of_runs` if another comparison would take the day past 500 runs.
+
+A stop that's reported on a `run` step gets 409 `run_pending`, and changes nothing. Submit the laps
+first, or send `"withdraw_run": true` if the run wasn't driven. The field has no effect on other steps.
 
 An engineer can have 200 days, and a day 50 people, 100 settings and 500 runs of 60 laps.
 
@@ -142,6 +145,7 @@ that a route passes on the values that it was sent is only tested.
 - A change or a run is taken only for the current step, and moves the saved day on, so it can't be
   taken twice. No route takes a day back a step, or removes or rewrites one of its runs, other than by
   marking laps or deleting the day (6). That what's saved survives a crash is only tested.
+- A proposed run stays the current step until a run is recorded, or a stop report withdraws it (10).
 
 **The crew** (7)
 - A day is opened only for a caller who is on its crew. Anyone else gets one and the same refusal from

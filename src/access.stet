@@ -72,7 +72,10 @@ fn Update.job(self) -> Job {
 // Edits a day, if it's the job of whoever is making this change, and returns it as it's saved.
 pub fn change_day(edit state: State, tx: Tx, id: Str, update: Update) -> Day {
   claim before Day.confirm_change(_, _, _) { is_allowed(old state, tx.user_id, id, :work_on_car) }
-  claim before Day.record_stop(_, _, _, _) { is_allowed(old state, tx.user_id, id, :work_on_car) }
+  claim before Day.record_stop(_, _, _, _, _) {
+    is_allowed(old state, tx.user_id, id, :work_on_car)
+  }
+
   claim before Day.record_run(_, _, _, _) { is_allowed(old state, tx.user_id, id, :time_laps) }
   claim before Day.mark_lap(_, _, _, _, _) { is_allowed(old state, tx.user_id, id, :time_laps) }
   claim before Day.set_closing_time(_, _, _) { is_allowed(old state, tx.user_id, id, :manage) }
@@ -98,7 +101,8 @@ pub fn change_day(edit state: State, tx: Tx, id: Str, update: Update) -> Day {
   var day = open_day(state, tx.user_id, id, update.job())
   match update {
     :confirm_change(step) => day.confirm_change(step, tx.now)
-    :record_stop(step, supplies, _) => day.record_stop(step, supplies, tx.now)
+    :record_stop(step, supplies, withdraw_run) =>
+      day.record_stop(step, supplies, tx.now, withdraw_run)
     :record_run(step, laps) => day.record_run(step, laps, tx.now)
     :mark_lap(run, lap, obstructed) => day.mark_lap(run, lap, obstructed, tx.now)
     :set_closing_time(closes_at) => day.set_closing_time(closes_at, tx.now)

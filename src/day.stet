@@ -124,9 +124,17 @@ pub fn Day.record_run(edit self, step_number: Int, take laps: Laps, now: Moment)
 }
 
 // Takes a fresh reading of the fuel and tires, whether or not a stop was asked for. Lap times jump
-// at a stop, so no comparison spans one.
-pub fn Day.record_stop(edit self, step_number: Int, supplies: Supplies, now: Moment) {
-  claim succeeds == (step_number == old @step_number)
+// at a stop, so no comparison spans one. A proposed run may have been driven already, with its laps
+// still to come, so it's given up only if the report says that it wasn't.
+pub fn Day.record_stop(
+  edit self,
+  step_number: Int,
+  supplies: Supplies,
+  now: Moment,
+  withdraw_run: Bool = false,
+) {
+  claim succeeds
+    == (step_number == old @step_number and (withdraw_run or (old @step) is not :run(_, _)))
   claim if succeeds {
     @progress == Progress { ..old @progress, supplies, stint: @progress.stint }
       and @progress.stint > old @progress.stint
@@ -135,6 +143,8 @@ pub fn Day.record_stop(edit self, step_number: Int, supplies: Supplies, now: Mom
   }
 
   @check_is_current(step_number)
+  if @step is :run(_, _) and not withdraw_run { fail run_pending() }
+
   @progress.supplies = supplies
   @progress.stint += 1
 
@@ -220,6 +230,13 @@ fn Day.check_is_current(self, step_number: Int) {
 
 fn wrong_step() -> error.Error {
   error.conflict("this step asks for something else", code: "wrong_step")
+}
+
+fn run_pending() -> error.Error {
+  error.conflict(
+    "this step is a run: submit its laps first, or withdraw the run by setting withdraw_run to true",
+    code: "run_pending",
+  )
 }
 
 fn Progress.add_run(edit self, trial: runs.Trial?, take laps: Laps, now: Moment) {

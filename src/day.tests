@@ -42,10 +42,24 @@ test "the laps that were really driven come off the fuel and tires" {
 
 test "a low reading withdraws a run that no longer fits" {
   var day = sample_day()
-  day.record_stop(1, Supplies { fuel_ml: 9_000, tire_laps: 60 }, now)
+  day.record_stop(1, Supplies { fuel_ml: 9_000, tire_laps: 60 }, now, withdraw_run: true)
   expect day.step == :stop
   day.record_stop(2, full_supplies(), now)
   expect day.step is :run(7, _)
+}
+
+test "withdraw_run has no effect on a step that isn't a run" {
+  var day = sample_day()
+  match each("change", "stop", "finish") {
+    "change" => day.drive(90_000)
+    "stop" => day.record_run(1, even_laps(90_000, 50), now)
+    else => day.drive(90_000, now + 8h)
+  }
+
+  var other = copy day
+  day.record_stop(2, full_supplies(), now)
+  other.record_stop(2, full_supplies(), now, withdraw_run: true)
+  expect day == other
 }
 
 test "a change that's under way outlasts a stop, but the comparison starts again" {
@@ -138,7 +152,7 @@ test "a day has at most 500 runs" {
   for time_ms in [90_000, 91_000, 90_000] { full.drive(time_ms) }
   var day = Day { progress: full.progress, step_number: 1, step: sample_day().step }
   expect day.record_run(1, [], now) fails e and e.code == "too_many_runs"
-  day.record_stop(1, full_supplies(), now)
+  day.record_stop(1, full_supplies(), now, withdraw_run: true)
   expect day.step == :finish(:out_of_runs)
 }
 
@@ -159,7 +173,8 @@ test "a day that's nearly full takes each run that it proposes, and ends on its 
 
 test "the last two runs can test a change on the baseline run before them, but not after a stop" {
   var day = day_of_spoiled_runs(495)
-  day.record_stop(day.step_number, Supplies { fuel_ml: 9_000, tire_laps: each(30, 31) }, now)
+  supplies = Supplies { fuel_ml: 9_000, tire_laps: each(30, 31) }
+  day.record_stop(day.step_number, supplies, now, withdraw_run: true)
   for time_ms in [90_000, 91_000, 90_000] { day.drive(time_ms) }
   if day.progress.supplies.tire_laps == 10 {
     expect day.step is :change([4, -3], _)

@@ -241,6 +241,8 @@ test "mechanics confirm changes and timekeepers submit laps, or the engineer doe
   })
 }
 
+const withdrawal = `{"step":4,"supplies":{"fuel_ml":90000,"tire_laps":50},"withdraw_run":true}`
+
 // Whether a mechanic and a timekeeper may send each request. The engineer may send them all.
 const requests: List<(Text, Text, Text, Bool, Bool)> = [
   ("GET", "", "", true, true),
@@ -250,7 +252,7 @@ const requests: List<(Text, Text, Text, Bool, Bool)> = [
   ("GET", "/report", "", true, true),
   ("POST", "/changes", `{"step":2}`, true, false),
   ("POST", "/runs", `{"step":3,"laps":[]}`, false, true),
-  ("POST", "/stops", `{"step":4,"supplies":{"fuel_ml":90000,"tire_laps":50}}`, true, false),
+  ("POST", "/stops", withdrawal, true, false),
   ("POST", "/marks", `{"run":1,"lap":1,"obstructed":true}`, false, true),
   ("PUT", "/closing", `{"closes_at":"2027-03-01T18:00:00Z"}`, false, false),
   ("POST", "/crew", `{"name":"bo","role":"mechanic"}`, false, false),
@@ -303,7 +305,7 @@ test "someone who was taken off the crew can't replay a reply" with scenarios {
 test "a stop is asked for when fuel is short, and a mechanic reports it" with scenarios {
   with_server(() => {
     Team { path, mechanic, timekeeper, .. } = start_day("ann")
-    low = `{"step":1,"supplies":{"fuel_ml":29999,"tire_laps":60}}`
+    low = `{"step":1,"supplies":{"fuel_ml":29999,"tire_laps":60},"withdraw_run":true}`
     expect timekeeper.post("{path}/stops", low).status() == 403
     next = mechanic.post("{path}/stops", low)
     expect next.text_at("action") == "stop" and next.int_at("min_fuel_ml") == 30_000

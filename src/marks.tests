@@ -279,7 +279,7 @@ fn play_with_marks(seed: u64, check: fn(Day, Day, Size)) -> List<Day> {
     var day = Day(Brief { ..sample_brief(), settings }, plenty, now)
     for _ in 0..80 {
       match rng.below(20) {
-        0 => day.record_stop(day.step_number, plenty, now)
+        0 => day.record_stop(day.step_number, plenty, now, withdraw_run: true)
         1 => day.set_closing_time(now + if rng.below(2) == 0 { 50m } else { 8h }, now)
         2..=10 if not day.progress.runs.is_empty() => {
           before = copy day
@@ -398,7 +398,7 @@ test "however laps are marked, no comparison spans a stop or a long pause" (seed
       run_count = day.progress.runs.size
       match rng.below(20) {
         0 => {
-          day.record_stop(day.step_number, plenty, at)
+          day.record_stop(day.step_number, plenty, at, withdraw_run: true)
           breaks.push(run_count)
         }
         1..=2 => {

@@ -46,17 +46,19 @@ test "a day never loses a run or goes back a step" {
   laps = List.filled(2, runs.Lap { time_ms: 90_000 })
   var saved = sample_day()
   saved.record_run(1, laps, now)
-  saved.record_stop(2, samples.full_supplies(), now)
+  saved.record_stop(2, samples.full_supplies(), now, withdraw_run: true)
 
   // Only a day that was built afresh can have lost anything.
   var day = if tampering is :mark_a_lap | :add_a_run { copy saved } else { sample_day() }
   match tampering {
     :mark_a_lap => day.mark_lap(1, 1, true, now)
     :add_a_run => day.record_run(3, laps, now)
-    :drop_a_run => for step in 1..=2 { day.record_stop(step, samples.full_supplies(), now) }
+    :drop_a_run => for step in 1..=2 {
+      day.record_stop(step, samples.full_supplies(), now, withdraw_run: true)
+    }
     :retime_a_lap => {
       day.record_run(1, [laps[0], runs.Lap { time_ms: 89_999 }], now)
-      day.record_stop(2, samples.full_supplies(), now)
+      day.record_stop(2, samples.full_supplies(), now, withdraw_run: true)
     }
     :repeat_a_step => day.record_run(1, laps, now)
   }

@@ -212,7 +212,7 @@ fn apply(edit day: Day, edit now: Moment, event: Event, blocked_ms: LapMs) {
     }
     :stop(fuel_laps, spare_ml, tire_laps) => {
       supplies = Supplies { fuel_ml: 2_000 * fuel_laps + spare_ml, tire_laps }
-      day.record_stop(day.step_number, supplies, now)
+      day.record_stop(day.step_number, supplies, now, withdraw_run: true)
     }
     :mark(run, lap, obstructed) => {
       day.mark_lap(run, lap, obstructed, now) catch error.Error { status: 404, .. } {}
