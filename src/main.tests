@@ -361,6 +361,38 @@ test "a stop that says the run wasn't driven withdraws it" with scenarios {
   })
 }
 
+test "a delayed copy of a fuel reading doesn't replace a newer one, even after a restart"
+    with scenarios {
+  restarts = each(false, true)
+  with_server(() => {
+    team = start_day("ann", two_step_day)
+    change = team.submit(1, 90_000)
+    expect change.json_at("adjustments") == `[{"setting":"wing","from":5.000,"to":6.000}]`
+    for (step, fuel_ml, laps_left) in [(2, 100_000, 50), (3, 8_000, 4)] {
+      next = team.report_stop(step, fuel_ml)
+      expect next.int_at("step") == step + 1 and next.int_at("laps_left") == laps_left
+      for field in ["action", "adjustments", "purpose", "testing"] {
+        expect next.json_at(field) == change.json_at(field)
+      }
+    }
+
+    if restarts {
+      kill()
+      start([])
+    }
+
+    for late in [team.report_stop(2, 100_000), team.confirm(2)] {
+      expect late.status() == 409 and late.text_at("error") == "stale_step"
+    }
+
+    back = team.confirm(4)
+    expect back.int_at("step") == 5 and back.int_at("laps_left") == 4
+    expect back.json_at("adjustments") == `[{"setting":"wing","from":6.000,"to":5.000}]`
+    stop = team.confirm(5)
+    expect stop.int_at("step") == 6 and stop.text_at("action") == "stop"
+  })
+}
+
 test "the day finishes when the track closes, unless the engineer extends it" with scenarios {
   with_server(() => {
     team = start_day("ann")
@@ -386,6 +418,16 @@ test "when several people report a step at once, it's recorded once" with scenar
     replies = simulate(only: [], () => tasks.map_index(3, _ => team.submit(1, 90_000)))
     expect replies.map(reply => reply.status()).sorted() == [200, 409, 409]
     expect team.next().int_at("laps_left") == 43
+  })
+}
+
+test "of several readings that are sent at once during a change, one is taken" with scenarios {
+  with_server(() => {
+    team = start_day("ann")
+    expect team.submit(1, 90_000).text_at("action") == "change"
+    replies = simulate(only: [], () => tasks.map_index(3, i => team.report_stop(2, 8_000 * i)))
+    expect replies.map(reply => reply.status()).sorted() == [200, 409, 409]
+    expect team.next().body == replies.first_where(reply => reply.status() == 200)?.body
   })
 }
 
