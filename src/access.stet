@@ -82,10 +82,14 @@ pub fn change_day(edit state: State, tx: Tx, id: Str, update: Update) -> Day {
   claim if succeeds { is_saved(state, id, result) }
   claim state.days.differs_only_at(old state.days, id)
 
-  // A run or a change that's acknowledged is in the saved day, which has moved past its step.
+  // A report that's acknowledged is in the saved day, which has moved past its step.
   claim if succeeds and update is :confirm_change(step) { result.step_number == step + 1 }
   claim if succeeds and update is :record_run(step, laps) {
     result.step_number == step + 1 and result.progress.runs.last()?.laps == laps
+  }
+
+  claim if succeeds and update is :record_stop(step, supplies, _) {
+    result.step_number == step + 1 and result.progress.supplies == supplies
   }
 
   // A proposed run is withdrawn only by a stop report that says so.

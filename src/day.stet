@@ -48,6 +48,10 @@ pub type Day {
   claim every method {
     @step_number >= old @step_number and @progress.stint >= old @progress.stint
   }
+  // The fuel and tires on record change only as a step passes, so a late report can't change them.
+  claim every method {
+    @progress.supplies == old @progress.supplies or @step_number > old @step_number
+  }
   // No run is ever lost or rewritten.
   claim every method { runs.are_kept(old @progress.runs, @progress.runs) }
 
