@@ -4,9 +4,8 @@
 - **Should a change's later line count against an earlier one?** It doesn't. A late mark can get the
   first line accepted and kept at +100 ms, though a second on the same baseline was rejected at -500.
   It could be compared once more instead.
-- **Should a stop during a change move the day on a step?** It doesn't, so the change can be confirmed
-  by its old number. But a delayed copy of one reading can then replace a later one, and a run be
-  proposed on fuel that isn't there. An `idempotency-key` prevents that for a retry.
+- **Should a mark or a new closing time name its step, as a stop does?** Neither does, so a delayed
+  copy of one can undo its correction. An `idempotency-key` prevents that for a retry.
 
 ## Rules that must always hold
 1. A change is accepted only after it has been compared with baseline runs on both sides of it.
@@ -21,13 +20,14 @@
    that change's runs or overturns an acceptance that the change was tested on top of.
 9. The best setup is always one that the car has really run, reached only by accepted changes.
 10. A proposed run is withdrawn only by a stop report that says so.
+11. No stop report is taken twice, so an earlier reading never replaces a later one.
 
 ## Other rules
 - A run ends when its laps are submitted, however long ago it was driven.
 - An obstructed lap still uses fuel and tires.
 - An engineer can put any account on a crew by its name, without asking. That person can leave.
 - A day keeps the engineer who created it, and is deleted with their account.
-- A stop can be reported at any step. A change that's under way still has to be confirmed.
+- A stop can be reported whether or not one was asked for.
 - A pause is the time since a run was submitted, less the listed minutes of the change and a typical
   lap's time for each lap since. It's measured from the last run, and from the last usable one. A
   change that was made and undone since that run counts as part of the pause.

@@ -71,6 +71,8 @@ A step's `action` is one of these. Reporting a step that has passed gets 409.
 
 A stop that's reported on a `run` step gets 409 `run_pending`, and changes nothing. Submit the laps
 first, or send `"withdraw_run": true` if the run wasn't driven. The field has no effect on other steps.
+Every stop that's taken moves the day on one step. If a change was under way, the new step asks for
+that same change, which is confirmed by the new number.
 
 An engineer can have 200 days, and a day 50 people, 100 settings and 500 runs of 60 laps.
 
@@ -145,6 +147,8 @@ that a route passes on the values that it was sent is only tested.
 - A change or a run is taken only for the current step, and moves the saved day on, so it can't be
   taken twice. No route takes a day back a step, or removes or rewrites one of its runs, other than by
   marking laps or deleting the day (6). That what's saved survives a crash is only tested.
+- A stop too is taken only for the current step, and moves the day on. The fuel and tires on record
+  change only as a step passes, so an earlier reading never replaces a later one (11).
 - A proposed run stays the current step until a run is recorded, or a stop report withdraws it (10).
 
 **The crew** (7)

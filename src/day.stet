@@ -142,9 +142,12 @@ pub fn Day.record_stop(
   claim if succeeds {
     @progress == Progress { ..old @progress, supplies, stint: @progress.stint }
       and @progress.stint > old @progress.stint
+      and @step_number == step_number + 1
   } else {
     identical(self, old self)
   }
+
+  claim if (old @step) is :change(_, _) { @step == old @step }
 
   @check_is_current(step_number)
   if @step is :run(_, _) and not withdraw_run { fail run_pending() }
@@ -152,11 +155,9 @@ pub fn Day.record_stop(
   @progress.supplies = supplies
   @progress.stint += 1
 
-  // The mechanics may be halfway through a change, so that still has to be confirmed.
-  if @step is not :change(_, _) {
-    @step = @progress.next_step(now)
-    @step_number += 1
-  }
+  // The mechanics may be halfway through a change, so the next step asks for it again.
+  if @step is not :change(_, _) { @step = @progress.next_step(now) }
+  @step_number += 1
 }
 
 // Runs and laps are numbered from 1. Every estimate follows at once, and so may a verdict.

@@ -67,7 +67,7 @@ test "a change that's under way outlasts a stop, but the comparison starts again
   day.drive(90_000)
   day.drive(89_000)
   day.record_stop(4, full_supplies(), now)
-  expect day.step_number == 4 and day.step is :change([5, -3], _)
+  expect day.step_number == 5 and day.step is :change([5, -3], _)
   day.drive(90_000)
   expect day.baseline() == [5, -3] and day.step.aim()?.purpose == :trial
 }
