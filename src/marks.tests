@@ -249,6 +249,32 @@ test "a trial that a mark spoils is done again, even after its reverse made no d
   expect day.found().best == Chain { links: [1], setup: [6], gain_ms: 300 }
 }
 
+// The wing is undecided, the bar is rejected and then so is the wing. The day is finished before
+// the traffic in the wing's first run is marked.
+fn day_with_wing_accepted_after_rejection() -> Day {
+  var day = day_with_traffic(89_900, 90_200)
+  day.drive_evenly([90_500, 90_000])
+  expect day.step == :finish(:all_tested) and day.step_number == 14
+  day.mark_lap(2, 5, true, now)
+  day
+}
+
+test "a change that a late mark gets accepted isn't kept if it has since been rejected" {
+  day = day_with_wing_accepted_after_rejection()
+  expect day.lines()
+    == [("wing", :accepted, 100), ("bar", :rejected, -200), ("wing", :rejected, -500)]
+  expect day.found().best == Chain { links: [], setup: [5, 2], gain_ms: 0 }
+  expect day.step == :finish(:all_tested) and day.step_number == 14
+}
+
+test "it's kept once that rejection leaves the report" {
+  var day = day_with_wing_accepted_after_rejection()
+  for lap in 1..=3 { day.mark_lap(6, lap, true, now) }
+  expect day.lines() == [("wing", :accepted, 100), ("bar", :rejected, -200)]
+  expect day.found().best == Chain { links: [0], setup: [6, 2], gain_ms: 100 }
+  expect day.step is :change([6, 2], _) and day.step_number == 15
+}
+
 // ## Any marks, on any day
 
 // A run has three to five laps, so one mark can spoil it. Some laps meet traffic, which isn't
