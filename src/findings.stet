@@ -75,6 +75,14 @@ pub fn review(brief: Brief, runs: [Run]) -> Findings {
     stands_on(change, brief.starting_setup(), result.changes[..at])
   }
 
+  // A change that's kept has no later line that rejects it on the same baseline.
+  claim every at in result.best.links, later in at + 1..result.changes.size {
+    (kept, line) = (result.changes[at], result.changes[later])
+    if line.baseline == kept.baseline and line.tried == kept.tried {
+      line.worth.verdict is not :rejected
+    }
+  }
+
   // No other chain of the accepted changes gains more, or as much and was compared later.
   claim chains.gains_most(result.best, brief.starting_setup(), result.changes)
   claim chains.wins_ties(result.best, brief.starting_setup(), result.changes)
