@@ -1,9 +1,6 @@
 # Notes
 
 ## Open questions about the spec
-- **Should a change's later line count against an earlier one?** It doesn't. A late mark can get the
-  first line accepted and kept at +100 ms, though a second on the same baseline was rejected at -500.
-  It could be compared once more instead.
 - **Should a mark or a new closing time name its step, as a stop does?** Neither does, so a delayed
   copy of one can undo its correction. An `idempotency-key` prevents that for a retry.
 
@@ -21,6 +18,7 @@
 9. The best setup is always one that the car has really run, reached only by accepted changes.
 10. A proposed run is withdrawn only by a stop report that says so.
 11. No stop report is taken twice, so an earlier reading never replaces a later one.
+12. A change that's kept has no later line that rejects it on the same baseline.
 
 ## Other rules
 - A run ends when its laps are submitted, however long ago it was driven.

@@ -97,6 +97,9 @@ An engineer can have 200 days, and a day 50 people, 100 settings and 500 runs of
 - **The best setup is the baseline.** It's the one with the largest total gain that accepted changes
   lead to from the starting setup, each tested on top of the one before. On a tie, it's the one whose
   last change was compared latest. Only those changes are `kept`, and `total_gain_ms` is their sum.
+- **A later rejection overrules an acceptance.** An accepted line doesn't lead to the best setup while
+  a later line for the same change, on the same baseline, is `rejected`. Both keep their verdicts, and
+  changes that were tested on top of the first stay listed. No other line has a say.
 - **A late mark can get a change accepted** after others were compared on the same baseline. Those
   stay in the report. An accepted change that isn't kept is tried again on the best setup, as a
   `repeat` with a new line, if its setting still has its `from` value there.
@@ -132,8 +135,9 @@ that a route passes on the values that it was sent is only tested.
   three usable runs and its baseline is still the starting setup or was accepted before it (8). That
   a mark leaves the verdicts of other changes alone, and so those acceptances, is only tested.
 - The best setup is the starting one, or one that the car has run. It's reached only by accepted
-  changes, each tested on top of the one before (9). No other such chain of the report's changes gains
-  more, or gains as much and was last compared later.
+  changes, each tested on top of the one before (9), and none with a later line that rejects it on the
+  same baseline (12). No other such chain of the report's changes gains more, or gains as much and was
+  last compared later.
 - The report's setup, total, lines and `kept` are those findings, under the settings' names.
 
 **Steps**

@@ -2,7 +2,8 @@
 //
 // A chain is some accepted changes, from the starting setup on, each tested on top of the one
 // before. If a late mark gets a change accepted, the ones that were compared after it share its
-// baseline, and the chains branch there.
+// baseline, and the chains branch there. One of those may be a later line for the same change, and
+// if that's rejected, no chain goes through the earlier one.
 import ./findings { Change }
 import ./setup { Setup }
 
@@ -33,7 +34,7 @@ pub fn best(start: Setup, changes: [Change]) -> Chain {
       }
     }
 
-    if change.worth.verdict is not :accepted { continue }
+    if not can_keep(changes, at) { continue }
     base = best_to.get(change.baseline) else continue
     chain = Chain {
       links: base.links + [at],
@@ -47,6 +48,13 @@ pub fn best(start: Setup, changes: [Change]) -> Chain {
   }
 
   best
+}
+
+fn can_keep(changes: [Change], at: Size) -> Bool {
+  change = changes[at]
+  change.worth.verdict is :accepted and not changes[at + 1..].any(later => {
+    later.worth.verdict is :rejected and later.is_of(change.baseline, change.tried)
+  })
 }
 
 // ## What the claims mean
@@ -78,7 +86,7 @@ spec fn ends_no_later(links: [Size], others: [Size]) -> Bool {
   others.last() is some(other) and last <= other
 }
 
-// Each is an accepted change, which was tested after the one before it and on top of it.
+// Each is an accepted change that still stands, tested after the one before it and on top of it.
 spec fn are_linked(links: [Size], start: Setup, changes: [Change]) -> Bool {
   last = links.last() else return true
   earlier = links[..links.size - 1]
@@ -86,7 +94,16 @@ spec fn are_linked(links: [Size], start: Setup, changes: [Change]) -> Bool {
     and (every link in earlier { link < last })
     and changes.get(last) is some(change)
     and change.worth.verdict is :accepted
+    and not is_rejected_later(last, changes)
     and change.baseline == end(earlier, start, changes)
+}
+
+spec fn is_rejected_later(at: Size, changes: [Change]) -> Bool {
+  any later in at + 1..changes.size {
+    changes[later].baseline == changes[at].baseline
+      and changes[later].tried == changes[at].tried
+      and changes[later].worth.verdict is :rejected
+  }
 }
 
 spec fn end(links: [Size], start: Setup, changes: [Change]) -> Setup {

@@ -1,13 +1,14 @@
 import ./setup { Adjustment, Value }
-import ./verdict { Worth }
+import ./verdict { Verdict, Worth }
 
 type Position = Int where 0 <= it <= 3
 type Gain = Int where 1 <= it <= 3
-data Move { from: Position, to: Position, gain_ms: Gain, is_accepted: Bool }
+type Unaccepted = Verdict where it is not :accepted
+data Move { from: Position, to: Position, gain_ms: Gain, is_accepted: Bool, otherwise: Unaccepted }
 
 fn change_of(move: Move) -> Change {
   (from, to) = (Value(move.from), Value(move.to))
-  verdict: verdict.Verdict = if move.is_accepted { :accepted } else { :undecided }
+  verdict: Verdict = if move.is_accepted { :accepted } else { move.otherwise }
   Change {
     baseline: [from],
     tried: [to],
@@ -17,7 +18,8 @@ fn change_of(move: Move) -> Change {
   }
 }
 
-// Lists every chain, with no regard to its gain.
+// Lists every chain, with no regard to its gain. A rejection ends those that have its change so
+// far.
 fn all_chains(changes: [Change]) -> List<Chain> {
   var all: List<Chain> = [Chain { setup: [0] }]
   for at, change in changes {
@@ -26,6 +28,12 @@ fn all_chains(changes: [Change]) -> List<Chain> {
         gain_ms = chain.gain_ms + change.worth.gain_ms
         all.push(Chain { links: chain.links + [at], setup: change.tried, gain_ms })
       }
+    }
+
+    if change.worth.verdict is :rejected {
+      all.retain(
+        chain => not chain.links.any(link => changes[link].adjustment == change.adjustment)
+      )
     }
   }
 

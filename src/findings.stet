@@ -22,7 +22,7 @@ pub data Change {
 
 fn Change.leads_to(self, setup: Setup) -> Bool { @worth.verdict is :accepted and @tried == setup }
 
-fn Change.is_of(self, baseline: Setup, tried: Setup) -> Bool {
+pub fn Change.is_of(self, baseline: Setup, tried: Setup) -> Bool {
   @baseline == baseline and @tried == tried
 }
 
@@ -83,7 +83,7 @@ pub fn review(brief: Brief, runs: [Run]) -> Findings {
     }
   }
 
-  // No other chain of the accepted changes gains more, or as much and was compared later.
+  // No other chain of such changes gains more, or as much and was compared later.
   claim chains.gains_most(result.best, brief.starting_setup(), result.changes)
   claim chains.wins_ties(result.best, brief.starting_setup(), result.changes)
 

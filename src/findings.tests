@@ -85,3 +85,42 @@ test "what was built on an overturned change is dropped with it" {
   log.spoil(1)
   expect findings_of(log) == Findings { changes: [], best: Chain { setup: start } }
 }
+
+// The wing gains 300 ms and the camber 200 on top of it. Then the camber gains 100 on its own.
+fn log_of_two_chains() -> RunLog {
+  var log = RunLog {}
+  log.compare(start, more_wing, 300)
+  log.compare([6, -3], less_camber, 200)
+  log.compare(start, less_camber, 100)
+  log
+}
+
+fn verdicts_of(log: RunLog) -> List<verdict.Verdict> {
+  findings_of(log).changes.map(change => change.worth.verdict)
+}
+
+test "a later rejection leaves a change and those on top of it listed, but not kept" {
+  var log = log_of_two_chains()
+  log.compare(start, more_wing, -500)
+  expect verdicts_of(log) == [:accepted, :accepted, :accepted, :rejected]
+  expect findings_of(log).best == Chain { links: [2], setup: [5, -2.75], gain_ms: 100 }
+
+  // The rejection has no say against a line that comes after it.
+  log.compare(start, less_camber, 100)
+  log.compare(start, more_wing, 250)
+  expect findings_of(log).best == Chain { links: [5], setup: [6, -3], gain_ms: 250 }
+}
+
+test "a later line has no say unless it's rejected, and on the same baseline" {
+  var log = log_of_two_chains()
+  later = each(verdict.Verdict.undecided, :inconclusive, :rejected)
+  if later is :rejected {
+    log.compare([5, -2.75], more_wing, -500)
+  } else {
+    for gain_ms in [-500, 500] { log.compare(start, more_wing, gain_ms) }
+    if later is :inconclusive { log.compare(start, more_wing, 0) }
+  }
+
+  expect verdicts_of(log) == [:accepted, :accepted, :accepted, later]
+  expect findings_of(log).best == Chain { links: [0, 1], setup: [6, -2.75], gain_ms: 500 }
+}
