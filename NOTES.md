@@ -48,6 +48,7 @@
 - Each setting is searched once. It isn't tried again after another setting has changed, except for
   an undecided change, or an accepted one that isn't kept.
 - An accepted change that isn't kept is tried again once. If it's rejected there, it isn't tried yet
-  again each time that the best setup moves on.
+  again each time that the best setup moves on. One that a later line has rejected on its own baseline
+  gets that try only on another best setup.
 - A first step is reversed only if it lost at least `min_gain_ms`. If a late mark then leaves it
   undecided or spoils it, it's tried again, unless the reverse is kept.

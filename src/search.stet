@@ -3,6 +3,7 @@ import ./brief { Brief }
 import ./findings { Change, Findings }
 import ./runs { Decision, Trial }
 import ./setup { Adjustment, Direction, Setting, Value }
+import ./chains
 
 // Returns the next trial of each setting that has one, best first. The setting that was tested last
 // goes first, and then those that are quickest to change, since they teach the most per minute. But
@@ -39,7 +40,7 @@ fn unkept_gain(found: Findings, setting: Size) -> Adjustment? {
         and change.adjustment.from == found.best.setup[setting]
         and change.worth.verdict is :accepted
         and not found.is_kept(at)
-        and not found.changes[at + 1..].any(later => is_retry(later, change, found)) {
+        and not any later in at + 1..found.changes.size { is_retry(later, change, found) } {
       return change.adjustment
     }
   }
@@ -48,11 +49,19 @@ fn unkept_gain(found: Findings, setting: Size) -> Adjustment? {
 }
 
 // One try is enough, so it still counts once the best setup has moved on from where it was made.
-fn is_retry(later: Change, change: Change, found: Findings) -> Bool {
+fn is_retry(at: Size, change: Change, found: Findings) -> Bool {
+  later = found.changes[at]
   later.adjustment == change.adjustment
     and (later.baseline == found.best.setup
-      or (later.baseline != change.baseline
-        and found.best.links.any(at => found.changes[at].tried == later.baseline)))
+      or (later.baseline != change.baseline and was_on_earlier_best(at, found)))
+}
+
+// A kept change leads to this line's baseline, or that's the starting setup and nothing was kept at
+// the time, since each acceptance on it had been overruled by a later rejection.
+fn was_on_earlier_best(at: Size, found: Findings) -> Bool {
+  (start, baseline) = (found.changes[0].baseline, found.changes[at].baseline)
+  found.best.links.any(link => found.changes[link].tried == baseline)
+    or (baseline == start and chains.best(start, found.changes[..at]).links.is_empty())
 }
 
 // The changes that brought a setting to its value in the best setup, or that start from that value.

@@ -110,6 +110,40 @@ test "a gain that isn't kept is tried again once, even if the best setup then mo
   expect wing_trials(log).is_empty()
 }
 
+test "a gain on top of a change that was later rejected is tried again once, on the starting setup" {
+  var log = RunLog {}
+  log.move_camber([5, -3], -2.75, 100)
+  log.move_wing([5, -2.75], 6, 100)
+  log.move_camber([5, -3], -2.75, -500)
+  expect wing_trials(log) == [wing_move(:repeat, 5, 6)]
+  log.move_wing([5, -3], 6, 0)
+  expect wing_trials(log).is_empty()
+  log.move_camber([5, -3], -3.25, 600)
+  expect wing_trials(log).is_empty()
+}
+
+test "a gain that was later rejected is tried again once, if the best setup moves on" {
+  var log = RunLog {}
+  log.move_wing([5, -3], 6, 100)
+  log.move_camber([5, -3], -2.75, -200)
+  log.move_wing([5, -3], 6, 0)
+  expect wing_trials(log).is_empty()
+  log.move_camber([5, -3], -3.25, 600)
+  expect wing_trials(log) == [wing_move(:repeat, 5, 6)]
+  log.move_wing([5, -3.25], 6, 0)
+  log.move_camber([5, -3.25], -3.5, 600)
+  expect wing_trials(log).is_empty()
+}
+
+test "a try on the starting setup doesn't count if that wasn't the best setup" {
+  var log = RunLog {}
+  log.move_camber([5, -3], -2.75, 100)
+  log.move_wing([5, -2.75], 6, 100)
+  log.move_wing([5, -3], 6, 0)
+  log.move_camber([5, -3], -3.25, 600)
+  expect wing_trials(log) == [wing_move(:repeat, 5, 6)]
+}
+
 test "a gain that isn't kept has no say once its setting has moved the other way" {
   var log = RunLog {}
   log.move_wing([5, -3], 4, 300)
