@@ -14,6 +14,7 @@ fn change_of(move: Move) -> Change {
     tried: [to],
     adjustment: Adjustment { setting: 0, from, to },
     comparisons: [],
+    holds_both_ways: true,
     worth: Worth { gain_ms: move.gain_ms, margin_ms: 0, verdict },
   }
 }

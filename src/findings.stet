@@ -17,6 +17,7 @@ pub data Change {
   tried: Setup,
   adjustment: Adjustment,
   comparisons: List<Comparison>,
+  holds_both_ways: Bool,  // Each baseline run they share is slower than its trials.
   worth: Worth,
 }
 
@@ -138,35 +139,40 @@ fn judged(brief: Brief, runs: [Run]) -> List<Change> {
 
     baseline = runs[comparison.before].setup
     tried = runs[comparison.trial].setup
-    var all: List<Comparison> = [comparison]
+    var all: List<Comparison> = [comparison], holds_both_ways = true
     if changes.find_last_where(other => other.is_of(baseline, tried)) is some(at)
         and adds_to(changes[at], changes[at + 1..], runs, comparison.trial) {
-      all = changes.remove(at).comparisons + all
+      line = changes.remove(at)
+      holds_both_ways = line.holds_both_ways_with(comparison, runs)
+      all = line.comparisons + all
     }
 
     trial = runs[comparison.trial].trial else panic("a comparison has a trial in its middle")
-    estimates = all.map(each => each.estimate)
-    worth = verdict.judge(estimates, baseline_gains_ms(all, runs), brief.min_gain_ms)
-    changes.push(Change { baseline, tried, adjustment: trial.adjustment, comparisons: all, worth })
+    worth = verdict.judge(all.map(each => each.estimate), holds_both_ways, brief.min_gain_ms)
+    changes.push(Change {
+      baseline,
+      tried,
+      adjustment: trial.adjustment,
+      comparisons: all,
+      holds_both_ways,
+      worth,
+    })
   }
 
   changes
 }
 
-// Where one comparison's closing run opens the next, that run lies between two trials. Returns what
-// each such run gained on them, as if it were the trial and they were its baseline runs.
-fn baseline_gains_ms(line: [Comparison], runs: [Run]) -> List<Int> {
-  claim if every gain_ms in result { gain_ms <= -1 } { are_shared_runs_slower(line, runs) }
-
-  var gains_ms = List<Int>()
-  for i in 1..line.size {
-    (earlier, later) = (line[i - 1], line[i])
-    if earlier.after == later.before {
-      gains_ms.push(compare(runs, earlier.trial, earlier.after, later.trial).estimate.gain_ms)
-    }
+// If the line's last closing run opens the `next` comparison, that run lies between two trials. It
+// has to show a loss when it's taken as the trial, and they as its baseline runs.
+fn Change.holds_both_ways_with(self, next: Comparison, runs: [Run]) -> Bool {
+  claim if @holds_both_ways == are_shared_runs_slower(@comparisons, runs) {
+    result == are_shared_runs_slower(@comparisons + [next], runs)
   }
 
-  gains_ms
+  last = @last_comparison()
+  @holds_both_ways
+    and (last.after != next.before
+      or compare(runs, last.trial, last.after, next.trial).estimate.gain_ms < 0)
 }
 
 // Whether another trial of a change adds to its `line` of the report, or starts a new one. `others`
@@ -349,10 +355,11 @@ spec fn is_supported(change: Change, runs: [Run], brief: Brief) -> Bool {
   change.comparisons.size >= 1
     and change.worth == verdict.judge(
       change.comparisons.map(each => each.estimate),
-      baseline_gains_ms(change.comparisons, runs),
+      change.holds_both_ways,
       brief.min_gain_ms,
     )
-    and (change.worth.verdict is not :accepted or are_shared_runs_slower(change.comparisons, runs))
+    and change.holds_both_ways == are_shared_runs_slower(change.comparisons, runs)
+    and (change.worth.verdict is not :accepted or change.holds_both_ways)
     and every comparison in change.comparisons {
       is_bracketed(comparison, runs)
         and runs[comparison.before].setup == change.baseline
@@ -368,6 +375,9 @@ spec fn is_supported(change: Change, runs: [Run], brief: Brief) -> Bool {
 // straight line between their trials.
 spec fn are_shared_runs_slower(line: [Comparison], runs: [Run]) -> Bool {
   opaque
+
+  claim if line.size == 1 { result }
+
   every i in 1..line.size {
     (first, shared_run, second) = (line[i - 1].trial, line[i - 1].after, line[i].trial)
     if shared_run == line[i].before {

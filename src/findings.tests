@@ -76,6 +76,19 @@ test "a baseline run is held against its two trials only if their comparisons sh
   expect change.worth.verdict == if is_shared { :undecided } else { :accepted }
 }
 
+test "of two shared baseline runs, each has to be slower than its trials" {
+  (first_ms, second_ms) = each((90_001, 90_001), (90_000, 90_100), (90_100, 90_000))
+  var log = RunLog {}
+  log.baseline(start, 90_400)
+  for time_ms in [first_ms, second_ms, 90_400] {
+    log.trial(start, more_wing, 90_000)
+    log.baseline(start, time_ms)
+  }
+
+  [change] = findings_of(log).changes else panic("there's one change")
+  expect change.holds_both_ways == (first_ms == second_ms)
+}
+
 test "what was built on an overturned change is dropped with it" {
   var log = RunLog {}
   log.compare(start, more_wing, 300)

@@ -10,9 +10,10 @@ pub type Verdict = accepted | rejected | undecided | inconclusive
 
 pub data Worth { gain_ms: Int, margin_ms: Int, verdict: Verdict }
 
-// `baseline_gains_ms` has an item for each baseline run that two of the comparisons share. It's how
-// far that run lies below the straight line between its two trials.
-pub fn judge(estimates: [Estimate], baseline_gains_ms: [Int], min_gain_ms: MinGainMs) -> Worth {
+// Drift that curves fakes the same gain in every repeat. But it also flatters a baseline run
+// between two trials, which a real gain leaves slower than they are. The change `holds_both_ways`
+// if each baseline run that two of its comparisons share is slower.
+pub fn judge(estimates: [Estimate], holds_both_ways: Bool, min_gain_ms: MinGainMs) -> Worth {
   require not estimates.is_empty()
   claim if result.verdict is :accepted {
     result.gain_ms >= min_gain_ms and result.gain_ms > result.margin_ms
@@ -24,9 +25,7 @@ pub fn judge(estimates: [Estimate], baseline_gains_ms: [Int], min_gain_ms: MinGa
   }
 
   // Nor is one with a shared baseline run that's no slower than its trials.
-  claim if result.verdict is :accepted {
-    every baseline_gain_ms in baseline_gains_ms { baseline_gain_ms <= -1 }
-  }
+  claim if result.verdict is :accepted { holds_both_ways }
 
   // The reported gain lies among those that the comparisons found.
   claim any estimate in estimates { estimate.gain_ms <= result.gain_ms }
@@ -47,10 +46,6 @@ pub fn judge(estimates: [Estimate], baseline_gains_ms: [Int], min_gain_ms: MinGa
   // One sudden change in the track can fake a corrected gain, but can't make a trial beat both of
   // its baseline runs. So a gain that rests on the correction has to be seen twice.
   is_confirmed = estimates.size > 1 or estimates[0].outright_ms > margin_ms
-
-  // Drift that curves fakes the same gain in every repeat. But it flatters a baseline run between
-  // two trials too, which a real gain leaves slower than they are.
-  holds_both_ways = baseline_gains_ms.all(baseline_gain_ms => baseline_gain_ms < 0)
 
   is_clear_gain = gain_ms >= min_gain_ms and gain_ms > margin_ms
   verdict: Verdict = if is_clear_gain and is_confirmed and holds_both_ways {

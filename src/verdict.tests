@@ -3,7 +3,7 @@ fn seen(gain_ms: Int, margin_ms: Int) -> Estimate {
   Estimate { gain_ms, margin_ms, outright_ms: gain_ms }
 }
 
-fn verdict_of(estimates: [Estimate]) -> Verdict { judge(estimates, [], 50).verdict }
+fn verdict_of(estimates: [Estimate]) -> Verdict { judge(estimates, true, 50).verdict }
 
 test "a gain has to reach the engineer's minimum, and pass the margin" {
   expect verdict_of([seen(50, 0)]) == :accepted
@@ -19,7 +19,7 @@ test "a change is dropped once a worthwhile gain is unlikely" {
 }
 
 test "repeats narrow the margin, and stop after three comparisons" {
-  expect judge([seen(90, 100), seen(70, 100)], [], 50)
+  expect judge([seen(90, 100), seen(70, 100)], true, 50)
     == Worth { gain_ms: 80, margin_ms: 76, verdict: :accepted }
   expect verdict_of([seen(50, 100), seen(50, 100)]) == :undecided
   expect verdict_of([seen(50, 100), seen(50, 100), seen(50, 100)]) == :inconclusive
@@ -35,9 +35,10 @@ test "a gain that rests on the drift correction has to be seen twice" {
 
 test "a shared baseline run that isn't slower than its trials holds up an acceptance, and no more" {
   (gain, loss) = (seen(200, 50), seen(-200, 50))
-  expect judge([gain, gain], [-1], 50) == judge([gain, gain], [], 50)
-  expect judge([gain, gain], [0], 50) == Worth { gain_ms: 200, margin_ms: 38, verdict: :undecided }
-  expect judge([gain, gain, gain], [-200, -1], 50).verdict == :accepted
-  expect judge([gain, gain, gain], each([-200, 0], [0, -200]), 50).verdict == :inconclusive
-  expect judge([loss, loss], [200], 50).verdict == :rejected
+  expect judge([gain, gain], true, 50) == Worth { gain_ms: 200, margin_ms: 38, verdict: :accepted }
+  expect judge([gain, gain], false, 50)
+    == Worth { gain_ms: 200, margin_ms: 38, verdict: :undecided }
+  expect judge([gain, gain, gain], true, 50).verdict == :accepted
+  expect judge([gain, gain, gain], false, 50).verdict == :inconclusive
+  expect judge([loss, loss], false, 50).verdict == :rejected
 }
