@@ -41,6 +41,9 @@
 - A step is planned when the one before it is reported. A change or a run then stands until it's
   answered, even past closing time, since it may be under way. A run that isn't driven is withdrawn
   by reporting a stop with `withdraw_run`.
+- A day that an earlier build saved keeps its current step, though its report follows today's rules.
+  So a `finish` can have the car on a setup that's no longer the best, until a mark, a stop or a
+  closing time plans it again.
 - Taking a mark back doesn't withdraw a change or a run, even one that the mark caused.
 - An undecided change whose gain is under half its margin is repeated only when no other setting
   can be tried. If other changes were compared on its baseline meanwhile, it starts afresh, as a
