@@ -1,8 +1,10 @@
 # Notes
 
 ## Open questions about the spec
-- **Should a mark or a new closing time name its step, as a stop does?** Neither does, so a delayed
-  copy of one can undo its correction. An `idempotency-key` prevents that for a retry.
+- **Should a refuel that's confirmed early leave time for a longer run?** It does, as a quick change
+  does, since the run is planned when the refuel is confirmed. The refueling ticket's case 6 is on
+  the edge: with a full 41 minutes left its run would have 6 laps, and with 1 ms less it has the 5
+  that the ticket gives.
 
 ## Rules that must always hold
 1. A change is accepted only after it has been compared with baseline runs on both sides of it.
@@ -11,7 +13,7 @@
 4. A track that changes by the same amount each lap never makes a bad adjustment look like a good
    one. Drift is corrected by laps driven, and not by the clock.
 5. The crew is never asked to put a setting outside the range that the engineer gave.
-6. A run or a change that was acknowledged is never lost, and never recorded twice.
+6. A run, a change or a refuel that was acknowledged is never lost, and never recorded twice.
 7. Only a day's crew can see it, and each of them can do only their own job.
 8. Making a mark or taking one back never removes a change from the report, unless it spoils one of
    that change's runs or overturns an acceptance that the change was tested on top of.
@@ -19,6 +21,10 @@
 10. A proposed run is withdrawn only by a stop report that says so.
 11. No stop report is taken twice, so an earlier reading never replaces a later one.
 12. A change that's kept has no later line that rejects it on the same baseline.
+13. On a day that refuels, a run is proposed only with exactly the day's load on record, and it fits
+    that fuel and the tires.
+14. Fuel that burns steadily, on a track that changes steadily, never makes a slower change look
+    faster, whichever laps are obstructed.
 
 ## Other rules
 - A run ends when its laps are submitted, however long ago it was driven.
@@ -26,9 +32,10 @@
 - An engineer can put any account on a crew by its name, without asking. That person can leave.
 - A day keeps the engineer who created it, and is deleted with their account.
 - A stop can be reported whether or not one was asked for.
-- A pause is the time since a run was submitted, less the listed minutes of the change and a typical
-  lap's time for each lap since. It's measured from the last run, and from the last usable one. A
-  change that was made and undone since that run counts as part of the pause.
+- A pause is the time since a run was submitted, less the listed minutes of the change and of each
+  refuel that has been confirmed since, and a typical lap's time for each lap since. It's measured
+  from the last run, and from the last usable one. A change that was made and undone since that run
+  counts as part of the pause.
 - If the car does more laps than its fuel or tires were thought to allow, the run is recorded and
   it's taken to have none left.
 - If a late mark overturns an acceptance, the changes that were tested on top of it leave the report,
@@ -38,13 +45,18 @@
   trial has two usable runs between the same baseline runs, only the later one is compared.
 - A mark never merges two lines of the report. It splits one only by restoring an acceptance that
   something was tried on top of. The repeats that were run after that then get a line of their own.
-- A step is planned when the one before it is reported. A change or a run then stands until it's
-  answered, even past closing time, since it may be under way. A run that isn't driven is withdrawn
-  by reporting a stop with `withdraw_run`.
+- A step is planned when the one before it is reported. A change, a refuel or a run then stands
+  until it's answered, even past closing time, since it may be under way. A run that isn't driven is
+  withdrawn by reporting a stop with `withdraw_run`, and a refuel by reporting any stop.
+- A refuel may not be followed by the run that it named, if marks, a pause or the time left have
+  changed the plan. The load then stays in the car for the next run, even through a change.
+- A stop for tires is asked for only if there's time for a comparison after it. That counts a refuel
+  before its first run, unless the car has the load already.
+- `"refuel": null` gets 400, as null does for a day's other optional fields.
 - A day that an earlier build saved keeps its current step, though its report follows today's rules.
   So a `finish` can have the car on a setup that's no longer the best, until a mark, a stop or a
   closing time plans it again.
-- Taking a mark back doesn't withdraw a change or a run, even one that the mark caused.
+- Taking a mark back doesn't withdraw a change, a refuel or a run, even one that the mark caused.
 - An undecided change whose gain is under half its margin is repeated only when no other setting
   can be tried. If other changes were compared on its baseline meanwhile, it starts afresh, as a
   new line in the report. Its earlier line has no say against the new one.
