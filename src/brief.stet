@@ -1,13 +1,16 @@
 // What the engineer says about a test day before it begins.
 import json { Json }
-import ./setup { Name, Settings, Setup }
-import ./supplies { FuelPerLap }
+import ./setup { Minutes, Name, Settings, Setup }
+import ./supplies { FuelPerLap, Milliliters }
 
 pub type LapMs = Int where 1_000 <= it <= 3_600_000
 pub type TimedLaps = Int where 3 <= it <= 30
 pub type MinGainMs = Int where 1 <= it <= 60_000
 
-pub data Brief is Json {
+// The car is filled or drained to the load `to_ml` before every run, which takes `minutes`.
+pub data Refuel is Json { to_ml: Milliliters, minutes: Minutes }
+
+pub data Brief {
   name: Name,
   closes_at: Moment,  // when the track closes
   lap_ms: LapMs,      // a typical lap, which is only used to fit runs into the time left
@@ -15,7 +18,12 @@ pub data Brief is Json {
   timed_laps: TimedLaps = 5,    // in each run, if there's room for that many
   min_gain_ms: MinGainMs = 50,  // the smallest gain per lap that's worth keeping
   settings: Settings,
+  refuel: Refuel? = none,
 }
+  where if refuel is some(load) { load.to_ml >= 5 * fuel_per_lap_ml } else { true },
+    "needs a refuel whose to_ml covers five laps"
+
+pub Brief is Json { null_is_none = false }
 
 pub fn Brief.starting_setup(self) -> Setup {
   claim @allows(result) and every i, setting in @settings { result[i] == setting.value }

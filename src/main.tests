@@ -484,6 +484,49 @@ test "whatever fails, acknowledged steps are kept and retries aren't recorded tw
   })
 }
 
+// ## Days that refuel
+
+const refuel_to_load = `"refuel":{"to_ml":20000,"minutes":3}`
+
+// The wing can go up one step, and the car starts with the load, which lasts ten laps.
+const refuel_day = `{"name":"Spa","closes_at":"2100-01-01T17:00:00Z","lap_ms":90000,`
+  + `"fuel_per_lap_ml":2000,"supplies":{"fuel_ml":20000,"tire_laps":100},"settings":[`
+  + `{"name":"wing","value":5,"min":5,"max":6,"step":1,"change_minutes":4}],`
+  + refuel_to_load
+  + "}"
+
+test "a day shows its refuel, whose load has to cover five laps" with scenarios {
+  with_server(() => {
+    ann = sign_up("ann")
+    for refuel in [`{"to_ml":10000,"minutes":0}`, `{"to_ml":1000000,"minutes":1440}`] {
+      made = ann.post("/days", refuel_day.replace(refuel_to_load, `"refuel":` + refuel))
+      expect made.status() == 201
+      expect ann.get("/days/" + made.text_at("id")).json_at("refuel") == refuel
+    }
+
+    mistakes = [
+      `{"to_ml":9999,"minutes":3}`,
+      `{"to_ml":1000001,"minutes":3}`,
+      `{"to_ml":20000,"minutes":-1}`,
+      `{"to_ml":20000,"minutes":1441}`,
+      `{"to_ml":20000,"minutes":2.5}`,
+      `{"to_ml":20000,"minutes":3,"add_ml":1}`,
+      `{"to_ml":20000}`,
+      `{"minutes":3}`,
+      "null",
+    ]
+
+    for refuel in mistakes {
+      body = refuel_day.replace(refuel_to_load, `"refuel":` + refuel)
+      expect ann.post("/days", body).status() == 400
+    }
+
+    expect not ann.get("/days/" + ann.post("/days", new_day).text_at("id")).contains("refuel")
+  })
+}
+
+// ## Every route
+
 // The next two tests find each route by themselves, and start from these requests.
 fn set_up_customer(name: Str) -> Customer {
   team = start_day(name)
