@@ -56,6 +56,7 @@ pub fn permit(state: State, tx: Tx, id: Str, job: Job) {
 // What someone on the crew can do to a day. Its job follows from the case, so no route names one.
 pub type Update =
   | confirm_change(step: Int)
+  | confirm_refuel(step: Int)
   | record_stop(step: Int, supplies: Supplies, withdraw_run: Bool)
   | record_run(step: Int, laps: Laps)
   | mark_lap(run: Int, lap: Int, obstructed: Bool)
@@ -63,7 +64,7 @@ pub type Update =
 
 fn Update.job(self) -> Job {
   match self {
-    :confirm_change(_) | :record_stop(_, _, _) => :work_on_car
+    :confirm_change(_) | :confirm_refuel(_) | :record_stop(_, _, _) => :work_on_car
     :record_run(_, _) | :mark_lap(_, _, _) => :time_laps
     :set_closing_time(_) => :manage
   }
@@ -72,6 +73,7 @@ fn Update.job(self) -> Job {
 // Edits a day, if it's the job of whoever is making this change, and returns it as it's saved.
 pub fn change_day(edit state: State, tx: Tx, id: Str, update: Update) -> Day {
   claim before Day.confirm_change(_, _, _) { is_allowed(old state, tx.user_id, id, :work_on_car) }
+  claim before Day.confirm_refuel(_, _, _) { is_allowed(old state, tx.user_id, id, :work_on_car) }
   claim before Day.record_stop(_, _, _, _, _) {
     is_allowed(old state, tx.user_id, id, :work_on_car)
   }
@@ -83,7 +85,10 @@ pub fn change_day(edit state: State, tx: Tx, id: Str, update: Update) -> Day {
   claim state.days.differs_only_at(old state.days, id)
 
   // A report that's acknowledged is in the saved day, which has moved past its step.
-  claim if succeeds and update is :confirm_change(step) { result.step_number == step + 1 }
+  claim if succeeds and update is :confirm_change(step) | :confirm_refuel(step) {
+    result.step_number == step + 1
+  }
+
   claim if succeeds and update is :record_run(step, laps) {
     result.step_number == step + 1 and result.progress.runs.last()?.laps == laps
   }
@@ -105,6 +110,7 @@ pub fn change_day(edit state: State, tx: Tx, id: Str, update: Update) -> Day {
   var day = open_day(state, tx.user_id, id, update.job())
   match update {
     :confirm_change(step) => day.confirm_change(step, tx.now)
+    :confirm_refuel(step) => day.confirm_refuel(step, tx.now)
     :record_stop(step, supplies, withdraw_run) =>
       day.record_stop(step, supplies, tx.now, withdraw_run)
     :record_run(step, laps) => day.record_run(step, laps, tx.now)

@@ -1,7 +1,7 @@
 // What the engineer says about a test day before it begins.
 import json { Json }
 import ./setup { Minutes, Name, Settings, Setup }
-import ./supplies { FuelPerLap, Milliliters }
+import ./supplies { FuelPerLap, Milliliters, Supplies }
 
 pub type LapMs = Int where 1_000 <= it <= 3_600_000
 pub type TimedLaps = Int where 3 <= it <= 30
@@ -43,3 +43,10 @@ pub fn Brief.change_minutes(self, from: Setup, to: Setup) -> Int {
 
   setup.adjustments(from, to).sum(adjustment => @settings[adjustment.setting].change_minutes)
 }
+
+// Whether the day refuels, and the car has more or less fuel than its load.
+pub fn Brief.needs_refuel(self, supplies: Supplies) -> Bool {
+  @refuel is some(load) and supplies.fuel_ml != load.to_ml
+}
+
+pub fn Brief.refuel_minutes(self) -> Minutes { @refuel?.minutes else 0 }

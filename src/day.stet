@@ -32,6 +32,11 @@ pub type Day {
     laps * @progress.brief.fuel_per_lap_ml <= @progress.supplies.fuel_ml
       and laps <= @progress.supplies.tire_laps
   }
+  // On a day that refuels, a run is proposed only with exactly the load. No other day has a refuel.
+  claim if @step is :run(_, _) and @progress.brief.refuel is some(load) {
+    @progress.supplies.fuel_ml == load.to_ml
+  }
+  claim if @step is :refuel(_) { @progress.brief.refuel is not none }
   // No setting is ever out of its range, or asked to be.
   claim if @step is :change(wanted, _) { @progress.brief.allows(wanted) }
   claim @progress.brief.allows(@progress.car)
@@ -75,6 +80,28 @@ pub fn Day.confirm_change(edit self, step_number: Int, now: Moment) {
   @check_is_current(step_number)
   :change(setup, _) = @step else fail wrong_step()
   @progress.car = setup
+  @progress.end_stint_if_paused(now)
+  @step = @progress.next_step(now)
+  @step_number += 1
+}
+
+// Every run starts with the same load, so a refuel doesn't end the stint as a stop does.
+pub fn Day.confirm_refuel(edit self, step_number: Int, now: Moment) {
+  claim succeeds == (step_number == old @step_number and (old @step) is :refuel(_))
+  claim if succeeds { @step_number == step_number + 1 } else { identical(self, old self) }
+
+  // The car now has the day's load, and the tires and the setup that it had.
+  claim if succeeds {
+    @progress.brief.refuel is some(load)
+      and @progress.supplies == Supplies { ..old @progress.supplies, fuel_ml: load.to_ml }
+      and @progress
+        == Progress { ..old @progress, supplies: @progress.supplies, stint: @progress.stint }
+  }
+
+  @check_is_current(step_number)
+  if @step is not :refuel(_) { fail wrong_step() }
+  load = @progress.brief.refuel else panic("only a day with a load refuels")
+  @progress.supplies.fuel_ml = load.to_ml
   @progress.end_stint_if_paused(now)
   @step = @progress.next_step(now)
   @step_number += 1
@@ -189,7 +216,9 @@ pub fn Day.mark_lap(edit self, run_number: Int, lap_number: Int, obstructed: Boo
 
   // The car, its supplies and any work that's under way are left alone.
   claim @progress == Progress { ..old @progress, runs: @progress.runs, stint: @progress.stint }
-  claim if (old @step) is :change(_, _) | :run(_, _) { is_on_same_step(self, old self) }
+  claim if (old @step) is :change(_, _) | :refuel(_) | :run(_, _) {
+    is_on_same_step(self, old self)
+  }
 
   if not (1 <= run_number <= @progress.runs.size) { fail error.not_found("there's no such run") }
   lap_count = @progress.runs[run_number - 1].laps.size
@@ -209,16 +238,18 @@ pub fn Day.set_closing_time(edit self, closes_at: Moment, now: Moment) {
     stint: @progress.stint,
   }
 
-  claim if (old @step) is :change(_, _) | :run(_, _) { is_on_same_step(self, old self) }
+  claim if (old @step) is :change(_, _) | :refuel(_) | :run(_, _) {
+    is_on_same_step(self, old self)
+  }
 
   @progress.brief.closes_at = closes_at
   @reconsider(now)
 }
 
-// Plans again on new facts. A change or a run may be under way already, so those stand, and the
-// facts are taken into the step after them.
+// Plans again on new facts. A change, a refuel or a run may be under way already, so those stand,
+// and the facts are taken into the step after them.
 fn Day.reconsider(edit self, now: Moment) {
-  if @step is :change(_, _) | :run(_, _) { return }
+  if @step is :change(_, _) | :refuel(_) | :run(_, _) { return }
   @progress.end_stint_if_paused(now)
   step = @progress.next_step(now)
   if step != @step {
@@ -285,7 +316,7 @@ fn Progress.has_paused_since(self, run: Run, now: Moment, new_laps: Size) -> Boo
 fn Progress.next_step(self, now: Moment) -> Step {
   // The planner's promises are about this day's own supplies, runs and car.
   claim if result is :run(laps, aim) and aim.purpose is :trial {
-    @supplies.cover(2 * laps, @brief.fuel_per_lap_ml)
+    planner.cover_two_runs(@supplies, laps, @brief)
   }
 
   // A run is planned only if the day will take it, and a trial only if it will take one more.

@@ -139,6 +139,23 @@ test "a run that's under way outlasts a late mark" {
   expect day.step.aim()?.purpose == :opening_baseline
 }
 
+fn refuel_day_closing_in(length: Duration, fuel_ml: supplies.Milliliters) -> Day {
+  brief = Brief { ..samples.refuel_brief(), closes_at: now + length }
+  Day(brief, Supplies { fuel_ml, tire_laps: 100 }, now)
+}
+
+// Fifteen laps take 22.5 minutes, changing the wing and back takes 8, and each refuel takes 3.
+test "a comparison starts only if there's time for each refuel that's still to be made" {
+  expect refuel_day_closing_in(each(36m, 36m + 29s), 20_000).step == :finish(:out_of_time)
+  expect refuel_day_closing_in(each(36m + 30s, 38m), 20_000).step is :run(5, _)
+  expect refuel_day_closing_in(each(38m, 39m + 29s), 19_999).step == :finish(:out_of_time)
+
+  var day = refuel_day_closing_in(each(39m + 30s, 41m), 19_999)
+  expect day.step is :refuel(_)
+  day.confirm_refuel(1, now + 1ms)
+  expect day.step is :run(5, _)
+}
+
 fn day_of_spoiled_runs(count: Size) -> Day {
   light = Brief { ..samples.sample_brief(), fuel_per_lap_ml: 1 }
   var day = Day(light, Supplies { fuel_ml: 9_000, tire_laps: 9_000 }, now)
@@ -162,6 +179,7 @@ test "a day that's nearly full takes each run that it proposes, and ends on its 
   for _ in 0..20 {
     match copy day.step {
       :change(_, _) => day.confirm_change(day.step_number, now)
+      :refuel(_) => panic("this day doesn't refuel")
       :run(_, aim) => day.drive(if aim.purpose is :trial { 89_000 } else { 90_000 })
       :stop | :finish(_) => break
     }

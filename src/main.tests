@@ -64,6 +64,10 @@ fn Team.confirm(self, step: Int) -> Reply {
   @mechanic.post("{@path}/changes", json.object().put("step", step).finish())
 }
 
+fn Team.refuel(self, step: Int) -> Reply {
+  @mechanic.post("{@path}/refuels", json.object().put("step", step).finish())
+}
+
 fn Team.submit(self, step: Int, time_ms: brief.LapMs) -> Reply {
   @timekeeper.post("{@path}/runs", time_sheet(step, time_ms))
 }
@@ -241,7 +245,7 @@ test "mechanics confirm changes and timekeepers submit laps, or the engineer doe
   })
 }
 
-const withdrawal = `{"step":4,"supplies":{"fuel_ml":90000,"tire_laps":50},"withdraw_run":true}`
+const withdrawal = `{"step":5,"supplies":{"fuel_ml":90000,"tire_laps":50},"withdraw_run":true}`
 
 // Whether a mechanic and a timekeeper may send each request. The engineer may send them all.
 const requests: List<(Text, Text, Text, Bool, Bool)> = [
@@ -251,7 +255,8 @@ const requests: List<(Text, Text, Text, Bool, Bool)> = [
   ("GET", "/runs", "", true, true),
   ("GET", "/report", "", true, true),
   ("POST", "/changes", `{"step":2}`, true, false),
-  ("POST", "/runs", `{"step":3,"laps":[]}`, false, true),
+  ("POST", "/refuels", `{"step":3}`, true, false),
+  ("POST", "/runs", `{"step":4,"laps":[]}`, false, true),
   ("POST", "/stops", withdrawal, true, false),
   ("POST", "/marks", `{"run":1,"lap":1,"obstructed":true}`, false, true),
   ("PUT", "/closing", `{"closes_at":"2027-03-01T18:00:00Z"}`, false, false),
@@ -263,7 +268,7 @@ test "each route serves just the roles whose job it is, and hides the day from a
     with scenarios {
   role = each(state.Role.all)
   with_server(() => {
-    team = start_day("ann")
+    team = start_day("ann", refuel_day)
     (outsider, _) = (sign_up("cy"), sign_up("bo"))
     expect team.submit(1, 90_000).status() == 200
     for (method, route, body, for_mechanic, for_timekeeper) in requests {
@@ -525,6 +530,171 @@ test "a day shows its refuel, whose load has to cover five laps" with scenarios 
   })
 }
 
+// A crew that refuels, on a day whose body has those parts replaced.
+fn start_refuel_day(edits: [(Str, Str)] = []) -> Team {
+  var body: Text = refuel_day
+  for (usual, wanted) in edits { body = body.replace(usual, wanted) }
+  start_day("ann", body)
+}
+
+// Confirms the changes and the refuel that the next run needs, and returns that run.
+fn Team.prepare(self) -> Reply {
+  var next = @next()
+  while next.text_at("action") == "change" { next = @confirm(next.int_at("step")) }
+  if next.text_at("action") == "refuel" { @refuel(next.int_at("step")) } else { next }
+}
+
+// Does the next run. Each lap gains 10 ms for each lap of the day, and 60 for each since the
+// refuel.
+fn Team.drive(self, wing_gain_ms: Int = 300, timed_laps: Int? = none) -> Reply {
+  run = @prepare()
+  earlier = @engineer.get("{@path}/runs")
+  var driven = 0
+  for at in 0..earlier.int_at("runs.size") { driven += earlier.int_at("runs.{at}.laps.size") + 2 }
+  gain_ms = if run.json_at("car") == `{"wing":6.000}` { wing_gain_ms } else { 0 }
+  laps = List.filled_by(timed_laps else run.int_at("timed_laps"), at => {
+    Lap { time_ms: 90_000 - 10 * (driven + at + 1) - 60 * (at + 1) - gain_ms }
+  })
+
+  sheet = json.object().put("step", run.int_at("step")).put("laps", laps)
+  @timekeeper.post("{@path}/runs", sheet.finish())
+}
+
+fn step_of(reply: Reply) -> (Int, Text) { (reply.int_at("step"), reply.text_at("action")) }
+
+fn is_conflict(reply: Reply, code: Str) -> Bool {
+  reply.status() == 409 and reply.text_at("error") == code
+}
+
+test "the car is refueled before each run, after any change, and not for the finish"
+    with scenarios {
+  with_server(() => {
+    team = start_refuel_day()
+    expect step_of(team.next()) == (1, "run") and team.next().int_at("laps") == 7
+    expect step_of(team.drive()) == (2, "change")
+    expect team.confirm(2).body
+      == `{"action":"refuel","step":3,"purpose":"trial",`
+        + `"testing":{"decision":"new_setting","setting":"wing","from":5.000,"to":6.000},`
+        + `"car":{"wing":6.000},"supplies":{"fuel_ml":6000,"tire_laps":93},"laps_left":3,`
+        + `"to_ml":20000,"add_ml":14000,"minutes":3}`
+
+    trial = team.refuel(3)
+    expect step_of(trial) == (4, "run") and trial.int_at("laps") == 7
+    expect trial.json_at("supplies") == `{"fuel_ml":20000,"tire_laps":93}`
+    expect step_of(team.drive()) == (5, "change") and step_of(team.confirm(5)) == (6, "refuel")
+    expect team.refuel(6).text_at("purpose") == "closing_baseline"
+    expect team.drive().json_at("adjustments") == `[{"setting":"wing","from":5.000,"to":6.000}]`
+
+    finish = team.confirm(8)
+    expect step_of(finish) == (9, "finish") and finish.text_at("reason") == "all_tested"
+    expect finish.json_at("supplies") == `{"fuel_ml":6000,"tire_laps":79}`
+  })
+}
+
+test "a car with too much fuel is drained, and each run fits a small load" with scenarios {
+  with_server(() => {
+    team =
+      start_refuel_day([(`"to_ml":20000`, `"to_ml":11000`), (`"fuel_ml":20000`, `"fuel_ml":50000`)])
+
+    expect step_of(team.next()) == (1, "refuel") and team.next().int_at("add_ml") == -39_000
+    run = team.refuel(1)
+    expect step_of(run) == (2, "run") and run.int_at("laps") == 5 and run.int_at("timed_laps") == 3
+    for step in [3, 6] {
+      expect step_of(team.drive()) == (step, "change")
+      expect team.confirm(step).int_at("add_ml") == 10_000
+    }
+
+    expect team.drive().int_at("step") == 9
+    expect team.engineer.get("{team.path}/report").int_at("total_gain_ms") == 300
+  })
+}
+
+test "on a day that refuels, a stop is only for tires" with scenarios {
+  fuel_ml = each(5_000, 20_000)
+  with_server(() => {
+    team = start_refuel_day([(`"tire_laps":100`, `"tire_laps":14`)])
+    stop = team.next()
+    expect step_of(stop) == (1, "stop")
+    expect stop.int_at("min_tire_laps") == 15 and stop.int_at("min_fuel_ml") == 0
+
+    report = json.object()
+      .put("step", 1)
+      .object("supplies", json.object().put("fuel_ml", fuel_ml).put("tire_laps", 18))
+    var next = team.mechanic.post("{team.path}/stops", report.finish())
+    if fuel_ml == 5_000 {
+      expect step_of(next) == (2, "refuel") and next.int_at("add_ml") == 15_000
+      next = team.refuel(2)
+    }
+
+    expect step_of(next) == (if fuel_ml == 5_000 { 3 } else { 2 }, "run")
+      and next.int_at("laps") == 6
+  })
+}
+
+test "a refuel stands until a mechanic confirms it, and is taken once" with scenarios {
+  with_server(() => {
+    team = start_refuel_day()
+    Team { path, engineer, timekeeper, .. } = team
+    expect team.drive().status() == 200
+    refuel = team.confirm(2)
+    expect timekeeper.post("{path}/refuels", `{"step":3}`).status() == 403
+    expect is_conflict(team.confirm(3), "wrong_step")
+    expect is_conflict(team.submit(3, 90_000), "wrong_step")
+    expect timekeeper.post("{path}/marks", obstruction(1, 1)).body == refuel.body
+    for closing in [
+      `{"closes_at":"2000-01-01T00:00:00Z"}`,
+      `{"closes_at":"2100-01-01T17:00:00Z"}`,
+    ] {
+      expect engineer.put("{path}/closing", closing).body == refuel.body
+    }
+
+    expect step_of(team.refuel(3)) == (4, "run")
+    power_loss()
+    start([])
+    expect is_conflict(team.refuel(3), "stale_step") and is_conflict(team.refuel(4), "wrong_step")
+    expect is_conflict(start_day("bo").refuel(1), "wrong_step")
+  })
+}
+
+test "a stop that's reported on a refuel is taken, and breaks the comparison" with scenarios {
+  with_server(() => {
+    team = start_refuel_day()
+    expect team.drive().status() == 200 and team.drive().status() == 200
+    expect step_of(team.confirm(5)) == (6, "refuel")
+    next = team.report_stop(6, 20_000)
+    expect step_of(next) == (7, "run") and next.text_at("purpose") == "opening_baseline"
+    expect team.drive().status() == 200
+    expect team.engineer.get("{team.path}/report").int_at("changes.size") == 0
+  })
+}
+
+test "a run that's withdrawn with less than the load is refueled again" with scenarios {
+  with_server(() => {
+    team = start_refuel_day()
+    expect team.drive().status() == 200 and step_of(team.prepare()) == (4, "run")
+    (stops, reading) =
+      ("{team.path}/stops", `{"step":4,"supplies":{"fuel_ml":19000,"tire_laps":93}`)
+    expect is_conflict(team.mechanic.post(stops, reading + "}"), "run_pending")
+    back = team.mechanic.post(stops, reading + `,"withdraw_run":true}`)
+    expect back.json_at("adjustments") == `[{"setting":"wing","from":6.000,"to":5.000}]`
+    refuel = team.confirm(5)
+    expect step_of(refuel) == (6, "refuel") and refuel.int_at("add_ml") == 1_000
+    expect refuel.text_at("purpose") == "opening_baseline"
+  })
+}
+
+test "of refuels and a stop that are reported at once, one is taken" with scenarios {
+  with_server(() => {
+    team = start_refuel_day([(`"fuel_ml":20000`, `"fuel_ml":0`)])
+    replies = simulate(only: [], () => tasks.map_index(3, i => {
+      if i == 0 { team.report_stop(1, 8_000) } else { team.refuel(1) }
+    }))
+
+    expect replies.map(reply => reply.status()).sorted() == [200, 409, 409]
+    expect team.next().body == replies.first_where(reply => reply.status() == 200)?.body
+  })
+}
+
 // ## Every route
 
 // The next two tests find each route by themselves, and start from these requests.
@@ -535,6 +705,9 @@ fn set_up_customer(name: Str) -> Customer {
   stop = `{"step":6,"supplies":{"fuel_ml":90000,"tire_laps":39}}`
   expect team.mechanic.post("{team.path}/stops", stop).status() == 200
   Team { path, engineer, mechanic, timekeeper } = team
+  dry_day = refuel_day.replace(`"fuel_ml":20000`, `"fuel_ml":0`)
+  dry_id = engineer.post("/days", dry_day).text_at("id")
+  expect engineer.post("/days/{dry_id}/refuels", `{"step":1}`).status() == 200
   (session, spare) = (log_in(name), sign_up("{name}-spare"))
   spare_id = engineer.post("{path}/crew", assignment("{name}-spare", "mechanic")).text_at("id")
   Customer {

@@ -456,6 +456,7 @@ fn played_to_end(take day: Day) -> Day {
   for _ in 0..300 {
     match copy day.step {
       :change(_, _) => day.confirm_change(day.step_number, now)
+      :refuel(_) => panic("this day doesn't refuel")
       :run(_, _) => day.drive_evenly([90_000])
       :stop => day.record_stop(day.step_number, plenty, now)
       :finish(_) => break

@@ -2,7 +2,8 @@
 //
 // A comparison is three runs: baseline, trial, baseline. The planner starts one only if all of it
 // fits the fuel, the tires, the time and the runs that are left, and makes the runs shorter if that
-// helps.
+// helps. On a day that refuels, each run starts with the day's load, so only that run has to fit
+// it.
 import ./brief { Brief }
 import ./runs { Run, Trial, max_runs, min_clean_laps, untimed_laps }
 import ./setup { Setup }
@@ -19,12 +20,17 @@ pub type Ending = all_tested | out_of_time | out_of_runs
 
 // A change with no aim puts the car back on the baseline, before a stop or at the end of the day.
 // A run's `laps` include its out lap and its in lap.
-pub type Step = change(setup: Setup, aim: Aim?) | run(laps: Size, aim: Aim) | stop | finish(Ending)
+pub type Step =
+  | change(setup: Setup, aim: Aim?)
+  | refuel(Aim)
+  | run(laps: Size, aim: Aim)
+  | stop
+  | finish(Ending)
 
 pub fn Step.aim(self) -> Aim? {
   match self {
     :change(_, aim) => aim
-    :run(_, aim) => aim
+    :refuel(aim) | :run(_, aim) => aim
     :stop | :finish(_) => none
   }
 }
@@ -53,9 +59,24 @@ pub fn next_step(now: Situation) -> Step {
 
   claim if result is :run(_, _) { now.runs.size < max_runs }
 
+  // On a day that refuels, a run starts with exactly the load, and only tires call for a stop.
+  claim if now.brief.refuel is some(load) {
+    (result is not :run(_, _) or now.supplies.fuel_ml == load.to_ml)
+      and (result is not :stop or now.supplies.tire_laps < 15)
+  }
+
+  // A refuel is never asked for in vain: there are tires, time and room for a run after it.
+  claim if result is :refuel(_) {
+    now.brief.refuel is some(load)
+      and now.supplies.fuel_ml != load.to_ml
+      and now.supplies.tire_laps >= 5
+      and 60_000 * load.minutes + 5 * now.brief.lap_ms <= now.ms_left
+      and now.runs.size < max_runs
+  }
+
   // A trial isn't wasted for want of fuel, tires or room for the baseline run after it.
   claim if result is :run(laps, aim) and aim.purpose is :trial {
-    now.supplies.cover(2 * laps, now.brief.fuel_per_lap_ml) and now.runs.size + 2 <= max_runs
+    cover_two_runs(now.supplies, laps, now.brief) and now.runs.size + 2 <= max_runs
   }
 
   claim if result is :change(wanted, _) and every run in now.runs { now.brief.allows(run.setup) } {
@@ -117,27 +138,44 @@ fn Situation.has_room_for(self, more_runs: Size) -> Bool { @runs.size + more_run
 fn Situation.run_length(self, setups: [Setup]) -> Size? {
   require not setups.is_empty()
 
-  room = min(@supplies.laps_left(@brief.fuel_per_lap_ml), @laps_in_time(setups))
+  room = min(@laps_supplied(setups.size), @laps_in_time(setups))
   laps = min(@brief.timed_laps + untimed_laps, room / setups.size)
   if laps >= shortest_run and @has_room_for(setups.size) { laps } else { none }
 }
 
-// The whole laps that there's time for, once the car has been changed to each setup in turn.
+// The whole laps that the fuel and tires allow for, over that many runs.
+fn Situation.laps_supplied(self, run_count: Size) -> Size {
+  load = @brief.refuel else return @supplies.laps_left(@brief.fuel_per_lap_ml)
+  min(run_count * (load.to_ml / @brief.fuel_per_lap_ml), @supplies.tire_laps)
+}
+
+// The whole laps that there's time for, once the car has been changed to each setup in turn, and
+// refueled for each on a day that refuels.
 fn Situation.laps_in_time(self, setups: [Setup]) -> Int {
   claim result * @brief.lap_ms <= @ms_left
 
   var minutes = 0
   for i, next in setups {
     minutes += @brief.change_minutes(if i == 0 { @car } else { setups[i - 1] }, next)
+    if i > 0 or @brief.needs_refuel(@supplies) { minutes += @brief.refuel_minutes() }
   }
 
   (@ms_left - minutes * 60_000).floor_div(@brief.lap_ms)
 }
 
 fn Situation.go_out(self, setup: Setup, laps: Size, aim: Aim) -> Step {
-  if @car == setup { :run(laps, aim) } else { :change(setup, aim) }
+  if @car != setup { return :change(setup, aim) }
+  if @brief.needs_refuel(@supplies) { :refuel(aim) } else { :run(laps, aim) }
 }
 
 fn Situation.after_restoring(self, baseline: Setup, take step: Step) -> Step {
   if @car == baseline { step } else { :change(baseline, none) }
+}
+
+// ## What the claims mean
+
+// There's enough for two runs of that many laps, with a refuel between them on a day that refuels.
+pub spec fn cover_two_runs(supplies: Supplies, laps: Int, brief: Brief) -> Bool {
+  load = brief.refuel else return supplies.cover(2 * laps, brief.fuel_per_lap_ml)
+  laps * brief.fuel_per_lap_ml <= load.to_ml and 2 * laps <= supplies.tire_laps
 }

@@ -1,5 +1,5 @@
 // Values that several modules' tests start from.
-import ./brief { Brief, LapMs }
+import ./brief { Brief, LapMs, Refuel }
 import ./day { Day }
 import ./runs { Lap, Run, Trial }
 import ./setup { Adjustment, Setting, Setup }
@@ -22,6 +22,11 @@ pub fn sample_brief() -> Brief {
     fuel_per_lap_ml: 2_000,
     settings: [wing(), camber()],
   }
+}
+
+// The load lasts ten laps.
+pub fn refuel_brief(minutes: setup.Minutes = 3) -> Brief {
+  Brief { ..sample_brief(), refuel: Refuel { to_ml: 20_000, minutes } }
 }
 
 pub fn full_supplies() -> Supplies { Supplies { fuel_ml: 100_000, tire_laps: 60 } }

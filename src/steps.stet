@@ -4,6 +4,7 @@ import json { Json }
 import server/http { Request, Response, SignedIn }
 import server/verbs { Verbs }
 import ./access { Update }
+import ./brief { Refuel }
 import ./day { Day, Progress }
 import ./planner { Ending, Purpose, laps_for_comparison }
 import ./runs { Laps, untimed_laps }
@@ -15,6 +16,7 @@ import ./setup
 pub fn add_routes(edit router: http.Router<Text>) {
   router.read("GET /days/:id/next", show_next)
   router.write("POST /days/:id/changes", confirm_change)
+  router.write("POST /days/:id/refuels", confirm_refuel)
   router.write("POST /days/:id/runs", submit_run)
   router.write("POST /days/:id/stops", report_stop)
   router.write("POST /days/:id/marks", mark_lap)
@@ -34,6 +36,15 @@ fn confirm_change(
   done: Confirmation,
 ) -> Response {
   save(caller, request, id, :confirm_change(done.step))
+}
+
+fn confirm_refuel(
+  caller: SignedIn<Text>,
+  request: Request,
+  id: Str,
+  done: Confirmation,
+) -> Response {
+  save(caller, request, id, :confirm_refuel(done.step))
 }
 
 data TimeSheet is Json { step: Int, laps: Laps }
@@ -76,17 +87,18 @@ fn save(caller: SignedIn<Text>, request: Request, id: Str, update: Update) -> Re
 data StepView is Json {
   step: Int,
   action: format.Flat<Action>,
-  purpose: Purpose?,  // of the run, or of the run that a change is for
+  purpose: Purpose?,  // of the run, or of the run that a change or a refuel is for
   testing: NamedTrial?,
   car: NamedSetup,
   supplies: Supplies,
   laps_left: Int,
 }
 
-type Action = change(Work) | run(Outing) | stop(Needs) | finish(Finish)
+type Action = change(Work) | refuel(Fueling) | run(Outing) | stop(Needs) | finish(Finish)
 Action is Json { tag = :member("action") }
 
 data Work { adjustments: List<NamedAdjustment>, minutes: Int }
+data Fueling { to_ml: Int, add_ml: Int, minutes: Int }
 data Outing { laps: Int, timed_laps: Int }
 data Needs { min_fuel_ml: Int, min_tire_laps: Int }
 data Finish { reason: Ending }
@@ -111,6 +123,12 @@ fn action(day: Day) -> Action {
       and outing.timed_laps + 2 == outing.laps
   }
 
+  // What the mechanics add, or drain if it's negative, brings the fuel on record to the load.
+  claim if result is :refuel(fueling) {
+    day.progress.brief.refuel?.to_ml == fueling.to_ml
+      and day.progress.supplies.fuel_ml + fueling.add_ml == fueling.to_ml
+  }
+
   // Each value that the mechanics are asked for is in the range of the setting that it names.
   claim if result is :change(work) {
     every asked in work.adjustments {
@@ -120,15 +138,23 @@ fn action(day: Day) -> Action {
     }
   }
 
-  Progress { brief, car, .. } = day.progress
+  Progress { brief, car, supplies, .. } = day.progress
   match day.step {
     :change(wanted, _) => :change(Work {
       adjustments: setup.adjustments(car, wanted).map(it => views.named_adjustment(brief, it)),
       minutes: brief.change_minutes(car, wanted),
     })
+    :refuel(_) => {
+      Refuel { to_ml, minutes } = brief.refuel else panic("only a day with a load refuels")
+      :refuel(Fueling { to_ml, add_ml: to_ml - supplies.fuel_ml, minutes })
+    }
     :run(laps, _) => :run(Outing { laps, timed_laps: laps - untimed_laps })
     :stop => :stop(Needs {
-      min_fuel_ml: laps_for_comparison * brief.fuel_per_lap_ml,
+      min_fuel_ml: if brief.refuel is none {
+        laps_for_comparison * brief.fuel_per_lap_ml
+      } else {
+        0
+      },
       min_tire_laps: laps_for_comparison,
     })
     :finish(reason) => :finish(Finish { reason })

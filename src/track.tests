@@ -52,6 +52,7 @@ fn Track.play(edit self, length: Duration) -> Day {
         @now += 1m * day.progress.brief.change_minutes(day.progress.car, setup)
         day.confirm_change(day.step_number, @now)
       }
+      :refuel(_) => panic("this day doesn't refuel")
       :run(count, _) => {
         laps = List.filled_by(count, _ => @lap(day.progress.car))
         expect @laps_since_stop <= 50  // The tank holds that many.
