@@ -98,6 +98,14 @@ pub fn Day.confirm_refuel(edit self, step_number: Int, now: Moment) {
         == Progress { ..old @progress, supplies: @progress.supplies, stint: @progress.stint }
   }
 
+  // After a usable run, it ends the stint just if there has been a long pause besides.
+  claim if succeeds
+      and @progress.runs.last() is some(last)
+      and last.stint == old @progress.stint
+      and last.is_usable() {
+    (@progress.stint > last.stint) == is_long_pause(@progress, last, 0, now)
+  }
+
   @check_is_current(step_number)
   if @step is not :refuel(_) { fail wrong_step() }
   load = @progress.brief.refuel else panic("only a day with a load refuels")
@@ -133,7 +141,7 @@ pub fn Day.record_run(edit self, step_number: Int, take laps: Laps, now: Moment)
   claim if succeeds
       and (old @progress.runs).last() is some(last)
       and last.stint == old @progress.stint
-      and is_long_pause(@progress.brief, last, @progress.car, (old laps).size + 2, now) {
+      and is_long_pause(old @progress, last, (old laps).size + 2, now) {
     @progress.stint > last.stint
   }
 
@@ -295,21 +303,24 @@ fn Progress.laps_driven(self) -> Size { @runs.last()?.laps_driven_by_end() else 
 // since a spoiled run can be restored later on.
 fn Progress.end_stint_if_paused(edit self, now: Moment, new_laps: Size = 0) {
   last = @runs.last() else return
-  usable = @runs.last_where(run => run.stint == @stint and run.is_usable())
-  if (last.stint == @stint and @has_paused_since(last, now, new_laps))
-      or (usable is some(run) and @has_paused_since(run, now, new_laps)) {
+  usable = @runs.find_last_where(run => run.stint == @stint and run.is_usable())
+  if (last.stint == @stint and @has_paused_since(@runs.size - 1, now, new_laps))
+      or (usable is some(at) and @has_paused_since(at, now, new_laps)) {
     @stint += 1
   }
 }
 
-// A pause is time that changes and laps don't account for.
-fn Progress.has_paused_since(self, run: Run, now: Moment, new_laps: Size) -> Bool {
-  claim if run.laps_driven_by_end() == @laps_driven() {
-    result == is_long_pause(@brief, run, @car, new_laps, now)
-  }
+// A pause is time that changes, refuels and laps don't account for. The run is in this stint.
+fn Progress.has_paused_since(self, at: Size, now: Moment, new_laps: Size) -> Bool {
+  claim if at + 1 == @runs.size { result == is_long_pause(self, @runs[at], new_laps, now) }
 
+  run = @runs[at]
   laps = @laps_driven() - run.laps_driven_by_end() + new_laps
-  busy = 1m * @brief.change_minutes(run.setup, @car) + Duration.from_ms(@brief.lap_ms) * laps
+
+  // With no stop since, each later run had a refuel, and the car has its load only by one more.
+  refuels = @runs[at + 1..].size + if @brief.needs_refuel(@supplies) { 0 } else { 1 }
+  minutes = @brief.change_minutes(run.setup, @car) + refuels * @brief.refuel_minutes()
+  busy = 1m * minutes + Duration.from_ms(@brief.lap_ms) * laps
   now - run.ended_at > busy + max_pause
 }
 
@@ -338,9 +349,17 @@ fn Progress.next_step(self, now: Moment) -> Step {
 
 // ## What the claims mean
 
-// Whether over 30 minutes have passed since a run, apart from a change to `car` and some laps.
-spec fn is_long_pause(brief: Brief, since: Run, car: Setup, laps: Int, now: Moment) -> Bool {
-  busy_ms = 60_000 * brief.change_minutes(since.setup, car) + brief.lap_ms * laps
+// Whether over 30 minutes have passed since a run, apart from some laps, the change to the car's
+// setup, and the refuel if the car has its load.
+spec fn is_long_pause(progress: Progress, since: Run, laps: Int, now: Moment) -> Bool {
+  Progress { brief, car, supplies, .. } = progress
+  refueling = if brief.refuel is some(load) and supplies.fuel_ml == load.to_ml {
+    load.minutes
+  } else {
+    0
+  }
+
+  busy_ms = 60_000 * (brief.change_minutes(since.setup, car) + refueling) + brief.lap_ms * laps
   (now - since.ended_at).micros() > 1_000 * (busy_ms + 30 * 60_000)
 }
 

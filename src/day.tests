@@ -6,9 +6,10 @@ const now = Moment.epoch()
 
 fn even_laps(time_ms: brief.LapMs, count: Size = 5) -> Laps { List.filled(count, Lap { time_ms }) }
 
-// Confirms any change, and then does the proposed run.
+// Confirms any change and any refuel, and then does the proposed run.
 fn Day.drive(edit self, time_ms: brief.LapMs, at: Moment = now) {
   if @step is :change(_, _) { @confirm_change(@step_number, at) }
+  if @step is :refuel(_) { @confirm_refuel(@step_number, at) }
   @record_run(@step_number, even_laps(time_ms), at)
 }
 
@@ -154,6 +155,50 @@ test "a comparison starts only if there's time for each refuel that's still to b
   expect day.step is :refuel(_)
   day.confirm_refuel(1, now + 1ms)
   expect day.step is :run(5, _)
+}
+
+fn Day.stints(self) -> List<Int> { @progress.runs.map(run => Int(run.stint)) }
+
+// The change takes 4 minutes, the refuel 45 and the run 10.5.
+test "a refuel's minutes don't count toward a pause, before its run or during it" {
+  (refuel_delay, run_delay) = each((0s, 0s), (1s, 0s), (0s, 1s))
+  var day = sample_day(samples.refuel_brief(minutes: 45))
+  day.drive(90_000)
+  day.confirm_change(3, now + 4m)
+  day.confirm_refuel(4, now + 79m + refuel_delay)
+  expect day.step.aim()?.purpose == if refuel_delay == 0s { :trial } else { :opening_baseline }
+  day.drive(89_000, now + 89m + 30s + run_delay)
+  expect day.stints() == [0, if refuel_delay + run_delay == 0s { 0 } else { 1 }]
+}
+
+test "a refuel that's still to be made doesn't excuse a pause" {
+  var day = sample_day(samples.refuel_brief(minutes: 45))
+  day.drive(90_000)
+  day.confirm_change(3, now + 34m + 1s)
+  expect day.step is :change([5, -3], _) and day.step.aim()?.purpose == :opening_baseline
+}
+
+// Since the usable run, there's a change of 4 minutes, two refuels of 45 and two runs of 10.5.
+test "each refuel since the last usable run is taken off the pause" {
+  is_late = each(false, true)
+  var day = sample_day(samples.refuel_brief(minutes: 45))
+  day.drive(90_000)
+  day.confirm_change(3, now)
+  day.confirm_refuel(4, now)
+  day.record_run(5, List.filled(5, Lap { time_ms: 99_000, obstructed: true }), now + 75m)
+  day.confirm_refuel(6, now + 120m)
+  day.drive(89_000, now + 145m + if is_late { 1s } else { 0s })
+  expect day.stints() == [0, 0, if is_late { 1 } else { 0 }]
+}
+
+test "a load that was put in for one run is used by the next, if the plan changes" {
+  var day = sample_day(samples.refuel_brief())
+  day.drive(90_000)
+  day.confirm_change(3, now)
+  for lap in 1..=3 { day.mark_lap(1, lap, true, now) }
+  day.confirm_refuel(4, now)
+  day.confirm_change(5, now)
+  expect day.step is :run(7, _) and day.step.aim()?.purpose == :opening_baseline
 }
 
 fn day_of_spoiled_runs(count: Size) -> Day {
