@@ -71,15 +71,15 @@ fn gain_ms(before: Totals, trial: Totals, after: Totals) -> Int {
 }
 
 // A run's average lap.
-data Center { number: F64, ms: F64 }
+pub data Center { number: F64, ms: F64 }
 
-fn center(laps: [CleanLap]) -> Center {
+pub fn center(laps: [CleanLap]) -> Center {
   Totals { count, numbers, ms } = totals(laps)
   Center { number: F64(numbers) / F64(count), ms: F64(ms) / F64(count) }
 }
 
 // The sum of the squared distances of a run's laps from a line through its center.
-fn scatter(laps: [CleanLap], ms_per_lap: F64) -> F64 {
+pub fn scatter(laps: [CleanLap], ms_per_lap: F64) -> F64 {
   middle = center(laps)
   laps.sum(
     lap => (F64(lap.ms) - middle.ms - ms_per_lap * (F64(lap.number) - middle.number)).powi(2)
@@ -99,6 +99,10 @@ fn margin_ms(before: [CleanLap], trial: [CleanLap], after: [CleanLap]) -> Int {
       + after_weight.powi(2) / F64(after.size)
   )
 
+  margin_for(gain_variance)
+}
+
+pub fn margin_for(gain_variance: F64) -> Int {
   (margin_width * gain_variance.sqrt()).round().to_int() else panic("the runs are apart")
 }
 
