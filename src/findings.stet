@@ -8,6 +8,7 @@ import ./drift { Estimate }
 import ./runs { Run, are_as_named }
 import ./setup { Adjustment, Setup }
 import ./verdict { Worth }
+import ./like_fuel
 
 // `before`, `trial` and `after` are positions in the day's runs.
 pub data Comparison { before: Size, trial: Size, after: Size, estimate: Estimate }
@@ -46,10 +47,10 @@ pub fn review(brief: Brief, runs: [Run]) -> Findings {
     if change.worth.verdict is :accepted { comparison.estimate.gain_ms > 0 }
   }
 
-  // Where the track changed steadily, a comparison gives the change's exact worth. So on such a
-  // track, no line accepts a change that isn't really faster.
+  // Where the track changed steadily, and on a day that refuels the fuel did too, a comparison
+  // gives the change's exact worth. So there, no line accepts a change that isn't really faster.
   claim every change in result.changes, comparison in change.comparisons {
-    is_exact(comparison, runs)
+    is_exact(comparison, runs, brief)
   }
 
   // Every trial with baseline runs on both sides is listed, if an acceptance led to its baseline.
@@ -128,7 +129,7 @@ fn judged(brief: Brief, runs: [Run]) -> List<Change> {
   }
 
   var changes = List<Change>()
-  found = comparisons(runs)
+  found = comparisons(brief, runs)
   for done, comparison in found {
     invariant every change in changes { is_supported(change, runs, brief) }
     invariant are_in_order(changes)
@@ -143,7 +144,7 @@ fn judged(brief: Brief, runs: [Run]) -> List<Change> {
     if changes.find_last_where(other => other.is_of(baseline, tried)) is some(at)
         and adds_to(changes[at], changes[at + 1..], runs, comparison.trial) {
       line = changes.remove(at)
-      holds_both_ways = line.holds_both_ways_with(comparison, runs)
+      holds_both_ways = line.holds_both_ways_with(comparison, brief, runs)
       all = line.comparisons + all
     }
 
@@ -164,15 +165,15 @@ fn judged(brief: Brief, runs: [Run]) -> List<Change> {
 
 // If the line's last closing run opens the `next` comparison, that run lies between two trials. It
 // has to show a loss when it's taken as the trial, and they as its baseline runs.
-fn Change.holds_both_ways_with(self, next: Comparison, runs: [Run]) -> Bool {
-  claim if @holds_both_ways == are_shared_runs_slower(@comparisons, runs) {
-    result == are_shared_runs_slower(@comparisons + [next], runs)
+fn Change.holds_both_ways_with(self, next: Comparison, brief: Brief, runs: [Run]) -> Bool {
+  claim if @holds_both_ways == are_shared_runs_slower(@comparisons, runs, brief) {
+    result == are_shared_runs_slower(@comparisons + [next], runs, brief)
   }
 
   last = @last_comparison()
   @holds_both_ways
     and (last.after != next.before
-      or compare(runs, last.trial, last.after, next.trial).estimate.gain_ms < 0)
+      or compare(brief, runs, last.trial, last.after, next.trial).estimate.gain_ms < 0)
 }
 
 // Whether another trial of a change adds to its `line` of the report, or starts a new one. `others`
@@ -210,8 +211,8 @@ pub fn settle_lines(brief: Brief, edit runs: List<Run>) {
 }
 
 // Finds each usable trial that has a run of its baseline on both sides.
-fn comparisons(runs: [Run]) -> List<Comparison> {
-  claim every comparison in result { is_bracketed(comparison, runs) }
+fn comparisons(brief: Brief, runs: [Run]) -> List<Comparison> {
+  claim every comparison in result { is_bracketed(comparison, runs, brief) }
 
   claim are_ascending(result)
   claim every before: Size, trial: Size, after: Size {
@@ -221,7 +222,7 @@ fn comparisons(runs: [Run]) -> List<Comparison> {
   var found = List<Comparison>()
   for trial, run in runs {
     invariant are_ascending(found) and every other in found { other.trial < trial }
-    invariant every other in found { is_bracketed(other, runs) }
+    invariant every other in found { is_bracketed(other, runs, brief) }
     invariant every opening: Size, earlier: Size, closing: Size {
       if earlier < trial and is_comparable(runs, opening, earlier, closing) {
         has_trial(found, runs, earlier, closing)
@@ -234,17 +235,21 @@ fn comparisons(runs: [Run]) -> List<Comparison> {
 
     // If a trial was run again between the same baseline runs, only the later run counts.
     found.retain(other => other.after != after or runs[other.trial].setup != run.setup)
-    found.push(compare(runs, before, trial, after))
+    found.push(compare(brief, runs, before, trial, after))
   }
 
   found
 }
 
-fn compare(runs: [Run], before: Size, trial: Size, after: Size) -> Comparison {
-  claim if before < trial < after { is_exact(result, runs) }
+fn compare(brief: Brief, runs: [Run], before: Size, trial: Size, after: Size) -> Comparison {
+  claim if before < trial < after { is_exact(result, runs, brief) }
 
-  estimate =
+  estimate = if brief.refuel is none {
     drift.estimate(runs[before].clean_laps(), runs[trial].clean_laps(), runs[after].clean_laps())
+  } else {
+    like_fuel.estimate(runs[before].outing(), runs[trial].outing(), runs[after].outing())
+  }
+
   Comparison { before, trial, after, estimate }
 }
 
@@ -337,16 +342,21 @@ spec fn is_same_trial(run: Run, other: Run) -> Bool {
     and run.setup == other.setup
 }
 
-spec fn is_bracketed(comparison: Comparison, runs: [Run]) -> Bool {
+spec fn is_bracketed(comparison: Comparison, runs: [Run], brief: Brief) -> Bool {
   Comparison { before, trial, after, estimate } = comparison
   is_comparable(runs, before, trial, after)
-    and is_exact(comparison, runs)
+    and is_exact(comparison, runs, brief)
     and runs[before].setup == runs[after].setup
-    and estimate == drift.estimate(
-      runs[before].clean_laps(),
-      runs[trial].clean_laps(),
-      runs[after].clean_laps(),
-    )
+    and estimate == estimate_of(runs[before], runs[trial], runs[after], brief)
+}
+
+// Just the days that refuel are judged at like fuel.
+spec fn estimate_of(before: Run, trial: Run, after: Run, brief: Brief) -> Estimate {
+  if brief.refuel is not none {
+    like_fuel.estimate(before.outing(), trial.outing(), after.outing())
+  } else {
+    drift.estimate(before.clean_laps(), trial.clean_laps(), after.clean_laps())
+  }
 }
 
 spec fn has_enough_laps(run: Run) -> Bool { run.laps.count(lap => not lap.obstructed) >= 3 }
@@ -358,10 +368,10 @@ spec fn is_supported(change: Change, runs: [Run], brief: Brief) -> Bool {
       change.holds_both_ways,
       brief.min_gain_ms,
     )
-    and change.holds_both_ways == are_shared_runs_slower(change.comparisons, runs)
+    and change.holds_both_ways == are_shared_runs_slower(change.comparisons, runs, brief)
     and (change.worth.verdict is not :accepted or change.holds_both_ways)
     and every comparison in change.comparisons {
-      is_bracketed(comparison, runs)
+      is_bracketed(comparison, runs, brief)
         and runs[comparison.before].setup == change.baseline
         and runs[comparison.trial].setup == change.tried
         and (change.worth.verdict is not :accepted or comparison.estimate.gain_ms > 0)
@@ -373,7 +383,7 @@ spec fn is_supported(change: Change, runs: [Run], brief: Brief) -> Bool {
 
 // A baseline run that closes one comparison and opens the next is at least 1 ms slower than the
 // straight line between their trials.
-spec fn are_shared_runs_slower(line: [Comparison], runs: [Run]) -> Bool {
+spec fn are_shared_runs_slower(line: [Comparison], runs: [Run], brief: Brief) -> Bool {
   opaque
 
   claim if line.size == 1 { result }
@@ -382,31 +392,31 @@ spec fn are_shared_runs_slower(line: [Comparison], runs: [Run]) -> Bool {
     (first, shared_run, second) = (line[i - 1].trial, line[i - 1].after, line[i].trial)
     if shared_run == line[i].before {
       max(first, max(shared_run, second)) < runs.size
-        and drift.estimate(
-          runs[first].clean_laps(),
-          runs[shared_run].clean_laps(),
-          runs[second].clean_laps(),
-        ).gain_ms <= -1
+        and estimate_of(runs[first], runs[shared_run], runs[second], brief).gain_ms <= -1
     }
   }
 }
 
-spec fn is_exact(comparison: Comparison, runs: [Run]) -> Bool {
+spec fn is_exact(comparison: Comparison, runs: [Run], brief: Brief) -> Bool {
   opaque
   Comparison { before, trial, after, estimate } = comparison
-  before < trial < after < runs.size and every start_ms: Int, ms_per_lap: Int, worth_ms: Int {
-    if drifts_steadily(runs[before], start_ms, ms_per_lap)
-        and drifts_steadily(runs[trial], start_ms - worth_ms, ms_per_lap)
-        and drifts_steadily(runs[after], start_ms, ms_per_lap) {
-      estimate.gain_ms == worth_ms
+  before < trial < after < runs.size
+    and every start_ms: Int, track_rate: Int, fuel_rate: Int, worth_ms: Int {
+      if (fuel_rate == 0 or brief.refuel is not none)
+          and drifts_steadily(runs[before], start_ms, track_rate, fuel_rate)
+          and drifts_steadily(runs[trial], start_ms - worth_ms, track_rate, fuel_rate)
+          and drifts_steadily(runs[after], start_ms, track_rate, fuel_rate) {
+        estimate.gain_ms == worth_ms
+      }
     }
-  }
 }
 
-// Its unobstructed laps lie on a line, by how many laps the car had driven that day before each.
-spec fn drifts_steadily(run: Run, start_ms: Int, ms_per_lap: Int) -> Bool {
+// The times of its unobstructed laps move by `track_rate` for each lap that the car had driven that
+// day, and by `fuel_rate` for each of those in this run.
+spec fn drifts_steadily(run: Run, start_ms: Int, track_rate: Int, fuel_rate: Int) -> Bool {
   every i, lap in run.laps {
-    lap.obstructed or lap.time_ms == start_ms + ms_per_lap * (run.out_lap + 1 + i)
+    lap.obstructed
+      or lap.time_ms == start_ms + track_rate * (run.out_lap + 1 + i) + fuel_rate * (1 + i)
   }
 }
 

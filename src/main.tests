@@ -560,6 +560,23 @@ fn Team.drive(self, wing_gain_ms: Int = 300, timed_laps: Int? = none) -> Reply {
   @timekeeper.post("{@path}/runs", sheet.finish())
 }
 
+// Each change's verdict, gain and margin.
+fn Team.lines(self) -> List<(Text, Int, Int)> {
+  report = @engineer.get("{@path}/report")
+  List.filled_by(report.int_at("changes.size"), at => {
+    line = "changes.{at}"
+    (
+      report.text_at("{line}.verdict"),
+      report.int_at("{line}.gain_ms"),
+      report.int_at("{line}.margin_ms"),
+    )
+  })
+}
+
+fn Team.mark(self, run: Int, lap: Int) -> Reply {
+  @timekeeper.post("{@path}/marks", obstruction(run, lap))
+}
+
 fn step_of(reply: Reply) -> (Int, Text) { (reply.int_at("step"), reply.text_at("action")) }
 
 fn is_conflict(reply: Reply, code: Str) -> Bool {
@@ -584,10 +601,50 @@ test "the car is refueled before each run, after any change, and not for the fin
     expect step_of(team.drive()) == (5, "change") and step_of(team.confirm(5)) == (6, "refuel")
     expect team.refuel(6).text_at("purpose") == "closing_baseline"
     expect team.drive().json_at("adjustments") == `[{"setting":"wing","from":5.000,"to":6.000}]`
+    expect team.lines() == [("accepted", 300, 0)]
 
     finish = team.confirm(8)
     expect step_of(finish) == (9, "finish") and finish.text_at("reason") == "all_tested"
     expect finish.json_at("supplies") == `{"fuel_ml":6000,"tire_laps":79}`
+  })
+}
+
+test "runs of different lengths are compared at like fuel" with scenarios {
+  with_server(() => {
+    team = start_refuel_day()
+    for timed_laps in [3, 8] { expect team.drive(300, timed_laps).status() == 200 }
+    expect team.confirm(5).int_at("add_ml") == 20_000
+    expect team.drive(300, 4).status() == 200 and team.lines() == [("accepted", 300, 0)]
+  })
+}
+
+test "a slower wing stays rejected when its heavy laps and the baselines' light ones are marked"
+    with scenarios {
+  with_server(() => {
+    team = start_refuel_day()
+    for _ in 0..3 { expect team.drive(-30).status() == 200 }
+    expect team.lines() == [("rejected", -30, 0)]
+    for (run, lap) in [(2, 1), (2, 2), (1, 4), (1, 5), (3, 4), (3, 5)] {
+      expect step_of(team.mark(run, lap)) == (8, "finish")
+      expect team.lines() == [("rejected", -30, 0)]
+    }
+  })
+}
+
+test "an outright win and a shared baseline run are judged at like fuel too" with scenarios {
+  with_server(() => {
+    team = start_refuel_day()
+    for _ in 0..3 { expect team.drive(55).status() == 200 }
+    expect team.lines() == [("undecided", 55, 0)]
+    for lap in [1, 2] {
+      expect team.mark(2, lap).status() == 200 and team.lines() == [("undecided", 55, 0)]
+    }
+
+    for _ in 0..2 { expect team.drive(55).status() == 200 }
+    expect team.lines() == [("accepted", 55, 0)]
+    for (run, lap) in [(3, 1), (3, 2), (4, 4), (4, 5)] {
+      expect team.mark(run, lap).status() == 200 and team.lines() == [("accepted", 55, 0)]
+    }
   })
 }
 
@@ -605,7 +662,7 @@ test "a car with too much fuel is drained, and each run fits a small load" with 
     }
 
     expect team.drive().int_at("step") == 9
-    expect team.engineer.get("{team.path}/report").int_at("total_gain_ms") == 300
+    expect team.lines() == [("accepted", 300, 0)]
   })
 }
 
@@ -640,7 +697,7 @@ test "a refuel stands until a mechanic confirms it, and is taken once" with scen
     expect timekeeper.post("{path}/refuels", `{"step":3}`).status() == 403
     expect is_conflict(team.confirm(3), "wrong_step")
     expect is_conflict(team.submit(3, 90_000), "wrong_step")
-    expect timekeeper.post("{path}/marks", obstruction(1, 1)).body == refuel.body
+    expect team.mark(1, 1).body == refuel.body
     for closing in [
       `{"closes_at":"2000-01-01T00:00:00Z"}`,
       `{"closes_at":"2100-01-01T17:00:00Z"}`,
@@ -664,7 +721,7 @@ test "a stop that's reported on a refuel is taken, and breaks the comparison" wi
     next = team.report_stop(6, 20_000)
     expect step_of(next) == (7, "run") and next.text_at("purpose") == "opening_baseline"
     expect team.drive().status() == 200
-    expect team.engineer.get("{team.path}/report").int_at("changes.size") == 0
+    expect team.lines().is_empty()
   })
 }
 

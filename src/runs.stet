@@ -2,6 +2,7 @@
 import json { Json }
 import ./brief { LapMs }
 import ./drift { CleanLap }
+import ./like_fuel { Outing }
 import ./setup { Adjustment, Setup }
 
 // Every run has an out lap and an in lap, which use fuel and tires but aren't timed.
@@ -60,6 +61,10 @@ pub fn Run.clean_laps(self) -> List<CleanLap> {
 
   clean
 }
+
+// On a day that refuels, every run starts from the load, so its refuel came just before its out
+// lap.
+pub fn Run.outing(self) -> Outing { Outing { out_lap: @out_lap, laps: @clean_laps() } }
 
 pub fn Run.is_usable(self) -> Bool {
   claim result == (@laps.count(lap => not lap.obstructed) >= 3)
