@@ -1,38 +1,43 @@
 // Whole days on a simulated track, where the true worth of every setup is known.
 import error
 import random
-import ./brief { Brief, LapMs }
+import ./brief { Brief, LapMs, Refuel }
 import ./day { Day }
 import ./findings { Findings }
 import ./runs { Lap }
-import ./samples { full_supplies, sample_brief, sample_day, wing }
+import ./samples { full_supplies, refuel_brief, sample_brief, sample_day, wing }
 import ./setup { Setting, Setup }
 import ./supplies { Supplies }
 import ./verdict { Worth }
 
 // The best wing is 7 and the best roll bar is 3. The third setting does nothing.
-fn three_settings(length: Duration) -> Brief {
+fn three_settings(length: Duration, refuel: Refuel?) -> Brief {
   settings = [
     wing(),
     Setting { ..wing(), name: "roll bar", change_minutes: 6 },
     Setting { ..wing(), name: "mirror", change_minutes: 1 },
   ]
 
-  Brief { ..sample_brief(), settings, closes_at: Moment.epoch() + length }
+  Brief { ..sample_brief(), settings, closes_at: Moment.epoch() + length, refuel }
 }
 
 fn true_loss_ms(setup: Setup) -> Int {
   250 * (setup[0] - 7).abs().to_int(:down) + 200 * (setup[1] - 3).abs().to_int(:down)
 }
 
-data Track { rng: random.Rng, now: Moment = Moment.epoch(), laps_since_stop: Int = 0 }
+data Track {
+  rng: random.Rng,
+  now: Moment = Moment.epoch(),
+  laps_since_stop: Int = 0,
+  laps_since_refuel: Int = 0,
+}
 
-// Grip builds quickly and then levels off, 3 s faster than it began. Each lap of a stint gains 60
-// ms from fuel, and loses more and more to the tires. One lap in ten meets traffic.
+// Grip builds quickly and then levels off, 3 s faster than it began. Each lap gains 60 ms from the
+// fuel that it burns, and loses more and more to the tires. One lap in ten meets traffic.
 fn Track.lap(edit self, setup: Setup) -> Lap {
   hours = (@now - Moment.epoch()).float_seconds() / 3_600.0
   grip_ms = (3_000.0 * (-hours / 2.0).exp()).round().to_int() else panic("it's at most 3,000")
-  stint_ms = -60 * @laps_since_stop + @laps_since_stop.pow(2) / 3
+  stint_ms = -60 * @laps_since_refuel + @laps_since_stop.pow(2) / 3
   var time_ms = 90_000 + true_loss_ms(setup) + grip_ms + stint_ms
   for _ in 0..3 { time_ms += @rng.below(201) }  // a standard deviation of 100 ms
 
@@ -40,27 +45,35 @@ fn Track.lap(edit self, setup: Setup) -> Lap {
   if obstructed { time_ms += @rng.below(5_000) }
   @now += Duration.from_ms(time_ms)
   @laps_since_stop += 1
+  @laps_since_refuel += 1
   Lap { time_ms, obstructed }
 }
 
 // Does just as it's told until the day is finished.
-fn Track.play(edit self, length: Duration) -> Day {
-  var day = sample_day(three_settings(length))
+fn Track.play(edit self, length: Duration, refuel: Refuel?) -> Day {
+  var day = sample_day(three_settings(length, refuel))
+  tank_laps = (refuel?.to_ml else 100_000) / 2_000
   loop {
     match copy day.step {
       :change(setup, _) => {
         @now += 1m * day.progress.brief.change_minutes(day.progress.car, setup)
         day.confirm_change(day.step_number, @now)
       }
-      :refuel(_) => panic("this day doesn't refuel")
+      :refuel(aim) => {
+        @now += 1m * day.progress.brief.refuel_minutes()
+        @laps_since_refuel = 0
+        day.confirm_refuel(day.step_number, @now)
+        expect day.step is :run(_, _) and day.step.aim() == aim  // It wasn't made in vain.
+      }
       :run(count, _) => {
         laps = List.filled_by(count, _ => @lap(day.progress.car))
-        expect @laps_since_stop <= 50  // The tank holds that many.
+        expect @laps_since_refuel <= tank_laps and @laps_since_stop <= 60
         day.record_run(day.step_number, copy laps[1..count - 1], @now)
       }
       :stop => {
         @now += 5m
         @laps_since_stop = 0
+        @laps_since_refuel = 0
         day.record_stop(day.step_number, full_supplies(), @now)
       }
       :finish(_) => return day
@@ -73,11 +86,13 @@ fn findings_of(day: Day) -> Findings { findings.review(day.progress.brief, day.p
 // Eight hours aren't always enough for the last gain. A longer day also gives luck more repeats in
 // which to pass off the setting that does nothing.
 test "on a changing track, the real gains are found and no loss is accepted" {
-  (length, least_best, most_useless) = each((8h, 155, 10), (14h, 180, 15))
+  (length, refuels, least_best, most_useless) =
+    each((8h, false, 155, 10), (14h, false, 180, 15), (10h, true, 180, 20))
+  refuel = if refuels { refuel_brief().refuel } else { none }
   var found_best = 0, kept_useless = 0, error_ms = 0, changes = 0
   for seed in 0..200 {
     var track = Track { rng: random.new(u64(seed)) }
-    day = track.play(length)
+    day = track.play(length, refuel)
     found = findings_of(day)
     expect day.progress.car == found.best.setup
     for change in found.changes {
@@ -182,6 +197,53 @@ test "on a track that bends one way, a repeat gets a change accepted only if it'
   expect confirmed > 0
 }
 
+// ## Fuel that burns steadily
+
+// Runs have 3 to 12 laps, whatever was proposed. Stops, pauses and late marks come at random.
+test "on a steady day that refuels, each change gets its exact worth whatever is marked" (
+  seed: u64,
+) {
+  var rng = random.new(seed), compared = 0
+  for _ in 0..10 {
+    (track_rate, fuel_rate) = (rng.between(-30, 30), rng.between(-150, 150))
+    refuel = Refuel { to_ml: rng.between(10_000, 30_000), minutes: rng.below(60) }
+    var day = sample_day(three_settings(1_000h, refuel)), now = Moment.epoch(), driven = 0
+    for _ in 0..100 {
+      run_count = day.progress.runs.size
+      match rng.below(30) {
+        0 => day.record_stop(day.step_number, full_supplies(), now, withdraw_run: true)
+        1 => now += 1h
+        2..=9 if run_count > 0 =>
+          day.mark_lap(rng.between(1, run_count), rng.between(1, 3), rng.below(2) == 0, now)
+        else => match copy day.step {
+          :change(_, _) => day.confirm_change(day.step_number, now)
+          :refuel(_) => day.confirm_refuel(day.step_number, now)
+          :run(_, _) => {
+            laps = List.filled_by(rng.between(3, 12), i => {
+              drift_ms = track_rate * (driven + i + 1) + fuel_rate * (i + 1)
+              time_ms = 90_000 + true_loss_ms(day.progress.car) + drift_ms
+              Lap { time_ms, obstructed: rng.below(4) == 0 }
+            })
+
+            driven += laps.size + 2
+            day.record_run(day.step_number, laps, now)
+          }
+          :stop => day.record_stop(day.step_number, full_supplies(), now)
+          :finish(_) => {}
+        }
+      }
+    }
+
+    for change in findings_of(day).changes {
+      expect change.worth.gain_ms == true_loss_ms(change.baseline) - true_loss_ms(change.tried)
+      expect change.worth.margin_ms == 0
+      compared += 1
+    }
+  }
+
+  expect compared > 0
+}
+
 // ## Crews that don't do as they're told
 
 type Jitter = Int where -400 <= it <= 400
@@ -200,6 +262,7 @@ fn apply(edit day: Day, edit now: Moment, event: Event, blocked_ms: LapMs) {
   match event {
     :follow(pace, count, obstructed) => {
       if day.step is :change(_, _) { day.confirm_change(day.step_number, now) }
+      if day.step is :refuel(_) { day.confirm_refuel(day.step_number, now) }
       if day.step is not :run(_, _) { return }
       laps = List.filled_by(count + 2, i => {
         if ((Int(obstructed) >> i) & 1) == 1 {
@@ -238,7 +301,8 @@ test "whatever happens, the car stays in range and a finished day is on its best
   rounds: List<(Event, [Jitter; 3])>,
 ) {
   narrow = Setting { ..wing(), min: 4, max: 6.5 }
-  var day = sample_day(Brief { ..sample_brief(), settings: [narrow, samples.camber()] })
+  brief = each(sample_brief(), refuel_brief())
+  var day = sample_day(Brief { ..brief, settings: [narrow, samples.camber()] })
   var now = Moment.epoch()
   for event in events_with_runs(rounds.first_items(60)) {
     apply(edit day, edit now, event, 99_000)
@@ -254,7 +318,11 @@ test "the times of obstructed laps change no step and no finding" (
   rounds: List<(Event, [Jitter; 3])>,
   blocked_ms: LapMs,
 ) {
-  var one = sample_day(), other = sample_day(), now = Moment.epoch(), other_now = Moment.epoch()
+  brief = each(sample_brief(), refuel_brief())
+  var one = sample_day(brief)
+  var other = sample_day(brief)
+  var now = Moment.epoch()
+  var other_now = Moment.epoch()
   for event in events_with_runs(rounds.first_items(60)) {
     if event is :mark(_, _, false) { continue }  // That lap is meant to count again.
     apply(edit one, edit now, event, 99_000)
