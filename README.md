@@ -74,6 +74,10 @@ first, or send `"withdraw_run": true` if the run wasn't driven. The field has no
 Every stop that's taken moves the day on one step. If a change was under way, the new step asks for
 that same change, which is confirmed by the new number.
 
+Marks and closing times name no step, so a delayed copy of one could undo its correction. If you may
+retry one, send an `idempotency-key` header, with a new value for each request and the same value for
+its retries. For 24 hours, a retry then gets the first reply and changes nothing.
+
 An engineer can have 200 days, and a day 50 people, 100 settings and 500 runs of 60 laps.
 
 ## How it decides

@@ -307,6 +307,30 @@ test "someone who was taken off the crew can't replay a reply" with scenarios {
   })
 }
 
+test "a retry with its idempotency key doesn't undo a later mark or closing time" with scenarios {
+  with_server(() => {
+    team = start_day("ann")
+    Team { path, engineer, timekeeper, .. } = team
+    expect team.submit(1, 90_000).status() == 200
+    (marks, closing) = ("{path}/marks", "{path}/closing")
+    (early, late) = (`{"closes_at":"2027-03-01T16:00:00Z"}`, `{"closes_at":"2027-03-01T18:00:00Z"}`)
+    (tim, ann) = (
+      timekeeper.with_header("idempotency-key", "mark"),
+      engineer.with_header("idempotency-key", "closing"),
+    )
+
+    expect tim.post(marks, obstruction(1, 1)).status() == 200
+    expect ann.put(closing, early).status() == 200
+    expect timekeeper.post(marks, `{"run":1,"lap":1,"obstructed":false}`).status() == 200
+    expect engineer.put(closing, late).status() == 200
+
+    expect tim.post(marks, obstruction(1, 1)).status() == 200
+    expect ann.put(closing, early).status() == 200
+    expect engineer.get("{path}/runs").json_at("runs.0.laps.0.obstructed") == "false"
+    expect engineer.get(path).text_at("closes_at").starts_with("2027-03-01T18:00")
+  })
+}
+
 test "a stop is asked for when fuel is short, and a mechanic reports it" with scenarios {
   with_server(() => {
     Team { path, mechanic, timekeeper, .. } = start_day("ann")
