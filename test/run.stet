@@ -1,5 +1,6 @@
 // Plays the largest day that the limits allow through the built server, on real sockets and files:
-// 100 settings, and 500 runs of 60 laps. Halfway through, the server is killed.
+// 100 settings, and 500 runs of 60 laps. Halfway through, the server is killed. Then it plays the
+// same day with a refuel before every run.
 import exec
 import json { Json }
 import settings
@@ -27,12 +28,12 @@ fn start() -> exec.Child {
   server
 }
 
-fn create_day(api: web.Client) -> Text {
+fn create_day(api: web.Client, refuels: Bool) -> Text {
   adjustable = List.filled_by(100, i => {
     Setting { name: "{i}".pad_end(80, 'x'), value: 0, min: 0, max: 2, step: 1, change_minutes: 1 }
   })
 
-  day = json.object()
+  var day = json.object()
     .put("name", "Largest")
     .put("closes_at", "9999-01-01T00:00:00Z")
     .put("lap_ms", 3_600_000)
@@ -41,14 +42,24 @@ fn create_day(api: web.Client) -> Text {
     .put("supplies", Supplies { fuel_ml: 1_000_000, tire_laps: 100_000 })
     .put("settings", adjustable)
 
+  if refuels {
+    day = day.object("refuel", json.object().put("to_ml", 1_000_000).put("minutes", 1_440))
+  }
+
   api.post_json<Made>("/days", day.finish()).id
 }
 
-// Confirms any change, and returns the step after it.
+// Confirms any change and any refuel, and returns the step after them.
 fn prepare_car(api: web.Client, id: Str) -> Step {
-  next = api.get_json<Step>("/days/{id}/next")
-  if next.action != "change" { return next }
-  api.post_json<Step>("/days/{id}/changes", json.object().put("step", next.step).finish())
+  var next = api.get_json<Step>("/days/{id}/next")
+  for (action, route) in [("change", "changes"), ("refuel", "refuels")] {
+    if next.action == action {
+      next =
+        api.post_json<Step>("/days/{id}/{route}", json.object().put("step", next.step).finish())
+    }
+  }
+
+  next
 }
 
 // Every trial is 200 ms faster than its baseline runs.
@@ -65,13 +76,8 @@ fn mark(api: web.Client, id: Str, lap: Int, obstructed: Bool) {
   _ = api.post_json<Step>("/days/{id}/marks", body.finish())
 }
 
-fn main() {
-  url = settings.url("URL") else panic("URL isn't set")
-  var api = web.Client { site: web.site(url) }, server = start()
-  login = Login { name: "ann", password: "a long password" }
-  token = api.post_json<Joined>("/join", json.encode(login)).token
-  api.auth = web.bearer_from_secret(copy token, url)
-  id = create_day(api)
+fn play_day(api: web.Client, edit server: exec.Child, refuels: Bool) {
+  id = create_day(api, refuels)
 
   // Two runs are spoiled, so that the last comparison ends on the last run that the day can take.
   for run in 1..=500 {
@@ -99,6 +105,15 @@ fn main() {
 
   last = api.get_json<Runs>("/days/{id}/runs?from=401").runs.last() else panic("no runs are listed")
   if last.run != 500 or last.laps.size != 60 { panic("the last run is wrong") }
+}
+
+fn main() {
+  url = settings.url("URL") else panic("URL isn't set")
+  var api = web.Client { site: web.site(url) }, server = start()
+  login = Login { name: "ann", password: "a long password" }
+  token = api.post_json<Joined>("/join", json.encode(login)).token
+  api.auth = web.bearer_from_secret(copy token, url)
+  for refuels in [false, true] { play_day(api, edit server, refuels) }
 
   // On Windows, :term is a kill.
   stopped = exec.stop(server, :term, 10s)
