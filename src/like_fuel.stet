@@ -14,15 +14,26 @@ pub fn estimate(before: Outing, trial: Outing, after: Outing) -> Estimate {
   // However fast the track changes and the fuel burns, and whichever laps are missing, a change
   // that takes `worth` off every lap is estimated at just that. So a bad one never shows a gain.
   claim every start: Int, track_rate: Int, fuel_rate: Int, worth: Int {
-    if before.is_steady(start, track_rate, fuel_rate)
-        and trial.is_steady(start - worth, track_rate, fuel_rate)
-        and after.is_steady(start, track_rate, fuel_rate) {
+    if before.is_steady(start, track_rate, fuel_rate, 0)
+        and trial.is_steady(start, track_rate, fuel_rate, worth)
+        and after.is_steady(start, track_rate, fuel_rate, 0) {
       result.gain_ms == worth
     }
   }
 
   (first, middle, last) = (totals(before), totals(trial), totals(after))
   slope = common_slope(first, middle, last)
+  prove every start: Int, track_rate: Int, fuel_rate: Int, worth: Int {
+    if before.is_steady(start, track_rate, fuel_rate, 0)
+        and trial.is_steady(start, track_rate, fuel_rate, worth)
+        and after.is_steady(start, track_rate, fuel_rate, 0) {
+      first.is_steady(start, track_rate, fuel_rate, 0)
+        and middle.is_steady(start, track_rate, fuel_rate, worth)
+        and last.is_steady(start, track_rate, fuel_rate, 0)
+        and slope.ms == (track_rate + fuel_rate) * slope.laps
+    }
+  }
+
   faster_ms = min(first.mean_ms_like(middle, slope), last.mean_ms_like(middle, slope))
   Estimate {
     gain_ms: gain_ms(first, middle, last, slope),
@@ -42,6 +53,18 @@ data Totals {
 }
 
 fn totals(run: Outing) -> Totals {
+  claim result.are_of(run)
+  claim every start: Int, track_rate: Int, fuel_rate: Int, worth: Int {
+    if run.is_steady(start, track_rate, fuel_rate, worth) {
+      result.is_steady(start, track_rate, fuel_rate, worth)
+    }
+  } by {
+    if run.is_steady(start, track_rate, fuel_rate, worth) {
+      spec (at_refuel, rate) = (start - worth + track_rate * run.out_lap, track_rate + fuel_rate)
+      prove result.is_on(at_refuel, rate) by { line_totals(run, result, at_refuel, rate) }
+    }
+  }
+
   Outing { out_lap, laps } = run
   count = laps.size
   places = laps.sum(lap => lap.number - out_lap)
@@ -63,6 +86,14 @@ data Slope { ms: Int, laps: Int }
 
 // The least-squares slope of three parallel lines, one through each run.
 fn common_slope(a: Totals, b: Totals, c: Totals) -> Slope {
+  claim every track_rate: Int, fuel_rate: Int {
+    if a.has_slope(track_rate + fuel_rate)
+        and b.has_slope(track_rate + fuel_rate)
+        and c.has_slope(track_rate + fuel_rate) {
+      result.ms == (track_rate + fuel_rate) * result.laps
+    }
+  }
+
   Slope {
     ms: a.trend * b.count * c.count + b.trend * a.count * c.count + c.trend * a.count * b.count,
     laps: a.spread * b.count * c.count
@@ -87,6 +118,14 @@ fn Totals.mean_ms_like(self, other: Totals, slope: Slope) -> Int {
 // last division, toward zero.
 fn gain_ms(before: Totals, trial: Totals, after: Totals, slope: Slope) -> Int {
   require before.out_lap < after.out_lap and slope.laps > 0
+  claim every start: Int, track_rate: Int, fuel_rate: Int, worth: Int {
+    if before.is_steady(start, track_rate, fuel_rate, 0)
+        and trial.is_steady(start, track_rate, fuel_rate, worth)
+        and after.is_steady(start, track_rate, fuel_rate, 0)
+        and slope.ms == (track_rate + fuel_rate) * slope.laps {
+      result == worth
+    }
+  }
 
   span = after.out_lap - before.out_lap
   expected = before.at_full_load(slope) * after.count * (after.out_lap - trial.out_lap)
@@ -123,8 +162,60 @@ fn margin_ms(before: Outing, trial: Outing, after: Outing, slope: Slope) -> Int 
 // ## What the claims mean
 
 // Its times move by one amount for each lap of the day, and by another for each since the refuel.
-pub spec fn Outing.is_steady(self, start_ms: Int, track_rate: Int, fuel_rate: Int) -> Bool {
+// Its setup takes `worth` off each of them.
+pub spec fn Outing.is_steady(
+  self,
+  start_ms: Int,
+  track_rate: Int,
+  fuel_rate: Int,
+  worth: Int,
+) -> Bool {
   every lap in @laps {
-    lap.ms == start_ms + track_rate * lap.number + fuel_rate * (lap.number - @out_lap)
+    lap.ms == start_ms - worth + track_rate * lap.number + fuel_rate * (lap.number - @out_lap)
   }
+}
+
+spec fn Totals.is_steady(self, start_ms: Int, track_rate: Int, fuel_rate: Int, worth: Int) -> Bool {
+  @is_on(start_ms - worth + track_rate * @out_lap, track_rate + fuel_rate)
+}
+
+spec fn Totals.is_on(self, start_ms: Int, ms_per_lap: Int) -> Bool {
+  opaque
+  @ms == start_ms * @count + ms_per_lap * @places and @has_slope(ms_per_lap)
+}
+
+spec fn Totals.are_of(self, run: Outing) -> Bool {
+  opaque
+  Outing { out_lap, laps } = run
+  @out_lap == out_lap
+    and @count == laps.size
+    and @places == laps.sum(lap => lap.number - out_lap)
+    and @ms == laps.sum(lap => lap.ms)
+    and @spread
+      == @count * laps.sum(lap => (lap.number - out_lap) * (lap.number - out_lap))
+        - @places * @places
+    and @trend == @count * laps.sum(lap => (lap.number - out_lap) * lap.ms) - @places * @ms
+}
+
+spec fn Totals.has_slope(self, ms_per_lap: Int) -> Bool { @trend == ms_per_lap * @spread }
+
+proof fn line_sums(laps: [CleanLap], out_lap: Int, start_ms: Int, ms_per_lap: Int) {
+  require every lap in laps { lap.ms == start_ms + ms_per_lap * (lap.number - out_lap) }
+  claim laps.sum(lap => lap.ms)
+    == start_ms * laps.size + ms_per_lap * laps.sum(lap => lap.number - out_lap)
+  claim laps.sum(lap => (lap.number - out_lap) * lap.ms)
+    == start_ms * laps.sum(lap => lap.number - out_lap)
+      + ms_per_lap * laps.sum(lap => (lap.number - out_lap) * (lap.number - out_lap))
+
+  if laps.size > 0 {
+    line_sums(laps[..laps.size - 1], out_lap, start_ms, ms_per_lap)
+  }
+}
+
+proof fn line_totals(run: Outing, sums: Totals, start_ms: Int, ms_per_lap: Int) {
+  require sums.are_of(run)
+  require every lap in run.laps { lap.ms == start_ms + ms_per_lap * (lap.number - run.out_lap) }
+  claim sums.is_on(start_ms, ms_per_lap)
+
+  line_sums(run.laps, run.out_lap, start_ms, ms_per_lap)
 }

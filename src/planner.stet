@@ -153,6 +153,9 @@ fn Situation.laps_supplied(self, run_count: Size) -> Size {
 // refueled for each on a day that refuels.
 fn Situation.laps_in_time(self, setups: [Setup]) -> Int {
   claim result * @brief.lap_ms <= @ms_left
+  claim if not setups.is_empty() and @brief.needs_refuel(@supplies) {
+    60_000 * @brief.refuel_minutes() + result * @brief.lap_ms <= @ms_left
+  }
 
   var minutes = 0
   for i, next in setups {
