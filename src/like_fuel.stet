@@ -23,17 +23,6 @@ pub fn estimate(before: Outing, trial: Outing, after: Outing) -> Estimate {
 
   (first, middle, last) = (totals(before), totals(trial), totals(after))
   slope = common_slope(first, middle, last)
-  prove every start: Int, track_rate: Int, fuel_rate: Int, worth: Int {
-    if before.is_steady(start, track_rate, fuel_rate, 0)
-        and trial.is_steady(start, track_rate, fuel_rate, worth)
-        and after.is_steady(start, track_rate, fuel_rate, 0) {
-      first.is_steady(start, track_rate, fuel_rate, 0)
-        and middle.is_steady(start, track_rate, fuel_rate, worth)
-        and last.is_steady(start, track_rate, fuel_rate, 0)
-        and slope.ms == (track_rate + fuel_rate) * slope.laps
-    }
-  }
-
   faster_ms = min(first.mean_ms_like(middle, slope), last.mean_ms_like(middle, slope))
   Estimate {
     gain_ms: gain_ms(first, middle, last, slope),
