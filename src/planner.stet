@@ -2,8 +2,7 @@
 //
 // A comparison is three runs: baseline, trial, baseline. The planner starts one only if all of it
 // fits the fuel, the tires, the time and the runs that are left, and makes the runs shorter if that
-// helps. On a day that refuels, each run starts with the day's load, so only that run has to fit
-// it.
+// helps. On a day that refuels, the fuel only has to last for one run at a time.
 import ./brief { Brief }
 import ./runs { Run, Trial, max_runs, min_clean_laps, untimed_laps }
 import ./setup { Setup }

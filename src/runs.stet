@@ -64,7 +64,11 @@ pub fn Run.clean_laps(self) -> List<CleanLap> {
 
 // On a day that refuels, every run starts from the load, so its refuel came just before its out
 // lap.
-pub fn Run.outing(self) -> Outing { Outing { out_lap: @out_lap, laps: @clean_laps() } }
+pub fn Run.outing(self) -> Outing {
+  claim result.laps == @clean_laps()
+
+  Outing { out_lap: @out_lap, laps: @clean_laps() }
+}
 
 pub fn Run.is_usable(self) -> Bool {
   claim result == (@laps.count(lap => not lap.obstructed) >= 3)
