@@ -37,6 +37,29 @@ call $day/report
 More wing looked 100 ms faster, but the track had gained 250. So the report rejects it with a
 `gain_ms` of -150, and the next step is to reverse, and try the wing at 4.
 
+### A day that refuels
+A team that fills the car to the same load before every run says so with `refuel`:
+
+```sh
+day=$url/days/$(call $url/days --json '{
+  "name": "Spa", "closes_at": "2100-01-01T17:00:00Z", "lap_ms": 90000, "fuel_per_lap_ml": 2000,
+  "supplies": {"fuel_ml": 20000, "tire_laps": 100}, "refuel": {"to_ml": 20000, "minutes": 3},
+  "settings": [{"name": "wing", "value": 5, "min": 5, "max": 6, "step": 1, "change_minutes": 4}]
+  }' | cut -d '"' -f 4)
+
+call $day/runs --json '{"step": 1, "laps": [{"time_ms": 89930}, {"time_ms": 89860}, {"time_ms": 89790}]}'
+call $day/changes --json '{"step": 2}'   # the wing is now at 6, and the car needs 10000 ml
+call $day/refuels --json '{"step": 3}'
+call $day/runs --json '{"step": 4, "laps": [{"time_ms": 93000, "obstructed": true},
+  {"time_ms": 89840}, {"time_ms": 89770}, {"time_ms": 89700}]}'
+call $day/changes --json '{"step": 5}'
+call $day/refuels --json '{"step": 6}'
+call $day/runs --json '{"step": 7, "laps": [{"time_ms": 89820}, {"time_ms": 89750}, {"time_ms": 89680}]}'
+call $day/report
+```
+The trial lies 30 ms below the line between the baseline runs, but only because its heaviest lap was
+obstructed. At like fuel it's slower, so the report rejects it with a `gain_ms` of -30.
+
 ## Routes
 `POST /join` and `POST /login` take a `name` and a `password`, and give a token. `POST /logout` and
 `DELETE /me` end a session and an account, and `GET /healthz` says that the server is up. The rest
@@ -44,15 +67,16 @@ need a token. Whoever creates a day is its engineer, and may do every job on it.
 
 | Route | Who | Body, or what it shows |
 |-|-|-|
-| `POST /days` | anyone | As above. Optional: `timed_laps` per run (5), `min_gain_ms` (50), and a setting's `try_first` (`up` or `down`) |
+| `POST /days` | anyone | As above. Optional: `timed_laps` per run (5), `min_gain_ms` (50), `refuel`, and a setting's `try_first` (`up` or `down`) |
 | `GET /days` | anyone | Your days. Pass a page's `next` as `?from=` |
-| `GET /days/:id` | crew | The day's settings and supplies |
+| `GET /days/:id` | crew | The day's settings, supplies and any `refuel` |
 | `DELETE /days/:id` | engineer | |
 | `GET /days/:id/crew` | crew | Their ids, names and roles |
 | `POST /days/:id/crew` | engineer | `name`, and a `role` of `mechanic` or `timekeeper` |
 | `DELETE /days/:id/crew/:member_id` | engineer, or that member | |
-| `GET /days/:id/next` | crew | The current step. The next five routes reply with it too |
+| `GET /days/:id/next` | crew | The current step. The next six routes reply with it too |
 | `POST /days/:id/changes` | mechanic | `step` |
+| `POST /days/:id/refuels` | mechanic | `step` |
 | `POST /days/:id/stops` | mechanic | `step`, and the `supplies` that the car has now. Optional: `withdraw_run` (false) |
 | `POST /days/:id/runs` | timekeeper | `step`, and the timed `laps` in order, without the out lap and in lap |
 | `POST /days/:id/marks` | timekeeper | `run`, `lap` and `obstructed`, to correct a lap afterward. Both count from 1 |
@@ -62,23 +86,28 @@ need a token. Whoever creates a day is its engineer, and may do every job on it.
 
 A step's `action` is one of these. Reporting a step that has passed gets 409.
 - `change`: make the `adjustments`, which take `minutes`.
+- `refuel`: bring the fuel to `to_ml` by adding `add_ml`, or draining it if it's negative, which takes
+  `minutes`. It has the `purpose` and `testing` of its run. On a day that refuels, it comes before
+  every run and after any change for it, unless the fuel on record is exactly the load.
 - `run`: drive `laps`, of which `timed_laps` are timed. Its `purpose` is `opening_baseline`, `trial`
   or `closing_baseline`. `testing` has the change, and a `decision` of `new_setting`, `continue`,
   `reverse` or `repeat`.
-- `stop`: refuel or change tires, to at least `min_fuel_ml` and `min_tire_laps`.
+- `stop`: refuel or change tires, to at least `min_fuel_ml` and `min_tire_laps`. On a day that
+  refuels it's only for tires, and `min_fuel_ml` is 0.
 - `finish`: the car is on its best setup, and the `reason` is `all_tested`, `out_of_time`, or
   `out_of_runs` if another comparison would take the day past 500 runs.
 
 A stop that's reported on a `run` step gets 409 `run_pending`, and changes nothing. Submit the laps
 first, or send `"withdraw_run": true` if the run wasn't driven. The field has no effect on other steps.
 Every stop that's taken moves the day on one step. If a change was under way, the new step asks for
-that same change, which is confirmed by the new number.
+that same change, which is confirmed by the new number. If a refuel was, the day is planned afresh.
 
 Marks and closing times name no step, so a delayed copy of one could undo its correction. If you may
 retry one, send an `idempotency-key` header, with a new value for each request and the same value for
 its retries. For 24 hours, a retry then gets the first reply and changes nothing.
 
-An engineer can have 200 days, and a day 50 people, 100 settings and 500 runs of 60 laps.
+An engineer can have 200 days, and a day 50 people, 100 settings and 500 runs of 60 laps. A refuel's
+`to_ml` has to cover five laps and is at most 1000000, and its `minutes` are from 0 to 1440.
 
 ## How it decides
 - **A comparison is three runs:** baseline, trial, baseline. The gain is how far the trial lies below
@@ -108,6 +137,24 @@ An engineer can have 200 days, and a day 50 people, 100 settings and 500 runs of
   stay in the report. An accepted change that isn't kept is tried again on the best setup, as a
   `repeat` with a new line, if its setting still has its `from` value there.
 
+### On a day that refuels
+- **A refuel doesn't break a comparison,** and its minutes don't count toward a pause. Each run has to
+  fit the load, so five laps on a tank are enough. The whole comparison has to fit the tires and the
+  time, with its changes and each refuel that's still to be made, one after the other.
+- **Runs are compared at like fuel.** The car gets lighter through a run, so its mean time depends on
+  which laps count. One slope is fitted to the clean laps within the three runs, by least squares, and
+  each run is moved along it to the same lap since its refuel. The gain is how far the trial then lies
+  below the straight line between the baselines. Beating both baseline runs outright, and the check on
+  a shared one, use those moved times too. Where the same laps count in all three runs, the gain is
+  the same as on any other day.
+- **The margin** has the scatter of the laps about that slope, and the doubt in the slope itself. That
+  grows with how far the trial's laps are from those that count in its baseline runs.
+- **The correction is a straight line, and the same for both setups.** It's off if different laps
+  count and the times curve through a run, as on cold tires, or if the change alters how fast they
+  fall. That widens the margin, but may not be covered by it. Times are whole milliseconds, so a rate
+  that isn't whole can leave a small error too. The load is taken on trust, and so is that each run's
+  laps are listed from its first. So mark a bad lap as obstructed, and don't leave it out.
+
 ## What's proved
 The numbers are those of the rules in NOTES.md. These hold for every call that returns. A panic fails
 its request, and saves nothing. The proofs take the library's store, sign-in and JSON on trust, and
@@ -125,6 +172,9 @@ that a route passes on the values that it was sent is only tested.
 - If lap times drift by the same amount each lap, a comparison gives the change's exact worth. So on
   such a track, no change is accepted unless it's really faster (4). A slower change can be accepted
   if the drift curves, or goes on while the car stands still.
+- On a day that refuels, that also holds if times move by a second steady amount for each lap since
+  the refuel, whichever laps are obstructed and however long the runs are (14). Both amounts are in
+  whole milliseconds. That the margin is then 0 is only tested.
 - A line's gain lies between the least and the most that its comparisons found.
 - A line of the report is never accepted if one of its own comparisons found the change no faster, or
   if a baseline run that closes one and opens the next isn't 1 ms slower than the line between their
@@ -146,15 +196,21 @@ that a route passes on the values that it was sent is only tested.
 
 **Steps**
 - Every proposed run fits the whole laps of fuel and tire life on record (3), and a trial is planned
-  only with enough for a baseline run after it. Each submitted lap comes off that record, with the out
-  lap and in lap.
+  only with enough for a baseline run after it, counting any refuel between them. Each submitted lap
+  comes off that record, with the out lap and in lap.
+- On a day that refuels, a run is proposed only with exactly the load on record (13), and a stop is
+  planned only with under 15 laps left in the tires. A refuel is planned only with the tires, time and
+  room for a run after it. That a comparison starts whenever it fits is only tested.
+- A refuel's `add_ml` brings the fuel on record to the load. Confirming it sets that load and leaves
+  the tires alone. After a usable run, it ends the stint only if there was a pause of over 30 minutes
+  besides its own. That the run after it gets the same allowance is only tested.
 - A run is planned only if the day has room to record it, and a trial only with room for one more.
 - Every value in the mechanics' `adjustments` is in its setting's range, and so are the car's setup
   and every run's (5).
 - A `finish` is planned only with the car on its best setup. That a day gets there is only tested.
-- A change or a run is taken only for the current step, and moves the saved day on, so it can't be
-  taken twice. No route takes a day back a step, or removes or rewrites one of its runs, other than by
-  marking laps or deleting the day (6). That what's saved survives a crash is only tested.
+- A change, a refuel or a run is taken only for the current step, and moves the saved day on, so it
+  can't be taken twice. No route takes a day back a step, or removes or rewrites one of its runs, other
+  than by marking laps or deleting the day (6). That what's saved survives a crash is only tested.
 - A stop too is taken only for the current step, and moves the day on. The fuel and tires on record
   change only as a step passes, so an earlier reading never replaces a later one (11).
 - A proposed run stays the current step until a run is recorded, or a stop report withdraws it (10).
@@ -162,16 +218,16 @@ that a route passes on the values that it was sent is only tested.
 **The crew** (7)
 - A day is opened only for a caller who is on its crew. Anyone else gets one and the same refusal from
   it, whether or not the day exists. That no other reply gives a day away is only tested.
-- Besides the engineer, only a mechanic can confirm a change or report a stop, and only a timekeeper
-  can submit or mark laps. Only the engineer can move the closing time, delete the day or choose the
-  crew, though anyone else may leave. The proof about deleting and the crew rests on each day's having
-  one engineer, which every route keeps true.
+- Besides the engineer, only a mechanic can confirm a change or a refuel or report a stop, and only a
+  timekeeper can submit or mark laps. Only the engineer can move the closing time, delete the day or
+  choose the crew, though anyone else may leave. The proof about deleting and the crew rests on each
+  day's having one engineer, which every route keeps true.
 
 ## What's tested, or checked as it runs
 - **Tested:** the choice of the next setting, the margins, the time that a comparison needs, and the
   replies' contents. So is that acknowledged steps survive crashes, full disks and simultaneous
   reports, and that each route serves each role whose job it is. The largest day is run through the
-  built server.
+  built server, with refuels and without.
 - **Tested on random days with late marks:** a mark removes a change only by spoiling one of its runs
   or overturning an acceptance under it, and never merges two lines. Such a day still ends on its best
   setup, with each change that's undecided, or accepted and not kept, tried again where it applies.
@@ -182,7 +238,13 @@ that a route passes on the values that it was sent is only tested.
   slower change was accepted, estimates were off by under 50 ms on average, and about 4 days in 5
   ended on the best setup. About 1 day in 25 kept a change that did nothing, since the margin covers
   the scatter of laps, and not the curve of the drift.
+- **Tested on days that refuel:** on random laps, the gain and an outright win are the plain line's
+  where the same laps count, and an outright win is exact on a steady track. Luck alone passes the
+  margin about once in 70 comparisons, however far the trial is moved. On 200 simulated ten-hour
+  days, no slower change was accepted, estimates were off by under 50 ms on average, and over 9 days
+  in 10 ended on the best setup. About 1 day in 11 kept a change that did nothing.
 - **Checked on every write, and not proved:** the limits on days and people. The rules on who changes
   a day or its crew, and that a day keeps its runs, are checked there too.
-- **Checked when a saved day is read:** its setups are in range, its runs are in order, and its trials
-  were run with the adjustments that they name. A day that fails those can't be read.
+- **Checked when a saved day is read:** its setups are in range, its runs are in order, its trials
+  were run with the adjustments that they name, and a proposed run has the load if the day refuels. A
+  day that fails those can't be read.
