@@ -1,10 +1,10 @@
 # Notes
 
 ## Open questions about the spec
-- **Should a refuel that's confirmed early leave time for a longer run?** It does, as a quick change
-  does, since the run is planned when the refuel is confirmed. The refueling ticket's case 6 is on
-  the edge: with a full 41 minutes left its run would have 6 laps, and with 1 ms less it has the 5
-  that the ticket gives.
+- **Should the engineer be able to change the load while a run is proposed?** Another `to_ml` then
+  gets 409 `run_pending`, though the ticket names no such refusal. The run would be left without the
+  day's load (13), and neither it (10) nor the fuel on record (16) may be touched. To take the new
+  load from the next run on, rule 13 would have to mean the load when the run was planned.
 
 ## Rules that must always hold
 1. A change is accepted only after it has been compared with baseline runs on both sides of it.
@@ -24,7 +24,10 @@
 13. On a day that refuels, a run is proposed only with exactly the day's load on record, and it fits
     that fuel and the tires.
 14. Fuel that burns steadily, on a track that changes steadily, never makes a slower change look
-    faster, whichever laps are obstructed.
+    faster, whichever laps are obstructed. So runs on different loads are never compared.
+15. Only the engineer can change the load, and a request that's refused changes nothing.
+16. Changing the load leaves the report, the recorded runs, and the fuel and tires on record as they
+    were.
 
 ## Other rules
 - A run ends when its laps are submitted, however long ago it was driven.
@@ -35,7 +38,8 @@
 - A pause is the time since a run was submitted, less the listed minutes of the change and of each
   refuel that has been confirmed since, and a typical lap's time for each lap since. It's measured
   from the last run, and from the last usable one. A change that was made and undone since that run
-  counts as part of the pause.
+  counts as part of the pause. A refuel counts for the minutes that its step listed, even if the day's
+  have changed since.
 - If the car does more laps than its fuel or tires were thought to allow, the run is recorded and
   it's taken to have none left.
 - If a late mark overturns an acceptance, the changes that were tested on top of it leave the report,
@@ -48,14 +52,17 @@
 - A step is planned when the one before it is reported. A change, a refuel or a run then stands
   until it's answered, even past closing time, since it may be under way. A run that isn't driven is
   withdrawn by reporting a stop with `withdraw_run`, and a refuel by reporting any stop.
-- A refuel may not be followed by the run that it named, if marks, a pause or the time left have
-  changed the plan. The load then stays in the car for the next run, even through a change.
+- A refuel that's confirmed early may leave time for a longer run, as a quick change does.
+- A refuel may not be followed by the run that it named, if marks, a pause, a new load or the time
+  left have changed the plan. The fuel then stays in the car for the next run, even through a change.
+- Another `to_ml` breaks off a comparison that's under way, even if it's changed back before a run.
+- A `to_ml` that doesn't cover five laps gets 400, before any `no_refuel` or `run_pending`.
 - A stop for tires is asked for only if there's time for a comparison after it. That counts a refuel
   before its first run, unless the car has the load already.
 - `"refuel": null` gets 400, as null does for a day's other optional fields.
 - A day that an earlier build saved keeps its current step, though its report follows today's rules.
-  So a `finish` can have the car on a setup that's no longer the best, until a mark, a stop or a
-  closing time plans it again.
+  So a `finish` can have the car on a setup that's no longer the best, until a mark, a stop, a
+  closing time or a new load plans it again.
 - Taking a mark back doesn't withdraw a change, a refuel or a run, even one that the mark caused.
 - An undecided change whose gain is under half its margin is repeated only when no other setting
   can be tried. If other changes were compared on its baseline meanwhile, it starts afresh, as a
