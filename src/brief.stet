@@ -1,4 +1,4 @@
-// What the engineer says about a test day before it begins.
+// What the engineer says about a test day. The closing time and the load can be changed later.
 import json { Json }
 import ./setup { Minutes, Name, Settings, Setup }
 import ./supplies { FuelPerLap, Milliliters, Supplies }
@@ -10,6 +10,10 @@ pub type MinGainMs = Int where 1 <= it <= 60_000
 // The car is filled or drained to the load `to_ml` before every run, which takes `minutes`.
 pub data Refuel is Json { to_ml: Milliliters, minutes: Minutes }
 
+pub fn Refuel.covers_five_laps(self, fuel_per_lap_ml: FuelPerLap) -> Bool {
+  @to_ml >= 5 * fuel_per_lap_ml
+}
+
 pub data Brief {
   name: Name,
   closes_at: Moment,  // when the track closes
@@ -20,7 +24,7 @@ pub data Brief {
   settings: Settings,
   refuel: Refuel? = none,
 }
-  where if refuel is some(load) { load.to_ml >= 5 * fuel_per_lap_ml } else { true },
+  where if refuel is some(load) { load.covers_five_laps(fuel_per_lap_ml) } else { true },
     "needs a refuel whose to_ml covers five laps"
 
 pub Brief is Json { null_is_none = false }

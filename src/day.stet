@@ -4,7 +4,7 @@
 // refused, and can't be taken for the next one.
 import error
 import server/store
-import ./brief { Brief }
+import ./brief { Brief, Refuel }
 import ./planner { Situation, Step }
 import ./runs { Laps, Run, max_runs, untimed_laps }
 import ./setup { Setup }
@@ -56,6 +56,11 @@ pub type Day {
   // The fuel and tires on record change only as a step passes, so a late report can't change them.
   claim every method {
     @progress.supplies == old @progress.supplies or @step_number > old @step_number
+  }
+  // A new load starts a new stint, so runs on different loads are never compared.
+  claim every method {
+    @progress.brief.refuel?.to_ml == (old @progress.brief.refuel)?.to_ml
+      or @progress.stint > old @progress.stint
   }
   // No run is ever lost or rewritten.
   claim every method { runs.are_kept(old @progress.runs, @progress.runs) }
@@ -185,7 +190,9 @@ pub fn Day.record_stop(
   claim if (old @step) is :change(_, _) { @step == old @step }
 
   @check_is_current(step_number)
-  if @step is :run(_, _) and not withdraw_run { fail run_pending() }
+  if @step is :run(_, _) and not withdraw_run {
+    fail run_pending("submit its laps first, or withdraw the run by setting withdraw_run to true")
+  }
 
   @progress.supplies = supplies
   @progress.stint += 1
@@ -254,6 +261,50 @@ pub fn Day.set_closing_time(edit self, closes_at: Moment, now: Moment) {
   @reconsider(now)
 }
 
+// Lap times jump with the load, so no comparison spans a change of it. A proposed run needs the
+// day's load and may have been driven already, so while there is one, only the minutes can change.
+pub fn Day.set_load(edit self, load: Refuel, now: Moment) {
+  claim succeeds
+    == (load.to_ml >= 5 * old @progress.brief.fuel_per_lap_ml
+      and (old @progress.brief.refuel) is some(was)
+      and (load.to_ml == was.to_ml or (old @step) is not :run(_, _)))
+  claim if fails or (old @progress.brief.refuel) == load { identical(self, old self) }
+
+  // The runs, the car and its supplies are left alone, and so is any work that's under way.
+  claim if succeeds {
+    @progress == Progress {
+      ..old @progress,
+      brief: Brief { ..old @progress.brief, refuel: load },
+      stint: @progress.stint,
+    }
+  }
+
+  claim if (old @step) is :change(_, _) | :refuel(_) | :run(_, _) {
+    is_on_same_step(self, old self)
+  }
+
+  // Any other step moves on just if the plan is different.
+  claim @step_number == old @step_number + if @step == old @step { 0 } else { 1 }
+
+  if not load.covers_five_laps(@progress.brief.fuel_per_lap_ml) {
+    fail error.bad_request("to_ml has to cover five laps")
+  }
+
+  previous =
+    @progress.brief.refuel else fail error.conflict("this day doesn't refuel", code: "no_refuel")
+  if load == previous { return }
+  if load.to_ml != previous.to_ml {
+    if @step is :run(_, _) {
+      fail run_pending("submit its laps first, and then change the load")
+    }
+
+    @progress.stint += 1
+  }
+
+  @progress.brief.refuel = load
+  @reconsider(now)
+}
+
 // Plans again on new facts. A change, a refuel or a run may be under way already, so those stand,
 // and the facts are taken into the step after them.
 fn Day.reconsider(edit self, now: Moment) {
@@ -276,11 +327,8 @@ fn wrong_step() -> error.Error {
   error.conflict("this step asks for something else", code: "wrong_step")
 }
 
-fn run_pending() -> error.Error {
-  error.conflict(
-    "this step is a run: submit its laps first, or withdraw the run by setting withdraw_run to true",
-    code: "run_pending",
-  )
+fn run_pending(advice: Literal) -> error.Error {
+  error.conflict("this step is a run: {advice}", code: "run_pending")
 }
 
 fn Progress.add_run(edit self, trial: runs.Trial?, take laps: Laps, now: Moment) {

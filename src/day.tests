@@ -201,6 +201,69 @@ test "a load that was put in for one run is used by the next, if the plan change
   expect day.step is :run(7, _) and day.step.aim()?.purpose == :opening_baseline
 }
 
+const usual_load = Refuel { to_ml: 20_000, minutes: 3 }
+const light_load = Refuel { to_ml: 12_000, minutes: 2 }
+
+// The car starts with the usual load, so step 1 is a run.
+fn loaded_day() -> Day { refuel_day_closing_in(8h, 20_000) }
+
+test "a new load starts the comparison again, once the change that's under way is made" {
+  runs_before = each(1, 2)
+  var day = loaded_day()
+  for _ in 0..runs_before { day.drive(90_000) }
+  before = copy day
+  day.set_load(light_load, now)
+  expect day.step == before.step and day.step_number == before.step_number
+
+  while day.step is :change(_, _) { day.confirm_change(day.step_number, now) }
+  expect day.step is :refuel(planner.Aim { purpose: :opening_baseline, .. })
+  for time_ms in [89_760, 89_790, 89_760] { day.drive(time_ms) }
+  [change] =
+    findings.review(day.progress.brief, day.progress.runs).changes else panic("there's one change")
+  expect change.comparisons.map(it => it.before) == [runs_before] and change.worth.gain_ms == -30
+}
+
+test "a closing baseline run on the old load doesn't open a comparison on the new one" {
+  var day = loaded_day()
+  for time_ms in [90_000, 91_000, 90_000] { day.drive(time_ms) }
+  expect day.step.aim()?.purpose == :trial
+  day.set_load(light_load, now)
+  day.confirm_change(day.step_number, now)
+  expect day.step is :change([5, -3], _) and day.step.aim()?.purpose == :opening_baseline
+}
+
+test "new minutes for the same load break no comparison, and can be set on any step" {
+  var day = loaded_day()
+  for minutes in 4..=10 {
+    before = copy day
+    day.set_load(Refuel { ..usual_load, minutes }, now)
+    expect day.step == before.step and day.step_number == before.step_number
+    match copy day.step {
+      :change(_, _) => day.confirm_change(day.step_number, now)
+      :refuel(_) => day.confirm_refuel(day.step_number, now)
+      else => day.drive(if day.progress.car == [6, -3] { 89_700 } else { 90_000 })
+    }
+  }
+
+  expect day.baseline() == [6, -3]
+}
+
+test "another load is refused while a run is proposed" {
+  var day = loaded_day()
+  expect day.set_load(Refuel { to_ml: each(19_999, 20_001), minutes: 2 }, now) fails e
+    and e.code == "run_pending"
+  expect day == loaded_day()
+}
+
+test "the figures that a day already has change nothing, even if its plan is out of date" {
+  var day = Day(samples.refuel_brief(), Supplies { fuel_ml: 20_000, tire_laps: 14 }, now)
+  before = copy day
+  day.set_load(usual_load, now + 8h)
+  expect day == before and day.step == :stop
+  day.set_load(light_load, now + 8h)
+  expect day.step == :finish(:out_of_time) and day.step_number == 2
+}
+
 fn day_of_spoiled_runs(count: Size) -> Day {
   light = Brief { ..samples.sample_brief(), fuel_per_lap_ml: 1 }
   var day = Day(light, Supplies { fuel_ml: 9_000, tire_laps: 9_000 }, now)

@@ -30,7 +30,7 @@ pub data Trial { decision: Decision, adjustment: Adjustment }
 pub data Run {
   setup: Setup,
   trial: Trial?,  // none for a baseline run
-  stint: Size,    // Runs are compared only within a stint, which a stop or a long pause ends.
+  stint: Size,    // No comparison spans two stints. A stop, a long pause or a new load ends one.
   out_lap: Size,  // how many laps the car had driven that day before this run
   laps: Laps,     // the timed ones
   ended_at: Moment,
