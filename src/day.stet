@@ -26,6 +26,8 @@ pub type Day {
   pub readonly progress: Progress,
   pub readonly step_number: Int,
   pub readonly step: Step,
+  // what a refuel step asks for, if the day's figures have been changed since it was planned
+  standing_refuel: Refuel? = none,
 }
   // A proposed run always fits the whole laps of fuel and tire life that remain.
   claim if @step is :run(laps, _) {
@@ -37,6 +39,8 @@ pub type Day {
     @progress.supplies.fuel_ml == load.to_ml
   }
   claim if @step is :refuel(_) { @progress.brief.refuel is not none }
+  // Every other refuel has the day's figures.
+  claim if @standing_refuel is not none { @step is :refuel(_) }
   // No setting is ever out of its range, or asked to be.
   claim if @step is :change(wanted, _) { @progress.brief.allows(wanted) }
   claim @progress.brief.allows(@progress.car)
@@ -72,6 +76,11 @@ pub fn Day.new(take brief: Brief, supplies: Supplies, now: Moment) -> Day {
   Day { step: progress.next_step(now), step_number: 1, progress }
 }
 
+// The figures that a refuel step was planned with.
+pub fn Day.planned_refuel(self) -> Refuel {
+  @standing_refuel else @progress.brief.refuel else panic("only a day with a load refuels")
+}
+
 pub fn Day.confirm_change(edit self, step_number: Int, now: Moment) {
   claim succeeds == (step_number == old @step_number and (old @step) is :change(_, _))
   claim if succeeds { @step_number == step_number + 1 } else { identical(self, old self) }
@@ -95,10 +104,10 @@ pub fn Day.confirm_refuel(edit self, step_number: Int, now: Moment) {
   claim succeeds == (step_number == old @step_number and (old @step) is :refuel(_))
   claim if succeeds { @step_number == step_number + 1 } else { identical(self, old self) }
 
-  // The car now has the day's load, and the tires and the setup that it had.
+  // The car now has the load that was asked for, and the tires and the setup that it had.
   claim if succeeds {
-    @progress.brief.refuel is some(load)
-      and @progress.supplies == Supplies { ..old @progress.supplies, fuel_ml: load.to_ml }
+    @progress.supplies
+        == Supplies { ..old @progress.supplies, fuel_ml: (old self).planned_refuel().to_ml }
       and @progress
         == Progress { ..old @progress, supplies: @progress.supplies, stint: @progress.stint }
   }
@@ -113,8 +122,8 @@ pub fn Day.confirm_refuel(edit self, step_number: Int, now: Moment) {
 
   @check_is_current(step_number)
   if @step is not :refuel(_) { fail wrong_step() }
-  load = @progress.brief.refuel else panic("only a day with a load refuels")
-  @progress.supplies.fuel_ml = load.to_ml
+  @progress.supplies.fuel_ml = @planned_refuel().to_ml
+  @standing_refuel = none
   @progress.end_stint_if_paused(now)
   @step = @progress.next_step(now)
   @step_number += 1
@@ -195,6 +204,7 @@ pub fn Day.record_stop(
   }
 
   @progress.supplies = supplies
+  @standing_refuel = none
   @progress.stint += 1
 
   // The mechanics may be halfway through a change, so the next step asks for it again.
@@ -301,6 +311,8 @@ pub fn Day.set_load(edit self, load: Refuel, now: Moment) {
     @progress.stint += 1
   }
 
+  // The mechanics may be halfway through a refuel, so its step mustn't come to mean another load.
+  if @step is :refuel(_) and @standing_refuel is none { @standing_refuel = previous }
   @progress.brief.refuel = load
   @reconsider(now)
 }
@@ -412,5 +424,7 @@ spec fn is_long_pause(progress: Progress, since: Run, laps: Int, now: Moment) ->
 }
 
 spec fn is_on_same_step(day: Day, other: Day) -> Bool {
-  day.step == other.step and day.step_number == other.step_number
+  day.step == other.step
+    and day.step_number == other.step_number
+    and (day.step is not :refuel(_) or day.planned_refuel() == other.planned_refuel())
 }

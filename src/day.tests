@@ -255,6 +255,27 @@ test "another load is refused while a run is proposed" {
   expect day == loaded_day()
 }
 
+test "a refuel that's under way keeps its figures, and is followed by one to the new load" {
+  var day = refuel_day_closing_in(8h, 12_000)
+  for load in [Refuel { to_ml: 30_000, minutes: 5 }, light_load] {
+    day.set_load(load, now)
+    expect day.step_number == 1 and day.planned_refuel() == usual_load
+  }
+
+  day.confirm_refuel(1, now)
+  expect day.progress.supplies.fuel_ml == 20_000
+  expect day.step is :refuel(_) and day.planned_refuel() == light_load
+  day.confirm_refuel(2, now)
+  expect day.progress.supplies.fuel_ml == 12_000 and day.step is :run(6, _)
+}
+
+test "a stop withdraws a refuel to the old load" {
+  var day = refuel_day_closing_in(8h, 6_000)
+  day.set_load(light_load, now)
+  day.record_stop(1, day.progress.supplies, now)
+  expect day.step is :refuel(_) and day.planned_refuel() == light_load
+}
+
 test "the figures that a day already has change nothing, even if its plan is out of date" {
   var day = Day(samples.refuel_brief(), Supplies { fuel_ml: 20_000, tire_laps: 14 }, now)
   before = copy day

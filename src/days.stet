@@ -10,6 +10,7 @@ import ./state { database, Role }
 import ./supplies { Supplies }
 
 pub fn add_routes(edit router: http.Router<Text>) {
+  // allow(mass-assignment): the engineer sets both of a refuel's figures
   router.write("POST /days", create)
   router.read("GET /days", list)
   router.read("GET /days/:id", show)

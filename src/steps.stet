@@ -123,9 +123,10 @@ fn action(day: Day) -> Action {
       and outing.timed_laps + 2 == outing.laps
   }
 
-  // What the mechanics add, or drain if it's negative, brings the fuel on record to the load.
+  // What the mechanics add, or drain if it's negative, brings the fuel on record to the load that
+  // confirming the step will record.
   claim if result is :refuel(fueling) {
-    day.progress.brief.refuel?.to_ml == fueling.to_ml
+    day.planned_refuel().to_ml == fueling.to_ml
       and day.progress.supplies.fuel_ml + fueling.add_ml == fueling.to_ml
   }
 
@@ -145,7 +146,7 @@ fn action(day: Day) -> Action {
       minutes: brief.change_minutes(car, wanted),
     })
     :refuel(_) => {
-      Refuel { to_ml, minutes } = brief.refuel else panic("only a day with a load refuels")
+      Refuel { to_ml, minutes } = day.planned_refuel()
       :refuel(Fueling { to_ml, add_ml: to_ml - supplies.fuel_ml, minutes })
     }
     :run(laps, _) => :run(Outing { laps, timed_laps: laps - untimed_laps })
