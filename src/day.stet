@@ -7,7 +7,7 @@ import server/store
 import ./brief { Brief, Refuel }
 import ./planner { Situation, Step }
 import ./runs { Laps, Run, max_runs, untimed_laps }
-import ./setup { Setup }
+import ./setup { Minutes, Setup }
 import ./supplies { Supplies }
 import ./findings
 
@@ -20,6 +20,9 @@ pub data Progress {
   car: Setup,  // as the mechanics last confirmed it
   stint: Size = 0,
   runs: List<Run> = [],
+  // The minutes of each run's refuel, up to when the figures last changed. The rest have the
+  // brief's.
+  earlier_refuel_minutes: List<Minutes> = [],
 }
 
 pub type Day {
@@ -285,12 +288,19 @@ pub fn Day.set_load(edit self, load: Refuel, now: Moment) {
     @progress == Progress {
       ..old @progress,
       brief: Brief { ..old @progress.brief, refuel: load },
+      earlier_refuel_minutes: @progress.earlier_refuel_minutes,
       stint: @progress.stint,
     }
   }
 
   claim if (old @step) is :change(_, _) | :refuel(_) | :run(_, _) {
     is_on_same_step(self, old self)
+  }
+
+  // The refuels that have been made or asked for keep their minutes, so no pause is hidden or made
+  // up.
+  claim every run in 0..(old self).refuels_planned() {
+    listed_minutes(@progress, run) == listed_minutes(old @progress, run)
   }
 
   // Any other step moves on just if the plan is different.
@@ -313,8 +323,15 @@ pub fn Day.set_load(edit self, load: Refuel, now: Moment) {
 
   // The mechanics may be halfway through a refuel, so its step mustn't come to mean another load.
   if @step is :refuel(_) and @standing_refuel is none { @standing_refuel = previous }
+  @progress.earlier_refuel_minutes.grow_to(@refuels_planned(), previous.minutes)
   @progress.brief.refuel = load
   @reconsider(now)
+}
+
+// One for each run so far, and one for the next if that's been asked for or the car has its load.
+fn Day.refuels_planned(self) -> Size {
+  is_ahead = @step is :refuel(_) or not @progress.brief.needs_refuel(@progress.supplies)
+  @progress.runs.size + if is_ahead { 1 } else { 0 }
 }
 
 // Plans again on new facts. A change, a refuel or a run may be under way already, so those stand,
@@ -378,10 +395,15 @@ fn Progress.has_paused_since(self, at: Size, now: Moment, new_laps: Size) -> Boo
   laps = @laps_driven() - run.laps_driven_by_end() + new_laps
 
   // With no stop since, each later run had a refuel, and the car has its load only by one more.
-  refuels = @runs[at + 1..].size + if @brief.needs_refuel(@supplies) { 0 } else { 1 }
-  minutes = @brief.change_minutes(run.setup, @car) + refuels * @brief.refuel_minutes()
+  var minutes = @brief.change_minutes(run.setup, @car)
+  for later in at + 1..@runs.size { minutes += @refuel_minutes_before(later) }
+  if not @brief.needs_refuel(@supplies) { minutes += @refuel_minutes_before(@runs.size) }
   busy = 1m * minutes + Duration.from_ms(@brief.lap_ms) * laps
   now - run.ended_at > busy + max_pause
+}
+
+fn Progress.refuel_minutes_before(self, run: Size) -> Minutes {
+  @earlier_refuel_minutes.get(run) else @brief.refuel_minutes()
 }
 
 fn Progress.next_step(self, now: Moment) -> Step {
@@ -414,13 +436,18 @@ fn Progress.next_step(self, now: Moment) -> Step {
 spec fn is_long_pause(progress: Progress, since: Run, laps: Int, now: Moment) -> Bool {
   Progress { brief, car, supplies, .. } = progress
   refueling = if brief.refuel is some(load) and supplies.fuel_ml == load.to_ml {
-    load.minutes
+    listed_minutes(progress, progress.runs.size)
   } else {
     0
   }
 
   busy_ms = 60_000 * (brief.change_minutes(since.setup, car) + refueling) + brief.lap_ms * laps
   (now - since.ended_at).micros() > 1_000 * (busy_ms + 30 * 60_000)
+}
+
+// The minutes of the refuel before the run at that position.
+spec fn listed_minutes(progress: Progress, run: Int) -> Int {
+  progress.earlier_refuel_minutes.get(run) else progress.brief.refuel?.minutes else 0
 }
 
 spec fn is_on_same_step(day: Day, other: Day) -> Bool {

@@ -276,6 +276,39 @@ test "a stop withdraws a refuel to the old load" {
   expect day.step is :refuel(_) and day.planned_refuel() == light_load
 }
 
+// The change takes 4 minutes and the run 10.5. Steps 3 to 5 are the change, the refuel and the run.
+test "a refuel is taken off a pause at the minutes that its step listed" {
+  (old_minutes, new_minutes) = each((45, 2), (2, 45))
+  (changed_on, is_late) = (each(3, 4, 5), each(false, true))
+  var day = sample_day(samples.refuel_brief(old_minutes))
+  day.drive(90_000)
+  load = Refuel { ..usual_load, minutes: new_minutes }
+  listed = if changed_on == 3 { new_minutes } else { old_minutes }
+  if changed_on == 3 { day.set_load(load, now) }
+  day.confirm_change(3, now + 4m)
+  if changed_on == 4 { day.set_load(load, now + 4m) }
+  expect day.planned_refuel().minutes == listed
+  day.confirm_refuel(4, now + 4m + 1m * listed)
+  if changed_on == 5 { day.set_load(load, now + 4m + 1m * listed) }
+  day.drive(89_000, now + 44m + 1m * listed + if is_late { 31s } else { 30s })
+  expect day.stints() == [0, if is_late { 1 } else { 0 }]
+}
+
+// Since the usable run, there's a change of 4 minutes, refuels of 45 and 10, and two runs of 10.5.
+test "each refuel since the last usable run keeps its own minutes" {
+  is_late = each(false, true)
+  var day = sample_day(samples.refuel_brief(minutes: 45))
+  day.drive(90_000)
+  day.confirm_change(3, now)
+  day.confirm_refuel(4, now)
+  day.set_load(Refuel { ..usual_load, minutes: 10 }, now)
+  day.record_run(5, List.filled(5, Lap { time_ms: 99_000, obstructed: true }), now + 75m)
+  day.confirm_refuel(6, now + 85m)
+  day.set_load(Refuel { ..usual_load, minutes: each(0, 1_440) }, now + 85m)
+  day.drive(89_000, now + 110m + if is_late { 1s } else { 0s })
+  expect day.stints() == [0, 0, if is_late { 1 } else { 0 }]
+}
+
 test "the figures that a day already has change nothing, even if its plan is out of date" {
   var day = Day(samples.refuel_brief(), Supplies { fuel_ml: 20_000, tire_laps: 14 }, now)
   before = copy day
