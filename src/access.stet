@@ -4,6 +4,7 @@ import error
 import server/http { SignedIn }
 import server/private_rows { Private }
 import server/saved_state { Tx }
+import ./brief { Refuel }
 import ./day { Day }
 import ./runs { Laps }
 import ./state { Role, State }
@@ -61,12 +62,13 @@ pub type Update =
   | record_run(step: Int, laps: Laps)
   | mark_lap(run: Int, lap: Int, obstructed: Bool)
   | set_closing_time(Moment)
+  | set_load(Refuel)
 
 fn Update.job(self) -> Job {
   match self {
     :confirm_change(_) | :confirm_refuel(_) | :record_stop(_, _, _) => :work_on_car
     :record_run(_, _) | :mark_lap(_, _, _) => :time_laps
-    :set_closing_time(_) => :manage
+    :set_closing_time(_) | :set_load(_) => :manage
   }
 }
 
@@ -81,6 +83,7 @@ pub fn change_day(edit state: State, tx: Tx, id: Str, update: Update) -> Day {
   claim before Day.record_run(_, _, _, _) { is_allowed(old state, tx.user_id, id, :time_laps) }
   claim before Day.mark_lap(_, _, _, _, _) { is_allowed(old state, tx.user_id, id, :time_laps) }
   claim before Day.set_closing_time(_, _, _) { is_allowed(old state, tx.user_id, id, :manage) }
+  claim before Day.set_load(_, _, _) { is_allowed(old state, tx.user_id, id, :manage) }
   claim if succeeds { is_saved(state, id, result) }
   claim state.days.differs_only_at(old state.days, id)
 
@@ -116,6 +119,7 @@ pub fn change_day(edit state: State, tx: Tx, id: Str, update: Update) -> Day {
     :record_run(step, laps) => day.record_run(step, laps, tx.now)
     :mark_lap(run, lap, obstructed) => day.mark_lap(run, lap, obstructed, tx.now)
     :set_closing_time(closes_at) => day.set_closing_time(closes_at, tx.now)
+    :set_load(load) => day.set_load(load, tx.now)
   }
 
   engineer_id = state.days.get(id)?.owner else panic("the day was just opened")

@@ -21,6 +21,9 @@ pub fn add_routes(edit router: http.Router<Text>) {
   router.write("POST /days/:id/stops", report_stop)
   router.write("POST /days/:id/marks", mark_lap)
   router.write("PUT /days/:id/closing", set_closing_time)
+
+  // allow(mass-assignment): the engineer sets both of a refuel's figures
+  router.write("PUT /days/:id/load", set_load)
 }
 
 fn show_next(caller: SignedIn<Text>, request: Request, id: Str) -> StepView {
@@ -74,6 +77,10 @@ fn set_closing_time(
   closing: Closing,
 ) -> Response {
   save(caller, request, id, :set_closing_time(closing.closes_at))
+}
+
+fn set_load(caller: SignedIn<Text>, request: Request, id: Str, load: Refuel) -> Response {
+  save(caller, request, id, :set_load(load))
 }
 
 fn save(caller: SignedIn<Text>, request: Request, id: Str, update: Update) -> Response {
