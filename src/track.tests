@@ -199,10 +199,16 @@ test "on a track that bends one way, a repeat gets a change accepted only if it'
 
 // ## Fuel that burns steadily
 
-// Runs have 3 to 12 laps, whatever was proposed. Stops, pauses and late marks come at random.
+fn Day.try_load(edit self, load: Refuel, now: Moment) {
+  @set_load(load, now) catch error.Error { status: 400 | 409, .. } {}
+}
+
+// Runs have 3 to 12 laps, whatever was proposed. Stops, pauses and late marks come at random, and
+// on some days so do new loads. Each liter that the car goes out with costs 30 ms.
 test "on a steady day that refuels, each change gets its exact worth whatever is marked" (
   seed: u64,
 ) {
+  changes_load = each(false, true)
   var rng = random.new(seed), compared = 0
   for _ in 0..10 {
     (track_rate, fuel_rate) = (rng.between(-30, 30), rng.between(-150, 150))
@@ -215,13 +221,17 @@ test "on a steady day that refuels, each change gets its exact worth whatever is
         1 => now += 1h
         2..=9 if run_count > 0 =>
           day.mark_lap(rng.between(1, run_count), rng.between(1, 3), rng.below(2) == 0, now)
+        10..=11 if changes_load => {
+          day.try_load(Refuel { to_ml: 10_000 * rng.between(1, 3), minutes: rng.below(60) }, now)
+        }
         else => match copy day.step {
           :change(_, _) => day.confirm_change(day.step_number, now)
           :refuel(_) => day.confirm_refuel(day.step_number, now)
           :run(_, _) => {
             laps = List.filled_by(rng.between(3, 12), i => {
               drift_ms = track_rate * (driven + i + 1) + fuel_rate * (i + 1)
-              time_ms = 90_000 + true_loss_ms(day.progress.car) + drift_ms
+              load_ms = 30 * day.progress.supplies.fuel_ml / 1_000
+              time_ms = 90_000 + true_loss_ms(day.progress.car) + load_ms + drift_ms
               Lap { time_ms, obstructed: rng.below(4) == 0 }
             })
 
@@ -256,6 +266,7 @@ type Event =
   | mark(run: Small, lap: Small, obstructed: Bool)
   | pause(minutes: FewLaps)
   | close_in(minutes: u8)
+  | load(laps: FewLaps, minutes: FewLaps)
 
 // Each bit of an event's `obstructed` is one lap, and those laps all take `blocked_ms`.
 fn apply(edit day: Day, edit now: Moment, event: Event, blocked_ms: LapMs) {
@@ -283,6 +294,7 @@ fn apply(edit day: Day, edit now: Moment, event: Event, blocked_ms: LapMs) {
     }
     :pause(minutes) => now += 1m * minutes
     :close_in(minutes) => day.set_closing_time(now + 1m * Int(minutes), now)
+    :load(laps, minutes) => day.try_load(Refuel { to_ml: 2_000 * laps, minutes }, now)
   }
 }
 
@@ -328,5 +340,19 @@ test "the times of obstructed laps change no step and no finding" (
     apply(edit one, edit now, event, 99_000)
     apply(edit other, edit other_now, event, blocked_ms)
     expect one.step == other.step and findings_of(one) == findings_of(other)
+  }
+}
+
+test "a new load leaves the findings, the runs and the supplies as they were" (
+  rounds: List<(Event, [Jitter; 3])>,
+  load: Refuel,
+) {
+  var day = sample_day(refuel_brief()), now = Moment.epoch()
+  for event in events_with_runs(rounds.first_items(30)) {
+    apply(edit day, edit now, event, 99_000)
+    var changed = copy day
+    changed.try_load(load, now)
+    expect findings_of(changed) == findings_of(day) and changed.progress.runs == day.progress.runs
+    expect changed.progress.supplies == day.progress.supplies
   }
 }

@@ -1,6 +1,6 @@
 // Plays the largest day that the limits allow through the built server, on real sockets and files:
 // 100 settings, and 500 runs of 60 laps. Halfway through, the server is killed. Then it plays the
-// same day with a refuel before every run.
+// same day with a refuel before every run, whose minutes keep changing, and at last its load.
 import exec
 import json { Json }
 import settings
@@ -76,6 +76,11 @@ fn mark(api: web.Client, id: Str, lap: Int, obstructed: Bool) {
   _ = api.post_json<Step>("/days/{id}/marks", body.finish())
 }
 
+fn set_load(api: web.Client, id: Str, to_ml: Int, minutes: Int) {
+  body = json.object().put("to_ml", to_ml).put("minutes", minutes)
+  _ = api.request("/days/{id}/load", web.Request { method: "PUT", body: :json(body.finish()) })
+}
+
 fn play_day(api: web.Client, edit server: exec.Child, refuels: Bool) {
   id = create_day(api, refuels)
 
@@ -83,6 +88,7 @@ fn play_day(api: web.Client, edit server: exec.Child, refuels: Bool) {
   for run in 1..=500 {
     next = drive(api, id, obstructed: run is 400 | 401)
     if next.laps_left != 100_000 - 62 * run { panic("a run was lost or counted twice") }
+    if refuels { set_load(api, id, 1_000_000, run) }
     if run == 250 {
       _ = exec.stop(server, :kill, 0s)
       server = start()
@@ -90,6 +96,7 @@ fn play_day(api: web.Client, edit server: exec.Child, refuels: Bool) {
   }
 
   if prepare_car(api, id).reason != "out_of_runs" { panic("the full day isn't finished") }
+  if refuels { set_load(api, id, 5, 0) }
 
   // Spoiling the first trial overturns every change, and restoring it brings them all back.
   for lap in 1..=58 { mark(api, id, lap, true) }
