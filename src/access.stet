@@ -87,6 +87,16 @@ pub fn change_day(edit state: State, tx: Tx, id: Str, update: Update) -> Day {
   claim if succeeds { is_saved(state, id, result) }
   claim state.days.differs_only_at(old state.days, id)
 
+  // The saved day keeps its runs.
+  claim if succeeds
+      and (old state).days.row(id) is some(old_row)
+      and state.days.row(id) is some(new_row) {
+    reader = private_rows.read_as(old_row.owner)
+    old_row.read(reader) is some(was)
+      and new_row.read(reader) is some(saved)
+      and runs.are_kept(was.progress.runs, saved.progress.runs)
+  }
+
   // A report that's acknowledged is in the saved day, which has moved past its step.
   claim if succeeds and update is :confirm_change(step) | :confirm_refuel(step) {
     result.step_number == step + 1

@@ -42,7 +42,6 @@ pub type Day {
     @progress.supplies.fuel_ml == load.to_ml
   }
   claim if @step is :refuel(_) { @progress.brief.refuel is not none }
-  // Every other refuel has the day's figures.
   claim if @standing_refuel is not none { @step is :refuel(_) }
   // No setting is ever out of its range, or asked to be.
   claim if @step is :change(wanted, _) { @progress.brief.allows(wanted) }
@@ -56,18 +55,22 @@ pub type Day {
   // Laps are numbered as they were driven, and a new stint is one that no run has been in.
   claim runs.are_in_order(@progress.runs)
   claim every run in @progress.runs { run.stint <= @progress.stint }
-  // Neither a step nor a stint ever comes back.
+  // Neither a step nor a stint ever comes back, and a stint has only one load.
   claim every method {
-    @step_number >= old @step_number and @progress.stint >= old @progress.stint
+    @step_number >= old @step_number
+      and @progress.stint >= old @progress.stint
+      and (@progress.stint > old @progress.stint
+        or @progress.brief.refuel?.to_ml == (old @progress.brief.refuel)?.to_ml)
   }
   // The fuel and tires on record change only as a step passes, so a late report can't change them.
   claim every method {
     @progress.supplies == old @progress.supplies or @step_number > old @step_number
   }
-  // A new load starts a new stint, so runs on different loads are never compared.
+  // A new refuel step asks for the day's own figures.
   claim every method {
-    @progress.brief.refuel?.to_ml == (old @progress.brief.refuel)?.to_ml
-      or @progress.stint > old @progress.stint
+    if @step_number > old @step_number and @step is :refuel(_) {
+      @progress.brief.refuel == @planned_refuel()
+    }
   }
   // No run is ever lost or rewritten.
   claim every method { runs.are_kept(old @progress.runs, @progress.runs) }
@@ -75,6 +78,8 @@ pub type Day {
 pub Day is store.Row
 
 pub fn Day.new(take brief: Brief, supplies: Supplies, now: Moment) -> Day {
+  claim if result.step is :refuel(_) { result.progress.brief.refuel == result.planned_refuel() }
+
   progress = Progress { car: brief.starting_setup(), brief, supplies }
   Day { step: progress.next_step(now), step_number: 1, progress }
 }
@@ -403,7 +408,8 @@ fn Progress.has_paused_since(self, at: Size, now: Moment, new_laps: Size) -> Boo
 }
 
 fn Progress.refuel_minutes_before(self, run: Size) -> Minutes {
-  @earlier_refuel_minutes.get(run) else @brief.refuel_minutes()
+  load = @brief.refuel else return 0
+  @earlier_refuel_minutes.get(run) else load.minutes
 }
 
 fn Progress.next_step(self, now: Moment) -> Step {
