@@ -54,3 +54,12 @@ pub fn Brief.needs_refuel(self, supplies: Supplies) -> Bool {
 }
 
 pub fn Brief.refuel_minutes(self) -> Minutes { @refuel?.minutes else 0 }
+
+// All that the brief has to do with judging runs. The refuel's figures aren't part of it.
+pub data Criteria { min_gain_ms: MinGainMs, at_like_fuel: Bool }
+
+pub fn Brief.criteria(self) -> Criteria {
+  claim result.min_gain_ms == @min_gain_ms and result.at_like_fuel == (@refuel is not none)
+
+  Criteria { min_gain_ms: @min_gain_ms, at_like_fuel: @refuel is not none }
+}

@@ -302,6 +302,12 @@ pub fn Day.set_load(edit self, load: Refuel, now: Moment) {
     is_on_same_step(self, old self)
   }
 
+  // The report has the same findings as before.
+  claim if findings.review(old @progress.brief, old @progress.runs) returns was
+      and findings.review(@progress.brief, @progress.runs) returns found {
+    found == was
+  }
+
   // The refuels that have been made or asked for keep their minutes, so no pause is hidden or made
   // up.
   claim every run in 0..(old self).refuels_planned() {

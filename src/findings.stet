@@ -2,7 +2,7 @@
 //
 // No finding is stored. Each is worked out from the laps each time, so that a lap that's marked as
 // obstructed later on drops out of every estimate and verdict.
-import ./brief { Brief }
+import ./brief { Brief, Criteria }
 import ./chains { Chain }
 import ./drift { Estimate }
 import ./runs { Run, are_as_named }
@@ -40,7 +40,7 @@ pub fn Findings.is_kept(self, at: Size) -> Bool { @best.links.has(at) }
 
 pub fn review(brief: Brief, runs: [Run]) -> Findings {
   // Every change was compared with baseline runs on both sides of it, and judged on just that.
-  claim every change in result.changes { is_supported(change, runs, brief) }
+  claim every change in result.changes { is_supported(change, runs, brief.criteria()) }
 
   // An accepted line has no comparison that found its change no faster. Another line of it may.
   claim every change in result.changes, comparison in change.comparisons {
@@ -50,7 +50,7 @@ pub fn review(brief: Brief, runs: [Run]) -> Findings {
   // Where the track changed steadily, and on a day that refuels the fuel did too, a comparison
   // gives the change's exact worth. So there, no line accepts a change that isn't really faster.
   claim every change in result.changes, comparison in change.comparisons {
-    is_exact(comparison, runs, brief)
+    is_exact(comparison, runs, brief.criteria())
   }
 
   // Every trial with baseline runs on both sides is listed, if an acceptance led to its baseline.
@@ -94,7 +94,7 @@ pub fn review(brief: Brief, runs: [Run]) -> Findings {
     or any run in runs { run.setup == result.best.setup }
 
   start = brief.starting_setup()
-  changes = standing(start, judged(brief, runs))
+  changes = standing(start, judged(brief.criteria(), runs))
   Findings { best: chains.best(start, changes), changes }
 }
 
@@ -119,8 +119,8 @@ fn standing(start: Setup, take changes: List<Change>) -> List<Change> {
 }
 
 // Gathers each change's comparisons, and judges it on them. No other change's verdict has a say.
-fn judged(brief: Brief, runs: [Run]) -> List<Change> {
-  claim every change in result { is_supported(change, runs, brief) }
+fn judged(criteria: Criteria, runs: [Run]) -> List<Change> {
+  claim every change in result { is_supported(change, runs, criteria) }
   claim are_in_order(result)
   claim every before: Size, trial: Size, after: Size {
     if is_comparable(runs, before, trial, after) {
@@ -129,9 +129,9 @@ fn judged(brief: Brief, runs: [Run]) -> List<Change> {
   }
 
   var changes = List<Change>()
-  found = comparisons(brief, runs)
+  found = comparisons(criteria, runs)
   for done, comparison in found {
-    invariant every change in changes { is_supported(change, runs, brief) }
+    invariant every change in changes { is_supported(change, runs, criteria) }
     invariant are_in_order(changes)
     invariant every change in changes { done > 0 and last_trial(change) <= found[done - 1].trial }
     invariant every earlier in found[..done] {
@@ -144,12 +144,12 @@ fn judged(brief: Brief, runs: [Run]) -> List<Change> {
     if changes.find_last_where(other => other.is_of(baseline, tried)) is some(at)
         and adds_to(changes[at], changes[at + 1..], runs, comparison.trial) {
       line = changes.remove(at)
-      holds_both_ways = line.holds_both_ways_with(comparison, brief, runs)
+      holds_both_ways = line.holds_both_ways_with(comparison, criteria, runs)
       all = line.comparisons + all
     }
 
     trial = runs[comparison.trial].trial else panic("a comparison has a trial in its middle")
-    worth = verdict.judge(all.map(each => each.estimate), holds_both_ways, brief.min_gain_ms)
+    worth = verdict.judge(all.map(each => each.estimate), holds_both_ways, criteria.min_gain_ms)
     changes.push(Change {
       baseline,
       tried,
@@ -165,15 +165,15 @@ fn judged(brief: Brief, runs: [Run]) -> List<Change> {
 
 // If the line's last closing run opens the `next` comparison, that run lies between two trials. It
 // has to show a loss when it's taken as the trial, and they as its baseline runs.
-fn Change.holds_both_ways_with(self, next: Comparison, brief: Brief, runs: [Run]) -> Bool {
-  claim if @holds_both_ways == are_shared_runs_slower(@comparisons, runs, brief) {
-    result == are_shared_runs_slower(@comparisons + [next], runs, brief)
+fn Change.holds_both_ways_with(self, next: Comparison, criteria: Criteria, runs: [Run]) -> Bool {
+  claim if @holds_both_ways == are_shared_runs_slower(@comparisons, runs, criteria) {
+    result == are_shared_runs_slower(@comparisons + [next], runs, criteria)
   }
 
   last = @last_comparison()
   @holds_both_ways
     and (last.after != next.before
-      or compare(brief, runs, last.trial, last.after, next.trial).estimate.gain_ms < 0)
+      or compare(criteria, runs, last.trial, last.after, next.trial).estimate.gain_ms < 0)
 }
 
 // Whether another trial of a change adds to its `line` of the report, or starts a new one. `others`
@@ -197,7 +197,7 @@ pub fn settle_lines(brief: Brief, edit runs: List<Run>) {
   claim runs.size == (old runs).size
   claim every at, run in old runs { runs[at] == Run { ..run, starts_line: runs[at].starts_line } }
 
-  lines = judged(brief, runs)
+  lines = judged(brief.criteria(), runs)
   for at, line in lines {
     first = line.comparisons[0].trial
     if lines[..at].any(other => other.is_of(line.baseline, line.tried)) {
@@ -211,8 +211,8 @@ pub fn settle_lines(brief: Brief, edit runs: List<Run>) {
 }
 
 // Finds each usable trial that has a run of its baseline on both sides.
-fn comparisons(brief: Brief, runs: [Run]) -> List<Comparison> {
-  claim every comparison in result { is_bracketed(comparison, runs, brief) }
+fn comparisons(criteria: Criteria, runs: [Run]) -> List<Comparison> {
+  claim every comparison in result { is_bracketed(comparison, runs, criteria) }
 
   claim are_ascending(result)
   claim every before: Size, trial: Size, after: Size {
@@ -222,7 +222,7 @@ fn comparisons(brief: Brief, runs: [Run]) -> List<Comparison> {
   var found = List<Comparison>()
   for trial, run in runs {
     invariant are_ascending(found) and every other in found { other.trial < trial }
-    invariant every other in found { is_bracketed(other, runs, brief) }
+    invariant every other in found { is_bracketed(other, runs, criteria) }
     invariant every opening: Size, earlier: Size, closing: Size {
       if earlier < trial and is_comparable(runs, opening, earlier, closing) {
         has_trial(found, runs, earlier, closing)
@@ -235,19 +235,19 @@ fn comparisons(brief: Brief, runs: [Run]) -> List<Comparison> {
 
     // If a trial was run again between the same baseline runs, only the later run counts.
     found.retain(other => other.after != after or runs[other.trial].setup != run.setup)
-    found.push(compare(brief, runs, before, trial, after))
+    found.push(compare(criteria, runs, before, trial, after))
   }
 
   found
 }
 
-fn compare(brief: Brief, runs: [Run], before: Size, trial: Size, after: Size) -> Comparison {
-  claim if before < trial < after { is_exact(result, runs, brief) }
+fn compare(criteria: Criteria, runs: [Run], before: Size, trial: Size, after: Size) -> Comparison {
+  claim if before < trial < after { is_exact(result, runs, criteria) }
 
-  estimate = if brief.refuel is none {
-    drift.estimate(runs[before].clean_laps(), runs[trial].clean_laps(), runs[after].clean_laps())
-  } else {
+  estimate = if criteria.at_like_fuel {
     like_fuel.estimate(runs[before].outing(), runs[trial].outing(), runs[after].outing())
+  } else {
+    drift.estimate(runs[before].clean_laps(), runs[trial].clean_laps(), runs[after].clean_laps())
   }
 
   Comparison { before, trial, after, estimate }
@@ -342,17 +342,17 @@ spec fn is_same_trial(run: Run, other: Run) -> Bool {
     and run.setup == other.setup
 }
 
-spec fn is_bracketed(comparison: Comparison, runs: [Run], brief: Brief) -> Bool {
+spec fn is_bracketed(comparison: Comparison, runs: [Run], criteria: Criteria) -> Bool {
   Comparison { before, trial, after, estimate } = comparison
   is_comparable(runs, before, trial, after)
-    and is_exact(comparison, runs, brief)
+    and is_exact(comparison, runs, criteria)
     and runs[before].setup == runs[after].setup
-    and estimate == estimate_of(runs[before], runs[trial], runs[after], brief)
+    and estimate == estimate_of(runs[before], runs[trial], runs[after], criteria)
 }
 
 // Just the days that refuel are judged at like fuel.
-spec fn estimate_of(before: Run, trial: Run, after: Run, brief: Brief) -> Estimate {
-  if brief.refuel is not none {
+spec fn estimate_of(before: Run, trial: Run, after: Run, criteria: Criteria) -> Estimate {
+  if criteria.at_like_fuel {
     like_fuel.estimate(before.outing(), trial.outing(), after.outing())
   } else {
     drift.estimate(before.clean_laps(), trial.clean_laps(), after.clean_laps())
@@ -361,17 +361,17 @@ spec fn estimate_of(before: Run, trial: Run, after: Run, brief: Brief) -> Estima
 
 spec fn has_enough_laps(run: Run) -> Bool { run.laps.count(lap => not lap.obstructed) >= 3 }
 
-spec fn is_supported(change: Change, runs: [Run], brief: Brief) -> Bool {
+spec fn is_supported(change: Change, runs: [Run], criteria: Criteria) -> Bool {
   change.comparisons.size >= 1
     and change.worth == verdict.judge(
       change.comparisons.map(each => each.estimate),
       change.holds_both_ways,
-      brief.min_gain_ms,
+      criteria.min_gain_ms,
     )
-    and change.holds_both_ways == are_shared_runs_slower(change.comparisons, runs, brief)
+    and change.holds_both_ways == are_shared_runs_slower(change.comparisons, runs, criteria)
     and (change.worth.verdict is not :accepted or change.holds_both_ways)
     and every comparison in change.comparisons {
-      is_bracketed(comparison, runs, brief)
+      is_bracketed(comparison, runs, criteria)
         and runs[comparison.before].setup == change.baseline
         and runs[comparison.trial].setup == change.tried
         and (change.worth.verdict is not :accepted or comparison.estimate.gain_ms > 0)
@@ -383,7 +383,7 @@ spec fn is_supported(change: Change, runs: [Run], brief: Brief) -> Bool {
 
 // A baseline run that closes one comparison and opens the next is at least 1 ms slower than the
 // straight line between their trials.
-spec fn are_shared_runs_slower(line: [Comparison], runs: [Run], brief: Brief) -> Bool {
+spec fn are_shared_runs_slower(line: [Comparison], runs: [Run], criteria: Criteria) -> Bool {
   opaque
 
   claim if line.size == 1 { result }
@@ -392,17 +392,17 @@ spec fn are_shared_runs_slower(line: [Comparison], runs: [Run], brief: Brief) ->
     (first, shared_run, second) = (line[i - 1].trial, line[i - 1].after, line[i].trial)
     if shared_run == line[i].before {
       max(first, max(shared_run, second)) < runs.size
-        and estimate_of(runs[first], runs[shared_run], runs[second], brief).gain_ms <= -1
+        and estimate_of(runs[first], runs[shared_run], runs[second], criteria).gain_ms <= -1
     }
   }
 }
 
-spec fn is_exact(comparison: Comparison, runs: [Run], brief: Brief) -> Bool {
+spec fn is_exact(comparison: Comparison, runs: [Run], criteria: Criteria) -> Bool {
   opaque
   Comparison { before, trial, after, estimate } = comparison
   before < trial < after < runs.size
     and every start_ms: Int, track_rate: Int, fuel_rate: Int, worth_ms: Int {
-      if (fuel_rate == 0 or brief.refuel is not none)
+      if (fuel_rate == 0 or criteria.at_like_fuel)
           and drifts_steadily(runs[before], start_ms, track_rate, fuel_rate)
           and drifts_steadily(runs[trial], start_ms - worth_ms, track_rate, fuel_rate)
           and drifts_steadily(runs[after], start_ms, track_rate, fuel_rate) {
