@@ -60,6 +60,25 @@ call $day/report
 The trial lies 30 ms below the line between the baseline runs, but only because its heaviest lap was
 obstructed. At like fuel it's slower, so the report rejects it with a `gain_ms` of -30.
 
+### Changing the load
+The engineer can give such a day another load, or correct the minutes that a refuel takes:
+
+```sh
+call -X PUT $day/load -H 'idempotency-key: afternoon' --json '{"to_ml": 12000, "minutes": 2}'
+```
+From then on, refuels and runs are planned with those figures. The results so far stand, and the
+search goes on from the best setup. Sending the figures that the day already has changes nothing.
+- A `stop` or a `finish` is planned again at once, and moves on a step only if the plan is different.
+- A `change` keeps its step. So does a `refuel`, with the figures that it had, since it may be under
+  way. Confirming it records that load, and the car is refueled again before it runs. To skip it,
+  report a stop with the fuel that the car has.
+- On a `run`, only the minutes can change. Another `to_ml` gets 409 `run_pending`, so send it once the
+  laps are in.
+- Lap times jump with the load, so another `to_ml` starts any open comparison again, from a new baseline
+  run. New minutes alone don't. To lose no trial, change the load just after a closing baseline run.
+
+A day that was created without `refuel` gets 409 `no_refuel`.
+
 ## Routes
 `POST /join` and `POST /login` take a `name` and a `password`, and give a token. `POST /logout` and
 `DELETE /me` end a session and an account, and `GET /healthz` says that the server is up. The rest
@@ -74,13 +93,14 @@ need a token. Whoever creates a day is its engineer, and may do every job on it.
 | `GET /days/:id/crew` | crew | Their ids, names and roles |
 | `POST /days/:id/crew` | engineer | `name`, and a `role` of `mechanic` or `timekeeper` |
 | `DELETE /days/:id/crew/:member_id` | engineer, or that member | |
-| `GET /days/:id/next` | crew | The current step. The next six routes reply with it too |
+| `GET /days/:id/next` | crew | The current step. The next seven routes reply with it too |
 | `POST /days/:id/changes` | mechanic | `step` |
 | `POST /days/:id/refuels` | mechanic | `step` |
 | `POST /days/:id/stops` | mechanic | `step`, and the `supplies` that the car has now. Optional: `withdraw_run` (false) |
 | `POST /days/:id/runs` | timekeeper | `step`, and the timed `laps` in order, without the out lap and in lap |
 | `POST /days/:id/marks` | timekeeper | `run`, `lap` and `obstructed`, to correct a lap afterward. Both count from 1 |
 | `PUT /days/:id/closing` | engineer | `closes_at` |
+| `PUT /days/:id/load` | engineer | `to_ml` and `minutes`, both needed, with the limits of a new day's `refuel` |
 | `GET /days/:id/runs` | crew | The runs and their laps, in pages |
 | `GET /days/:id/report` | crew | The best setup and its `total_gain_ms`, and each change's gain per lap, margin, verdict and `kept` |
 
@@ -102,9 +122,9 @@ first, or send `"withdraw_run": true` if the run wasn't driven. The field has no
 Every stop that's taken moves the day on one step. If a change was under way, the new step asks for
 that same change, which is confirmed by the new number. If a refuel was, the day is planned afresh.
 
-Marks and closing times name no step, so a delayed copy of one could undo its correction. If you may
-retry one, send an `idempotency-key` header, with a new value for each request and the same value for
-its retries. For 24 hours, a retry then gets the first reply and changes nothing.
+Marks, closing times and loads name no step, so a delayed copy of one could undo its correction. If you
+may retry one, send an `idempotency-key` header, with a new value for each request and the same value
+for its retries. For 24 hours, a retry then gets the first reply and changes nothing.
 
 An engineer can have 200 days, and a day 50 people, 100 settings and 500 runs of 60 laps. A refuel's
 `to_ml` has to cover five laps and is at most 1000000, and its `minutes` are from 0 to 1440.
@@ -114,7 +134,7 @@ An engineer can have 200 days, and a day 50 people, 100 settings and 500 runs of
   the straight line between the two baselines. A run with under three clean laps is done again.
 - **It starts one only if all of it fits** the fuel, the tires and the time, with runs as short as
   three timed laps if need be. So the car has to be able to do 15 laps between stops. No comparison
-  spans a stop, or a pause of over 30 minutes.
+  spans a stop, a change of load, or a pause of over 30 minutes.
 - **A change is `accepted`** if its gain reaches `min_gain_ms` and passes a margin of 2.5 standard
   errors. That takes two comparisons, unless it beat both baseline runs outright by that margin. It's
   `rejected` if a worthwhile gain is unlikely. Otherwise it's `undecided` and repeated, or after three
@@ -164,9 +184,9 @@ that a route passes on the values that it was sent is only tested.
 - Each change was judged on trial runs that had a baseline run before and after them in the same
   stint, with three clean laps in each (1). Its setting, `from` and `to` are the one difference
   between the trial's setup and the baseline's. No trial counts twice in one line of the report.
-- A stop ends a stint, and so does a pause of over 30 minutes between one run and the next. That
-  shorter pauses add up across spoiled runs, and that nothing else ends a stint, are only tested. A run
-  is taken to end when its laps are submitted, so submit them before a break.
+- A stop ends a stint. So does another load (14), and a pause of over 30 minutes between one run and
+  the next. That shorter pauses add up across spoiled runs, and that nothing else ends a stint, are only
+  tested. A run is taken to end when its laps are submitted, so submit them before a break.
 - Estimates are made from all of those runs' unobstructed laps, and no others. A mark changes that
   one lap, and leaves the other laps, the car, the supplies and any step that's under way (2).
 - If lap times drift by the same amount each lap, a comparison gives the change's exact worth. So on
@@ -201,9 +221,15 @@ that a route passes on the values that it was sent is only tested.
 - On a day that refuels, a run is proposed only with exactly the load on record (13), and a stop is
   planned only with under 15 laps left in the tires. A refuel is planned only with the tires, time and
   room for a run after it. That a comparison starts whenever it fits is only tested.
-- A refuel's `add_ml` brings the fuel on record to the load. Confirming it sets that load and leaves
-  the tires alone. After a usable run, it ends the stint only if there was a pause of over 30 minutes
-  besides its own. That the run after it gets the same allowance is only tested.
+- A refuel asks for the load that the day had when it was planned, and its `add_ml` brings the fuel on
+  record to that. Confirming it sets that load and leaves the tires alone. After a usable run, it ends
+  the stint only if there was a pause of over 30 minutes besides its own. That the run after it gets
+  the same allowance, and that the allowance is the minutes that its step showed, are only tested.
+- A new load is taken just if it covers five laps, the day refuels, and no run is proposed on another
+  load. If it's refused (15), or the day has those figures already, the day is unchanged. It leaves the
+  report's findings, the runs, the car, the fuel and the tires as they were (16), and any change, refuel
+  or run keeps its step. A `stop` or a `finish` moves on a step just if it's replaced by a different
+  one. That it's planned again at once is only tested.
 - A run is planned only if the day has room to record it, and a trial only with room for one more.
 - Every value in the mechanics' `adjustments` is in its setting's range, and so are the car's setup
   and every run's (5).
@@ -219,9 +245,9 @@ that a route passes on the values that it was sent is only tested.
 - A day is opened only for a caller who is on its crew. Anyone else gets one and the same refusal from
   it, whether or not the day exists. That no other reply gives a day away is only tested.
 - Besides the engineer, only a mechanic can confirm a change or a refuel or report a stop, and only a
-  timekeeper can submit or mark laps. Only the engineer can move the closing time, delete the day or
-  choose the crew, though anyone else may leave. The proof about deleting and the crew rests on each
-  day's having one engineer, which every route keeps true.
+  timekeeper can submit or mark laps. Only the engineer can move the closing time, change the load
+  (15), delete the day or choose the crew, though anyone else may leave. The proof about deleting and
+  the crew rests on each day's having one engineer, which every route keeps true.
 
 ## What's tested, or checked as it runs
 - **Tested:** the choice of the next setting, the margins, the time that a comparison needs, and the
@@ -243,6 +269,8 @@ that a route passes on the values that it was sent is only tested.
   margin about once in 70 comparisons, however far the trial is moved. On 200 simulated ten-hour
   days, no slower change was accepted, estimates were off by under 50 ms on average, and over 9 days
   in 10 ended on the best setup. About 1 day in 11 kept a change that did nothing.
+- **Tested on steady days whose load changes at random:** each change gets its exact worth, though a
+  heavier car is slower.
 - **Checked on every write, and not proved:** the limits on days and people. The rules on who changes
   a day or its crew, and that a day keeps its runs, are checked there too.
 - **Checked when a saved day is read:** its setups are in range, its runs are in order, its trials
