@@ -180,34 +180,39 @@ The numbers are those of the rules in NOTES.md. These hold for every call that r
 its request, and saves nothing. The proofs take the library's store, sign-in and JSON on trust, and
 that a route passes on the values that it was sent is only tested.
 
+A run is *usable* if it has at least three unobstructed laps, and otherwise it's *spoiled*. A *line*
+is one entry in the report's `changes`. A *pause* is the time since a run's laps were submitted, less
+the listed time for the change, refuel and laps that followed. So submit laps before a break.
+
 **Comparisons**
-- Each change was judged on trial runs that had a baseline run before and after them in the same
-  stint, with three clean laps in each (1). Its setting, `from` and `to` are the one difference
-  between the trial's setup and the baseline's. No trial counts twice in one line of the report.
-- A stop ends a stint. So does another load (14), and a pause of over 30 minutes between one run and
-  the next. That shorter pauses add up across spoiled runs, and that nothing else ends a stint, are only
-  tested. A run is taken to end when its laps are submitted, so submit them before a break.
-- Estimates are made from all of those runs' unobstructed laps, and no others. A mark changes that
-  one lap, and leaves the other laps, the car, the supplies and any step that's under way (2).
-- If lap times drift by the same amount each lap, a comparison gives the change's exact worth. So on
-  such a track, no change is accepted unless it's really faster (4). A slower change can be accepted
-  if the drift curves, or goes on while the car stands still.
-- On a day that refuels, that also holds if times move by a second steady amount for each lap since
-  the refuel, whichever laps are obstructed and however long the runs are (14). Both amounts are in
-  whole milliseconds. That the margin is then 0 is only tested.
+- Each change was judged on trials that had a baseline run before and after them, with all three runs
+  usable (1). Its setting, `from` and `to` are the one difference between the two setups. No trial
+  counts twice in one line.
+- No comparison spans a stop, a change of load (14), or a pause of over 30 minutes between one run and
+  the next. That shorter pauses add up across spoiled runs, and that a comparison isn't broken off
+  without cause, are only tested.
+- No obstructed lap goes into an estimate (2). A mark changes that one lap, and leaves the other laps,
+  the car, the supplies and any step that's under way as they were.
+- If lap times drift by the same whole number of milliseconds each lap, a comparison gives the change's
+  exact worth. So on such a track, no change is accepted unless it's really faster (4).
+- On a day that refuels, that holds even if burning fuel also moves the times by a steady whole number
+  of milliseconds each lap, whichever laps are obstructed and however long the runs are (14).
+- The gain on any other track is only tested, and so is every margin. **A slower change can be
+  accepted** if the drift curves, if it goes on while the car stands still, or if a lap is left out
+  instead of being marked.
 - A line's gain lies between the least and the most that its comparisons found.
-- A line of the report is never accepted if one of its own comparisons found the change no faster, or
-  if a baseline run that closes one and opens the next isn't 1 ms slower than the line between their
-  trials. Its other lines have no say in its verdict. That a clear gain is accepted is only tested.
+- A line is never accepted if one of its own comparisons found the change no faster. Nor is it if two
+  of them share a baseline run that isn't estimated to be slower than their trials. Other lines have no
+  say in its verdict. That a clear gain is accepted is only tested.
 
 **The report**
-- Every usable trial with such baseline runs on both sides is in the report, or a later run of that
-  trial is. That holds if its baseline is the starting setup, or one that the report shows as accepted
-  on earlier trials, and if any other runs in between were spoiled at some time or done again at once.
+- Every usable trial that could be compared is in the report, or a later run of it is, as long as its
+  baseline stands. A baseline stands if it's the starting setup, or the report shows it as accepted on
+  earlier trials. A comparison can pass over runs that were ever spoiled, or were done again at once.
   Which line a repeat goes on is only tested.
 - Making a mark or taking one back leaves a change in the report, if one of its comparisons still has
-  three usable runs and its baseline is still the starting setup or was accepted before it (8). That
-  a mark leaves the verdicts of other changes alone, and so those acceptances, is only tested.
+  three usable runs and its baseline still stands (8). That a mark leaves the verdicts of other changes
+  alone is only tested.
 - The best setup is the starting one, or one that the car has run. It's reached only by accepted
   changes, each tested on top of the one before (9), and none with a later line that rejects it on the
   same baseline (12). No other such chain of the report's changes gains more, or gains as much and was
@@ -216,20 +221,25 @@ that a route passes on the values that it was sent is only tested.
 
 **Steps**
 - Every proposed run fits the whole laps of fuel and tire life on record (3), and a trial is planned
-  only with enough for a baseline run after it, counting any refuel between them. Each submitted lap
-  comes off that record, with the out lap and in lap.
+  only with enough for a baseline run after it, counting any refuel between them.
+- Each submitted lap comes off that record, with the out lap and in lap. If the car drove more laps
+  than the record allowed, it's left with no whole lap. That both the fuel and the tires come down in
+  that case is only tested.
 - On a day that refuels, a run is proposed only with exactly the load on record (13), and a stop is
-  planned only with under 15 laps left in the tires. A refuel is planned only with the tires, time and
-  room for a run after it. That a comparison starts whenever it fits is only tested.
+  planned only with under 15 laps left in the tires. A refuel is planned only with the tires for a run
+  after it, and room to record that run.
+- That runs and refuels are planned to fit before closing time, and that a comparison starts whenever
+  it fits, are only tested.
 - A refuel asks for the load that the day had when it was planned, and its `add_ml` brings the fuel on
-  record to that. Confirming it sets that load and leaves the tires alone. After a usable run, it ends
-  the stint only if there was a pause of over 30 minutes besides its own. That the run after it gets
-  the same allowance, and that the allowance is the minutes that its step showed, are only tested.
-- A new load is taken just if it covers five laps, the day refuels, and no run is proposed on another
-  load. If it's refused (15), or the day has those figures already, the day is unchanged. It leaves the
-  report's findings, the runs, the car, the fuel and the tires as they were (16), and any change, refuel
-  or run keeps its step. A `stop` or a `finish` moves on a step just if it's replaced by a different
-  one. That it's planned again at once is only tested.
+  record to that. Confirming it sets that load and leaves the tires alone.
+- Confirming a refuel after a usable run breaks off the comparison only if there has been a pause of
+  over 30 minutes. That the refuel's minutes are still allowed for when the next run is submitted, and
+  that they're the minutes that its step showed, are only tested.
+- A new load is taken if it covers five laps, the day refuels, and no run is proposed on another load.
+  Otherwise it's refused. One that's refused (15), or that the day already has, changes nothing.
+- A new load leaves the report's findings, the runs, the car, the fuel and the tires as they were (16).
+  A change, a refuel or a run keeps its step. A `stop` or a `finish` moves on a step only if the plan
+  is different. That it's planned again at once is only tested.
 - A run is planned only if the day has room to record it, and a trial only with room for one more.
 - Every value in the mechanics' `adjustments` is in its setting's range, and so are the car's setup
   and every run's (5).
