@@ -275,6 +275,40 @@ test "it's kept once that rejection leaves the report" {
   expect day.step is :change([6, 2], _) and day.step_number == 15
 }
 
+// ## Spoiling a whole run, and restoring it
+
+fn Day.spoil(edit self, run: Int, at: Moment = now) {
+  for lap in 1..=3 { @mark_lap(run, lap, true, at) }
+}
+
+// The wing is undecided on runs 1 to 3, and run 4 is a trial of the bar.
+fn day_with_open_bar_trial() -> Day {
+  var day = new_day()
+  day.drive_evenly([90_000])
+  day.drive(List.filled(4, Lap { time_ms: 89_900 }) + [Lap { time_ms: 91_900 }])
+  day.drive_evenly([90_000, 90_200])
+  day
+}
+
+test "spoiling a trial that no line uses, or restoring it, leaves the report as it was" {
+  var day = day_with_open_bar_trial()
+  day.spoil(3)
+  day.drive_evenly([90_000, 89_700, 90_000, 89_700, 89_100, 89_700])
+  day.confirm_change(day.step_number, now)
+  found = day.found()
+  expect day.lines() == [("wing", :accepted, 300), ("bar", :accepted, 600)]
+  expect day.compared_runs() == [[(5, 6, 7)], [(8, 9, 10)]]
+  expect found.best == Chain { links: [0, 1], setup: [6, 3], gain_ms: 900 }
+
+  for obstructed in [true, false] {
+    for lap in 1..=3 {
+      day.mark_lap(4, lap, obstructed, now)
+      expect day.found() == found
+      expect day.step == :finish(:all_tested) and day.step_number == 21
+    }
+  }
+}
+
 // ## Any marks, on any day
 
 // A run has three to five laps, so one mark can spoil it. Some laps meet traffic, which isn't
