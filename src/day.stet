@@ -247,6 +247,11 @@ pub fn Day.mark_lap(edit self, run_number: Int, lap_number: Int, obstructed: Boo
     findings.comparable_stay_listed(@progress.brief, old @progress.runs, @progress.runs)
   }
 
+  // Marking a trial neither makes nor breaks a comparison of any other change.
+  claim if succeeds and (old @progress.runs)[run_number - 1].trial is not none {
+    findings.spares_others(old @progress.runs, @progress.runs, run_number - 1)
+  }
+
   // The car, its supplies and any work that's under way are left alone.
   claim @progress == Progress { ..old @progress, runs: @progress.runs, stint: @progress.stint }
   claim if (old @step) is :change(_, _) | :refuel(_) | :run(_, _) {

@@ -463,6 +463,17 @@ pub spec fn stay_comparable(earlier: [Run], runs: [Run]) -> Bool {
   }
 }
 
+// Each trial of another change than the `marked` one can be compared with just the same runs.
+pub spec fn spares_others(earlier: [Run], runs: [Run], marked: Int) -> Bool {
+  every before: Size, trial: Size, after: Size {
+    if 0 <= marked < earlier.size
+        and trial < earlier.size
+        and not is_same_trial(earlier[trial], earlier[marked]) {
+      is_comparable(runs, before, trial, after) == is_comparable(earlier, before, trial, after)
+    }
+  }
+}
+
 // A change is still listed if a comparison of it is unspoiled, and its baseline is still accepted.
 pub spec fn stay_listed(earlier: Findings, found: Findings, start: Setup, runs: [Run]) -> Bool {
   every change in earlier.changes, comparison in change.comparisons {

@@ -423,6 +423,28 @@ test "a mark that spoils or restores no run leaves the other changes as they wer
   })
 }
 
+test "marking a trial alters no other change, and removes one only with what it's on top of" (
+  seed: u64,
+) {
+  _ = play_with_marks(seed, (before, after, run) => {
+    marked = before.progress.runs[run]
+    if marked.trial is none { return }
+    (was, is_now) = (before.found(), after.found())
+    others = was.changes.filter(it => not it.is_of(marked.baseline(), marked.setup))
+    for line in others {
+      expect is_now.changes.has(line)
+        or (is_now.successors(line).is_empty()
+          and not lines_that_must_stay(was, after, run).has(line))
+    }
+
+    // A line is new only if it's on top of an acceptance that the mark brought back.
+    for line in is_now.changes {
+      if line.is_of(marked.baseline(), marked.setup) or others.has(line) { continue }
+      expect not lines_that_must_stay(is_now, before, run).has(line)
+    }
+  })
+}
+
 fn Change.shares_a_trial_with(self, other: Change) -> Bool {
   @comparisons.any(one => other.comparisons.any(it => it.trial == one.trial))
 }
