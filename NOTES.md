@@ -28,6 +28,8 @@
 15. Only the engineer can change the load, and a request that's refused changes nothing.
 16. Changing the load leaves the report, the recorded runs, and the fuel and tires on record as they
     were.
+17. Marking a trial's laps, or taking those marks back, never alters another change's gain or verdict.
+    It removes another change only by overturning an acceptance that it was tested on top of.
 
 ## Other rules
 - A run ends when its laps are submitted, however long ago it was driven.
@@ -45,8 +47,10 @@
 - If a late mark overturns an acceptance, the changes that were tested on top of it leave the report,
   and the search goes on from the best setup that's left. Their runs stay listed. They come back if
   a mark restores that acceptance, but not if later runs get the change accepted again.
-- A comparison passes over a run that was ever spoiled, even once its marks are taken back. If a
-  trial has two usable runs between the same baseline runs, only the later one is compared.
+- A comparison passes over a run that was ever spoiled, even once its marks are taken back, but not
+  over another change's trial that was first spoiled after the next run was submitted. A trial that
+  was spoiled under an earlier build counts as spoiled in time.
+- If a trial has two usable runs between the same baseline runs, only the later one is compared.
 - A mark never merges two lines of the report. It splits one only by restoring an acceptance that
   something was tried on top of. The repeats that were run after that then get a line of their own.
 - A step is planned when the one before it is reported. A change, a refuel or a run then stands

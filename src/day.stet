@@ -263,9 +263,12 @@ pub fn Day.mark_lap(edit self, run_number: Int, lap_number: Int, obstructed: Boo
   if not (1 <= lap_number <= lap_count) { fail error.not_found("there's no such lap") }
 
   findings.settle_lines(@progress.brief, edit @progress.runs)
+  is_last = run_number == @progress.runs.size
   edit run = @progress.runs[run_number - 1]
   if not run.is_usable() { run.was_spoiled = true }
   run.laps[lap_number - 1].obstructed = obstructed
+  is_first_spoiled = not run.is_usable() and not run.was_spoiled
+  if is_first_spoiled and run.trial is not none and not is_last { run.spoiled_late = true }
   @reconsider(now)
 }
 

@@ -269,9 +269,9 @@ pub fn nearest_baseline(runs: [Run], trial: Size, side: Side) -> Size? {
   var at = trial + step
   while runs.get(at) is some(run) and run.stint == runs[trial].stint {
     invariant if side is :before {
-      at < trial and is_clear(runs, at + 1, trial, runs[trial].stint)
+      at < trial and is_clear(runs, at + 1, trial, runs[trial])
     } else {
-      at > trial and (at == runs.size or is_clear(runs, trial + 1, at, runs[trial].stint))
+      at > trial and (at == runs.size or is_clear(runs, trial + 1, at, runs[trial]))
     }
 
     invariant every other: Size {
@@ -281,7 +281,7 @@ pub fn nearest_baseline(runs: [Run], trial: Size, side: Side) -> Size? {
     }
 
     if run.is_usable() and run.is_baseline_of(baseline) { return at }
-    if is_in_the_way(run, runs.get(at + 1)) { break }
+    if is_in_the_way(run, runs.get(at + 1), runs[trial]) { break }
     at += step
   }
 
@@ -289,10 +289,12 @@ pub fn nearest_baseline(runs: [Run], trial: Size, side: Side) -> Size? {
 }
 
 // A comparison passes over a run that's spoiled or was done again. It goes on doing so if the run
-// is restored, or taking a mark back would break it up.
-fn is_in_the_way(run: Run, next: Run?) -> Bool {
-  was_done_again = next is some(other) and other.is_same_trial_as(run)
-  run.is_usable() and not run.was_spoiled and not was_done_again
+// is restored, or taking a mark back would break it up. But another change's trial that was spoiled
+// late stays in the way, or marking it would alter this change.
+fn is_in_the_way(run: Run, next: Run?, trial_run: Run) -> Bool {
+  if next is some(other) and other.is_same_trial_as(run) { return false }
+  if run.spoiled_late and not run.is_same_trial_as(trial_run) { return true }
+  run.is_usable() and not run.was_spoiled
 }
 
 // ## What the claims mean
@@ -309,7 +311,7 @@ spec fn is_beside(runs: [Run], trial: Size, side: Side, at: Size) -> Bool {
   (first, last) = if side is :before { (at, trial) } else { (trial, at) }
   first < last < runs.size
     and is_baseline_for(runs[at], runs[trial])
-    and is_clear(runs, first + 1, last, runs[trial].stint)
+    and is_clear(runs, first + 1, last, runs[trial])
 }
 
 // A usable run of the same stint, whose setup is the trial's without its adjustment.
@@ -325,14 +327,18 @@ spec fn is_baseline_for(run: Run, trial_run: Run) -> Bool {
     }
 }
 
-// Each of these runs is in that stint, and is or was spoiled, or was done again at once.
-spec fn is_clear(runs: [Run], from: Int, to: Int, stint: Size) -> Bool {
+// Each of these runs is in the trial's stint, and is out of its way or was done again at once.
+spec fn is_clear(runs: [Run], from: Int, to: Int, trial_run: Run) -> Bool {
   0 <= from and to < runs.size and every at in from..to {
-    runs[at].stint == stint
-      and (not has_enough_laps(runs[at])
-        or runs[at].was_spoiled
-        or is_same_trial(runs[at], runs[at + 1]))
+    runs[at].stint == trial_run.stint
+      and (is_out_of_way(runs[at], trial_run) or is_same_trial(runs[at], runs[at + 1]))
   }
+}
+
+// It is or was spoiled, and if it's another change's trial, that was before the next run came in.
+spec fn is_out_of_way(run: Run, trial_run: Run) -> Bool {
+  (not has_enough_laps(run) or run.was_spoiled)
+    and (not run.spoiled_late or is_same_trial(run, trial_run))
 }
 
 spec fn is_same_trial(run: Run, other: Run) -> Bool {

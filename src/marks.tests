@@ -198,13 +198,21 @@ test "of two restored runs of one trial, only the later is compared" {
 }
 
 test "a comparison stands when a run of another change inside it is restored" {
-  var day = day_with_late_mark()
-  for lap in 1..=3 { day.mark_lap(3, lap, true, now) }
-  expect day.compared_runs().is_empty()
-  for lap in 1..=2 { day.mark_lap(2, lap, true, now) }
-  expect day.compared_runs() == [[(1, 4, 5)]]
-  day.mark_lap(2, 2, false, now)
-  expect day.compared_runs() == [[(1, 4, 5)]]
+  var day = new_day()
+  day.drive_evenly([90_000, 90_100])
+  day.confirm_change(day.step_number, now)
+  day.spoil(2)
+  day.drive_evenly([90_000])
+  day.mark_lap(2, 1, false, now)
+  day.confirm_change(day.step_number, now)
+  day.confirm_change(day.step_number, now)
+  day.drive_evenly([89_400, 90_000])
+  expect day.compared_runs() == [[(1, 2, 3)], [(3, 4, 5)]]
+  day.spoil(3)
+  for obstructed in [true, false] {
+    day.mark_lap(2, 1, obstructed, now)
+    expect day.compared_runs() == [[(1, 4, 5)]]
+  }
 }
 
 test "two lines of one change stay apart when the change between them is spoiled" {
@@ -307,6 +315,27 @@ test "spoiling a trial that no line uses, or restoring it, leaves the report as 
       expect day.step == :finish(:all_tested) and day.step_number == 21
     }
   }
+}
+
+test "a comparison passes over a trial that was spoiled late only if it's of the same change" {
+  var other = day_with_traffic(89_900, 89_400)
+  for run in [3, 2] { other.spoil(run) }
+  expect other.compared_runs().is_empty()
+
+  var same = new_day()
+  same.drive_evenly([90_000])
+  same.drive(List.filled(4, Lap { time_ms: 89_400 }) + [Lap { time_ms: 90_700 }])
+  same.drive_evenly([90_000, 89_400, 90_000])
+  for run in [3, 2] { same.spoil(run) }
+  expect same.compared_runs() == [[(1, 4, 5)]]
+}
+
+// Run 4 is the bar's trial, and the wing has run 2 or else is to be tried again.
+test "no run is planned for a comparison that such a trial is in the way of" {
+  var day = day_with_traffic(89_900, 90_200)
+  for run in [5, 4, each(3, 2)] { day.spoil(run) }
+  while day.step is :change(_, _) { day.confirm_change(day.step_number, now) }
+  expect day.step.aim()?.purpose == :opening_baseline
 }
 
 // ## Any marks, on any day
@@ -437,10 +466,14 @@ test "marking a trial alters no other change, and removes one only with what it'
           and not lines_that_must_stay(was, after, run).has(line))
     }
 
-    // A line is new only if it's on top of an acceptance that the mark brought back.
+    // A line is new only if it's on top of the marked change, which the mark may have got accepted.
+    var on_top: List<setup.Setup> = [marked.setup]
     for line in is_now.changes {
-      if line.is_of(marked.baseline(), marked.setup) or others.has(line) { continue }
-      expect not lines_that_must_stay(is_now, before, run).has(line)
+      if on_top.has(line.baseline) {
+        on_top.push(line.tried)
+      } else if not line.is_of(marked.baseline(), marked.setup) {
+        expect others.has(line)
+      }
     }
   })
 }

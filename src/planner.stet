@@ -101,11 +101,14 @@ pub fn next_step(now: Situation) -> Step {
     return now.go_out(baseline, laps, Aim { purpose: :closing_baseline, trial })
   }
 
-  // One comparison's closing run opens the next, unless the baseline has moved.
-  is_opened = latest is some(last) and now.runs[last].is_baseline_of(baseline)
   trials = search.trials(now.brief, found)
   for trial in trials {
     tried = setup.adjusted(baseline, trial.adjustment)
+
+    // One comparison's closing run opens the next, unless the baseline has moved.
+    is_opened = latest is some(last)
+      and now.runs[last].is_baseline_of(baseline)
+      and can_pass_over(now.runs[last + 1..], trial, tried)
     if is_opened and now.run_length([tried, copy baseline]) is some(laps) {
       return now.go_out(tried, laps, Aim { purpose: :trial, trial })
     }
@@ -127,8 +130,14 @@ pub fn next_step(now: Situation) -> Step {
 // Returns this run's trial, if it only lacks its closing baseline run.
 fn open_trial(runs: [Run], at: Size, baseline: Setup) -> Trial? {
   trial = try runs[at].trial
-  is_current = runs[at].baseline() == baseline
+  is_current =
+    runs[at].baseline() == baseline and can_pass_over(runs[at + 1..], trial, runs[at].setup)
   if is_current and findings.nearest_baseline(runs, at, :before) is not none { trial } else { none }
+}
+
+// Whether a comparison of that trial would pass over these spoiled runs.
+fn can_pass_over(spoiled: [Run], trial: Trial, tried: Setup) -> Bool {
+  spoiled.all(run => not run.spoiled_late or run.is_trial_of(trial.adjustment, tried))
 }
 
 fn Situation.has_room_for(self, more_runs: Size) -> Bool { @runs.size + more_runs <= max_runs }

@@ -37,6 +37,8 @@ pub data Run {
 
   // A late mark sets these first, so that it can't undo comparisons that it has nothing to do with.
   was_spoiled: Bool = false,
+  // whether this trial was first spoiled after the next run had been submitted
+  spoiled_late: Bool = false,
   // whether this trial starts a new line of the report, if that's settled
   starts_line: Bool? = none,
 }
@@ -85,8 +87,12 @@ pub fn Run.baseline(self) -> Setup {
   if @trial is some(trial) { setup.adjusted(@setup, trial.adjustment.undone()) } else { @setup }
 }
 
+pub fn Run.is_trial_of(self, adjustment: Adjustment, tried: Setup) -> Bool {
+  @trial?.adjustment == adjustment and @setup == tried
+}
+
 pub fn Run.is_same_trial_as(self, other: Run) -> Bool {
-  @trial is not none and @trial?.adjustment == other.trial?.adjustment and @setup == other.setup
+  other.trial is some(trial) and @is_trial_of(trial.adjustment, other.setup)
 }
 
 // Whether each run's laps are numbered on from those of the run before, in no earlier a stint.
@@ -109,7 +115,18 @@ pub fn are_kept(earlier: [Run], later: [Run]) -> Bool {
 
 fn Run.is_kept_as(self, later: Run) -> Bool {
   // A new field won't compile until it's listed here.
-  Run { setup, trial, stint, out_lap, laps, ended_at, was_spoiled: _, starts_line: _ } = later
+  Run {
+    setup,
+    trial,
+    stint,
+    out_lap,
+    laps,
+    ended_at,
+    was_spoiled: _,
+    spoiled_late: _,
+    starts_line: _,
+  } = later
+
   @setup == setup
     and (@trial, @stint, @out_lap, @ended_at) == (trial, stint, out_lap, ended_at)
     and @laps.size == laps.size
