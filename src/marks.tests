@@ -289,6 +289,15 @@ fn Day.spoil(edit self, run: Int, at: Moment = now) {
   for lap in 1..=3 { @mark_lap(run, lap, true, at) }
 }
 
+fn Day.restore(edit self, run: Int, at: Moment = now) {
+  for lap in 1..=3 { @mark_lap(run, lap, false, at) }
+}
+
+// Its first three laps are obstructed, as if by `spoil`.
+fn blocked_laps(time_ms: LapMs) -> Laps {
+  List.filled_by(5, i => Lap { time_ms, obstructed: i < 3 })
+}
+
 // The wing is undecided on runs 1 to 3, and run 4 is a trial of the bar.
 fn day_with_open_bar_trial() -> Day {
   var day = new_day()
@@ -336,6 +345,38 @@ test "no run is planned for a comparison that such a trial is in the way of" {
   for run in [5, 4, each(3, 2)] { day.spoil(run) }
   while day.step is :change(_, _) { day.confirm_change(day.step_number, now) }
   expect day.step.aim()?.purpose == :opening_baseline
+}
+
+// The wing's second line is accepted on run 7, which repeats the spoiled run 6.
+fn day_with_wing_run_twice() -> Day {
+  var day = day_with_open_bar_trial()
+  day.drive_evenly([90_000])
+  day.drive(blocked_laps(89_700))
+  day.drive_evenly([89_700, 90_000])
+  day
+}
+
+test "two lines stay apart when an earlier run stands in for the second one's trial" {
+  is_restored_first = each(true, false)
+  var day = day_with_wing_run_twice()
+  if is_restored_first { day.mark_lap(6, 1, false, now) }
+  day.spoil(4)
+  day.drive_evenly([89_700, 89_100, 89_700])
+  expect day.found().best.gain_ms == 900
+
+  day.spoil(7)
+  if not is_restored_first { day.mark_lap(6, 1, false, now) }
+  lines = day.lines()
+  expect lines == [("wing", :undecided, -300), ("wing", :accepted, 300), ("bar", :accepted, 600)]
+  expect day.compared_runs() == [[(1, 2, 3)], [(5, 6, 8)], [(9, 10, 11)]]
+  expect day.found().best == Chain { links: [1, 2], setup: [6, 3], gain_ms: 900 }
+
+  day.restore(7)
+  expect day.lines() == lines and day.compared_runs() == [[(1, 2, 3)], [(5, 7, 8)], [(9, 10, 11)]]
+  day.restore(4)
+  expect day.lines() == lines[..1] + [("bar", :rejected, -200)] + lines[1..]
+  expect day.compared_runs() == [[(1, 2, 3)], [(3, 4, 5)], [(5, 7, 8)], [(9, 10, 11)]]
+  expect day.found().best == Chain { links: [2, 3], setup: [6, 3], gain_ms: 900 }
 }
 
 // ## Any marks, on any day
