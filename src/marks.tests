@@ -544,6 +544,84 @@ test "a mark never merges two lines, and only splits one by getting its first pa
   })
 }
 
+// Plays on from two changes that share a baseline, so that they soon have several lines. Whole runs
+// are spoiled and restored, and many are spoiled from the start, so that trials are run again.
+// Returns each day's reports, one after every run, spoiling and restoring.
+fn reports_while_spoiling(seed: u64) -> List<List<Findings>> {
+  var rng = random.new(seed)
+  List.filled_by(100, _ => {
+    var day = day_with_traffic(89_900, 90_200), reports = List<Findings>()
+    for _ in 0..60 {
+      if rng.below(3) > 0 {
+        run = rng.between(1, day.progress.runs.size)
+        if rng.below(3) == 0 { day.spoil(run) } else { day.restore(run) }
+      } else {
+        while day.step is :change(_, _) { day.confirm_change(day.step_number, now) }
+        if day.step is not :run(_, _) { continue }
+        time_ms = 89_800 + 100 * rng.below(4)
+        day.drive(if rng.below(2) == 0 { blocked_laps(time_ms) } else { even_laps(time_ms) })
+      }
+
+      reports.push(day.found())
+    }
+
+    reports
+  })
+}
+
+// The position of the line that has that trial.
+fn Findings.line_with(self, trial: Size) -> Size? {
+  @changes.find_where(line => line.comparisons.any(it => it.trial == trial))
+}
+
+// Whether a line of the `next` report has one of this line's trials, or a run that stands in for
+// one.
+fn Change.lives_on_in(self, line: Change, next: Findings) -> Bool {
+  @is_same_as(line) and @comparisons.any(was => line.comparisons.any(it => {
+    it.trial == was.trial
+      or (was.before < it.trial < was.after and next.line_with(was.trial) is none)
+  }))
+}
+
+test "no mark merges two lines, whichever runs stand in for their trials" (seed: u64) {
+  for reports in reports_while_spoiling(seed) {
+    for i in 1..reports.size {
+      (was, is_now) = (reports[i - 1], reports[i])
+      for line in is_now.changes {
+        expect was.changes.count(it => it.lives_on_in(line, is_now)) <= 1
+      }
+    }
+  }
+}
+
+// Pairs of trials of one change that are on different lines.
+fn Findings.trials_apart(self) -> List<(Size, Size)> {
+  var pairs = List<(Size, Size)>()
+  for at, line in @changes {
+    for later in @changes[at + 1..].filter(it => it.is_same_as(line)) {
+      for one in line.comparisons {
+        for other in later.comparisons { pairs.push((one.trial, other.trial)) }
+      }
+    }
+  }
+
+  pairs
+}
+
+test "trials that were once on different lines never share one, whatever is marked meanwhile" (
+  seed: u64,
+) {
+  for reports in reports_while_spoiling(seed) {
+    var apart = Set<(Size, Size)>()
+    for report in reports {
+      apart.extend(report.trials_apart())
+      for (one, other) in apart {
+        expect report.line_with(one) is none or report.line_with(one) != report.line_with(other)
+      }
+    }
+  }
+}
+
 // The runs that came before and after each stop or lunch are counted here, with no use of stints.
 test "however laps are marked, no comparison spans a stop or a long pause" (seed: u64) {
   var rng = random.new(seed)
