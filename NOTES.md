@@ -30,6 +30,7 @@
     were.
 17. Marking a trial's laps, or taking those marks back, never alters another change's gain or verdict.
     It removes another change only by overturning an acceptance that it was tested on top of.
+18. No mark merges two lines of the report.
 
 ## Other rules
 - A run ends when its laps are submitted, however long ago it was driven.
@@ -51,8 +52,9 @@
   over another change's trial that was first spoiled after the next run was submitted. A trial that
   was spoiled under an earlier build counts as spoiled in time.
 - If a trial has two usable runs between the same baseline runs, only the later one is compared.
-- A mark never merges two lines of the report. It splits one only by restoring an acceptance that
-  something was tried on top of. The repeats that were run after that then get a line of their own.
+- A mark splits a line by restoring an acceptance that something was tried on top of. The repeats
+  that were run after that then get a line of their own. So does a trial from one line, once spoiled
+  runs have left it where it could stand in for the first trial of the next.
 - A step is planned when the one before it is reported. A change, a refuel or a run then stands
   until it's answered, even past closing time, since it may be under way. A run that isn't driven is
   withdrawn by reporting a stop with `withdraw_run`, and a refuel by reporting any stop.

@@ -199,15 +199,33 @@ pub fn settle_lines(brief: Brief, edit runs: List<Run>) {
 
   lines = judged(brief.criteria(), runs)
   for at, line in lines {
-    first = line.comparisons[0].trial
-    if lines[..at].any(other => other.is_of(line.baseline, line.tried)) {
-      runs[first].starts_line = true
+    first = line.comparisons[0]
+    if lines[..at].last_where(other => other.is_of(line.baseline, line.tried)) is some(earlier)
+        and new_start(runs, earlier.last_comparison(), first) is some(start) {
+      // The start moves back to a run that no line has had. One that another line had gets its own.
+      if runs[start].starts_line is none { runs[first.trial].starts_line = false }
+      runs[start].starts_line = true
     }
 
-    for later in first + 1..line.last_comparison().after {
-      if runs[later].is_same_trial_as(runs[first]) { runs[later].starts_line = false }
+    // A start is never given up, or the lines would merge once its run is compared again.
+    for later in first.trial + 1..line.last_comparison().after {
+      if runs[later].starts_line is none and runs[later].is_same_trial_as(runs[first.trial]) {
+        runs[later].starts_line = false
+      }
     }
   }
+}
+
+// A line starts at the earliest run that could stand in for its `first` trial. Returns none if a
+// start already parts that run from the `last` comparison of the change's line before.
+fn new_start(runs: [Run], last: Comparison, first: Comparison) -> Size? {
+  for at in min(last.after, first.trial)..=first.trial {
+    if not runs[at].is_same_trial_as(runs[first.trial]) { continue }
+    if at > first.before { return at }
+    if runs[at].starts_line == true { break }
+  }
+
+  none
 }
 
 // Finds each usable trial that has a run of its baseline on both sides.

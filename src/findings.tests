@@ -137,3 +137,54 @@ test "a later line has no say unless it's rejected, and on the same baseline" {
   expect verdicts_of(log) == [:accepted, :accepted, :accepted, later]
   expect findings_of(log).best == Chain { links: [0, 1], setup: [6, -2.75], gain_ms: 500 }
 }
+
+// ## Settled lines
+
+fn trials_of(log: RunLog) -> List<List<Size>> {
+  findings_of(log).changes.map(change => change.comparisons.map(each => each.trial))
+}
+
+// Spoils runs as marks do, with the lines settled before each.
+fn RunLog.settle_and_spoil(edit self, spoiled: [Size]) {
+  for run in spoiled {
+    settle_lines(sample_brief(), edit @runs)
+    @spoil(run)
+  }
+}
+
+// After a baseline run, each group of trials is followed by another.
+fn log_of_trials(groups: [List<Adjustment>]) -> RunLog {
+  var log = RunLog {}
+  log.baseline(start, 90_000)
+  for group in groups {
+    for adjustment in group { log.trial(start, adjustment, 90_000) }
+    log.baseline(start, 90_000)
+  }
+
+  log
+}
+
+test "a line stays whole when its first trial is spoiled and then restored" {
+  var log = log_of_trials([[more_wing], [less_camber], [more_wing], [more_wing]])
+  laps = log.runs[5].laps
+  log.settle_and_spoil([5, 3])
+  log.runs[5].laps = laps
+  expect trials_of(log) == [[1], [5, 7]]
+}
+
+test "a run that stands in for a trial of another line doesn't merge the two" {
+  var log = log_of_trials([[more_wing], [more_wing], [less_camber], [more_wing]])
+  log.runs[3].was_spoiled = true
+  log.settle_and_spoil([4, 5, 6])
+  expect trials_of(log) == [[1], [7]]
+  log.settle_and_spoil([7])
+  expect trials_of(log) == [[1], [3]]
+}
+
+// An earlier build noted a line's start on the trial that was compared, and not on a run before it.
+test "a run that stands in for a trial takes its place in a line that an earlier build settled" {
+  var log = log_of_trials([[more_wing], [less_camber], [more_wing, more_wing], [more_wing]])
+  log.runs[6].starts_line = true
+  log.settle_and_spoil([3, 6])
+  expect trials_of(log) == [[1], [5, 8]]
+}

@@ -39,7 +39,7 @@ pub data Run {
   was_spoiled: Bool = false,
   // whether this trial was first spoiled after the next run had been submitted
   spoiled_late: Bool = false,
-  // whether this trial starts a new line of the report, if that's settled
+  // whether a new line of the report starts at this trial, compared or not, if that's settled
   starts_line: Bool? = none,
 }
 
