@@ -986,6 +986,48 @@ test "a retry with its idempotency key doesn't undo a later load" with scenarios
   })
 }
 
+// ## Late marks and delayed requests
+
+// Marks a run's first three laps, and returns the last reply.
+fn Team.spoil(self, run: Int) -> Reply {
+  for lap in 1..=2 { expect @mark(run, lap).status() == 200 }
+  @mark(run, 3)
+}
+
+// Does steps 1 to 5, in which more wing loses 100 ms.
+fn Team.reject_wing(self) -> Reply {
+  for time_ms in [90_000, 90_100] {
+    expect @submit(@prepare().int_at("step"), time_ms).status() == 200
+  }
+
+  @submit(@prepare().int_at("step"), 90_000)
+}
+
+test "a stop that's under way outlasts a mark and a new closing time" with scenarios {
+  with_server(() => {
+    team = start_day("ann", two_step_day.replace("200000", "60000"))
+    stop = team.reject_wing()
+    expect step_of(stop) == (6, "stop")
+    expect team.spoil(3).body == stop.body and team.lines().is_empty()
+    later = `{"closes_at":"2100-01-02T17:00:00Z"}`
+    expect team.engineer.put("{team.path}/closing", later).body == stop.body
+
+    run = team.report_stop(6, 60_000)
+    expect step_of(run) == (7, "run") and run.text_at("purpose") == "opening_baseline"
+    expect run.json_at("testing")
+      == `{"decision":"new_setting","setting":"wing","from":5.000,"to":6.000}`
+  })
+}
+
+test "a mark still plans a finish again" with scenarios {
+  with_server(() => {
+    team = start_day("ann", two_step_day.replace(with_bar.1, with_bar.0))
+    expect step_of(team.reject_wing()) == (6, "finish")
+    run = team.spoil(3)
+    expect step_of(run) == (7, "run") and run.text_at("purpose") == "closing_baseline"
+  })
+}
+
 // ## Every route
 
 // The next two tests find each route by themselves, and start from these requests.
