@@ -120,6 +120,17 @@ pub fn change_day(edit state: State, tx: Tx, id: Str, update: Update) -> Day {
     }
   }
 
+  // A stop may be under way. Until it's reported, a mark leaves it standing, and nothing turns it
+  // into a run, or a change or a refuel for one.
+  claim if succeeds and update is not :record_stop(_, _, _) {
+    every was: Day {
+      if is_saved(old state, id, was) and was.step is :stop {
+        (result.step, result.step_number) == (was.step, was.step_number)
+          or (update is not :mark_lap(_, _, _) and result.step is :change(_, none) | :finish(_))
+      }
+    }
+  }
+
   var day = open_day(state, tx.user_id, id, update.job())
   match update {
     :confirm_change(step) => day.confirm_change(step, tx.now)
