@@ -31,6 +31,7 @@
 17. Marking a trial's laps, or taking those marks back, never alters another change's gain or verdict.
     It removes another change only by overturning an acceptance that it was tested on top of.
 18. No mark merges two lines of the report.
+19. No mark replaces a stop, and a new closing time or load never turns one into a run or a refuel.
 
 ## Other rules
 - A run ends when its laps are submitted, however long ago it was driven.
@@ -58,6 +59,8 @@
 - A step is planned when the one before it is reported. A change, a refuel or a run then stands
   until it's answered, even past closing time, since it may be under way. A run that isn't driven is
   withdrawn by reporting a stop with `withdraw_run`, and a refuel by reporting any stop.
+- A new closing time or load doesn't turn a stop into a change for a run either. It can turn one into
+  a finish, or into a change back to the best setup.
 - A refuel that's confirmed early may leave time for a longer run, as a quick change does.
 - A refuel may not be followed by the run that it named, if marks, a pause, a new load or the time
   left have changed the plan. The fuel then stays in the car for the next run, even through a change.

@@ -254,9 +254,7 @@ pub fn Day.mark_lap(edit self, run_number: Int, lap_number: Int, obstructed: Boo
 
   // The car, its supplies and any work that's under way are left alone.
   claim @progress == Progress { ..old @progress, runs: @progress.runs, stint: @progress.stint }
-  claim if (old @step) is :change(_, _) | :refuel(_) | :run(_, _) {
-    is_on_same_step(self, old self)
-  }
+  claim if (old @step) is not :finish(_) { is_on_same_step(self, old self) }
 
   if not (1 <= run_number <= @progress.runs.size) { fail error.not_found("there's no such run") }
   lap_count = @progress.runs[run_number - 1].laps.size
@@ -269,7 +267,9 @@ pub fn Day.mark_lap(edit self, run_number: Int, lap_number: Int, obstructed: Boo
   run.laps[lap_number - 1].obstructed = obstructed
   is_first_spoiled = not run.is_usable() and not run.was_spoiled
   if is_first_spoiled and run.trial is not none and not is_last { run.spoiled_late = true }
-  @reconsider(now)
+
+  // The mechanics may be halfway through a stop, so the mark counts in the step after it.
+  if @step is not :stop { @reconsider(now) }
 }
 
 pub fn Day.set_closing_time(edit self, closes_at: Moment, now: Moment) {
@@ -322,7 +322,7 @@ pub fn Day.set_load(edit self, load: Refuel, now: Moment) {
     listed_minutes(@progress, run) == listed_minutes(old @progress, run)
   }
 
-  // Any other step moves on just if the plan is different.
+  // Any other step moves on just if another takes its place.
   claim @step_number == old @step_number + if @step == old @step { 0 } else { 1 }
 
   if not load.covers_five_laps(@progress.brief.fuel_per_lap_ml) {
@@ -359,6 +359,9 @@ fn Day.reconsider(edit self, now: Moment) {
   if @step is :change(_, _) | :refuel(_) | :run(_, _) { return }
   @progress.end_stint_if_paused(now)
   step = @progress.next_step(now)
+
+  // If a stop is under way, a run that was planned in its place would be compared across it.
+  if @step is :stop and step.aim() is not none { return }
   if step != @step {
     @step = step
     @step_number += 1

@@ -140,6 +140,32 @@ test "a run that's under way outlasts a late mark" {
   expect day.step.aim()?.purpose == :opening_baseline
 }
 
+// With run 3 spoiled, there are tires for another closing baseline run.
+test "after a mark, new minutes or a new closing time don't turn a stop into a refuel" {
+  var day = Day(samples.refuel_brief(), Supplies { fuel_ml: 20_000, tire_laps: 30 }, now)
+  for time_ms in [90_000, 90_100, 90_000] { day.drive(time_ms) }
+  step_number = day.step_number
+  for lap in 1..=3 { day.mark_lap(3, lap, true, now) }
+  day.set_load(Refuel { ..usual_load, minutes: 2 }, now)
+  day.set_closing_time(now + 9h, now)
+  expect day.step == :stop and day.step_number == step_number
+}
+
+// With the wing's trial spoiled, there are tires for another and its closing baseline run.
+test "nor into a change for a run, though an earlier closing time still makes it a finish" {
+  var day = Day(samples.sample_brief(), Supplies { fuel_ml: 200_000, tire_laps: 35 }, now)
+  for time_ms in [90_000, 89_000, 90_000] { day.drive(time_ms) }
+  day.confirm_change(6, now)
+  for lap in 1..=3 { day.mark_lap(2, lap, true, now) }
+  day.set_closing_time(now + 9h, now)
+  expect day.step == :stop and day.step_number == 7
+
+  day.set_closing_time(now, now)
+  expect day.step == :change([5, -3], none)
+  day.confirm_change(8, now)
+  expect day.step == :finish(:out_of_time)
+}
+
 fn refuel_day_closing_in(length: Duration, fuel_ml: supplies.Milliliters) -> Day {
   brief = Brief { ..samples.refuel_brief(), closes_at: now + length }
   Day(brief, Supplies { fuel_ml, tire_laps: 100 }, now)
