@@ -1028,6 +1028,44 @@ test "a mark still plans a finish again" with scenarios {
   })
 }
 
+test "the retry of a refused load is refused again, even after a restart" with scenarios {
+  with_server(() => {
+    team = start_refuel_day()
+    (route, light) = ("{team.path}/load", figures(12_000, 2))
+    first = team.engineer.with_header("idempotency-key", "A")
+    expect is_conflict(first.put(route, light), "run_pending")
+    expect team.submit(1, 90_000).status() == 200
+    correction = team.engineer.with_header("idempotency-key", "B").put(route, figures(20_000, 5))
+    expect correction.status() == 200
+    expect team.submit(team.prepare().int_at("step"), 89_700).status() == 200
+
+    power_loss()
+    start([])
+    expect is_conflict(first.put(route, light), "run_pending")
+    expect team.shown_load() == figures(20_000, 5)
+    refuel = team.confirm(5)
+    expect step_of(refuel) == (6, "refuel") and refuel.int_at("to_ml") == 20_000
+    expect refuel.text_at("purpose") == "closing_baseline"
+    expect team.engineer.with_header("idempotency-key", "new").put(route, light).status() == 200
+  })
+}
+
+fn Team.is_first_lap_obstructed(self) -> Bool {
+  @engineer.get("{@path}/runs").json_at("runs.0.laps.0.obstructed") == "true"
+}
+
+test "the retry of a mark that came before its run is refused again" with scenarios {
+  with_server(() => {
+    team = start_day("ann", two_step_day)
+    (route, tim) = ("{team.path}/marks", team.timekeeper.with_header("idempotency-key", "C"))
+    expect tim.post(route, obstruction(1, 1)).status() == 404
+    expect team.submit(1, 90_000).status() == 200
+    expect tim.post(route, obstruction(1, 1)).status() == 404
+    expect not team.is_first_lap_obstructed()
+    expect team.mark(1, 1).status() == 200 and team.is_first_lap_obstructed()
+  })
+}
+
 // ## Every route
 
 // The next two tests find each route by themselves, and start from these requests.
