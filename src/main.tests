@@ -1,5 +1,6 @@
 // These tests run the real server on a simulated network, disk and clock.
 import json
+import random
 import tasks
 import server/access_test { Customer }
 import server/request_search
@@ -1063,6 +1064,50 @@ test "the retry of a mark that came before its run is refused again" with scenar
     expect tim.post(route, obstruction(1, 1)).status() == 404
     expect not team.is_first_lap_obstructed()
     expect team.mark(1, 1).status() == 200 and team.is_first_lap_obstructed()
+  })
+}
+
+// A mark, a load or a report of a step, which may be too early, too late or just right.
+fn random_request(edit rng: random.Rng, step: Int) -> (Text, Text, Text) {
+  match rng.below(5) {
+    0..=1 => {
+      mark = json.object().put("run", rng.between(1, 4)).put("lap", 1)
+      ("POST", "/marks", mark.put("obstructed", rng.below(2) == 0).finish())
+    }
+    2..=3 => ("PUT", "/load", figures(if rng.below(2) == 0 { 12_000 } else { 20_000 }, 3))
+    else => ("POST", "/runs", time_sheet(step + rng.below(3), 90_000))
+  }
+}
+
+test "for 24 hours, any retry gets its first reply and changes nothing" (seed: u64) with scenarios {
+  with_server(() => {
+    team = start_refuel_day([with_bar])
+    var rng = random.new(seed), sent = List<(TestClient, (Text, Text, Text), Reply)>()
+    for round in 0..6 {
+      for i in 0..3 {
+        sender = team.engineer.with_header("idempotency-key", "{round}.{i}")
+        request = random_request(edit rng, team.next().int_at("step"))
+        sent.push((sender, request, sender.call(request.0, team.path + request.1, request.2)))
+      }
+
+      if team.prepare().text_at("action") == "run" and rng.below(2) == 0 {
+        expect team.drive().status() == 200
+      }
+
+      if rng.below(3) == 0 {
+        power_loss()
+        start([])
+      }
+
+      move_clock(3h + 59m)
+      before = team.bodies(["", "/next", "/runs"])
+      for (sender, (method, route, body), first) in sent {
+        retry = sender.call(method, team.path + route, body)
+        expect retry.status() == first.status() and retry.body == first.body
+      }
+
+      expect team.bodies(["", "/next", "/runs"]) == before
+    }
   })
 }
 
