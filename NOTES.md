@@ -32,6 +32,8 @@
     It removes another change only by overturning an acceptance that it was tested on top of.
 18. No mark merges two lines of the report.
 19. No mark replaces a stop, and a new closing time or load never turns one into a run or a refuel.
+20. For 24 hours, retrying a mark or a load with the same key changes nothing, whether the first was
+    taken or refused, if it was the sender's job.
 
 ## Other rules
 - A run ends when its laps are submitted, however long ago it was driven.

@@ -124,7 +124,12 @@ that same change, which is confirmed by the new number. If a refuel was, the day
 
 Marks, closing times and loads name no step, so a delayed copy of one could undo its correction. If you
 may retry one, send an `idempotency-key` header, with a new value for each request and the same value
-for its retries. For 24 hours, a retry then gets the first reply and changes nothing.
+for its retries. For 24 hours, a retry then gets the first reply and changes nothing, even across a
+restart. That goes for the other writes to a day, and for refusals: after a 400, 403, 404 or 409, use a
+new key to have the request judged afresh, even if you've since been given the job.
+- A 429 or a 5xx isn't kept, so retry it with the same key.
+- A refusal isn't kept if the server's memory is half full, or the sender has used 50,000 keys in those
+  24 hours. It's forgotten if another request uses its key.
 
 An engineer can have 200 days, and a day 50 people, 100 settings and 500 runs of 60 laps. A refuel's
 `to_ml` has to cover five laps and is at most 1000000, and its `minutes` are from 0 to 1440.

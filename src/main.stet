@@ -51,7 +51,10 @@ fn main() {
 
   // Check the settings first, since opening the data may upgrade it, and that can't be undone.
   http_config.validate(host)
-  with saved_state.Store = database.open() {
+
+  // A refusal is kept for as long as its key, or a delayed copy of the request could be taken.
+  options = saved_state.Options { idempotency_key_ttl: 24h, keep_rejections_for: 24h }
+  with saved_state.Store = database.open(options) {
     // Up to four cores serve requests. They share what's provided above, and each has its own
     // copy of anything that's created inside this call.
     cores.each(config.core_count(port), _ => {
