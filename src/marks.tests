@@ -27,10 +27,20 @@ fn new_day() -> Day {
 
 fn even_laps(time_ms: LapMs) -> Laps { List.filled(5, Lap { time_ms }) }
 
-// Confirms any changes, and then does the proposed run.
-fn Day.drive(edit self, take laps: Laps) {
-  while @step is :change(_, _) { @confirm_change(@step_number, now) }
-  @record_run(@step_number, laps, now)
+fn Day.prepare(edit self, at: Moment = now) {
+  loop {
+    match copy @step {
+      :change(_, _) => @confirm_change(@step_number, at)
+      :refuel(_) => @confirm_refuel(@step_number, at)
+      else => return
+    }
+  }
+}
+
+// Confirms any changes and refuels, and then does the proposed run.
+fn Day.drive(edit self, take laps: Laps, at: Moment = now) {
+  @prepare(at)
+  @record_run(@step_number, laps, at)
 }
 
 fn Day.drive_evenly(edit self, times_ms: [LapMs]) {
@@ -377,6 +387,53 @@ test "two lines stay apart when an earlier run stands in for the second one's tr
   expect day.lines() == lines[..1] + [("bar", :rejected, -200)] + lines[1..]
   expect day.compared_runs() == [[(1, 2, 3)], [(3, 4, 5)], [(5, 7, 8)], [(9, 10, 11)]]
   expect day.found().best == Chain { links: [2, 3], setup: [6, 3], gain_ms: 900 }
+}
+
+// ## Pauses that add up
+
+// Laps are listed at a second, and changes and any refuels at no time at all.
+fn quick_day(refuels: Bool) -> Day {
+  brief = new_day().progress.brief
+  settings = brief.settings.map(setting => Setting { ..setting, change_minutes: 0 })
+  refuel = if refuels { samples.refuel_brief(minutes: 0).refuel } else { none }
+  Day(Brief { ..brief, lap_ms: 1_000, settings, refuel }, plenty, now)
+}
+
+test "spoiling the runs between two pauses doesn't let a comparison span both" {
+  var day = quick_day(refuels: each(false, true))
+  for (time_ms, minutes) in [(90_000, 0), (89_900, 16), (89_700, 16), (89_430, 32), (89_400, 32)] {
+    day.drive(even_laps(time_ms), now + 1m * minutes)
+  }
+
+  found = day.found()
+  expect day.lines() == [("wing", :rejected, -50), ("bar", :undecided, 120)]
+  expect day.compared_runs() == [[(1, 2, 3)], [(3, 4, 5)]]
+  for run in [2, 3] { day.spoil(run, now + 32m) }
+  expect day.lines().is_empty()
+  for run in [2, 3] { day.restore(run, now + 32m) }
+  expect day.found() == found
+}
+
+test "a restored baseline run stands in only if it's within 30 idle minutes of the trial" {
+  pauses_again = each(true, false)
+  var day = quick_day(refuels: each(false, true))
+  day.drive(blocked_laps(90_000))
+  day.drive(even_laps(90_000), now + 16m)
+  at = now + if pauses_again { 32m } else { 16m }
+  for time_ms in [89_700, 90_000] { day.drive(even_laps(time_ms), at) }
+  found = day.found()
+  expect day.lines() == [("wing", :accepted, 300)] and day.compared_runs() == [[(2, 3, 4)]]
+
+  day.restore(1, at)
+  day.spoil(2, at)
+  if pauses_again {
+    expect day.lines().is_empty()
+  } else {
+    expect day.lines() == [("wing", :accepted, 300)] and day.compared_runs() == [[(1, 3, 4)]]
+  }
+
+  day.restore(2, at)
+  expect day.found() == found
 }
 
 // ## Any marks, on any day
