@@ -1,6 +1,6 @@
 // What marking a lap afterward, or taking a mark back, does to the report and the rest of the day.
 import random
-import ./brief { Brief, LapMs }
+import ./brief { Brief, LapMs, Refuel }
 import ./chains { Chain }
 import ./day { Day }
 import ./findings { Change, Findings }
@@ -710,6 +710,52 @@ test "however laps are marked, no comparison spans a stop or a long pause" (seed
 
       for it in day.found().changes.flat_map(change => change.comparisons) {
         expect not breaks.any(first_after => it.before < first_after <= it.after)
+      }
+    }
+  }
+}
+
+// The crew takes just the listed time over each step, and stands idle in between. That time is
+// added up here as it passes. The refuel's minutes change now and then.
+test "however laps are marked, a trial is within 30 idle minutes of its baseline runs" (seed: u64) {
+  brief = each(sample_brief(), samples.refuel_brief())
+  var rng = random.new(seed)
+  for _ in 0..10 {
+    var day = Day(Brief { ..brief, closes_at: now + 100h }, plenty, now)
+    var at = now, idle = 0m, idle_by_run = List<Duration>()
+    for _ in 0..100 {
+      run_count = day.progress.runs.size
+      match rng.below(10) {
+        0 if brief.refuel is some(load) =>
+          day.set_load(Refuel { ..load, minutes: rng.below(40) }, at)
+        1..=4 if run_count > 0 => {
+          run = max(run_count - rng.below(5), 1)
+          if rng.below(2) == 0 { day.spoil(run, at) } else { day.restore(run, at) }
+        }
+        else => match copy day.step {
+          :change(wanted, _) => {
+            at += 1m * brief.change_minutes(day.progress.car, wanted)
+            day.confirm_change(day.step_number, at)
+          }
+          :refuel(_) => {
+            at += 1m * day.planned_refuel().minutes
+            day.confirm_refuel(day.step_number, at)
+          }
+          :run(_, _) => {
+            pause = 1m * rng.below(25)
+            idle += pause
+            at += pause + 7 * 90s
+            idle_by_run.push(idle)
+            day.drive(if rng.below(3) == 0 { blocked_laps(90_000) } else { even_laps(90_000) }, at)
+          }
+          :stop => day.record_stop(day.step_number, plenty, at)
+          :finish(_) => {}
+        }
+      }
+
+      for it in day.found().changes.flat_map(change => change.comparisons) {
+        expect idle_by_run[it.trial] - idle_by_run[it.before] <= 30m
+        expect idle_by_run[it.after] - idle_by_run[it.trial] <= 30m
       }
     }
   }
