@@ -34,6 +34,7 @@
 19. No mark replaces a stop, and a new closing time or load never turns one into a run or a refuel.
 20. For 24 hours, retrying a mark or a load with the same key changes nothing, whether the first was
     taken or refused, if it was the sender's job.
+21. No mark gets a trial compared with a baseline run that's over 30 idle minutes from it.
 
 ## Other rules
 - A run ends when its laps are submitted, however long ago it was driven.
@@ -43,9 +44,9 @@
 - A stop can be reported whether or not one was asked for.
 - A pause is the time since a run was submitted, less the listed minutes of the change and of each
   refuel that has been confirmed since, and a typical lap's time for each lap since. It's measured
-  from the last run, and from the last usable one. A change that was made and undone since that run
-  counts as part of the pause. A refuel counts for the minutes that its step listed, even if the day's
-  have changed since.
+  from the last run, from the last usable one, and between a trial and each of its baseline runs. A
+  change that was made and undone since that run counts as part of the pause. A refuel counts for the
+  minutes that its step listed, even if the day's have changed since.
 - If the car does more laps than its fuel or tires were thought to allow, the run is recorded and
   it's taken to have none left.
 - If a late mark overturns an acceptance, the changes that were tested on top of it leave the report,

@@ -4,15 +4,12 @@
 // refused, and can't be taken for the next one.
 import error
 import server/store
-import ./brief { Brief, Refuel }
+import ./brief { Brief, Criteria, Refuel }
+import ./findings { Findings }
 import ./planner { Situation, Step }
-import ./runs { Laps, Run, max_runs, untimed_laps }
+import ./runs { Laps, Run, max_pause, max_runs, untimed_laps }
 import ./setup { Minutes, Setup }
 import ./supplies { Supplies }
-import ./findings
-
-// If the car stands idle for longer than this, the track isn't assumed to have changed steadily.
-const max_pause = 30m
 
 pub data Progress {
   brief: Brief,
@@ -239,17 +236,26 @@ pub fn Day.mark_lap(edit self, run_number: Int, lap_number: Int, obstructed: Boo
 
   // It breaks up no comparison whose three runs are still usable. So it removes a change from the
   // report only by spoiling one of its runs, or by leaving no acceptance under it.
-  claim findings.stay_comparable(old @progress.runs, @progress.runs)
-  claim if findings.review(@progress.brief, old @progress.runs) returns was
-      and findings.review(@progress.brief, @progress.runs) returns found {
+  claim findings.stay_comparable((old @progress).criteria(), old @progress.runs, @progress.runs)
+  claim if (old @progress).review() returns was and @progress.review() returns found {
     findings.stay_listed(was, found, @progress.brief.starting_setup(), @progress.runs)
   } by {
-    findings.comparable_stay_listed(@progress.brief, old @progress.runs, @progress.runs)
+    findings.comparable_stay_listed(
+      @progress.brief,
+      old @progress.runs,
+      @progress.runs,
+      @progress.refuel_minutes(),
+    )
   }
 
   // Marking a trial neither makes nor breaks a comparison of any other change.
   claim if succeeds and (old @progress.runs)[run_number - 1].trial is not none {
-    findings.spares_others(old @progress.runs, @progress.runs, run_number - 1)
+    findings.spares_others(
+      (old @progress).criteria(),
+      old @progress.runs,
+      @progress.runs,
+      run_number - 1,
+    )
   }
 
   // The car, its supplies and any work that's under way are left alone.
@@ -260,7 +266,7 @@ pub fn Day.mark_lap(edit self, run_number: Int, lap_number: Int, obstructed: Boo
   lap_count = @progress.runs[run_number - 1].laps.size
   if not (1 <= lap_number <= lap_count) { fail error.not_found("there's no such lap") }
 
-  findings.settle_lines(@progress.brief, edit @progress.runs)
+  findings.settle_lines(@progress.criteria(), edit @progress.runs)
   is_last = run_number == @progress.runs.size
   edit run = @progress.runs[run_number - 1]
   if not run.is_usable() { run.was_spoiled = true }
@@ -311,8 +317,7 @@ pub fn Day.set_load(edit self, load: Refuel, now: Moment) {
   }
 
   // The report has the same findings as before.
-  claim if findings.review(old @progress.brief, old @progress.runs) returns was
-      and findings.review(@progress.brief, @progress.runs) returns found {
+  claim if (old @progress).review() returns was and @progress.review() returns found {
     found == was
   }
 
@@ -429,6 +434,19 @@ fn Progress.refuel_minutes_before(self, run: Size) -> Minutes {
   @earlier_refuel_minutes.get(run) else load.minutes
 }
 
+fn Progress.refuel_minutes(self) -> List<Minutes> {
+  claim result.size == @runs.size
+  claim every run, minutes in result {
+    minutes == if @brief.refuel is none { 0 } else { listed_minutes(self, run) }
+  }
+
+  List.filled_by(@runs.size, run => @refuel_minutes_before(run))
+}
+
+fn Progress.criteria(self) -> Criteria { @brief.criteria(@refuel_minutes()) }
+
+pub fn Progress.review(self) -> Findings { findings.review(@brief, @runs, @refuel_minutes()) }
+
 fn Progress.next_step(self, now: Moment) -> Step {
   // The planner's promises are about this day's own supplies, runs and car.
   claim if result is :run(laps, aim) and aim.purpose is :trial {
@@ -440,11 +458,12 @@ fn Progress.next_step(self, now: Moment) -> Step {
     @runs.size + (if aim.purpose is :trial { 2 } else { 1 }) <= max_runs
   }
 
-  claim if result is :finish(_) { @car == findings.review(@brief, @runs).best.setup }
+  claim if result is :finish(_) { @car == @review().best.setup }
 
   planner.next_step(Situation {
     brief: @brief,
     runs: @runs,
+    refuel_minutes: @refuel_minutes(),
     stint: @stint,
     car: @car,
     supplies: @supplies,

@@ -1,6 +1,5 @@
 import ./runs { Lap }
 import ./samples { full_supplies, sample_day }
-import ./findings
 
 const now = Moment.epoch()
 
@@ -13,7 +12,7 @@ fn Day.drive(edit self, time_ms: brief.LapMs, at: Moment = now) {
   @record_run(@step_number, even_laps(time_ms), at)
 }
 
-fn Day.baseline(self) -> Setup { findings.review(@progress.brief, @progress.runs).best.setup }
+fn Day.baseline(self) -> Setup { @progress.review().best.setup }
 
 test "a faster setup becomes the baseline after its third run" {
   var day = sample_day()
@@ -244,8 +243,7 @@ test "a new load starts the comparison again, once the change that's under way i
   while day.step is :change(_, _) { day.confirm_change(day.step_number, now) }
   expect day.step is :refuel(planner.Aim { purpose: :opening_baseline, .. })
   for time_ms in [89_760, 89_790, 89_760] { day.drive(time_ms) }
-  [change] =
-    findings.review(day.progress.brief, day.progress.runs).changes else panic("there's one change")
+  [change] = day.progress.review().changes else panic("there's one change")
   expect change.comparisons.map(it => it.before) == [runs_before] and change.worth.gain_ms == -30
 }
 

@@ -5,8 +5,8 @@
 import ./brief { Brief, Criteria }
 import ./chains { Chain }
 import ./drift { Estimate }
-import ./runs { Run, are_as_named }
-import ./setup { Adjustment, Setup }
+import ./runs { Run, are_as_named, max_pause }
+import ./setup { Adjustment, Minutes, Setup }
 import ./verdict { Worth }
 import ./like_fuel
 
@@ -38,9 +38,19 @@ pub data Findings { changes: List<Change>, best: Chain }
 // The kept changes are those that lead to the best setup.
 pub fn Findings.is_kept(self, at: Size) -> Bool { @best.links.has(at) }
 
-pub fn review(brief: Brief, runs: [Run]) -> Findings {
+// `refuel_minutes` has the listed minutes of the refuel before each run.
+pub fn review(brief: Brief, runs: [Run], refuel_minutes: [Minutes]) -> Findings {
   // Every change was compared with baseline runs on both sides of it, and judged on just that.
-  claim every change in result.changes { is_supported(change, runs, brief.criteria()) }
+  claim every change in result.changes {
+    is_supported(change, runs, brief.criteria(refuel_minutes))
+  }
+
+  // No trial is compared with a baseline run that's over 30 idle minutes from it.
+  claim every change in result.changes, comparison in change.comparisons {
+    Comparison { before, trial, after, .. } = comparison
+    is_soon_after(brief.criteria(refuel_minutes), runs, before, trial, trial)
+      and is_soon_after(brief.criteria(refuel_minutes), runs, trial, after, trial)
+  }
 
   // An accepted line has no comparison that found its change no faster. Another line of it may.
   claim every change in result.changes, comparison in change.comparisons {
@@ -50,12 +60,12 @@ pub fn review(brief: Brief, runs: [Run]) -> Findings {
   // Where the track changed steadily, and on a day that refuels the fuel did too, a comparison
   // gives the change's exact worth. So there, no line accepts a change that isn't really faster.
   claim every change in result.changes, comparison in change.comparisons {
-    is_exact(comparison, runs, brief.criteria())
+    is_exact(comparison, runs, brief.criteria(refuel_minutes))
   }
 
   // Every trial with baseline runs on both sides is listed, if an acceptance led to its baseline.
   claim every before: Size, trial: Size, after: Size {
-    if is_comparable(runs, before, trial, after)
+    if is_comparable(brief.criteria(refuel_minutes), runs, before, trial, after)
         and was_reached(runs[after].setup, trial, brief.starting_setup(), result.changes) {
       any change in result.changes { has_trial(change.comparisons, runs, trial, after) }
     }
@@ -94,7 +104,7 @@ pub fn review(brief: Brief, runs: [Run]) -> Findings {
     or any run in runs { run.setup == result.best.setup }
 
   start = brief.starting_setup()
-  changes = standing(start, judged(brief.criteria(), runs))
+  changes = standing(start, judged(brief.criteria(refuel_minutes), runs))
   Findings { best: chains.best(start, changes), changes }
 }
 
@@ -123,7 +133,7 @@ fn judged(criteria: Criteria, runs: [Run]) -> List<Change> {
   claim every change in result { is_supported(change, runs, criteria) }
   claim are_in_order(result)
   claim every before: Size, trial: Size, after: Size {
-    if is_comparable(runs, before, trial, after) {
+    if is_comparable(criteria, runs, before, trial, after) {
       any change in result { has_trial(change.comparisons, runs, trial, after) }
     }
   }
@@ -193,11 +203,11 @@ fn adds_to(line: Change, others: [Change], runs: [Run], trial: Size) -> Bool {
 
 // Notes in the runs how they're grouped into lines now. A mark can add or remove a comparison
 // between two trials of another change, which would otherwise split or merge that change's lines.
-pub fn settle_lines(brief: Brief, edit runs: List<Run>) {
+pub fn settle_lines(criteria: Criteria, edit runs: List<Run>) {
   claim runs.size == (old runs).size
   claim every at, run in old runs { runs[at] == Run { ..run, starts_line: runs[at].starts_line } }
 
-  lines = judged(brief.criteria(), runs)
+  lines = judged(criteria, runs)
   for at, line in lines {
     first = line.comparisons[0]
     if lines[..at].last_where(other => other.is_of(line.baseline, line.tried)) is some(earlier)
@@ -234,7 +244,7 @@ fn comparisons(criteria: Criteria, runs: [Run]) -> List<Comparison> {
 
   claim are_ascending(result)
   claim every before: Size, trial: Size, after: Size {
-    if is_comparable(runs, before, trial, after) { has_trial(result, runs, trial, after) }
+    if is_comparable(criteria, runs, before, trial, after) { has_trial(result, runs, trial, after) }
   }
 
   var found = List<Comparison>()
@@ -242,14 +252,14 @@ fn comparisons(criteria: Criteria, runs: [Run]) -> List<Comparison> {
     invariant are_ascending(found) and every other in found { other.trial < trial }
     invariant every other in found { is_bracketed(other, runs, criteria) }
     invariant every opening: Size, earlier: Size, closing: Size {
-      if earlier < trial and is_comparable(runs, opening, earlier, closing) {
+      if earlier < trial and is_comparable(criteria, runs, opening, earlier, closing) {
         has_trial(found, runs, earlier, closing)
       }
     }
 
     if run.trial is none or not run.is_usable() { continue }
-    before = nearest_baseline(runs, trial, :before) else continue
-    after = nearest_baseline(runs, trial, :after) else continue
+    before = nearest_baseline(criteria, runs, trial, :before) else continue
+    after = nearest_baseline(criteria, runs, trial, :after) else continue
 
     // If a trial was run again between the same baseline runs, only the later run counts.
     found.retain(other => other.after != after or runs[other.trial].setup != run.setup)
@@ -274,10 +284,13 @@ fn compare(criteria: Criteria, runs: [Run], before: Size, trial: Size, after: Si
 pub type Side = before | after
 
 // Finds the usable baseline run that a trial is compared with, unless another run is in the way.
-pub fn nearest_baseline(runs: [Run], trial: Size, side: Side) -> Size? {
-  claim if runs[trial].trial is not none and result is some(at) { is_beside(runs, trial, side, at) }
+pub fn nearest_baseline(criteria: Criteria, runs: [Run], trial: Size, side: Side) -> Size? {
+  claim if runs[trial].trial is not none and result is some(at) {
+    is_beside(criteria, runs, trial, side, at)
+  }
+
   claim every other: Size {
-    if is_beside(runs, trial, side, other) {
+    if is_beside(criteria, runs, trial, side, other) {
       result is some(at) and if side is :before { at >= other } else { at <= other }
     }
   }
@@ -293,17 +306,33 @@ pub fn nearest_baseline(runs: [Run], trial: Size, side: Side) -> Size? {
     }
 
     invariant every other: Size {
-      if is_beside(runs, trial, side, other) {
+      if is_beside(criteria, runs, trial, side, other) {
         if side is :before { at >= other } else { at <= other }
       }
     }
 
-    if run.is_usable() and run.is_baseline_of(baseline) { return at }
+    if run.is_usable() and run.is_baseline_of(baseline) and is_near(criteria, runs, trial, at) {
+      return at
+    }
+
     if is_in_the_way(run, runs.get(at + 1), runs[trial]) { break }
     at += step
   }
 
   none
+}
+
+// Whether there's no long pause between a trial and a run of its baseline. Their stint doesn't say,
+// since the runs between them may have been spoiled only later.
+fn is_near(criteria: Criteria, runs: [Run], trial: Size, at: Size) -> Bool {
+  claim result == is_soon_after(criteria, runs, min(trial, at), max(trial, at), trial)
+
+  (first, last) = (min(trial, at), max(trial, at))
+  setting = runs[trial].trial?.adjustment.setting else panic("it's a trial")
+  minutes = criteria.change_minutes[setting] + criteria.refuel_minutes[first + 1..last + 1].sum()
+  laps: Size = runs[last].laps_driven_by_end() - runs[first].laps_driven_by_end()
+  busy = 1m * minutes + Duration.from_ms(criteria.lap_ms) * laps
+  runs[last].ended_at - runs[first].ended_at <= busy + max_pause
 }
 
 // A comparison passes over a run that's spoiled or was done again. It goes on doing so if the run
@@ -317,19 +346,40 @@ fn is_in_the_way(run: Run, next: Run?, trial_run: Run) -> Bool {
 
 // ## What the claims mean
 
-// A trial with a run of its baseline on both sides, in the same stint and with nothing in the way.
-pub spec fn is_comparable(runs: [Run], before: Size, trial: Size, after: Size) -> Bool {
+// A trial with a run of its baseline on both sides, in the same stint, within 30 idle minutes and
+// with nothing in the way.
+pub spec fn is_comparable(
+  criteria: Criteria,
+  runs: [Run],
+  before: Size,
+  trial: Size,
+  after: Size,
+) -> Bool {
   before < trial < after < runs.size
     and has_enough_laps(runs[trial])
-    and is_beside(runs, trial, :before, before)
-    and is_beside(runs, trial, :after, after)
+    and is_beside(criteria, runs, trial, :before, before)
+    and is_beside(criteria, runs, trial, :after, after)
 }
 
-spec fn is_beside(runs: [Run], trial: Size, side: Side, at: Size) -> Bool {
+spec fn is_beside(criteria: Criteria, runs: [Run], trial: Size, side: Side, at: Size) -> Bool {
   (first, last) = if side is :before { (at, trial) } else { (trial, at) }
   first < last < runs.size
     and is_baseline_for(runs[at], runs[trial])
     and is_clear(runs, first + 1, last, runs[trial])
+    and is_soon_after(criteria, runs, first, last, trial)
+}
+
+// At most 30 minutes passed between two runs, apart from the trial's change, and the refuels and
+// the laps that followed the first.
+spec fn is_soon_after(criteria: Criteria, runs: [Run], first: Int, last: Int, trial: Int) -> Bool {
+  if not (0 <= first <= last < min(runs.size, criteria.refuel_minutes.size)) { return false }
+  (one, other) = (runs[first], runs[last])
+  setting = runs.get(trial)?.trial?.adjustment.setting else return false
+  changing = criteria.change_minutes.get(setting) else return false
+  refueling = criteria.refuel_minutes[first + 1..last + 1].sum()
+  laps = other.out_lap + other.laps.size - (one.out_lap + one.laps.size)
+  busy_ms = 60_000 * (changing + refueling) + criteria.lap_ms * laps
+  (other.ended_at - one.ended_at).micros() <= 1_000 * (busy_ms + 30 * 60_000)
 }
 
 // A usable run of the same stint, whose setup is the trial's without its adjustment.
@@ -368,7 +418,7 @@ spec fn is_same_trial(run: Run, other: Run) -> Bool {
 
 spec fn is_bracketed(comparison: Comparison, runs: [Run], criteria: Criteria) -> Bool {
   Comparison { before, trial, after, estimate } = comparison
-  is_comparable(runs, before, trial, after)
+  is_comparable(criteria, runs, before, trial, after)
     and is_exact(comparison, runs, criteria)
     and runs[before].setup == runs[after].setup
     and estimate == estimate_of(runs[before], runs[trial], runs[after], criteria)
@@ -479,21 +529,23 @@ spec fn are_in_order(changes: [Change]) -> Bool {
 
 // ## What a mark can't undo
 
-pub spec fn stay_comparable(earlier: [Run], runs: [Run]) -> Bool {
+pub spec fn stay_comparable(criteria: Criteria, earlier: [Run], runs: [Run]) -> Bool {
   every before: Size, trial: Size, after: Size {
-    if is_comparable(earlier, before, trial, after) and are_usable(runs, before, trial, after) {
-      is_comparable(runs, before, trial, after)
+    if is_comparable(criteria, earlier, before, trial, after)
+        and are_usable(runs, before, trial, after) {
+      is_comparable(criteria, runs, before, trial, after)
     }
   }
 }
 
 // Each trial of another change than the `marked` one can be compared with just the same runs.
-pub spec fn spares_others(earlier: [Run], runs: [Run], marked: Int) -> Bool {
+pub spec fn spares_others(criteria: Criteria, earlier: [Run], runs: [Run], marked: Int) -> Bool {
   every before: Size, trial: Size, after: Size {
     if 0 <= marked < earlier.size
         and trial < earlier.size
         and not is_same_trial(earlier[trial], earlier[marked]) {
-      is_comparable(runs, before, trial, after) == is_comparable(earlier, before, trial, after)
+      is_comparable(criteria, runs, before, trial, after)
+        == is_comparable(criteria, earlier, before, trial, after)
     }
   }
 }
@@ -520,18 +572,25 @@ spec fn are_usable(runs: [Run], before: Size, trial: Size, after: Size) -> Bool 
     and has_enough_laps(runs[after])
 }
 
-pub proof fn comparable_stay_listed(brief: Brief, earlier: [Run], runs: [Run]) {
-  require stay_comparable(earlier, runs)
+pub proof fn comparable_stay_listed(
+  brief: Brief,
+  earlier: [Run],
+  runs: [Run],
+  refuel_minutes: [Minutes],
+) {
+  require stay_comparable(brief.criteria(refuel_minutes), earlier, runs)
   require earlier.size == runs.size and every at, run in earlier { runs[at].setup == run.setup }
-  claim if review(brief, earlier) returns was and review(brief, runs) returns found {
+  claim if review(brief, earlier, refuel_minutes) returns was
+      and review(brief, runs, refuel_minutes) returns found {
     stay_listed(was, found, brief.starting_setup(), runs)
   }
 
-  if review(brief, earlier) returns was and review(brief, runs) returns found {
+  if review(brief, earlier, refuel_minutes) returns was
+      and review(brief, runs, refuel_minutes) returns found {
     prove every change in was.changes, comparison in change.comparisons {
       Comparison { before, trial, after, .. } = comparison
       if are_usable(runs, before, trial, after) {
-        is_comparable(runs, before, trial, after)
+        is_comparable(brief.criteria(refuel_minutes), runs, before, trial, after)
           and runs[after].setup == change.baseline
           and runs[trial].setup == change.tried
       }

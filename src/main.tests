@@ -1029,6 +1029,25 @@ test "a mark still plans a finish again" with scenarios {
   })
 }
 
+test "late marks don't let a comparison span two pauses, even after a restart" with scenarios {
+  with_server(() => {
+    team = start_refuel_day([(`"lap_ms":90000`, `"lap_ms":1000`)])
+    expect team.submit(1, 90_000).status() == 200 and team.spoil(1).status() == 200
+    expect team.prepare().text_at("purpose") == "opening_baseline"
+    for _ in 0..2 {
+      move_clock(21m)
+      expect team.drive().status() == 200
+    }
+
+    expect team.drive().status() == 200 and team.lines() == [("accepted", 300, 0)]
+    kill()
+    start([])
+    restore = `{"run":1,"lap":1,"obstructed":false}`
+    expect team.timekeeper.post("{team.path}/marks", restore).status() == 200
+    expect team.spoil(2).status() == 200 and team.lines().is_empty()
+  })
+}
+
 test "the retry of a refused load is refused again, even after a restart" with scenarios {
   with_server(() => {
     team = start_refuel_day()

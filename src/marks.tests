@@ -47,7 +47,7 @@ fn Day.drive_evenly(edit self, times_ms: [LapMs]) {
   for time_ms in times_ms { @drive(even_laps(time_ms)) }
 }
 
-fn Day.found(self) -> Findings { findings.review(@progress.brief, @progress.runs) }
+fn Day.found(self) -> Findings { @progress.review() }
 
 // Each change's setting, verdict and gain.
 fn Day.lines(self) -> List<(Text, Verdict, Int)> {
@@ -434,6 +434,41 @@ test "a restored baseline run stands in only if it's within 30 idle minutes of t
 
   day.restore(2, at)
   expect day.found() == found
+}
+
+// Between run 1 and the trial, there's a change of 4 minutes and two runs of 10.5. On a day that
+// refuels there are also refuels of 45 and 10, whatever the day's figures are by now.
+test "the listed time for the change, the refuels and the laps isn't counted as idle" {
+  (refuels, is_late) = (each(false, true), each(false, true))
+  brief = if refuels { samples.refuel_brief(minutes: 45) } else { sample_brief() }
+  var day = Day(brief, plenty, now)
+  day.drive(blocked_laps(90_000))
+  day.prepare()
+  if refuels { day.set_load(Refuel { to_ml: 20_000, minutes: 10 }, now) }
+  midway = now + if refuels { 70m } else { 25m }
+  day.drive(even_laps(90_000), midway)
+  day.prepare(midway)
+  at = now + (if refuels { 110m } else { 55m }) + if is_late { 1ms } else { 0ms }
+  for time_ms in [89_700, 90_000] { day.drive(even_laps(time_ms), at) }
+  if refuels {
+    day.set_load(Refuel { to_ml: 20_000, minutes: each(0, 1_440) }, at)
+  }
+
+  day.restore(1, at)
+  day.spoil(2, at)
+  expect day.compared_runs() == if is_late { [] } else { [[(1, 3, 4)]] }
+}
+
+test "a closing baseline run is held to the same 30 minutes" {
+  second_pause = each(14m, 16m)
+  var day = quick_day(refuels: each(false, true))
+  day.drive_evenly([90_000, 89_700])
+  day.drive(blocked_laps(90_000), now + 16m)
+  day.prepare(now + 16m)
+  day.restore(3, now + 16m)
+  day.drive(even_laps(90_000), now + 16m + second_pause)
+  day.spoil(3, now + 16m + second_pause)
+  expect day.compared_runs() == if second_pause == 14m { [[(1, 2, 4)]] } else { [] }
 }
 
 // ## Any marks, on any day

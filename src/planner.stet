@@ -5,7 +5,7 @@
 // helps. On a day that refuels, the fuel only has to last for one run at a time.
 import ./brief { Brief }
 import ./runs { Run, Trial, max_runs, min_clean_laps, untimed_laps }
-import ./setup { Setup }
+import ./setup { Minutes, Setup }
 import ./supplies { Supplies }
 import ./findings
 import ./search
@@ -37,6 +37,7 @@ pub fn Step.aim(self) -> Aim? {
 pub data Situation {
   brief: read Brief,
   runs: [Run],
+  refuel_minutes: [Minutes],  // before each of them
   stint: Size,
   car: read Setup,
   supplies: Supplies,
@@ -88,15 +89,15 @@ pub fn next_step(now: Situation) -> Step {
 
   // Baseline runs are on the best setup, and so is the car when the day is finished.
   claim if result is :finish(_) or (result is :run(_, aim) and aim.purpose is not :trial) {
-    now.car == findings.review(now.brief, now.runs).best.setup
+    now.car == findings.review(now.brief, now.runs, now.refuel_minutes).best.setup
   }
 
-  found = findings.review(now.brief, now.runs)
+  found = findings.review(now.brief, now.runs, now.refuel_minutes)
   baseline = found.best.setup
   latest = now.runs.find_last_where(run => run.stint == now.stint and run.is_usable())
 
   if latest is some(at)
-      and open_trial(now.runs, at, baseline) is some(trial)
+      and now.open_trial(at, baseline) is some(trial)
       and now.run_length([baseline]) is some(laps) {
     return now.go_out(baseline, laps, Aim { purpose: :closing_baseline, trial })
   }
@@ -128,11 +129,12 @@ pub fn next_step(now: Situation) -> Step {
 }
 
 // Returns this run's trial, if it only lacks its closing baseline run.
-fn open_trial(runs: [Run], at: Size, baseline: Setup) -> Trial? {
-  trial = try runs[at].trial
-  is_current =
-    runs[at].baseline() == baseline and can_pass_over(runs[at + 1..], trial, runs[at].setup)
-  if is_current and findings.nearest_baseline(runs, at, :before) is not none { trial } else { none }
+fn Situation.open_trial(self, at: Size, baseline: Setup) -> Trial? {
+  run = @runs[at]
+  trial = try run.trial
+  is_current = run.baseline() == baseline and can_pass_over(@runs[at + 1..], trial, run.setup)
+  opening = findings.nearest_baseline(@brief.criteria(@refuel_minutes), @runs, at, :before)
+  if is_current and opening is not none { trial } else { none }
 }
 
 // Whether a comparison of that trial would pass over these spoiled runs.

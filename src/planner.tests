@@ -19,6 +19,7 @@ fn plan(
   next_step(Situation {
     brief,
     runs: log.runs,
+    refuel_minutes: log.refuel_minutes(),
     stint: log.stint,
     car,
     supplies,

@@ -5,7 +5,7 @@ import server/http { Request, SignedIn }
 import server/verbs { Verbs }
 import ./access
 import ./brief { Brief }
-import ./day { Day, Progress }
+import ./day { Day }
 import ./findings { Change, Comparison, Findings }
 import ./runs { Lap, Run }
 import ./state { database }
@@ -36,10 +36,10 @@ fn show_report(caller: SignedIn<Text>, request: Request, id: Str) -> Report {
 }
 
 fn report(day: Day) -> Report {
-  claim shows(result, findings.review(day.progress.brief, day.progress.runs), day.progress.brief)
+  claim shows(result, day.progress.review(), day.progress.brief)
 
-  Progress { brief, runs, .. } = day.progress
-  found = findings.review(brief, runs)
+  brief = day.progress.brief
+  found = day.progress.review()
   Report {
     best_setup: views.named_setup(brief, found.best.setup),
     total_gain_ms: found.best.gain_ms,

@@ -81,7 +81,7 @@ fn Track.play(edit self, length: Duration, refuel: Refuel?) -> Day {
   }
 }
 
-fn findings_of(day: Day) -> Findings { findings.review(day.progress.brief, day.progress.runs) }
+fn findings_of(day: Day) -> Findings { day.progress.review() }
 
 // Eight hours aren't always enough for the last gain. A longer day also gives luck more repeats in
 // which to pass off the setting that does nothing.
