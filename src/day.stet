@@ -434,7 +434,7 @@ fn Progress.refuel_minutes_before(self, run: Size) -> Minutes {
   @earlier_refuel_minutes.get(run) else load.minutes
 }
 
-fn Progress.refuel_minutes(self) -> List<Minutes> {
+pub fn Progress.refuel_minutes(self) -> List<Minutes> {
   claim result.size == @runs.size
   claim every run, minutes in result {
     minutes == if @brief.refuel is none { 0 } else { listed_minutes(self, run) }

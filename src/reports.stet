@@ -36,7 +36,11 @@ fn show_report(caller: SignedIn<Text>, request: Request, id: Str) -> Report {
 }
 
 fn report(day: Day) -> Report {
-  claim shows(result, day.progress.review(), day.progress.brief)
+  claim shows(
+    result,
+    findings.review(day.progress.brief, day.progress.runs, day.progress.refuel_minutes()),
+    day.progress.brief,
+  )
 
   brief = day.progress.brief
   found = day.progress.review()
