@@ -1,10 +1,10 @@
 # Notes
 
 ## Open questions about the spec
-- **Should the engineer be able to change the load while a run is proposed?** Another `to_ml` then
-  gets 409 `run_pending`, though the ticket names no such refusal. The run would be left without the
-  day's load (13), and neither it (10) nor the fuel on record (16) may be touched. To take the new
-  load from the next run on, rule 13 would have to mean the load when the run was planned.
+- **Should a comparison pass over a late-spoiled trial of its own change?** It does, since rule 17
+  only protects other changes. So spoiling a wing trial that no line uses can add an older wing trial
+  to the wing's line, and overturn it, and restoring the trial doesn't undo that. If it didn't pass,
+  a trial would lose its comparison when the one before it and their shared baseline run are spoiled.
 
 ## Rules that must always hold
 1. A change is accepted only after it has been compared with baseline runs on both sides of it.
@@ -71,11 +71,13 @@
 - A `to_ml` that doesn't cover five laps gets 400, before any `no_refuel` or `run_pending`.
 - A stop for tires is asked for only if there's time for a comparison after it. That counts a refuel
   before its first run, unless the car has the load already.
+- Someone who has left a crew still gets a refusal of theirs again, if they retry it with its key.
 - `"refuel": null` gets 400, as null does for a day's other optional fields.
 - A day that an earlier build saved keeps its current step, though its report follows today's rules.
   So a `finish` can have the car on a setup that's no longer the best, until a mark, a stop, a
   closing time or a new load plans it again.
-- Taking a mark back doesn't withdraw a change, a refuel or a run, even one that the mark caused.
+- Taking a mark back doesn't withdraw a change, a refuel, a run or a stop, even one that the mark
+  caused.
 - An undecided change whose gain is under half its margin is repeated only when no other setting
   can be tried. If other changes were compared on its baseline meanwhile, it starts afresh, as a
   new line in the report. Its earlier line has no say against the new one.

@@ -69,6 +69,7 @@ call -X PUT $day/load -H 'idempotency-key: afternoon' --json '{"to_ml": 12000, "
 From then on, refuels and runs are planned with those figures. The results so far stand, and the
 search goes on from the best setup. Sending the figures that the day already has changes nothing.
 - A `stop` or a `finish` is planned again at once, and moves on a step only if the plan is different.
+  But a `stop` never gives way to a run, or to a change or a refuel for one.
 - A `change` keeps its step. So does a `refuel`, with the figures that it had, since it may be under
   way. Confirming it records that load, and the car is refueled again before it runs. To skip it,
   report a stop with the fuel that the car has.
@@ -122,6 +123,9 @@ first, or send `"withdraw_run": true` if the run wasn't driven. The field has no
 Every stop that's taken moves the day on one step. If a change was under way, the new step asks for
 that same change, which is confirmed by the new number. If a refuel was, the day is planned afresh.
 
+A mark plans a `finish` again at once. Any other step may be under way, so it stands, and the mark counts
+in the step after it. A new closing time plans a `stop` again too, just as a new load does.
+
 Marks, closing times and loads name no step, so a delayed copy of one could undo its correction. If you
 may retry one, send an `idempotency-key` header, with a new value for each request and the same value
 for its retries. For 24 hours, a retry then gets the first reply and changes nothing, even across a
@@ -139,7 +143,7 @@ An engineer can have 200 days, and a day 50 people, 100 settings and 500 runs of
   the straight line between the two baselines. A run with under three clean laps is done again.
 - **It starts one only if all of it fits** the fuel, the tires and the time, with runs as short as
   three timed laps if need be. So the car has to be able to do 15 laps between stops. No comparison
-  spans a stop, a change of load, or a pause of over 30 minutes.
+  spans a stop or a change of load, or has over 30 idle minutes between its trial and a baseline run.
 - **A change is `accepted`** if its gain reaches `min_gain_ms` and passes a margin of 2.5 standard
   errors. That takes two comparisons, unless it beat both baseline runs outright by that margin. It's
   `rejected` if a worthwhile gain is unlikely. Otherwise it's `undecided` and repeated, or after three
@@ -194,10 +198,10 @@ the listed time for the change, refuel and laps that followed. So submit laps be
   usable (1). Its setting, `from` and `to` are the one difference between the two setups. No trial
   counts twice in one line.
 - No comparison spans a stop, a change of load (14), or a pause of over 30 minutes between one run and
-  the next. That shorter pauses add up across spoiled runs, and that a comparison isn't broken off
-  without cause, are only tested.
+  the next. However laps are marked, the pause between a trial and either of its baseline runs is at
+  most 30 minutes in all (21). That a comparison isn't broken off without cause is only tested.
 - No obstructed lap goes into an estimate (2). A mark changes that one lap, and leaves the other laps,
-  the car, the supplies and any step that's under way as they were.
+  the car, the supplies and any step but a `finish` as they were (19).
 - If lap times drift by the same whole number of milliseconds each lap, a comparison gives the change's
   exact worth. So on such a track, no change is accepted unless it's really faster (4).
 - On a day that refuels, that holds even if burning fuel also moves the times by a steady whole number
@@ -213,11 +217,13 @@ the listed time for the change, refuel and laps that followed. So submit laps be
 **The report**
 - Every usable trial that could be compared is in the report, or a later run of it is, as long as its
   baseline stands. A baseline stands if it's the starting setup, or the report shows it as accepted on
-  earlier trials. A comparison can pass over runs that were ever spoiled, or were done again at once.
-  Which line a repeat goes on is only tested.
+  earlier trials. A comparison can pass over runs that were done again at once, or were ever spoiled,
+  unless that's another change's trial that was spoiled late. That *late* means after the next run was
+  submitted is only tested. So is which line a repeat goes on, and that no mark merges two lines (18).
 - Making a mark or taking one back leaves a change in the report, if one of its comparisons still has
-  three usable runs and its baseline still stands (8). That a mark leaves the verdicts of other changes
-  alone is only tested.
+  three usable runs and its baseline still stands (8).
+- Marking a trial, or taking its marks back, leaves each other change's trials comparable with just the
+  same runs (17). That their lines, gains and verdicts then stay the same is only tested.
 - The best setup is the starting one, or one that the car has run. It's reached only by accepted
   changes, each tested on top of the one before (9), and none with a later line that rejects it on the
   same baseline (12). No other such chain of the report's changes gains more, or gains as much and was
@@ -255,6 +261,8 @@ the listed time for the change, refuel and laps that followed. So submit laps be
 - A stop too is taken only for the current step, and moves the day on. The fuel and tires on record
   change only as a step passes, so an earlier reading never replaces a later one (11).
 - A proposed run stays the current step until a run is recorded, or a stop report withdraws it (10).
+- A `stop` stays the current step until it's reported, unless a new closing time or load makes it a
+  `finish`, or a change that's for no run (19).
 
 **The crew** (7)
 - A day is opened only for a caller who is on its crew. Anyone else gets one and the same refusal from
@@ -269,10 +277,13 @@ the listed time for the change, refuel and laps that followed. So submit laps be
   replies' contents. So is that acknowledged steps survive crashes, full disks and simultaneous
   reports, and that each route serves each role whose job it is. The largest day is run through the
   built server, with refuels and without.
+- **Tested on random requests:** for 24 hours, and through power failures, the retry of a mark, a load
+  or a time sheet gets its first reply and changes nothing, whether it was taken or refused (20).
 - **Tested on random days with late marks:** a mark removes a change only by spoiling one of its runs
   or overturning an acceptance under it, and never merges two lines. Such a day still ends on its best
   setup, with each change that's undecided, or accepted and not kept, tried again where it applies.
-  However laps are marked, no comparison spans a stop or a long pause.
+  However laps are marked, no comparison spans a stop or a long pause. Marking a trial leaves other
+  changes' lines as they were, and trials that were once on different lines never share one.
 - **Tested on random tracks whose drift bends one way:** comparisons that share their baseline runs
   get a change accepted only if it's really faster.
 - **Tested on 200 simulated eight-hour days,** with curved drift, traffic and 100 ms of scatter: no
