@@ -165,6 +165,8 @@ An engineer can have 200 days, and a day 50 people, 100 settings and 500 runs of
 - **A late mark can get a change accepted** after others were compared on the same baseline. Those
   stay in the report. An accepted change that isn't kept is tried again on the best setup, as a
   `repeat` with a new line, if its setting still has its `from` value there.
+- **Spoiling a trial that no line uses can overturn a line of that same change,** since an older trial
+  of it may then be compared and join the line. Restoring the trial doesn't undo that.
 
 ### On a day that refuels
 - **A refuel doesn't break a comparison,** and its minutes don't count toward a pause. Each run has to
@@ -197,15 +199,15 @@ the listed time for the change, refuel and laps that followed. So submit laps be
 - Each change was judged on trials that had a baseline run before and after them, with all three runs
   usable (1). Its setting, `from` and `to` are the one difference between the two setups. No trial
   counts twice in one line.
-- No comparison spans a stop, a change of load (14), or a pause of over 30 minutes between one run and
+- No comparison spans a stop, a change of load (4), or a pause of over 30 minutes between one run and
   the next. However laps are marked, the pause between a trial and either of its baseline runs is at
-  most 30 minutes in all (21). That a comparison isn't broken off without cause is only tested.
+  most 30 minutes in all (13). That a comparison isn't broken off without cause is only tested.
 - No obstructed lap goes into an estimate (2). A mark changes that one lap, and leaves the other laps,
-  the car, the supplies and any step but a `finish` as they were (19).
+  the car, the supplies and any step but a `finish` as they were (10).
 - If lap times drift by the same whole number of milliseconds each lap, a comparison gives the change's
   exact worth. So on such a track, no change is accepted unless it's really faster (4).
 - On a day that refuels, that holds even if burning fuel also moves the times by a steady whole number
-  of milliseconds each lap, whichever laps are obstructed and however long the runs are (14).
+  of milliseconds each lap, whichever laps are obstructed and however long the runs are (4).
 - The gain on any other track is only tested, and so is every margin. **A slower change can be
   accepted** if the drift curves, if it goes on while the car stands still, or if a lap is left out
   instead of being marked.
@@ -219,14 +221,14 @@ the listed time for the change, refuel and laps that followed. So submit laps be
   baseline stands. A baseline stands if it's the starting setup, or the report shows it as accepted on
   earlier trials. A comparison can pass over runs that were done again at once, or were ever spoiled,
   unless that's another change's trial that was spoiled late. That *late* means after the next run was
-  submitted is only tested. So is which line a repeat goes on, and that no mark merges two lines (18).
+  submitted is only tested. So is which line a repeat goes on, and that no mark merges two lines (8).
 - Making a mark or taking one back leaves a change in the report, if one of its comparisons still has
   three usable runs and its baseline still stands (8).
 - Marking a trial, or taking its marks back, leaves each other change's trials comparable with just the
-  same runs (17). That their lines, gains and verdicts then stay the same is only tested.
+  same runs (8). That their lines, gains and verdicts then stay the same is only tested.
 - The best setup is the starting one, or one that the car has run. It's reached only by accepted
   changes, each tested on top of the one before (9), and none with a later line that rejects it on the
-  same baseline (12). No other such chain of the report's changes gains more, or gains as much and was
+  same baseline (9). No other such chain of the report's changes gains more, or gains as much and was
   last compared later.
 - The report's setup, total, lines and `kept` are those findings, under the settings' names.
 
@@ -236,7 +238,7 @@ the listed time for the change, refuel and laps that followed. So submit laps be
 - Each submitted lap comes off that record, with the out lap and in lap. If the car drove more laps
   than the record allowed, it's left with no whole lap. That both the fuel and the tires come down in
   that case is only tested.
-- On a day that refuels, a run is proposed only with exactly the load on record (13), and a stop is
+- On a day that refuels, a run is proposed only with exactly the load on record (3), and a stop is
   planned only with under 15 laps left in the tires. A refuel is planned only with the tires for a run
   after it, and room to record that run.
 - That runs and refuels are planned to fit before closing time, and that a comparison starts whenever
@@ -247,8 +249,8 @@ the listed time for the change, refuel and laps that followed. So submit laps be
   over 30 minutes. That the refuel's minutes are still allowed for when the next run is submitted, and
   that they're the minutes that its step showed, are only tested.
 - A new load is taken if it covers five laps, the day refuels, and no run is proposed on another load.
-  Otherwise it's refused. One that's refused (15), or that the day already has, changes nothing.
-- A new load leaves the report's findings, the runs, the car, the fuel and the tires as they were (16).
+  Otherwise it's refused. One that's refused (11), or that the day already has, changes nothing.
+- A new load leaves the report's findings, the runs, the car, the fuel and the tires as they were (11).
   A change, a refuel or a run keeps its step. A `stop` or a `finish` moves on a step only if the plan
   is different. That it's planned again at once is only tested.
 - A run is planned only if the day has room to record it, and a trial only with room for one more.
@@ -259,17 +261,17 @@ the listed time for the change, refuel and laps that followed. So submit laps be
   can't be taken twice. No route takes a day back a step, or removes or rewrites one of its runs, other
   than by marking laps or deleting the day (6). That what's saved survives a crash is only tested.
 - A stop too is taken only for the current step, and moves the day on. The fuel and tires on record
-  change only as a step passes, so an earlier reading never replaces a later one (11).
+  change only as a step passes, so an earlier reading never replaces a later one (6).
 - A proposed run stays the current step until a run is recorded, or a stop report withdraws it (10).
 - A `stop` stays the current step until it's reported, unless a new closing time or load makes it a
-  `finish`, or a change that's for no run (19).
+  `finish`, or a change that's for no run (10).
 
 **The crew** (7)
 - A day is opened only for a caller who is on its crew. Anyone else gets one and the same refusal from
   it, whether or not the day exists. That no other reply gives a day away is only tested.
 - Besides the engineer, only a mechanic can confirm a change or a refuel or report a stop, and only a
   timekeeper can submit or mark laps. Only the engineer can move the closing time, change the load
-  (15), delete the day or choose the crew, though anyone else may leave. The proof about deleting and
+  (7), delete the day or choose the crew, though anyone else may leave. The proof about deleting and
   the crew rests on each day's having one engineer, which every route keeps true.
 
 ## What's tested, or checked as it runs
@@ -278,7 +280,7 @@ the listed time for the change, refuel and laps that followed. So submit laps be
   reports, and that each route serves each role whose job it is. The largest day is run through the
   built server, with refuels and without.
 - **Tested on random requests:** for 24 hours, and through power failures, the retry of a mark, a load
-  or a time sheet gets its first reply and changes nothing, whether it was taken or refused (20).
+  or a time sheet gets its first reply and changes nothing, whether it was taken or refused (12).
 - **Tested on random days with late marks:** a mark removes a change only by spoiling one of its runs
   or overturning an acceptance under it, and never merges two lines. Such a day still ends on its best
   setup, with each change that's undecided, or accepted and not kept, tried again where it applies.
