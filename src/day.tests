@@ -1,25 +1,14 @@
+import ./driving { drive_evenly, even_laps, findings_of, follow_step, make_changes, now, spoil }
 import ./runs { Lap }
 import ./samples { full_supplies, sample_day }
 
-const now = Moment.epoch()
-
-fn even_laps(time_ms: brief.LapMs, count: Size = 5) -> Laps { List.filled(count, Lap { time_ms }) }
-
-// Confirms any change and any refuel, and then does the proposed run.
-fn Day.drive(edit self, time_ms: brief.LapMs, at: Moment = now) {
-  if @step is :change(_, _) { @confirm_change(@step_number, at) }
-  if @step is :refuel(_) { @confirm_refuel(@step_number, at) }
-  @record_run(@step_number, even_laps(time_ms), at)
-}
-
-fn Day.baseline(self) -> Setup { @progress.review().best.setup }
+fn Day.baseline(self) -> Setup { findings_of(self).best.setup }
 
 test "a faster setup becomes the baseline after its third run" {
   var day = sample_day()
-  day.drive(90_000)
-  day.drive(89_700)
+  drive_evenly(edit day, [90_000, 89_700])
   expect day.progress.car == [6, -3] and day.baseline() == [5, -3]
-  day.drive(90_000)
+  drive_evenly(edit day, [90_000])
   expect day.baseline() == [6, -3] and day.step is :change([6, -3], _)
   expect day.progress.runs.map(run => run.out_lap) == [0, 7, 14]
 }
@@ -28,7 +17,7 @@ test "only the current step can be reported, and only as what it is" {
   var day = sample_day()
   expect day.confirm_change(1, now) fails e and e.code == "wrong_step"
   expect day.record_run(each(0, 2), even_laps(90_000), now) fails e2 and e2.code == "stale_step"
-  day.drive(90_000)
+  drive_evenly(edit day, [90_000])
   expect day.record_run(2, even_laps(90_000), now) fails e3 and e3.code == "wrong_step"
 }
 
@@ -51,9 +40,9 @@ test "a low reading withdraws a run that no longer fits" {
 test "withdraw_run has no effect on a step that isn't a run" {
   var day = sample_day()
   match each("change", "stop", "finish") {
-    "change" => day.drive(90_000)
+    "change" => drive_evenly(edit day, [90_000])
     "stop" => day.record_run(1, even_laps(90_000, 50), now)
-    else => day.drive(90_000, now + 8h)
+    else => drive_evenly(edit day, [90_000], now + 8h)
   }
 
   var other = copy day
@@ -64,11 +53,10 @@ test "withdraw_run has no effect on a step that isn't a run" {
 
 test "a change that's under way outlasts a stop, but the comparison starts again" {
   var day = sample_day()
-  day.drive(90_000)
-  day.drive(89_000)
+  drive_evenly(edit day, [90_000, 89_000])
   day.record_stop(4, full_supplies(), now)
   expect day.step_number == 5 and day.step is :change([5, -3], _)
-  day.drive(90_000)
+  drive_evenly(edit day, [90_000])
   expect day.baseline() == [5, -3] and day.step.aim()?.purpose == :trial
 }
 
@@ -76,28 +64,27 @@ test "a change that's under way outlasts a stop, but the comparison starts again
 test "a comparison doesn't span a pause of over 30 minutes" {
   is_late = each(false, true)
   var day = sample_day()
-  day.drive(90_000)
-  day.drive(89_000)
+  drive_evenly(edit day, [90_000, 89_000])
   day.confirm_change(4, now)
-  day.drive(90_000, now + 44m + if is_late { 31s } else { 30s })
+  drive_evenly(edit day, [90_000], now + 44m + if is_late { 31s } else { 30s })
   expect day.baseline() == if is_late { [5, -3] } else { [6, -3] }
 }
 
 test "no trial is run against a baseline from before lunch" {
   var day = sample_day()
-  day.drive(90_000)
+  drive_evenly(edit day, [90_000])
   day.confirm_change(2, now + 1h)
   expect day.step is :change([5, -3], _) and day.step.aim()?.purpose == :opening_baseline
 }
 
 test "a pause counts even if the run before it is spoiled at the time" {
   var day = sample_day()
-  day.drive(90_000)
+  drive_evenly(edit day, [90_000])
   day.confirm_change(2, now)
-  for lap in 1..=3 { day.mark_lap(1, lap, true, now) }
-  day.drive(89_000, now + 1h)
+  spoil(edit day, 1)
+  drive_evenly(edit day, [89_000], now + 1h)
   day.mark_lap(1, 1, false, now + 1h)
-  day.drive(90_000, now + 1h)
+  drive_evenly(edit day, [90_000], now + 1h)
   expect day.baseline() == [5, -3]
   expect day.progress.runs.map(run => run.stint) == [0, 1, 1]
 }
@@ -106,18 +93,18 @@ test "a pause counts even if the run before it is spoiled at the time" {
 test "short pauses add up until there's a usable run" {
   is_spoiled = each(false, true)
   var day = sample_day()
-  day.drive(90_000)
+  drive_evenly(edit day, [90_000])
   day.confirm_change(2, now)
   laps = List.filled(5, Lap { time_ms: 89_000, obstructed: is_spoiled })
   day.record_run(3, laps, now + 34m + 30s)
-  day.drive(90_000, now + 65m)
+  drive_evenly(edit day, [90_000], now + 65m)
   expect day.progress.runs.map(run => run.stint) == [0, 0, if is_spoiled { 1 } else { 0 }]
 }
 
 test "late marks take an acceptance back, and reopen a finished day" {
   one_step = setup.Setting { ..samples.wing(), max: 6 }
   var day = sample_day(Brief { ..samples.sample_brief(), settings: [one_step] })
-  for time_ms in [90_000, 89_000, 90_000] { day.drive(time_ms) }
+  drive_evenly(edit day, [90_000, 89_000, 90_000])
   day.confirm_change(6, now)
   expect day.step == :finish(:all_tested) and day.baseline() == [6]
 
@@ -132,7 +119,7 @@ test "late marks take an acceptance back, and reopen a finished day" {
 
 test "a run that's under way outlasts a late mark" {
   var day = sample_day()
-  day.drive(90_000)
+  drive_evenly(edit day, [90_000])
   day.confirm_change(2, now)
   for lap in 1..=5 { day.mark_lap(1, lap, true, now) }
   day.record_run(3, even_laps(89_000), now)
@@ -142,9 +129,9 @@ test "a run that's under way outlasts a late mark" {
 // With run 3 spoiled, there are tires for another closing baseline run.
 test "after a mark, new minutes or a new closing time don't turn a stop into a refuel" {
   var day = Day(samples.refuel_brief(), Supplies { fuel_ml: 20_000, tire_laps: 30 }, now)
-  for time_ms in [90_000, 90_100, 90_000] { day.drive(time_ms) }
+  drive_evenly(edit day, [90_000, 90_100, 90_000])
   step_number = day.step_number
-  for lap in 1..=3 { day.mark_lap(3, lap, true, now) }
+  spoil(edit day, 3)
   day.set_load(Refuel { ..usual_load, minutes: 2 }, now)
   day.set_closing_time(now + 9h, now)
   expect day.step == :stop and day.step_number == step_number
@@ -153,9 +140,9 @@ test "after a mark, new minutes or a new closing time don't turn a stop into a r
 // With the wing's trial spoiled, there are tires for another and its closing baseline run.
 test "nor into a change for a run, though an earlier closing time still makes it a finish" {
   var day = Day(samples.sample_brief(), Supplies { fuel_ml: 200_000, tire_laps: 35 }, now)
-  for time_ms in [90_000, 89_000, 90_000] { day.drive(time_ms) }
+  drive_evenly(edit day, [90_000, 89_000, 90_000])
   day.confirm_change(6, now)
-  for lap in 1..=3 { day.mark_lap(2, lap, true, now) }
+  spoil(edit day, 2)
   day.set_closing_time(now + 9h, now)
   expect day.step == :stop and day.step_number == 7
 
@@ -188,17 +175,17 @@ fn Day.stints(self) -> List<Int> { @progress.runs.map(run => Int(run.stint)) }
 test "a refuel's minutes don't count toward a pause, before its run or during it" {
   (refuel_delay, run_delay) = each((0s, 0s), (1s, 0s), (0s, 1s))
   var day = sample_day(samples.refuel_brief(minutes: 45))
-  day.drive(90_000)
+  drive_evenly(edit day, [90_000])
   day.confirm_change(3, now + 4m)
   day.confirm_refuel(4, now + 79m + refuel_delay)
   expect day.step.aim()?.purpose == if refuel_delay == 0s { :trial } else { :opening_baseline }
-  day.drive(89_000, now + 89m + 30s + run_delay)
+  drive_evenly(edit day, [89_000], now + 89m + 30s + run_delay)
   expect day.stints() == [0, if refuel_delay + run_delay == 0s { 0 } else { 1 }]
 }
 
 test "a refuel that's still to be made doesn't excuse a pause" {
   var day = sample_day(samples.refuel_brief(minutes: 45))
-  day.drive(90_000)
+  drive_evenly(edit day, [90_000])
   day.confirm_change(3, now + 34m + 1s)
   expect day.step is :change([5, -3], _) and day.step.aim()?.purpose == :opening_baseline
 }
@@ -207,20 +194,20 @@ test "a refuel that's still to be made doesn't excuse a pause" {
 test "each refuel since the last usable run is taken off the pause" {
   is_late = each(false, true)
   var day = sample_day(samples.refuel_brief(minutes: 45))
-  day.drive(90_000)
+  drive_evenly(edit day, [90_000])
   day.confirm_change(3, now)
   day.confirm_refuel(4, now)
   day.record_run(5, List.filled(5, Lap { time_ms: 99_000, obstructed: true }), now + 75m)
   day.confirm_refuel(6, now + 120m)
-  day.drive(89_000, now + 145m + if is_late { 1s } else { 0s })
+  drive_evenly(edit day, [89_000], now + 145m + if is_late { 1s } else { 0s })
   expect day.stints() == [0, 0, if is_late { 1 } else { 0 }]
 }
 
 test "a load that was put in for one run is used by the next, if the plan changes" {
   var day = sample_day(samples.refuel_brief())
-  day.drive(90_000)
+  drive_evenly(edit day, [90_000])
   day.confirm_change(3, now)
-  for lap in 1..=3 { day.mark_lap(1, lap, true, now) }
+  spoil(edit day, 1)
   day.confirm_refuel(4, now)
   day.confirm_change(5, now)
   expect day.step is :run(7, _) and day.step.aim()?.purpose == :opening_baseline
@@ -235,21 +222,21 @@ fn loaded_day() -> Day { refuel_day_closing_in(8h, 20_000) }
 test "a new load starts the comparison again, once the change that's under way is made" {
   runs_before = each(1, 2)
   var day = loaded_day()
-  for _ in 0..runs_before { day.drive(90_000) }
+  for _ in 0..runs_before { drive_evenly(edit day, [90_000]) }
   before = copy day
   day.set_load(light_load, now)
   expect day.step == before.step and day.step_number == before.step_number
 
-  while day.step is :change(_, _) { day.confirm_change(day.step_number, now) }
+  make_changes(edit day)
   expect day.step is :refuel(planner.Aim { purpose: :opening_baseline, .. })
-  for time_ms in [89_760, 89_790, 89_760] { day.drive(time_ms) }
-  [change] = day.progress.review().changes else panic("there's one change")
+  drive_evenly(edit day, [89_760, 89_790, 89_760])
+  [change] = findings_of(day).changes else panic("there's one change")
   expect change.comparisons.map(it => it.before) == [runs_before] and change.worth.gain_ms == -30
 }
 
 test "a closing baseline run on the old load doesn't open a comparison on the new one" {
   var day = loaded_day()
-  for time_ms in [90_000, 91_000, 90_000] { day.drive(time_ms) }
+  drive_evenly(edit day, [90_000, 91_000, 90_000])
   expect day.step.aim()?.purpose == :trial
   day.set_load(light_load, now)
   day.confirm_change(day.step_number, now)
@@ -262,11 +249,11 @@ test "new minutes for the same load break no comparison, and can be set on any s
     before = copy day
     day.set_load(Refuel { ..usual_load, minutes }, now)
     expect day.step == before.step and day.step_number == before.step_number
-    match copy day.step {
-      :change(_, _) => day.confirm_change(day.step_number, now)
-      :refuel(_) => day.confirm_refuel(day.step_number, now)
-      else => day.drive(if day.progress.car == [6, -3] { 89_700 } else { 90_000 })
-    }
+    expect day.step is not :stop | :finish(_)
+    follow_step(
+      edit day,
+      laps: even_laps(if day.progress.car == [6, -3] { 89_700 } else { 90_000 }),
+    )
   }
 
   expect day.baseline() == [6, -3]
@@ -305,7 +292,7 @@ test "a refuel is taken off a pause at the minutes that its step listed" {
   (old_minutes, new_minutes) = each((45, 2), (2, 45))
   (changed_on, is_late) = (each(3, 4, 5), each(false, true))
   var day = sample_day(samples.refuel_brief(old_minutes))
-  day.drive(90_000)
+  drive_evenly(edit day, [90_000])
   load = Refuel { ..usual_load, minutes: new_minutes }
   listed = if changed_on == 3 { new_minutes } else { old_minutes }
   if changed_on == 3 { day.set_load(load, now) }
@@ -314,7 +301,7 @@ test "a refuel is taken off a pause at the minutes that its step listed" {
   expect day.planned_refuel().minutes == listed
   day.confirm_refuel(4, now + 4m + 1m * listed)
   if changed_on == 5 { day.set_load(load, now + 4m + 1m * listed) }
-  day.drive(89_000, now + 44m + 1m * listed + if is_late { 31s } else { 30s })
+  drive_evenly(edit day, [89_000], now + 44m + 1m * listed + if is_late { 31s } else { 30s })
   expect day.stints() == [0, if is_late { 1 } else { 0 }]
 }
 
@@ -322,14 +309,14 @@ test "a refuel is taken off a pause at the minutes that its step listed" {
 test "each refuel since the last usable run keeps its own minutes" {
   is_late = each(false, true)
   var day = sample_day(samples.refuel_brief(minutes: 45))
-  day.drive(90_000)
+  drive_evenly(edit day, [90_000])
   day.confirm_change(3, now)
   day.confirm_refuel(4, now)
   day.set_load(Refuel { ..usual_load, minutes: 10 }, now)
   day.record_run(5, List.filled(5, Lap { time_ms: 99_000, obstructed: true }), now + 75m)
   day.confirm_refuel(6, now + 85m)
   day.set_load(Refuel { ..usual_load, minutes: each(0, 1_440) }, now + 85m)
-  day.drive(89_000, now + 110m + if is_late { 1s } else { 0s })
+  drive_evenly(edit day, [89_000], now + 110m + if is_late { 1s } else { 0s })
   expect day.stints() == [0, 0, if is_late { 1 } else { 0 }]
 }
 
@@ -352,7 +339,7 @@ fn day_of_spoiled_runs(count: Size) -> Day {
 // No such run is planned, but a day that an earlier build saved may have one as its step.
 test "a day has at most 500 runs" {
   var full = day_of_spoiled_runs(497)
-  for time_ms in [90_000, 91_000, 90_000] { full.drive(time_ms) }
+  drive_evenly(edit full, [90_000, 91_000, 90_000])
   var day = Day { progress: full.progress, step_number: 1, step: sample_day().step }
   expect day.record_run(1, [], now) fails e and e.code == "too_many_runs"
   day.record_stop(1, full_supplies(), now, withdraw_run: true)
@@ -363,12 +350,9 @@ test "a day that's nearly full takes each run that it proposes, and ends on its 
   runs_left = each(3..=7)
   var day = day_of_spoiled_runs(500 - runs_left)
   for _ in 0..20 {
-    match copy day.step {
-      :change(_, _) => day.confirm_change(day.step_number, now)
-      :refuel(_) => panic("this day doesn't refuel")
-      :run(_, aim) => day.drive(if aim.purpose is :trial { 89_000 } else { 90_000 })
-      :stop | :finish(_) => break
-    }
+    expect day.step is not :refuel(_) | :stop
+    is_trial = day.step.aim()?.purpose == :trial
+    follow_step(edit day, laps: even_laps(if is_trial { 89_000 } else { 90_000 }))
   }
 
   expect day.step == :finish(:out_of_runs) and day.progress.car == day.baseline()
@@ -379,7 +363,7 @@ test "the last two runs can test a change on the baseline run before them, but n
   var day = day_of_spoiled_runs(495)
   supplies = Supplies { fuel_ml: 9_000, tire_laps: each(30, 31) }
   day.record_stop(day.step_number, supplies, now, withdraw_run: true)
-  for time_ms in [90_000, 91_000, 90_000] { day.drive(time_ms) }
+  drive_evenly(edit day, [90_000, 91_000, 90_000])
   if day.progress.supplies.tire_laps == 10 {
     expect day.step is :change([4, -3], _)
   } else {

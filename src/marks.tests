@@ -3,6 +3,10 @@ import random
 import ./brief { Brief, LapMs, Refuel }
 import ./chains { Chain }
 import ./day { Day }
+import ./driving {
+  compared_runs, drive, drive_evenly, even_laps, findings_of, follow_step, lines_of, listed_time,
+  make_changes, now, prepare, restore, spoil, spoiled_laps, uneven_laps,
+}
 import ./findings { Change, Findings }
 import ./runs { Lap, Laps, Trial }
 import ./samples { sample_brief, wing }
@@ -10,7 +14,6 @@ import ./setup { Adjustment, Direction, Setting }
 import ./supplies { Supplies }
 import ./verdict { Verdict, Worth }
 
-const now = Moment.epoch()
 const plenty = Supplies { fuel_ml: 200_000, tire_laps: 100 }
 
 fn bar() -> Setting {
@@ -25,44 +28,12 @@ fn new_day() -> Day {
   )
 }
 
-fn even_laps(time_ms: LapMs) -> Laps { List.filled(5, Lap { time_ms }) }
-
-fn Day.prepare(edit self, at: Moment = now) {
-  loop {
-    match copy @step {
-      :change(_, _) => @confirm_change(@step_number, at)
-      :refuel(_) => @confirm_refuel(@step_number, at)
-      else => return
-    }
-  }
-}
-
-// Confirms any changes and refuels, and then does the proposed run.
-fn Day.drive(edit self, take laps: Laps, at: Moment = now) {
-  @prepare(at)
-  @record_run(@step_number, laps, at)
-}
-
-fn Day.drive_evenly(edit self, times_ms: [LapMs]) {
-  for time_ms in times_ms { @drive(even_laps(time_ms)) }
-}
-
-fn Day.found(self) -> Findings { @progress.review() }
-
-// Each change's setting, verdict and gain.
-fn Day.lines(self) -> List<(Text, Verdict, Int)> {
-  @found().changes.map(change => {
-    name: Text = @progress.brief.settings[change.adjustment.setting].name
-    (name, change.worth.verdict, change.worth.gain_ms)
-  })
-}
-
 // The wing's last lap meets traffic, which leaves it undecided, and then the bar is compared.
 fn day_with_traffic(wing_ms: LapMs, bar_ms: LapMs) -> Day {
   var day = new_day()
-  day.drive_evenly([90_000])
-  day.drive(List.filled(4, Lap { time_ms: wing_ms }) + [Lap { time_ms: 91_900 }])
-  day.drive_evenly([90_000, bar_ms, 90_000])
+  drive_evenly(edit day, [90_000])
+  drive(edit day, uneven_laps(wing_ms))
+  drive_evenly(edit day, [90_000, bar_ms, 90_000])
   day
 }
 
@@ -74,26 +45,26 @@ fn day_with_late_mark(wing_ms: LapMs = 89_900, bar_ms: LapMs = 89_400) -> Day {
 
 test "a change that a late mark gets accepted doesn't displace a larger gain after it" {
   day = day_with_late_mark()
-  expect day.lines() == [("wing", :accepted, 100), ("bar", :accepted, 600)]
-  expect day.found().best == Chain { links: [1], setup: [5, 3], gain_ms: 600 }
+  expect lines_of(day) == [("wing", :accepted, 100), ("bar", :accepted, 600)]
+  expect findings_of(day).best == Chain { links: [1], setup: [5, 3], gain_ms: 600 }
 }
 
 test "taking that mark back leaves the later change kept" {
   var day = day_with_late_mark()
   day.mark_lap(2, 5, false, now)
-  expect day.lines() == [("wing", :undecided, -300), ("bar", :accepted, 600)]
-  expect day.found().changes[0].worth.margin_ms == 707
-  expect day.found().best == Chain { links: [1], setup: [5, 3], gain_ms: 600 }
+  expect lines_of(day) == [("wing", :undecided, -300), ("bar", :accepted, 600)]
+  expect findings_of(day).changes[0].worth.margin_ms == 707
+  expect findings_of(day).best == Chain { links: [1], setup: [5, 3], gain_ms: 600 }
 }
 
 test "the larger of two gains on one baseline is kept, or on a tie the later" {
   larger = day_with_late_mark(wing_ms: 89_200)
-  expect larger.lines() == [("wing", :accepted, 800), ("bar", :accepted, 600)]
-  expect larger.found().best == Chain { links: [0], setup: [6, 2], gain_ms: 800 }
+  expect lines_of(larger) == [("wing", :accepted, 800), ("bar", :accepted, 600)]
+  expect findings_of(larger).best == Chain { links: [0], setup: [6, 2], gain_ms: 800 }
 
   tie = day_with_late_mark(wing_ms: 89_400)
-  expect tie.lines() == [("wing", :accepted, 600), ("bar", :accepted, 600)]
-  expect tie.found().best == Chain { links: [1], setup: [5, 3], gain_ms: 600 }
+  expect lines_of(tie) == [("wing", :accepted, 600), ("bar", :accepted, 600)]
+  expect findings_of(tie).best == Chain { links: [1], setup: [5, 3], gain_ms: 600 }
 }
 
 const wing_repeat = Trial {
@@ -108,140 +79,132 @@ const bar_repeat = Trial {
 
 test "an accepted change that isn't kept is tried again on the best setup" {
   var day = day_with_late_mark()
-  earlier = day.found().changes
-  day.drive_evenly([89_400, 89_300, 89_400])
+  earlier = findings_of(day).changes
+  drive_evenly(edit day, [89_400, 89_300, 89_400])
   expect day.progress.runs[5..].map(run => (copy run.setup, run.trial))
     == [([5, 3], none), ([6, 3], wing_repeat), ([5, 3], none)]
-  expect day.found().changes[..2] == earlier and day.lines()[2..] == [("wing", :accepted, 100)]
-  expect day.found().best == Chain { links: [1, 2], setup: [6, 3], gain_ms: 700 }
+  expect findings_of(day).changes[..2] == earlier
+    and lines_of(day)[2..] == [("wing", :accepted, 100)]
+  expect findings_of(day).best == Chain { links: [1, 2], setup: [6, 3], gain_ms: 700 }
 
   var other = day_with_late_mark(wing_ms: 89_200)
-  other.drive_evenly([89_200, 88_600])
+  make_changes(edit other)
+  drive_evenly(edit other, [89_200, 88_600])
   expect other.progress.runs[5..].map(run => (copy run.setup, run.trial))
     == [([6, 2], none), ([6, 3], bar_repeat)]
 }
 
 test "a rejected change stays listed when the one before it is accepted late" {
   day = day_with_late_mark(bar_ms: 90_200)
-  expect day.lines() == [("wing", :accepted, 100), ("bar", :rejected, -200)]
-  expect day.found().best == Chain { links: [0], setup: [6, 2], gain_ms: 100 }
+  expect lines_of(day) == [("wing", :accepted, 100), ("bar", :rejected, -200)]
+  expect findings_of(day).best == Chain { links: [0], setup: [6, 2], gain_ms: 100 }
 }
 
 test "a change leaves the report with the acceptance that it was tested on top of" {
   var day = new_day()
-  day.drive_evenly([90_000, 89_900, 90_000, 89_900, 89_300, 89_900])
-  expect day.found().best == Chain { links: [0, 1], setup: [6, 3], gain_ms: 700 }
+  drive_evenly(edit day, [90_000, 89_900, 90_000, 89_900, 89_300, 89_900])
+  expect findings_of(day).best == Chain { links: [0, 1], setup: [6, 3], gain_ms: 700 }
 
-  for lap in 1..=3 { day.mark_lap(2, lap, true, now) }
-  expect day.found() == Findings { changes: [], best: Chain { setup: [5, 2] } }
+  spoil(edit day, 2)
+  expect findings_of(day) == Findings { changes: [], best: Chain { setup: [5, 2] } }
 
   // It stays out when the wing is accepted afresh, and is back if the first acceptance is.
-  day.drive_evenly([90_000, 89_800, 90_000])
-  expect day.lines() == [("wing", :accepted, 200)]
+  make_changes(edit day)
+  drive_evenly(edit day, [90_000, 89_800, 90_000])
+  expect lines_of(day) == [("wing", :accepted, 200)]
   day.mark_lap(2, 3, false, now)
-  expect day.lines()
+  expect lines_of(day)
     == [("wing", :accepted, 100), ("bar", :accepted, 600), ("wing", :accepted, 200)]
-  expect day.found().best == Chain { links: [0, 1], setup: [6, 3], gain_ms: 700 }
+  expect findings_of(day).best == Chain { links: [0, 1], setup: [6, 3], gain_ms: 700 }
 }
 
 test "the repeat of a change that a mark left undecided adds to its line, unless that's undone" {
   var day = new_day()
-  day.drive_evenly([90_000])
-  day.drive(List.filled(4, Lap { time_ms: 89_400 }) + [Lap { time_ms: 90_700, obstructed: true }])
-  day.drive_evenly([90_000, 89_400, 89_000, 89_400])
+  drive_evenly(edit day, [90_000])
+  drive(edit day, even_laps(89_400, 4) + [Lap { time_ms: 90_700, obstructed: true }])
+  drive_evenly(edit day, [90_000, 89_400, 89_000, 89_400])
   day.mark_lap(2, 5, false, now)
-  expect day.lines() == [("wing", :undecided, 340)]
-  day.drive_evenly([90_000, 89_400, 90_000])
-  expect day.found().changes.map(change => change.comparisons.size) == [2]
+  expect lines_of(day) == [("wing", :undecided, 340)]
+  make_changes(edit day)
+  drive_evenly(edit day, [90_000, 89_400, 90_000])
+  expect findings_of(day).changes.map(change => change.comparisons.size) == [2]
 
   day.mark_lap(2, 5, true, now)
-  expect day.lines()
+  expect lines_of(day)
     == [("wing", :accepted, 600), ("bar", :accepted, 400), ("wing", :accepted, 600)]
   day.mark_lap(2, 5, false, now)
-  expect day.lines() == [("wing", :undecided, 340), ("wing", :accepted, 600)]
-}
-
-// Its last three laps are obstructed, so taking back one mark restores it.
-fn spoiled_laps(time_ms: LapMs) -> Laps {
-  List.filled_by(5, i => Lap { time_ms, obstructed: i >= 2 })
-}
-
-// The numbers of the runs in each change's comparisons.
-fn Day.compared_runs(self) -> List<List<(Int, Int, Int)>> {
-  @found().changes.map(change => {
-    change.comparisons.map(it => (it.before + 1, it.trial + 1, it.after + 1))
-  })
+  expect lines_of(day) == [("wing", :undecided, 340), ("wing", :accepted, 600)]
 }
 
 test "a trial that was run again stands when the spoiled run is restored" {
   var day = new_day()
-  day.drive_evenly([90_000])
-  day.drive(spoiled_laps(89_900))
-  day.drive_evenly([89_800, 90_000])
+  drive_evenly(edit day, [90_000])
+  drive(edit day, spoiled_laps(89_900))
+  drive_evenly(edit day, [89_800, 90_000])
   day.mark_lap(2, 3, false, now)
-  expect day.lines() == [("wing", :accepted, 200)] and day.compared_runs() == [[(1, 3, 4)]]
-  expect day.found().best == Chain { links: [0], setup: [6, 2], gain_ms: 200 }
+  expect lines_of(day) == [("wing", :accepted, 200)] and compared_runs(day) == [[(1, 3, 4)]]
+  expect findings_of(day).best == Chain { links: [0], setup: [6, 2], gain_ms: 200 }
 }
 
 test "a trial that was run again is still closed if the spoiled run is restored first" {
   var day = new_day()
-  day.drive_evenly([90_000])
-  day.drive(spoiled_laps(89_900))
-  day.drive_evenly([89_800])
+  drive_evenly(edit day, [90_000])
+  drive(edit day, spoiled_laps(89_900))
+  drive_evenly(edit day, [89_800])
   day.mark_lap(2, 3, false, now)
   day.confirm_change(day.step_number, now)
   expect day.step.aim()?.purpose == :closing_baseline
-  day.drive_evenly([90_000])
-  expect day.compared_runs() == [[(1, 3, 4)]]
+  drive_evenly(edit day, [90_000])
+  expect compared_runs(day) == [[(1, 3, 4)]]
 }
 
 test "of two restored runs of one trial, only the later is compared" {
   var day = new_day()
-  day.drive_evenly([90_000])
-  day.drive(spoiled_laps(89_900))
-  day.drive_evenly([89_800, 90_000])
+  drive_evenly(edit day, [90_000])
+  drive(edit day, spoiled_laps(89_900))
+  drive_evenly(edit day, [89_800, 90_000])
   for lap in 3..=5 { day.mark_lap(3, lap, true, now) }
   day.mark_lap(2, 3, false, now)
-  expect day.compared_runs() == [[(1, 2, 4)]]
+  expect compared_runs(day) == [[(1, 2, 4)]]
   day.mark_lap(3, 3, false, now)
-  expect day.compared_runs() == [[(1, 3, 4)]]
+  expect compared_runs(day) == [[(1, 3, 4)]]
 }
 
 test "a comparison stands when a run of another change inside it is restored" {
   var day = new_day()
-  day.drive_evenly([90_000, 90_100])
+  drive_evenly(edit day, [90_000, 90_100])
   day.confirm_change(day.step_number, now)
-  day.spoil(2)
-  day.drive_evenly([90_000])
+  spoil(edit day, 2)
+  drive_evenly(edit day, [90_000])
   day.mark_lap(2, 1, false, now)
   day.confirm_change(day.step_number, now)
   day.confirm_change(day.step_number, now)
-  day.drive_evenly([89_400, 90_000])
-  expect day.compared_runs() == [[(1, 2, 3)], [(3, 4, 5)]]
-  day.spoil(3)
+  drive_evenly(edit day, [89_400, 90_000])
+  expect compared_runs(day) == [[(1, 2, 3)], [(3, 4, 5)]]
+  spoil(edit day, 3)
   for obstructed in [true, false] {
     day.mark_lap(2, 1, obstructed, now)
-    expect day.compared_runs() == [[(1, 4, 5)]]
+    expect compared_runs(day) == [[(1, 4, 5)]]
   }
 }
 
 test "two lines of one change stay apart when the change between them is spoiled" {
   var day = day_with_traffic(89_900, 90_200)
-  day.drive_evenly([89_900, 90_000])
-  expect day.lines()
+  drive_evenly(edit day, [89_900, 90_000])
+  expect lines_of(day)
     == [("wing", :undecided, -300), ("bar", :rejected, -200), ("wing", :accepted, 100)]
 
-  for lap in 1..=3 { day.mark_lap(4, lap, true, now) }
-  expect day.lines() == [("wing", :undecided, -300), ("wing", :accepted, 100)]
-  expect day.found().best.setup == [6, 2]
+  spoil(edit day, 4)
+  expect lines_of(day) == [("wing", :undecided, -300), ("wing", :accepted, 100)]
+  expect findings_of(day).best.setup == [6, 2]
 }
 
 // Traffic makes more wing look like a loss, so less wing is tried too, and the day is finished.
 fn day_reversed_by_traffic(take wing_laps: Laps, less_wing_ms: LapMs) -> Day {
   var day = Day(Brief { ..sample_brief(), settings: [wing()] }, plenty, now)
-  day.drive_evenly([90_000])
-  day.drive(wing_laps + [Lap { time_ms: 99_000 }])
-  day.drive_evenly([90_000, less_wing_ms, 90_000])
+  drive_evenly(edit day, [90_000])
+  drive(edit day, wing_laps + [Lap { time_ms: 99_000 }])
+  drive_evenly(edit day, [90_000, less_wing_ms, 90_000])
   expect day.step == :finish(:all_tested)
   day
 }
@@ -250,28 +213,28 @@ test "a change that a mark leaves undecided is repeated, even after its reverse 
   times_ms: List<LapMs> = [89_900, 89_700, 90_100, 89_900]
   var day = day_reversed_by_traffic(times_ms.map(time_ms => Lap { time_ms }), 90_200)
   day.mark_lap(2, 5, true, now)
-  expect day.lines() == [("wing", :undecided, 100), ("wing", :rejected, -200)]
+  expect lines_of(day) == [("wing", :undecided, 100), ("wing", :rejected, -200)]
   expect day.step.aim()?.trial == wing_repeat
 
-  day.drive_evenly([89_900, 90_000])
-  expect day.found().best == Chain { links: [2], setup: [6], gain_ms: 100 }
+  drive_evenly(edit day, [89_900, 90_000])
+  expect findings_of(day).best == Chain { links: [2], setup: [6], gain_ms: 100 }
 }
 
 test "a trial that a mark spoils is done again, even after its reverse made no difference" {
-  var day = day_reversed_by_traffic(List.filled(2, Lap { time_ms: 89_700 }), 90_000)
+  var day = day_reversed_by_traffic(even_laps(89_700, 2), 90_000)
   day.mark_lap(2, 3, true, now)
-  expect day.lines() == [("wing", :rejected, 0)]
+  expect lines_of(day) == [("wing", :rejected, 0)]
   expect day.step.aim()?.trial.adjustment == wing_repeat.adjustment
 
-  day.drive_evenly([89_700, 90_000])
-  expect day.found().best == Chain { links: [1], setup: [6], gain_ms: 300 }
+  drive_evenly(edit day, [89_700, 90_000])
+  expect findings_of(day).best == Chain { links: [1], setup: [6], gain_ms: 300 }
 }
 
 // The wing is undecided, the bar is rejected and then so is the wing. The day is finished before
 // the traffic in the wing's first run is marked.
 fn day_with_wing_accepted_after_rejection() -> Day {
   var day = day_with_traffic(89_900, 90_200)
-  day.drive_evenly([90_500, 90_000])
+  drive_evenly(edit day, [90_500, 90_000])
   expect day.step == :finish(:all_tested) and day.step_number == 14
   day.mark_lap(2, 5, true, now)
   day
@@ -279,58 +242,45 @@ fn day_with_wing_accepted_after_rejection() -> Day {
 
 test "a change that a late mark gets accepted isn't kept if it has since been rejected" {
   day = day_with_wing_accepted_after_rejection()
-  expect day.lines()
+  expect lines_of(day)
     == [("wing", :accepted, 100), ("bar", :rejected, -200), ("wing", :rejected, -500)]
-  expect day.found().best == Chain { links: [], setup: [5, 2], gain_ms: 0 }
+  expect findings_of(day).best == Chain { links: [], setup: [5, 2], gain_ms: 0 }
   expect day.step == :finish(:all_tested) and day.step_number == 14
 }
 
 test "it's kept once that rejection leaves the report" {
   var day = day_with_wing_accepted_after_rejection()
-  for lap in 1..=3 { day.mark_lap(6, lap, true, now) }
-  expect day.lines() == [("wing", :accepted, 100), ("bar", :rejected, -200)]
-  expect day.found().best == Chain { links: [0], setup: [6, 2], gain_ms: 100 }
+  spoil(edit day, 6)
+  expect lines_of(day) == [("wing", :accepted, 100), ("bar", :rejected, -200)]
+  expect findings_of(day).best == Chain { links: [0], setup: [6, 2], gain_ms: 100 }
   expect day.step is :change([6, 2], _) and day.step_number == 15
 }
 
 // ## Spoiling a whole run, and restoring it
 
-fn Day.spoil(edit self, run: Int, at: Moment = now) {
-  for lap in 1..=3 { @mark_lap(run, lap, true, at) }
-}
-
-fn Day.restore(edit self, run: Int, at: Moment = now) {
-  for lap in 1..=3 { @mark_lap(run, lap, false, at) }
-}
-
-// Its first three laps are obstructed, as if by `spoil`.
-fn blocked_laps(time_ms: LapMs) -> Laps {
-  List.filled_by(5, i => Lap { time_ms, obstructed: i < 3 })
-}
-
 // The wing is undecided on runs 1 to 3, and run 4 is a trial of the bar.
 fn day_with_open_bar_trial() -> Day {
   var day = new_day()
-  day.drive_evenly([90_000])
-  day.drive(List.filled(4, Lap { time_ms: 89_900 }) + [Lap { time_ms: 91_900 }])
-  day.drive_evenly([90_000, 90_200])
+  drive_evenly(edit day, [90_000])
+  drive(edit day, uneven_laps())
+  drive_evenly(edit day, [90_000, 90_200])
   day
 }
 
 test "spoiling a trial that no line uses, or restoring it, leaves the report as it was" {
   var day = day_with_open_bar_trial()
-  day.spoil(3)
-  day.drive_evenly([90_000, 89_700, 90_000, 89_700, 89_100, 89_700])
+  spoil(edit day, 3)
+  drive_evenly(edit day, [90_000, 89_700, 90_000, 89_700, 89_100, 89_700])
   day.confirm_change(day.step_number, now)
-  found = day.found()
-  expect day.lines() == [("wing", :accepted, 300), ("bar", :accepted, 600)]
-  expect day.compared_runs() == [[(5, 6, 7)], [(8, 9, 10)]]
+  found = findings_of(day)
+  expect lines_of(day) == [("wing", :accepted, 300), ("bar", :accepted, 600)]
+  expect compared_runs(day) == [[(5, 6, 7)], [(8, 9, 10)]]
   expect found.best == Chain { links: [0, 1], setup: [6, 3], gain_ms: 900 }
 
   for obstructed in [true, false] {
     for lap in 1..=3 {
       day.mark_lap(4, lap, obstructed, now)
-      expect day.found() == found
+      expect findings_of(day) == found
       expect day.step == :finish(:all_tested) and day.step_number == 21
     }
   }
@@ -338,31 +288,31 @@ test "spoiling a trial that no line uses, or restoring it, leaves the report as 
 
 test "a comparison passes over a trial that was spoiled late only if it's of the same change" {
   var other = day_with_traffic(89_900, 89_400)
-  for run in [3, 2] { other.spoil(run) }
-  expect other.compared_runs().is_empty()
+  for run in [3, 2] { spoil(edit other, run) }
+  expect compared_runs(other).is_empty()
 
   var same = new_day()
-  same.drive_evenly([90_000])
-  same.drive(List.filled(4, Lap { time_ms: 89_400 }) + [Lap { time_ms: 90_700 }])
-  same.drive_evenly([90_000, 89_400, 90_000])
-  for run in [3, 2] { same.spoil(run) }
-  expect same.compared_runs() == [[(1, 4, 5)]]
+  drive_evenly(edit same, [90_000])
+  drive(edit same, uneven_laps(89_400, last_ms: 90_700))
+  drive_evenly(edit same, [90_000, 89_400, 90_000])
+  for run in [3, 2] { spoil(edit same, run) }
+  expect compared_runs(same) == [[(1, 4, 5)]]
 }
 
 // Run 4 is the bar's trial, and the wing has run 2 or else is to be tried again.
 test "no run is planned for a comparison that such a trial is in the way of" {
   var day = day_with_traffic(89_900, 90_200)
-  for run in [5, 4, each(3, 2)] { day.spoil(run) }
-  while day.step is :change(_, _) { day.confirm_change(day.step_number, now) }
+  for run in [5, 4, each(3, 2)] { spoil(edit day, run) }
+  make_changes(edit day)
   expect day.step.aim()?.purpose == :opening_baseline
 }
 
 // The wing's second line is accepted on run 7, which repeats the spoiled run 6.
 fn day_with_wing_run_twice() -> Day {
   var day = day_with_open_bar_trial()
-  day.drive_evenly([90_000])
-  day.drive(blocked_laps(89_700))
-  day.drive_evenly([89_700, 90_000])
+  drive_evenly(edit day, [90_000])
+  drive(edit day, spoiled_laps(89_700))
+  drive_evenly(edit day, [89_700, 90_000])
   day
 }
 
@@ -370,23 +320,23 @@ test "two lines stay apart when an earlier run stands in for the second one's tr
   is_restored_first = each(true, false)
   var day = day_with_wing_run_twice()
   if is_restored_first { day.mark_lap(6, 1, false, now) }
-  day.spoil(4)
-  day.drive_evenly([89_700, 89_100, 89_700])
-  expect day.found().best.gain_ms == 900
+  spoil(edit day, 4)
+  drive_evenly(edit day, [89_700, 89_100, 89_700])
+  expect findings_of(day).best.gain_ms == 900
 
-  day.spoil(7)
+  spoil(edit day, 7)
   if not is_restored_first { day.mark_lap(6, 1, false, now) }
-  lines = day.lines()
+  lines = lines_of(day)
   expect lines == [("wing", :undecided, -300), ("wing", :accepted, 300), ("bar", :accepted, 600)]
-  expect day.compared_runs() == [[(1, 2, 3)], [(5, 6, 8)], [(9, 10, 11)]]
-  expect day.found().best == Chain { links: [1, 2], setup: [6, 3], gain_ms: 900 }
+  expect compared_runs(day) == [[(1, 2, 3)], [(5, 6, 8)], [(9, 10, 11)]]
+  expect findings_of(day).best == Chain { links: [1, 2], setup: [6, 3], gain_ms: 900 }
 
-  day.restore(7)
-  expect day.lines() == lines and day.compared_runs() == [[(1, 2, 3)], [(5, 7, 8)], [(9, 10, 11)]]
-  day.restore(4)
-  expect day.lines() == lines[..1] + [("bar", :rejected, -200)] + lines[1..]
-  expect day.compared_runs() == [[(1, 2, 3)], [(3, 4, 5)], [(5, 7, 8)], [(9, 10, 11)]]
-  expect day.found().best == Chain { links: [2, 3], setup: [6, 3], gain_ms: 900 }
+  restore(edit day, 7)
+  expect lines_of(day) == lines and compared_runs(day) == [[(1, 2, 3)], [(5, 7, 8)], [(9, 10, 11)]]
+  restore(edit day, 4)
+  expect lines_of(day) == lines[..1] + [("bar", :rejected, -200)] + lines[1..]
+  expect compared_runs(day) == [[(1, 2, 3)], [(3, 4, 5)], [(5, 7, 8)], [(9, 10, 11)]]
+  expect findings_of(day).best == Chain { links: [2, 3], setup: [6, 3], gain_ms: 900 }
 }
 
 // ## Pauses that add up
@@ -402,38 +352,38 @@ fn quick_day(refuels: Bool) -> Day {
 test "spoiling the runs between two pauses doesn't let a comparison span both" {
   var day = quick_day(refuels: each(false, true))
   for (time_ms, minutes) in [(90_000, 0), (89_900, 16), (89_700, 16), (89_430, 32), (89_400, 32)] {
-    day.drive(even_laps(time_ms), now + 1m * minutes)
+    drive(edit day, even_laps(time_ms), now + 1m * minutes)
   }
 
-  found = day.found()
-  expect day.lines() == [("wing", :rejected, -50), ("bar", :undecided, 120)]
-  expect day.compared_runs() == [[(1, 2, 3)], [(3, 4, 5)]]
-  for run in [2, 3] { day.spoil(run, now + 32m) }
-  expect day.lines().is_empty()
-  for run in [2, 3] { day.restore(run, now + 32m) }
-  expect day.found() == found
+  found = findings_of(day)
+  expect lines_of(day) == [("wing", :rejected, -50), ("bar", :undecided, 120)]
+  expect compared_runs(day) == [[(1, 2, 3)], [(3, 4, 5)]]
+  for run in [2, 3] { spoil(edit day, run, now + 32m) }
+  expect lines_of(day).is_empty()
+  for run in [2, 3] { restore(edit day, run, now + 32m) }
+  expect findings_of(day) == found
 }
 
 test "a restored baseline run stands in only if it's within 30 idle minutes of the trial" {
   pauses_again = each(true, false)
   var day = quick_day(refuels: each(false, true))
-  day.drive(blocked_laps(90_000))
-  day.drive(even_laps(90_000), now + 16m)
+  drive(edit day, spoiled_laps(90_000))
+  drive(edit day, even_laps(90_000), now + 16m)
   at = now + if pauses_again { 32m } else { 16m }
-  for time_ms in [89_700, 90_000] { day.drive(even_laps(time_ms), at) }
-  found = day.found()
-  expect day.lines() == [("wing", :accepted, 300)] and day.compared_runs() == [[(2, 3, 4)]]
+  drive_evenly(edit day, [89_700, 90_000], at)
+  found = findings_of(day)
+  expect lines_of(day) == [("wing", :accepted, 300)] and compared_runs(day) == [[(2, 3, 4)]]
 
-  day.restore(1, at)
-  day.spoil(2, at)
+  restore(edit day, 1, at)
+  spoil(edit day, 2, at)
   if pauses_again {
-    expect day.lines().is_empty()
+    expect lines_of(day).is_empty()
   } else {
-    expect day.lines() == [("wing", :accepted, 300)] and day.compared_runs() == [[(1, 3, 4)]]
+    expect lines_of(day) == [("wing", :accepted, 300)] and compared_runs(day) == [[(1, 3, 4)]]
   }
 
-  day.restore(2, at)
-  expect day.found() == found
+  restore(edit day, 2, at)
+  expect findings_of(day) == found
 }
 
 // Between run 1 and the trial, there's a change of 4 minutes and two runs of 10.5. On a day that
@@ -442,33 +392,33 @@ test "the listed time for the change, the refuels and the laps isn't counted as 
   (refuels, is_late) = (each(false, true), each(false, true))
   brief = if refuels { samples.refuel_brief(minutes: 45) } else { sample_brief() }
   var day = Day(brief, plenty, now)
-  day.drive(blocked_laps(90_000))
-  day.prepare()
+  drive(edit day, spoiled_laps(90_000))
+  prepare(edit day)
   if refuels { day.set_load(Refuel { to_ml: 20_000, minutes: 10 }, now) }
   midway = now + if refuels { 70m } else { 25m }
-  day.drive(even_laps(90_000), midway)
-  day.prepare(midway)
+  drive(edit day, even_laps(90_000), midway)
+  prepare(edit day, midway)
   at = now + (if refuels { 110m } else { 55m }) + if is_late { 1ms } else { 0ms }
-  for time_ms in [89_700, 90_000] { day.drive(even_laps(time_ms), at) }
+  drive_evenly(edit day, [89_700, 90_000], at)
   if refuels {
     day.set_load(Refuel { to_ml: 20_000, minutes: each(0, 1_440) }, at)
   }
 
-  day.restore(1, at)
-  day.spoil(2, at)
-  expect day.compared_runs() == if is_late { [] } else { [[(1, 3, 4)]] }
+  restore(edit day, 1, at)
+  spoil(edit day, 2, at)
+  expect compared_runs(day) == if is_late { [] } else { [[(1, 3, 4)]] }
 }
 
 test "a closing baseline run is held to the same 30 minutes" {
   second_pause = each(14m, 16m)
   var day = quick_day(refuels: each(false, true))
-  day.drive_evenly([90_000, 89_700])
-  day.drive(blocked_laps(90_000), now + 16m)
-  day.prepare(now + 16m)
-  day.restore(3, now + 16m)
-  day.drive(even_laps(90_000), now + 16m + second_pause)
-  day.spoil(3, now + 16m + second_pause)
-  expect day.compared_runs() == if second_pause == 14m { [[(1, 2, 4)]] } else { [] }
+  drive_evenly(edit day, [90_000, 89_700])
+  drive(edit day, spoiled_laps(90_000), now + 16m)
+  prepare(edit day, now + 16m)
+  restore(edit day, 3, now + 16m)
+  drive(edit day, even_laps(90_000), now + 16m + second_pause)
+  spoil(edit day, 3, now + 16m + second_pause)
+  expect compared_runs(day) == if second_pause == 14m { [[(1, 2, 4)]] } else { [] }
 }
 
 // ## Any marks, on any day
@@ -514,7 +464,9 @@ fn play_with_marks(seed: u64, check: fn(Day, Day, Size)) -> List<Day> {
             day.confirm_change(day.step_number, now)
           }
 
-          if day.step is :run(_, aim) { day.drive(random_laps(edit rng, aim.purpose is :trial)) }
+          if day.step is :run(_, aim) {
+            drive(edit day, random_laps(edit rng, aim.purpose is :trial))
+          }
         }
       }
     }
@@ -542,7 +494,7 @@ fn Findings.successors(self, line: Change) -> List<Change> {
 
 // The lines of `before` that the mark neither spoiled nor took the ground from under.
 fn lines_that_must_stay(before: Findings, after: Day, run: Size) -> List<Change> {
-  is_now = after.found()
+  is_now = findings_of(after)
   var staying = List<Change>()
   for i, line in before.changes {
     if line.rests_on(run) and not after.progress.runs[run].is_usable() { continue }
@@ -564,8 +516,8 @@ test "a mark removes a change only by spoiling its run or overturning what it's 
   seed: u64,
 ) {
   _ = play_with_marks(seed, (before, after, run) => {
-    is_now = after.found()
-    for line in lines_that_must_stay(before.found(), after, run) {
+    is_now = findings_of(after)
+    for line in lines_that_must_stay(findings_of(before), after, run) {
       expect not is_now.successors(line).is_empty()
     }
   })
@@ -574,7 +526,7 @@ test "a mark removes a change only by spoiling its run or overturning what it's 
 test "a mark that spoils or restores no run leaves the other changes as they were" (seed: u64) {
   _ = play_with_marks(seed, (before, after, run) => {
     if before.progress.runs[run].is_usable() != after.progress.runs[run].is_usable() { return }
-    (was, is_now) = (before.found(), after.found())
+    (was, is_now) = (findings_of(before), findings_of(after))
     for line in lines_that_must_stay(was, after, run) {
       if was.changes.any(it => it.is_same_as(line) and it.rests_on(run)) {
         expect not is_now.successors(line).is_empty()
@@ -591,7 +543,7 @@ test "marking a trial alters no other change, and removes one only with what it'
   _ = play_with_marks(seed, (before, after, run) => {
     marked = before.progress.runs[run]
     if marked.trial is none { return }
-    (was, is_now) = (before.found(), after.found())
+    (was, is_now) = (findings_of(before), findings_of(after))
     others = was.changes.filter(it => not it.is_of(marked.baseline(), marked.setup))
     for line in others {
       expect is_now.changes.has(line)
@@ -619,7 +571,7 @@ test "a mark never merges two lines, and only splits one by getting its first pa
   seed: u64,
 ) {
   _ = play_with_marks(seed, (before, after, _) => {
-    (was, is_now) = (before.found(), after.found())
+    (was, is_now) = (findings_of(before), findings_of(after))
     for line in is_now.changes {
       expect was.changes.count(it => it.shares_a_trial_with(line)) <= 1
     }
@@ -646,15 +598,15 @@ fn reports_while_spoiling(seed: u64) -> List<List<Findings>> {
     for _ in 0..60 {
       if rng.below(3) > 0 {
         run = rng.between(1, day.progress.runs.size)
-        if rng.below(3) == 0 { day.spoil(run) } else { day.restore(run) }
+        if rng.below(3) == 0 { spoil(edit day, run) } else { restore(edit day, run) }
       } else {
-        while day.step is :change(_, _) { day.confirm_change(day.step_number, now) }
+        make_changes(edit day)
         if day.step is not :run(_, _) { continue }
         time_ms = 89_800 + 100 * rng.below(4)
-        day.drive(if rng.below(2) == 0 { blocked_laps(time_ms) } else { even_laps(time_ms) })
+        drive(edit day, if rng.below(2) == 0 { spoiled_laps(time_ms) } else { even_laps(time_ms) })
       }
 
-      reports.push(day.found())
+      reports.push(findings_of(day))
     }
 
     reports
@@ -736,14 +688,14 @@ test "however laps are marked, no comparison spans a stop or a long pause" (seed
           day.mark_lap(run_number, rng.between(1, 3), rng.below(3) == 0, at)
         }
         else => {
-          while day.step is :change(_, _) { day.confirm_change(day.step_number, at) }
+          make_changes(edit day, at)
           if day.step is :run(_, aim) {
             day.record_run(day.step_number, random_laps(edit rng, aim.purpose is :trial), at)
           }
         }
       }
 
-      for it in day.found().changes.flat_map(change => change.comparisons) {
+      for it in findings_of(day).changes.flat_map(change => change.comparisons) {
         expect not breaks.any(first_after => it.before < first_after <= it.after)
       }
     }
@@ -765,30 +717,25 @@ test "however laps are marked, a trial is within 30 idle minutes of its baseline
           day.set_load(Refuel { ..load, minutes: rng.below(40) }, at)
         1..=4 if run_count > 0 => {
           run = max(run_count - rng.below(5), 1)
-          if rng.below(2) == 0 { day.spoil(run, at) } else { day.restore(run, at) }
+          if rng.below(2) == 0 { spoil(edit day, run, at) } else { restore(edit day, run, at) }
         }
-        else => match copy day.step {
-          :change(wanted, _) => {
-            at += 1m * brief.change_minutes(day.progress.car, wanted)
-            day.confirm_change(day.step_number, at)
-          }
-          :refuel(_) => {
-            at += 1m * day.planned_refuel().minutes
-            day.confirm_refuel(day.step_number, at)
-          }
-          :run(_, _) => {
-            pause = 1m * rng.below(25)
-            idle += pause
-            at += pause + 7 * 90s
-            idle_by_run.push(idle)
-            day.drive(if rng.below(3) == 0 { blocked_laps(90_000) } else { even_laps(90_000) }, at)
-          }
-          :stop => day.record_stop(day.step_number, plenty, at)
-          :finish(_) => {}
+        else => if day.step is :run(_, _) {
+          pause = 1m * rng.below(25)
+          idle += pause
+          at += pause + 7 * 90s
+          idle_by_run.push(idle)
+          drive(
+            edit day,
+            if rng.below(3) == 0 { spoiled_laps(90_000) } else { even_laps(90_000) },
+            at,
+          )
+        } else {
+          at += listed_time(day)
+          follow_step(edit day, at, supplies: plenty)
         }
       }
 
-      for it in day.found().changes.flat_map(change => change.comparisons) {
+      for it in findings_of(day).changes.flat_map(change => change.comparisons) {
         expect idle_by_run[it.trial] - idle_by_run[it.before] <= 30m
         expect idle_by_run[it.after] - idle_by_run[it.trial] <= 30m
       }
@@ -800,13 +747,8 @@ test "however laps are marked, a trial is within 30 idle minutes of its baseline
 fn played_to_end(take day: Day) -> Day {
   day.set_closing_time(now + 8h, now)
   for _ in 0..300 {
-    match copy day.step {
-      :change(_, _) => day.confirm_change(day.step_number, now)
-      :refuel(_) => panic("this day doesn't refuel")
-      :run(_, _) => day.drive_evenly([90_000])
-      :stop => day.record_stop(day.step_number, plenty, now)
-      :finish(_) => break
-    }
+    expect day.step is not :refuel(_)
+    follow_step(edit day, laps: even_laps(90_000), supplies: plenty)
   }
 
   day
@@ -816,7 +758,7 @@ test "after any marks, a day ends on its best setup with each lost gain tried ag
   days = play_with_marks(seed, (_, _, _) => {})
   for marked in days {
     day = played_to_end(marked)
-    found = day.found()
+    found = findings_of(day)
     expect day.step == :finish(:all_tested) and day.progress.car == found.best.setup
     for at, line in found.changes {
       applies = line.adjustment.from == found.best.setup[line.adjustment.setting]
@@ -844,7 +786,7 @@ test "after any marks, all_tested leaves no step undecided, and none that's due 
   days = play_with_marks(seed, (_, _, _) => {})
   for marked in days {
     day = played_to_end(marked)
-    found = day.found()
+    found = findings_of(day)
     expect day.step == :finish(:all_tested)
     for at, setting in day.progress.brief.settings {
       value = found.best.setup[at]

@@ -3,8 +3,8 @@ import error
 import random
 import ./brief { Brief, LapMs, Refuel }
 import ./day { Day }
-import ./findings { Findings }
-import ./runs { Lap }
+import ./driving { drive, findings_of, follow_step, listed_time, prepare }
+import ./runs { Lap, Laps }
 import ./samples { full_supplies, refuel_brief, sample_brief, sample_day, wing }
 import ./setup { Setting, Setup }
 import ./supplies { Supplies }
@@ -49,39 +49,31 @@ fn Track.lap(edit self, setup: Setup) -> Lap {
   Lap { time_ms, obstructed }
 }
 
+// Drives that many laps, and returns the timed ones.
+fn Track.run(edit self, count: Size, setup: Setup) -> Laps {
+  laps = List.filled_by(count, _ => @lap(setup))
+  copy laps[1..count - 1]
+}
+
 // Does just as it's told until the day is finished.
 fn Track.play(edit self, length: Duration, refuel: Refuel?) -> Day {
   var day = sample_day(three_settings(length, refuel))
   tank_laps = (refuel?.to_ml else 100_000) / 2_000
-  loop {
-    match copy day.step {
-      :change(setup, _) => {
-        @now += 1m * day.progress.brief.change_minutes(day.progress.car, setup)
-        day.confirm_change(day.step_number, @now)
-      }
-      :refuel(aim) => {
-        @now += 1m * day.progress.brief.refuel_minutes()
-        @laps_since_refuel = 0
-        day.confirm_refuel(day.step_number, @now)
-        expect day.step is :run(_, _) and day.step.aim() == aim  // It wasn't made in vain.
-      }
-      :run(count, _) => {
-        laps = List.filled_by(count, _ => @lap(day.progress.car))
-        expect @laps_since_refuel <= tank_laps and @laps_since_stop <= 60
-        day.record_run(day.step_number, copy laps[1..count - 1], @now)
-      }
-      :stop => {
-        @now += 5m
-        @laps_since_stop = 0
-        @laps_since_refuel = 0
-        day.record_stop(day.step_number, full_supplies(), @now)
-      }
-      :finish(_) => return day
-    }
-  }
-}
+  while day.step is not :finish(_) {
+    step = copy day.step
+    @now += if step is :stop { 5m } else { listed_time(day) }
+    if step is :stop { @laps_since_stop = 0 }
+    if step is :stop | :refuel(_) { @laps_since_refuel = 0 }
+    laps: Laps = if step is :run(count, _) { @run(count, day.progress.car) } else { [] }
+    expect @laps_since_refuel <= tank_laps and @laps_since_stop <= 60
+    follow_step(edit day, @now, laps)
 
-fn findings_of(day: Day) -> Findings { day.progress.review() }
+    // No refuel is made in vain.
+    if step is :refuel(aim) { expect day.step is :run(_, _) and day.step.aim() == aim }
+  }
+
+  day
+}
 
 // Eight hours aren't always enough for the last gain. A longer day also gives luck more repeats in
 // which to pass off the setting that does nothing.
@@ -118,13 +110,13 @@ fn day_of_one_wing_step() -> Day {
 
 // Confirms any change, and then does the proposed run. The day's lap n loses 2n² ms to the tires.
 fn Day.drive_on_wearing_tires(edit self, wing_loss_ms: Int) {
-  if @step is :change(_, _) { @confirm_change(@step_number, Moment.epoch()) }
+  prepare(edit self)
   pace_ms = 90_000 + if @progress.car == [6] { wing_loss_ms } else { 0 }
   laps = List.filled_by(5, i => {
     Lap { time_ms: pace_ms + 2 * (7 * @progress.runs.size + i + 1).pow(2) }
   })
 
-  @record_run(@step_number, laps, Moment.epoch())
+  drive(edit self, laps)
 }
 
 test "tires that fall off faster and faster don't get a slower wing accepted" {
@@ -166,7 +158,7 @@ fn bending_times_ms(edit rng: random.Rng) -> List<Int> {
 fn play_on_track(edit rng: random.Rng, times_ms: [Int], wing_gain_ms: Int) -> Day {
   var day = day_of_one_wing_step(), driven = 0
   loop {
-    if day.step is :change(_, _) { day.confirm_change(day.step_number, Moment.epoch()) }
+    prepare(edit day)
     if day.step is not :run(_, _) { return day }
     gain_ms = if day.progress.car == [6] { wing_gain_ms } else { 0 }
     blocked = rng.below(14)
@@ -175,7 +167,7 @@ fn play_on_track(edit rng: random.Rng, times_ms: [Int], wing_gain_ms: Int) -> Da
     })
 
     driven += laps.size + 2
-    day.record_run(day.step_number, laps, Moment.epoch())
+    drive(edit day, laps)
   }
 }
 
@@ -224,22 +216,18 @@ test "on a steady day that refuels, each change gets its exact worth whatever is
         10..=11 if changes_load => {
           day.try_load(Refuel { to_ml: 10_000 * rng.between(1, 3), minutes: rng.below(60) }, now)
         }
-        else => match copy day.step {
-          :change(_, _) => day.confirm_change(day.step_number, now)
-          :refuel(_) => day.confirm_refuel(day.step_number, now)
-          :run(_, _) => {
-            laps = List.filled_by(rng.between(3, 12), i => {
-              drift_ms = track_rate * (driven + i + 1) + fuel_rate * (i + 1)
-              load_ms = 30 * day.progress.supplies.fuel_ml / 1_000
-              time_ms = 90_000 + true_loss_ms(day.progress.car) + load_ms + drift_ms
-              Lap { time_ms, obstructed: rng.below(4) == 0 }
-            })
+        else => if day.step is :run(_, _) {
+          laps = List.filled_by(rng.between(3, 12), i => {
+            drift_ms = track_rate * (driven + i + 1) + fuel_rate * (i + 1)
+            load_ms = 30 * day.progress.supplies.fuel_ml / 1_000
+            time_ms = 90_000 + true_loss_ms(day.progress.car) + load_ms + drift_ms
+            Lap { time_ms, obstructed: rng.below(4) == 0 }
+          })
 
-            driven += laps.size + 2
-            day.record_run(day.step_number, laps, now)
-          }
-          :stop => day.record_stop(day.step_number, full_supplies(), now)
-          :finish(_) => {}
+          driven += laps.size + 2
+          drive(edit day, laps, now)
+        } else {
+          follow_step(edit day, now)
         }
       }
     }
@@ -272,8 +260,7 @@ type Event =
 fn apply(edit day: Day, edit now: Moment, event: Event, blocked_ms: LapMs) {
   match event {
     :follow(pace, count, obstructed) => {
-      if day.step is :change(_, _) { day.confirm_change(day.step_number, now) }
-      if day.step is :refuel(_) { day.confirm_refuel(day.step_number, now) }
+      prepare(edit day, now)
       if day.step is not :run(_, _) { return }
       laps = List.filled_by(count + 2, i => {
         if ((Int(obstructed) >> i) & 1) == 1 {
@@ -283,7 +270,7 @@ fn apply(edit day: Day, edit now: Moment, event: Event, blocked_ms: LapMs) {
         }
       })
 
-      day.record_run(day.step_number, laps, now)
+      drive(edit day, laps, now)
     }
     :stop(fuel_laps, spare_ml, tire_laps) => {
       supplies = Supplies { fuel_ml: 2_000 * fuel_laps + spare_ml, tire_laps }
