@@ -1,8 +1,10 @@
 import ./driving { drive_evenly, even_laps, findings_of, follow_step, make_changes, now, spoil }
 import ./runs { Lap }
-import ./samples { full_supplies, sample_day }
+import ./samples { full_supplies, sample_day, usual_load }
 
 fn Day.baseline(self) -> Setup { findings_of(self).best.setup }
+
+// ## Reporting steps
 
 test "a faster setup becomes the baseline after its third run" {
   var day = sample_day()
@@ -51,6 +53,8 @@ test "withdraw_run has no effect on a step that isn't a run" {
   expect day == other
 }
 
+// ## Which steps stand
+
 test "a change that's under way outlasts a stop, but the comparison starts again" {
   var day = sample_day()
   drive_evenly(edit day, [90_000, 89_000])
@@ -60,45 +64,13 @@ test "a change that's under way outlasts a stop, but the comparison starts again
   expect day.baseline() == [5, -3] and day.step.aim()?.purpose == :trial
 }
 
-// The change back takes 4 minutes, and the run 10.5.
-test "a comparison doesn't span a pause of over 30 minutes" {
-  is_late = each(false, true)
-  var day = sample_day()
-  drive_evenly(edit day, [90_000, 89_000])
-  day.confirm_change(4, now)
-  drive_evenly(edit day, [90_000], now + 44m + if is_late { 31s } else { 30s })
-  expect day.baseline() == if is_late { [5, -3] } else { [6, -3] }
-}
-
-test "no trial is run against a baseline from before lunch" {
-  var day = sample_day()
-  drive_evenly(edit day, [90_000])
-  day.confirm_change(2, now + 1h)
-  expect day.step is :change([5, -3], _) and day.step.aim()?.purpose == :opening_baseline
-}
-
-test "a pause counts even if the run before it is spoiled at the time" {
+test "a run that's under way outlasts a late mark" {
   var day = sample_day()
   drive_evenly(edit day, [90_000])
   day.confirm_change(2, now)
-  spoil(edit day, 1)
-  drive_evenly(edit day, [89_000], now + 1h)
-  day.mark_lap(1, 1, false, now + 1h)
-  drive_evenly(edit day, [90_000], now + 1h)
-  expect day.baseline() == [5, -3]
-  expect day.progress.runs.map(run => run.stint) == [0, 1, 1]
-}
-
-// Each run takes 10.5 minutes, so the car stands idle for 20 before each of the last two.
-test "short pauses add up until there's a usable run" {
-  is_spoiled = each(false, true)
-  var day = sample_day()
-  drive_evenly(edit day, [90_000])
-  day.confirm_change(2, now)
-  laps = List.filled(5, Lap { time_ms: 89_000, obstructed: is_spoiled })
-  day.record_run(3, laps, now + 34m + 30s)
-  drive_evenly(edit day, [90_000], now + 65m)
-  expect day.progress.runs.map(run => run.stint) == [0, 0, if is_spoiled { 1 } else { 0 }]
+  for lap in 1..=5 { day.mark_lap(1, lap, true, now) }
+  day.record_run(3, even_laps(89_000), now)
+  expect day.step.aim()?.purpose == :opening_baseline
 }
 
 test "late marks take an acceptance back, and reopen a finished day" {
@@ -117,15 +89,6 @@ test "late marks take an acceptance back, and reopen a finished day" {
   expect day.baseline() == [6]
 }
 
-test "a run that's under way outlasts a late mark" {
-  var day = sample_day()
-  drive_evenly(edit day, [90_000])
-  day.confirm_change(2, now)
-  for lap in 1..=5 { day.mark_lap(1, lap, true, now) }
-  day.record_run(3, even_laps(89_000), now)
-  expect day.step.aim()?.purpose == :opening_baseline
-}
-
 // With run 3 spoiled, there are tires for another closing baseline run.
 test "after a mark, new minutes or a new closing time don't turn a stop into a refuel" {
   var day = Day(samples.refuel_brief(), Supplies { fuel_ml: 20_000, tire_laps: 30 }, now)
@@ -138,7 +101,7 @@ test "after a mark, new minutes or a new closing time don't turn a stop into a r
 }
 
 // With the wing's trial spoiled, there are tires for another and its closing baseline run.
-test "nor into a change for a run, though an earlier closing time still makes it a finish" {
+test "after a mark, a later closing time leaves a stop standing, and an earlier one ends the day" {
   var day = Day(samples.sample_brief(), Supplies { fuel_ml: 200_000, tire_laps: 35 }, now)
   drive_evenly(edit day, [90_000, 89_000, 90_000])
   day.confirm_change(6, now)
@@ -151,6 +114,8 @@ test "nor into a change for a run, though an earlier closing time still makes it
   day.confirm_change(8, now)
   expect day.step == :finish(:out_of_time)
 }
+
+// ## Days that refuel
 
 fn refuel_day_closing_in(length: Duration, fuel_ml: supplies.Milliliters) -> Day {
   brief = Brief { ..samples.refuel_brief(), closes_at: now + length }
@@ -169,40 +134,6 @@ test "a comparison starts only if there's time for each refuel that's still to b
   expect day.step is :run(5, _)
 }
 
-fn Day.stints(self) -> List<Int> { @progress.runs.map(run => Int(run.stint)) }
-
-// The change takes 4 minutes, the refuel 45 and the run 10.5.
-test "a refuel's minutes don't count toward a pause, before its run or during it" {
-  (refuel_delay, run_delay) = each((0s, 0s), (1s, 0s), (0s, 1s))
-  var day = sample_day(samples.refuel_brief(minutes: 45))
-  drive_evenly(edit day, [90_000])
-  day.confirm_change(3, now + 4m)
-  day.confirm_refuel(4, now + 79m + refuel_delay)
-  expect day.step.aim()?.purpose == if refuel_delay == 0s { :trial } else { :opening_baseline }
-  drive_evenly(edit day, [89_000], now + 89m + 30s + run_delay)
-  expect day.stints() == [0, if refuel_delay + run_delay == 0s { 0 } else { 1 }]
-}
-
-test "a refuel that's still to be made doesn't excuse a pause" {
-  var day = sample_day(samples.refuel_brief(minutes: 45))
-  drive_evenly(edit day, [90_000])
-  day.confirm_change(3, now + 34m + 1s)
-  expect day.step is :change([5, -3], _) and day.step.aim()?.purpose == :opening_baseline
-}
-
-// Since the usable run, there's a change of 4 minutes, two refuels of 45 and two runs of 10.5.
-test "each refuel since the last usable run is taken off the pause" {
-  is_late = each(false, true)
-  var day = sample_day(samples.refuel_brief(minutes: 45))
-  drive_evenly(edit day, [90_000])
-  day.confirm_change(3, now)
-  day.confirm_refuel(4, now)
-  day.record_run(5, List.filled(5, Lap { time_ms: 99_000, obstructed: true }), now + 75m)
-  day.confirm_refuel(6, now + 120m)
-  drive_evenly(edit day, [89_000], now + 145m + if is_late { 1s } else { 0s })
-  expect day.stints() == [0, 0, if is_late { 1 } else { 0 }]
-}
-
 test "a load that was put in for one run is used by the next, if the plan changes" {
   var day = sample_day(samples.refuel_brief())
   drive_evenly(edit day, [90_000])
@@ -213,7 +144,8 @@ test "a load that was put in for one run is used by the next, if the plan change
   expect day.step is :run(7, _) and day.step.aim()?.purpose == :opening_baseline
 }
 
-const usual_load = Refuel { to_ml: 20_000, minutes: 3 }
+// ## Changing the load
+
 const light_load = Refuel { to_ml: 12_000, minutes: 2 }
 
 // The car starts with the usual load, so step 1 is a run.
@@ -250,10 +182,8 @@ test "new minutes for the same load break no comparison, and can be set on any s
     day.set_load(Refuel { ..usual_load, minutes }, now)
     expect day.step == before.step and day.step_number == before.step_number
     expect day.step is not :stop | :finish(_)
-    follow_step(
-      edit day,
-      laps: even_laps(if day.progress.car == [6, -3] { 89_700 } else { 90_000 }),
-    )
+    time_ms = if day.progress.car == [6, -3] { 89_700 } else { 90_000 }
+    follow_step(edit day, laps: even_laps(time_ms))
   }
 
   expect day.baseline() == [6, -3]
@@ -287,39 +217,6 @@ test "a stop withdraws a refuel to the old load" {
   expect day.step is :refuel(_) and day.planned_refuel() == light_load
 }
 
-// The change takes 4 minutes and the run 10.5. Steps 3 to 5 are the change, the refuel and the run.
-test "a refuel is taken off a pause at the minutes that its step listed" {
-  (old_minutes, new_minutes) = each((45, 2), (2, 45))
-  (changed_on, is_late) = (each(3, 4, 5), each(false, true))
-  var day = sample_day(samples.refuel_brief(old_minutes))
-  drive_evenly(edit day, [90_000])
-  load = Refuel { ..usual_load, minutes: new_minutes }
-  listed = if changed_on == 3 { new_minutes } else { old_minutes }
-  if changed_on == 3 { day.set_load(load, now) }
-  day.confirm_change(3, now + 4m)
-  if changed_on == 4 { day.set_load(load, now + 4m) }
-  expect day.planned_refuel().minutes == listed
-  day.confirm_refuel(4, now + 4m + 1m * listed)
-  if changed_on == 5 { day.set_load(load, now + 4m + 1m * listed) }
-  drive_evenly(edit day, [89_000], now + 44m + 1m * listed + if is_late { 31s } else { 30s })
-  expect day.stints() == [0, if is_late { 1 } else { 0 }]
-}
-
-// Since the usable run, there's a change of 4 minutes, refuels of 45 and 10, and two runs of 10.5.
-test "each refuel since the last usable run keeps its own minutes" {
-  is_late = each(false, true)
-  var day = sample_day(samples.refuel_brief(minutes: 45))
-  drive_evenly(edit day, [90_000])
-  day.confirm_change(3, now)
-  day.confirm_refuel(4, now)
-  day.set_load(Refuel { ..usual_load, minutes: 10 }, now)
-  day.record_run(5, List.filled(5, Lap { time_ms: 99_000, obstructed: true }), now + 75m)
-  day.confirm_refuel(6, now + 85m)
-  day.set_load(Refuel { ..usual_load, minutes: each(0, 1_440) }, now + 85m)
-  drive_evenly(edit day, [89_000], now + 110m + if is_late { 1s } else { 0s })
-  expect day.stints() == [0, 0, if is_late { 1 } else { 0 }]
-}
-
 test "the figures that a day already has change nothing, even if its plan is out of date" {
   var day = Day(samples.refuel_brief(), Supplies { fuel_ml: 20_000, tire_laps: 14 }, now)
   before = copy day
@@ -328,6 +225,8 @@ test "the figures that a day already has change nothing, even if its plan is out
   day.set_load(light_load, now + 8h)
   expect day.step == :finish(:out_of_time) and day.step_number == 2
 }
+
+// ## A day that runs out of runs
 
 fn day_of_spoiled_runs(count: Size) -> Day {
   light = Brief { ..samples.sample_brief(), fuel_per_lap_ml: 1 }

@@ -1,7 +1,7 @@
 // The routes with which an engineer sets up test days.
 import format
 import json { Json }
-import server/http { Created, Reply, Request, Response, SignedIn }
+import server/http { Created, Request, Response, SignedIn }
 import server/verbs { Verbs }
 import ./access
 import ./brief { Brief }

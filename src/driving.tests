@@ -1,4 +1,5 @@
 // Takes a Day through its steps as a crew would, for the tests of several modules.
+import random
 import ./brief { LapMs }
 import ./day { Day }
 import ./findings { Findings }
@@ -22,6 +23,16 @@ pub fn uneven_laps(time_ms: LapMs = 89_900, last_ms: LapMs = 91_900) -> Laps {
 // Its first three laps are obstructed, as if by `spoil`. Taking back any of them makes it usable.
 pub fn spoiled_laps(time_ms: LapMs) -> Laps {
   List.filled_by(5, i => Lap { time_ms, obstructed: i < 3 })
+}
+
+// A run has three to five laps, so one mark can spoil it. Some laps meet traffic, which isn't
+// always marked at once.
+pub fn random_laps(edit rng: random.Rng, is_trial: Bool) -> Laps {
+  pace_ms = if is_trial { 89_500 + 100 * rng.below(7) } else { 90_000 }
+  List.filled_by(rng.between(3, 5), _ => {
+    traffic_ms = if rng.below(7) == 0 { 100 * rng.below(20) } else { 0 }
+    Lap { time_ms: pace_ms + traffic_ms, obstructed: traffic_ms > 0 and rng.below(2) == 0 }
+  })
 }
 
 // ## Steps

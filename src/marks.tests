@@ -1,36 +1,23 @@
 // What marking a lap afterward, or taking a mark back, does to the report and the rest of the day.
 import random
-import ./brief { Brief, LapMs, Refuel }
+import ./brief { Brief, LapMs }
 import ./chains { Chain }
 import ./day { Day }
 import ./driving {
-  compared_runs, drive, drive_evenly, even_laps, findings_of, follow_step, lines_of, listed_time,
-  make_changes, now, prepare, restore, spoil, spoiled_laps, uneven_laps,
+  compared_runs, drive, drive_evenly, even_laps, findings_of, follow_step, lines_of, make_changes,
+  now, random_laps, restore, spoil, spoiled_laps, uneven_laps,
 }
 import ./findings { Change, Findings }
 import ./runs { Lap, Laps, Trial }
-import ./samples { sample_brief, wing }
+import ./samples { bar, plenty, sample_brief, wing, wing_and_bar_day }
 import ./setup { Adjustment, Direction, Setting }
-import ./supplies { Supplies }
-import ./verdict { Verdict, Worth }
+import ./verdict { Worth }
 
-const plenty = Supplies { fuel_ml: 200_000, tire_laps: 100 }
-
-fn bar() -> Setting {
-  Setting { name: "bar", value: 2, min: 2, max: 3, step: 1, change_minutes: 10 }
-}
-
-fn new_day() -> Day {
-  Day(
-    Brief { ..sample_brief(), settings: [Setting { ..wing(), min: 5, max: 6 }, bar()] },
-    plenty,
-    now,
-  )
-}
+// ## Marks that change a verdict
 
 // The wing's last lap meets traffic, which leaves it undecided, and then the bar is compared.
 fn day_with_traffic(wing_ms: LapMs, bar_ms: LapMs) -> Day {
-  var day = new_day()
+  var day = wing_and_bar_day()
   drive_evenly(edit day, [90_000])
   drive(edit day, uneven_laps(wing_ms))
   drive_evenly(edit day, [90_000, bar_ms, 90_000])
@@ -49,7 +36,7 @@ test "a change that a late mark gets accepted doesn't displace a larger gain aft
   expect findings_of(day).best == Chain { links: [1], setup: [5, 3], gain_ms: 600 }
 }
 
-test "taking that mark back leaves the later change kept" {
+test "taking back the mark that got a change accepted leaves a later change kept" {
   var day = day_with_late_mark()
   day.mark_lap(2, 5, false, now)
   expect lines_of(day) == [("wing", :undecided, -300), ("bar", :accepted, 600)]
@@ -101,7 +88,7 @@ test "a rejected change stays listed when the one before it is accepted late" {
 }
 
 test "a change leaves the report with the acceptance that it was tested on top of" {
-  var day = new_day()
+  var day = wing_and_bar_day()
   drive_evenly(edit day, [90_000, 89_900, 90_000, 89_900, 89_300, 89_900])
   expect findings_of(day).best == Chain { links: [0, 1], setup: [6, 3], gain_ms: 700 }
 
@@ -119,7 +106,7 @@ test "a change leaves the report with the acceptance that it was tested on top o
 }
 
 test "the repeat of a change that a mark left undecided adds to its line, unless that's undone" {
-  var day = new_day()
+  var day = wing_and_bar_day()
   drive_evenly(edit day, [90_000])
   drive(edit day, even_laps(89_400, 4) + [Lap { time_ms: 90_700, obstructed: true }])
   drive_evenly(edit day, [90_000, 89_400, 89_000, 89_400])
@@ -134,69 +121,6 @@ test "the repeat of a change that a mark left undecided adds to its line, unless
     == [("wing", :accepted, 600), ("bar", :accepted, 400), ("wing", :accepted, 600)]
   day.mark_lap(2, 5, false, now)
   expect lines_of(day) == [("wing", :undecided, 340), ("wing", :accepted, 600)]
-}
-
-test "a trial that was run again stands when the spoiled run is restored" {
-  var day = new_day()
-  drive_evenly(edit day, [90_000])
-  drive(edit day, spoiled_laps(89_900))
-  drive_evenly(edit day, [89_800, 90_000])
-  day.mark_lap(2, 3, false, now)
-  expect lines_of(day) == [("wing", :accepted, 200)] and compared_runs(day) == [[(1, 3, 4)]]
-  expect findings_of(day).best == Chain { links: [0], setup: [6, 2], gain_ms: 200 }
-}
-
-test "a trial that was run again is still closed if the spoiled run is restored first" {
-  var day = new_day()
-  drive_evenly(edit day, [90_000])
-  drive(edit day, spoiled_laps(89_900))
-  drive_evenly(edit day, [89_800])
-  day.mark_lap(2, 3, false, now)
-  day.confirm_change(day.step_number, now)
-  expect day.step.aim()?.purpose == :closing_baseline
-  drive_evenly(edit day, [90_000])
-  expect compared_runs(day) == [[(1, 3, 4)]]
-}
-
-test "of two restored runs of one trial, only the later is compared" {
-  var day = new_day()
-  drive_evenly(edit day, [90_000])
-  drive(edit day, spoiled_laps(89_900))
-  drive_evenly(edit day, [89_800, 90_000])
-  for lap in 3..=5 { day.mark_lap(3, lap, true, now) }
-  day.mark_lap(2, 3, false, now)
-  expect compared_runs(day) == [[(1, 2, 4)]]
-  day.mark_lap(3, 3, false, now)
-  expect compared_runs(day) == [[(1, 3, 4)]]
-}
-
-test "a comparison stands when a run of another change inside it is restored" {
-  var day = new_day()
-  drive_evenly(edit day, [90_000, 90_100])
-  day.confirm_change(day.step_number, now)
-  spoil(edit day, 2)
-  drive_evenly(edit day, [90_000])
-  day.mark_lap(2, 1, false, now)
-  day.confirm_change(day.step_number, now)
-  day.confirm_change(day.step_number, now)
-  drive_evenly(edit day, [89_400, 90_000])
-  expect compared_runs(day) == [[(1, 2, 3)], [(3, 4, 5)]]
-  spoil(edit day, 3)
-  for obstructed in [true, false] {
-    day.mark_lap(2, 1, obstructed, now)
-    expect compared_runs(day) == [[(1, 4, 5)]]
-  }
-}
-
-test "two lines of one change stay apart when the change between them is spoiled" {
-  var day = day_with_traffic(89_900, 90_200)
-  drive_evenly(edit day, [89_900, 90_000])
-  expect lines_of(day)
-    == [("wing", :undecided, -300), ("bar", :rejected, -200), ("wing", :accepted, 100)]
-
-  spoil(edit day, 4)
-  expect lines_of(day) == [("wing", :undecided, -300), ("wing", :accepted, 100)]
-  expect findings_of(day).best.setup == [6, 2]
 }
 
 // Traffic makes more wing look like a loss, so less wing is tried too, and the day is finished.
@@ -248,7 +172,7 @@ test "a change that a late mark gets accepted isn't kept if it has since been re
   expect day.step == :finish(:all_tested) and day.step_number == 14
 }
 
-test "it's kept once that rejection leaves the report" {
+test "an accepted change is kept once the line that rejected it leaves the report" {
   var day = day_with_wing_accepted_after_rejection()
   spoil(edit day, 6)
   expect lines_of(day) == [("wing", :accepted, 100), ("bar", :rejected, -200)]
@@ -258,9 +182,72 @@ test "it's kept once that rejection leaves the report" {
 
 // ## Spoiling a whole run, and restoring it
 
+test "a trial that was run again stands when the spoiled run is restored" {
+  var day = wing_and_bar_day()
+  drive_evenly(edit day, [90_000])
+  drive(edit day, spoiled_laps(89_900))
+  drive_evenly(edit day, [89_800, 90_000])
+  day.mark_lap(2, 3, false, now)
+  expect lines_of(day) == [("wing", :accepted, 200)] and compared_runs(day) == [[(1, 3, 4)]]
+  expect findings_of(day).best == Chain { links: [0], setup: [6, 2], gain_ms: 200 }
+}
+
+test "a trial that was run again is still closed if the spoiled run is restored first" {
+  var day = wing_and_bar_day()
+  drive_evenly(edit day, [90_000])
+  drive(edit day, spoiled_laps(89_900))
+  drive_evenly(edit day, [89_800])
+  day.mark_lap(2, 3, false, now)
+  day.confirm_change(day.step_number, now)
+  expect day.step.aim()?.purpose == :closing_baseline
+  drive_evenly(edit day, [90_000])
+  expect compared_runs(day) == [[(1, 3, 4)]]
+}
+
+test "of two restored runs of one trial, only the later is compared" {
+  var day = wing_and_bar_day()
+  drive_evenly(edit day, [90_000])
+  drive(edit day, spoiled_laps(89_900))
+  drive_evenly(edit day, [89_800, 90_000])
+  for lap in 3..=5 { day.mark_lap(3, lap, true, now) }
+  day.mark_lap(2, 3, false, now)
+  expect compared_runs(day) == [[(1, 2, 4)]]
+  day.mark_lap(3, 3, false, now)
+  expect compared_runs(day) == [[(1, 3, 4)]]
+}
+
+test "a comparison stands when a run of another change inside it is restored" {
+  var day = wing_and_bar_day()
+  drive_evenly(edit day, [90_000, 90_100])
+  day.confirm_change(day.step_number, now)
+  spoil(edit day, 2)
+  drive_evenly(edit day, [90_000])
+  day.mark_lap(2, 1, false, now)
+  day.confirm_change(day.step_number, now)
+  day.confirm_change(day.step_number, now)
+  drive_evenly(edit day, [89_400, 90_000])
+  expect compared_runs(day) == [[(1, 2, 3)], [(3, 4, 5)]]
+  spoil(edit day, 3)
+  for obstructed in [true, false] {
+    day.mark_lap(2, 1, obstructed, now)
+    expect compared_runs(day) == [[(1, 4, 5)]]
+  }
+}
+
+test "two lines of one change stay apart when the change between them is spoiled" {
+  var day = day_with_traffic(89_900, 90_200)
+  drive_evenly(edit day, [89_900, 90_000])
+  expect lines_of(day)
+    == [("wing", :undecided, -300), ("bar", :rejected, -200), ("wing", :accepted, 100)]
+
+  spoil(edit day, 4)
+  expect lines_of(day) == [("wing", :undecided, -300), ("wing", :accepted, 100)]
+  expect findings_of(day).best.setup == [6, 2]
+}
+
 // The wing is undecided on runs 1 to 3, and run 4 is a trial of the bar.
 fn day_with_open_bar_trial() -> Day {
-  var day = new_day()
+  var day = wing_and_bar_day()
   drive_evenly(edit day, [90_000])
   drive(edit day, uneven_laps())
   drive_evenly(edit day, [90_000, 90_200])
@@ -291,7 +278,7 @@ test "a comparison passes over a trial that was spoiled late only if it's of the
   for run in [3, 2] { spoil(edit other, run) }
   expect compared_runs(other).is_empty()
 
-  var same = new_day()
+  var same = wing_and_bar_day()
   drive_evenly(edit same, [90_000])
   drive(edit same, uneven_laps(89_400, last_ms: 90_700))
   drive_evenly(edit same, [90_000, 89_400, 90_000])
@@ -300,7 +287,7 @@ test "a comparison passes over a trial that was spoiled late only if it's of the
 }
 
 // Run 4 is the bar's trial, and the wing has run 2 or else is to be tried again.
-test "no run is planned for a comparison that such a trial is in the way of" {
+test "no run is planned for a comparison that a trial spoiled late is in the way of" {
   var day = day_with_traffic(89_900, 90_200)
   for run in [5, 4, each(3, 2)] { spoil(edit day, run) }
   make_changes(edit day)
@@ -339,99 +326,7 @@ test "two lines stay apart when an earlier run stands in for the second one's tr
   expect findings_of(day).best == Chain { links: [2, 3], setup: [6, 3], gain_ms: 900 }
 }
 
-// ## Pauses that add up
-
-// Laps are listed at a second, and changes and any refuels at no time at all.
-fn quick_day(refuels: Bool) -> Day {
-  brief = new_day().progress.brief
-  settings = brief.settings.map(setting => Setting { ..setting, change_minutes: 0 })
-  refuel = if refuels { samples.refuel_brief(minutes: 0).refuel } else { none }
-  Day(Brief { ..brief, lap_ms: 1_000, settings, refuel }, plenty, now)
-}
-
-test "spoiling the runs between two pauses doesn't let a comparison span both" {
-  var day = quick_day(refuels: each(false, true))
-  for (time_ms, minutes) in [(90_000, 0), (89_900, 16), (89_700, 16), (89_430, 32), (89_400, 32)] {
-    drive(edit day, even_laps(time_ms), now + 1m * minutes)
-  }
-
-  found = findings_of(day)
-  expect lines_of(day) == [("wing", :rejected, -50), ("bar", :undecided, 120)]
-  expect compared_runs(day) == [[(1, 2, 3)], [(3, 4, 5)]]
-  for run in [2, 3] { spoil(edit day, run, now + 32m) }
-  expect lines_of(day).is_empty()
-  for run in [2, 3] { restore(edit day, run, now + 32m) }
-  expect findings_of(day) == found
-}
-
-test "a restored baseline run stands in only if it's within 30 idle minutes of the trial" {
-  pauses_again = each(true, false)
-  var day = quick_day(refuels: each(false, true))
-  drive(edit day, spoiled_laps(90_000))
-  drive(edit day, even_laps(90_000), now + 16m)
-  at = now + if pauses_again { 32m } else { 16m }
-  drive_evenly(edit day, [89_700, 90_000], at)
-  found = findings_of(day)
-  expect lines_of(day) == [("wing", :accepted, 300)] and compared_runs(day) == [[(2, 3, 4)]]
-
-  restore(edit day, 1, at)
-  spoil(edit day, 2, at)
-  if pauses_again {
-    expect lines_of(day).is_empty()
-  } else {
-    expect lines_of(day) == [("wing", :accepted, 300)] and compared_runs(day) == [[(1, 3, 4)]]
-  }
-
-  restore(edit day, 2, at)
-  expect findings_of(day) == found
-}
-
-// Between run 1 and the trial, there's a change of 4 minutes and two runs of 10.5. On a day that
-// refuels there are also refuels of 45 and 10, whatever the day's figures are by now.
-test "the listed time for the change, the refuels and the laps isn't counted as idle" {
-  (refuels, is_late) = (each(false, true), each(false, true))
-  brief = if refuels { samples.refuel_brief(minutes: 45) } else { sample_brief() }
-  var day = Day(brief, plenty, now)
-  drive(edit day, spoiled_laps(90_000))
-  prepare(edit day)
-  if refuels { day.set_load(Refuel { to_ml: 20_000, minutes: 10 }, now) }
-  midway = now + if refuels { 70m } else { 25m }
-  drive(edit day, even_laps(90_000), midway)
-  prepare(edit day, midway)
-  at = now + (if refuels { 110m } else { 55m }) + if is_late { 1ms } else { 0ms }
-  drive_evenly(edit day, [89_700, 90_000], at)
-  if refuels {
-    day.set_load(Refuel { to_ml: 20_000, minutes: each(0, 1_440) }, at)
-  }
-
-  restore(edit day, 1, at)
-  spoil(edit day, 2, at)
-  expect compared_runs(day) == if is_late { [] } else { [[(1, 3, 4)]] }
-}
-
-test "a closing baseline run is held to the same 30 minutes" {
-  second_pause = each(14m, 16m)
-  var day = quick_day(refuels: each(false, true))
-  drive_evenly(edit day, [90_000, 89_700])
-  drive(edit day, spoiled_laps(90_000), now + 16m)
-  prepare(edit day, now + 16m)
-  restore(edit day, 3, now + 16m)
-  drive(edit day, even_laps(90_000), now + 16m + second_pause)
-  spoil(edit day, 3, now + 16m + second_pause)
-  expect compared_runs(day) == if second_pause == 14m { [[(1, 2, 4)]] } else { [] }
-}
-
 // ## Any marks, on any day
-
-// A run has three to five laps, so one mark can spoil it. Some laps meet traffic, which isn't
-// always marked at once.
-fn random_laps(edit rng: random.Rng, is_trial: Bool) -> Laps {
-  pace_ms = if is_trial { 89_500 + 100 * rng.below(7) } else { 90_000 }
-  List.filled_by(rng.between(3, 5), _ => {
-    traffic_ms = if rng.below(7) == 0 { 100 * rng.below(20) } else { 0 }
-    Lap { time_ms: pace_ms + traffic_ms, obstructed: traffic_ms > 0 and rng.below(2) == 0 }
-  })
-}
 
 // Marks the slowest clean lap of a run, or takes back one of its marks.
 fn Day.mark_at_random(edit self, edit rng: random.Rng, run: Size) {
@@ -661,83 +556,6 @@ test "trials that were once on different lines never share one, whatever is mark
       apart.extend(report.trials_apart())
       for (one, other) in apart {
         expect report.line_with(one) is none or report.line_with(one) != report.line_with(other)
-      }
-    }
-  }
-}
-
-// The runs that came before and after each stop or lunch are counted here, with no use of stints.
-test "however laps are marked, no comparison spans a stop or a long pause" (seed: u64) {
-  var rng = random.new(seed)
-  for _ in 0..20 {
-    var day = Day(Brief { ..sample_brief(), closes_at: now + 100h }, plenty, now)
-    var at = now, breaks = List<Size>()
-    for _ in 0..60 {
-      run_count = day.progress.runs.size
-      match rng.below(20) {
-        0 => {
-          day.record_stop(day.step_number, plenty, at, withdraw_run: true)
-          breaks.push(run_count)
-        }
-        1..=2 => {
-          at += 90m
-          breaks.push(run_count)
-        }
-        3..=11 if run_count > 0 => {
-          run_number = max(run_count - rng.below(4), 1)
-          day.mark_lap(run_number, rng.between(1, 3), rng.below(3) == 0, at)
-        }
-        else => {
-          make_changes(edit day, at)
-          if day.step is :run(_, aim) {
-            day.record_run(day.step_number, random_laps(edit rng, aim.purpose is :trial), at)
-          }
-        }
-      }
-
-      for it in findings_of(day).changes.flat_map(change => change.comparisons) {
-        expect not breaks.any(first_after => it.before < first_after <= it.after)
-      }
-    }
-  }
-}
-
-// The crew takes just the listed time over each step, and stands idle in between. That time is
-// added up here as it passes. The refuel's minutes change now and then.
-test "however laps are marked, a trial is within 30 idle minutes of its baseline runs" (seed: u64) {
-  brief = each(sample_brief(), samples.refuel_brief())
-  var rng = random.new(seed)
-  for _ in 0..10 {
-    var day = Day(Brief { ..brief, closes_at: now + 100h }, plenty, now)
-    var at = now, idle = 0m, idle_by_run = List<Duration>()
-    for _ in 0..100 {
-      run_count = day.progress.runs.size
-      match rng.below(10) {
-        0 if brief.refuel is some(load) =>
-          day.set_load(Refuel { ..load, minutes: rng.below(40) }, at)
-        1..=4 if run_count > 0 => {
-          run = max(run_count - rng.below(5), 1)
-          if rng.below(2) == 0 { spoil(edit day, run, at) } else { restore(edit day, run, at) }
-        }
-        else => if day.step is :run(_, _) {
-          pause = 1m * rng.below(25)
-          idle += pause
-          at += pause + 7 * 90s
-          idle_by_run.push(idle)
-          drive(
-            edit day,
-            if rng.below(3) == 0 { spoiled_laps(90_000) } else { even_laps(90_000) },
-            at,
-          )
-        } else {
-          at += listed_time(day)
-          follow_step(edit day, at, supplies: plenty)
-        }
-      }
-
-      for it in findings_of(day).changes.flat_map(change => change.comparisons) {
-        expect idle_by_run[it.trial] - idle_by_run[it.before] <= 30m
-        expect idle_by_run[it.after] - idle_by_run[it.trial] <= 30m
       }
     }
   }

@@ -13,6 +13,10 @@ pub fn camber() -> Setting {
   Setting { name: "camber", value: -3, min: -4, max: -2, step: 0.25, change_minutes: 15 }
 }
 
+pub fn bar() -> Setting {
+  Setting { name: "bar", value: 2, min: 2, max: 3, step: 1, change_minutes: 10 }
+}
+
 // The track closes eight hours after the epoch.
 pub fn sample_brief() -> Brief {
   Brief {
@@ -24,15 +28,31 @@ pub fn sample_brief() -> Brief {
   }
 }
 
+pub const usual_load = Refuel { to_ml: 20_000, minutes: 3 }
+
 // The load lasts ten laps.
 pub fn refuel_brief(minutes: setup.Minutes = 3) -> Brief {
-  Brief { ..sample_brief(), refuel: Refuel { to_ml: 20_000, minutes } }
+  Brief { ..sample_brief(), refuel: Refuel { ..usual_load, minutes } }
 }
 
 pub fn full_supplies() -> Supplies { Supplies { fuel_ml: 100_000, tire_laps: 60 } }
 
+pub const plenty = Supplies { fuel_ml: 200_000, tire_laps: 100 }
+
 pub fn sample_day(brief: Brief = sample_brief()) -> Day {
   Day(brief, full_supplies(), Moment.epoch())
+}
+
+// The wing can go up one step, and there's nothing else to try.
+pub fn wing_brief() -> Brief {
+  Brief { ..sample_brief(), settings: [Setting { ..wing(), min: 5, max: 6 }] }
+}
+
+pub fn wing_day() -> Day { Day(wing_brief(), plenty, Moment.epoch()) }
+
+// The wing and the bar can each go up one step.
+pub fn wing_and_bar_day() -> Day {
+  Day(Brief { ..wing_brief(), settings: wing_brief().settings + [bar()] }, plenty, Moment.epoch())
 }
 
 // Runs of five equal laps, for tests of what the service makes of them.

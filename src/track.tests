@@ -5,7 +5,7 @@ import ./brief { Brief, LapMs, Refuel }
 import ./day { Day }
 import ./driving { drive, findings_of, follow_step, listed_time, prepare }
 import ./runs { Lap, Laps }
-import ./samples { full_supplies, refuel_brief, sample_brief, sample_day, wing }
+import ./samples { full_supplies, refuel_brief, sample_brief, sample_day, wing, wing_day }
 import ./setup { Setting, Setup }
 import ./supplies { Supplies }
 import ./verdict { Worth }
@@ -103,11 +103,6 @@ test "on a changing track, the real gains are found and no loss is accepted" {
 
 // ## Drift that curves
 
-fn day_of_one_wing_step() -> Day {
-  brief = Brief { ..sample_brief(), settings: [Setting { ..wing(), min: 5, max: 6 }] }
-  Day(brief, Supplies { fuel_ml: 200_000, tire_laps: 100 }, Moment.epoch())
-}
-
 // Confirms any change, and then does the proposed run. The day's lap n loses 2n² ms to the tires.
 fn Day.drive_on_wearing_tires(edit self, wing_loss_ms: Int) {
   prepare(edit self)
@@ -120,7 +115,7 @@ fn Day.drive_on_wearing_tires(edit self, wing_loss_ms: Int) {
 }
 
 test "tires that fall off faster and faster don't get a slower wing accepted" {
-  var day = day_of_one_wing_step()
+  var day = wing_day()
   for _ in 0..5 { day.drive_on_wearing_tires(30) }
   expect findings_of(day).changes.map(change => change.worth)
     == [Worth { gain_ms: 68, margin_ms: 38, verdict: :undecided }]
@@ -134,7 +129,7 @@ test "tires that fall off faster and faster don't get a slower wing accepted" {
 
 test "the baseline run between two trials has to be 1 ms slower than the line between them" {
   (wing_loss_ms, gain_ms, is_kept) = each((-98, 196, false), (-99, 197, true))
-  var day = day_of_one_wing_step()
+  var day = wing_day()
   for _ in 0..5 { day.drive_on_wearing_tires(wing_loss_ms) }
   found = findings_of(day)
   [change] = found.changes else panic("there's one change")
@@ -156,7 +151,7 @@ fn bending_times_ms(edit rng: random.Rng) -> List<Int> {
 
 // Runs have four to seven laps, and one of them may be obstructed.
 fn play_on_track(edit rng: random.Rng, times_ms: [Int], wing_gain_ms: Int) -> Day {
-  var day = day_of_one_wing_step(), driven = 0
+  var day = wing_day(), driven = 0
   loop {
     prepare(edit day)
     if day.step is not :run(_, _) { return day }
