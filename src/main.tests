@@ -5,87 +5,15 @@ import tasks
 import server/access_test { Customer }
 import server/request_search
 import server/scenarios {
-  Reply, TestClient, anonymous, as_user, day, kill, move_clock, power_loss, start, stored_rows,
-  wait,
+  Reply, TestClient, anonymous, day, kill, move_clock, power_loss, start, stored_rows, wait,
 }
 import server/two_worlds
+import ./driving { even_laps, uneven_laps }
 import ./runs { Lap }
-import ./brief
-
-fn with_server(scenario: fn()) { scenarios.run(main, scenario) }
-
-fn sign_up(name: Str) -> TestClient {
-  as_user(name).with_login(anonymous().post("/join", "name={name}&password={name}+password", :form))
-}
-
-fn log_in(name: Str) -> TestClient {
-  as_user(name)
-    .with_login(anonymous().post("/login", "name={name}&password={name}+password", :form))
-}
-
-// A scene starts just after 09:00 on the day that this closes.
-const new_day = `{"name":"Spa","closes_at":"2027-03-01T17:00:00Z","lap_ms":90000,`
-  + `"fuel_per_lap_ml":2000,"supplies":{"fuel_ml":100000,"tire_laps":60},"settings":[`
-  + `{"name":"camber","value":-3,"min":-4,"max":-2,"step":0.25,"change_minutes":15},`
-  + `{"name":"wing","value":5,"min":0,"max":9,"step":1,"change_minutes":4}]}`
-
-// The wing and the bar can each go up one step, and there's time and fuel for 100 laps.
-const two_step_day = `{"name":"Spa","closes_at":"2100-01-01T17:00:00Z","lap_ms":90000,`
-  + `"fuel_per_lap_ml":2000,"supplies":{"fuel_ml":200000,"tire_laps":100},"settings":[`
-  + `{"name":"wing","value":5,"min":5,"max":6,"step":1,"change_minutes":4},`
-  + `{"name":"bar","value":2,"min":2,"max":3,"step":1,"change_minutes":10}]}`
-
-// The path of a day, and its crew.
-data Team { path: Text, engineer: TestClient, mechanic: TestClient, timekeeper: TestClient }
-
-fn assignment(name: Str, role: Str) -> Text {
-  json.object().put("name", name).put("role", role).finish()
-}
-
-fn start_day(name: Str, body: Str = new_day) -> Team {
-  engineer = sign_up(name)
-  path = "/days/" + engineer.post("/days", body.replace("Spa", "{name} at Spa")).text_at("id")
-  (mechanic, timekeeper) = (sign_up("{name}-mo"), sign_up("{name}-tim"))
-  expect engineer.post("{path}/crew", assignment("{name}-mo", "mechanic")).status() == 200
-  expect engineer.post("{path}/crew", assignment("{name}-tim", "timekeeper")).status() == 200
-  Team { path, engineer, mechanic, timekeeper }
-}
-
-fn time_sheet(step: Int, time_ms: brief.LapMs) -> Text {
-  json.object().put("step", step).put("laps", List.filled(5, Lap { time_ms })).finish()
-}
-
-fn obstruction(run: Int, lap: Int) -> Text {
-  json.object().put("run", run).put("lap", lap).put("obstructed", true).finish()
-}
-
-fn Team.next(self) -> Reply { @engineer.get("{@path}/next") }
-
-fn Team.confirm(self, step: Int) -> Reply {
-  @mechanic.post("{@path}/changes", json.object().put("step", step).finish())
-}
-
-fn Team.refuel(self, step: Int) -> Reply {
-  @mechanic.post("{@path}/refuels", json.object().put("step", step).finish())
-}
-
-fn Team.submit(self, step: Int, time_ms: brief.LapMs) -> Reply {
-  @timekeeper.post("{@path}/runs", time_sheet(step, time_ms))
-}
-
-fn Team.report_stop(self, step: Int, fuel_ml: Int, withdraw_run: Bool? = none) -> Reply {
-  var report = json.object()
-    .put("step", step)
-    .object("supplies", json.object().put("fuel_ml", fuel_ml).put("tire_laps", 100))
-  if withdraw_run is some(flag) { report = report.put("withdraw_run", flag) }
-  @mechanic.post("{@path}/stops", report.finish())
-}
-
-// Does steps 1 to 5, in which more wing gains 300 ms on a track that's getting faster.
-fn Team.compare_wing(self) -> Reply {
-  expect @submit(1, 90_100).status() == 200 and @confirm(2).status() == 200
-  expect @submit(3, 89_700).status() == 200 and @confirm(4).status() == 200
-  @submit(5, 89_900)
+import ./team {
+  Team, assignment, closing, figures, fueling, is_conflict, log_in, new_day, obstruction,
+  on_worn_tires, refuel_day, refuel_to_load, sign_up, start_day, start_refuel_day, step_of,
+  team_on_closing_run, time_sheet, two_step_day, with_bar, with_server,
 }
 
 test "a day is saved once for each idempotency key, and survives a crash" with scenarios {
@@ -171,7 +99,7 @@ test "the report gives each change's worth, and the runs that it rests on" with 
     expect team.confirm(10).status() == 200 and team.submit(11, 89_500).status() == 200
 
     // The first margin isn't 0, since each run's laps are level while the baselines drift.
-    expect team.mechanic.get("{team.path}/report").body
+    expect team.report().body
       == `{"best_setup":{"camber":-3.000,"wing":6.000},"total_gain_ms":300,"changes":[`
         + `{"setting":"wing","from":5.000,"to":6.000,"verdict":"accepted","kept":true,`
         + `"gain_ms":300,"margin_ms":31,`
@@ -197,15 +125,15 @@ test "a lap that's marked as obstructed afterward drops out of the estimate" wit
       + `{"time_ms":89800},{"time_ms":99999,"obstructed":true}]}`
     expect timekeeper.post("{path}/runs", blocked).status() == 200
     expect team.confirm(4).status() == 200 and team.submit(5, 90_000).status() == 200
-    expect mechanic.get("{path}/report").int_at("changes.0.gain_ms") == -1_050
+    expect team.report().int_at("changes.0.gain_ms") == -1_050
 
     expect mechanic.post("{path}/marks", obstruction(2, 2)).status() == 403
     for (run, lap) in [(0, 1), (4, 1), (2, 0), (2, 6)] {
-      expect timekeeper.post("{path}/marks", obstruction(run, lap)).status() == 404
+      expect team.mark(run, lap).status() == 404
     }
 
-    expect timekeeper.post("{path}/marks", obstruction(2, 2)).status() == 200
-    report = mechanic.get("{path}/report")
+    expect team.mark(2, 2).status() == 200
+    report = team.report()
     expect report.int_at("changes.0.gain_ms") == 200
     expect report.text_at("changes.0.verdict") == "accepted"
   })
@@ -215,17 +143,14 @@ test "only the changes that lead to the best setup are kept, and count in the to
     with scenarios {
   with_server(() => {
     team = start_day("ann")
-    Team { path, mechanic, timekeeper, .. } = team
     expect team.submit(1, 90_000).status() == 200 and team.confirm(2).status() == 200
-    laps = List.filled(4, Lap { time_ms: 89_900 }) + [Lap { time_ms: 91_900 }]
-    blocked = json.object().put("step", 3).put("laps", laps).finish()
-    expect timekeeper.post("{path}/runs", blocked).status() == 200
+    expect team.submit_laps(3, uneven_laps()).status() == 200
     for (step, time_ms) in [(4, 90_000), (6, 89_400), (8, 90_000)] {
       expect team.confirm(step).status() == 200 and team.submit(step + 1, time_ms).status() == 200
     }
 
-    expect timekeeper.post("{path}/marks", obstruction(2, 5)).status() == 200
-    expect mechanic.get("{path}/report").body
+    expect team.mark(2, 5).status() == 200
+    expect team.report().body
       == `{"best_setup":{"camber":-2.750,"wing":5.000},"total_gain_ms":600,"changes":[`
         + `{"setting":"wing","from":5.000,"to":6.000,"verdict":"accepted","kept":false,`
         + `"gain_ms":100,"margin_ms":0,`
@@ -239,8 +164,8 @@ test "only the changes that lead to the best setup are kept, and count in the to
 test "mechanics confirm changes and timekeepers submit laps, or the engineer does" with scenarios {
   with_server(() => {
     Team { path, engineer, mechanic, timekeeper } = start_day("ann")
-    expect mechanic.post("{path}/runs", time_sheet(1, 90_000)).status() == 403
-    expect engineer.post("{path}/runs", time_sheet(1, 90_000)).status() == 200
+    expect mechanic.post("{path}/runs", time_sheet(1, even_laps(90_000))).status() == 403
+    expect engineer.post("{path}/runs", time_sheet(1, even_laps(90_000))).status() == 200
     expect timekeeper.post("{path}/changes", `{"step":2}`).status() == 403
     expect engineer.post("{path}/changes", `{"step":2}`).status() == 200
   })
@@ -300,12 +225,12 @@ test "someone who was taken off the crew can't replay a reply" with scenarios {
     Team { path, engineer, timekeeper, .. } = start_day("ann")
     tim = timekeeper.with_header("idempotency-key", "k")
     for _ in 0..2 {
-      expect tim.post("{path}/runs", time_sheet(1, 90_000)).contains("wing")
+      expect tim.post("{path}/runs", time_sheet(1, even_laps(90_000))).contains("wing")
     }
 
     tim_id = engineer.post("{path}/crew", assignment("ann-tim", "timekeeper")).text_at("id")
     expect engineer.delete("{path}/crew/{tim_id}").status() == 204
-    expect not tim.post("{path}/runs", time_sheet(1, 90_000)).contains("wing")
+    expect not tim.post("{path}/runs", time_sheet(1, even_laps(90_000))).contains("wing")
   })
 }
 
@@ -314,45 +239,35 @@ test "a retry with its idempotency key doesn't undo a later mark or closing time
     team = start_day("ann")
     Team { path, engineer, timekeeper, .. } = team
     expect team.submit(1, 90_000).status() == 200
-    (marks, closing) = ("{path}/marks", "{path}/closing")
-    (early, late) = (`{"closes_at":"2027-03-01T16:00:00Z"}`, `{"closes_at":"2027-03-01T18:00:00Z"}`)
+    (marks, early) = ("{path}/marks", closing("2027-03-01T16:00:00Z"))
     (tim, ann) = (
       timekeeper.with_header("idempotency-key", "mark"),
       engineer.with_header("idempotency-key", "closing"),
     )
 
     expect tim.post(marks, obstruction(1, 1)).status() == 200
-    expect ann.put(closing, early).status() == 200
-    expect timekeeper.post(marks, `{"run":1,"lap":1,"obstructed":false}`).status() == 200
-    expect engineer.put(closing, late).status() == 200
+    expect ann.put("{path}/closing", early).status() == 200
+    expect team.mark(1, 1, obstructed: false).status() == 200
+    expect team.close_at("2027-03-01T18:00:00Z").status() == 200
 
     expect tim.post(marks, obstruction(1, 1)).status() == 200
-    expect ann.put(closing, early).status() == 200
-    expect engineer.get("{path}/runs").json_at("runs.0.laps.0.obstructed") == "false"
+    expect ann.put("{path}/closing", early).status() == 200
+    expect not team.is_first_lap_obstructed()
     expect engineer.get(path).text_at("closes_at").starts_with("2027-03-01T18:00")
   })
 }
 
 test "a stop is asked for when fuel is short, and a mechanic reports it" with scenarios {
   with_server(() => {
-    Team { path, mechanic, timekeeper, .. } = start_day("ann")
+    team = start_day("ann")
+    Team { path, mechanic, timekeeper, .. } = team
     low = `{"step":1,"supplies":{"fuel_ml":29999,"tire_laps":60},"withdraw_run":true}`
     expect timekeeper.post("{path}/stops", low).status() == 403
     next = mechanic.post("{path}/stops", low)
     expect next.text_at("action") == "stop" and next.int_at("min_fuel_ml") == 30_000
-    expect mechanic.post("{path}/stops", low).text_at("error") == "stale_step"
-
-    enough = `{"step":2,"supplies":{"fuel_ml":30000,"tire_laps":60}}`
-    expect mechanic.post("{path}/stops", enough).int_at("laps") == 5
+    expect is_conflict(mechanic.post("{path}/stops", low), "stale_step")
+    expect team.report_stop(2, 30_000, tire_laps: 60).int_at("laps") == 5
   })
-}
-
-// The wing has had its trial, and step 5 is the closing baseline run.
-fn team_on_closing_run() -> Team {
-  team = start_day("ann", two_step_day)
-  expect team.submit(1, 90_000).status() == 200 and team.confirm(2).status() == 200
-  expect team.submit(3, 89_700).status() == 200 and team.confirm(4).status() == 200
-  team
 }
 
 test "a stop that's reported before the laps is refused, and the comparison is kept"
@@ -362,20 +277,20 @@ test "a stop that's reported before the laps is refused, and the comparison is k
     before = team.next()
     expect before.int_at("step") == 5 and before.int_at("laps_left") == 86
     for refusal in [team.report_stop(5, 100_000), team.report_stop(5, 100_000, false)] {
-      expect refusal.status() == 409 and refusal.text_at("error") == "run_pending"
+      expect is_conflict(refusal, "run_pending")
       expect refusal.contains("submit its laps first") and refusal.contains("withdraw_run")
     }
 
-    expect team.report_stop(4, 100_000).text_at("error") == "stale_step"
+    expect is_conflict(team.report_stop(4, 100_000), "stale_step")
     expect team.next().body == before.body
 
     expect team.submit(5, 90_000).text_at("action") == "change"
-    report = team.engineer.get("{team.path}/report")
+    report = team.report()
     expect report.text_at("changes.0.verdict") == "accepted"
     expect report.int_at("changes.0.gain_ms") == 300
 
     late = team.report_stop(5, 100_000)
-    expect late.status() == 409 and late.text_at("error") == "stale_step"
+    expect is_conflict(late, "stale_step")
     expect team.report_stop(6, 100_000).int_at("laps_left") == 50
   })
 }
@@ -388,7 +303,7 @@ test "a stop that says the run wasn't driven withdraws it" with scenarios {
     expect next.text_at("action") == "run" and next.text_at("purpose") == "opening_baseline"
 
     late = team.submit(5, 90_000)
-    expect late.status() == 409 and late.text_at("error") == "stale_step"
+    expect is_conflict(late, "stale_step")
   })
 }
 
@@ -413,7 +328,7 @@ test "a delayed copy of a fuel reading doesn't replace a newer one, even after a
     }
 
     for late in [team.report_stop(2, 100_000), team.confirm(2)] {
-      expect late.status() == 409 and late.text_at("error") == "stale_step"
+      expect is_conflict(late, "stale_step")
     }
 
     back = team.confirm(4)
@@ -430,16 +345,15 @@ test "the day finishes when the track closes, unless the engineer extends it" wi
     move_clock(7h + 40m)
     expect team.submit(1, 90_000).text_at("reason") == "out_of_time"
 
-    (closing, later) = ("{team.path}/closing", `{"closes_at":"2027-03-01T18:00:00Z"}`)
-    expect team.mechanic.put(closing, later).status() == 403
-    expect team.engineer.put(closing, later).text_at("purpose") == "trial"
+    later = "2027-03-01T18:00:00Z"
+    expect team.mechanic.put("{team.path}/closing", closing(later)).status() == 403
+    expect team.close_at(later).text_at("purpose") == "trial"
 
     // The change that's under way is finished, and then undone.
-    expect team.engineer.put(closing, `{"closes_at":"0001-01-01T00:00:00Z"}`).int_at("step") == 3
+    expect team.close_at("0001-01-01T00:00:00Z").int_at("step") == 3
     expect team.confirm(3).json_at("adjustments") == `[{"setting":"wing","from":6.000,"to":5.000}]`
     expect team.confirm(4).text_at("reason") == "out_of_time"
-    farthest = `{"closes_at":"9999-12-31T23:59:59Z"}`
-    expect team.engineer.put(closing, farthest).text_at("purpose") == "trial"
+    expect team.close_at("9999-12-31T23:59:59Z").text_at("purpose") == "trial"
   })
 }
 
@@ -478,18 +392,17 @@ test "a run and marks that are sent at once are all kept, and outlast a power fa
     with scenarios {
   with_server(() => {
     team = start_day("ann")
-    Team { path, engineer, timekeeper, .. } = team
     expect team.compare_wing().status() == 200 and team.confirm(6).status() == 200
     replies = simulate(only: [], () => tasks.map_index(3, i => match i {
       0 => team.submit(7, 89_500)
-      1 => timekeeper.post("{path}/marks", obstruction(2, 1))
-      else => engineer.post("{path}/marks", obstruction(2, 4))
+      1 => team.mark(2, 1)
+      else => team.engineer.post("{team.path}/marks", obstruction(2, 4))
     }))
 
     expect replies.all(reply => reply.status() == 200)
     power_loss()
     start([])
-    listed = engineer.get("{path}/runs")
+    listed = team.runs()
     expect listed.int_at("runs.size") == 4 and listed.int_at("runs.3.laps.0.time_ms") == 89_500
     expect listed.json_at("runs.1.laps")
       == json.encode(List.filled_by(5, i => Lap { time_ms: 89_700, obstructed: i == 0 or i == 3 }))
@@ -516,15 +429,6 @@ test "whatever fails, acknowledged steps are kept and retries aren't recorded tw
 }
 
 // ## Days that refuel
-
-const refuel_to_load = `"refuel":{"to_ml":20000,"minutes":3}`
-
-// The wing can go up one step, and the car starts with the load, which lasts ten laps.
-const refuel_day = `{"name":"Spa","closes_at":"2100-01-01T17:00:00Z","lap_ms":90000,`
-  + `"fuel_per_lap_ml":2000,"supplies":{"fuel_ml":20000,"tire_laps":100},"settings":[`
-  + `{"name":"wing","value":5,"min":5,"max":6,"step":1,"change_minutes":4}],`
-  + refuel_to_load
-  + "}"
 
 test "a day shows its refuel, whose load has to cover five laps" with scenarios {
   with_server(() => {
@@ -554,61 +458,6 @@ test "a day shows its refuel, whose load has to cover five laps" with scenarios 
 
     expect not ann.get("/days/" + ann.post("/days", new_day).text_at("id")).contains("refuel")
   })
-}
-
-// A crew that refuels, on a day whose body has those parts replaced.
-fn start_refuel_day(edits: [(Str, Str)] = []) -> Team {
-  var body: Text = refuel_day
-  for (usual, wanted) in edits { body = body.replace(usual, wanted) }
-  start_day("ann", body)
-}
-
-// Confirms the changes and the refuel that the next run needs, and returns that run.
-fn Team.prepare(self) -> Reply {
-  var next = @next()
-  while next.text_at("action") == "change" { next = @confirm(next.int_at("step")) }
-  if next.text_at("action") == "refuel" { @refuel(next.int_at("step")) } else { next }
-}
-
-// Does the next run. Each lap gains 10 ms for each lap of the day, and 60 for each since the
-// refuel. It gains 200 with the bar at 3, and 240 from a load of 12000 ml.
-fn Team.drive(self, wing_gain_ms: Int = 300, timed_laps: Int? = none) -> Reply {
-  run = @prepare()
-  earlier = @engineer.get("{@path}/runs")
-  var driven = 0
-  for at in 0..earlier.int_at("runs.size") { driven += earlier.int_at("runs.{at}.laps.size") + 2 }
-  var gain_ms = if run.json_at("car.wing") == "6.000" { wing_gain_ms } else { 0 }
-  if run.json_at("car").contains(`"bar":3.000`) { gain_ms += 200 }
-  if run.int_at("supplies.fuel_ml") == 12_000 { gain_ms += 240 }
-  laps = List.filled_by(timed_laps else run.int_at("timed_laps"), at => {
-    Lap { time_ms: 90_000 - 10 * (driven + at + 1) - 60 * (at + 1) - gain_ms }
-  })
-
-  sheet = json.object().put("step", run.int_at("step")).put("laps", laps)
-  @timekeeper.post("{@path}/runs", sheet.finish())
-}
-
-// Each change's verdict, gain and margin.
-fn Team.lines(self) -> List<(Text, Int, Int)> {
-  report = @engineer.get("{@path}/report")
-  List.filled_by(report.int_at("changes.size"), at => {
-    line = "changes.{at}"
-    (
-      report.text_at("{line}.verdict"),
-      report.int_at("{line}.gain_ms"),
-      report.int_at("{line}.margin_ms"),
-    )
-  })
-}
-
-fn Team.mark(self, run: Int, lap: Int) -> Reply {
-  @timekeeper.post("{@path}/marks", obstruction(run, lap))
-}
-
-fn step_of(reply: Reply) -> (Int, Text) { (reply.int_at("step"), reply.text_at("action")) }
-
-fn is_conflict(reply: Reply, code: Str) -> Bool {
-  reply.status() == 409 and reply.text_at("error") == code
 }
 
 test "the car is refueled before each run, after any change, and not for the finish"
@@ -697,15 +546,12 @@ test "a car with too much fuel is drained, and each run fits a small load" with 
 test "on a day that refuels, a stop is only for tires" with scenarios {
   fuel_ml = each(5_000, 20_000)
   with_server(() => {
-    team = start_refuel_day([(`"tire_laps":100`, `"tire_laps":14`)])
+    team = start_refuel_day([on_worn_tires])
     stop = team.next()
     expect step_of(stop) == (1, "stop")
     expect stop.int_at("min_tire_laps") == 15 and stop.int_at("min_fuel_ml") == 0
 
-    report = json.object()
-      .put("step", 1)
-      .object("supplies", json.object().put("fuel_ml", fuel_ml).put("tire_laps", 18))
-    var next = team.mechanic.post("{team.path}/stops", report.finish())
+    var next = team.report_stop(1, fuel_ml, tire_laps: 18)
     if fuel_ml == 5_000 {
       expect step_of(next) == (2, "refuel") and next.int_at("add_ml") == 15_000
       next = team.refuel(2)
@@ -719,18 +565,14 @@ test "on a day that refuels, a stop is only for tires" with scenarios {
 test "a refuel stands until a mechanic confirms it, and is taken once" with scenarios {
   with_server(() => {
     team = start_refuel_day()
-    Team { path, engineer, timekeeper, .. } = team
     expect team.drive().status() == 200
     refuel = team.confirm(2)
-    expect timekeeper.post("{path}/refuels", `{"step":3}`).status() == 403
+    expect team.timekeeper.post("{team.path}/refuels", `{"step":3}`).status() == 403
     expect is_conflict(team.confirm(3), "wrong_step")
     expect is_conflict(team.submit(3, 90_000), "wrong_step")
     expect team.mark(1, 1).body == refuel.body
-    for closing in [
-      `{"closes_at":"2000-01-01T00:00:00Z"}`,
-      `{"closes_at":"2100-01-01T17:00:00Z"}`,
-    ] {
-      expect engineer.put("{path}/closing", closing).body == refuel.body
+    for closes_at in ["2000-01-01T00:00:00Z", "2100-01-01T17:00:00Z"] {
+      expect team.close_at(closes_at).body == refuel.body
     }
 
     expect step_of(team.refuel(3)) == (4, "run")
@@ -757,10 +599,8 @@ test "a run that's withdrawn with less than the load is refueled again" with sce
   with_server(() => {
     team = start_refuel_day()
     expect team.drive().status() == 200 and step_of(team.prepare()) == (4, "run")
-    (stops, reading) =
-      ("{team.path}/stops", `{"step":4,"supplies":{"fuel_ml":19000,"tire_laps":93}`)
-    expect is_conflict(team.mechanic.post(stops, reading + "}"), "run_pending")
-    back = team.mechanic.post(stops, reading + `,"withdraw_run":true}`)
+    expect is_conflict(team.report_stop(4, 19_000, tire_laps: 93), "run_pending")
+    back = team.report_stop(4, 19_000, withdraw_run: true, tire_laps: 93)
     expect back.json_at("adjustments") == `[{"setting":"wing","from":6.000,"to":5.000}]`
     refuel = team.confirm(5)
     expect step_of(refuel) == (6, "refuel") and refuel.int_at("add_ml") == 1_000
@@ -781,31 +621,6 @@ test "of refuels and a stop that are reported at once, one is taken" with scenar
 }
 
 // ## Changing the load
-
-const with_bar = (
-  `"change_minutes":4}`,
-  `"change_minutes":4},{"name":"bar","value":2,"min":2,"max":3,"step":1,"change_minutes":10}`,
-)
-
-const on_worn_tires = (`"tire_laps":100`, `"tire_laps":14`)
-
-fn figures(to_ml: Int, minutes: Int) -> Text {
-  json.object().put("to_ml", to_ml).put("minutes", minutes).finish()
-}
-
-fn Team.set_load(self, to_ml: Int, minutes: Int) -> Reply {
-  @engineer.put("{@path}/load", figures(to_ml, minutes))
-}
-
-fn Team.shown_load(self) -> Text { @engineer.get(@path).json_at("refuel") }
-
-fn Team.bodies(self, routes: [Str]) -> List<Text> {
-  routes.map(route => @engineer.get(@path + route).body)
-}
-
-fn fueling(reply: Reply) -> (Int, Int, Int) {
-  (reply.int_at("to_ml"), reply.int_at("add_ml"), reply.int_at("minutes"))
-}
 
 test "the search goes on from the best setup on a lighter load, and the results stand"
     with scenarios {
@@ -834,7 +649,7 @@ test "the search goes on from the best setup on a lighter load, and the results 
 
     expect step_of(team.drive()) == (17, "change")
     expect team.lines() == [("accepted", 300, 0), ("accepted", 200, 0)]
-    report = team.engineer.get("{team.path}/report")
+    report = team.report()
     expect report.json_at("changes.0.kept") == "true" and report.json_at("changes.1.kept") == "true"
     expect report.int_at("total_gain_ms") == 500
 
@@ -989,29 +804,13 @@ test "a retry with its idempotency key doesn't undo a later load" with scenarios
 
 // ## Late marks and delayed requests
 
-// Marks a run's first three laps, and returns the last reply.
-fn Team.spoil(self, run: Int) -> Reply {
-  for lap in 1..=2 { expect @mark(run, lap).status() == 200 }
-  @mark(run, 3)
-}
-
-// Does steps 1 to 5, in which more wing loses 100 ms.
-fn Team.reject_wing(self) -> Reply {
-  for time_ms in [90_000, 90_100] {
-    expect @submit(@prepare().int_at("step"), time_ms).status() == 200
-  }
-
-  @submit(@prepare().int_at("step"), 90_000)
-}
-
 test "a stop that's under way outlasts a mark and a new closing time" with scenarios {
   with_server(() => {
     team = start_day("ann", two_step_day.replace("200000", "60000"))
-    stop = team.reject_wing()
+    stop = team.drive_evenly([90_000, 90_100, 90_000])
     expect step_of(stop) == (6, "stop")
     expect team.spoil(3).body == stop.body and team.lines().is_empty()
-    later = `{"closes_at":"2100-01-02T17:00:00Z"}`
-    expect team.engineer.put("{team.path}/closing", later).body == stop.body
+    expect team.close_at("2100-01-02T17:00:00Z").body == stop.body
 
     run = team.report_stop(6, 60_000)
     expect step_of(run) == (7, "run") and run.text_at("purpose") == "opening_baseline"
@@ -1023,7 +822,7 @@ test "a stop that's under way outlasts a mark and a new closing time" with scena
 test "a mark still plans a finish again" with scenarios {
   with_server(() => {
     team = start_day("ann", two_step_day.replace(with_bar.1, with_bar.0))
-    expect step_of(team.reject_wing()) == (6, "finish")
+    expect step_of(team.drive_evenly([90_000, 90_100, 90_000])) == (6, "finish")
     run = team.spoil(3)
     expect step_of(run) == (7, "run") and run.text_at("purpose") == "closing_baseline"
   })
@@ -1042,8 +841,7 @@ test "late marks don't let a comparison span two pauses, even after a restart" w
     expect team.drive().status() == 200 and team.lines() == [("accepted", 300, 0)]
     kill()
     start([])
-    restore = `{"run":1,"lap":1,"obstructed":false}`
-    expect team.timekeeper.post("{team.path}/marks", restore).status() == 200
+    expect team.mark(1, 1, obstructed: false).status() == 200
     expect team.spoil(2).status() == 200 and team.lines().is_empty()
   })
 }
@@ -1057,7 +855,7 @@ test "the retry of a refused load is refused again, even after a restart" with s
     expect team.submit(1, 90_000).status() == 200
     correction = team.engineer.with_header("idempotency-key", "B").put(route, figures(20_000, 5))
     expect correction.status() == 200
-    expect team.submit(team.prepare().int_at("step"), 89_700).status() == 200
+    expect team.drive_evenly([89_700]).status() == 200
 
     power_loss()
     start([])
@@ -1068,10 +866,6 @@ test "the retry of a refused load is refused again, even after a restart" with s
     expect refuel.text_at("purpose") == "closing_baseline"
     expect team.engineer.with_header("idempotency-key", "new").put(route, light).status() == 200
   })
-}
-
-fn Team.is_first_lap_obstructed(self) -> Bool {
-  @engineer.get("{@path}/runs").json_at("runs.0.laps.0.obstructed") == "true"
 }
 
 test "the retry of a mark that came before its run is refused again" with scenarios {
@@ -1089,12 +883,9 @@ test "the retry of a mark that came before its run is refused again" with scenar
 // A mark, a load or a report of a step, which may be too early, too late or just right.
 fn random_request(edit rng: random.Rng, step: Int) -> (Text, Text, Text) {
   match rng.below(5) {
-    0..=1 => {
-      mark = json.object().put("run", rng.between(1, 4)).put("lap", 1)
-      ("POST", "/marks", mark.put("obstructed", rng.below(2) == 0).finish())
-    }
+    0..=1 => ("POST", "/marks", obstruction(rng.between(1, 4), 1, rng.below(2) == 0))
     2..=3 => ("PUT", "/load", figures(if rng.below(2) == 0 { 12_000 } else { 20_000 }, 3))
-    else => ("POST", "/runs", time_sheet(step + rng.below(3), 90_000))
+    else => ("POST", "/runs", time_sheet(step + rng.below(3), even_laps(90_000)))
   }
 }
 
@@ -1136,9 +927,8 @@ test "for 24 hours, any retry gets its first reply and changes nothing" (seed: u
 fn set_up_customer(name: Str) -> Customer {
   team = start_day(name)
   _ = team.compare_wing()
-  expect team.timekeeper.post("{team.path}/marks", obstruction(1, 1)).status() == 200
-  stop = `{"step":6,"supplies":{"fuel_ml":90000,"tire_laps":39}}`
-  expect team.mechanic.post("{team.path}/stops", stop).status() == 200
+  expect team.mark(1, 1).status() == 200
+  expect team.report_stop(6, 90_000, tire_laps: 39).status() == 200
   Team { path, engineer, mechanic, timekeeper } = team
   dry_day = refuel_day.replace(`"fuel_ml":20000`, `"fuel_ml":0`)
   dry_id = engineer.post("/days", dry_day).text_at("id")
