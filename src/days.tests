@@ -1,5 +1,7 @@
-import server/scenarios
-import ./team { new_day, refuel_day, refuel_to_load, sign_up, with_server }
+import server/scenarios { Reply }
+import ./team {
+  new_day, refuel_day, refuel_to_load, sign_up, start_day, step_of, wing_day, with_server,
+}
 
 with scenarios
 
@@ -50,5 +52,39 @@ test "a day shows its refuel, whose load has to cover five laps" {
     }
 
     expect not ann.get("/days/" + ann.post("/days", new_day).text_at("id")).contains("refuel")
+  })
+}
+
+test "a setting's values have at most three decimals, and a step that doesn't fit isn't tried" {
+  with_server(() => {
+    toe_day =
+      wing_day.replace(`"wing","value":5,"min":5,"max":6`, `"toe","value":0.5,"min":0,"max":1`)
+    finish = start_day("ann", toe_day).next()
+    expect step_of(finish) == (1, "finish") and finish.text_at("reason") == "all_tested"
+
+    run = start_day("bo", toe_day.replace(`"step":1`, `"step":0.125`)).next()
+    expect step_of(run) == (1, "run")
+    expect run.json_at("testing")
+      == `{"decision":"new_setting","setting":"toe","from":0.500,"to":0.625}`
+
+    expect sign_up("cy").post("/days", toe_day.replace(`"step":1`, `"step":0.0625`)).status() == 400
+  })
+}
+
+fn names_in(page: Reply) -> List<Text> {
+  List.filled_by(page.int_at("days.size"), at => page.text_at("days.{at}.name"))
+}
+
+test "days are listed newest first, in pages" {
+  with_server(() => {
+    ann = sign_up("ann")
+    for name in ["A", "B", "C"] {
+      expect ann.post("/days", wing_day.replace("Spa", name)).status() == 201
+    }
+
+    first = ann.get("/days?limit=2")
+    expect names_in(first) == ["C", "B"]
+    rest = ann.get("/days?limit=2&from=" + first.text_at("next"))
+    expect names_in(rest) == ["A"] and not rest.body.contains(`"next"`)
   })
 }

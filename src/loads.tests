@@ -128,6 +128,22 @@ test "a refuel and a new load that are sent at once never leave a run on the wro
   })
 }
 
+test "another load or a stop starts a new stint, and new minutes alone don't" {
+  with_server(() => {
+    team = start_refuel_day()
+    for to_ml in [20_000, 14_000] {
+      _ = team.drive_evenly([90_000])
+      expect team.set_load(to_ml, 5).status() == 200
+    }
+
+    expect team.report_stop(team.drive_evenly([90_000]).int_at("step"), 14_000).status() == 200
+    _ = team.drive_evenly([90_000])
+    listed = team.runs()
+    stints = List.filled_by(listed.int_at("runs.size"), at => listed.int_at("runs.{at}.stint"))
+    expect stints == [1, 1, 2, 3] and team.lines().is_empty()
+  })
+}
+
 // ## Refusals
 
 test "a load that's out of its limits, or isn't the engineer's, changes nothing" {

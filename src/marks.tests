@@ -9,7 +9,7 @@ import ./driving {
 }
 import ./findings { Change, Findings }
 import ./runs { Lap, Laps, Trial }
-import ./samples { bar, plenty, sample_brief, wing, wing_and_bar_day }
+import ./samples { bar, plenty, sample_brief, wing, wing_and_bar_day, wing_day }
 import ./setup { Adjustment, Direction, Setting }
 import ./verdict { Worth }
 
@@ -284,6 +284,25 @@ test "a comparison passes over a trial that was spoiled late only if it's of the
   drive_evenly(edit same, [90_000, 89_400, 90_000])
   for run in [3, 2] { spoil(edit same, run) }
   expect compared_runs(same) == [[(1, 4, 5)]]
+}
+
+// README.md gives this as a limit.
+test "spoiling an unused trial can overturn a line of its own change, even if it's then restored" {
+  var day = wing_day()
+  for laps in [even_laps(90_000), uneven_laps(), even_laps(90_000), even_laps(89_700)] {
+    drive(edit day, laps)
+  }
+
+  spoil(edit day, 3)
+  drive_evenly(edit day, [90_000, 89_700, 90_000])
+  expect lines_of(day) == [("wing", :accepted, 300)] and compared_runs(day) == [[(5, 6, 7)]]
+
+  spoil(edit day, 4)
+  overturned = findings_of(day)
+  expect lines_of(day) == [("wing", :undecided, 0)] and overturned.best.gain_ms == 0
+  expect compared_runs(day) == [[(1, 2, 5), (5, 6, 7)]]
+  restore(edit day, 4)
+  expect findings_of(day) == overturned
 }
 
 // Run 4 is the bar's trial, and the wing has run 2 or else is to be tried again.

@@ -1,6 +1,6 @@
 import server/scenarios { kill, move_clock, start }
 import ./driving { uneven_laps }
-import ./team { Team, obstruction, start_day, start_refuel_day, step_of, with_server }
+import ./team { Team, obstruction, start_day, start_refuel_day, step_of, wing_day, with_server }
 
 with scenarios
 
@@ -48,6 +48,16 @@ test "only the changes that lead to the best setup are kept, and count in the to
         + `{"setting":"camber","from":-3.000,"to":-2.750,"verdict":"accepted","kept":true,`
         + `"gain_ms":600,"margin_ms":0,`
         + `"comparisons":[{"runs":[3,4,5],"gain_ms":600,"margin_ms":0}]}]}`
+  })
+}
+
+test "a gain has to reach the day's min_gain_ms" {
+  (gain_ms, verdict, total_ms) = each((199, "rejected", 0), (200, "accepted", 200))
+  with_server(() => {
+    team = start_day("ann", wing_day.replace(`"lap_ms"`, `"min_gain_ms":200,"lap_ms"`))
+    _ = team.drive_evenly([90_000, 90_000 - gain_ms, 90_000])
+    expect team.lines() == [(verdict, gain_ms, 0)]
+    expect team.report().int_at("total_gain_ms") == total_ms
   })
 }
 

@@ -3,8 +3,8 @@ import random
 import server/scenarios { Reply, TestClient, kill, move_clock, power_loss, start, stored_rows }
 import ./driving { even_laps }
 import ./team {
-  Team, closing, figures, is_conflict, new_day, obstruction, on_worn_tires, sign_up, start_day,
-  start_refuel_day, step_of, time_sheet, two_step_day, with_bar, with_server,
+  Team, assignment, closing, figures, is_conflict, new_day, obstruction, on_worn_tires, sign_up,
+  start_day, start_refuel_day, step_of, time_sheet, two_step_day, wing_day, with_bar, with_server,
 }
 
 with scenarios
@@ -89,6 +89,21 @@ test "the retry of a mark that came before its run is refused again" {
     expect tim.post(route, obstruction(1, 1)).status() == 404
     expect not team.is_first_lap_obstructed()
     expect team.mark(1, 1).status() == 200 and team.is_first_lap_obstructed()
+  })
+}
+
+test "a mark that wasn't the sender's job is refused again, even once they've been given it" {
+  with_server(() => {
+    team = start_day("ann", wing_day)
+    (route, mark) = ("{team.path}/marks", obstruction(1, 1))
+    first = team.mechanic.with_header("idempotency-key", "A")
+    expect team.submit(1, 90_000).status() == 200 and first.post(route, mark).status() == 403
+    expect team.engineer.post("{team.path}/crew", assignment("ann-mo", "timekeeper")).status()
+      == 200
+
+    expect first.post(route, mark).status() == 403 and not team.is_first_lap_obstructed()
+    expect team.mechanic.with_header("idempotency-key", "B").post(route, mark).status() == 200
+    expect team.is_first_lap_obstructed()
   })
 }
 

@@ -1,10 +1,11 @@
 import json
 import tasks
 import server/scenarios { kill, move_clock, power_loss, start }
+import ./driving { even_laps }
 import ./runs { Lap }
 import ./team {
   Team, closing, is_conflict, obstruction, start_day, step_of, team_on_closing_run, two_step_day,
-  with_bar, with_server,
+  wing_day, with_server,
 }
 
 with scenarios
@@ -24,6 +25,27 @@ test "the crew is led through a comparison, and on from a gain" {
     expect next.json_at("testing")
       == `{"decision":"continue","setting":"wing","from":6.000,"to":7.000}`
     expect next.int_at("laps_left") == 29
+  })
+}
+
+test "a day's try_first and timed_laps set the first direction and the length of the runs" {
+  with_server(() => {
+    body = wing_day
+      .replace(`"min":5,"max":6`, `"min":0,"max":9,"try_first":"down"`)
+      .replace(`"lap_ms"`, `"timed_laps":3,"lap_ms"`)
+    team = start_day("ann", body)
+    run = team.next()
+    expect step_of(run) == (1, "run") and run.int_at("laps") == 5 and run.int_at("timed_laps") == 3
+    expect run.json_at("testing")
+      == `{"decision":"new_setting","setting":"wing","from":5.000,"to":4.000}`
+
+    for time_ms in [90_000, 90_050, 90_000] {
+      expect team.submit_laps(team.prepare().int_at("step"), even_laps(time_ms, 3)).status() == 200
+    }
+
+    expect team.lines() == [("rejected", -50, 0)] and step_of(team.next()) == (6, "change")
+    expect team.next().json_at("testing")
+      == `{"decision":"reverse","setting":"wing","from":5.000,"to":6.000}`
   })
 }
 
@@ -146,7 +168,7 @@ test "the day finishes when the track closes, unless the engineer extends it" {
 
 test "a mark plans a finish again" {
   with_server(() => {
-    team = start_day("ann", two_step_day.replace(with_bar.1, with_bar.0))
+    team = start_day("ann", wing_day)
     expect step_of(team.drive_evenly([90_000, 90_100, 90_000])) == (6, "finish")
     run = team.spoil(3)
     expect step_of(run) == (7, "run") and run.text_at("purpose") == "closing_baseline"

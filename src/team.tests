@@ -25,11 +25,21 @@ pub const new_day = `{"name":"Spa","closes_at":"2027-03-01T17:00:00Z","lap_ms":9
   + `{"name":"camber","value":-3,"min":-4,"max":-2,"step":0.25,"change_minutes":15},`
   + `{"name":"wing","value":5,"min":0,"max":9,"step":1,"change_minutes":4}]}`
 
-// The wing and the bar can each go up one step, and there's time and fuel for 100 laps.
-pub const two_step_day = `{"name":"Spa","closes_at":"2100-01-01T17:00:00Z","lap_ms":90000,`
+// The wing can go up one step, and there's nothing else to try.
+pub const wing_day = `{"name":"Spa","closes_at":"2100-01-01T17:00:00Z","lap_ms":90000,`
   + `"fuel_per_lap_ml":2000,"supplies":{"fuel_ml":200000,"tire_laps":100},"settings":[`
-  + `{"name":"wing","value":5,"min":5,"max":6,"step":1,"change_minutes":4},`
-  + `{"name":"bar","value":2,"min":2,"max":3,"step":1,"change_minutes":10}]}`
+  + `{"name":"wing","value":5,"min":5,"max":6,"step":1,"change_minutes":4}]}`
+
+// These two are edits to a day's body: a part of it, and what takes its place.
+pub const with_bar = (
+  `"change_minutes":4}`,
+  `"change_minutes":4},{"name":"bar","value":2,"min":2,"max":3,"step":1,"change_minutes":10}`,
+)
+
+pub const on_worn_tires = (`"tire_laps":100`, `"tire_laps":14`)
+
+// The wing and the bar can each go up one step.
+pub const two_step_day = wing_day.replace(with_bar.0, with_bar.1)
 
 pub const refuel_to_load = `"refuel":{"to_ml":20000,"minutes":3}`
 
@@ -39,14 +49,6 @@ pub const refuel_day = `{"name":"Spa","closes_at":"2100-01-01T17:00:00Z","lap_ms
   + `{"name":"wing","value":5,"min":5,"max":6,"step":1,"change_minutes":4}],`
   + refuel_to_load
   + "}"
-
-// These two are edits for `start_refuel_day`.
-pub const with_bar = (
-  `"change_minutes":4}`,
-  `"change_minutes":4},{"name":"bar","value":2,"min":2,"max":3,"step":1,"change_minutes":10}`,
-)
-
-pub const on_worn_tires = (`"tire_laps":100`, `"tire_laps":14`)
 
 // ## Bodies and replies
 
