@@ -162,8 +162,8 @@ test "a new load starts the comparison again, once the change that's under way i
   make_changes(edit day)
   expect day.step is :refuel(planner.Aim { purpose: :opening_baseline, .. })
   drive_evenly(edit day, [89_760, 89_790, 89_760])
-  [change] = findings_of(day).changes else panic("there's one change")
-  expect change.comparisons.map(it => it.before) == [runs_before] and change.worth.gain_ms == -30
+  [line] = findings_of(day).lines else panic("there's one line")
+  expect line.comparisons.map(it => it.before) == [runs_before] and line.worth.gain_ms == -30
 }
 
 test "a closing baseline run on the old load doesn't open a comparison on the new one" {

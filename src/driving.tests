@@ -100,15 +100,15 @@ pub fn findings_of(day: Day) -> Findings { day.progress.review() }
 
 // Each line's setting, verdict and gain.
 pub fn lines_of(day: Day) -> List<(Text, Verdict, Int)> {
-  findings_of(day).changes.map(change => {
-    name: Text = day.progress.brief.settings[change.adjustment.setting].name
-    (name, change.worth.verdict, change.worth.gain_ms)
+  findings_of(day).lines.map(line => {
+    name: Text = day.progress.brief.settings[line.adjustment.setting].name
+    (name, line.worth.verdict, line.worth.gain_ms)
   })
 }
 
 // The numbers of the runs in each line's comparisons.
 pub fn compared_runs(day: Day) -> List<List<(Int, Int, Int)>> {
-  findings_of(day).changes.map(change => {
-    change.comparisons.map(it => (it.before + 1, it.trial + 1, it.after + 1))
+  findings_of(day).lines.map(line => {
+    line.comparisons.map(it => (it.before + 1, it.trial + 1, it.after + 1))
   })
 }

@@ -13,7 +13,9 @@ import ./like_fuel
 // `before`, `trial` and `after` are positions in the day's runs.
 pub data Comparison { before: Size, trial: Size, after: Size, estimate: Estimate }
 
-pub data Change {
+// One entry of the report: a change, and some comparisons of it that are judged together. A change
+// that starts afresh gets another line.
+pub data Line {
   baseline: Setup,
   tried: Setup,
   adjustment: Adjustment,
@@ -22,145 +24,142 @@ pub data Change {
   worth: Worth,
 }
 
-fn Change.leads_to(self, setup: Setup) -> Bool { @worth.verdict is :accepted and @tried == setup }
+fn Line.leads_to(self, setup: Setup) -> Bool { @worth.verdict is :accepted and @tried == setup }
 
-pub fn Change.is_of(self, baseline: Setup, tried: Setup) -> Bool {
+pub fn Line.is_of(self, baseline: Setup, tried: Setup) -> Bool {
   @baseline == baseline and @tried == tried
 }
 
-fn Change.last_comparison(self) -> Comparison {
-  @comparisons.last() else panic("a change has been compared")
+fn Line.last_comparison(self) -> Comparison {
+  @comparisons.last() else panic("a line has a comparison")
 }
 
-// `changes` are in the order that they were last compared. The `best` setup is the baseline.
-pub data Findings { changes: List<Change>, best: Chain }
+// `lines` are in the order that they were last compared. The `best` setup is the baseline.
+pub data Findings { lines: List<Line>, best: Chain }
 
-// The kept changes are those that lead to the best setup.
+// The kept lines are those that lead to the best setup.
 pub fn Findings.is_kept(self, at: Size) -> Bool { @best.links.has(at) }
 
 // `refuel_minutes` has the listed minutes of the refuel before each run.
 pub fn review(brief: Brief, runs: [Run], refuel_minutes: [Minutes]) -> Findings {
   // Every change was compared with baseline runs on both sides of it, and judged on just that.
-  claim every change in result.changes {
-    is_supported(change, runs, brief.criteria(refuel_minutes))
-  }
+  claim every line in result.lines { is_supported(line, runs, brief.criteria(refuel_minutes)) }
 
   // No trial is compared with a baseline run that's over 30 idle minutes from it.
-  claim every change in result.changes, comparison in change.comparisons {
+  claim every line in result.lines, comparison in line.comparisons {
     Comparison { before, trial, after, .. } = comparison
     is_soon_after(brief.criteria(refuel_minutes), runs, before, trial, trial)
       and is_soon_after(brief.criteria(refuel_minutes), runs, trial, after, trial)
   }
 
   // An accepted line has no comparison that found its change no faster. Another line of it may.
-  claim every change in result.changes, comparison in change.comparisons {
-    if change.worth.verdict is :accepted { comparison.estimate.gain_ms > 0 }
+  claim every line in result.lines, comparison in line.comparisons {
+    if line.worth.verdict is :accepted { comparison.estimate.gain_ms > 0 }
   }
 
   // Where the track changed steadily, and on a day that refuels the fuel did too, a comparison
   // gives the change's exact worth. So there, no line accepts a change that isn't really faster.
-  claim every change in result.changes, comparison in change.comparisons {
+  claim every line in result.lines, comparison in line.comparisons {
     is_exact(comparison, runs, brief.criteria(refuel_minutes))
   }
 
   // Every trial with baseline runs on both sides is listed, if an acceptance led to its baseline.
   claim every before: Size, trial: Size, after: Size {
     if is_comparable(brief.criteria(refuel_minutes), runs, before, trial, after)
-        and was_reached(runs[after].setup, trial, brief.starting_setup(), result.changes) {
-      any change in result.changes { has_trial(change.comparisons, runs, trial, after) }
+        and was_reached(runs[after].setup, trial, brief.starting_setup(), result.lines) {
+      any line in result.lines { has_trial(line.comparisons, runs, trial, after) }
     }
   }
 
-  // No trial counts twice in a change, and the changes are in the order they were last compared.
-  claim are_in_order(result.changes)
+  // No trial counts twice in a line, and the lines are in the order they were last compared.
+  claim are_in_order(result.lines)
 
   // A change's setting, `from` and `to` are the one difference between the setups compared.
   claim if are_as_named(runs) {
-    every change in result.changes {
-      change.adjustment.is_all_between(change.baseline, change.tried)
-    }
+    every line in result.lines { line.adjustment.is_all_between(line.baseline, line.tried) }
   }
 
   // The baseline moves only by accepted changes, each of which was tested on top of the one before.
-  claim chains.is_chain(result.best, brief.starting_setup(), result.changes)
-  claim every at, change in result.changes {
-    stands_on(change, brief.starting_setup(), result.changes[..at])
+  claim chains.is_chain(result.best, brief.starting_setup(), result.lines)
+  claim every at, line in result.lines {
+    stands_on(line, brief.starting_setup(), result.lines[..at])
   }
 
   // A change that's kept has no later line that rejects it on the same baseline.
-  claim every at in result.best.links, later in at + 1..result.changes.size {
-    (kept, line) = (result.changes[at], result.changes[later])
+  claim every at in result.best.links, later in at + 1..result.lines.size {
+    (kept, line) = (result.lines[at], result.lines[later])
     if line.baseline == kept.baseline and line.tried == kept.tried {
       line.worth.verdict is not :rejected
     }
   }
 
   // No other chain of such changes gains more, or as much and was compared later.
-  claim chains.gains_most(result.best, brief.starting_setup(), result.changes)
-  claim chains.wins_ties(result.best, brief.starting_setup(), result.changes)
+  claim chains.gains_most(result.best, brief.starting_setup(), result.lines)
+  claim chains.wins_ties(result.best, brief.starting_setup(), result.lines)
 
   // Unless it's the one that the car came with, it's a setup that the car has really run.
   claim result.best.setup == brief.starting_setup()
     or any run in runs { run.setup == result.best.setup }
 
   start = brief.starting_setup()
-  changes = standing(start, judged(brief.criteria(refuel_minutes), runs))
-  Findings { best: chains.best(start, changes), changes }
+  lines = standing(start, judged(brief.criteria(refuel_minutes), runs))
+  Findings { best: chains.best(start, lines), lines: lines }
 }
 
 // Leaves out what was tested on top of an acceptance that a late mark has since overturned.
-fn standing(start: Setup, take changes: List<Change>) -> List<Change> {
-  proved require are_in_order(changes)
+fn standing(start: Setup, take lines: List<Line>) -> List<Line> {
+  proved require are_in_order(lines)
   claim are_in_order(result)
-  claim every change in result { (old changes).has(change) }
-  claim every at, change in result { stands_on(change, start, result[..at]) }
-  claim every change in old changes {
-    if was_reached(change.baseline, last_trial(change), start, result) { result.has(change) }
+  claim every line in result { (old lines).has(line) }
+  claim every at, line in result { stands_on(line, start, result[..at]) }
+  claim every line in old lines {
+    if was_reached(line.baseline, last_trial(line), start, result) { result.has(line) }
   }
 
-  var listed = List<Change>()
-  for change in take changes {
-    if change.baseline == start or listed.any(earlier => earlier.leads_to(change.baseline)) {
-      listed.push(change)
+  var listed = List<Line>()
+  for line in take lines {
+    if line.baseline == start or listed.any(earlier => earlier.leads_to(line.baseline)) {
+      listed.push(line)
     }
   }
 
   listed
 }
 
-// Gathers each change's comparisons, and judges it on them. No other change's verdict has a say.
-fn judged(criteria: Criteria, runs: [Run]) -> List<Change> {
-  claim every change in result { is_supported(change, runs, criteria) }
+// Gathers the comparisons into lines, and judges each on its own. No other line's verdict has a
+// say.
+fn judged(criteria: Criteria, runs: [Run]) -> List<Line> {
+  claim every line in result { is_supported(line, runs, criteria) }
   claim are_in_order(result)
   claim every before: Size, trial: Size, after: Size {
     if is_comparable(criteria, runs, before, trial, after) {
-      any change in result { has_trial(change.comparisons, runs, trial, after) }
+      any line in result { has_trial(line.comparisons, runs, trial, after) }
     }
   }
 
-  var changes = List<Change>()
+  var lines = List<Line>()
   found = comparisons(criteria, runs)
   for done, comparison in found {
-    invariant every change in changes { is_supported(change, runs, criteria) }
-    invariant are_in_order(changes)
-    invariant every change in changes { done > 0 and last_trial(change) <= found[done - 1].trial }
+    invariant every line in lines { is_supported(line, runs, criteria) }
+    invariant are_in_order(lines)
+    invariant every line in lines { done > 0 and last_trial(line) <= found[done - 1].trial }
     invariant every earlier in found[..done] {
-      any change in changes { change.comparisons.has(earlier) }
+      any line in lines { line.comparisons.has(earlier) }
     }
 
     baseline = runs[comparison.before].setup
     tried = runs[comparison.trial].setup
     var all: List<Comparison> = [comparison], holds_both_ways = true
-    if changes.find_last_where(other => other.is_of(baseline, tried)) is some(at)
-        and adds_to(changes[at], changes[at + 1..], runs, comparison.trial) {
-      line = changes.remove(at)
-      holds_both_ways = line.holds_both_ways_with(comparison, criteria, runs)
-      all = line.comparisons + all
+    if lines.find_last_where(other => other.is_of(baseline, tried)) is some(at)
+        and adds_to(lines[at], lines[at + 1..], runs, comparison.trial) {
+      earlier = lines.remove(at)
+      holds_both_ways = earlier.holds_both_ways_with(comparison, criteria, runs)
+      all = earlier.comparisons + all
     }
 
     trial = runs[comparison.trial].trial else panic("a comparison has a trial in its middle")
     worth = verdict.judge(all.map(each => each.estimate), holds_both_ways, criteria.min_gain_ms)
-    changes.push(Change {
+    lines.push(Line {
       baseline,
       tried,
       adjustment: trial.adjustment,
@@ -170,12 +169,12 @@ fn judged(criteria: Criteria, runs: [Run]) -> List<Change> {
     })
   }
 
-  changes
+  lines
 }
 
 // If the line's last closing run opens the `next` comparison, that run lies between two trials. It
 // has to show a loss when it's taken as the trial, and they as its baseline runs.
-fn Change.holds_both_ways_with(self, next: Comparison, criteria: Criteria, runs: [Run]) -> Bool {
+fn Line.holds_both_ways_with(self, next: Comparison, criteria: Criteria, runs: [Run]) -> Bool {
   claim if @holds_both_ways == are_shared_runs_slower(@comparisons, runs, criteria) {
     result == are_shared_runs_slower(@comparisons + [next], runs, criteria)
   }
@@ -187,8 +186,8 @@ fn Change.holds_both_ways_with(self, next: Comparison, criteria: Criteria, runs:
 }
 
 // Whether another trial of a change adds to its `line` of the report, or starts a new one. `others`
-// are the changes that have been compared since.
-fn adds_to(line: Change, others: [Change], runs: [Run], trial: Size) -> Bool {
+// are the lines that have been compared since.
+fn adds_to(line: Line, others: [Line], runs: [Run], trial: Size) -> Bool {
   run = runs[trial]
   for since in runs[line.last_comparison().trial + 1..trial + 1] {
     if since.starts_line == true and since.is_same_trial_as(run) { return false }
@@ -435,23 +434,23 @@ spec fn estimate_of(before: Run, trial: Run, after: Run, criteria: Criteria) -> 
 
 spec fn has_enough_laps(run: Run) -> Bool { run.laps.count(lap => not lap.obstructed) >= 3 }
 
-spec fn is_supported(change: Change, runs: [Run], criteria: Criteria) -> Bool {
-  change.comparisons.size >= 1
-    and change.worth == verdict.judge(
-      change.comparisons.map(each => each.estimate),
-      change.holds_both_ways,
+spec fn is_supported(line: Line, runs: [Run], criteria: Criteria) -> Bool {
+  line.comparisons.size >= 1
+    and line.worth == verdict.judge(
+      line.comparisons.map(each => each.estimate),
+      line.holds_both_ways,
       criteria.min_gain_ms,
     )
-    and change.holds_both_ways == are_shared_runs_slower(change.comparisons, runs, criteria)
-    and (change.worth.verdict is not :accepted or change.holds_both_ways)
-    and every comparison in change.comparisons {
+    and line.holds_both_ways == are_shared_runs_slower(line.comparisons, runs, criteria)
+    and (line.worth.verdict is not :accepted or line.holds_both_ways)
+    and every comparison in line.comparisons {
       is_bracketed(comparison, runs, criteria)
-        and runs[comparison.before].setup == change.baseline
-        and runs[comparison.trial].setup == change.tried
-        and (change.worth.verdict is not :accepted or comparison.estimate.gain_ms > 0)
+        and runs[comparison.before].setup == line.baseline
+        and runs[comparison.trial].setup == line.tried
+        and (line.worth.verdict is not :accepted or comparison.estimate.gain_ms > 0)
     }
-    and any comparison in change.comparisons {
-      runs.get(comparison.trial)?.trial?.adjustment == change.adjustment
+    and any comparison in line.comparisons {
+      runs.get(comparison.trial)?.trial?.adjustment == line.adjustment
     }
 }
 
@@ -494,9 +493,9 @@ spec fn drifts_steadily(run: Run, start_ms: Int, track_rate: Int, fuel_rate: Int
   }
 }
 
-spec fn stands_on(change: Change, start: Setup, earlier: [Change]) -> Bool {
-  change.baseline == start or any other in earlier {
-    other.worth.verdict is :accepted and other.tried == change.baseline
+spec fn stands_on(line: Line, start: Setup, earlier: [Line]) -> Bool {
+  line.baseline == start or any other in earlier {
+    other.worth.verdict is :accepted and other.tried == line.baseline
   }
 }
 
@@ -510,21 +509,21 @@ spec fn has_trial(compared: [Comparison], runs: [Run], trial: Size, after: Size)
 }
 
 // It's the starting setup, or one that a change was accepted for, on trials before that one.
-spec fn was_reached(setup: Setup, trial: Int, start: Setup, changes: [Change]) -> Bool {
-  setup == start or any change in changes {
-    change.worth.verdict is :accepted and change.tried == setup and last_trial(change) < trial
+spec fn was_reached(setup: Setup, trial: Int, start: Setup, lines: [Line]) -> Bool {
+  setup == start or any line in lines {
+    line.worth.verdict is :accepted and line.tried == setup and last_trial(line) < trial
   }
 }
 
-spec fn last_trial(change: Change) -> Int { change.comparisons.last()?.trial else -1 }
+spec fn last_trial(line: Line) -> Int { line.comparisons.last()?.trial else -1 }
 
 spec fn are_ascending(compared: [Comparison]) -> Bool {
   every j in 0..compared.size, i in 0..j { compared[i].trial < compared[j].trial }
 }
 
-spec fn are_in_order(changes: [Change]) -> Bool {
-  (every change in changes { are_ascending(change.comparisons) })
-    and every j in 0..changes.size, i in 0..j { last_trial(changes[i]) < last_trial(changes[j]) }
+spec fn are_in_order(lines: [Line]) -> Bool {
+  (every line in lines { are_ascending(line.comparisons) })
+    and every j in 0..lines.size, i in 0..j { last_trial(lines[i]) < last_trial(lines[j]) }
 }
 
 // ## What a mark can't undo
@@ -552,13 +551,13 @@ pub spec fn spares_others(criteria: Criteria, earlier: [Run], runs: [Run], marke
 
 // A change is still listed if a comparison of it is unspoiled, and its baseline is still accepted.
 pub spec fn stay_listed(earlier: Findings, found: Findings, start: Setup, runs: [Run]) -> Bool {
-  every change in earlier.changes, comparison in change.comparisons {
+  every line in earlier.lines, comparison in line.comparisons {
     Comparison { before, trial, after, .. } = comparison
     if are_usable(runs, before, trial, after)
-        and was_reached(change.baseline, trial, start, found.changes) {
-      any other in found.changes {
-        other.baseline == change.baseline
-          and other.tried == change.tried
+        and was_reached(line.baseline, trial, start, found.lines) {
+      any other in found.lines {
+        other.baseline == line.baseline
+          and other.tried == line.tried
           and has_trial(other.comparisons, runs, trial, after)
       }
     }
@@ -587,16 +586,16 @@ pub proof fn comparable_stay_listed(
 
   if review(brief, earlier, refuel_minutes) returns was
       and review(brief, runs, refuel_minutes) returns found {
-    prove every change in was.changes, comparison in change.comparisons {
+    prove every line in was.lines, comparison in line.comparisons {
       Comparison { before, trial, after, .. } = comparison
       if are_usable(runs, before, trial, after) {
         is_comparable(brief.criteria(refuel_minutes), runs, before, trial, after)
-          and runs[after].setup == change.baseline
-          and runs[trial].setup == change.tried
+          and runs[after].setup == line.baseline
+          and runs[trial].setup == line.tried
       }
     }
 
-    prove every other in found.changes, trial: Size, after: Size {
+    prove every other in found.lines, trial: Size, after: Size {
       if has_trial(other.comparisons, runs, trial, after) {
         other.baseline == runs[after].setup and other.tried == runs[trial].setup
       }

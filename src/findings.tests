@@ -10,19 +10,19 @@ test "a faster trial isn't accepted until a baseline run follows it" {
   var log = RunLog {}
   log.baseline(start, 90_000)
   log.trial(start, more_wing, 89_000)
-  expect findings_of(log) == Findings { changes: [], best: Chain { setup: start } }
+  expect findings_of(log) == Findings { lines: [], best: Chain { setup: start } }
 
   log.baseline(start, 90_000)
   found = findings_of(log)
   expect found.best.setup == [6, -3]
-  expect found.changes.map(change => change.worth.gain_ms) == [1_000]
+  expect found.lines.map(line => line.worth.gain_ms) == [1_000]
 }
 
 test "a trial isn't compared if any of its three runs is spoiled" {
   var log = RunLog {}
   log.compare(start, more_wing, 1_000)
   log.spoil(each(0..3))
-  expect findings_of(log).changes.is_empty()
+  expect findings_of(log).lines.is_empty()
 }
 
 test "a spoiled run between two others is passed over" {
@@ -32,8 +32,8 @@ test "a spoiled run between two others is passed over" {
   log.spoil(1)
   log.trial(start, more_wing, 89_000)
   log.baseline(start, 90_000)
-  [change] = findings_of(log).changes else panic("there's one change")
-  expect change.comparisons.map(each => (each.before, each.trial, each.after)) == [(0, 2, 3)]
+  [line] = findings_of(log).lines else panic("there's one line")
+  expect line.comparisons.map(each => (each.before, each.trial, each.after)) == [(0, 2, 3)]
 }
 
 // A day that was saved before runs had `was_spoiled` can look like this.
@@ -43,23 +43,23 @@ test "a trial that was run again at once is compared on its later run" {
   log.trial(start, more_wing, 95_000)
   log.trial(start, more_wing, 89_000)
   log.baseline(start, 90_000)
-  [change] = findings_of(log).changes else panic("there's one change")
-  expect change.comparisons.map(each => (each.before, each.trial, each.after)) == [(0, 2, 3)]
+  [line] = findings_of(log).lines else panic("there's one line")
+  expect line.comparisons.map(each => (each.before, each.trial, each.after)) == [(0, 2, 3)]
 }
 
 test "a comparison doesn't span a stop" {
   var log = RunLog {}
   log.compare(start, more_wing, 1_000)
   for run in each(1, 2)..3 { log.runs[run].stint = 1 }
-  expect findings_of(log).changes.is_empty()
+  expect findings_of(log).lines.is_empty()
 }
 
 test "a repeat adds to the same change" {
   var log = RunLog {}
   log.compare(start, more_wing, 300)
   log.compare(start, more_wing, 200)
-  [change] = findings_of(log).changes else panic("there's one change")
-  expect change.comparisons.size == 2 and change.worth.gain_ms == 250
+  [line] = findings_of(log).lines else panic("there's one line")
+  expect line.comparisons.size == 2 and line.worth.gain_ms == 250
 }
 
 // Both trials gain 200 ms, but the baseline between them is 100 ms faster than they are.
@@ -71,9 +71,9 @@ test "a baseline run is held against its two trials only if their comparisons sh
   for _ in 0..if is_shared { 1 } else { 2 } { log.baseline(start, 90_000) }
   log.trial(start, more_wing, 90_100)
   log.baseline(start, 90_600)
-  [change] = findings_of(log).changes else panic("there's one change")
-  expect change.worth.gain_ms == 200
-  expect change.worth.verdict == if is_shared { :undecided } else { :accepted }
+  [line] = findings_of(log).lines else panic("there's one line")
+  expect line.worth.gain_ms == 200
+  expect line.worth.verdict == if is_shared { :undecided } else { :accepted }
 }
 
 test "of two shared baseline runs, each has to be slower than its trials" {
@@ -85,8 +85,8 @@ test "of two shared baseline runs, each has to be slower than its trials" {
     log.baseline(start, time_ms)
   }
 
-  [change] = findings_of(log).changes else panic("there's one change")
-  expect change.holds_both_ways == (first_ms == second_ms)
+  [line] = findings_of(log).lines else panic("there's one line")
+  expect line.holds_both_ways == (first_ms == second_ms)
 }
 
 test "what was built on an overturned change is dropped with it" {
@@ -96,7 +96,7 @@ test "what was built on an overturned change is dropped with it" {
   expect findings_of(log).best.setup == [6, -2.75]
 
   log.spoil(1)
-  expect findings_of(log) == Findings { changes: [], best: Chain { setup: start } }
+  expect findings_of(log) == Findings { lines: [], best: Chain { setup: start } }
 }
 
 // The wing gains 300 ms and the camber 200 on top of it. Then the camber gains 100 on its own.
@@ -109,7 +109,7 @@ fn log_of_two_chains() -> RunLog {
 }
 
 fn verdicts_of(log: RunLog) -> List<verdict.Verdict> {
-  findings_of(log).changes.map(change => change.worth.verdict)
+  findings_of(log).lines.map(line => line.worth.verdict)
 }
 
 test "a later rejection leaves a change and those on top of it listed, but not kept" {
@@ -141,7 +141,7 @@ test "a later line has no say unless it's rejected, and on the same baseline" {
 // ## Settled lines
 
 fn trials_of(log: RunLog) -> List<List<Size>> {
-  findings_of(log).changes.map(change => change.comparisons.map(each => each.trial))
+  findings_of(log).lines.map(line => line.comparisons.map(each => each.trial))
 }
 
 // Spoils runs as marks do, with the lines settled before each.

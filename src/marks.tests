@@ -7,7 +7,7 @@ import ./driving {
   compared_runs, drive, drive_evenly, even_laps, findings_of, follow_step, lines_of, make_changes,
   now, random_laps, restore, spoil, spoiled_laps, uneven_laps,
 }
-import ./findings { Change, Findings }
+import ./findings { Findings, Line }
 import ./runs { Lap, Laps, Trial }
 import ./samples { bar, plenty, sample_brief, wing, wing_and_bar_day, wing_day }
 import ./setup { Adjustment, Direction, Setting }
@@ -40,7 +40,7 @@ test "taking back the mark that got a change accepted leaves a later change kept
   var day = day_with_late_mark()
   day.mark_lap(2, 5, false, now)
   expect lines_of(day) == [("wing", :undecided, -300), ("bar", :accepted, 600)]
-  expect findings_of(day).changes[0].worth.margin_ms == 707
+  expect findings_of(day).lines[0].worth.margin_ms == 707
   expect findings_of(day).best == Chain { links: [1], setup: [5, 3], gain_ms: 600 }
 }
 
@@ -66,12 +66,11 @@ const bar_repeat = Trial {
 
 test "an accepted change that isn't kept is tried again on the best setup" {
   var day = day_with_late_mark()
-  earlier = findings_of(day).changes
+  earlier = findings_of(day).lines
   drive_evenly(edit day, [89_400, 89_300, 89_400])
   expect day.progress.runs[5..].map(run => (copy run.setup, run.trial))
     == [([5, 3], none), ([6, 3], wing_repeat), ([5, 3], none)]
-  expect findings_of(day).changes[..2] == earlier
-    and lines_of(day)[2..] == [("wing", :accepted, 100)]
+  expect findings_of(day).lines[..2] == earlier and lines_of(day)[2..] == [("wing", :accepted, 100)]
   expect findings_of(day).best == Chain { links: [1, 2], setup: [6, 3], gain_ms: 700 }
 
   var other = day_with_late_mark(wing_ms: 89_200)
@@ -93,7 +92,7 @@ test "a change leaves the report with the acceptance that it was tested on top o
   expect findings_of(day).best == Chain { links: [0, 1], setup: [6, 3], gain_ms: 700 }
 
   spoil(edit day, 2)
-  expect findings_of(day) == Findings { changes: [], best: Chain { setup: [5, 2] } }
+  expect findings_of(day) == Findings { lines: [], best: Chain { setup: [5, 2] } }
 
   // It stays out when the wing is accepted afresh, and is back if the first acceptance is.
   make_changes(edit day)
@@ -114,7 +113,7 @@ test "the repeat of a change that a mark left undecided adds to its line, unless
   expect lines_of(day) == [("wing", :undecided, 340)]
   make_changes(edit day)
   drive_evenly(edit day, [90_000, 89_400, 90_000])
-  expect findings_of(day).changes.map(change => change.comparisons.size) == [2]
+  expect findings_of(day).lines.map(line => line.comparisons.size) == [2]
 
   day.mark_lap(2, 5, true, now)
   expect lines_of(day)
@@ -389,30 +388,28 @@ fn play_with_marks(seed: u64, check: fn(Day, Day, Size)) -> List<Day> {
   })
 }
 
-fn Change.rests_on(self, run: Size) -> Bool {
+fn Line.rests_on(self, run: Size) -> Bool {
   @comparisons.any(it => [it.before, it.trial, it.after].has(run))
 }
 
-fn Change.is_same_as(self, other: Change) -> Bool {
+fn Line.is_same_as(self, other: Line) -> Bool {
   @baseline == other.baseline and @tried == other.tried
 }
 
 // Finds the lines that a line of an earlier report has become.
-fn Findings.successors(self, line: Change) -> List<Change> {
+fn Findings.successors(self, line: Line) -> List<Line> {
   first = line.comparisons[0].before
   last = line.comparisons[line.comparisons.size - 1].after
-  @changes.filter(
-    it => it.is_same_as(line) and it.comparisons.any(each => first < each.trial < last)
-  )
+  @lines.filter(it => it.is_same_as(line) and it.comparisons.any(each => first < each.trial < last))
 }
 
 // The lines of `before` that the mark neither spoiled nor took the ground from under.
-fn lines_that_must_stay(before: Findings, after: Day, run: Size) -> List<Change> {
+fn lines_that_must_stay(before: Findings, after: Day, run: Size) -> List<Line> {
   is_now = findings_of(after)
-  var staying = List<Change>()
-  for i, line in before.changes {
+  var staying = List<Line>()
+  for i, line in before.lines {
     if line.rests_on(run) and not after.progress.runs[run].is_usable() { continue }
-    grounds = before.changes[..i].filter(it => {
+    grounds = before.lines[..i].filter(it => {
       it.worth.verdict is :accepted and it.tried == line.baseline
     })
 
@@ -442,7 +439,7 @@ test "a mark that spoils or restores no run leaves the other changes as they wer
     if before.progress.runs[run].is_usable() != after.progress.runs[run].is_usable() { return }
     (was, is_now) = (findings_of(before), findings_of(after))
     for line in lines_that_must_stay(was, after, run) {
-      if was.changes.any(it => it.is_same_as(line) and it.rests_on(run)) {
+      if was.lines.any(it => it.is_same_as(line) and it.rests_on(run)) {
         expect not is_now.successors(line).is_empty()
       } else {
         expect is_now.successors(line) == [line]
@@ -458,16 +455,16 @@ test "marking a trial alters no other change, and removes one only with what it'
     marked = before.progress.runs[run]
     if marked.trial is none { return }
     (was, is_now) = (findings_of(before), findings_of(after))
-    others = was.changes.filter(it => not it.is_of(marked.baseline(), marked.setup))
+    others = was.lines.filter(it => not it.is_of(marked.baseline(), marked.setup))
     for line in others {
-      expect is_now.changes.has(line)
+      expect is_now.lines.has(line)
         or (is_now.successors(line).is_empty()
           and not lines_that_must_stay(was, after, run).has(line))
     }
 
     // A line is new only if it's on top of the marked change, which the mark may have got accepted.
     var on_top: List<setup.Setup> = [marked.setup]
-    for line in is_now.changes {
+    for line in is_now.lines {
       if on_top.has(line.baseline) {
         on_top.push(line.tried)
       } else if not line.is_of(marked.baseline(), marked.setup) {
@@ -477,7 +474,7 @@ test "marking a trial alters no other change, and removes one only with what it'
   })
 }
 
-fn Change.shares_a_trial_with(self, other: Change) -> Bool {
+fn Line.shares_a_trial_with(self, other: Line) -> Bool {
   @comparisons.any(one => other.comparisons.any(it => it.trial == one.trial))
 }
 
@@ -486,12 +483,12 @@ test "a mark never merges two lines, and only splits one by getting its first pa
 ) {
   _ = play_with_marks(seed, (before, after, _) => {
     (was, is_now) = (findings_of(before), findings_of(after))
-    for line in is_now.changes {
-      expect was.changes.count(it => it.shares_a_trial_with(line)) <= 1
+    for line in is_now.lines {
+      expect was.lines.count(it => it.shares_a_trial_with(line)) <= 1
     }
 
-    for line in was.changes {
-      parts = is_now.changes.filter(it => it.shares_a_trial_with(line))
+    for line in was.lines {
+      parts = is_now.lines.filter(it => it.shares_a_trial_with(line))
       if parts.size > 1 {
         expect parts[0].worth.verdict is :accepted
         expect after.progress.runs.any(
@@ -529,12 +526,12 @@ fn reports_while_spoiling(seed: u64) -> List<List<Findings>> {
 
 // The position of the line that has that trial.
 fn Findings.line_with(self, trial: Size) -> Size? {
-  @changes.find_where(line => line.comparisons.any(it => it.trial == trial))
+  @lines.find_where(line => line.comparisons.any(it => it.trial == trial))
 }
 
 // Whether a line of the `next` report has one of this line's trials, or a run that stands in for
 // one.
-fn Change.lives_on_in(self, line: Change, next: Findings) -> Bool {
+fn Line.lives_on_in(self, line: Line, next: Findings) -> Bool {
   @is_same_as(line) and @comparisons.any(was => line.comparisons.any(it => {
     it.trial == was.trial
       or (was.before < it.trial < was.after and next.line_with(was.trial) is none)
@@ -545,8 +542,8 @@ test "no mark merges two lines, whichever runs stand in for their trials" (seed:
   for reports in reports_while_spoiling(seed) {
     for i in 1..reports.size {
       (was, is_now) = (reports[i - 1], reports[i])
-      for line in is_now.changes {
-        expect was.changes.count(it => it.lives_on_in(line, is_now)) <= 1
+      for line in is_now.lines {
+        expect was.lines.count(it => it.lives_on_in(line, is_now)) <= 1
       }
     }
   }
@@ -555,8 +552,8 @@ test "no mark merges two lines, whichever runs stand in for their trials" (seed:
 // Pairs of trials of one change that are on different lines.
 fn Findings.trials_apart(self) -> List<(Size, Size)> {
   var pairs = List<(Size, Size)>()
-  for at, line in @changes {
-    for later in @changes[at + 1..].filter(it => it.is_same_as(line)) {
+  for at, line in @lines {
+    for later in @lines[at + 1..].filter(it => it.is_same_as(line)) {
       for one in line.comparisons {
         for other in later.comparisons { pairs.push((one.trial, other.trial)) }
       }
@@ -597,10 +594,10 @@ test "after any marks, a day ends on its best setup with each lost gain tried ag
     day = played_to_end(marked)
     found = findings_of(day)
     expect day.step == :finish(:all_tested) and day.progress.car == found.best.setup
-    for at, line in found.changes {
+    for at, line in found.lines {
       applies = line.adjustment.from == found.best.setup[line.adjustment.setting]
       if line.worth.verdict is :accepted and not found.is_kept(at) and applies {
-        expect found.changes[at + 1..].any(later => later.adjustment == line.adjustment)
+        expect found.lines[at + 1..].any(later => later.adjustment == line.adjustment)
       }
     }
   }
@@ -608,7 +605,7 @@ test "after any marks, a day ends on its best setup with each lost gain tried ag
 
 // What the report last said of a step from the best setup's value, if that step has a line.
 fn Findings.last_word(self, setting: Size, direction: Direction) -> Worth? {
-  @changes.last_where(line => {
+  @lines.last_where(line => {
     line.adjustment.setting == setting
       and line.adjustment.from == @best.setup[setting]
       and line.adjustment.direction() == direction

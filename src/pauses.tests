@@ -233,7 +233,7 @@ test "however laps are marked, no comparison spans a stop or a long pause" (seed
         }
       }
 
-      for it in findings_of(day).changes.flat_map(change => change.comparisons) {
+      for it in findings_of(day).lines.flat_map(line => line.comparisons) {
         expect not breaks.any(first_after => it.before < first_after <= it.after)
       }
     }
@@ -273,7 +273,7 @@ test "however laps are marked, a trial is within 30 idle minutes of its baseline
         }
       }
 
-      for it in findings_of(day).changes.flat_map(change => change.comparisons) {
+      for it in findings_of(day).lines.flat_map(line => line.comparisons) {
         expect idle_by_run[it.trial] - idle_by_run[it.before] <= 30m
         expect idle_by_run[it.after] - idle_by_run[it.trial] <= 30m
       }

@@ -6,7 +6,7 @@ import server/verbs { Verbs }
 import ./access
 import ./brief { Brief }
 import ./day { Day }
-import ./findings { Change, Comparison, Findings }
+import ./findings { Comparison, Findings, Line }
 import ./runs { Lap, Run }
 import ./state { database }
 import ./verdict { Verdict }
@@ -17,9 +17,9 @@ pub fn add_routes(edit router: http.Router<Text>) {
   router.read("GET /days/:id/runs", list_runs)
 }
 
-data Report is Json { best_setup: NamedSetup, total_gain_ms: Int, changes: List<ChangeView> }
+data Report is Json { best_setup: NamedSetup, total_gain_ms: Int, changes: List<LineView> }
 
-data ChangeView {
+data LineView {
   adjustment: format.Flat<NamedAdjustment>,
   verdict: Verdict,
   kept: Bool,
@@ -48,20 +48,20 @@ fn report(day: Day) -> Report {
     best_setup: views.named_setup(brief, found.best.setup),
     total_gain_ms: found.best.gain_ms,
     changes: List.filled_by(
-      found.changes.size,
-      at => change_view(brief, found.changes[at], found.is_kept(at)),
+      found.lines.size,
+      at => line_view(brief, found.lines[at], found.is_kept(at)),
     ),
   }
 }
 
-fn change_view(brief: Brief, change: Change, kept: Bool) -> ChangeView {
-  ChangeView {
-    adjustment: format.Flat(views.named_adjustment(brief, change.adjustment)),
-    verdict: change.worth.verdict,
+fn line_view(brief: Brief, line: Line, kept: Bool) -> LineView {
+  LineView {
+    adjustment: format.Flat(views.named_adjustment(brief, line.adjustment)),
+    verdict: line.worth.verdict,
     kept,
-    gain_ms: change.worth.gain_ms,
-    margin_ms: change.worth.margin_ms,
-    comparisons: change.comparisons.map(comparison_view),
+    gain_ms: line.worth.gain_ms,
+    margin_ms: line.worth.margin_ms,
+    comparisons: line.comparisons.map(comparison_view),
   }
 }
 
@@ -118,25 +118,25 @@ fn run_view(brief: Brief, position: Int, run: Run) -> RunView {
 
 // ## What the claims mean
 
-// The report has the best setup, and a line for each change that was found.
+// The report has the best setup, and each line that was found.
 spec fn shows(report: Report, found: Findings, brief: Brief) -> Bool {
   views.names(report.best_setup, found.best.setup, brief)
     and report.total_gain_ms == found.best.gain_ms
-    and report.changes.size == found.changes.size
-    and every at, line in report.changes {
-      shows_change(line, found.changes[at], brief) and line.kept == found.best.links.has(at)
+    and report.changes.size == found.lines.size
+    and every at, view in report.changes {
+      shows_line(view, found.lines[at], brief) and view.kept == found.best.links.has(at)
     }
 }
 
-spec fn shows_change(line: ChangeView, change: Change, brief: Brief) -> Bool {
-  NamedAdjustment { setting, from, to } = line.adjustment.value
-  brief.settings.get(change.adjustment.setting)?.name == setting
-    and (from, to) == (change.adjustment.from, change.adjustment.to)
-    and line.verdict == change.worth.verdict
-    and (line.gain_ms, line.margin_ms) == (change.worth.gain_ms, change.worth.margin_ms)
-    and line.comparisons.size == change.comparisons.size
-    and every i, shown in line.comparisons {
-      Comparison { before, trial, after, estimate } = change.comparisons[i]
+spec fn shows_line(view: LineView, line: Line, brief: Brief) -> Bool {
+  NamedAdjustment { setting, from, to } = view.adjustment.value
+  brief.settings.get(line.adjustment.setting)?.name == setting
+    and (from, to) == (line.adjustment.from, line.adjustment.to)
+    and view.verdict == line.worth.verdict
+    and (view.gain_ms, view.margin_ms) == (line.worth.gain_ms, line.worth.margin_ms)
+    and view.comparisons.size == line.comparisons.size
+    and every i, shown in view.comparisons {
+      Comparison { before, trial, after, estimate } = line.comparisons[i]
       (shown.runs[0], shown.runs[1], shown.runs[2]) == (before + 1, trial + 1, after + 1)
         and (shown.gain_ms, shown.margin_ms) == (estimate.gain_ms, estimate.margin_ms)
     }

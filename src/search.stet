@@ -1,6 +1,6 @@
 // Chooses whether to continue with a setting, reverse it or try another.
 import ./brief { Brief }
-import ./findings { Change, Findings }
+import ./findings { Line, Findings }
 import ./runs { Decision, Trial }
 import ./setup { Adjustment, Direction, Setting, Value }
 import ./chains
@@ -26,7 +26,7 @@ pub fn trials(brief: Brief, found: Findings) -> List<Trial> {
     open.push(Trial { decision, adjustment: Adjustment { setting: position, from, to } })
   }
 
-  latest = found.changes.last()?.adjustment.setting
+  latest = found.lines.last()?.adjustment.setting
   open.sorted_by(trial => {
     position = trial.adjustment.setting
     (is_long_shot(found, trial), latest != position, brief.settings[position].change_minutes)
@@ -35,13 +35,13 @@ pub fn trials(brief: Brief, found: Findings) -> List<Trial> {
 
 // An accepted change that isn't kept gets another try on the best setup, if it still applies there.
 fn unkept_gain(found: Findings, setting: Size) -> Adjustment? {
-  for at, change in found.changes {
-    if change.adjustment.setting == setting
-        and change.adjustment.from == found.best.setup[setting]
-        and change.worth.verdict is :accepted
+  for at, line in found.lines {
+    if line.adjustment.setting == setting
+        and line.adjustment.from == found.best.setup[setting]
+        and line.worth.verdict is :accepted
         and not found.is_kept(at)
-        and not any later in at + 1..found.changes.size { is_retry(later, change, found) } {
-      return change.adjustment
+        and not any later in at + 1..found.lines.size { is_retry(later, line, found) } {
+      return line.adjustment
     }
   }
 
@@ -49,40 +49,40 @@ fn unkept_gain(found: Findings, setting: Size) -> Adjustment? {
 }
 
 // One try is enough, so it still counts once the best setup has moved on from where it was made.
-fn is_retry(at: Size, change: Change, found: Findings) -> Bool {
-  later = found.changes[at]
-  later.adjustment == change.adjustment
+fn is_retry(at: Size, line: Line, found: Findings) -> Bool {
+  later = found.lines[at]
+  later.adjustment == line.adjustment
     and (later.baseline == found.best.setup
-      or (later.baseline != change.baseline and was_on_earlier_best(at, found)))
+      or (later.baseline != line.baseline and was_on_earlier_best(at, found)))
 }
 
 // A kept change leads to this line's baseline, or that's the starting setup and nothing was kept at
 // the time, since each acceptance on it had been overruled by a later rejection.
 fn was_on_earlier_best(at: Size, found: Findings) -> Bool {
-  (start, baseline) = (found.changes[0].baseline, found.changes[at].baseline)
-  found.best.links.any(link => found.changes[link].tried == baseline)
-    or (baseline == start and chains.best(start, found.changes[..at]).links.is_empty())
+  (start, baseline) = (found.lines[0].baseline, found.lines[at].baseline)
+  found.best.links.any(link => found.lines[link].tried == baseline)
+    or (baseline == start and chains.best(start, found.lines[..at]).links.is_empty())
 }
 
-// The changes that brought a setting to its value in the best setup, or that start from that value.
+// The lines that brought a setting to its value in the best setup, or that start from that value.
 // Any others would send the search off from a value that the car no longer has.
-fn history_of(found: Findings, setting: Size) -> List<Change> {
-  var history = List<Change>()
-  for at, change in found.changes {
-    if change.adjustment.setting == setting
-        and (change.adjustment.from == found.best.setup[setting] or found.is_kept(at)) {
-      history.push(change)
+fn history_of(found: Findings, setting: Size) -> List<Line> {
+  var history = List<Line>()
+  for at, line in found.lines {
+    if line.adjustment.setting == setting
+        and (line.adjustment.from == found.best.setup[setting] or found.is_kept(at)) {
+      history.push(line)
     }
   }
 
   history
 }
 
-// `history` is this setting's changes so far. Returns none if there's nothing more to learn.
+// `history` is this setting's lines so far. Returns none if there's nothing more to learn.
 fn next_move(
   setting: Setting,
   value: Value,
-  history: [Change],
+  history: [Line],
   min_gain_ms: Int,
 ) -> (Decision, Direction)? {
   has_room = setting.stepped(value, setting.try_first) is not none
@@ -95,7 +95,7 @@ fn next_move(
     :accepted => (:go_further, direction)
     :rejected | :inconclusive => {
       // The car has already been the other way, but a late mark may have left that undecided.
-      if history.last_where(change => change.adjustment != last.adjustment) is some(other) {
+      if history.last_where(line => line.adjustment != last.adjustment) is some(other) {
         is_open = other.worth.verdict is :undecided
         return if is_open { (:repeat, other.adjustment.direction()) } else { none }
       }
@@ -109,7 +109,7 @@ fn next_move(
 }
 
 fn is_long_shot(found: Findings, trial: Trial) -> Bool {
-  last = found.changes.last_where(change => change.adjustment == trial.adjustment) else return false
+  last = found.lines.last_where(line => line.adjustment == trial.adjustment) else return false
   last.worth.verdict is :undecided and last.worth.gain_ms < last.worth.margin_ms / 2
 }
 

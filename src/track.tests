@@ -87,10 +87,10 @@ test "on a changing track, the real gains are found and no loss is accepted" {
     day = track.play(length, refuel)
     found = findings_of(day)
     expect day.progress.car == found.best.setup
-    for change in found.changes {
-      true_gain_ms = true_loss_ms(change.baseline) - true_loss_ms(change.tried)
-      if change.worth.verdict is :accepted { expect true_gain_ms >= 0 }
-      error_ms += (change.worth.gain_ms - true_gain_ms).abs()
+    for line in found.lines {
+      true_gain_ms = true_loss_ms(line.baseline) - true_loss_ms(line.tried)
+      if line.worth.verdict is :accepted { expect true_gain_ms >= 0 }
+      error_ms += (line.worth.gain_ms - true_gain_ms).abs()
       changes += 1
     }
 
@@ -117,12 +117,12 @@ fn Day.drive_on_wearing_tires(edit self, wing_loss_ms: Int) {
 test "tires that fall off faster and faster don't get a slower wing accepted" {
   var day = wing_day()
   for _ in 0..5 { day.drive_on_wearing_tires(30) }
-  expect findings_of(day).changes.map(change => change.worth)
+  expect findings_of(day).lines.map(line => line.worth)
     == [Worth { gain_ms: 68, margin_ms: 38, verdict: :undecided }]
   expect day.step.aim()?.purpose == :trial and day.step.aim()?.trial.decision == :repeat
 
   for _ in 0..2 { day.drive_on_wearing_tires(30) }
-  expect findings_of(day).changes.map(change => change.worth)
+  expect findings_of(day).lines.map(line => line.worth)
     == [Worth { gain_ms: 68, margin_ms: 31, verdict: :inconclusive }]
   expect day.step == :finish(:all_tested) and day.progress.car == [5]
 }
@@ -132,9 +132,9 @@ test "the baseline run between two trials has to be 1 ms slower than the line be
   var day = wing_day()
   for _ in 0..5 { day.drive_on_wearing_tires(wing_loss_ms) }
   found = findings_of(day)
-  [change] = found.changes else panic("there's one change")
-  expect change.worth.gain_ms == gain_ms and found.is_kept(0) == is_kept
-  expect change.worth.verdict == if is_kept { :accepted } else { :undecided }
+  [line] = found.lines else panic("there's one line")
+  expect line.worth.gain_ms == gain_ms and found.is_kept(0) == is_kept
+  expect line.worth.verdict == if is_kept { :accepted } else { :undecided }
 }
 
 // The track's lap times for a day. They bend only one way, smoothly or in kinks, at random.
@@ -174,8 +174,8 @@ test "on a track that bends one way, a repeat gets a change accepted only if it'
     wing_gain_ms = rng.between(-100, 200)
     times_ms = bending_times_ms(edit rng)
     day = play_on_track(edit rng, times_ms, wing_gain_ms)
-    [change] = findings_of(day).changes else panic("there's one change")
-    if change.worth.verdict is :accepted and change.comparisons.size > 1 {
+    [line] = findings_of(day).lines else panic("there's one line")
+    if line.worth.verdict is :accepted and line.comparisons.size > 1 {
       expect wing_gain_ms > 0
       confirmed += 1
     }
@@ -227,9 +227,9 @@ test "on a steady day that refuels, each change gets its exact worth whatever is
       }
     }
 
-    for change in findings_of(day).changes {
-      expect change.worth.gain_ms == true_loss_ms(change.baseline) - true_loss_ms(change.tried)
-      expect change.worth.margin_ms == 0
+    for line in findings_of(day).lines {
+      expect line.worth.gain_ms == true_loss_ms(line.baseline) - true_loss_ms(line.tried)
+      expect line.worth.margin_ms == 0
       compared += 1
     }
   }
