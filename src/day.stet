@@ -5,6 +5,7 @@
 import error
 import server/store
 import ./brief { Brief, Criteria, Refuel }
+import ./day_v1 { DayV1 }
 import ./findings { Findings }
 import ./planner { Situation, Step }
 import ./runs { Laps, Run, max_pause, max_runs, untimed_laps }
@@ -26,8 +27,6 @@ pub type Day {
   pub readonly progress: Progress,
   pub readonly step_number: Int,
   pub readonly step: Step,
-  // what a refuel step asks for, if the day's figures have been changed since it was planned
-  standing_refuel: Refuel? = none,
 }
   // A proposed run always fits the whole laps of fuel and tire life that remain.
   claim if @step is :run(laps, _) {
@@ -38,8 +37,7 @@ pub type Day {
   claim if @step is :run(_, _) and @progress.brief.refuel is some(load) {
     @progress.supplies.fuel_ml == load.to_ml
   }
-  claim if @step is :refuel(_) { @progress.brief.refuel is not none }
-  claim if @standing_refuel is not none { @step is :refuel(_) }
+  claim if @step is :refuel(_, _) { @progress.brief.refuel is not none }
   // No setting is ever out of its range, or asked to be.
   claim if @step is :change(wanted, _) { @progress.brief.allows(wanted) }
   claim @progress.brief.allows(@progress.car)
@@ -65,25 +63,26 @@ pub type Day {
   }
   // A new refuel step asks for the day's own figures.
   claim every method {
-    if @step_number > old @step_number and @step is :refuel(_) {
-      @progress.brief.refuel == @planned_refuel()
+    if @step_number > old @step_number and @step is :refuel(load, _) {
+      @progress.brief.refuel == load
     }
   }
   // No run is ever lost or rewritten.
   claim every method { runs.are_kept(old @progress.runs, @progress.runs) }
 
-pub Day is store.Row
+pub Day is store.Row {
+  version = 2
+
+  fn upgrade(take saved: DayV1) -> Day {
+    Day { step: saved.current_step(), step_number: saved.step_number, progress: saved.progress }
+  }
+}
 
 pub fn Day.new(take brief: Brief, supplies: Supplies, now: Moment) -> Day {
-  claim if result.step is :refuel(_) { result.progress.brief.refuel == result.planned_refuel() }
+  claim if result.step is :refuel(load, _) { result.progress.brief.refuel == load }
 
   progress = Progress { car: brief.starting_setup(), brief, supplies }
   Day { step: progress.next_step(now), step_number: 1, progress }
-}
-
-// The figures that a refuel step was planned with.
-pub fn Day.planned_refuel(self) -> Refuel {
-  @standing_refuel else @progress.brief.refuel else panic("only a day with a load refuels")
 }
 
 pub fn Day.confirm_change(edit self, step_number: Int, now: Moment) {
@@ -106,13 +105,13 @@ pub fn Day.confirm_change(edit self, step_number: Int, now: Moment) {
 
 // Every run starts with the same load, so a refuel doesn't end the stint as a stop does.
 pub fn Day.confirm_refuel(edit self, step_number: Int, now: Moment) {
-  claim succeeds == (step_number == old @step_number and (old @step) is :refuel(_))
+  claim succeeds == (step_number == old @step_number and (old @step) is :refuel(_, _))
   claim if succeeds { @step_number == step_number + 1 } else { identical(self, old self) }
 
   // The car now has the load that was asked for, and the tires and the setup that it had.
   claim if succeeds {
-    @progress.supplies
-        == Supplies { ..old @progress.supplies, fuel_ml: (old self).planned_refuel().to_ml }
+    (old @step) is :refuel(load, _)
+      and @progress.supplies == Supplies { ..old @progress.supplies, fuel_ml: load.to_ml }
       and @progress
         == Progress { ..old @progress, supplies: @progress.supplies, stint: @progress.stint }
   }
@@ -126,9 +125,8 @@ pub fn Day.confirm_refuel(edit self, step_number: Int, now: Moment) {
   }
 
   @check_is_current(step_number)
-  if @step is not :refuel(_) { fail wrong_step() }
-  @progress.supplies.fuel_ml = @planned_refuel().to_ml
-  @standing_refuel = none
+  :refuel(load, _) = @step else fail wrong_step()
+  @progress.supplies.fuel_ml = load.to_ml
   @progress.end_stint_if_paused(now)
   @step = @progress.next_step(now)
   @step_number += 1
@@ -209,7 +207,6 @@ pub fn Day.record_stop(
   }
 
   @progress.supplies = supplies
-  @standing_refuel = none
   @progress.stint += 1
 
   // The mechanics may be halfway through a change, so the next step asks for it again.
@@ -285,7 +282,7 @@ pub fn Day.set_closing_time(edit self, closes_at: Moment, now: Moment) {
     stint: @progress.stint,
   }
 
-  claim if (old @step) is :change(_, _) | :refuel(_) | :run(_, _) {
+  claim if (old @step) is :change(_, _) | :refuel(_, _) | :run(_, _) {
     is_on_same_step(self, old self)
   }
 
@@ -312,7 +309,7 @@ pub fn Day.set_load(edit self, load: Refuel, now: Moment) {
     }
   }
 
-  claim if (old @step) is :change(_, _) | :refuel(_) | :run(_, _) {
+  claim if (old @step) is :change(_, _) | :refuel(_, _) | :run(_, _) {
     is_on_same_step(self, old self)
   }
 
@@ -345,8 +342,6 @@ pub fn Day.set_load(edit self, load: Refuel, now: Moment) {
     @progress.stint += 1
   }
 
-  // The mechanics may be halfway through a refuel, so its step mustn't come to mean another load.
-  if @step is :refuel(_) and @standing_refuel is none { @standing_refuel = previous }
   @progress.earlier_refuel_minutes.grow_to(@refuels_planned(), previous.minutes)
   @progress.brief.refuel = load
   @reconsider(now)
@@ -354,14 +349,14 @@ pub fn Day.set_load(edit self, load: Refuel, now: Moment) {
 
 // One for each run so far, and one for the next if that's been asked for or the car has its load.
 fn Day.refuels_planned(self) -> Size {
-  is_ahead = @step is :refuel(_) or not @progress.brief.needs_refuel(@progress.supplies)
+  is_ahead = @step is :refuel(_, _) or not @progress.brief.needs_refuel(@progress.supplies)
   @progress.runs.size + if is_ahead { 1 } else { 0 }
 }
 
 // Plans again on new facts. A change, a refuel or a run may be under way already, so those stand,
 // and the facts are taken into the step after them.
 fn Day.reconsider(edit self, now: Moment) {
-  if @step is :change(_, _) | :refuel(_) | :run(_, _) { return }
+  if @step is :change(_, _) | :refuel(_, _) | :run(_, _) { return }
   @progress.end_stint_if_paused(now)
   step = @progress.next_step(now)
 
@@ -493,7 +488,5 @@ spec fn listed_minutes(progress: Progress, run: Int) -> Int {
 }
 
 spec fn is_on_same_step(day: Day, other: Day) -> Bool {
-  day.step == other.step
-    and day.step_number == other.step_number
-    and (day.step is not :refuel(_) or day.planned_refuel() == other.planned_refuel())
+  day.step == other.step and day.step_number == other.step_number
 }

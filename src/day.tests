@@ -129,7 +129,7 @@ test "a comparison starts only if there's time for each refuel that's still to b
   expect refuel_day_closing_in(each(38m, 39m + 29s), 19_999).step == :finish(:out_of_time)
 
   var day = refuel_day_closing_in(each(39m + 30s, 41m), 19_999)
-  expect day.step is :refuel(_)
+  expect day.step is :refuel(_, _)
   day.confirm_refuel(1, now + 1ms)
   expect day.step is :run(5, _)
 }
@@ -160,7 +160,7 @@ test "a new load starts the comparison again, once the change that's under way i
   expect day.step == before.step and day.step_number == before.step_number
 
   make_changes(edit day)
-  expect day.step is :refuel(planner.Aim { purpose: :opening_baseline, .. })
+  expect day.step is :refuel(_, planner.Aim { purpose: :opening_baseline, .. })
   drive_evenly(edit day, [89_760, 89_790, 89_760])
   [line] = findings_of(day).lines else panic("there's one line")
   expect line.comparisons.map(it => it.before) == [runs_before] and line.worth.gain_ms == -30
@@ -200,12 +200,12 @@ test "a refuel that's under way keeps its figures, and is followed by one to the
   var day = refuel_day_closing_in(8h, 12_000)
   for load in [Refuel { to_ml: 30_000, minutes: 5 }, light_load] {
     day.set_load(load, now)
-    expect day.step_number == 1 and day.planned_refuel() == usual_load
+    expect day.step_number == 1 and day.step is :refuel(asked, _) and asked == usual_load
   }
 
   day.confirm_refuel(1, now)
   expect day.progress.supplies.fuel_ml == 20_000
-  expect day.step is :refuel(_) and day.planned_refuel() == light_load
+  expect day.step is :refuel(asked, _) and asked == light_load
   day.confirm_refuel(2, now)
   expect day.progress.supplies.fuel_ml == 12_000 and day.step is :run(6, _)
 }
@@ -214,7 +214,7 @@ test "a stop withdraws a refuel to the old load" {
   var day = refuel_day_closing_in(8h, 6_000)
   day.set_load(light_load, now)
   day.record_stop(1, day.progress.supplies, now)
-  expect day.step is :refuel(_) and day.planned_refuel() == light_load
+  expect day.step is :refuel(asked, _) and asked == light_load
 }
 
 test "the figures that a day already has change nothing, even if its plan is out of date" {
@@ -249,7 +249,7 @@ test "a day that's nearly full takes each run that it proposes, and ends on its 
   runs_left = each(3..=7)
   var day = day_of_spoiled_runs(500 - runs_left)
   for _ in 0..20 {
-    expect day.step is not :refuel(_) | :stop
+    expect day.step is not :refuel(_, _) | :stop
     is_trial = day.step.aim()?.purpose == :trial
     follow_step(edit day, laps: even_laps(if is_trial { 89_000 } else { 90_000 }))
   }

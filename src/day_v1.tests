@@ -62,7 +62,7 @@ test "a day that was saved on a refuel keeps that step's minutes, and has its ne
 
   drive_evenly(edit day, [89_700])
   day.confirm_change(5, now)
-  expect day.step_number == 6 and day.step is :refuel(_) and listed_time(day) == 5m
+  expect day.step_number == 6 and day.step is :refuel(_, _) and listed_time(day) == 5m
 }
 
 fn refueled_day() -> Day {

@@ -46,7 +46,7 @@ pub fn follow_step(
 ) {
   match copy day.step {
     :change(_, _) => day.confirm_change(day.step_number, at)
-    :refuel(_) => day.confirm_refuel(day.step_number, at)
+    :refuel(_, _) => day.confirm_refuel(day.step_number, at)
     :run(_, _) => day.record_run(day.step_number, laps, at)
     :stop => day.record_stop(day.step_number, supplies, at)
     :finish(_) => {}
@@ -57,7 +57,7 @@ pub fn follow_step(
 pub fn listed_time(day: Day) -> Duration {
   match day.step {
     :change(wanted, _) => 1m * day.progress.brief.change_minutes(day.progress.car, wanted)
-    :refuel(_) => 1m * day.planned_refuel().minutes
+    :refuel(load, _) => 1m * load.minutes
     else => 0m
   }
 }
@@ -70,7 +70,7 @@ pub fn make_changes(edit day: Day, at: Moment = now) {
 // Confirms any change and then any refuel, which is all that a run needs if its plan stands.
 pub fn prepare(edit day: Day, at: Moment = now) {
   if day.step is :change(_, _) { follow_step(edit day, at) }
-  if day.step is :refuel(_) { follow_step(edit day, at) }
+  if day.step is :refuel(_, _) { follow_step(edit day, at) }
 }
 
 // Prepares the car and does the proposed run. It fails if there isn't one by then.

@@ -581,7 +581,7 @@ test "trials that were once on different lines never share one, whatever is mark
 fn played_to_end(take day: Day) -> Day {
   day.set_closing_time(now + 8h, now)
   for _ in 0..300 {
-    expect day.step is not :refuel(_)
+    expect day.step is not :refuel(_, _)
     follow_step(edit day, laps: even_laps(90_000), supplies: plenty)
   }
 

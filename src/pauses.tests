@@ -100,7 +100,7 @@ test "a refuel is taken off a pause at the minutes that its step listed" {
   if changed_on == 3 { day.set_load(load, now) }
   day.confirm_change(3, now + 4m)
   if changed_on == 4 { day.set_load(load, now + 4m) }
-  expect day.planned_refuel().minutes == listed
+  expect day.step is :refuel(asked, _) and asked.minutes == listed
   day.confirm_refuel(4, now + 4m + 1m * listed)
   if changed_on == 5 { day.set_load(load, now + 4m + 1m * listed) }
   drive_evenly(edit day, [89_000], now + 44m + 1m * listed + if is_late { 31s } else { 30s })

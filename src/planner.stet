@@ -3,7 +3,7 @@
 // A comparison is three runs: baseline, trial, baseline. The planner starts one only if all of it
 // fits the fuel, the tires, the time and the runs that are left, and makes the runs shorter if that
 // helps. On a day that refuels, the fuel only has to last for one run at a time.
-import ./brief { Brief }
+import ./brief { Brief, Refuel }
 import ./runs { Run, Trial, max_runs, min_clean_laps, untimed_laps }
 import ./setup { Minutes, Setup }
 import ./supplies { Supplies }
@@ -18,10 +18,11 @@ pub data Aim { purpose: Purpose, trial: Trial }
 pub type Ending = all_tested | out_of_time | out_of_runs
 
 // A change with no aim puts the car back on the baseline, before a stop or at the end of the day.
+// A refuel keeps the figures that it was planned with, even if the day's are changed meanwhile.
 // A run's `laps` include its out lap and its in lap.
 pub type Step =
   | change(setup: Setup, aim: Aim?)
-  | refuel(Aim)
+  | refuel(load: Refuel, aim: Aim)
   | run(laps: Size, aim: Aim)
   | stop
   | finish(Ending)
@@ -29,7 +30,7 @@ pub type Step =
 pub fn Step.aim(self) -> Aim? {
   match self {
     :change(_, aim) => aim
-    :refuel(aim) | :run(_, aim) => aim
+    :refuel(_, aim) | :run(_, aim) => aim
     :stop | :finish(_) => none
   }
 }
@@ -66,8 +67,8 @@ pub fn next_step(now: Situation) -> Step {
   }
 
   // A refuel is never asked for in vain: there are tires, time and room for a run after it.
-  claim if result is :refuel(_) {
-    now.brief.refuel is some(load)
+  claim if result is :refuel(load, _) {
+    now.brief.refuel == load
       and now.supplies.fuel_ml != load.to_ml
       and now.supplies.tire_laps >= 5
       and 60_000 * load.minutes + 5 * now.brief.lap_ms <= now.ms_left
@@ -178,7 +179,8 @@ fn Situation.laps_in_time(self, setups: [Setup]) -> Int {
 
 fn Situation.go_out(self, setup: Setup, laps: Size, aim: Aim) -> Step {
   if @car != setup { return :change(setup, aim) }
-  if @brief.needs_refuel(@supplies) { :refuel(aim) } else { :run(laps, aim) }
+  if @brief.refuel is some(load) and @brief.needs_refuel(@supplies) { return :refuel(load, aim) }
+  :run(laps, aim)
 }
 
 fn Situation.after_restoring(self, baseline: Setup, take step: Step) -> Step {

@@ -133,7 +133,8 @@ fn action(day: Day) -> Action {
   // What the mechanics add, or drain if it's negative, brings the fuel on record to the load that
   // confirming the step will record.
   claim if result is :refuel(fueling) {
-    day.planned_refuel().to_ml == fueling.to_ml
+    day.step is :refuel(load, _)
+      and load.to_ml == fueling.to_ml
       and day.progress.supplies.fuel_ml + fueling.add_ml == fueling.to_ml
   }
 
@@ -152,10 +153,8 @@ fn action(day: Day) -> Action {
       adjustments: setup.adjustments(car, wanted).map(it => views.named_adjustment(brief, it)),
       minutes: brief.change_minutes(car, wanted),
     })
-    :refuel(_) => {
-      Refuel { to_ml, minutes } = day.planned_refuel()
+    :refuel(Refuel { to_ml, minutes }, _) =>
       :refuel(Fueling { to_ml, add_ml: to_ml - supplies.fuel_ml, minutes })
-    }
     :run(laps, _) => :run(Outing { laps, timed_laps: laps - untimed_laps })
     :stop => :stop(Needs {
       min_fuel_ml: if brief.refuel is none {

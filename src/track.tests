@@ -63,13 +63,13 @@ fn Track.play(edit self, length: Duration, refuel: Refuel?) -> Day {
     step = copy day.step
     @now += if step is :stop { 5m } else { listed_time(day) }
     if step is :stop { @laps_since_stop = 0 }
-    if step is :stop | :refuel(_) { @laps_since_refuel = 0 }
+    if step is :stop | :refuel(_, _) { @laps_since_refuel = 0 }
     laps: Laps = if step is :run(count, _) { @run(count, day.progress.car) } else { [] }
     expect @laps_since_refuel <= tank_laps and @laps_since_stop <= 60
     follow_step(edit day, @now, laps)
 
     // No refuel is made in vain.
-    if step is :refuel(aim) { expect day.step is :run(_, _) and day.step.aim() == aim }
+    if step is :refuel(_, aim) { expect day.step is :run(_, _) and day.step.aim() == aim }
   }
 
   day

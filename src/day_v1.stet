@@ -1,0 +1,58 @@
+// A day as the store saved it before its second version. `Day.upgrade` converts one as it's read,
+// so these types have to stay as they are for as long as any data or backup may have such a day.
+import server/store
+import ./brief { Refuel }
+import ./day { Progress }
+import ./planner { Aim, Ending, Step }
+import ./runs
+import ./setup { Setup }
+
+pub type DayV1 {
+  pub readonly progress: Progress,
+  pub readonly step_number: Int,
+  step: StepV1,
+  // what a refuel step asks for, if the day's figures have been changed since it was planned
+  standing_refuel: Refuel? = none,
+}
+  // These are tested as a day is read, and Day's own claims follow from them.
+  claim if @step is :run(laps, _) {
+    laps * @progress.brief.fuel_per_lap_ml <= @progress.supplies.fuel_ml
+      and laps <= @progress.supplies.tire_laps
+  }
+  claim if @step is :run(_, _) and @progress.brief.refuel is some(load) {
+    @progress.supplies.fuel_ml == load.to_ml
+  }
+  claim if @step is :refuel(_) { @progress.brief.refuel is not none }
+  claim if @standing_refuel is not none { @step is :refuel(_) }
+  claim if @step is :change(wanted, _) { @progress.brief.allows(wanted) }
+  claim @progress.brief.allows(@progress.car)
+  claim every run in @progress.runs { @progress.brief.allows(run.setup) }
+  claim if @step is :run(_, aim) and aim.purpose is :trial {
+    aim.trial.adjustment.ends_at(@progress.car)
+  }
+  claim runs.are_as_named(@progress.runs)
+  claim runs.are_in_order(@progress.runs)
+  claim every run in @progress.runs { run.stint <= @progress.stint }
+
+pub DayV1 is store.Row
+
+type StepV1 =
+  | change(setup: Setup, aim: Aim?)
+  | refuel(Aim)
+  | run(laps: Size, aim: Aim)
+  | stop
+  | finish(Ending)
+
+pub fn DayV1.current_step(self) -> Step {
+  match @step {
+    :change(setup, aim) => :change(setup, aim)
+    :refuel(aim) => {
+      load =
+        @standing_refuel else @progress.brief.refuel else panic("only a day with a load refuels")
+      :refuel(load, aim)
+    }
+    :run(laps, aim) => :run(laps, aim)
+    :stop => :stop
+    :finish(ending) => :finish(ending)
+  }
+}
