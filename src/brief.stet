@@ -55,19 +55,18 @@ pub fn Brief.needs_refuel(self, supplies: Supplies) -> Bool {
 
 pub fn Brief.refuel_minutes(self) -> Minutes { @refuel?.minutes else 0 }
 
-// All that it takes to judge runs. The refuel's figures may have changed since a run, so those of
-// the brief aren't part of it.
+// All that it takes to judge runs. It leaves out what can be changed during the day, so a new load
+// or closing time can't alter a finding.
 pub data Criteria {
   min_gain_ms: MinGainMs,
   at_like_fuel: Bool,
   lap_ms: LapMs,
   change_minutes: List<Minutes>,  // of each setting
-  refuel_minutes: List<Minutes>,  // before each run
 }
 
-pub fn Brief.criteria(self, refuel_minutes: [Minutes]) -> Criteria {
+pub fn Brief.criteria(self) -> Criteria {
   claim result.min_gain_ms == @min_gain_ms and result.at_like_fuel == (@refuel is not none)
-  claim result.lap_ms == @lap_ms and result.refuel_minutes == refuel_minutes
+  claim result.lap_ms == @lap_ms
   claim result.change_minutes == @settings.map(setting => setting.change_minutes)
 
   Criteria {
@@ -75,6 +74,5 @@ pub fn Brief.criteria(self, refuel_minutes: [Minutes]) -> Criteria {
     at_like_fuel: @refuel is not none,
     lap_ms: @lap_ms,
     change_minutes: @settings.map(setting => setting.change_minutes),
-    refuel_minutes,
   }
 }

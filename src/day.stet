@@ -4,8 +4,8 @@
 // refused, and can't be taken for the next one.
 import error
 import server/store
-import ./brief { Brief, Criteria, Refuel }
-import ./day_v1 { DayV1 }
+import ./brief { Brief, Refuel }
+import ./day_v1 { DayV1, ProgressV1 }
 import ./findings { Findings }
 import ./planner { Situation, Step }
 import ./runs { Laps, Run, max_pause, max_runs, untimed_laps }
@@ -18,9 +18,13 @@ pub data Progress {
   car: Setup,  // as the mechanics last confirmed it
   stint: Size = 0,
   runs: List<Run> = [],
-  // The minutes of each run's refuel, up to when the figures last changed. The rest have the
-  // brief's.
-  earlier_refuel_minutes: List<Minutes> = [],
+  refuel_minutes: Minutes = 0,  // what the step listed for the next run's refuel, once that's made
+}
+
+pub Progress is store.Row {
+  version = 2
+
+  fn upgrade(take saved: ProgressV1) -> Progress { saved.upgraded() }
 }
 
 pub type Day {
@@ -112,8 +116,12 @@ pub fn Day.confirm_refuel(edit self, step_number: Int, now: Moment) {
   claim if succeeds {
     (old @step) is :refuel(load, _)
       and @progress.supplies == Supplies { ..old @progress.supplies, fuel_ml: load.to_ml }
-      and @progress
-        == Progress { ..old @progress, supplies: @progress.supplies, stint: @progress.stint }
+      and @progress == Progress {
+        ..old @progress,
+        supplies: @progress.supplies,
+        refuel_minutes: load.minutes,
+        stint: @progress.stint,
+      }
   }
 
   // After a usable run, it ends the stint just if there has been a long pause besides.
@@ -127,6 +135,7 @@ pub fn Day.confirm_refuel(edit self, step_number: Int, now: Moment) {
   @check_is_current(step_number)
   :refuel(load, _) = @step else fail wrong_step()
   @progress.supplies.fuel_ml = load.to_ml
+  @progress.refuel_minutes = load.minutes
   @progress.end_stint_if_paused(now)
   @step = @progress.next_step(now)
   @step_number += 1
@@ -152,6 +161,12 @@ pub fn Day.record_run(edit self, step_number: Int, take laps: Laps, now: Moment)
       and run.ended_at == now
       and (old @step) is :run(_, aim)
       and run.trial == if aim.purpose is :trial { some(aim.trial) } else { none }
+  }
+
+  // Its refuel counts for it, and for no later run.
+  claim if succeeds {
+    @progress.runs.last()?.refuel_minutes == old @progress.refuel_minutes
+      and @progress.refuel_minutes == 0
   }
 
   // A long pause since the run before it ends that run's stint.
@@ -233,22 +248,21 @@ pub fn Day.mark_lap(edit self, run_number: Int, lap_number: Int, obstructed: Boo
 
   // It breaks up no comparison whose three runs are still usable. So it removes a change from the
   // report only by spoiling one of its runs, or by leaving no acceptance under it.
-  claim findings.stay_comparable((old @progress).criteria(), old @progress.runs, @progress.runs)
+  claim findings.stay_comparable(
+    (old @progress.brief).criteria(),
+    old @progress.runs,
+    @progress.runs,
+  )
   claim if (old @progress).review() returns was and @progress.review() returns found {
     findings.stay_listed(was, found, @progress.brief.starting_setup(), @progress.runs)
   } by {
-    findings.comparable_stay_listed(
-      @progress.brief,
-      old @progress.runs,
-      @progress.runs,
-      @progress.refuel_minutes(),
-    )
+    findings.comparable_stay_listed(@progress.brief, old @progress.runs, @progress.runs)
   }
 
   // Marking a trial neither makes nor breaks a comparison of any other change.
   claim if succeeds and (old @progress.runs)[run_number - 1].trial is not none {
     findings.spares_others(
-      (old @progress).criteria(),
+      (old @progress.brief).criteria(),
       old @progress.runs,
       @progress.runs,
       run_number - 1,
@@ -263,7 +277,7 @@ pub fn Day.mark_lap(edit self, run_number: Int, lap_number: Int, obstructed: Boo
   lap_count = @progress.runs[run_number - 1].laps.size
   if not (1 <= lap_number <= lap_count) { fail error.not_found("there's no such lap") }
 
-  findings.settle_lines(@progress.criteria(), edit @progress.runs)
+  findings.settle_lines(@progress.brief.criteria(), edit @progress.runs)
   is_last = run_number == @progress.runs.size
   edit run = @progress.runs[run_number - 1]
   if not run.is_usable() { run.was_spoiled = true }
@@ -299,12 +313,12 @@ pub fn Day.set_load(edit self, load: Refuel, now: Moment) {
       and (load.to_ml == was.to_ml or (old @step) is not :run(_, _)))
   claim if fails or (old @progress.brief.refuel) == load { identical(self, old self) }
 
-  // The runs, the car and its supplies are left alone, and so is any work that's under way.
+  // The runs, the car and its supplies are left alone, and so is any work that's under way. So the
+  // refuels that have been made or asked for keep their minutes, and no pause is hidden or made up.
   claim if succeeds {
     @progress == Progress {
       ..old @progress,
       brief: Brief { ..old @progress.brief, refuel: load },
-      earlier_refuel_minutes: @progress.earlier_refuel_minutes,
       stint: @progress.stint,
     }
   }
@@ -316,12 +330,6 @@ pub fn Day.set_load(edit self, load: Refuel, now: Moment) {
   // The report has the same findings as before.
   claim if (old @progress).review() returns was and @progress.review() returns found {
     found == was
-  }
-
-  // The refuels that have been made or asked for keep their minutes, so no pause is hidden or made
-  // up.
-  claim every run in 0..(old self).refuels_planned() {
-    listed_minutes(@progress, run) == listed_minutes(old @progress, run)
   }
 
   // Any other step moves on just if another takes its place.
@@ -342,15 +350,8 @@ pub fn Day.set_load(edit self, load: Refuel, now: Moment) {
     @progress.stint += 1
   }
 
-  @progress.earlier_refuel_minutes.grow_to(@refuels_planned(), previous.minutes)
   @progress.brief.refuel = load
   @reconsider(now)
-}
-
-// One for each run so far, and one for the next if that's been asked for or the car has its load.
-fn Day.refuels_planned(self) -> Size {
-  is_ahead = @step is :refuel(_, _) or not @progress.brief.needs_refuel(@progress.supplies)
-  @progress.runs.size + if is_ahead { 1 } else { 0 }
 }
 
 // Plans again on new facts. A change, a refuel or a run may be under way already, so those stand,
@@ -393,7 +394,10 @@ fn Progress.add_run(edit self, trial: runs.Trial?, take laps: Laps, now: Moment)
     out_lap: @laps_driven(),
     laps,
     ended_at: now,
+    refuel_minutes: @refuel_minutes,
   })
+
+  @refuel_minutes = 0
 }
 
 fn Progress.laps_driven(self) -> Size { @runs.last()?.laps_driven_by_end() else 0 }
@@ -415,32 +419,13 @@ fn Progress.has_paused_since(self, at: Size, now: Moment, new_laps: Size) -> Boo
 
   run = @runs[at]
   laps = @laps_driven() - run.laps_driven_by_end() + new_laps
-
-  // With no stop since, each later run had a refuel, and the car has its load only by one more.
-  var minutes = @brief.change_minutes(run.setup, @car)
-  for later in at + 1..@runs.size { minutes += @refuel_minutes_before(later) }
-  if not @brief.needs_refuel(@supplies) { minutes += @refuel_minutes_before(@runs.size) }
+  refueling = @runs[at + 1..].sum(later => later.refuel_minutes) + @refuel_minutes
+  minutes = @brief.change_minutes(run.setup, @car) + refueling
   busy = 1m * minutes + Duration.from_ms(@brief.lap_ms) * laps
   now - run.ended_at > busy + max_pause
 }
 
-fn Progress.refuel_minutes_before(self, run: Size) -> Minutes {
-  load = @brief.refuel else return 0
-  @earlier_refuel_minutes.get(run) else load.minutes
-}
-
-pub fn Progress.refuel_minutes(self) -> List<Minutes> {
-  claim result.size == @runs.size
-  claim every run, minutes in result {
-    minutes == if @brief.refuel is none { 0 } else { listed_minutes(self, run) }
-  }
-
-  List.filled_by(@runs.size, run => @refuel_minutes_before(run))
-}
-
-fn Progress.criteria(self) -> Criteria { @brief.criteria(@refuel_minutes()) }
-
-pub fn Progress.review(self) -> Findings { findings.review(@brief, @runs, @refuel_minutes()) }
+pub fn Progress.review(self) -> Findings { findings.review(@brief, @runs) }
 
 fn Progress.next_step(self, now: Moment) -> Step {
   // The planner's promises are about this day's own supplies, runs and car.
@@ -458,7 +443,6 @@ fn Progress.next_step(self, now: Moment) -> Step {
   planner.next_step(Situation {
     brief: @brief,
     runs: @runs,
-    refuel_minutes: @refuel_minutes(),
     stint: @stint,
     car: @car,
     supplies: @supplies,
@@ -469,22 +453,11 @@ fn Progress.next_step(self, now: Moment) -> Step {
 // ## What the claims mean
 
 // Whether over 30 minutes have passed since a run, apart from some laps, the change to the car's
-// setup, and the refuel if the car has its load.
+// setup, and any refuel that has been made for the next run.
 spec fn is_long_pause(progress: Progress, since: Run, laps: Int, now: Moment) -> Bool {
-  Progress { brief, car, supplies, .. } = progress
-  refueling = if brief.refuel is some(load) and supplies.fuel_ml == load.to_ml {
-    listed_minutes(progress, progress.runs.size)
-  } else {
-    0
-  }
-
-  busy_ms = 60_000 * (brief.change_minutes(since.setup, car) + refueling) + brief.lap_ms * laps
+  Progress { brief, car, refuel_minutes, .. } = progress
+  busy_ms = 60_000 * (brief.change_minutes(since.setup, car) + refuel_minutes) + brief.lap_ms * laps
   (now - since.ended_at).micros() > 1_000 * (busy_ms + 30 * 60_000)
-}
-
-// The minutes of the refuel before the run at that position.
-spec fn listed_minutes(progress: Progress, run: Int) -> Int {
-  progress.earlier_refuel_minutes.get(run) else progress.brief.refuel?.minutes else 0
 }
 
 spec fn is_on_same_step(day: Day, other: Day) -> Bool {

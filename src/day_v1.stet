@@ -1,11 +1,12 @@
 // A day as the store saved it before its second version. `Day.upgrade` converts one as it's read,
 // so these types have to stay as they are for as long as any data or backup may have such a day.
 import server/store
-import ./brief { Refuel }
+import ./brief { Brief, Refuel }
 import ./day { Progress }
 import ./planner { Aim, Ending, Step }
-import ./runs
-import ./setup { Setup }
+import ./runs { Run }
+import ./setup { Minutes, Setup }
+import ./supplies { Supplies }
 
 pub type DayV1 {
   pub readonly progress: Progress,
@@ -55,4 +56,39 @@ pub fn DayV1.current_step(self) -> Step {
     :stop => :stop
     :finish(ending) => :finish(ending)
   }
+}
+
+pub data ProgressV1 {
+  brief: Brief,
+  supplies: Supplies,
+  car: Setup,
+  stint: Size = 0,
+  runs: List<Run> = [],
+  // The minutes of each run's refuel, up to when the figures last changed. The rest have the
+  // brief's.
+  earlier_refuel_minutes: List<Minutes> = [],
+}
+
+pub ProgressV1 is store.Row
+
+pub fn ProgressV1.upgraded(self) -> Progress {
+  // The car may have started the day with its load, and no pause has a refuel before the first run.
+  var listed = copy @runs
+  for at in 1..listed.size { listed[at].refuel_minutes = @minutes_before(at) }
+
+  // The car has its load again only if the next run's refuel has been made.
+  refuel_minutes = if @brief.needs_refuel(@supplies) { 0 } else { @minutes_before(@runs.size) }
+  Progress {
+    brief: @brief,
+    supplies: @supplies,
+    car: @car,
+    stint: @stint,
+    runs: listed,
+    refuel_minutes,
+  }
+}
+
+fn ProgressV1.minutes_before(self, run: Size) -> Minutes {
+  load = @brief.refuel else return 0
+  @earlier_refuel_minutes.get(run) else load.minutes
 }

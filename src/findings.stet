@@ -6,7 +6,7 @@ import ./brief { Brief, Criteria }
 import ./chains { Chain }
 import ./drift { Estimate }
 import ./runs { Run, are_as_named, max_pause }
-import ./setup { Adjustment, Minutes, Setup }
+import ./setup { Adjustment, Setup }
 import ./verdict { Worth }
 import ./like_fuel
 
@@ -40,16 +40,15 @@ pub data Findings { lines: List<Line>, best: Chain }
 // The kept lines are those that lead to the best setup.
 pub fn Findings.is_kept(self, at: Size) -> Bool { @best.links.has(at) }
 
-// `refuel_minutes` has the listed minutes of the refuel before each run.
-pub fn review(brief: Brief, runs: [Run], refuel_minutes: [Minutes]) -> Findings {
+pub fn review(brief: Brief, runs: [Run]) -> Findings {
   // Every change was compared with baseline runs on both sides of it, and judged on just that.
-  claim every line in result.lines { is_supported(line, runs, brief.criteria(refuel_minutes)) }
+  claim every line in result.lines { is_supported(line, runs, brief.criteria()) }
 
   // No trial is compared with a baseline run that's over 30 idle minutes from it.
   claim every line in result.lines, comparison in line.comparisons {
     Comparison { before, trial, after, .. } = comparison
-    is_soon_after(brief.criteria(refuel_minutes), runs, before, trial, trial)
-      and is_soon_after(brief.criteria(refuel_minutes), runs, trial, after, trial)
+    is_soon_after(brief.criteria(), runs, before, trial, trial)
+      and is_soon_after(brief.criteria(), runs, trial, after, trial)
   }
 
   // An accepted line has no comparison that found its change no faster. Another line of it may.
@@ -60,12 +59,12 @@ pub fn review(brief: Brief, runs: [Run], refuel_minutes: [Minutes]) -> Findings 
   // Where the track changed steadily, and on a day that refuels the fuel did too, a comparison
   // gives the change's exact worth. So there, no line accepts a change that isn't really faster.
   claim every line in result.lines, comparison in line.comparisons {
-    is_exact(comparison, runs, brief.criteria(refuel_minutes))
+    is_exact(comparison, runs, brief.criteria())
   }
 
   // Every trial with baseline runs on both sides is listed, if an acceptance led to its baseline.
   claim every before: Size, trial: Size, after: Size {
-    if is_comparable(brief.criteria(refuel_minutes), runs, before, trial, after)
+    if is_comparable(brief.criteria(), runs, before, trial, after)
         and was_reached(runs[after].setup, trial, brief.starting_setup(), result.lines) {
       any line in result.lines { has_trial(line.comparisons, runs, trial, after) }
     }
@@ -102,7 +101,7 @@ pub fn review(brief: Brief, runs: [Run], refuel_minutes: [Minutes]) -> Findings 
     or any run in runs { run.setup == result.best.setup }
 
   start = brief.starting_setup()
-  lines = standing(start, judged(brief.criteria(refuel_minutes), runs))
+  lines = standing(start, judged(brief.criteria(), runs))
   Findings { best: chains.best(start, lines), lines: lines }
 }
 
@@ -328,7 +327,8 @@ fn is_near(criteria: Criteria, runs: [Run], trial: Size, at: Size) -> Bool {
 
   (first, last) = (min(trial, at), max(trial, at))
   setting = runs[trial].trial?.adjustment.setting else panic("it's a trial")
-  minutes = criteria.change_minutes[setting] + criteria.refuel_minutes[first + 1..last + 1].sum()
+  minutes =
+    criteria.change_minutes[setting] + runs[first + 1..last + 1].sum(run => run.refuel_minutes)
   laps: Size = runs[last].laps_driven_by_end() - runs[first].laps_driven_by_end()
   busy = 1m * minutes + Duration.from_ms(criteria.lap_ms) * laps
   runs[last].ended_at - runs[first].ended_at <= busy + max_pause
@@ -371,11 +371,11 @@ spec fn is_beside(criteria: Criteria, runs: [Run], trial: Size, side: Side, at: 
 // At most 30 minutes passed between two runs, apart from the trial's change, and the refuels and
 // the laps that followed the first.
 spec fn is_soon_after(criteria: Criteria, runs: [Run], first: Int, last: Int, trial: Int) -> Bool {
-  if not (0 <= first <= last < min(runs.size, criteria.refuel_minutes.size)) { return false }
+  if not (0 <= first <= last < runs.size) { return false }
   (one, other) = (runs[first], runs[last])
   setting = runs.get(trial)?.trial?.adjustment.setting else return false
   changing = criteria.change_minutes.get(setting) else return false
-  refueling = criteria.refuel_minutes[first + 1..last + 1].sum()
+  refueling = runs[first + 1..last + 1].sum(run => run.refuel_minutes)
   laps = other.out_lap + other.laps.size - (one.out_lap + one.laps.size)
   busy_ms = 60_000 * (changing + refueling) + criteria.lap_ms * laps
   (other.ended_at - one.ended_at).micros() <= 1_000 * (busy_ms + 30 * 60_000)
@@ -571,25 +571,18 @@ spec fn are_usable(runs: [Run], before: Size, trial: Size, after: Size) -> Bool 
     and has_enough_laps(runs[after])
 }
 
-pub proof fn comparable_stay_listed(
-  brief: Brief,
-  earlier: [Run],
-  runs: [Run],
-  refuel_minutes: [Minutes],
-) {
-  require stay_comparable(brief.criteria(refuel_minutes), earlier, runs)
+pub proof fn comparable_stay_listed(brief: Brief, earlier: [Run], runs: [Run]) {
+  require stay_comparable(brief.criteria(), earlier, runs)
   require earlier.size == runs.size and every at, run in earlier { runs[at].setup == run.setup }
-  claim if review(brief, earlier, refuel_minutes) returns was
-      and review(brief, runs, refuel_minutes) returns found {
+  claim if review(brief, earlier) returns was and review(brief, runs) returns found {
     stay_listed(was, found, brief.starting_setup(), runs)
   }
 
-  if review(brief, earlier, refuel_minutes) returns was
-      and review(brief, runs, refuel_minutes) returns found {
+  if review(brief, earlier) returns was and review(brief, runs) returns found {
     prove every line in was.lines, comparison in line.comparisons {
       Comparison { before, trial, after, .. } = comparison
       if are_usable(runs, before, trial, after) {
-        is_comparable(brief.criteria(refuel_minutes), runs, before, trial, after)
+        is_comparable(brief.criteria(), runs, before, trial, after)
           and runs[after].setup == line.baseline
           and runs[trial].setup == line.tried
       }

@@ -4,7 +4,7 @@ const start: Setup = [5, -3]
 const more_wing = Adjustment { setting: 0, from: 5, to: 6 }
 const less_camber = Adjustment { setting: 1, from: -3, to: -2.75 }
 
-fn findings_of(log: RunLog) -> Findings { review(sample_brief(), log.runs, log.refuel_minutes()) }
+fn findings_of(log: RunLog) -> Findings { review(sample_brief(), log.runs) }
 
 test "a faster trial isn't accepted until a baseline run follows it" {
   var log = RunLog {}
@@ -147,7 +147,7 @@ fn trials_of(log: RunLog) -> List<List<Size>> {
 // Spoils runs as marks do, with the lines settled before each.
 fn RunLog.settle_and_spoil(edit self, spoiled: [Size]) {
   for run in spoiled {
-    settle_lines(sample_brief().criteria(@refuel_minutes()), edit @runs)
+    settle_lines(sample_brief().criteria(), edit @runs)
     @spoil(run)
   }
 }

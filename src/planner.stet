@@ -5,7 +5,7 @@
 // helps. On a day that refuels, the fuel only has to last for one run at a time.
 import ./brief { Brief, Refuel }
 import ./runs { Run, Trial, max_runs, min_clean_laps, untimed_laps }
-import ./setup { Minutes, Setup }
+import ./setup { Setup }
 import ./supplies { Supplies }
 import ./findings
 import ./search
@@ -38,7 +38,6 @@ pub fn Step.aim(self) -> Aim? {
 pub data Situation {
   brief: read Brief,
   runs: [Run],
-  refuel_minutes: [Minutes],  // before each of them
   stint: Size,
   car: read Setup,
   supplies: Supplies,
@@ -90,10 +89,10 @@ pub fn next_step(now: Situation) -> Step {
 
   // Baseline runs are on the best setup, and so is the car when the day is finished.
   claim if result is :finish(_) or (result is :run(_, aim) and aim.purpose is not :trial) {
-    now.car == findings.review(now.brief, now.runs, now.refuel_minutes).best.setup
+    now.car == findings.review(now.brief, now.runs).best.setup
   }
 
-  found = findings.review(now.brief, now.runs, now.refuel_minutes)
+  found = findings.review(now.brief, now.runs)
   baseline = found.best.setup
   latest = now.runs.find_last_where(run => run.stint == now.stint and run.is_usable())
 
@@ -134,7 +133,7 @@ fn Situation.open_trial(self, at: Size, baseline: Setup) -> Trial? {
   run = @runs[at]
   trial = try run.trial
   is_current = run.baseline() == baseline and can_pass_over(@runs[at + 1..], trial, run.setup)
-  opening = findings.nearest_baseline(@brief.criteria(@refuel_minutes), @runs, at, :before)
+  opening = findings.nearest_baseline(@brief.criteria(), @runs, at, :before)
   if is_current and opening is not none { trial } else { none }
 }
 

@@ -19,7 +19,6 @@ fn plan(
   next_step(Situation {
     brief,
     runs: log.runs,
-    refuel_minutes: log.refuel_minutes(),
     stint: log.stint,
     car,
     supplies,

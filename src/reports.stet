@@ -36,11 +36,7 @@ fn show_report(caller: SignedIn<Text>, request: Request, id: Str) -> Report {
 }
 
 fn report(day: Day) -> Report {
-  claim shows(
-    result,
-    findings.review(day.progress.brief, day.progress.runs, day.progress.refuel_minutes()),
-    day.progress.brief,
-  )
+  claim shows(result, findings.review(day.progress.brief, day.progress.runs), day.progress.brief)
 
   brief = day.progress.brief
   found = day.progress.review()

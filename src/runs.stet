@@ -3,7 +3,7 @@ import json { Json }
 import ./brief { LapMs }
 import ./drift { CleanLap }
 import ./like_fuel { Outing }
-import ./setup { Adjustment, Setup }
+import ./setup { Adjustment, Minutes, Setup }
 
 // Every run has an out lap and an in lap, which use fuel and tires but aren't timed.
 pub const untimed_laps = 2
@@ -37,6 +37,7 @@ pub data Run {
   out_lap: Size,  // how many laps the car had driven that day before this run
   laps: Laps,     // the timed ones
   ended_at: Moment,
+  refuel_minutes: Minutes = 0,  // what the step listed for the refuel before it
 
   // A late mark sets these first, so that it can't undo comparisons that it has nothing to do with.
   was_spoiled: Bool = false,
@@ -125,6 +126,7 @@ fn Run.is_kept_as(self, later: Run) -> Bool {
     out_lap,
     laps,
     ended_at,
+    refuel_minutes,
     was_spoiled: _,
     spoiled_late: _,
     starts_line: _,
@@ -132,6 +134,7 @@ fn Run.is_kept_as(self, later: Run) -> Bool {
 
   @setup == setup
     and (@trial, @stint, @out_lap, @ended_at) == (trial, stint, out_lap, ended_at)
+    and @refuel_minutes == refuel_minutes
     and @laps.size == laps.size
     and every i, lap in @laps { lap.time_ms == laps[i].time_ms }
 }

@@ -72,8 +72,6 @@ pub fn RunLog.compare(edit self, baseline: Setup, adjustment: Adjustment, gain_m
   @baseline(baseline, 90_000)
 }
 
-pub fn RunLog.refuel_minutes(self) -> List<setup.Minutes> { List.filled(@runs.size, 0) }
-
 // Marks every lap of a run as obstructed.
 pub fn RunLog.spoil(edit self, run: Size) {
   for i in 0..@runs[run].laps.size { @runs[run].laps[i].obstructed = true }

@@ -16,7 +16,7 @@ fn trials_after(results: [(Value, Value, Int)], brief: Brief = sample_brief()) -
     log.compare([from, -3], Adjustment { setting: 0, from, to }, gain_ms)
   }
 
-  trials(brief, findings.review(brief, log.runs, log.refuel_minutes()))
+  trials(brief, findings.review(brief, log.runs))
 }
 
 test "the quickest setting to change goes first" {
@@ -71,7 +71,7 @@ test "a setting stays in its range" {
 // ## After a late mark, when two accepted changes share a baseline
 
 fn trials_of(log: RunLog) -> List<Trial> {
-  trials(sample_brief(), findings.review(sample_brief(), log.runs, log.refuel_minutes()))
+  trials(sample_brief(), findings.review(sample_brief(), log.runs))
 }
 
 fn RunLog.move_wing(edit self, baseline: setup.Setup, to: Value, gain_ms: Int) {
