@@ -7,8 +7,9 @@ import server/store
 import ./brief { Brief, Refuel }
 import ./day_v1 { DayV1, ProgressV1 }
 import ./findings { Findings }
+import ./pauses { OtherWork }
 import ./planner { Situation, Step }
-import ./runs { Laps, Run, max_pause, max_runs, untimed_laps }
+import ./runs { Laps, Run, max_runs, untimed_laps }
 import ./setup { Minutes, Setup }
 import ./supplies { Supplies }
 
@@ -391,7 +392,7 @@ fn Progress.add_run(edit self, trial: runs.Trial?, take laps: Laps, now: Moment)
     setup: @car,
     trial,
     stint: @stint,
-    out_lap: @laps_driven(),
+    out_lap: @runs.last()?.laps_driven_by_end() else 0,
     laps,
     ended_at: now,
     refuel_minutes: @refuel_minutes,
@@ -399,8 +400,6 @@ fn Progress.add_run(edit self, trial: runs.Trial?, take laps: Laps, now: Moment)
 
   @refuel_minutes = 0
 }
-
-fn Progress.laps_driven(self) -> Size { @runs.last()?.laps_driven_by_end() else 0 }
 
 // Idle time adds up from the stint's last usable run. It's also measured from the last run of all,
 // since a spoiled run can be restored later on.
@@ -413,16 +412,12 @@ fn Progress.end_stint_if_paused(edit self, now: Moment, new_laps: Size = 0) {
   }
 }
 
-// A pause is time that changes, refuels and laps don't account for. The run is in this stint.
+// The run is in this stint, and the `new_laps` are those of a run that isn't recorded yet.
 fn Progress.has_paused_since(self, at: Size, now: Moment, new_laps: Size) -> Bool {
   claim if at + 1 == @runs.size { result == is_long_pause(self, @runs[at], new_laps, now) }
 
-  run = @runs[at]
-  laps = @laps_driven() - run.laps_driven_by_end() + new_laps
-  refueling = @runs[at + 1..].sum(later => later.refuel_minutes) + @refuel_minutes
-  minutes = @brief.change_minutes(run.setup, @car) + refueling
-  busy = 1m * minutes + Duration.from_ms(@brief.lap_ms) * laps
-  now - run.ended_at > busy + max_pause
+  minutes = @brief.change_minutes(@runs[at].setup, @car) + @refuel_minutes
+  pauses.is_long(@runs[at..], now, OtherWork { minutes, laps: new_laps }, @brief.lap_ms)
 }
 
 pub fn Progress.review(self) -> Findings { findings.review(@brief, @runs) }

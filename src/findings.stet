@@ -5,7 +5,8 @@
 import ./brief { Brief, Criteria }
 import ./chains { Chain }
 import ./drift { Estimate }
-import ./runs { Run, are_as_named, max_pause }
+import ./pauses { OtherWork }
+import ./runs { Run, are_as_named }
 import ./setup { Adjustment, Setup }
 import ./verdict { Worth }
 import ./like_fuel
@@ -327,11 +328,8 @@ fn is_near(criteria: Criteria, runs: [Run], trial: Size, at: Size) -> Bool {
 
   (first, last) = (min(trial, at), max(trial, at))
   setting = runs[trial].trial?.adjustment.setting else panic("it's a trial")
-  minutes =
-    criteria.change_minutes[setting] + runs[first + 1..last + 1].sum(run => run.refuel_minutes)
-  laps: Size = runs[last].laps_driven_by_end() - runs[first].laps_driven_by_end()
-  busy = 1m * minutes + Duration.from_ms(criteria.lap_ms) * laps
-  runs[last].ended_at - runs[first].ended_at <= busy + max_pause
+  change = OtherWork { minutes: criteria.change_minutes[setting] }
+  not pauses.is_long(runs[first..=last], runs[last].ended_at, change, criteria.lap_ms)
 }
 
 // A comparison passes over a run that's spoiled or was done again. It goes on doing so if the run

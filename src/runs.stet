@@ -14,9 +14,6 @@ pub const min_clean_laps = 3
 // A day can hold this many.
 pub const max_runs = 500
 
-// If the car stands idle for longer than this, the track isn't assumed to have changed steadily.
-pub const max_pause = 30m
-
 pub data Lap is Json { time_ms: LapMs, obstructed: Bool = false }
 pub type Laps = List<Lap> where it.size <= 60, "can have at most 60 laps"
 
