@@ -4,7 +4,7 @@
 // before. If a late mark gets a change accepted, the ones that were compared after it share its
 // baseline, and the chains branch there. One of those may be a later line for the same change, and
 // if that's rejected, no chain goes through the earlier one.
-import ./findings { Line }
+import ./lines { Line }
 import ./setup { Setup }
 
 // `links` are positions in the day's lines, and `setup` is where they lead.

@@ -7,6 +7,8 @@ import server/store
 import ./brief { Brief, Refuel }
 import ./day_v1 { DayV1, ProgressV1 }
 import ./findings { Findings }
+import ./lines
+import ./marks
 import ./pauses { OtherWork }
 import ./planner { Situation, Step }
 import ./runs { Laps, Run, max_runs, untimed_laps }
@@ -249,20 +251,16 @@ pub fn Day.mark_lap(edit self, run_number: Int, lap_number: Int, obstructed: Boo
 
   // It breaks up no comparison whose three runs are still usable. So it removes a change from the
   // report only by spoiling one of its runs, or by leaving no acceptance under it.
-  claim findings.stay_comparable(
-    (old @progress.brief).criteria(),
-    old @progress.runs,
-    @progress.runs,
-  )
+  claim marks.stay_comparable((old @progress.brief).criteria(), old @progress.runs, @progress.runs)
   claim if (old @progress).review() returns was and @progress.review() returns found {
-    findings.stay_listed(was, found, @progress.brief.starting_setup(), @progress.runs)
+    marks.stay_listed(was, found, @progress.brief.starting_setup(), @progress.runs)
   } by {
-    findings.comparable_stay_listed(@progress.brief, old @progress.runs, @progress.runs)
+    marks.comparable_stay_listed(@progress.brief, old @progress.runs, @progress.runs)
   }
 
   // Marking a trial neither makes nor breaks a comparison of any other change.
   claim if succeeds and (old @progress.runs)[run_number - 1].trial is not none {
-    findings.spares_others(
+    marks.spares_others(
       (old @progress.brief).criteria(),
       old @progress.runs,
       @progress.runs,
@@ -278,7 +276,7 @@ pub fn Day.mark_lap(edit self, run_number: Int, lap_number: Int, obstructed: Boo
   lap_count = @progress.runs[run_number - 1].laps.size
   if not (1 <= lap_number <= lap_count) { fail error.not_found("there's no such lap") }
 
-  findings.settle_lines(@progress.brief.criteria(), edit @progress.runs)
+  lines.settle(@progress.brief.criteria(), edit @progress.runs)
   is_last = run_number == @progress.runs.size
   edit run = @progress.runs[run_number - 1]
   if not run.is_usable() { run.was_spoiled = true }

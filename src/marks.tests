@@ -7,7 +7,7 @@ import ./driving {
   compared_runs, drive, drive_evenly, even_laps, findings_of, follow_step, lines_of, make_changes,
   now, random_laps, restore, spoil, spoiled_laps, uneven_laps,
 }
-import ./findings { Findings, Line }
+import ./lines { Line }
 import ./runs { Lap, Laps, Trial }
 import ./samples { bar, plenty, sample_brief, wing, wing_and_bar_day, wing_day }
 import ./setup { Adjustment, Direction, Setting }

@@ -7,6 +7,7 @@ import ./brief { Brief, Refuel }
 import ./runs { Run, Trial, max_runs, min_clean_laps, untimed_laps }
 import ./setup { Setup }
 import ./supplies { Supplies }
+import ./comparisons
 import ./findings
 import ./search
 
@@ -133,7 +134,7 @@ fn Situation.open_trial(self, at: Size, baseline: Setup) -> Trial? {
   run = @runs[at]
   trial = try run.trial
   is_current = run.baseline() == baseline and can_pass_over(@runs[at + 1..], trial, run.setup)
-  opening = findings.nearest_baseline(@brief.criteria(), @runs, at, :before)
+  opening = comparisons.nearest_baseline(@brief.criteria(), @runs, at, :before)
   if is_current and opening is not none { trial } else { none }
 }
 

@@ -1,9 +1,7 @@
-import ./samples { RunLog, full_supplies, sample_brief }
+import ./samples { RunLog, full_supplies, more_wing, sample_brief, start }
 import ./setup { Adjustment }
 
-const start: Setup = [5, -3]
 const tried: Setup = [6, -3]
-const more_wing = Adjustment { setting: 0, from: 5, to: 6 }
 
 fn aim(purpose: Purpose) -> Aim {
   Aim { purpose, trial: Trial { decision: :new_setting, adjustment: more_wing } }

@@ -5,8 +5,10 @@ import server/http { Request, SignedIn }
 import server/verbs { Verbs }
 import ./access
 import ./brief { Brief }
+import ./comparisons { Comparison }
 import ./day { Day }
-import ./findings { Comparison, Findings, Line }
+import ./findings { Findings }
+import ./lines { Line }
 import ./runs { Lap, Run }
 import ./state { database }
 import ./verdict { Verdict }

@@ -1,6 +1,7 @@
 // Values that several modules' tests start from.
 import ./brief { Brief, LapMs, Refuel }
 import ./day { Day }
+import ./findings { Findings }
 import ./runs { Lap, Run, Trial }
 import ./setup { Adjustment, Setting, Setup }
 import ./supplies { Supplies }
@@ -55,6 +56,11 @@ pub fn wing_and_bar_day() -> Day {
   Day(Brief { ..wing_brief(), settings: wing_brief().settings + [bar()] }, plenty, Moment.epoch())
 }
 
+// The sample day's starting setup, and a step from it for each setting.
+pub const start: Setup = [5, -3]
+pub const more_wing = Adjustment { setting: 0, from: 5, to: 6 }
+pub const less_camber = Adjustment { setting: 1, from: -3, to: -2.75 }
+
 // Runs of five equal laps, for tests of what the service makes of them.
 pub data RunLog { runs: List<Run> = [], stint: Size = 0 }
 
@@ -71,6 +77,8 @@ pub fn RunLog.compare(edit self, baseline: Setup, adjustment: Adjustment, gain_m
   @trial(baseline, adjustment, 90_000 - gain_ms)
   @baseline(baseline, 90_000)
 }
+
+pub fn RunLog.findings(self) -> Findings { findings.review(sample_brief(), @runs) }
 
 // Marks every lap of a run as obstructed.
 pub fn RunLog.spoil(edit self, run: Size) {

@@ -1,6 +1,7 @@
 // Chooses whether to continue with a setting, reverse it or try another.
 import ./brief { Brief }
-import ./findings { Line, Findings }
+import ./findings { Findings }
+import ./lines { Line }
 import ./runs { Decision, Trial }
 import ./setup { Adjustment, Direction, Setting, Value }
 import ./chains

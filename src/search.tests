@@ -70,9 +70,7 @@ test "a setting stays in its range" {
 
 // ## After a late mark, when two accepted changes share a baseline
 
-fn trials_of(log: RunLog) -> List<Trial> {
-  trials(sample_brief(), findings.review(sample_brief(), log.runs))
-}
+fn trials_of(log: RunLog) -> List<Trial> { trials(sample_brief(), log.findings()) }
 
 fn RunLog.move_wing(edit self, baseline: setup.Setup, to: Value, gain_ms: Int) {
   @compare(baseline, Adjustment { setting: 0, from: baseline[0], to }, gain_ms)

@@ -1,0 +1,74 @@
+// What a mark can't undo.
+import ./brief { Brief, Criteria }
+import ./comparisons { Comparison, has_enough_laps, has_trial, is_comparable, is_same_trial }
+import ./findings { Findings, review, was_reached }
+import ./runs { Run }
+import ./setup { Setup }
+
+pub spec fn stay_comparable(criteria: Criteria, earlier: [Run], runs: [Run]) -> Bool {
+  every before: Size, trial: Size, after: Size {
+    if is_comparable(criteria, earlier, before, trial, after)
+        and are_usable(runs, before, trial, after) {
+      is_comparable(criteria, runs, before, trial, after)
+    }
+  }
+}
+
+// Each trial of another change than the `marked` one can be compared with just the same runs.
+pub spec fn spares_others(criteria: Criteria, earlier: [Run], runs: [Run], marked: Int) -> Bool {
+  every before: Size, trial: Size, after: Size {
+    if 0 <= marked < earlier.size
+        and trial < earlier.size
+        and not is_same_trial(earlier[trial], earlier[marked]) {
+      is_comparable(criteria, runs, before, trial, after)
+        == is_comparable(criteria, earlier, before, trial, after)
+    }
+  }
+}
+
+// A change is still listed if a comparison of it is unspoiled, and its baseline is still accepted.
+pub spec fn stay_listed(earlier: Findings, found: Findings, start: Setup, runs: [Run]) -> Bool {
+  every line in earlier.lines, comparison in line.comparisons {
+    Comparison { before, trial, after, .. } = comparison
+    if are_usable(runs, before, trial, after)
+        and was_reached(line.baseline, trial, start, found.lines) {
+      any other in found.lines {
+        other.baseline == line.baseline
+          and other.tried == line.tried
+          and has_trial(other.comparisons, runs, trial, after)
+      }
+    }
+  }
+}
+
+spec fn are_usable(runs: [Run], before: Size, trial: Size, after: Size) -> Bool {
+  before < trial < after < runs.size
+    and has_enough_laps(runs[before])
+    and has_enough_laps(runs[trial])
+    and has_enough_laps(runs[after])
+}
+
+pub proof fn comparable_stay_listed(brief: Brief, earlier: [Run], runs: [Run]) {
+  require stay_comparable(brief.criteria(), earlier, runs)
+  require earlier.size == runs.size and every at, run in earlier { runs[at].setup == run.setup }
+  claim if review(brief, earlier) returns was and review(brief, runs) returns found {
+    stay_listed(was, found, brief.starting_setup(), runs)
+  }
+
+  if review(brief, earlier) returns was and review(brief, runs) returns found {
+    prove every line in was.lines, comparison in line.comparisons {
+      Comparison { before, trial, after, .. } = comparison
+      if are_usable(runs, before, trial, after) {
+        is_comparable(brief.criteria(), runs, before, trial, after)
+          and runs[after].setup == line.baseline
+          and runs[trial].setup == line.tried
+      }
+    }
+
+    prove every other in found.lines, trial: Size, after: Size {
+      if has_trial(other.comparisons, runs, trial, after) {
+        other.baseline == runs[after].setup and other.tried == runs[trial].setup
+      }
+    }
+  }
+}
