@@ -5,6 +5,7 @@ import ./drift { Estimate }
 import ./like_fuel
 import ./pauses { OtherWork }
 import ./runs { Run }
+import ./setup { Adjustment, Setup }
 
 // `before`, `trial` and `after` are positions in the day's runs.
 pub data Comparison { before: Size, trial: Size, after: Size, estimate: Estimate }
@@ -110,13 +111,22 @@ fn is_near(criteria: Criteria, runs: [Run], trial: Size, at: Size) -> Bool {
   not pauses.is_long(runs[first..=last], runs[last].ended_at, change, criteria.lap_ms)
 }
 
-// A comparison passes over a run that's spoiled or was done again. It goes on doing so if the run
-// is restored, or taking a mark back would break it up. But another change's trial that was spoiled
-// late stays in the way, or marking it would alter this change.
+// A trial that was done again at once is never in the way.
 fn is_in_the_way(run: Run, next: Run?, trial_run: Run) -> Bool {
   if next is some(other) and other.is_same_trial_as(run) { return false }
-  if run.spoiled_late and not run.is_same_trial_as(trial_run) { return true }
-  run.is_usable() and not run.was_spoiled
+  trial = trial_run.trial else panic("it's a trial")
+  not passes_over(run, trial.adjustment, trial_run.setup)
+}
+
+// Whether a comparison of that change passes over the run, as it does if the run was ever spoiled.
+// But another change's trial that was spoiled late stays in the way, or marking it would alter this
+// change.
+pub fn passes_over(run: Run, adjustment: Adjustment, tried: Setup) -> Bool {
+  match run.spoiling {
+    :unspoiled => false
+    :in_time => true
+    :late => run.trial is none or run.is_trial_of(adjustment, tried)
+  }
 }
 
 // ## What the claims mean
@@ -186,8 +196,8 @@ spec fn is_clear(runs: [Run], from: Int, to: Int, trial_run: Run) -> Bool {
 
 // It is or was spoiled, and if it's another change's trial, that was before the next run came in.
 spec fn is_out_of_way(run: Run, trial_run: Run) -> Bool {
-  (not has_enough_laps(run) or run.was_spoiled)
-    and (not run.spoiled_late or is_same_trial(run, trial_run))
+  (not has_enough_laps(run) or run.spoiling is not :unspoiled)
+    and (run.spoiling is not :late or run.trial is none or is_same_trial(run, trial_run))
 }
 
 pub spec fn is_same_trial(run: Run, other: Run) -> Bool {

@@ -18,7 +18,7 @@ test "a spoiled run between two others is passed over" {
   expect line.comparisons.map(each => (each.before, each.trial, each.after)) == [(0, 2, 3)]
 }
 
-// A day that was saved before runs had `was_spoiled` can look like this.
+// A day that was saved before runs noted their spoiling can look like this.
 test "a trial that was run again at once is compared on its later run" {
   var log = RunLog {}
   log.baseline(start, 90_000)

@@ -7,7 +7,6 @@ import server/store
 import ./brief { Brief, Refuel }
 import ./day_v1 { DayV1, ProgressV1 }
 import ./findings { Findings }
-import ./lines
 import ./marks
 import ./pauses { OtherWork }
 import ./planner { Situation, Step }
@@ -276,13 +275,13 @@ pub fn Day.mark_lap(edit self, run_number: Int, lap_number: Int, obstructed: Boo
   lap_count = @progress.runs[run_number - 1].laps.size
   if not (1 <= lap_number <= lap_count) { fail error.not_found("there's no such lap") }
 
-  lines.settle(@progress.brief.criteria(), edit @progress.runs)
-  is_last = run_number == @progress.runs.size
-  edit run = @progress.runs[run_number - 1]
-  if not run.is_usable() { run.was_spoiled = true }
-  run.laps[lap_number - 1].obstructed = obstructed
-  is_first_spoiled = not run.is_usable() and not run.was_spoiled
-  if is_first_spoiled and run.trial is not none and not is_last { run.spoiled_late = true }
+  marks.mark(
+    @progress.brief.criteria(),
+    edit @progress.runs,
+    run_number - 1,
+    lap_number - 1,
+    obstructed,
+  )
 
   // The mechanics may be halfway through a stop, so the mark counts in the step after it.
   if @step is not :stop { @reconsider(now) }
@@ -391,6 +390,7 @@ fn Progress.add_run(edit self, trial: runs.Trial?, take laps: Laps, now: Moment)
     trial,
     stint: @stint,
     out_lap: @runs.last()?.laps_driven_by_end() else 0,
+    spoiling: if runs.are_enough(laps) { :unspoiled } else { :in_time },
     laps,
     ended_at: now,
     refuel_minutes: @refuel_minutes,

@@ -1,10 +1,10 @@
-// A day as the store saved it before its second version. `Day.upgrade` converts one as it's read,
+// A day as the store saved it before its second version. Each type is converted as it's read,
 // so these types have to stay as they are for as long as any data or backup may have such a day.
 import server/store
 import ./brief { Brief, Refuel }
 import ./day { Progress }
 import ./planner { Aim, Ending, Step }
-import ./runs { Run }
+import ./runs { Laps, Run, Trial }
 import ./setup { Minutes, Setup }
 import ./supplies { Supplies }
 
@@ -91,4 +91,39 @@ pub fn ProgressV1.upgraded(self) -> Progress {
 fn ProgressV1.minutes_before(self, run: Size) -> Minutes {
   load = @brief.refuel else return 0
   @earlier_refuel_minutes.get(run) else load.minutes
+}
+
+pub data RunV1 {
+  setup: Setup,
+  trial: Trial?,
+  stint: Size,
+  out_lap: Size,
+  laps: Laps,
+  ended_at: Moment,
+  was_spoiled: Bool = false,   // set only once a spoiled run was marked again
+  spoiled_late: Bool = false,  // set only on a trial, since it makes no difference to other runs
+  starts_line: Bool? = none,
+}
+
+pub RunV1 is store.Row
+
+// `ProgressV1.upgraded` then gives the run its refuel's minutes.
+pub fn RunV1.upgraded(take self) -> Run {
+  RunV1 { setup, trial, stint, out_lap, laps, ended_at, was_spoiled, spoiled_late, starts_line } =
+    take self
+  spoiling: runs.Spoiling = if spoiled_late {
+    :late
+  } else if was_spoiled or not runs.are_enough(laps) {
+    :in_time
+  } else {
+    :unspoiled
+  }
+
+  grouping: runs.Grouping = match starts_line {
+    none => :unsettled
+    some(true) => :starts_line
+    some(false) => :joins_line
+  }
+
+  Run { setup, trial, stint, out_lap, laps, ended_at, spoiling, grouping }
 }

@@ -92,13 +92,13 @@ fn Line.holds_both_ways_with(self, next: Comparison, criteria: Criteria, runs: [
 fn adds_to(line: Line, others: [Line], runs: [Run], trial: Size) -> Bool {
   run = runs[trial]
   for since in runs[line.last_comparison().trial + 1..trial + 1] {
-    if since.starts_line == true and since.is_same_trial_as(run) { return false }
+    if since.grouping is :starts_line and since.is_same_trial_as(run) { return false }
 
     // Once a trial has been run on top of an acceptance, a repeat mustn't reopen it.
     if since.trial is not none and line.leads_to(since.baseline()) { return false }
   }
 
-  run.starts_line == false
+  run.grouping is :joins_line
     or not others.any(other => other.baseline == line.baseline or other.tried == line.baseline)
 }
 
@@ -106,7 +106,7 @@ fn adds_to(line: Line, others: [Line], runs: [Run], trial: Size) -> Bool {
 // between two trials of another change, which would otherwise split or merge that change's lines.
 pub fn settle(criteria: Criteria, edit runs: List<Run>) {
   claim runs.size == (old runs).size
-  claim every at, run in old runs { runs[at] == Run { ..run, starts_line: runs[at].starts_line } }
+  claim every at, run in old runs { runs[at] == Run { ..run, grouping: runs[at].grouping } }
 
   lines = judged(criteria, runs)
   for at, line in lines {
@@ -114,14 +114,14 @@ pub fn settle(criteria: Criteria, edit runs: List<Run>) {
     if lines[..at].last_where(other => other.is_of(line.baseline, line.tried)) is some(earlier)
         and new_start(runs, earlier.last_comparison(), first) is some(start) {
       // The start moves back to a run that no line has had. One that another line had gets its own.
-      if runs[start].starts_line is none { runs[first.trial].starts_line = false }
-      runs[start].starts_line = true
+      if runs[start].grouping is :unsettled { runs[first.trial].grouping = :joins_line }
+      runs[start].grouping = :starts_line
     }
 
     // A start is never given up, or the lines would merge once its run is compared again.
     for later in first.trial + 1..line.last_comparison().after {
-      if runs[later].starts_line is none and runs[later].is_same_trial_as(runs[first.trial]) {
-        runs[later].starts_line = false
+      if runs[later].grouping is :unsettled and runs[later].is_same_trial_as(runs[first.trial]) {
+        runs[later].grouping = :joins_line
       }
     }
   }
@@ -133,7 +133,7 @@ fn new_start(runs: [Run], last: Comparison, first: Comparison) -> Size? {
   for at in min(last.after, first.trial)..=first.trial {
     if not runs[at].is_same_trial_as(runs[first.trial]) { continue }
     if at > first.before { return at }
-    if runs[at].starts_line == true { break }
+    if runs[at].grouping is :starts_line { break }
   }
 
   none

@@ -71,7 +71,7 @@ test "a line stays whole when its first trial is spoiled and then restored" {
 
 test "a run that stands in for a trial of another line doesn't merge the two" {
   var log = log_of_trials([[more_wing], [more_wing], [less_camber], [more_wing]])
-  log.runs[3].was_spoiled = true
+  log.runs[3].spoiling = :in_time
   log.settle_and_spoil([4, 5, 6])
   expect trials_of(log) == [[1], [7]]
   log.settle_and_spoil([7])
@@ -81,7 +81,7 @@ test "a run that stands in for a trial of another line doesn't merge the two" {
 // An earlier build noted a line's start on the trial that was compared, and not on a run before it.
 test "a run that stands in for a trial takes its place in a line that an earlier build settled" {
   var log = log_of_trials([[more_wing], [less_camber], [more_wing, more_wing], [more_wing]])
-  log.runs[6].starts_line = true
+  log.runs[6].grouping = :starts_line
   log.settle_and_spoil([3, 6])
   expect trials_of(log) == [[1], [5, 8]]
 }

@@ -1,9 +1,32 @@
-// What a mark can't undo.
+// Marks a lap as obstructed after its run was submitted, or takes that mark back.
+//
+// Every finding is worked out afresh from the laps, so a mark could undo comparisons and lines that
+// it has nothing to do with. To prevent that, it leaves two notes in the runs: their `grouping`
+// into lines as they were before it, and the marked run's `spoiling`.
 import ./brief { Brief, Criteria }
 import ./comparisons { Comparison, has_enough_laps, has_trial, is_comparable, is_same_trial }
 import ./findings { Findings, review, was_reached }
-import ./runs { Run }
+import ./lines
+import ./runs { Run, are_enough }
 import ./setup { Setup }
+
+// `at` and `lap` are the positions of the run and of its lap.
+pub fn mark(criteria: Criteria, edit runs: List<Run>, at: Size, lap: Size, obstructed: Bool) {
+  require at < runs.size and lap < runs[at].laps.size
+
+  lines.settle(criteria, edit runs)
+  is_late = at + 1 < runs.size
+  edit run = runs[at]
+  var laps = copy run.laps
+  laps[lap].obstructed = obstructed
+  if run.spoiling is :unspoiled and not are_enough(laps) {
+    run.spoiling = if is_late { :late } else { :in_time }
+  }
+
+  run.laps = laps
+}
+
+// ## What a mark can't undo
 
 pub spec fn stay_comparable(criteria: Criteria, earlier: [Run], runs: [Run]) -> Bool {
   every before: Size, trial: Size, after: Size {

@@ -140,7 +140,7 @@ fn Situation.open_trial(self, at: Size, baseline: Setup) -> Trial? {
 
 // Whether a comparison of that trial would pass over these spoiled runs.
 fn can_pass_over(spoiled: [Run], trial: Trial, tried: Setup) -> Bool {
-  spoiled.all(run => not run.spoiled_late or run.is_trial_of(trial.adjustment, tried))
+  spoiled.all(run => comparisons.passes_over(run, trial.adjustment, tried))
 }
 
 fn Situation.has_room_for(self, more_runs: Size) -> Bool { @runs.size + more_runs <= max_runs }

@@ -1,6 +1,8 @@
 // The runs that the car has done, and which of their laps count.
 import json { Json }
+import server/store
 import ./brief { LapMs }
+import ./day_v1 { RunV1 }
 import ./drift { CleanLap }
 import ./like_fuel { Outing }
 import ./setup { Adjustment, Minutes, Setup }
@@ -27,6 +29,18 @@ pub Decision is Json {
 
 pub data Trial { decision: Decision, adjustment: Adjustment }
 
+// Whether a run has ever been spoiled, and when that first happened. It's `late` if the next run
+// had been submitted by then. Taking the marks back doesn't change it, since a comparison that
+// passed over the run has to go on doing so.
+pub type Spoiling = unspoiled | in_time | late
+
+// Which line of its change a trial belongs to. Each mark first settles this for the trials so far,
+// so that it can't merge or split lines.
+pub type Grouping =
+  | unsettled    // It depends on what else has been compared since the change's last line.
+  | starts_line  // A new line starts here, even while this run isn't compared.
+  | joins_line   // It adds to the change's last line, whatever else has been compared since.
+
 pub data Run {
   setup: Setup,
   trial: Trial?,  // none for a baseline run
@@ -35,14 +49,18 @@ pub data Run {
   laps: Laps,     // the timed ones
   ended_at: Moment,
   refuel_minutes: Minutes = 0,  // what the step listed for the refuel before it
+  spoiling: Spoiling,
+  grouping: Grouping = :unsettled,
+} where spoiling is not :unspoiled or are_enough(laps), "has to be noted as spoiled"
 
-  // A late mark sets these first, so that it can't undo comparisons that it has nothing to do with.
-  was_spoiled: Bool = false,
-  // whether this trial was first spoiled after the next run had been submitted
-  spoiled_late: Bool = false,
-  // whether a new line of the report starts at this trial, compared or not, if that's settled
-  starts_line: Bool? = none,
+pub Run is store.Row {
+  version = 2
+
+  fn upgrade(take saved: RunV1) -> Run { saved.upgraded() }
 }
+
+// Whether a run with these laps is usable.
+pub fn are_enough(laps: [Lap]) -> Bool { laps.count(lap => not lap.obstructed) >= min_clean_laps }
 
 // This is the only way that a lap's time gets into an estimate.
 pub fn Run.clean_laps(self) -> List<CleanLap> {
@@ -76,7 +94,7 @@ pub fn Run.outing(self) -> Outing {
 pub fn Run.is_usable(self) -> Bool {
   claim result == (@laps.count(lap => not lap.obstructed) >= 3)
 
-  @laps.count(lap => not lap.obstructed) >= min_clean_laps
+  are_enough(@laps)
 }
 
 pub fn Run.laps_driven_by_end(self) -> Size { @out_lap + @laps.size + untimed_laps }
@@ -116,18 +134,8 @@ pub fn are_kept(earlier: [Run], later: [Run]) -> Bool {
 
 fn Run.is_kept_as(self, later: Run) -> Bool {
   // A new field won't compile until it's listed here.
-  Run {
-    setup,
-    trial,
-    stint,
-    out_lap,
-    laps,
-    ended_at,
-    refuel_minutes,
-    was_spoiled: _,
-    spoiled_late: _,
-    starts_line: _,
-  } = later
+  Run { setup, trial, stint, out_lap, laps, ended_at, refuel_minutes, spoiling: _, grouping: _ } =
+    later
 
   @setup == setup
     and (@trial, @stint, @out_lap, @ended_at) == (trial, stint, out_lap, ended_at)

@@ -1,5 +1,6 @@
 fn run_with(take laps: Laps) -> Run {
-  Run { setup: [], trial: none, stint: 0, out_lap: 10, laps, ended_at: Moment.epoch() }
+  spoiling: Spoiling = if are_enough(laps) { :unspoiled } else { :in_time }
+  Run { setup: [], trial: none, stint: 0, out_lap: 10, laps, ended_at: Moment.epoch(), spoiling }
 }
 
 const clear = Lap { time_ms: 90_000 }

@@ -80,13 +80,22 @@ pub fn RunLog.compare(edit self, baseline: Setup, adjustment: Adjustment, gain_m
 
 pub fn RunLog.findings(self) -> Findings { findings.review(sample_brief(), @runs) }
 
-// Marks every lap of a run as obstructed.
+// Marks every lap of a run as obstructed, as if it had been submitted that way.
 pub fn RunLog.spoil(edit self, run: Size) {
+  @runs[run].spoiling = :in_time
   for i in 0..@runs[run].laps.size { @runs[run].laps[i].obstructed = true }
 }
 
 fn RunLog.add(edit self, take setup: Setup, trial: Trial?, time_ms: LapMs) {
   laps = List.filled(5, Lap { time_ms })
   out_lap = 7 * @runs.size
-  @runs.push(Run { setup, trial, stint: @stint, out_lap, laps, ended_at: Moment.epoch() })
+  @runs.push(Run {
+    setup,
+    trial,
+    stint: @stint,
+    out_lap,
+    laps,
+    ended_at: Moment.epoch(),
+    spoiling: :unspoiled,
+  })
 }
