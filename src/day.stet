@@ -105,8 +105,7 @@ pub fn Day.confirm_change(edit self, step_number: Int, now: Moment) {
   :change(setup, _) = @step else fail wrong_step()
   @progress.car = setup
   @progress.end_stint_if_paused(now)
-  @step = @progress.next_step(now)
-  @step_number += 1
+  move_on(edit @step, edit @step_number, @progress, :done, now)
 }
 
 // Every run starts with the same load, so a refuel doesn't end the stint as a stop does.
@@ -139,8 +138,7 @@ pub fn Day.confirm_refuel(edit self, step_number: Int, now: Moment) {
   @progress.supplies.fuel_ml = load.to_ml
   @progress.refuel_minutes = load.minutes
   @progress.end_stint_if_paused(now)
-  @step = @progress.next_step(now)
-  @step_number += 1
+  move_on(edit @step, edit @step_number, @progress, :done, now)
 }
 
 // The car may have done more or fewer laps than were proposed. What it really did is recorded.
@@ -192,8 +190,7 @@ pub fn Day.record_run(edit self, step_number: Int, take laps: Laps, now: Moment)
   }
 
   @progress.add_run(if aim.purpose is :trial { aim.trial } else { none }, laps, now)
-  @step = @progress.next_step(now)
-  @step_number += 1
+  move_on(edit @step, edit @step_number, @progress, :done, now)
 }
 
 // Takes a fresh reading of the fuel and tires, whether or not a stop was asked for. Lap times jump
@@ -225,10 +222,7 @@ pub fn Day.record_stop(
 
   @progress.supplies = supplies
   @progress.stint += 1
-
-  // The mechanics may be halfway through a change, so the next step asks for it again.
-  if @step is not :change(_, _) { @step = @progress.next_step(now) }
-  @step_number += 1
+  move_on(edit @step, edit @step_number, @progress, :stop_report, now)
 }
 
 // Runs and laps are numbered from 1. Every estimate follows at once, and so may a verdict.
@@ -282,9 +276,7 @@ pub fn Day.mark_lap(edit self, run_number: Int, lap_number: Int, obstructed: Boo
     lap_number - 1,
     obstructed,
   )
-
-  // The mechanics may be halfway through a stop, so the mark counts in the step after it.
-  if @step is not :stop { @reconsider(now) }
+  @reconsider(:mark, now)
 }
 
 pub fn Day.set_closing_time(edit self, closes_at: Moment, now: Moment) {
@@ -299,7 +291,7 @@ pub fn Day.set_closing_time(edit self, closes_at: Moment, now: Moment) {
   }
 
   @progress.brief.closes_at = closes_at
-  @reconsider(now)
+  @reconsider(:new_figures, now)
 }
 
 // Lap times jump with the load, so no comparison spans a change of it. A proposed run needs the
@@ -349,23 +341,45 @@ pub fn Day.set_load(edit self, load: Refuel, now: Moment) {
   }
 
   @progress.brief.refuel = load
-  @reconsider(now)
+  @reconsider(:new_figures, now)
 }
 
-// Plans again on new facts. A change, a refuel or a run may be under way already, so those stand,
-// and the facts are taken into the step after them.
-fn Day.reconsider(edit self, now: Moment) {
-  if @step is :change(_, _) | :refuel(_, _) | :run(_, _) { return }
+// ## Which steps stand
+
+// What the crew can tell a day: that its step is `done`, a stop report, a mark, or `new_figures`
+// for the closing time or the load.
+type News = done | stop_report | mark | new_figures
+
+// Work that may be under way stands, and the news counts in the step after it. On a run, a stop
+// report only gets this far if it says that the run wasn't driven.
+table stands(step: Step, news: News) -> Bool {
+  _                           | :done                 => false
+  :change(_, _)               | _                     => true
+  :refuel(_, _) or :run(_, _) | :mark or :new_figures => true
+  :stop                       | :mark                 => true
+  _                           | _                     => false
+}
+
+// News that names a step uses up its number, so a step that stands is asked for again. This takes a
+// Day's fields and not the Day, whose claims don't hold until it has its next step.
+fn move_on(edit step: Step, edit step_number: Int, progress: Progress, news: News, now: Moment) {
+  if not stands(step, news) { step = progress.next_step(now) }
+  step_number += 1
+}
+
+// News that names no step moves the day on only if it makes the plan different.
+fn Day.reconsider(edit self, news: News, now: Moment) {
+  if stands(@step, news) { return }
   @progress.end_stint_if_paused(now)
   step = @progress.next_step(now)
 
   // If a stop is under way, a run that was planned in its place would be compared across it.
-  if @step is :stop and step.aim() is not none { return }
-  if step != @step {
-    @step = step
-    @step_number += 1
-  }
+  if step == @step or (@step is :stop and step.aim() is not none) { return }
+  @step = step
+  @step_number += 1
 }
+
+// ## Refusals
 
 fn Day.check_is_current(self, step_number: Int) {
   if step_number != @step_number {
@@ -380,6 +394,8 @@ fn wrong_step() -> error.Error {
 fn run_pending(advice: Literal) -> error.Error {
   error.conflict("this step is a run: {advice}", code: "run_pending")
 }
+
+// ## Stints, findings and plans
 
 fn Progress.add_run(edit self, trial: runs.Trial?, take laps: Laps, now: Moment) {
   driven = laps.size + untimed_laps
