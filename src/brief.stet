@@ -1,5 +1,6 @@
 // What the engineer says about a test day. The closing time and the load can be changed later.
 import json { Json }
+import ./runs { shortest_run }
 import ./setup { Minutes, Name, Settings, Setup }
 import ./supplies { FuelPerLap, Milliliters, Supplies }
 
@@ -10,8 +11,8 @@ pub type MinGainMs = Int where 1 <= it <= 60_000
 // The car is filled or drained to the load `to_ml` before every run, which takes `minutes`.
 pub data Refuel is Json { to_ml: Milliliters, minutes: Minutes }
 
-pub fn Refuel.covers_five_laps(self, fuel_per_lap_ml: FuelPerLap) -> Bool {
-  @to_ml >= 5 * fuel_per_lap_ml
+pub fn Refuel.covers_shortest_run(self, fuel_per_lap_ml: FuelPerLap) -> Bool {
+  @to_ml >= shortest_run * fuel_per_lap_ml
 }
 
 pub data Brief {
@@ -24,7 +25,7 @@ pub data Brief {
   settings: Settings,
   refuel: Refuel? = none,
 }
-  where if refuel is some(load) { load.covers_five_laps(fuel_per_lap_ml) } else { true },
+  where if refuel is some(load) { load.covers_shortest_run(fuel_per_lap_ml) } else { true },
     "needs a refuel whose to_ml covers five laps"
 
 pub Brief is Json { null_is_none = false }

@@ -325,7 +325,7 @@ pub fn Day.set_load(edit self, load: Refuel, now: Moment) {
   // Any other step moves on just if another takes its place.
   claim @step_number == old @step_number + if @step == old @step { 0 } else { 1 }
 
-  if not load.covers_five_laps(@progress.brief.fuel_per_lap_ml) {
+  if not load.covers_shortest_run(@progress.brief.fuel_per_lap_ml) {
     fail error.bad_request("to_ml has to cover five laps")
   }
 

@@ -33,7 +33,7 @@ pub fn estimate(before: [CleanLap], trial: [CleanLap], after: [CleanLap]) -> Est
     if lie_on_line(after, start, rate) { line_sums(after, start, rate) }
   }
 
-  (first, middle, last) = (totals(before), totals(trial), totals(after))
+  (first, middle, last) = (lap_sums(before), lap_sums(trial), lap_sums(after))
   Estimate {
     gain_ms: gain_ms(first, middle, last),
     margin_ms: margin_ms(before, trial, after),
@@ -42,22 +42,22 @@ pub fn estimate(before: [CleanLap], trial: [CleanLap], after: [CleanLap]) -> Est
 }
 
 // The sums over a run's clean laps.
-data Totals { count: Int, numbers: Int, ms: Int }
+data LapSums { count: Int, numbers: Int, ms: Int }
 
-fn totals(laps: [CleanLap]) -> Totals {
-  Totals { count: laps.size, numbers: laps.sum(lap => lap.number), ms: laps.sum(lap => lap.ms) }
+fn lap_sums(laps: [CleanLap]) -> LapSums {
+  LapSums { count: laps.size, numbers: laps.sum(lap => lap.number), ms: laps.sum(lap => lap.ms) }
 }
 
-fn Totals.mean_ms(self) -> Int { @ms / @count }
+fn LapSums.mean_ms(self) -> Int { @ms / @count }
 
 // How many laps lie between the middles of two runs, multiplied by both counts to keep it whole.
-fn spacing(earlier: Totals, later: Totals) -> Int {
+fn spacing(earlier: LapSums, later: LapSums) -> Int {
   later.numbers * earlier.count - earlier.numbers * later.count
 }
 
 // Each baseline run is weighted by how near it is to the trial. The only rounding is the last
 // division, toward zero.
-fn gain_ms(before: Totals, trial: Totals, after: Totals) -> Int {
+fn gain_ms(before: LapSums, trial: LapSums, after: LapSums) -> Int {
   require spacing(before, after) > 0 and trial.count > 0
   claim every start: Int, rate: Int, worth: Int {
     if before.is_on(start, rate) and trial.is_on(start - worth, rate) and after.is_on(start, rate) {
@@ -74,7 +74,7 @@ fn gain_ms(before: Totals, trial: Totals, after: Totals) -> Int {
 pub data Center { number: F64, ms: F64 }
 
 pub fn center(laps: [CleanLap]) -> Center {
-  Totals { count, numbers, ms } = totals(laps)
+  LapSums { count, numbers, ms } = lap_sums(laps)
   Center { number: F64(numbers) / F64(count), ms: F64(ms) / F64(count) }
 }
 
@@ -94,12 +94,13 @@ fn margin_ms(before: [CleanLap], trial: [CleanLap], after: [CleanLap]) -> Int {
   lap_variance = squares / F64(before.size + trial.size + after.size - 3)
 
   after_weight = (center(trial).number - first.number) / span
-  gain_variance = lap_variance * (
-    1.0 / F64(trial.size) + (1.0 - after_weight).powi(2) / F64(before.size)
-      + after_weight.powi(2) / F64(after.size)
-  )
+  margin_for(lap_variance * variance_of_means(before.size, trial.size, after.size, after_weight))
+}
 
-  margin_for(gain_variance)
+// The variance of the trial's mean less the baseline runs' weighted means, if each lap's is 1. The
+// runs have that many clean laps.
+pub fn variance_of_means(before: Size, trial: Size, after: Size, after_weight: F64) -> F64 {
+  1.0 / F64(trial) + (1.0 - after_weight).powi(2) / F64(before) + after_weight.powi(2) / F64(after)
 }
 
 pub fn margin_for(gain_variance: F64) -> Int {
@@ -112,7 +113,7 @@ spec fn lie_on_line(laps: [CleanLap], start_ms: Int, ms_per_lap: Int) -> Bool {
   every lap in laps { lap.ms == start_ms + ms_per_lap * lap.number }
 }
 
-spec fn Totals.is_on(self, start_ms: Int, ms_per_lap: Int) -> Bool {
+spec fn LapSums.is_on(self, start_ms: Int, ms_per_lap: Int) -> Bool {
   @ms == start_ms * @count + ms_per_lap * @numbers
 }
 

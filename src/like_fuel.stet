@@ -4,6 +4,9 @@
 // depends on which of its laps count. The slope of the times within the runs says by how much. Each
 // run is moved along that slope to the same lap since its refuel, and the gain is then how far the
 // trial lies below the straight line between the two baseline runs.
+//
+// A test checks this gain against drift.stet's, so the two don't share their sums or their
+// arithmetic.
 import ./drift { CleanLap, Estimate }
 
 // A run's clean laps, and how many laps the car had driven that day when it was refueled for it.
@@ -21,7 +24,7 @@ pub fn estimate(before: Outing, trial: Outing, after: Outing) -> Estimate {
     }
   }
 
-  (first, middle, last) = (totals(before), totals(trial), totals(after))
+  (first, middle, last) = (place_sums(before), place_sums(trial), place_sums(after))
   slope = common_slope(first, middle, last)
   faster_ms = min(first.mean_ms_like(middle, slope), last.mean_ms_like(middle, slope))
   Estimate {
@@ -32,7 +35,7 @@ pub fn estimate(before: Outing, trial: Outing, after: Outing) -> Estimate {
 }
 
 // The sums over a run's clean laps, where a lap's place is how many laps it came after the refuel.
-data Totals {
+data PlaceSums {
   out_lap: Int,
   count: Int,
   places: Int,
@@ -41,7 +44,7 @@ data Totals {
   trend: Int,   // their covariance with the times, likewise
 }
 
-fn totals(run: Outing) -> Totals {
+fn place_sums(run: Outing) -> PlaceSums {
   claim result.are_of(run)
   claim every start: Int, track_rate: Int, fuel_rate: Int, worth: Int {
     if run.is_steady(start, track_rate, fuel_rate, worth) {
@@ -50,7 +53,7 @@ fn totals(run: Outing) -> Totals {
   } by {
     if run.is_steady(start, track_rate, fuel_rate, worth) {
       spec (at_refuel, rate) = (start - worth + track_rate * run.out_lap, track_rate + fuel_rate)
-      prove result.is_on(at_refuel, rate) by { line_totals(run, result, at_refuel, rate) }
+      prove result.is_on(at_refuel, rate) by { sums_on_line(run, result, at_refuel, rate) }
     }
   }
 
@@ -60,7 +63,7 @@ fn totals(run: Outing) -> Totals {
   ms = laps.sum(lap => lap.ms)
   squares = laps.sum(lap => (lap.number - out_lap) * (lap.number - out_lap))
   products = laps.sum(lap => (lap.number - out_lap) * lap.ms)
-  Totals {
+  PlaceSums {
     out_lap,
     count,
     places,
@@ -74,7 +77,7 @@ fn totals(run: Outing) -> Totals {
 data Slope { ms: Int, laps: Int }
 
 // The least-squares slope of three parallel lines, one through each run.
-fn common_slope(a: Totals, b: Totals, c: Totals) -> Slope {
+fn common_slope(a: PlaceSums, b: PlaceSums, c: PlaceSums) -> Slope {
   claim every track_rate: Int, fuel_rate: Int {
     if a.has_slope(track_rate + fuel_rate)
         and b.has_slope(track_rate + fuel_rate)
@@ -93,19 +96,19 @@ fn common_slope(a: Totals, b: Totals, c: Totals) -> Slope {
 
 // The run's total time if each lap had been at place 0, multiplied by `slope.laps` to keep it
 // whole.
-fn Totals.at_full_load(self, slope: Slope) -> i128 {
+fn PlaceSums.at_full_load(self, slope: Slope) -> i128 {
   i128(@ms) * slope.laps - i128(@places) * slope.ms
 }
 
 // The run's mean time if its laps had been at the places of the other's.
-fn Totals.mean_ms_like(self, other: Totals, slope: Slope) -> Int {
+fn PlaceSums.mean_ms_like(self, other: PlaceSums, slope: Slope) -> Int {
   moved = @at_full_load(slope) * other.count + i128(slope.ms) * other.places * @count
   Int(moved.floor_div(i128(slope.laps) * @count * other.count))
 }
 
 // Each baseline run is weighted by how near its refuel is to the trial's. The only rounding is the
 // last division, toward zero.
-fn gain_ms(before: Totals, trial: Totals, after: Totals, slope: Slope) -> Int {
+fn gain_ms(before: PlaceSums, trial: PlaceSums, after: PlaceSums, slope: Slope) -> Int {
   require before.out_lap < after.out_lap and slope.laps > 0
   claim every start: Int, track_rate: Int, fuel_rate: Int, worth: Int {
     if before.is_steady(start, track_rate, fuel_rate, 0)
@@ -137,10 +140,11 @@ fn margin_ms(before: Outing, trial: Outing, after: Outing, slope: Slope) -> Int 
   lap_variance = squares / (first + middle + last - 4.0)  // Three means and a slope were fitted.
 
   after_weight = F64(trial.out_lap - before.out_lap) / F64(after.out_lap - before.out_lap)
-  before_weight = 1.0 - after_weight
-  of_means = 1.0 / middle + before_weight.powi(2) / first + after_weight.powi(2) / last
+  of_means =
+    drift.variance_of_means(before.laps.size, trial.laps.size, after.laps.size, after_weight)
 
   // The slope is in doubt too, and counts once for each lap that the trial is moved along it.
+  before_weight = 1.0 - after_weight
   laps_moved =
     before_weight * before.mean_place() + after_weight * after.mean_place() - trial.mean_place()
   of_slope = laps_moved.powi(2) * first * middle * last / F64(slope.laps)
@@ -164,16 +168,22 @@ pub spec fn Outing.is_steady(
   }
 }
 
-spec fn Totals.is_steady(self, start_ms: Int, track_rate: Int, fuel_rate: Int, worth: Int) -> Bool {
+spec fn PlaceSums.is_steady(
+  self,
+  start_ms: Int,
+  track_rate: Int,
+  fuel_rate: Int,
+  worth: Int,
+) -> Bool {
   @is_on(start_ms - worth + track_rate * @out_lap, track_rate + fuel_rate)
 }
 
-spec fn Totals.is_on(self, start_ms: Int, ms_per_lap: Int) -> Bool {
+spec fn PlaceSums.is_on(self, start_ms: Int, ms_per_lap: Int) -> Bool {
   opaque
   @ms == start_ms * @count + ms_per_lap * @places and @has_slope(ms_per_lap)
 }
 
-spec fn Totals.are_of(self, run: Outing) -> Bool {
+spec fn PlaceSums.are_of(self, run: Outing) -> Bool {
   opaque
   Outing { out_lap, laps } = run
   @out_lap == out_lap
@@ -186,7 +196,7 @@ spec fn Totals.are_of(self, run: Outing) -> Bool {
     and @trend == @count * laps.sum(lap => (lap.number - out_lap) * lap.ms) - @places * @ms
 }
 
-spec fn Totals.has_slope(self, ms_per_lap: Int) -> Bool { @trend == ms_per_lap * @spread }
+spec fn PlaceSums.has_slope(self, ms_per_lap: Int) -> Bool { @trend == ms_per_lap * @spread }
 
 proof fn line_sums(laps: [CleanLap], out_lap: Int, start_ms: Int, ms_per_lap: Int) {
   require every lap in laps { lap.ms == start_ms + ms_per_lap * (lap.number - out_lap) }
@@ -201,7 +211,7 @@ proof fn line_sums(laps: [CleanLap], out_lap: Int, start_ms: Int, ms_per_lap: In
   }
 }
 
-proof fn line_totals(run: Outing, sums: Totals, start_ms: Int, ms_per_lap: Int) {
+proof fn sums_on_line(run: Outing, sums: PlaceSums, start_ms: Int, ms_per_lap: Int) {
   require sums.are_of(run)
   require every lap in run.laps { lap.ms == start_ms + ms_per_lap * (lap.number - run.out_lap) }
   claim sums.is_on(start_ms, ms_per_lap)

@@ -4,7 +4,7 @@
 // fits the fuel, the tires, the time and the runs that are left, and makes the runs shorter if that
 // helps. On a day that refuels, the fuel only has to last for one run at a time.
 import ./brief { Brief, Refuel }
-import ./runs { Run, Trial, max_runs, min_clean_laps, untimed_laps }
+import ./runs { Run, Trial, max_runs, shortest_run, untimed_laps }
 import ./setup { Setup }
 import ./supplies { Supplies }
 import ./comparisons
@@ -45,7 +45,6 @@ pub data Situation {
   ms_left: Int,
 }
 
-const shortest_run = min_clean_laps + untimed_laps
 const runs_in_comparison = 3
 
 // What a stop has to leave in the car for testing to go on.

@@ -13,6 +13,9 @@ pub const untimed_laps = 2
 // A run with fewer clean laps than this is spoiled, and isn't compared with anything.
 pub const min_clean_laps = 3
 
+// No run is planned with fewer laps than this, so a load has to cover them.
+pub const shortest_run = min_clean_laps + untimed_laps
+
 // A day can hold this many.
 pub const max_runs = 500
 

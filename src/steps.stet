@@ -101,12 +101,12 @@ data StepView is Json {
   laps_left: Int,
 }
 
-type Action = change(Work) | refuel(Fueling) | run(Outing) | stop(Needs) | finish(Finish)
+type Action = change(Work) | refuel(Fueling) | run(Driving) | stop(Needs) | finish(Finish)
 Action is Json { tag = :member("action") }
 
 data Work { adjustments: List<NamedAdjustment>, minutes: Int }
 data Fueling { to_ml: Int, add_ml: Int, minutes: Int }
-data Outing { laps: Int, timed_laps: Int }
+data Driving { laps: Int, timed_laps: Int }
 data Needs { min_fuel_ml: Int, min_tire_laps: Int }
 data Finish { reason: Ending }
 
@@ -155,7 +155,7 @@ fn action(day: Day) -> Action {
     })
     :refuel(Refuel { to_ml, minutes }, _) =>
       :refuel(Fueling { to_ml, add_ml: to_ml - supplies.fuel_ml, minutes })
-    :run(laps, _) => :run(Outing { laps, timed_laps: laps - untimed_laps })
+    :run(laps, _) => :run(Driving { laps, timed_laps: laps - untimed_laps })
     :stop => :stop(Needs {
       min_fuel_ml: if brief.refuel is none {
         laps_for_comparison * brief.fuel_per_lap_ml
