@@ -4,15 +4,19 @@
 // it has nothing to do with. To prevent that, it leaves two notes in the runs: their `grouping`
 // into lines as they were before it, and the marked run's `spoiling`.
 import ./brief { Brief, Criteria }
-import ./comparisons { Comparison, has_enough_laps, has_trial, is_comparable, is_same_trial }
+import ./comparisons {
+  Comparison, has_enough_laps, has_trial, is_comparable, is_same_trial, is_soon_after,
+}
 import ./findings { Findings, review, was_reached }
 import ./lines
-import ./runs { Run, are_enough }
+import ./runs { Run, are_enough, are_kept }
 import ./setup { Setup }
 
 // `at` and `lap` are the positions of the run and of its lap.
 pub fn mark(criteria: Criteria, edit runs: List<Run>, at: Size, lap: Size, obstructed: Bool) {
   require at < runs.size and lap < runs[at].laps.size
+  claim stay_comparable(criteria, old runs, runs)
+  claim if (old runs)[at].trial is not none { spares_others(criteria, old runs, runs, at) }
 
   lines.settle(criteria, edit runs)
   is_late = at + 1 < runs.size
@@ -24,6 +28,7 @@ pub fn mark(criteria: Criteria, edit runs: List<Run>, at: Size, lap: Size, obstr
   }
 
   run.laps = laps
+  proof pauses_stay(criteria, old runs, runs)
 }
 
 // ## What a mark can't undo
@@ -69,6 +74,15 @@ spec fn are_usable(runs: [Run], before: Size, trial: Size, after: Size) -> Bool 
     and has_enough_laps(runs[before])
     and has_enough_laps(runs[trial])
     and has_enough_laps(runs[after])
+}
+
+// A mark moves no run in time, so every pause is as long as it was.
+proof fn pauses_stay(criteria: Criteria, earlier: [Run], runs: [Run]) {
+  require earlier.size == runs.size and are_kept(earlier, runs)
+  claim every first: Int, last: Int, trial: Int {
+    is_soon_after(criteria, runs, first, last, trial)
+      == is_soon_after(criteria, earlier, first, last, trial)
+  }
 }
 
 pub proof fn comparable_stay_listed(brief: Brief, earlier: [Run], runs: [Run]) {
