@@ -45,6 +45,8 @@ type StepV1 =
   | finish(Ending)
 
 pub fn DayV1.current_step(self) -> Step {
+  claim never panics
+
   match @step {
     :change(setup, aim) => :change(setup, aim)
     :refuel(aim) => {

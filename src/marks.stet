@@ -21,6 +21,8 @@ pub fn mark(criteria: Criteria, edit runs: List<Run>, at: Size, lap: Size, obstr
   lines.settle(criteria, edit runs)
   is_late = at + 1 < runs.size
   edit run = runs[at]
+
+  // A Run can't be spoiled without saying so, so it gets the marked laps last.
   var laps = copy run.laps
   laps[lap].obstructed = obstructed
   if run.spoiling is :unspoiled and not are_enough(laps) {
