@@ -38,7 +38,11 @@ README.md defines the words that are used here, and says what checks each number
 **Steps**
 - A step is planned when the one before it is reported. A change, a refuel or a run then stands until
   it's answered, even past closing time, or if the mark that caused it is taken back.
-- A stop can be reported whether or not one was asked for.
+- A stop can be reported whether or not one was asked for, and each one that's taken moves the day on
+  one step. Its `withdraw_run` has no effect unless the step is a run.
+- A `stop` or a `finish` that's planned again gets a new number only if the plan is different.
+- On a day that refuels, each run has to fit the load. The whole comparison has to fit the tires and
+  the time, with its changes and each refuel that's still to be made, one after the other.
 - A stop for tires is asked for only if there's time for a comparison after it. That counts a refuel
   before its first run, unless the car has the load already.
 - An obstructed lap still uses fuel and tires. If the car does more laps than either was thought to
@@ -57,10 +61,20 @@ README.md defines the words that are used here, and says what checks each number
   counts once it's confirmed, for the minutes that its step listed, even if the day's have changed.
 - Another `to_ml` breaks off a comparison that's under way, even if it's changed back before a run.
 - If a trial has two usable runs between the same baseline runs, only the later one is compared.
-- A comparison goes on passing over a spoiled run once its marks are taken back. A trial that was
-  spoiled before the service began to note late spoiling counts as spoiled in time.
+- A comparison passes over a run that was ever spoiled, even once its marks are taken back, unless it's
+  another change's trial that was spoiled late. A trial that was spoiled before the service began to
+  note that counts as spoiled in time.
+- A shared baseline run has to be at least 1 ms slower than the straight line between its two trials,
+  worked out and rounded as a gain is. A line that fails only this is `undecided`, or in the end
+  `inconclusive`.
+- On a day that refuels, the slope is fitted by least squares. An outright win and the check on a shared
+  baseline run use the moved times too.
 
 **Lines and the search**
+- Of two setups that gain as much, the best is the one whose last change was compared latest.
+- When a later line rejects an accepted change on the same baseline, both keep their verdicts, and the
+  changes that were tested on top of the first stay listed. No line has a say in another's verdict.
+- If a late mark gets a change accepted, those that were compared on its baseline meanwhile stay listed.
 - If a late mark overturns an acceptance, the changes that were tested on top of it leave the report,
   and the search goes on from the best setup that's left. Their runs stay listed. They come back if
   a mark restores that acceptance, but not if later runs get the change accepted again.
@@ -72,8 +86,9 @@ README.md defines the words that are used here, and says what checks each number
   new line in the report.
 - Each setting is searched once. It isn't tried again after another setting has changed, except for
   an undecided change, or an accepted one that isn't kept.
-- An accepted change that isn't kept is tried again once. If it's rejected there, it isn't tried yet
-  again each time that the best setup moves on. One that a later line has rejected on its own baseline
-  gets that try only on another best setup.
+- An accepted change that isn't kept is tried again once, as a `repeat` with a new line, if its setting
+  still has its `from` value in the best setup. If it's rejected there, it isn't tried yet again each
+  time that the best setup moves on. One that a later line has rejected on its own baseline gets that
+  try only on another best setup.
 - A first step is reversed only if it lost at least `min_gain_ms`. If a late mark then leaves it
   undecided or spoils it, it's tried again, unless the reverse is kept.
